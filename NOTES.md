@@ -1,0 +1,16 @@
+# Notes
+
+## Open questions
+- SPEC.md doesn't say which cuts are "best". Here the fewest pieces win. A tie goes to the cut whose
+  smallest piece is largest, and then to the one that turns the fewest pieces over.
+- SPEC.md gives no figure for the minimum size. It's 1 unless the user asks for more, so that every
+  pair of silhouettes has a cut.
+
+## Rules that must always hold
+1. My pieces fill the first silhouette exactly, with no gaps or overlaps, and the very same pieces
+   fill the second.
+2. No piece falls apart: its squares are joined along full edges, and not just at corners.
+3. No piece is smaller than the size that I asked for.
+4. If my material is one-sided, no piece has to be turned over.
+5. I'm never told that a cut has the fewest pieces, or that there's no cut, unless that's so.
+6. The pictures show the cut that was found, and I can tell each piece from its neighbors.
