@@ -1,0 +1,3 @@
+# dissect
+
+Cuts one grid silhouette into a few connected pieces that rearrange into another.
