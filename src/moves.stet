@@ -1,0 +1,55 @@
+// The ways to carry a piece from one place on the grid to another.
+import ./shape { Square }
+
+pub type QuarterTurns = Int where 0 <= it < 4
+
+// A piece is first flipped from left to right, and then turned clockwise.
+pub data Orientation { is_flipped: Bool, turns: QuarterTurns }
+
+// Orients a piece about the grid's corner, and then shifts it.
+pub data Move { orientation: Orientation, right: Int, down: Int }
+
+// Lists the orientations that the material allows, with the unflipped ones first.
+pub fn orientations(is_one_sided: Bool) -> List<Orientation> {
+  List.filled_by(if is_one_sided { 4 } else { 8 }, i => Orientation {
+    is_flipped: i >= 4,
+    turns: i % 4,
+  })
+}
+
+pub fn Orientation.apply(self, square: Square) -> Square {
+  x = if @is_flipped { -square.x } else { square.x }
+  y = square.y
+  match @turns {
+    0 => Square { x, y }
+    1 => Square { x: -y, y: x }
+    2 => Square { x: -x, y: -y }
+    else => Square { x: y, y: -x }
+  }
+}
+
+pub fn Move.apply(self, square: Square) -> Square {
+  turned = @orientation.apply(square)
+  Square { x: turned.x + @right, y: turned.y + @down }
+}
+
+// A move neither stretches a piece nor tears it, so a piece that's joined up stays that way.
+pub proof fn moves_are_rigid(move: Move, a: Square, b: Square) {
+  claim squared_distance(move.apply(a), move.apply(b)) == squared_distance(a, b)
+}
+
+// Unless it says that it flips, a move never makes a mirror image: corners that went clockwise
+// still do.
+pub proof fn only_flips_mirror(move: Move, a: Square, b: Square, c: Square) {
+  claim winding(move.apply(a), move.apply(b), move.apply(c))
+    == if move.orientation.is_flipped { -winding(a, b, c) } else { winding(a, b, c) }
+}
+
+spec fn squared_distance(a: Square, b: Square) -> Int {
+  (a.x - b.x) * (a.x - b.x) + (a.y - b.y) * (a.y - b.y)
+}
+
+// Twice a triangle's area, which is negative if its corners go counterclockwise.
+spec fn winding(a: Square, b: Square, c: Square) -> Int {
+  (b.x - a.x) * (c.y - a.y) - (b.y - a.y) * (c.x - a.x)
+}
