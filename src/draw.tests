@@ -1,0 +1,55 @@
+import ./helpers { piece_of, puzzle_of }
+
+fn bar_to_block() -> Cut {
+  halves = [piece_of([(0, 0), (1, 0)], turns: 1), piece_of([(2, 0), (3, 0)], 1, 3, 1, true)]
+  Cut.of(puzzle_of("####", "##/##"), halves) else panic("the cut is valid")
+}
+
+test "the arrangements are side by side if they fit" {
+  expect draw(bar_to_block(), Style { columns: 32, has_color: false }) == """
+    ┌───────┬───────┐      ┌───┬───┐
+    │ A   A │ B   B │      │ A │ B │
+    └───────┴───────┘      │   │   │
+                           │ A │ B │
+                           └───┴───┘
+     A  2 squares, turned a quarter clockwise
+     B  2 squares, flipped left to right, then turned a quarter clockwise
+
+    """
+}
+
+test "on a narrow screen, one goes above the other" {
+  lines = draw(bar_to_block(), Style { columns: 31, has_color: false }).lines().map(l => "{l}")
+  expect lines[2..5] == ["└───────┴───────┘", "┌───┬───┐", "│ A │ B │"]
+}
+
+test "a hole is outlined and left empty" {
+  puzzle = puzzle_of("###/#.#/###", "###/#.#/###")
+  ring = piece_of(puzzle.first.squares.map(square => (square.x, square.y)))
+  cut = Cut.of(puzzle, [ring]) else panic("the cut is valid")
+  expect draw(cut, Style { columns: 0, has_color: false }).starts_with("""
+    ┌───────────┐
+    │ A   A   A │
+    │   ┌───┐   │
+    │ A │   │ A │
+    │   └───┘   │
+    │ A   A   A │
+    └───────────┘
+    """)
+}
+
+test "color adds nothing but a background for each piece" {
+  colored = draw(bar_to_block(), Style { columns: 80, has_color: true })
+  (pink, blue, reset) = ("\u{1b}[38;5;16;48;5;217m", "\u{1b}[38;5;16;48;5;153m", "\u{1b}[0m")
+  expect colored.contains("│{pink} A {reset}│{blue} B {reset}│")
+  expect colored.replace(pink, "").replace(blue, "").replace(reset, "")
+    == draw(bar_to_block(), Style { columns: 80, has_color: false })
+}
+
+test name_of {
+  0   => "A"
+  25  => "Z"
+  26  => "AA"
+  701 => "ZZ"
+  702 => "AAA"
+}
