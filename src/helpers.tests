@@ -1,4 +1,5 @@
 // Short ways for tests to write puzzles and pieces. In a drawing, a slash ends each row.
+import random
 import ./cut { MinSize, Piece, Puzzle }
 import ./moves { Move, Orientation, QuarterTurns }
 import ./shape { Shape, Square }
@@ -29,4 +30,25 @@ pub fn piece_of(
     right,
     down,
   })
+}
+
+// Two random silhouettes of the same area. Each grows a square at a time, now and then across a
+// corner, so that some are in several parts.
+pub fn random_puzzle(seed: Int, area: Int, min_size: MinSize, is_one_sided: Bool) -> Puzzle {
+  var rng = random.new(seed)
+  first = random_shape(edit rng, area)
+  Puzzle { first, second: random_shape(edit rng, area), min_size, is_one_sided }
+}
+
+fn random_shape(edit rng: random.Rng, area: Int) -> Shape {
+  var squares: List<Square> = [Square { x: 0, y: 0 }]
+  while squares.size < area {
+    from = squares[rng.below(squares.size)]
+    (x, y) = (rng.below(3) - 1, rng.below(3) - 1)
+    if x == 0 or y == 0 or rng.below(8) == 0 {
+      squares.push_unique(Square { x: from.x + x, y: from.y + y })
+    }
+  }
+
+  Shape.of(squares)
 }

@@ -28,6 +28,11 @@ pub fn Orientation.apply(self, square: Square) -> Square {
   }
 }
 
+// Returns the orientation that puts a piece back. Every flipped one is its own inverse.
+pub fn Orientation.inverse(self) -> Orientation {
+  if @is_flipped { self } else { Orientation { is_flipped: false, turns: (4 - @turns) % 4 } }
+}
+
 pub fn Move.apply(self, square: Square) -> Square {
   turned = @orientation.apply(square)
   Square { x: turned.x + @right, y: turned.y + @down }

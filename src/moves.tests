@@ -15,3 +15,9 @@ test "there are eight different orientations, and four of one-sided material" {
   expect Set.of(orientations(false).map(way => way.apply(Square { x: 1, y: 2 }))).size == 8
   expect orientations(true) == orientations(false).filter(way => not way.is_flipped)
 }
+
+test "an orientation's inverse puts a square back" {
+  way = each(orientations(false))
+  square = Square { x: 1, y: 2 }
+  expect way.inverse().apply(way.apply(square)) == square
+}
