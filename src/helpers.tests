@@ -1,7 +1,9 @@
 // Short ways for tests to write puzzles and pieces. In a drawing, a slash ends each row.
 import random
+import ./bitboard { Bitboard }
 import ./cut { MinSize, Piece, Puzzle }
 import ./moves { Move, Orientation, QuarterTurns }
+import ./overlays { Overlays }
 import ./shape { Shape, Square }
 
 pub fn puzzle_of(
@@ -51,4 +53,13 @@ fn random_shape(edit rng: random.Rng, area: Int) -> Shape {
   }
 
   Shape.of(squares)
+}
+
+// Finds the patch that carries square a to square b without turning it.
+pub fn patch_joining<B: Bitboard>(overlays: Overlays<B>, a: Int, b: Int) -> Int {
+  overlays.patches.find_where(patch => {
+    patch.orientation == Orientation { is_flipped: false, turns: 0 }
+      and patch.squares.has(a)
+      and overlays.partner(patch, a) == b
+  }) else panic("every pair of squares meets")
 }
