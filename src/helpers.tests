@@ -63,3 +63,16 @@ pub fn patch_joining<B: Bitboard>(overlays: Overlays<B>, a: Int, b: Int) -> Int 
       and overlays.partner(patch, a) == b
   }) else panic("every pair of squares meets")
 }
+
+// Two boxes with random squares knocked out. They overlap a lot, so pieces compete for squares.
+pub fn dense_puzzle(seed: Int, area: Int, min_size: MinSize, is_one_sided: Bool) -> Puzzle {
+  var rng = random.new(seed)
+  first = dense_shape(edit rng, area)
+  Puzzle { first, second: dense_shape(edit rng, area), min_size, is_one_sided }
+}
+
+fn dense_shape(edit rng: random.Rng, area: Int) -> Shape {
+  width = area.isqrt() + rng.below(3)
+  box = List.filled_by(area + rng.below(4), i => Square { x: i % width, y: i / width })
+  Shape.of(rng.sample(box, area))
+}
