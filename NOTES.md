@@ -1,8 +1,8 @@
 # Notes
 
 ## Open questions
-- SPEC.md doesn't say which cuts are "best". Here the fewest pieces win. A tie goes to the cut whose
-  smallest piece is largest, and then to the one that turns the fewest pieces over.
+- SPEC.md doesn't say which cuts are "best". Here the fewest pieces win, and a tie goes to the cut
+  whose smallest piece is largest.
 - SPEC.md gives no figure for the minimum size. It's 1 unless the user asks for more, so that every
   pair of silhouettes has a cut.
 
@@ -14,3 +14,7 @@
 4. If my material is one-sided, no piece has to be turned over.
 5. I'm never told that a cut has the fewest pieces, or that there's no cut, unless that's so.
 6. The pictures show the cut that was found, and I can tell each piece from its neighbors.
+
+## Other rules
+- Two cuts count as one if they make the same set of pieces, however those are arranged.
+- A piece is described as flipped only if no turn would put it in its place.

@@ -1,5 +1,5 @@
 // The ways to carry a piece from one place on the grid to another.
-import ./shape { Square }
+import ./shape { Shape, Square }
 
 pub type QuarterTurns = Int where 0 <= it < 4
 
@@ -26,6 +26,19 @@ pub fn Orientation.apply(self, square: Square) -> Square {
     2 => Square { x: -x, y: -y }
     else => Square { x: y, y: -x }
   }
+}
+
+pub fn Orientation.shape_of(self, squares: [Square]) -> Shape {
+  Shape.of(squares.map(square => @apply(square)))
+}
+
+// Finds a move that lays one set of squares on another. It flips or turns them only if it must.
+pub fn simplest_move(from: [Square], to: [Square]) -> Move? {
+  wanted = Shape.of(to)
+  orientation = try orientations(false).first_where(way => way.shape_of(from) == wanted)
+  start = try from.map(square => orientation.apply(square)).min_by(square => (square.y, square.x))
+  end = try to.min_by(square => (square.y, square.x))
+  Move { orientation, right: end.x - start.x, down: end.y - start.y }
 }
 
 // Returns the orientation that puts a piece back. Every flipped one is its own inverse.

@@ -1,7 +1,5 @@
-import ./shape { Shape }
-
 fn oriented(drawing: Str, orientation: Orientation) -> Shape {
-  Shape.of(Shape.parse(drawing).squares.map(square => orientation.apply(square)))
+  orientation.shape_of(Shape.parse(drawing).squares)
 }
 
 test "a piece is flipped from left to right, and then turned clockwise" {
@@ -20,4 +18,15 @@ test "an orientation's inverse puts a square back" {
   way = each(orientations(false))
   square = Square { x: 1, y: 2 }
   expect way.inverse().apply(way.apply(square)) == square
+}
+
+test "the simplest move flips a piece only if no turn will do" {
+  move = Move { orientation: each(orientations(false)), right: 3, down: -5 }
+  (drawing, is_symmetric) = each(("###\n.#.", true), ("###\n#..", false))
+  from = Shape.parse(drawing).squares
+  to = from.map(square => move.apply(square))
+  found = simplest_move(from, to) else panic("there is a move")
+  expect Set.of(from.map(square => found.apply(square))) == Set.of(to)
+  expect found.orientation.is_flipped == (move.orientation.is_flipped and not is_symmetric)
+  expect simplest_move(from, Shape.parse("####").squares) is none
 }

@@ -22,6 +22,7 @@ pub type Patch<B> {
 }
 
 pub type Overlays<B> {
+  pub readonly puzzle: Puzzle,
   pub readonly area: Int,
   pub readonly nothing: B,
   pub readonly first: B,  // The squares of the first silhouette.
@@ -42,7 +43,7 @@ pub type Overlays<B> {
 pub fn overlays_of<B: Bitboard>(puzzle: Puzzle) -> Overlays<B> {
   require puzzle.first.area() == puzzle.second.area()
 
-  var overlays = lay_out<B>(puzzle.first, puzzle.second)
+  var overlays = lay_out<B>(puzzle)
   for orientation in moves.orientations(puzzle.is_one_sided) {
     overlays.add_patches(puzzle.first, puzzle.second, orientation)
   }
@@ -50,6 +51,14 @@ pub fn overlays_of<B: Bitboard>(puzzle: Puzzle) -> Overlays<B> {
   overlays.patches.sort_by_int(patch => -patch.size)
   overlays.index_patches()
   overlays
+}
+
+// Returns where a board's squares lie in the first silhouette, and in the second.
+pub fn Overlays.places<B: Bitboard>(self, squares: B) -> (List<Square>, List<Square>) {
+  (
+    squares.within(@first).list().map(square => @puzzle.first.squares[square]),
+    squares.without(@first).list().map(square => @puzzle.second.squares[square - @area]),
+  )
 }
 
 // The square has to be in the patch.
@@ -112,10 +121,11 @@ fn cell_of(square: Square, shape: Shape) -> Int { square.y * shape.width + squar
 fn cell_count(shape: Shape) -> Int { shape.width * shape.height }
 
 // Numbers the squares, and finds their neighbors.
-fn lay_out<B: Bitboard>(first: Shape, second: Shape) -> Overlays<B> {
-  area = first.area()
+fn lay_out<B: Bitboard>(puzzle: Puzzle) -> Overlays<B> {
+  area = puzzle.first.area()
   nothing = B.with_room(2 * area)
   var overlays = Overlays {
+    puzzle,
     area,
     nothing,
     first: nothing,
@@ -124,9 +134,9 @@ fn lay_out<B: Bitboard>(first: Shape, second: Shape) -> Overlays<B> {
     square_in: [],
   }
 
-  overlays.add_silhouette(first, 0)
+  overlays.add_silhouette(puzzle.first, 0)
   overlays.first = overlays.all
-  overlays.add_silhouette(second, area)
+  overlays.add_silhouette(puzzle.second, area)
   overlays
 }
 

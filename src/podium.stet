@@ -1,0 +1,74 @@
+// Keeps the best few cuts that a search has found. The fewest pieces win, and then the cut whose
+// smallest piece is largest.
+import ./bitboard { Bitboard }
+import ./cut { Cut, Piece }
+import ./moves
+import ./overlays { Overlays }
+import ./shape { Square }
+
+// Each piece is a board with its squares in both silhouettes. `kinds` is the same for any two cuts
+// that make the same pieces.
+type Entry<B> { pieces: List<B>, smallest: Int, kinds: List<Kind> }
+type Kind = List<(Int, Int)>
+
+// The entries all have the same number of pieces, and the best comes first.
+pub type Podium<B> { places: Int, entries: List<Entry<B>> }
+
+pub fn empty_podium<B>(places: Int) -> Podium<B> {
+  require places > 0
+
+  Podium { places, entries: [] }
+}
+
+pub fn Podium.piece_count(self) -> Int? { @entries.first()?.pieces.size }
+
+// Returns how large a cut's smallest piece has to be for it to win a place.
+pub fn Podium.size_to_reach(self, overlays: Overlays<B>, piece_count: Int) -> Int {
+  if @entries.size == @places and @piece_count() == piece_count {
+    @entries[@places - 1].smallest + 1
+  } else {
+    overlays.puzzle.min_size
+  }
+}
+
+pub fn Podium.offer<B: Bitboard>(edit self, overlays: Overlays<B>, pieces: List<B>) {
+  if @piece_count() is some(fewest) and pieces.size > fewest { return }
+  smallest = smallest_size(pieces)
+  if smallest < @size_to_reach(overlays, pieces.size) { return }
+
+  is_one_sided = overlays.puzzle.is_one_sided
+  kinds = pieces.map(piece => kind_of(overlays.places(piece).0, is_one_sided)).sorted()
+  if @entries.any(entry => entry.kinds == kinds) { return }
+  if @piece_count() != pieces.size { @entries.clear() }
+  place = @entries.partition_point(entry => entry.smallest >= smallest)
+  @entries.insert(place, Entry { pieces, smallest, kinds })
+  @entries.truncate(@places)
+}
+
+pub fn Podium.merge<B: Bitboard>(edit self, overlays: Overlays<B>, other: Podium<B>) {
+  for entry in other.entries { @offer(overlays, entry.pieces) }
+}
+
+// Each cut is checked against the rules here, and has its largest piece first.
+pub fn Podium.cuts<B: Bitboard>(self, overlays: Overlays<B>) -> List<Cut> {
+  @entries.map(entry => {
+    pieces = entry.pieces.sorted_by(piece => -piece.count()).map(piece => {
+      (from, to) = overlays.places(piece)
+      Piece.new(from, moves.simplest_move(from, to) else panic("a piece changed its shape"))
+    })
+
+    Cut.of(overlays.puzzle, pieces) else panic("the search found a cut that breaks a rule")
+  })
+}
+
+pub fn smallest_size<B: Bitboard>(pieces: [B]) -> Int {
+  pieces.map(piece => piece.count() / 2).min() else panic("a cut has a piece")
+}
+
+// Describes a piece in a way that doesn't depend on how it lies.
+fn kind_of(squares: [Square], is_one_sided: Bool) -> Kind {
+  moves.orientations(is_one_sided)
+      .map(way => way.shape_of(squares).squares.map(square => (square.x, square.y)))
+      .min()
+    else panic("there is an orientation")
+}

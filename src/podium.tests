@@ -1,0 +1,42 @@
+import ./bitboard { Fixed }
+import ./helpers { puzzle_of }
+
+// Offers cuts of a bar of 8 into itself, and returns the sizes of the pieces in those that are
+// kept.
+fn kept(offers: [List<Int>], places: Int, min_size: Int = 1) -> List<List<Int>> {
+  bars = overlays.overlays_of<Fixed<1>>(puzzle_of("########", "########", min_size))
+  var podium = empty_podium<Fixed<1>>(places)
+  for sizes in offers {
+    var start = 0
+    podium.offer(bars, sizes.map(size => {
+      var piece = copy bars.nothing
+      for square in start..start + size {
+        piece.add(square)
+        piece.add(8 + square)
+      }
+
+      start += size
+      piece
+    }))
+  }
+
+  podium.cuts(bars).map(cut => cut.pieces.map(piece => piece.squares.size))
+}
+
+test "fewer pieces win, and then a larger smallest piece" {
+  expect kept([[3, 3, 2], [1, 7], [4, 2, 2]], 3) == [[7, 1]]
+  expect kept([[1, 7], [3, 5], [2, 6], [4, 4]], 3) == [[4, 4], [5, 3], [6, 2]]
+}
+
+test "the same pieces in another order aren't another cut" {
+  expect kept([[3, 5], [5, 3]], 3) == [[5, 3]]
+}
+
+test "a cut with a piece that's too small takes no place" {
+  expect kept([[3, 3, 2], [1, 7]], 3, min_size: 2) == [[3, 3, 2]]
+}
+
+test "a piece and its mirror image differ only if the material is one-sided" {
+  (s, z) = (shape.Shape.parse(".##\n##").squares, shape.Shape.parse("##\n.##").squares)
+  expect kind_of(s, false) == kind_of(z, false) and kind_of(s, true) != kind_of(z, true)
+}
