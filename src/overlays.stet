@@ -61,6 +61,12 @@ pub fn Overlays.places<B: Bitboard>(self, squares: B) -> (List<Square>, List<Squ
   )
 }
 
+pub inline fn Overlays.only<B: Bitboard>(self, square: Int) -> B {
+  var board = copy @nothing
+  board.add(square)
+  board
+}
+
 // The square has to be in the patch.
 pub inline fn Overlays.partner(self, patch: Patch<B>, square: Int) -> Int {
   shift = if square < @area { patch.forward } else { patch.backward }
@@ -75,9 +81,7 @@ pub inline fn Overlays.with_partners<B: Bitboard>(self, patch: Patch<B>, squares
 
 // Returns the squares of `region` that `start` is joined to, in its own silhouette.
 pub inline fn Overlays.flood<B: Bitboard>(self, start: Int, region: B) -> B {
-  var reached = copy @nothing
-  reached.add(start)
-  var wave = copy reached
+  var reached = @only(start), wave = @only(start)
   while not wave.is_empty() {
     var next = copy @nothing
     wave.each_square(square => next.add_all(@neighbors[square]))

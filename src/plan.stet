@@ -46,8 +46,7 @@ pub inline fn Plan.give<B: Bitboard>(
   square: Int,
 ) -> Bool {
   edit slot = @slots[at]
-  var pair = copy overlays.nothing
-  pair.add(square)
+  var pair = overlays.only(square)
   pair.add(overlays.partner(overlays.patches[slot.patch], square))
   if @taken.meets(pair) { return false }
   slot.own.add_all(pair)
@@ -62,6 +61,9 @@ pub fn Plan.deny<B: Bitboard>(edit self, overlays: Overlays<B>, at: Int, square:
   slot.reach.remove(overlays.partner(overlays.patches[slot.patch], square))
   slot.may_be_split = true
 }
+
+// The plan has to be settled again afterward.
+pub fn Plan.require_size(edit self, size: Int) { @min_size = max(@min_size, size) }
 
 pub inline fn Plan.cover<B: Bitboard>(self, overlays: Overlays<B>) -> Cover<B> {
   var once = copy overlays.nothing, twice = copy overlays.nothing
