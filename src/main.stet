@@ -4,13 +4,38 @@
 import cli
 import io
 import system
+import terminal
+import ./cut { MinSize, Puzzle }
+import ./draw { Style }
+import ./report { report }
 import ./shape { Shape }
+import ./solve { Positive, Settings, solve }
+
+const million = 1_000_000
+
+// This is the width of the output when it doesn't go to a terminal.
+const default_columns = 100
+
+type Millions = Int where 1 <= it <= 9_223_372_036_854  // Any more overlays wouldn't fit in an Int.
 
 // Cuts the first silhouette into a few pieces that rearrange into the second. Each is a text file,
 // with # for a square and a period or a space for a gap.
-data Options { first: cli.File, second: cli.File }
+data Options {
+  first: cli.File,
+  second: cli.File,
+  min_size: MinSize = 1,   // the fewest squares that a piece may have
+  one_sided: Bool,         // never flip a piece over
+  effort: Millions = 200,  // how many millions of overlays to try
+  show: Positive = 3,      // the most cuts to draw
+}
 
-Options is cli.Cli { first as "FIRST", second as "SECOND" }
+Options is cli.Cli {
+  first as "FIRST",
+  second as "SECOND",
+  min_size as "-m --min-size N",
+  effort as "-e --effort N",
+  show as "-n --show N"
+}
 
 data Failure { exit_code: u8, message: Text }
 
@@ -21,7 +46,18 @@ fn read_shape(file: cli.File) -> Shape {
   Shape.parse(drawing.utf8_lossy()) catch e { fail bad_input("{file.text()}: {e.message()}") }
 }
 
-fn run(options: Options) {
+fn output_style() -> Style {
+  columns = if Terminal.is_terminal(:output) and Terminal.size(:output) is :ok(width, _) {
+    width
+  } else {
+    default_columns
+  }
+
+  Style { columns, has_color: terminal.palette(:output) is :ansi256 | :true_color }
+}
+
+// Returns whether a cut was found.
+fn run(options: Options) -> Bool {
   first = read_shape(options.first)
   second = read_shape(options.second)
   if first.area() != second.area() {
@@ -30,14 +66,21 @@ fn run(options: Options) {
     )
   }
 
-  Console.print("Each silhouette has {first.area().with_noun("square", "squares")}.")
+  puzzle = Puzzle { first, second, min_size: options.min_size, is_one_sided: options.one_sided }
+  outcome =
+    solve(puzzle, Settings { overlays: options.effort * million, cuts_to_keep: options.show })
+  io.with_stdout(write => write(report(puzzle, outcome, output_style()))) catch e {
+    fail Failure { exit_code: 3, message: "the output is incomplete: {e.text()}" }
+  }
+
+  not outcome.cuts.is_empty()
 }
 
 fn main() -> u8 {
   options = cli.read<Options>("dissect") catch e { return cli.report(e) }
-  run(options) catch failure {
+  is_found = run(options) catch failure {
     return io.report(failure.exit_code, "dissect: {system.unquoted_line(failure.message)}")
   }
 
-  0
+  if is_found { 0 } else { 1 }
 }

@@ -2,7 +2,14 @@
 import server/scenarios { CommandResult, run_command }
 
 fn with_tool(scene: fn()) {
-  files = [("bar", "####\n"), ("block", "##\n##\n"), ("dot", "#\n"), ("typo", "##\n#o\n")]
+  files = [
+    ("bar", "####\n"),
+    ("block", "##\n##\n"),
+    ("s", ".##\n##"),
+    ("z", "##\n.##"),
+    ("dot", "#\n"),
+    ("typo", "##\n#o\n"),
+  ]
   scenarios.run(main, autostart: false, files: files.map(x => (x.0, x.1.bytes)), scene)
 }
 
@@ -10,9 +17,50 @@ fn refusal(message: Str) -> CommandResult {
   CommandResult { exit_code: 2, stderr: "dissect: {message}\n" }
 }
 
-test "it reads two silhouettes" with scenarios {
+test "it draws the best cut in both arrangements" with scenarios {
   with_tool(() => {
-    expect run_command("bar block") == CommandResult { stdout: "Each silhouette has 4 squares.\n" }
+    result = run_command("bar block")
+    expect result.exit_code == 0 and result.stderr == ""
+    expect result.stdout.starts_with("""
+      Cut 1: 2 pieces
+      ┌───────┬───────┐      ┌───────┐
+      │ A   A │ B   B │      │ A   A │
+      └───────┴───────┘      ├───────┤
+                             │ B   B │
+                             └───────┘
+       A  2 squares, not turned
+       B  2 squares, not turned
+
+      Tried
+      """)
+    expect result.stdout.ends_with(" overlays. No cut has fewer than 2 pieces.\n")
+  })
+}
+
+test "one-sided material needs another cut to make a mirror image" with scenarios {
+  with_tool(() => {
+    expect run_command("s z").stdout.contains(" A  4 squares, flipped left to right")
+    one_sided = run_command("s z --one-sided").stdout
+    expect one_sided.contains("No cut has fewer than 2 pieces.") and not one_sided.contains("flip")
+  })
+}
+
+test "--show limits how many cuts are drawn" with scenarios {
+  with_tool(() => {
+    expect run_command("s z --one-sided").stdout.count("Cut ") == 2
+    expect run_command("s z --one-sided --show 1").stdout.count("Cut ") == 1
+  })
+}
+
+test "it exits with 1 if there's no cut" with scenarios {
+  with_tool(() => {
+    for size in [3, 5, Int.max_value()] {
+      result = run_command("bar block --min-size {size}")
+      expect result.exit_code == 1
+      expect result.stdout.ends_with(
+        "There is no cut whose pieces all have {size} squares or more.\n"
+      )
+    }
   })
 }
 
@@ -23,6 +71,8 @@ test "bad input is refused" with scenarios {
       == refusal("typo: line 2, column 2: draw a square as #, and a gap as a period or a space")
     expect run_command("bar dot")
       == refusal("the silhouettes have 4 and 1 squares, and need the same number")
-    expect run_command("bar").exit_code == 2
+    for words in ["", "block --min-size 0", "block --effort 0", "block --show 0"] {
+      expect run_command("bar {words}").exit_code == 2
+    }
   })
 }

@@ -175,7 +175,7 @@ fn Overlays.add_patches<B: Bitboard>(edit self, first: Shape, second: Shape, way
   var overlaps = Map<Square, B>()
   for a, from in first.squares {
     turned = way.apply(from)
-    for b, to in second.squares {
+    for to in second.squares {
       shift = Square { x: to.x - turned.x, y: to.y - turned.y }
       overlaps.get_or_insert_by(shift, () => @nothing).add(a)
     }

@@ -1,6 +1,25 @@
 #!/bin/sh
-# Tries the built program, $PROGRAM. It runs in an empty folder.
+# Tries the built program, $PROGRAM, on cuts that are known to be the best. It runs in an empty
+# folder.
 set -eu
-shapes=$(dirname "$0")/../shapes
 
-"$PROGRAM" "$shapes/teapot.txt" "$shapes/cat.txt" | grep -q '60 squares'
+rectangle() {
+  for _ in $(seq "$2"); do printf "%$1s\n" | tr ' ' '#'; done
+}
+
+expect_fewest() {
+  pieces=$1
+  shift
+  "$PROGRAM" "$@" > out
+  grep -q "No cut has fewer than $pieces pieces" out || { echo "$*: $(tail -n 1 out)"; exit 1; }
+}
+
+# A staircase cut turns 16 by 9 into 12 by 12.
+rectangle 16 9 > wide
+rectangle 12 12 > twelve
+expect_fewest 2 wide twelve
+
+# Squares of 3 and 4 make a square of 5.
+{ rectangle 3 3; echo; rectangle 4 4; } > three-and-four
+rectangle 5 5 > five
+expect_fewest 4 three-and-four five
