@@ -7,14 +7,27 @@ import ./bitboard { Bitboard }
 import ./budget { Budget }
 import ./overlays { Overlays }
 import ./plan { Plan }
+import ./podium { Podium }
+
+// Assigns the squares, and then again with a larger smallest piece for as long as that works. The
+// plan has to be settled.
+pub fn offer_best<B: Bitboard>(
+  overlays: Overlays<B>,
+  take plan: Plan<B>,
+  edit best: Podium<B>,
+  edit budget: Budget,
+) {
+  while assign(overlays, plan, edit budget) is some(pieces) {
+    budget.spend(overlays.area)
+    best.offer(overlays, pieces)
+    plan.require_size(podium.smallest_size(pieces) + 1)
+    if not plan.settle(overlays, edit budget) { return }
+  }
+}
 
 // Returns each slot's squares with their partners, or none if there's no way or the budget ran out.
 // The plan has to be settled.
-pub fn assign<B: Bitboard>(
-  overlays: Overlays<B>,
-  take plan: Plan<B>,
-  edit budget: Budget,
-) -> List<B>? {
+fn assign<B: Bitboard>(overlays: Overlays<B>, take plan: Plan<B>, edit budget: Budget) -> List<B>? {
   require plan.spare == 0
 
   while not budget.is_spent() {

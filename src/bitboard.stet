@@ -90,6 +90,22 @@ pub inline fn Bitboard.count_within(self, other: Self) -> Int {
 
 pub inline fn Bitboard.lowest(self) -> Int? { @first_where(_ => true) }
 
+// Returns the square that has n others below it.
+pub inline fn Bitboard.nth(self, n: Int) -> Int {
+  var to_skip = n
+  for at in 0..@word_count() {
+    var bits = @word(at)
+    if to_skip < bits.count_ones() {
+      for _ in 0..to_skip { bits &= bits - 1 }
+      return 64 * at + bits.trailing_zeros()
+    }
+
+    to_skip -= bits.count_ones()
+  }
+
+  panic("the board has too few squares")
+}
+
 // Tries the squares from the lowest up.
 pub inline fn Bitboard.first_where(self, is_wanted: fn(Int) -> Bool) -> Int? {
   for at in 0..@word_count() {

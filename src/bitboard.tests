@@ -10,6 +10,7 @@ fn check_against_sets<B: Bitboard>(these: [u8], those: [u8]) {
   (a, b) = (board_of<B>(these), board_of<B>(those))
   (set_a, set_b) = (Set.of(these), Set.of(those))
   expect a.list() == listed(set_a)
+  expect List.filled_by(set_a.size, n => a.nth(n)) == listed(set_a)
   expect a.lowest() == listed(set_a).first()
   expect (a.count(), a.is_empty()) == (set_a.size, set_a.is_empty())
   expect those.all(square => a.has(square) == set_a.has(square))

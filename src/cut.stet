@@ -7,6 +7,9 @@ pub type MinSize = Int where it >= 1
 
 pub data Puzzle { first: Shape, second: Shape, min_size: MinSize, is_one_sided: Bool }
 
+// No cut can have more pieces than this, since each needs its minimum size.
+pub fn Puzzle.most_pieces(self) -> Int { @first.area() / @min_size }
+
 // The squares are where the piece lies in the first silhouette, and the move carries it to its
 // place in the second. Each square shares an edge with an earlier one, which shows that the piece
 // holds together.

@@ -4,7 +4,7 @@
 // new one must, so only the patches that hold it are tried. The last piece has to fill every gap,
 // which the index tests for 64 patches at a time. What survives goes on to `assign`.
 import parallel
-import ./assign { assign }
+import ./assign
 import ./bitboard { Bitboard }
 import ./budget { Budget }
 import ./moves
@@ -113,7 +113,9 @@ fn Search.try_patch<B: Bitboard>(edit self, take plan: Plan<B>, patch: Int, squa
 fn Search.explore<B: Bitboard>(edit self, take plan: Plan<B>) {
   plan.require_size(@podium.size_to_reach(@overlays, plan.slots.size + plan.spare))
   if @budget.is_spent() or not plan.settle(@overlays, edit @budget) { return }
-  if plan.spare == 0 { return @finish(plan) }
+  if plan.spare == 0 {
+    return assign.offer_best(@overlays, plan, edit @podium, edit @budget)
+  }
 
   cover = plan.cover(@overlays)
   gaps = @overlays.all.without(cover.once)
@@ -183,14 +185,4 @@ inline fn can_one_cover<B: Bitboard>(overlays: Overlays<B>, gaps: B, min_size: I
 inline fn size_to_cover<B: Bitboard>(overlays: Overlays<B>, gaps: B, min_size: Int) -> Int {
   in_first = gaps.count_within(overlays.first)
   max(min_size, max(in_first, gaps.count() - in_first))
-}
-
-// Assigns the squares, and then again with a larger smallest piece for as long as that works.
-fn Search.finish<B: Bitboard>(edit self, take plan: Plan<B>) {
-  while assign(@overlays, plan, edit @budget) is some(pieces) {
-    @budget.spend(@overlays.area)
-    @podium.offer(@overlays, pieces)
-    plan.require_size(podium.smallest_size(pieces) + 1)
-    if not plan.settle(@overlays, edit @budget) { return }
-  }
 }

@@ -27,6 +27,7 @@ data Options {
   one_sided: Bool,         // never flip a piece over
   effort: Millions = 200,  // how many millions of overlays to try
   show: Positive = 3,      // the most cuts to draw
+  seed: Int = 0,           // another number gives another search
 }
 
 Options is cli.Cli {
@@ -67,8 +68,12 @@ fn run(options: Options) -> Bool {
   }
 
   puzzle = Puzzle { first, second, min_size: options.min_size, is_one_sided: options.one_sided }
-  outcome =
-    solve(puzzle, Settings { overlays: options.effort * million, cuts_to_keep: options.show })
+  outcome = solve(puzzle, Settings {
+    overlays: options.effort * million,
+    cuts_to_keep: options.show,
+    seed: options.seed,
+  })
+
   io.with_stdout(write => write(report(puzzle, outcome, output_style()))) catch e {
     fail Failure { exit_code: 3, message: "the output is incomplete: {e.text()}" }
   }

@@ -67,6 +67,10 @@ pub inline fn Overlays.only<B: Bitboard>(self, square: Int) -> B {
   board
 }
 
+pub inline fn Overlays.other_silhouette<B: Bitboard>(self, square: Int) -> B {
+  if square < @area { @all.without(@first) } else { @first }
+}
+
 // The square has to be in the patch.
 pub inline fn Overlays.partner(self, patch: Patch<B>, square: Int) -> Int {
   shift = if square < @area { patch.forward } else { patch.backward }

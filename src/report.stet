@@ -21,7 +21,7 @@ fn verdict(puzzle: Puzzle, outcome: Outcome) -> Text {
     }
 
     "{limit}, and more --effort may find one with fewer than {best.pieces.size}."
-  } else if outcome.at_least > solve.most_pieces(puzzle) {
+  } else if outcome.at_least > puzzle.most_pieces() {
     "There is no cut whose pieces all have {puzzle.min_size} squares or more."
   } else {
     "Found no cut, but more --effort may. {limit}."

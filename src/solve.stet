@@ -1,4 +1,5 @@
 // Runs the whole search for a puzzle.
+import ./anneal
 import ./bitboard { Bitboard, Fixed, Long }
 import ./budget { Budget }
 import ./cut { Cut, Puzzle }
@@ -8,7 +9,7 @@ import ./podium
 
 pub type Positive = Int where it >= 1
 
-pub data Settings { overlays: Positive, cuts_to_keep: Positive }
+pub data Settings { overlays: Positive, cuts_to_keep: Positive, seed: Int }
 
 // The best cut comes first. Every number of pieces below `at_least` has been ruled out.
 pub data Outcome { cuts: List<Cut>, at_least: Int, overlays_tried: Int }
@@ -22,19 +23,23 @@ pub fn solve(puzzle: Puzzle, settings: Settings) -> Outcome {
   }
 }
 
-// No cut can have more pieces than this, since each needs its minimum size.
-pub fn most_pieces(puzzle: Puzzle) -> Int { puzzle.first.area() / puzzle.min_size }
-
+// The exhaustive search goes first, with up to half of the budget, and tries one piece, then two,
+// and so on. If it can't get to the end, the local search has the rest.
 fn solve_on<B: Bitboard>(puzzle: Puzzle, settings: Settings) -> Outcome {
   laid = overlays.overlays_of<B>(puzzle)
   sweeper = exhaustive.sweeper_for(laid)
   var best = podium.empty_podium<B>(settings.cuts_to_keep)
-  var budget = Budget.new(settings.overlays), at_least = 1
-  while at_least <= most_pieces(puzzle) {
+  var budget = Budget.new(settings.overlays / 2), at_least = 1, is_complete = true
+  while at_least <= puzzle.most_pieces() {
     is_complete = sweeper.sweep(laid, at_least, edit best, edit budget)
     if not is_complete or best.piece_count() is not none { break }
     at_least += 1
   }
 
-  Outcome { cuts: best.cuts(laid), at_least, overlays_tried: budget.spent }
+  var rest = Budget.new(settings.overlays - budget.spent)
+  if not is_complete {
+    anneal.improve(laid, at_least, settings.seed, edit best, edit rest)
+  }
+
+  Outcome { cuts: best.cuts(laid), at_least, overlays_tried: budget.spent + rest.spent }
 }
