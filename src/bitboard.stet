@@ -90,6 +90,14 @@ pub inline fn Bitboard.count_within(self, other: Self) -> Int {
 
 pub inline fn Bitboard.lowest(self) -> Int? { @first_where(_ => true) }
 
+pub inline fn Bitboard.highest(self) -> Int? {
+  for at in reverse 0..@word_count() {
+    if @word(at) != 0 { return 64 * at + 63 - @word(at).leading_zeros() }
+  }
+
+  none
+}
+
 // Returns the square that has n others below it.
 pub inline fn Bitboard.nth(self, n: Int) -> Int {
   var to_skip = n

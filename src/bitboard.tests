@@ -11,7 +11,7 @@ fn check_against_sets<B: Bitboard>(these: [u8], those: [u8]) {
   (set_a, set_b) = (Set.of(these), Set.of(those))
   expect a.list() == listed(set_a)
   expect List.filled_by(set_a.size, n => a.nth(n)) == listed(set_a)
-  expect a.lowest() == listed(set_a).first()
+  expect (a.lowest(), a.highest()) == (listed(set_a).first(), listed(set_a).last())
   expect (a.count(), a.is_empty()) == (set_a.size, set_a.is_empty())
   expect those.all(square => a.has(square) == set_a.has(square))
   expect a.within(b).list() == listed(set_a.intersection(set_b))

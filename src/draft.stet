@@ -102,7 +102,7 @@ pub fn Draft.wedge<B: Bitboard>(
   edit budget: Budget,
 ) -> Bool {
   var holders = List<Int>()
-  overlays.each_holder(overlays.only(square), min_size, at => {
+  overlays.each_holder(square, min_size, at => {
     holders.push(at)
     true
   })
@@ -131,7 +131,7 @@ pub simd fn Draft.fill<B: Bitboard>(
   most = room.count()
   elsewhere = overlays.other_silhouette(square).within(@bare)
   var best: Part<B>? = none, wanted = min_size, tested = 0
-  overlays.each_holder(overlays.only(square), min_size, at => {
+  overlays.each_holder(square, min_size, at => {
     patch = overlays.patches[at]
     if wanted > min(patch.size, most) { return false }
     tested += 1

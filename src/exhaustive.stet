@@ -80,7 +80,7 @@ fn openings_at<B: Bitboard>(overlays: Overlays<B>, square: Int) -> List<Opening>
     )
   })
 
-  overlays.each_holder(overlays.only(square), puzzle.min_size, patch => {
+  overlays.each_holder(square, puzzle.min_size, patch => {
     if needed.has(overlays.patches[patch].orientation) { found.push(Opening { patch, square }) }
     true
   })
@@ -141,7 +141,7 @@ simd fn Search.add_piece<B: Bitboard>(edit self, plan: Plan<B>, square: Int, gap
   overlays = @overlays
   if plan.spare == 1 {
     @budget.spend(1)
-    return overlays.each_holder(gaps, size_to_cover(overlays, gaps, plan.min_size), patch => {
+    return overlays.each_cover(gaps, size_to_cover(overlays, gaps, plan.min_size), patch => {
       @try_patch(plan, patch, square)
       not @budget.is_spent()
     })
@@ -149,7 +149,7 @@ simd fn Search.add_piece<B: Bitboard>(edit self, plan: Plan<B>, square: Int, gap
 
   // This piece has to cover what the others couldn't, even if each did as well as any patch can.
   needed = gaps.count() - (plan.spare - 1) * @most_covered(gaps)
-  overlays.each_holder(overlays.only(square), max(plan.min_size, needed / 2), patch => {
+  overlays.each_holder(square, max(plan.min_size, needed / 2), patch => {
     @budget.spend(1)
     squares = overlays.patches[patch].squares
     is_promising = squares.count_within(gaps) >= needed
@@ -174,7 +174,7 @@ inline fn Search.most_covered<B: Bitboard>(edit self, gaps: B) -> Int {
 inline fn can_one_cover<B: Bitboard>(overlays: Overlays<B>, gaps: B, min_size: Int) -> Bool {
   if gaps.is_empty() { return true }
   var is_found = false
-  overlays.each_holder(gaps, size_to_cover(overlays, gaps, min_size), _ => {
+  overlays.each_cover(gaps, size_to_cover(overlays, gaps, min_size), _ => {
     is_found = true
     false
   })

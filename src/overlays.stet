@@ -30,8 +30,11 @@ pub type Overlays<B> {
   pub readonly neighbors: List<B>,
   pub readonly patches: List<Patch<B>> = [],  // The largest comes first.
 
-  // For each group of 64 patches, a word for each square, which says which patches hold it.
+  // For each square, a row of words with a bit for each patch that holds it.
   holders: List<u64> = [],
+  row_size: Int = 0,
+  patches_from_size: List<Int> = [],  // How many patches have at least each size.
+  halves: List<B> = [],               // The upper and lower half of each silhouette.
 
   // The silhouettes' boxes lie one after the other in a row of cells, and square_in says what's in
   // each. For each orientation, cells says where each square falls in the other silhouette's box.
@@ -98,31 +101,70 @@ pub inline fn Overlays.flood<B: Bitboard>(self, start: Int, region: B) -> B {
   reached
 }
 
-// Visits the patches that hold all of `squares` and have at least `min_size` squares, from the
-// largest down, until `visit` returns false. It tests 64 patches at a time.
-pub inline fn Overlays.each_holder<B: Bitboard>(
+// Returns how many patches have at least this many squares.
+pub inline fn Overlays.patches_from(self, size: Int) -> Int {
+  if size > @area { 0 } else { @patches_from_size[size] }
+}
+
+// Visits the patches that hold a square and have at least `min_size` squares, from the largest
+// down, until `visit` returns false.
+pub inline fn Overlays.each_holder(self, square: Int, min_size: Int, visit: fn(Int) -> Bool) {
+  end = @patches_from(min_size)
+  for group, word in @row(square, end) {
+    if not each_patch_in(word, group, end, visit) { return }
+  }
+}
+
+// Does the same for the patches that hold all of `squares`.
+//
+// Squares that are close together are in much the same patches. So it takes eight that are far
+// apart, tests 64 patches at a time for those, and only looks at the few patches that pass.
+pub inline fn Overlays.each_cover<B: Bitboard>(
   self,
   squares: B,
   min_size: Int,
   visit: fn(Int) -> Bool,
 ) {
-  require not squares.is_empty()
-
-  for group in 0..@patches.size.ceil_div(64) {
-    if @patches[64 * group].size < min_size { return }
-    words = @holders.chunk(group, 2 * @area)
-    var left = u64.max_value()
-    _ = squares.first_where(square => {
-      left &= words[square]
-      left == 0
-    })
-
-    while left != 0 {
-      patch = 64 * group + left.trailing_zeros()
-      if @patches[patch].size < min_size or not visit(patch) { return }
-      left &= left - 1
-    }
+  end = @patches_from(min_size)
+  var probes = [squares.lowest() else panic("there is a square to cover"); 8]
+  for at in 0..4 {
+    part = squares.within(@halves[at])
+    if part.lowest() is some(square) { probes[2 * at] = square }
+    if part.highest() is some(square) { probes[2 * at + 1] = square }
   }
+
+  (a, b, c, d) =
+    (@row(probes[0], end), @row(probes[1], end), @row(probes[2], end), @row(probes[3], end))
+  (e, f, g, h) =
+    (@row(probes[4], end), @row(probes[5], end), @row(probes[6], end), @row(probes[7], end))
+  for i in 0..a.size {
+    passed = a[i] & b[i] & c[i] & d[i] & e[i] & f[i] & g[i] & h[i]
+    is_done = not each_patch_in(
+      passed,
+      i,
+      end,
+      patch => not @patches[patch].squares.has_all(squares) or visit(patch),
+    )
+    if is_done { return }
+  }
+}
+
+// The start of a square's row in the index, with room for the patches before `end`.
+inline fn Overlays.row(self, square: Int, end: Int) -> [u64] {
+  @holders[square * @row_size..][..(end + 63) >> 6]
+}
+
+// Returns false if `visit` did.
+inline fn each_patch_in(word: u64, group: Int, end: Int, visit: fn(Int) -> Bool) -> Bool {
+  var left = word
+  while left != 0 {
+    patch = 64 * group + left.trailing_zeros()
+    if patch >= end { break }
+    if not visit(patch) { return false }
+    left &= left - 1
+  }
+
+  true
 }
 
 fn cell_of(square: Square, shape: Shape) -> Int { square.y * shape.width + square.x }
@@ -206,11 +248,17 @@ fn Overlays.add_patches<B: Bitboard>(edit self, first: Shape, second: Shape, way
 }
 
 fn Overlays.index_patches<B: Bitboard>(edit self) {
-  var holders = List.filled(@patches.size.ceil_div(64) * 2 * @area, u64(0))
+  row_size = @patches.size.ceil_div(64)
+  var holders = List.filled(2 * @area * row_size, u64(0))
   for index, patch in @patches {
-    edit words = holders.chunk(index / 64, 2 * @area)
-    patch.squares.each_square(square => words[square] |= u64(1) << (index % 64))
+    patch.squares.each_square(
+      square => holders[square * row_size + index / 64] |= u64(1) << (index % 64)
+    )
   }
 
-  @holders = holders
+  (@holders, @row_size) = (holders, row_size)
+  @patches_from_size =
+    List.filled_by(@area + 1, size => @patches.partition_point(patch => patch.size >= size))
+  @halves = List.filled(4, @nothing)
+  for square in 0..2 * @area { @halves[2 * square / @area].add(square) }
 }

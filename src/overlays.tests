@@ -1,5 +1,5 @@
 import ./bitboard { Fixed, Long }
-import ./helpers { puzzle_of, random_puzzle }
+import ./helpers { dense_puzzle, puzzle_of, random_puzzle }
 
 type Area = Int where 1 <= it <= 12
 
@@ -47,21 +47,28 @@ test "the index finds the same patches as a scan" (
   seed: Int,
   area: Area,
   min_size: Area,
-  a: u8,
-  b: u8,
+  picks: [u8; 12],
 ) {
-  overlays = overlays_of<Long>(random_puzzle(seed, area, 1, false))
-  var wanted = copy overlays.nothing, found = List<Int>(), expected = List<Int>()
-  wanted.add(Int(a) % (2 * area))
-  wanted.add(Int(b) % (2 * area))
-  overlays.each_holder(wanted, min_size, patch => {
-    found.push(patch)
-    true
-  })
+  overlays = overlays_of<Long>(dense_puzzle(seed, 2 * area, 1, false))
+  var wanted = copy overlays.nothing
+  for pick in picks {
+    square = Int(pick) % (4 * area)
+    wanted.add(square)
+    var holders = List<Int>(), covers = List<Int>()
+    overlays.each_holder(square, min_size, patch => {
+      holders.push(patch)
+      true
+    })
 
-  for index, patch in overlays.patches {
-    if patch.size >= min_size and patch.squares.has_all(wanted) { expected.push(index) }
+    overlays.each_cover(wanted, min_size, patch => {
+      covers.push(patch)
+      true
+    })
+
+    large = List
+      .filled_by(overlays.patches.size, at => at)
+      .filter(at => overlays.patches[at].size >= min_size)
+    expect holders == large.filter(at => overlays.patches[at].squares.has(square))
+    expect covers == large.filter(at => overlays.patches[at].squares.has_all(wanted))
   }
-
-  expect found == expected
 }
