@@ -16,18 +16,16 @@ const million = 1_000_000
 // This is the width of the output when it doesn't go to a terminal.
 const default_columns = 100
 
-type Millions = Int where 1 <= it <= 9_223_372_036_854  // Any more overlays wouldn't fit in an Int.
-
 // Cuts the first silhouette into a few pieces that rearrange into the second. Each is a text file,
 // with # for a square and a period or a space for a gap.
 data Options {
   first: cli.File,
   second: cli.File,
-  min_size: MinSize = 1,   // the fewest squares that a piece may have
-  one_sided: Bool,         // never flip a piece over
-  effort: Millions = 200,  // how many millions of overlays to try
-  show: Positive = 3,      // the most cuts to draw
-  seed: Int = 0,           // another number gives another search
+  min_size: MinSize = 1,  // the fewest squares that a piece may have
+  one_sided: Bool,        // never flip a piece over
+  effort: Positive?,      // how many millions of overlays to try, if not about ten seconds' worth
+  show: Positive = 3,     // the most cuts to draw
+  seed: Int = 0,          // another number gives another search
 }
 
 Options is cli.Cli {
@@ -46,6 +44,9 @@ fn read_shape(file: cli.File) -> Shape {
   drawing = io.read(file.path()) catch e { fail bad_input(e.unquoted()) }
   Shape.parse(drawing.utf8_lossy()) catch e { fail bad_input("{file.text()}: {e.message()}") }
 }
+
+// An overlay takes longer on a larger board, so this keeps a run to about the same time.
+fn default_effort(area: Int) -> Positive { (24_000 / area).clamp(1, 400) }
 
 fn output_style() -> Style {
   columns = if Terminal.is_terminal(:output) and Terminal.size(:output) is :ok(width, _) {
@@ -67,12 +68,10 @@ fn run(options: Options) -> Bool {
     )
   }
 
+  effort = options.effort else default_effort(first.area())
+  overlays = effort.checked_mul(million) else fail bad_input("--effort is too large to count")
   puzzle = Puzzle { first, second, min_size: options.min_size, is_one_sided: options.one_sided }
-  outcome = solve(puzzle, Settings {
-    overlays: options.effort * million,
-    cuts_to_keep: options.show,
-    seed: options.seed,
-  })
+  outcome = solve(puzzle, Settings { overlays, cuts_to_keep: options.show, seed: options.seed })
 
   io.with_stdout(write => write(report(puzzle, outcome, output_style()))) catch e {
     fail Failure { exit_code: 3, message: "the output is incomplete: {e.text()}" }

@@ -39,7 +39,9 @@ test "it draws the best cut in both arrangements" with scenarios {
 
 test "one-sided material needs another cut to make a mirror image" with scenarios {
   with_tool(() => {
-    expect run_command("s z").stdout.contains(" A  4 squares, flipped left to right")
+    two_sided = run_command("s z").stdout
+    expect two_sided.contains(" A  4 squares, flipped left to right")
+    expect two_sided.ends_with("The silhouettes are the same shape, so there's nothing to cut.\n")
     one_sided = run_command("s z --one-sided").stdout
     expect one_sided.contains("No cut has fewer than 2 pieces.") and not one_sided.contains("flip")
   })
@@ -71,8 +73,17 @@ test "bad input is refused" with scenarios {
       == refusal("typo: line 2, column 2: draw a square as #, and a gap as a period or a space")
     expect run_command("bar dot")
       == refusal("the silhouettes have 4 and 1 squares, and need the same number")
+    expect run_command("bar block --effort {Int.max_value()}")
+      == refusal("--effort is too large to count")
     for words in ["", "block --min-size 0", "block --effort 0", "block --show 0"] {
       expect run_command("bar {words}").exit_code == 2
     }
   })
+}
+
+test default_effort {
+  1       => 400
+  60      => 400
+  1000    => 24
+  100_000 => 1
 }

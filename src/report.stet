@@ -16,6 +16,10 @@ pub fn report(puzzle: Puzzle, outcome: Outcome, style: Style) -> Text {
 fn verdict(puzzle: Puzzle, outcome: Outcome) -> Text {
   limit = "Any cut needs at least {pieces(outcome.at_least)}"
   if outcome.cuts.first() is some(best) {
+    if best.pieces.size == 1 {
+      return "The silhouettes are the same shape, so there's nothing to cut."
+    }
+
     if best.pieces.size == outcome.at_least {
       return "No cut has fewer than {pieces(outcome.at_least)}."
     }
