@@ -23,3 +23,11 @@ expect_fewest 2 wide twelve
 { rectangle 3 3; echo; rectangle 4 4; } > three-and-four
 rectangle 5 5 > five
 expect_fewest 4 three-and-four five
+
+# The number of cores makes no difference to either search, but the seed does.
+shapes=$(dirname "$0")/../shapes
+STET_CORES=1 "$PROGRAM" "$shapes/teapot.txt" "$shapes/cat.txt" --effort 5 > one-core
+STET_CORES=4 "$PROGRAM" "$shapes/teapot.txt" "$shapes/cat.txt" --effort 5 > four-cores
+"$PROGRAM" "$shapes/teapot.txt" "$shapes/cat.txt" --effort 5 --seed 1 > other-seed
+cmp one-core four-cores
+if cmp -s one-core other-seed; then echo "--seed made no difference"; exit 1; fi
