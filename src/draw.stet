@@ -51,7 +51,12 @@ fn describe(orientation: Orientation) -> Text {
     else => "turned a quarter counterclockwise"
   }
 
-  if orientation.is_flipped { "flipped left to right, then {turn}" } else { turn }
+  if not orientation.is_flipped { return turn }
+  if orientation.turns == 0 {
+    "flipped left to right"
+  } else {
+    "flipped left to right, then {turn}"
+  }
 }
 
 fn Picture.new(shape: Shape, pieces: [List<Square>], style: Style) -> Picture {

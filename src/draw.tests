@@ -53,3 +53,9 @@ test name_of {
   701 => "ZZ"
   702 => "AAA"
 }
+
+test describe {
+  Orientation { is_flipped: false, turns: 0 } => "not turned"
+  Orientation { is_flipped: true, turns: 0 }  => "flipped left to right"
+  Orientation { is_flipped: true, turns: 2 }  => "flipped left to right, then turned halfway round"
+}

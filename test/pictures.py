@@ -60,7 +60,7 @@ def check_cut(text, first, second, min_size, is_one_sided):
     before = read_picture(lines, first)
     after = read_picture([line[width + GUTTER:] for line in lines] if is_side_by_side
                          else lines[height:], second)
-    legend = re.findall(r"^ ?([A-Z]+) +([\d,]+) squares?, (flipped left to right, then )?(.*)$",
+    legend = re.findall(r"^ ?([A-Z]+) +([\d,]+) squares?, (flipped left to right)?(?:, then )?(.*)$",
                         text, re.MULTILINE)
     assert heading.endswith(f": {len(before)} pieces")
     assert sorted(before) == sorted(after) == sorted(name for name, *_ in legend)
@@ -70,7 +70,7 @@ def check_cut(text, first, second, min_size, is_one_sided):
         assert not (flipped and is_one_sided)
         if flipped:
             piece = {(-x, y) for x, y in piece}
-        for _ in range(TURNS.index(turn)):
+        for _ in range(TURNS.index(turn or "not turned")):
             piece = {(-y, x) for x, y in piece}
         assert in_corner(piece) == in_corner(after[name])
     return len(before)
