@@ -1,15 +1,17 @@
+import random
 import ./bitboard { Fixed }
 import ./cut { Puzzle }
 import ./helpers { dense_puzzle, puzzle_of, random_puzzle }
 import ./model
+import ./shape { Shape, Square }
 
 type Area = Int where 1 <= it <= 9
 type SmallSize = Int where 1 <= it <= 3
 
 // Returns the size of the best cut's smallest piece, or none if there's no cut.
 fn best_size(puzzle: Puzzle, piece_count: Int, places: Int = 1) -> Int? {
-  laid = overlays.overlays_of<Fixed<1>>(puzzle)
-  var best = podium.empty_podium<Fixed<1>>(places), budget = Budget.new(1 << 50)
+  laid = overlays.overlays_of<Fixed<2>>(puzzle)
+  var best = podium.empty_podium<Fixed<2>>(places), budget = Budget.new(1 << 50)
   expect sweeper_for(laid).sweep(laid, piece_count, edit best, edit budget)
   cuts = best.cuts(laid)
   expect cuts.all(cut => cut.pieces.size == piece_count)
@@ -63,4 +65,41 @@ test "it says when the budget ran out, and never otherwise misses a cut" {
   }
 
   expect was_cut_short and was_complete
+}
+
+// Cuts a box into three pieces along two staircases, and heaps them up at random. Returns the
+// puzzle and the size of the smallest piece.
+fn planted(seed: Int, is_one_sided: Bool) -> (Puzzle, Int) {
+  var rng = random.new(seed), pieces = List.filled(3, List<Square>())
+  for y in 0..5 {
+    (left, right) = (1 + rng.below(3), 5 + rng.below(3))
+    for x in 0..8 {
+      pieces[Int(x >= left) + Int(x >= right)].push(Square { x, y })
+    }
+  }
+
+  var heap = List<Square>()
+  ways = moves.orientations(is_one_sided)
+  for piece in pieces {
+    turned = ways[rng.below(ways.size)].shape_of(piece).squares
+    x = rng.below(4)
+    var dropped = turned.map(square => Square { x: square.x + x, y: square.y })
+    while dropped.any(square => heap.has(square)) {
+      for edit square in dropped { square.y += 1 }
+    }
+
+    heap.append(dropped)
+  }
+
+  smallest = pieces.map(piece => piece.size).min() else panic("there are three pieces")
+  (
+    Puzzle { first: Shape.of(pieces.flatten()), second: Shape.of(heap), min_size: 1, is_one_sided },
+    smallest,
+  )
+}
+
+test "on a puzzle too large for the model, it does as well as a cut that was planted" {
+  seed = each(0..12)
+  (puzzle, smallest) = planted(seed, seed % 2 == 0)
+  expect best_size(puzzle, 3) is some(size) and size >= smallest
 }
