@@ -103,3 +103,32 @@ test "on a puzzle too large for the model, it does as well as a cut that was pla
   (puzzle, smallest) = planted(seed, seed % 2 == 0)
   expect best_size(puzzle, 3) is some(size) and size >= smallest
 }
+
+test "it doesn't rule out a number of pieces with less work than a whole sweep takes" {
+  laid = overlays.overlays_of<Fixed<1>>(
+    puzzle_of("#####/".repeat(5), "###.####/".repeat(3) + "....####")
+  )
+  sweeper = sweeper_for(laid)
+  var best = podium.empty_podium<Fixed<1>>(1), whole = Budget.new(1 << 50)
+  expect sweeper.sweep(laid, 3, edit best, edit whole) and best.piece_count() is none
+  for percent in 5..=200 by 5 {
+    var budget = Budget.new(whole.spent * percent / 100)
+    if sweeper.sweep(laid, 3, edit best, edit budget) { expect budget.spent >= whole.spent }
+  }
+
+  // This opening is the only job, so nothing else can hide that it was cut short.
+  var too_little = Budget.new(2)
+  expect not Sweeper { ..sweeper, openings: [sweeper.openings[0]] }.sweep(
+    laid,
+    3,
+    edit best,
+    edit too_little,
+  )
+}
+
+// The first patch reaches every square, so there are no gaps to guide the search.
+test "it agrees with the model when the silhouettes are the same" {
+  seed = each(0..24)
+  puzzle = random_puzzle(seed, 8 + seed % 3, 1, seed % 2 == 0)
+  check_against_model(Puzzle { ..puzzle, second: puzzle.first })
+}
