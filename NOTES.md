@@ -18,3 +18,9 @@
 ## Other rules
 - Two cuts count as one if they make the same set of pieces, however those are arranged.
 - A piece is described as flipped only if no turn would put it in its place.
+- With a minimum size of 1, a cut is always found, however low the effort.
+- The count of overlays measures work, and weights cheap and costly steps to do so. A run stops early
+  if it has tried everything, and on a very large puzzle it may go past `--effort`.
+- The two arrangements go side by side if they fit the terminal, or 100 columns in a pipe. Otherwise
+  the first goes above the second.
+- Pieces are named A to Z and then AA, AB and so on, from the largest down.
