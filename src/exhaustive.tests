@@ -1,7 +1,7 @@
 import random
 import ./bitboard { Fixed }
 import ./cut { Puzzle }
-import ./helpers { dense_puzzle, puzzle_of, random_puzzle }
+import ./helpers { dense_puzzle, patch_joining, puzzle_of, random_puzzle }
 import ./model
 import ./shape { Shape, Square }
 
@@ -131,4 +131,19 @@ test "it agrees with the model when the silhouettes are the same" {
   seed = each(0..24)
   puzzle = random_puzzle(seed, 8 + seed % 3, 1, seed % 2 == 0)
   check_against_model(Puzzle { ..puzzle, second: puzzle.first })
+}
+
+test "with no gaps left, the next square may still go to an old piece" {
+  // The first piece has square 1, so a new one that had square 0 would be too small.
+  bars = overlays.overlays_of<Fixed<1>>(puzzle_of("######", "######", 2))
+  choices = count_choices(bars)
+  var search = Search {
+    overlays: bars,
+    choices,
+    budget: Budget.new(1 << 50),
+    podium: podium.empty_podium<Fixed<1>>(1),
+  }
+
+  search.try_patch(plan.empty_plan(bars, 2, 2), patch_joining(bars, 1, 7), 1)
+  expect search.podium.piece_count() == 2
 }
