@@ -1,0 +1,14 @@
+###...##.........
+########.........
+########.........
+########.........
+########......###
+.######.......###
+.#######......###
+.##########...###
+.###########..###
+.###########..###
+.###########..###
+.############.###
+.################
+.###############.

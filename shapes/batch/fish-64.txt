@@ -1,0 +1,7 @@
+.....###......
+...#######..##
+.##.##########
+##..#########.
+##############
+.#########..##
+....####......

@@ -1,0 +1,11 @@
+......##..##..
+.....####.##..
+....########..
+..##########..
+##############
+.############.
+.##..####..##.
+.##..####..##.
+.############.
+.#####..#####.
+.#####..###...

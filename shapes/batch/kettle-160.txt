@@ -1,0 +1,12 @@
+.......##########...
+......###.......##..
+......###.......##..
+#.....###......###..
+###...############..
+.###.###############
+.###################
+..##################
+...#################
+....################
+.....###############
+.....###############

@@ -1,0 +1,6 @@
+######..
+########
+######.#
+########
+#######.
+.####...

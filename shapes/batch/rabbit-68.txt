@@ -1,0 +1,10 @@
+..#.##......
+..#.##......
+..####......
+######......
+#########...
+..########..
+..#########.
+...#########
+...#########
+..########..
