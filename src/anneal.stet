@@ -81,7 +81,7 @@ pub fn improve<B: Bitboard>(
     })
 
     for walker in walkers {
-      best.merge(overlays, walker.podium)
+      best.merge(overlays.puzzle, walker.podium)
       budget.spend(walker.budget.spent)
     }
   }
@@ -102,7 +102,7 @@ fn Walker.walk<B: Bitboard>(edit self, overlays: Overlays<B>, at_least: Int) {
     }
 
     @budget.spend(overlays.area)
-    @podium.offer(overlays, @draft.parts.map(part => part.squares))
+    @podium.offer(overlays.puzzle, @draft.parts.map(part => part.squares))
     @even_out(overlays)
   }
 }
@@ -112,7 +112,7 @@ fn Walker.next_goal<B: Bitboard>(self, overlays: Overlays<B>, at_least: Int) -> 
   puzzle = overlays.puzzle
   fewest = @podium.piece_count()
     else return Goal { piece_count: puzzle.most_pieces(), min_size: puzzle.min_size }
-  min_size = @podium.size_to_reach(overlays, fewest)
+  min_size = @podium.size_to_reach(puzzle, fewest)
   can_polish = fewest * min_size <= overlays.area
   if fewest > at_least and not (@role is :polisher and can_polish) {
     return Goal { piece_count: fewest - 1, min_size: puzzle.min_size }
@@ -192,7 +192,8 @@ fn Walker.update_costs<B: Bitboard>(edit self) {
 fn Walker.even_out<B: Bitboard>(edit self, overlays: Overlays<B>) {
   parts = @draft.parts
   if @podium.piece_count() != parts.size { return }
-  var again = plan.empty_plan(overlays, parts.size, @podium.size_to_reach(overlays, parts.size))
+  var again =
+    plan.empty_plan(overlays, parts.size, @podium.size_to_reach(overlays.puzzle, parts.size))
   for part in parts {
     if not again.add(overlays, part.patch, pick(part.squares, edit @rng)) {
       panic("a draft's pieces overlap")

@@ -9,7 +9,7 @@ fn annealed(puzzle: Puzzle, limit: Int, places: Int = 1) -> List<Cut> {
   laid = overlays.overlays_of<Fixed<1>>(puzzle)
   var best = podium.empty_podium<Fixed<1>>(places), budget = Budget.new(limit)
   improve(laid, 1, 0, edit best, edit budget)
-  best.cuts(laid)
+  best.cuts(laid.puzzle)
 }
 
 test "on small puzzles, it finds as few pieces as the model" {

@@ -19,7 +19,7 @@ pub fn offer_best<B: Bitboard>(
 ) {
   while assign(overlays, plan, edit budget) is some(pieces) {
     budget.spend(overlays.area)
-    best.offer(overlays, pieces)
+    best.offer(overlays.puzzle, pieces)
     plan.require_size(podium.smallest_size(pieces) + 1)
     if not plan.settle(overlays, edit budget) { return }
   }

@@ -47,14 +47,15 @@ pub fn Sweeper.sweep<B: Bitboard>(
     last_share = share
     outcomes = parallel.map(jobs, opening => {
       var search = Search { overlays, choices: @choices, budget: Budget.new(share), podium }
-      start = plan.empty_plan(overlays, piece_count, podium.size_to_reach(overlays, piece_count))
+      start =
+        plan.empty_plan(overlays, piece_count, podium.size_to_reach(overlays.puzzle, piece_count))
       search.try_patch(start, opening.patch, opening.square)
       (search.podium, search.budget)
     })
 
     var unfinished = List<Opening>()
     for at, (found, used) in outcomes {
-      podium.merge(overlays, found)
+      podium.merge(overlays.puzzle, found)
       budget.spend(used.spent)
       if used.is_spent() { unfinished.push(jobs[at]) }
     }
@@ -111,7 +112,7 @@ fn Search.try_patch<B: Bitboard>(edit self, take plan: Plan<B>, patch: Int, squa
 }
 
 fn Search.explore<B: Bitboard>(edit self, take plan: Plan<B>) {
-  plan.require_size(@podium.size_to_reach(@overlays, plan.slots.size + plan.spare))
+  plan.require_size(@podium.size_to_reach(@overlays.puzzle, plan.slots.size + plan.spare))
   if @budget.is_spent() or not plan.settle(@overlays, edit @budget) { return }
   if plan.spare == 0 {
     return assign.offer_best(@overlays, plan, edit @podium, edit @budget)

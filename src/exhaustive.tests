@@ -13,7 +13,7 @@ fn best_size(puzzle: Puzzle, piece_count: Int, places: Int = 1) -> Int? {
   laid = overlays.overlays_of<Fixed<2>>(puzzle)
   var best = podium.empty_podium<Fixed<2>>(places), budget = Budget.new(1 << 50)
   expect sweeper_for(laid).sweep(laid, piece_count, edit best, edit budget)
-  cuts = best.cuts(laid)
+  cuts = best.cuts(laid.puzzle)
   expect cuts.all(cut => cut.pieces.size == piece_count)
   cuts.first()?.pieces.last()?.squares.size
 }

@@ -56,14 +56,6 @@ pub fn overlays_of<B: Bitboard>(puzzle: Puzzle) -> Overlays<B> {
   overlays
 }
 
-// Returns where a board's squares lie in the first silhouette, and in the second.
-pub fn Overlays.places<B: Bitboard>(self, squares: B) -> (List<Square>, List<Square>) {
-  (
-    squares.within(@first).list().map(square => @puzzle.first.squares[square]),
-    squares.without(@first).list().map(square => @puzzle.second.squares[square - @area]),
-  )
-}
-
 pub inline fn Overlays.only<B: Bitboard>(self, square: Int) -> B {
   var board = copy @nothing
   board.add(square)

@@ -1,13 +1,12 @@
 // Keeps the best few cuts that a search has found. The fewest pieces win, and then the cut whose
 // smallest piece is largest.
 import ./bitboard { Bitboard }
-import ./cut { Cut, Piece }
+import ./cut { Cut, Piece, Puzzle }
 import ./moves
-import ./overlays { Overlays }
 import ./shape { Square }
 
-// Each piece is a board with its squares in both silhouettes. `kinds` is the same for any two cuts
-// that make the same pieces.
+// Each piece is a board with its squares in both silhouettes, numbered as in overlays.stet. `kinds`
+// is the same for any two cuts that make the same pieces.
 type Entry<B> { pieces: List<B>, smallest: Int, kinds: List<Kind> }
 type Kind = List<(Int, Int)>
 
@@ -23,21 +22,20 @@ pub fn empty_podium<B>(places: Int) -> Podium<B> {
 pub fn Podium.piece_count(self) -> Int? { @entries.first()?.pieces.size }
 
 // Returns how large a cut's smallest piece has to be for it to win a place.
-pub fn Podium.size_to_reach(self, overlays: Overlays<B>, piece_count: Int) -> Int {
+pub fn Podium.size_to_reach(self, puzzle: Puzzle, piece_count: Int) -> Int {
   if @entries.size == @places and @piece_count() == piece_count {
     @entries[@places - 1].smallest + 1
   } else {
-    overlays.puzzle.min_size
+    puzzle.min_size
   }
 }
 
-pub fn Podium.offer<B: Bitboard>(edit self, overlays: Overlays<B>, pieces: List<B>) {
+pub fn Podium.offer<B: Bitboard>(edit self, puzzle: Puzzle, pieces: List<B>) {
   if @piece_count() is some(fewest) and pieces.size > fewest { return }
   smallest = smallest_size(pieces)
-  if smallest < @size_to_reach(overlays, pieces.size) { return }
+  if smallest < @size_to_reach(puzzle, pieces.size) { return }
 
-  is_one_sided = overlays.puzzle.is_one_sided
-  kinds = pieces.map(piece => kind_of(overlays.places(piece).0, is_one_sided)).sorted()
+  kinds = pieces.map(piece => kind_of(places(puzzle, piece).0, puzzle.is_one_sided)).sorted()
   if @entries.any(entry => entry.kinds == kinds) { return }
   if @piece_count() != pieces.size { @entries.clear() }
   place = @entries.partition_point(entry => entry.smallest >= smallest)
@@ -45,24 +43,34 @@ pub fn Podium.offer<B: Bitboard>(edit self, overlays: Overlays<B>, pieces: List<
   @entries.truncate(@places)
 }
 
-pub fn Podium.merge<B: Bitboard>(edit self, overlays: Overlays<B>, other: Podium<B>) {
-  for entry in other.entries { @offer(overlays, entry.pieces) }
+pub fn Podium.merge<B: Bitboard>(edit self, puzzle: Puzzle, other: Podium<B>) {
+  for entry in other.entries { @offer(puzzle, entry.pieces) }
 }
 
 // Each cut is checked against the rules here, and has its largest piece first.
-pub fn Podium.cuts<B: Bitboard>(self, overlays: Overlays<B>) -> List<Cut> {
+pub fn Podium.cuts<B: Bitboard>(self, puzzle: Puzzle) -> List<Cut> {
   @entries.map(entry => {
     pieces = entry.pieces.sorted_by(piece => -piece.count()).map(piece => {
-      (from, to) = overlays.places(piece)
+      (from, to) = places(puzzle, piece)
       Piece.new(from, moves.simplest_move(from, to) else panic("a piece changed its shape"))
     })
 
-    Cut.of(overlays.puzzle, pieces) else panic("the search found a cut that breaks a rule")
+    Cut.of(puzzle, pieces) else panic("the search found a cut that breaks a rule")
   })
 }
 
 pub fn smallest_size<B: Bitboard>(pieces: [B]) -> Int {
   pieces.map(piece => piece.count() / 2).min() else panic("a cut has a piece")
+}
+
+// Returns where a piece's squares lie in the first silhouette, and in the second.
+fn places<B: Bitboard>(puzzle: Puzzle, piece: B) -> (List<Square>, List<Square>) {
+  squares = piece.list()
+  area = puzzle.first.area()
+  (
+    squares.filter(square => square < area).map(square => puzzle.first.squares[square]),
+    squares.filter(square => square >= area).map(square => puzzle.second.squares[square - area]),
+  )
 }
 
 // Describes a piece in a way that doesn't depend on how it lies.

@@ -1,5 +1,6 @@
 import ./bitboard { Fixed }
 import ./helpers { puzzle_of }
+import ./overlays
 
 // Offers cuts of a bar of 8 into itself, and returns the sizes of the pieces in those that are
 // kept.
@@ -8,7 +9,7 @@ fn kept(offers: [List<Int>], places: Int, min_size: Int = 1) -> List<List<Int>> 
   var podium = empty_podium<Fixed<1>>(places)
   for sizes in offers {
     var start = 0
-    podium.offer(bars, sizes.map(size => {
+    podium.offer(bars.puzzle, sizes.map(size => {
       var piece = copy bars.nothing
       for square in start..start + size {
         piece.add(square)
@@ -20,7 +21,7 @@ fn kept(offers: [List<Int>], places: Int, min_size: Int = 1) -> List<List<Int>> 
     }))
   }
 
-  podium.cuts(bars).map(cut => cut.pieces.map(piece => piece.squares.size))
+  podium.cuts(bars.puzzle).map(cut => cut.pieces.map(piece => piece.squares.size))
 }
 
 test "fewer pieces win, and then a larger smallest piece" {

@@ -41,5 +41,5 @@ fn solve_on<B: Bitboard>(puzzle: Puzzle, settings: Settings) -> Outcome {
     anneal.improve(laid, at_least, settings.seed, edit best, edit rest)
   }
 
-  Outcome { cuts: best.cuts(laid), at_least, overlays_tried: budget.spent + rest.spent }
+  Outcome { cuts: best.cuts(puzzle), at_least, overlays_tried: budget.spent + rest.spent }
 }
