@@ -163,7 +163,7 @@ fn cell_of(square: Square, shape: Shape) -> Int { square.y * shape.width + squar
 fn cell_count(shape: Shape) -> Int { shape.width * shape.height }
 
 // Numbers the squares, and finds their neighbors.
-fn lay_out<B: Bitboard>(puzzle: Puzzle) -> Overlays<B> {
+pub fn lay_out<B: Bitboard>(puzzle: Puzzle) -> Overlays<B> {
   area = puzzle.first.area()
   nothing = B.with_room(2 * area)
   var overlays = Overlays {

@@ -1,0 +1,175 @@
+// Where the squares of both silhouettes lie: which are neighbors, and where a move carries each.
+import ../cut { Puzzle }
+import ../moves { Orientation }
+import ../shape { Shape, Square }
+import ./board { Board, Half, Side }
+
+// Both silhouettes lie on a ring of this many cells, so a sum of cells is meant to wrap around.
+const cell_count = 1 << 14
+
+// `way` is an orientation's place in `moves.orientations`. A square's partner is in the cell that's
+// `shifts[side]` on from where that orientation puts the square.
+pub data Move { shifts: [u16; 2], way: Way }
+pub type Way = u8 where it < 8
+
+// Each silhouette's squares are in reading order, and are shared evenly among its words, so that a
+// word is a band across the silhouette. The number 128 * n stands for no square.
+pub type Grid<n> {
+  pub readonly puzzle: Puzzle,
+  pub readonly area: Int,
+  pub readonly per_word: Int,
+  pub readonly all: Board<n>,
+  singles: [Board<n>; 128 * n + 1],
+  neighbors: [Board<n>; 128 * n],
+  links: Board<n>,  // The squares whose neighbor to the right is the next bit in the word.
+
+  // A *run* is some squares in a row that are joined by links. No two of them share any other
+  // neighbor, so all those neighbors are the XOR of two entries here: [side][word][bit] is the XOR
+  // of those of the word's squares below that bit.
+  beside_runs: [[[Half<n>; 65]; n]; 2],
+  stride: Int,
+  cells: [[u16; 128 * n]; 8],
+  square_in: [u16; cell_count],
+}
+
+// Is there room for the silhouettes' boxes on the ring?
+pub fn has_room_for(puzzle: Puzzle) -> Bool { stride_for(puzzle) <= (cell_count / 2).isqrt() }
+
+// A move that lays any square on the other silhouette leaves the rest within this distance of every
+// square there. So none of them can land on a wrong one by wrapping around.
+fn stride_for(puzzle: Puzzle) -> Int {
+  max(puzzle.first.width, puzzle.first.height) + max(puzzle.second.width, puzzle.second.height)
+}
+
+pub fn Grid.new<n>(puzzle: Puzzle) -> Box<Grid<n>> {
+  require puzzle.first.area() == puzzle.second.area(), puzzle.first.area() <= 64 * n
+
+  if not has_room_for(puzzle) { panic("the silhouettes are too wide for the fast search") }
+  nothing = Board.empty<n>()
+  var grid = Box.of(Grid<n> {
+    puzzle,
+    area: puzzle.first.area(),
+    per_word: puzzle.first.area().ceil_div(n),
+    all: nothing,
+    singles: [nothing; 128 * n + 1],
+    neighbors: [nothing; 128 * n],
+    links: nothing,
+    beside_runs: [[[Half.empty<n>(); 65]; n]; 2],
+    stride: stride_for(puzzle),
+    cells: [[u16(0); 128 * n]; 8],
+    square_in: [u16(128 * n); cell_count],
+  })
+
+  grid.add_silhouette(0, puzzle.first)
+  grid.add_silhouette(1, puzzle.second)
+  grid
+}
+
+// Returns the number of the square that's at this place in a silhouette's list.
+pub inline fn Grid.number<n>(self, side: Side, index: Int) -> Int {
+  64 * (n * side + index / @per_word) + index % @per_word
+}
+
+// Does the opposite, for a square of a Half.
+pub inline fn Grid.index<n>(self, square: Int) -> Int { (square >> 6) * @per_word + (square & 63) }
+
+pub inline fn Grid.side<n>(self, square: Int) -> Side { Int(square >= 64 * n) }
+pub inline fn Grid.only<n>(self, square: Int) -> Board<n> { @singles[square] }
+pub inline fn Grid.beside<n>(self, square: Int) -> Board<n> { @neighbors[square] }
+
+// Returns the move that lays square a of the first silhouette on square b of the second.
+pub inline fn Grid.move_joining<n>(self, way: Way, a: Int, b: Int) -> Move {
+  Move { way, shifts: [@home(b) -% @cells[way][a], @home(a) -% @cells[way][b]] }
+}
+
+// Returns where a move lays a square, which may be on no square at all.
+pub inline fn Grid.partner<n>(self, move: Move, square: Int) -> Int {
+  @partner_from(move, @side(square), square)
+}
+
+// This is quicker where the side is known.
+pub inline fn Grid.partner_from<n>(self, move: Move, side: Side, square: Int) -> Int {
+  Int(@square_in[(@cells[move.way][square] +% move.shifts[side]) % cell_count])
+}
+
+pub inline fn Grid.with_partners<n>(self, move: Move, squares: Board<n>) -> Board<n> {
+  squares.plus(@partners(move, 0, squares.half(0))).plus(@partners(move, 1, squares.half(1)))
+}
+
+pub inline fn Grid.partners<n>(self, move: Move, side: Side, squares: Half<n>) -> Board<n> {
+  var found = Board.empty<n>()
+  squares.each_square(square => {
+    found = found.plus(@singles[@partner_from(move, side, 64 * n * side + square)])
+  })
+
+  found
+}
+
+// Returns the squares of `region` that are joined to `start`, which has to be within it. It takes a
+// whole run at each step.
+pub inline fn Grid.flood<n>(self, side: Side, start: Half<n>, region: Half<n>) -> Half<n> {
+  var left = copy region, touched = copy start
+  loop {
+    for k in 0..n {
+      word = region.words[k]
+      links = @links.words[n * side + k] & word & (word >> 1)
+      (firsts, lasts) = (~(links <<% 1), ~links)
+      var waiting = touched.words[k] & left.words[k]
+      while waiting != 0 {
+        up_to = waiting ^ (waiting - 1)
+        low = 63 - ((firsts & up_to) | 1).leading_zeros()
+        ends = lasts & (waiting | (0 -% waiting))
+        (from, to) = (@beside_runs[side][k][low], @beside_runs[side][k][ends.trailing_zeros() + 1])
+        for j in 0..n { touched.words[j] |= from.words[j] ^ to.words[j] }
+        left.words[k] &= ~((ends ^ (ends -% 1)) & (u64.max_value() <<% low))
+        waiting = touched.words[k] & left.words[k]
+      }
+    }
+
+    if n == 1 or touched.within(left).is_empty() { return region.without(left) }
+  }
+}
+
+// The cell that a square is in.
+inline fn Grid.home<n>(self, square: Int) -> u16 {
+  @cells[0][square] +% u16(cell_count / 2 * @side(square))
+}
+
+fn Grid.add_silhouette<n>(edit self, side: Side, shape: Shape) {
+  ways = moves.orientations(false)
+  for index, square in shape.squares {
+    number = @number(side, index)
+    @singles[number].add(number)
+    @all.add(number)
+    for at, way in ways {
+      turned = (if side == 0 { way } else { way.inverse() }).apply(square)
+      @cells[at][number] = u16.wrap(turned.y * @stride + turned.x)
+    }
+
+    @square_in[@home(number) % cell_count] = u16(number)
+    if square.x > 0 { @join(number, 1) }
+    if square.y > 0 { @join(number, @stride) }
+  }
+
+  for k in 0..n {
+    for bit in 0..64 {
+      number = 64 * (n * side + k) + bit
+      var others = copy @neighbors[number]
+      if @links.has(number) { others = others.without(@singles[number + 1]) }
+      if bit > 0 and @links.has(number - 1) { others = others.without(@singles[number - 1]) }
+      for j in 0..n {
+        @beside_runs[side][k][bit + 1].words[j] =
+          @beside_runs[side][k][bit].words[j] ^ others.half(side).words[j]
+      }
+    }
+  }
+}
+
+// Joins a square to the one that's so many cells before it, if there is one.
+fn Grid.join<n>(edit self, square: Int, cells_back: Int) {
+  other = Int(@square_in[(@home(square) -% u16(cells_back)) % cell_count])
+  if other == 128 * n { return }
+  @neighbors[square].add(other)
+  @neighbors[other].add(square)
+  if cells_back == 1 and other >> 6 == square >> 6 { @links.add(other) }
+}
