@@ -1,7 +1,7 @@
 // Sets of squares for the fast search, with n words for each silhouette.
 //
-// Unlike a plain bitboard, each silhouette starts on a word of its own, so that it can be counted or
-// flooded by itself. An operation on a whole board is one vector instruction.
+// Unlike a plain bitboard, each silhouette starts on a word of its own, so that it can be counted
+// or flooded by itself. An operation on a whole board is one vector instruction.
 
 // Which silhouette: 0 for the first, and 1 for the second.
 pub type Side = Int where 0 <= it <= 1
@@ -30,7 +30,9 @@ pub inline fn Board.has<n>(self, square: Int) -> Bool {
   (@words[square >> 6] >> (square & 63)) & 1 != 0
 }
 
-pub inline fn Board.add<n>(edit self, square: Int) { @words[square >> 6] |= u64(1) << (square & 63) }
+pub inline fn Board.add<n>(edit self, square: Int) {
+  @words[square >> 6] |= u64(1) << (square & 63)
+}
 
 pub inline fn Board.plus<n>(self, other: Board<n>) -> Board<n> {
   var words = [u64(0); 2 * n]

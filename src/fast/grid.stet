@@ -1,16 +1,19 @@
 // Where the squares of both silhouettes lie: which are neighbors, and where a move carries each.
+import ../bitboard { Bitboard, Fixed }
 import ../cut { Puzzle }
 import ../moves { Orientation }
 import ../shape { Shape, Square }
 import ./board { Board, Half, Side }
 
 // Both silhouettes lie on a ring of this many cells, so a sum of cells is meant to wrap around.
-const cell_count = 1 << 14
+pub const cell_count = 1 << 14
 
 // `way` is an orientation's place in `moves.orientations`. A square's partner is in the cell that's
 // `shifts[side]` on from where that orientation puts the square.
 pub data Move { shifts: [u16; 2], way: Way }
 pub type Way = u8 where it < 8
+
+pub type PlainBoard = Fixed<8>
 
 // Each silhouette's squares are in reading order, and are shared evenly among its words, so that a
 // word is a band across the silhouette. The number 128 * n stands for no square.
@@ -72,6 +75,16 @@ pub inline fn Grid.number<n>(self, side: Side, index: Int) -> Int {
 
 // Does the opposite, for a square of a Half.
 pub inline fn Grid.index<n>(self, square: Int) -> Int { (square >> 6) * @per_word + (square & 63) }
+
+// Numbers a board's squares as the plain search and the podium do.
+pub fn Grid.plain<n>(self, squares: Board<n>) -> PlainBoard {
+  var board = PlainBoard.with_room(2 * @area)
+  for side in 0..2 {
+    squares.half(side).each_square(square => board.add(@area * side + @index(square)))
+  }
+
+  board
+}
 
 pub inline fn Grid.side<n>(self, square: Int) -> Side { Int(square >= 64 * n) }
 pub inline fn Grid.only<n>(self, square: Int) -> Board<n> { @singles[square] }

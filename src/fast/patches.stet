@@ -1,0 +1,135 @@
+// The same patches as in overlays.stet, and in the same order. Only those that are large enough for
+// a piece are indexed.
+import ../moves
+import ./board { Board, Half, each_bit }
+import ./grid { Grid, Move, Way, cell_count }
+
+// The patches are numbered from the largest down. One more comes after them, which is empty.
+pub type PatchId = u16
+
+// A bit for each of 512 patches.
+pub type Row = [u64; 8]
+
+pub type Patches<n> {
+  pub readonly count: Int,
+  pub readonly squares: List<Board<n>>,
+  pub readonly moves: List<Move>,
+  pub readonly sizes: List<u8>,
+  from_size: List<Int>,  // How many patches have at least each size.
+
+  // For each 512 patches, the row that says which of them hold each square (see `row_of`).
+  pub readonly holders: List<[Row; 130 * n + 1]>,
+
+  // For each 64 patches, how many of the earlier ones hold each square.
+  holders_before: List<[u16; 128 * n]>,
+}
+
+// A count of squares has to fit in a byte.
+pub const max_area = 255
+
+// A word's rows have one on each side that's full. So looking for the lowest or the highest square
+// of an empty word leads to a row that rules out nothing.
+pub inline fn row_of(word: Int, bit: Int) -> Int { 65 * word + bit + 1 }
+
+// Returns none if there are too many to number.
+pub fn Patches.of<n>(grid: Grid<n>) -> Patches<n>? {
+  require grid.area <= max_area
+
+  var found = List<Found<n>>()
+  for way in 0..moves.orientations(grid.puzzle.is_one_sided).size {
+    find_patches(grid, u8(way), edit found)
+    if found.size >= u16.max_value() { return none }
+  }
+
+  found.sort_by_int(patch => -Int(patch.size))
+  usable = found.partition_point(patch => patch.size >= grid.puzzle.min_size)
+  var patches = Patches<n> {
+    count: found.size,
+    squares: List.filled(found.size + 1, Board.empty<n>()),
+    moves: found.map(patch => patch.move),
+    sizes: found.map(patch => patch.size),
+    from_size: List.filled_by(grid.area + 2, size => found.partition_point(p => p.size >= size)),
+    holders: List.filled(usable / 512 + 1, [[u64(0); 8]; 130 * n + 1]),
+    holders_before: List.filled(usable / 64 + 1, [u16(0); 128 * n]),
+  }
+
+  for id, patch in found {
+    patches.squares[id] = grid.with_partners(patch.move, Board.of(patch.squares, Half.empty<n>()))
+  }
+
+  patches.index(usable)
+  patches
+}
+
+// Returns how many patches have at least this many squares.
+pub inline fn Patches.at_least<n>(self, size: Int) -> Int {
+  @from_size[min(size, @from_size.size - 1)]
+}
+
+// Returns a bit for each of 64 patches, which is set if it holds the square.
+pub inline fn Patches.holder_bits<n>(self, square: Int, group: Int) -> u64 {
+  @holders[group >> 3][row_of(square >> 6, square & 63)][group & 7]
+}
+
+// Returns how many of the patches before `end` hold the square.
+pub inline fn Patches.count_holders<n>(self, square: Int, end: Int) -> Int {
+  Int(@holders_before[end >> 6][square])
+    + (@holder_bits(square, end >> 6) & below(end)).count_ones()
+}
+
+// Visits the patches before `end` that hold the square, in order.
+pub inline fn Patches.each_holder<n>(self, square: Int, end: Int, visit: fn(Int)) {
+  for group in 0..=end >> 6 {
+    wanted = if group == end >> 6 { below(end) } else { u64.max_value() }
+    each_bit(@holder_bits(square, group) & wanted, bit => visit(64 * group + bit))
+  }
+}
+
+// The bits for the patches that come before `end` in its group of 64.
+inline fn below(end: Int) -> u64 { (u64(1) << (end & 63)) - 1 }
+
+// A patch, with just its squares in the first silhouette.
+data Found<n> { squares: Half<n>, move: Move, size: u8 }
+
+fn find_patches<n>(grid: Grid<n>, way: Way, edit found: List<Found<n>>) {
+  // Each pair of squares meets under just one shift.
+  var overlaps = List<(Move, Half<n>)>(), place_of = List.filled(cell_count, u16(0))
+  grid.all.half(0).each_square(a => {
+    grid.all.half(1).each_square(b => {
+      move = grid.move_joining(way, a, 64 * n + b)
+      edit place = place_of[move.shifts[0] % cell_count]
+      if place == 0 {
+        overlaps.push((move, Half.empty<n>()))
+        place = u16(overlaps.size)
+      }
+
+      overlaps[place - 1].1.words[a >> 6] |= u64(1) << (a & 63)
+    })
+  })
+
+  for (move, overlap) in overlaps {
+    var left = copy overlap
+    while not left.is_empty() {
+      part = grid.flood(0, left.lowest(), left)
+      left = left.without(part)
+      found.push(Found { squares: part, move, size: u8(part.count()) })
+    }
+  }
+}
+
+fn Patches.index<n>(edit self, usable: Int) {
+  for edit rows in @holders {
+    for word in 0..=2 * n { rows[row_of(word, -1)] = [u64.max_value(); 8] }
+  }
+
+  var seen = [u16(0); 128 * n]
+  for id, squares in @squares[..usable] {
+    edit rows = @holders[id / 512]
+    squares.each_square(square => {
+      rows[row_of(square >> 6, square & 63)][id / 64 % 8] |= u64(1) << (id % 64)
+      seen[square] += 1
+    })
+
+    if id % 64 == 63 { @holders_before[id / 64 + 1] = seen }
+  }
+}

@@ -1,0 +1,52 @@
+import ../cut { Puzzle }
+import ../helpers { dense_puzzle, puzzle_of, random_puzzle }
+import ../overlays
+import ./grid { PlainBoard }
+
+type Area = Int where 1 <= it <= 24
+type SmallSize = Int where 1 <= it <= 5
+
+fn check_against_plain<n>(puzzle: Puzzle) {
+  (laid, plain) = (Grid.new<n>(puzzle), overlays.overlays_of<PlainBoard>(puzzle))
+  patches = Patches.of(laid) else panic("there are few patches")
+  expect patches.count == plain.patches.size
+  ways = moves.orientations(false)
+  for id, patch in plain.patches {
+    expect laid.plain(patches.squares[id]) == patch.squares and patches.sizes[id] == patch.size
+    expect ways[patches.moves[id].way] == patch.orientation
+  }
+
+  for size in [puzzle.min_size, puzzle.min_size + 2, laid.area + 9] {
+    for square in 0..2 * laid.area by 3 {
+      var expected = List<Int>(), found = List<Int>()
+      plain.each_holder(square, size, id => {
+        expected.push(id)
+        true
+      })
+
+      number = laid.number(square / laid.area, square % laid.area)
+      patches.each_holder(number, patches.at_least(size), id => found.push(id))
+      expect found == expected
+      expect patches.count_holders(number, patches.at_least(size)) == expected.size
+    }
+  }
+}
+
+test "the patches and their index are the plain ones" (
+  seed: Int,
+  area: Area,
+  min_size: SmallSize,
+  is_one_sided: Bool,
+) {
+  check_against_plain<1>(random_puzzle(seed, area, min_size, is_one_sided))
+  check_against_plain<4>(dense_puzzle(seed, area, min_size, is_one_sided))
+}
+
+test "so they are with thousands of patches" {
+  check_against_plain<2>(random_puzzle(1, 70, 2, false))
+}
+
+test "scattered squares have too many patches to number" {
+  scattered = "{"#.".repeat(10)}/" + "{".#".repeat(10)}/"
+  expect Patches.of(Grid.new<2>(puzzle_of(scattered.repeat(5), scattered.repeat(5)))) is none
+}
