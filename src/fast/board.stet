@@ -109,6 +109,19 @@ pub inline fn Half.each_square<n>(self, visit: fn(Int)) {
   for k in 0..n { each_bit(@words[k], bit => visit(64 * k + bit)) }
 }
 
+// Tries the squares from the lowest up.
+pub inline fn Half.first_where<n>(self, is_wanted: fn(Int) -> Bool) -> Int? {
+  for k in 0..n {
+    var left = @words[k]
+    while left != 0 {
+      if is_wanted(64 * k + left.trailing_zeros()) { return 64 * k + left.trailing_zeros() }
+      left &= left - 1
+    }
+  }
+
+  none
+}
+
 pub inline fn each_bit(word: u64, visit: fn(Int)) {
   var left = word
   while left != 0 {
