@@ -7,7 +7,8 @@ import parallel
 import ./assign
 import ./bitboard { Bitboard }
 import ./budget { Budget }
-import ./moves
+import ./cut { Puzzle }
+import ./moves { Orientation }
 import ./overlays { Overlays }
 import ./plan { Plan }
 import ./podium { Podium }
@@ -68,19 +69,23 @@ pub fn Sweeper.sweep<B: Bitboard>(
 
 // If the other silhouette is symmetric, turning it over or around gives the same pieces with other
 // moves. So of the orientations in which it looks the same from here, only one is needed.
-fn openings_at<B: Bitboard>(overlays: Overlays<B>, square: Int) -> List<Opening> {
-  puzzle = overlays.puzzle
-  var looks = Set<shape.Shape>(), found = List<Opening>()
-  needed = moves.orientations(puzzle.is_one_sided).filter(way => {
+pub fn needed_orientations(puzzle: Puzzle, is_from_first: Bool) -> List<Orientation> {
+  var looks = Set<shape.Shape>()
+  moves.orientations(puzzle.is_one_sided).filter(way => {
     looks.add(
-      if square < overlays.area {
+      if is_from_first {
         way.inverse().shape_of(puzzle.second.squares)
       } else {
         way.shape_of(puzzle.first.squares)
       }
     )
   })
+}
 
+fn openings_at<B: Bitboard>(overlays: Overlays<B>, square: Int) -> List<Opening> {
+  puzzle = overlays.puzzle
+  needed = needed_orientations(puzzle, square < overlays.area)
+  var found = List<Opening>()
   overlays.each_holder(square, puzzle.min_size, patch => {
     if needed.has(overlays.patches[patch].orientation) { found.push(Opening { patch, square }) }
     true

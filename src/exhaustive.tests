@@ -1,6 +1,5 @@
 import random
 import ./bitboard { Fixed }
-import ./cut { Puzzle }
 import ./helpers { dense_puzzle, patch_joining, puzzle_of, random_puzzle }
 import ./model
 import ./shape { Shape, Square }

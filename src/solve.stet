@@ -4,6 +4,7 @@ import ./bitboard { Bitboard, Fixed, Long }
 import ./budget { Budget }
 import ./cut { Cut, Puzzle }
 import ./exhaustive
+import ./fast/solve as fast
 import ./overlays
 import ./podium
 
@@ -15,6 +16,10 @@ pub data Settings { overlays: Positive, cuts_to_keep: Positive, seed: Int }
 pub data Outcome { cuts: List<Cut>, at_least: Int, overlays_tried: Int }
 
 pub fn solve(puzzle: Puzzle, settings: Settings) -> Outcome {
+  fast.solve(puzzle, settings) else plain_solve(puzzle, settings)
+}
+
+pub fn plain_solve(puzzle: Puzzle, settings: Settings) -> Outcome {
   match 2 * puzzle.first.area() {
     ..=128 => solve_on<Fixed<2>>(puzzle, settings)
     ..=256 => solve_on<Fixed<4>>(puzzle, settings)

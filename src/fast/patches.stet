@@ -15,7 +15,8 @@ pub type Patches<n> {
   pub readonly squares: List<Board<n>>,
   pub readonly moves: List<Move>,
   pub readonly sizes: List<u8>,
-  from_size: List<Int>,  // How many patches have at least each size.
+  pub readonly upper_half: u64,  // The bits for the first half of a word's squares.
+  from_size: List<Int>,          // How many patches have at least each size.
 
   // For each 512 patches, the row that says which of them hold each square (see `row_of`).
   pub readonly holders: List<[Row; 130 * n + 1]>,
@@ -49,6 +50,7 @@ pub fn Patches.of<n>(grid: Grid<n>) -> Patches<n>? {
     moves: found.map(patch => patch.move),
     sizes: found.map(patch => patch.size),
     from_size: List.filled_by(grid.area + 2, size => found.partition_point(p => p.size >= size)),
+    upper_half: (u64(1) << (grid.per_word / 2)) - 1,
     holders: List.filled(usable / 512 + 1, [[u64(0); 8]; 130 * n + 1]),
     holders_before: List.filled(usable / 64 + 1, [u16(0); 128 * n]),
   }

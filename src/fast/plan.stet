@@ -39,8 +39,8 @@ pub inline fn Plan.spare<n>(self) -> Int { @room.size - @used }
 // The plan has to be settled again afterward.
 pub inline fn Plan.require_size<n>(edit self, size: Int) { @min_size = max(@min_size, size) }
 
-// Makes this plan into `parent` with one more slot, which lies in a patch and has one of its squares.
-// Like `give`, it returns false if the square or its partner is taken.
+// Makes this plan into `parent` with one more slot, which lies in a patch and has one of its
+// squares. Like `give`, it returns false if the square or its partner is taken.
 pub inline fn Plan.follow<n>(
   edit self,
   grid: Grid<n>,
@@ -74,6 +74,25 @@ pub inline fn Plan.follow<n>(
   (@used, @taken, @given) = (parent.used + 1, parent.taken.plus(own), parent.given)
   @min_size = parent.min_size
   true
+}
+
+// Returns false if a last piece in this patch would leave a square out of everyone's reach.
+// `partner` is one of the two squares that it would start with.
+pub inline fn Plan.may_finish_with<n>(
+  self,
+  grid: Grid<n>,
+  patch: Board<n>,
+  move: Move,
+  partner: Int,
+) -> Bool {
+  var lost = Board.empty<n>(), gaps = copy grid.all
+  side = grid.side(partner)
+  for slot in @slots() {
+    lost = lost.plus(partners_of(grid, move, slot.seed[0], slot.seed[1]))
+    gaps = gaps.without(slot.reach.without(grid.only(grid.partner_from(slot.move, side, partner))))
+  }
+
+  patch.without(lost).has_all(gaps)
 }
 
 // The square has to be within the slot's reach. If this returns false, the plan is of no more use.

@@ -1,0 +1,207 @@
+// Tries every choice of moves, in the same order and for the same budget as ../exhaustive.stet.
+//
+// Most of that budget goes on choices that fail at once. Here they're charged for without being
+// made.
+import parallel
+import ../budget { Budget }
+import ../exhaustive as plain
+import ../moves
+import ../podium { Podium }
+import ./assign
+import ./board { Board, Side }
+import ./covers
+import ./grid { Grid, PlainBoard }
+import ./patches { Patches }
+import ./plan { Plan }
+
+// `scarce_first` has every square, from the one that's hardest to cover.
+pub type Sweeper { scarce_first: List<u16>, openings: List<Opening> }
+data Opening { patch: Int, square: Int }
+
+type Search<n> {
+  grid: read Grid<n>,
+  patches: read Patches<n>,
+  scarce_first: [u16],
+  piece_count: Int,
+  size_to_reach: Int,
+  budget: Budget,
+  podium: Podium<PlainBoard>,
+}
+
+pub fn sweeper_for<n>(grid: Grid<n>, patches: Patches<n>) -> Sweeper {
+  var choices = [0; 128 * n], scarce_first = List<u16>()
+  for id in 0..patches.at_least(grid.puzzle.min_size) {
+    patches.squares[id].each_square(square => choices[square] += patches.sizes[id])
+  }
+
+  grid.all.each_square(square => scarce_first.push(u16(square)))
+  scarce_first.sort_by_int(square => choices[square])
+  in_first = openings_in(grid, patches, scarce_first, 0)
+  in_second = openings_in(grid, patches, scarce_first, 1)
+  Sweeper {
+    scarce_first,
+    openings: if in_first.size <= in_second.size { in_first } else { in_second },
+  }
+}
+
+pub fn Sweeper.sweep<n>(
+  self,
+  grid: Grid<n>,
+  patches: Patches<n>,
+  piece_count: Int,
+  edit podium: Podium<PlainBoard>,
+  edit budget: Budget,
+) -> Bool {
+  var jobs = copy @openings, last_share = 0
+  while not jobs.is_empty() {
+    share = budget.left() / jobs.size
+    if share <= last_share * 3 / 2 { return false }
+    last_share = share
+    outcomes = parallel.map(jobs, opening => {
+      var search = Search {
+        grid,
+        patches,
+        scarce_first: @scarce_first,
+        piece_count,
+        size_to_reach: podium.size_to_reach(grid.puzzle, piece_count),
+        budget: Budget.new(share),
+        podium,
+      }
+
+      start = Plan.new<n>(piece_count, search.size_to_reach)
+      var plans = List.filled(piece_count, start)
+      search.try_patch(start, opening.patch, opening.square, edit plans)
+      (search.podium, search.budget)
+    })
+
+    var unfinished = List<Opening>()
+    for at, (found, used) in outcomes {
+      podium.merge(grid.puzzle, found)
+      budget.spend(used.spent)
+      if used.is_spent() { unfinished.push(jobs[at]) }
+    }
+
+    jobs = unfinished
+  }
+
+  true
+}
+
+fn openings_in<n>(
+  grid: Grid<n>,
+  patches: Patches<n>,
+  scarce_first: [u16],
+  side: Side,
+) -> List<Opening> {
+  square: Int = scarce_first.first_where(square => grid.side(square) == side)
+    else panic("a silhouette has a square")
+  (ways, needed) = (moves.orientations(false), plain.needed_orientations(grid.puzzle, side == 0))
+  var found = List<Opening>()
+  patches.each_holder(square, patches.at_least(grid.puzzle.min_size), patch => {
+    if needed.has(ways[patches.moves[patch].way]) { found.push(Opening { patch, square }) }
+  })
+
+  found
+}
+
+inline fn Search.scarcest<n>(self, squares: Board<n>) -> Int {
+  @scarce_first.first_where(square => squares.has(square)) else panic("there is a square to pick")
+}
+
+// Tries a new piece that lies in `patch` and has `square`. Here and below, `plans` has one to work
+// in for each spare piece.
+simd fn Search.try_patch<n>(
+  edit self,
+  plan: Plan<n>,
+  patch: Int,
+  square: Int,
+  edit plans: [Plan<n>],
+) {
+  if plans[0].follow(@grid, plan, @patches.squares[patch], @patches.moves[patch], square) {
+    @explore(edit plans[0], edit plans[1..])
+  }
+}
+
+simd fn Search.explore<n>(edit self, edit plan: Plan<n>, edit plans: [Plan<n>]) {
+  plan.require_size(@size_to_reach)
+  if @budget.is_spent() or not plan.settle(@grid, edit @budget) { return }
+  if plan.spare() == 0 {
+    assign.offer_best(@grid, plan, edit @podium, edit @budget)
+    @size_to_reach = @podium.size_to_reach(@grid.puzzle, @piece_count)
+    return
+  }
+
+  cover = plan.cover()
+  var gaps = @grid.all.without(cover.once), square = 0
+  if gaps.is_empty() {
+    undecided = @grid.all.without(plan.taken)
+    uncontested = undecided.without(cover.twice)
+    square = @scarcest(if uncontested.is_empty() { undecided } else { uncontested })
+    gaps = @grid.only(square)
+    @give_to_each(plan, square, edit plans)
+  } else {
+    square = @scarcest(gaps)
+  }
+
+  if plan.spare() == 1 {
+    @add_last_piece(plan, square, gaps, edit plans)
+  } else {
+    @add_piece(plan, square, gaps, edit plans)
+  }
+}
+
+fn Search.give_to_each<n>(edit self, plan: Plan<n>, square: Int, edit plans: [Plan<n>]) {
+  for at, slot in plan.slots() {
+    if not slot.reach.has(square) { continue }
+    var trial = copy plan
+    if trial.give(@grid, at, square) { @explore(edit trial, edit plans) }
+  }
+}
+
+simd fn Search.add_last_piece<n>(
+  edit self,
+  plan: Plan<n>,
+  square: Int,
+  gaps: Board<n>,
+  edit plans: [Plan<n>],
+) {
+  (grid, patches) = (@grid, @patches)
+  @budget.spend(1)
+  _ = covers.each_cover(patches, gaps, plan.min_size, patch => {
+    if @budget.is_spent() { return false }
+    move = patches.moves[patch]
+    partner = grid.partner(move, square)
+    if plan.may_finish_with(grid, patches.squares[patch], move, partner) {
+      @try_patch(plan, patch, square, edit plans)
+    } else {
+      // This is what settling would have spent before it found the gap.
+      @budget.spend(@piece_count * Int(not plan.taken.has(partner)))
+    }
+
+    true
+  })
+}
+
+simd fn Search.add_piece<n>(
+  edit self,
+  plan: Plan<n>,
+  square: Int,
+  gaps: Board<n>,
+  edit plans: [Plan<n>],
+) {
+  patches = @patches
+  (most, tried) = covers.most_covered(patches, gaps)
+  @budget.spend(tried / 16)
+  needed = gaps.count() - (plan.spare() - 1) * most
+  end = patches.at_least(max(plan.min_size, needed / 2))
+  var is_stopped = false
+  patches.each_holder(square, end, patch => {
+    if is_stopped { return }
+    @budget.spend(1)
+    squares = patches.squares[patch]
+    is_promising = squares.within(gaps).count() >= needed
+      and (plan.spare() > 2 or covers.can_one_cover(patches, gaps.without(squares), plan.min_size))
+    if is_promising { @try_patch(plan, patch, square, edit plans) }
+    is_stopped = @budget.is_spent()
+  })
+}
