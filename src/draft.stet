@@ -7,7 +7,7 @@ import ./overlays { Overlays, Patch }
 
 // Now and then a better patch is passed over, so that the same gap isn't always filled the same
 // way.
-const chance_to_overlook = 0.1
+pub const chance_to_overlook = 0.1
 
 // The squares come with their partners.
 pub data Part<B> { patch: Int, squares: B }

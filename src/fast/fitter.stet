@@ -1,0 +1,244 @@
+// Finds about the largest piece that fits on the bare squares, as `fill` in ../draft.stet does.
+//
+// That tries each patch that holds the square, in order, and grows a piece in each that passes a
+// rough test. Here only the patches that lay the square on a bare one are looked at, eight at a
+// time. Each gets an upper bound on its piece, and only those that might be the best so far are
+// grown. The rest are just counted, for the budget.
+import random { Rng }
+import ../budget { Budget }
+import ../draft { chance_to_overlook }
+import ../moves
+import ./board { Board, Half, Side }
+import ./grid { Grid }
+import ./patches { PatchId, Patches }
+
+// For the bound, the plane is wound onto a ring of 128 or 256 places, with this many to a row. Any
+// number would be right, and these keep squares that are near each other apart.
+fn ring_stride(n: Int) -> Int {
+  if n <= 2 { 12 } else { 19 }
+}
+
+pub type Fitter<n> {
+  ways: Int,
+
+  // For each square of the first silhouette and each of the second, the patch that lays one on the
+  // other in each orientation. It's the empty patch if that's too small for a piece.
+  joining: List<PatchId>,
+
+  // Where each orientation puts each square on the ring.
+  places: [[u8; 8]; 128 * n],
+}
+
+// Space to work in, with a lane for each patch that lays the square on a bare one.
+pub type Candidates<n> {
+  ids: [PatchId; 512 * n + 32],
+  in_first: [u8; 512 * n + 32],
+  in_second: [u8; 512 * n + 32],
+  bounds: [u8; 512 * n + 32],
+}
+
+// The squares are those in the silhouette that was being filled.
+pub data Fit<n> { patch: Int, squares: Half<n> }
+
+pub fn Fitter.new<n>(grid: Grid<n>, patches: Patches<n>) -> Fitter<n> {
+  ways = moves.orientations(grid.puzzle.is_one_sided)
+
+  // The last four are only there to be read past.
+  var joining = List.filled(grid.area * grid.area * ways.size + 4, u16(patches.count))
+  for id in 0..patches.at_least(grid.puzzle.min_size) {
+    move = patches.moves[id]
+    patches.squares[id].half(0).each_square(a => {
+      b = grid.partner_from(move, 0, a) - 64 * n
+      joining[(grid.index(a) * grid.area + grid.index(b)) * ways.size + move.way] = u16(id)
+    })
+  }
+
+  var places = [[u8(0); 8]; 128 * n]
+  for index in 0..grid.area {
+    for at, way in ways {
+      turned = [
+        way.apply(grid.puzzle.first.squares[index]),
+        way.inverse().apply(grid.puzzle.second.squares[index]),
+      ]
+      for side, square in turned {
+        places[grid.number(side, index)][at] = u8.wrap(square.y * ring_stride(n) + square.x)
+      }
+    }
+  }
+
+  Fitter { ways: ways.size, joining, places }
+}
+
+pub fn Candidates.new<n>() -> Candidates<n> {
+  zeros = [u8(0); 512 * n + 32]
+  Candidates { ids: [u16(0); 512 * n + 32], in_first: zeros, in_second: zeros, bounds: zeros }
+}
+
+// `room` is the bare squares that are joined to `square`, and has at least `min_size` of them.
+pub simd fn Fitter.best_fit<n>(
+  self,
+  grid: Grid<n>,
+  patches: Patches<n>,
+  bare: Board<n>,
+  room: Half<n>,
+  square: Int,
+  min_size: Int,
+  edit candidates: Candidates<n>,
+  edit rng: Rng,
+  edit budget: Budget,
+) -> Fit<n>? {
+  side = grid.side(square)
+  elsewhere = bare.half(1 - side)
+  lanes = @list(grid, patches, room, elsewhere, square, edit candidates)
+  start = grid.only(square).half(side)
+
+  var best: Fit<n>? = none, to_beat = u8(min_size - 1), from: PatchId = 0, uncounted: PatchId = 0
+  var grown = 0
+  while candidates.next(lanes, from, to_beat) is some(id) {
+    from = id + 1
+    within_reach = patches.squares[id].half(side).within(room)
+    free = grid.with_partner_in(patches.moves[id], side, within_reach, bare)
+    if free.count() <= to_beat { continue }
+    squares = grid.flood(side, start, free)
+    if squares.count() > to_beat and (best is none or not rng.chance(chance_to_overlook)) {
+      grown += candidates.count(lanes, uncounted, from, to_beat)
+      (best, to_beat, uncounted) = (Fit { patch: id, squares }, u8(squares.count()), from)
+    }
+  }
+
+  grown += candidates.count(lanes, uncounted, u16.max_value(), to_beat)
+
+  // The plain search goes on past the best patch while a larger piece could still fit.
+  large_enough = if to_beat < room.count() { patches.at_least(Int(to_beat) + 1) } else { 0 }
+  tested = patches.count_holders(square, max(Int(uncounted), large_enough))
+  budget.spend(1 + 2 * grown + tested / 4)
+  best
+}
+
+// Lists the candidates, and returns how many there are.
+inline fn Fitter.list<n>(
+  self,
+  grid: Grid<n>,
+  patches: Patches<n>,
+  room: Half<n>,
+  elsewhere: Half<n>,
+  square: Int,
+  edit candidates: Candidates<n>,
+) -> Int {
+  side = grid.side(square)
+  (near, far) = (64 * n * side, 64 * n * (1 - side))
+  place_mask = u8(64 * max(n, 2) - 1)
+
+  // The room goes on the ring in each orientation, with the square at place 0.
+  var rooms = [[u64(0); 8]; max(n, 2)]
+  origin = @places[square]
+  room.each_square(other => {
+    places = @places[near + other]
+    for w in 0..max(n, 2) {
+      for k in 0..8 {
+        place = u64((places[k] -% origin[k]) & place_mask)
+        rooms[w][k] |= if place >> 6 == u64(w) { u64(1) << Int(place & 63) } else { 0 }
+      }
+    }
+  })
+
+  // Squares that share a place might all fit.
+  var hidden = [u64(room.count()); 8]
+  for w in 0..max(n, 2) {
+    for k in 0..8 { hidden[k] -%= u64(rooms[w][k].count_ones()) }
+  }
+
+  var ring = [u64(0); 2 * max(n, 2)]
+  elsewhere.each_square(other => {
+    place = Int(@places[far + other][0] & place_mask)
+    ring[place >> 6] |= u64(1) << (place & 63)
+  })
+
+  for w in 0..max(n, 2) { ring[max(n, 2) + w] = ring[w] }
+
+  open = if side == 0 { Board.of(room, elsewhere) } else { Board.of(elsewhere, room) }
+  (own_step, other_step) = if side == 0 { (grid.area, 1) } else { (1, grid.area) }
+  joining = @joining[grid.index(square - near) * own_step * @ways..]
+  step = other_step * @ways
+  var lanes = 0
+  elsewhere.each_square(other => {
+    ids = joining[grid.index(other) * step..][..8]
+    var packed = [u64(0); 2 * n]
+    for at in 0..4 {
+      add_counts(edit packed, patches.squares[ids[at]].within(open), at)
+    }
+
+    if @ways == 8 {
+      for at in 4..8 {
+        add_counts(edit packed, patches.squares[ids[at]].within(open), at)
+      }
+    }
+
+    var in_first: u64 = 0, in_second: u64 = 0
+    for k in 0..n {
+      (in_first, in_second) = (in_first +% packed[k], in_second +% packed[n + k])
+    }
+
+    place = Int(@places[far + other][0] & place_mask)
+    var bounds = copy hidden
+    for w in 0..max(n, 2) {
+      (low, high) = (ring[(place >> 6) + w], ring[(place >> 6) + w + 1])
+      turned = (low >> (place & 63)) | ((high <<% 1) <<% (63 - (place & 63)))
+      for k in 0..8 { bounds[k] +%= u64((rooms[w][k] & turned).count_ones()) }
+    }
+
+    if lanes > 512 * n { panic("there is a lane for each square and orientation") }
+    for k in 0..8 { candidates.ids[lanes + k] = ids[k] }
+    for k in 0..8 { candidates.bounds[lanes + k] = u8.wrap(bounds[k]) }
+    candidates.in_first.store_le64(lanes, in_first)
+    candidates.in_second.store_le64(lanes, in_second)
+    lanes += @ways
+  })
+
+  for k in 0..32 { candidates.in_first[lanes + k] = 0 }
+  lanes
+}
+
+// Puts the count of each word in one of its lane's bytes.
+inline fn add_counts<n>(edit packed: [u64; 2 * n], squares: Board<n>, byte: Int) {
+  for k in 0..2 * n {
+    packed[k] |= u64(squares.words[k].count_ones()) <<% (8 * byte)
+  }
+}
+
+// Returns the first patch from `from` on whose piece might have more than `to_beat` squares.
+inline fn Candidates.next<n>(self, lanes: Int, from: PatchId, to_beat: u8) -> PatchId? {
+  var least = [u16.max_value(); 32]
+  for row in 0..16 * n {
+    if 32 * row >= lanes { break }
+    for k in 0..32 {
+      at = 32 * row + k
+      bound = min(@bounds[at], min(@in_first[at], @in_second[at]))
+      is_open = (@ids[at] >= from) & (bound > to_beat)
+      least[k] = min(least[k], if is_open { @ids[at] } else { u16.max_value() })
+    }
+  }
+
+  var id = u16.max_value()
+  for k in 0..32 { id = min(id, least[k]) }
+  if id == u16.max_value() { none } else { id }
+}
+
+// Counts the patches in from..to that pass the plain search's rough test.
+inline fn Candidates.count<n>(self, lanes: Int, from: PatchId, to: PatchId, to_beat: u8) -> Int {
+  var total = 0
+  for row in 0..16 * n {
+    if 32 * row >= lanes { break }
+    var passed: u32 = 0
+    for k in 0..32 {
+      at = 32 * row + k
+      is_counted =
+        (@ids[at] >= from) & (@ids[at] < to) & (min(@in_first[at], @in_second[at]) > to_beat)
+      passed |= if is_counted { u32(1) << k } else { 0 }
+    }
+
+    total += passed.count_ones()
+  }
+
+  total
+}
