@@ -62,6 +62,9 @@ pub inline fn Board.meets<n>(self, other: Board<n>) -> Bool { not @within(other)
 pub inline fn Board.has_all<n>(self, other: Board<n>) -> Bool { other.without(self).is_empty() }
 pub inline fn Board.count<n>(self) -> Int { @half(0).count() + @half(1).count() }
 
+// Returns the square that has `skip` others below it. There has to be one.
+pub inline fn Board.nth<n>(self, skip: Int) -> Int { nth_of(@words, skip) }
+
 // Visits the squares from the lowest up.
 pub inline fn Board.each_square<n>(self, visit: fn(Int)) {
   @half(0).each_square(square => visit(square))
@@ -69,6 +72,12 @@ pub inline fn Board.each_square<n>(self, visit: fn(Int)) {
 }
 
 pub inline fn Half.empty<n>() -> Half<n> { Half { words: [u64(0); n] } }
+
+pub inline fn Half.plus<n>(self, other: Half<n>) -> Half<n> {
+  var words = [u64(0); n]
+  for k in 0..n { words[k] = @words[k] | other.words[k] }
+  Half { words }
+}
 
 pub inline fn Half.within<n>(self, other: Half<n>) -> Half<n> {
   var words = [u64(0); n]
@@ -92,6 +101,18 @@ pub inline fn Half.count<n>(self) -> Int {
   var total = 0
   for k in 0..n { total += @words[k].count_ones() }
   total
+}
+
+pub inline fn Half.nth<n>(self, skip: Int) -> Int { nth_of(@words, skip) }
+
+// Returns the lowest square. There has to be one.
+pub inline fn Half.first<n>(self) -> Int {
+  var square = 0
+  for k in reverse 0..n {
+    square = @words[k].trailing_zeros() + (square & -Int(@words[k] == 0))
+  }
+
+  square
 }
 
 // Keeps only the lowest square, if there is one.
@@ -128,4 +149,44 @@ pub inline fn each_bit(word: u64, visit: fn(Int)) {
     visit(left.trailing_zeros())
     left &= left - 1
   }
+}
+
+// What's picked is random, so this and `nth_bit` do without branches, which couldn't be predicted.
+inline fn nth_of<m>(words: [u64; m], skip: Int) -> Int {
+  var word = 0, below = 0, total = 0
+  for k in 0..m - 1 {
+    total += words[k].count_ones()
+    is_passed = -Int(total <= skip)
+    (word, below) = (word - is_passed, below + (words[k].count_ones() & is_passed))
+  }
+
+  64 * word + nth_bit(words[word], skip - below)
+}
+
+// Returns the position of the bit that has `skip` others below it. There has to be one.
+pub inline fn nth_bit(word: u64, skip: Int) -> Int {
+  var at = 0, left = skip
+  for width in [32, 16, 8] {
+    count = ((word >> at) & ((u64(1) << width) - 1)).count_ones()
+    is_passed = -Int(count <= left)
+    (at, left) = (at + (width & is_passed), left - (count & is_passed))
+  }
+
+  at + Int(bits_in_byte[u8.wrap(word >> at)][left])
+}
+
+// For each byte, the positions of its bits.
+const bits_in_byte: [[u8; 8]; 256] = list_bits()
+
+fn list_bits() -> [[u8; 8]; 256] {
+  var table = [[u8(0); 8]; 256]
+  for byte in 0..256 {
+    var count = 0
+    each_bit(u64(byte), bit => {
+      table[byte][count] = u8(bit)
+      count += 1
+    })
+  }
+
+  table
 }

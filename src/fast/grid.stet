@@ -130,7 +130,8 @@ pub inline fn Grid.with_partner_in<n>(
   for k in 0..n {
     var word: u64 = 0
     each_bit(squares.words[k], bit => {
-      word |= u64(Int(board.has(@partner_from(move, side, 64 * (n * side + k) + bit)))) << (bit & 63)
+      word |= u64(Int(board.has(@partner_from(move, side, 64 * (n * side + k) + bit))))
+        << (bit & 63)
     })
 
     kept.words[k] = word

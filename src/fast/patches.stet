@@ -1,7 +1,7 @@
 // The same patches as in overlays.stet, and in the same order. Only those that are large enough for
 // a piece are indexed.
 import ../moves
-import ./board { Board, Half, each_bit }
+import ./board { Board, Half, each_bit, nth_bit }
 import ./grid { Grid, Move, Way, cell_count }
 
 // The patches are numbered from the largest down. One more comes after them, which is empty.
@@ -77,6 +77,12 @@ pub inline fn Patches.holder_bits<n>(self, square: Int, group: Int) -> u64 {
 pub inline fn Patches.count_holders<n>(self, square: Int, end: Int) -> Int {
   Int(@holders_before[end >> 6][square])
     + (@holder_bits(square, end >> 6) & below(end)).count_ones()
+}
+
+// Returns the patch that holds the square after `skip` others that do. There has to be one.
+pub fn Patches.nth_holder<n>(self, square: Int, skip: Int) -> Int {
+  group = @holders_before.partition_point(before => before[square] <= skip) - 1
+  64 * group + nth_bit(@holder_bits(square, group), skip - @holders_before[group][square])
 }
 
 // Visits the patches before `end` that hold the square, in order.

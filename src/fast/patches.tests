@@ -27,6 +27,7 @@ fn check_against_plain<n>(puzzle: Puzzle) {
       number = laid.number(square / laid.area, square % laid.area)
       patches.each_holder(number, patches.at_least(size), id => found.push(id))
       expect found == expected
+      expect expected.is_empty() or patches.nth_holder(number, expected.size - 1) == expected.last()
       expect patches.count_holders(number, patches.at_least(size)) == expected.size
     }
   }
