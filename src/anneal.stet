@@ -7,6 +7,7 @@ import random { Rng }
 import ./assign
 import ./bitboard { Bitboard }
 import ./budget { Budget }
+import ./cut { Puzzle }
 import ./draft { Draft, pick }
 import ./overlays { Overlays }
 import ./plan
@@ -14,34 +15,34 @@ import ./podium { Podium }
 
 // The walkers share what they've found after each round. There's a fixed number of them, so the
 // outcome doesn't depend on the number of cores.
-const roles = [Role.polisher, :seeker, :seeker, :wedger, :polisher, :seeker, :seeker, :wedger]
-const round_count = 16
+pub const roles = [Role.polisher, :seeker, :seeker, :wedger, :polisher, :seeker, :seeker, :wedger]
+pub const round_count = 16
 
 // A polisher tries to better the cuts that have been found, and the others try to do with one piece
 // less. Wedging finds cuts whose pieces are all close to the minimum size, which greedy filling
 // can't. But it gets in the way on other puzzles, so only some walkers do it.
-table Role | chance_to_wedge: F64 {
-  polisher | 0.0
-  seeker   | 0.0
-  wedger   | 0.2
+pub table Role | chance_to_wedge: F64 {
+  polisher     | 0.0
+  seeker       | 0.0
+  wedger       | 0.2
 }
 
 // These were tuned on silhouettes of 60 to 200 squares. A bare square starts with a cost of 1.
-const piece_cost = 2.0
-const temperature = 1.0
-const cost_growth = 0.007
-const cost_retention = 0.997
-const steps_between_decays = 64
-const chance_to_annex = 0.7
-const chance_to_drop = 0.4
-const chance_of_second_hole = 0.5
-const chance_to_spread_first = 0.7
-const area_per_hole_square = 10
-const failed_fills_per_step = 2
-const overlays_to_even_out = 20_000
+pub const piece_cost = 2.0
+pub const temperature = 1.0
+pub const cost_growth = 0.007
+pub const cost_retention = 0.997
+pub const steps_between_decays = 64
+pub const chance_to_annex = 0.7
+pub const chance_to_drop = 0.4
+pub const chance_of_second_hole = 0.5
+pub const chance_to_spread_first = 0.7
+pub const area_per_hole_square = 10
+pub const failed_fills_per_step = 2
+pub const overlays_to_even_out = 20_000
 
 // A cut with at most this many pieces, each of at least this size, would win a place.
-data Goal { piece_count: Int, min_size: Int }
+pub data Goal { piece_count: Int, min_size: Int }
 
 type Walker<B> {
   role: Role,
@@ -90,7 +91,7 @@ pub fn improve<B: Bitboard>(
 fn Walker.walk<B: Bitboard>(edit self, overlays: Overlays<B>, at_least: Int) {
   var trial = copy @draft
   while not @budget.is_spent() {
-    goal = @next_goal(overlays, at_least) else return
+    goal = next_goal(@role, @podium, overlays.puzzle, at_least) else return
     @cut_back_to(overlays, goal)
     while not @draft.bare.is_empty() {
       if @budget.is_spent() { return }
@@ -108,13 +109,12 @@ fn Walker.walk<B: Bitboard>(edit self, overlays: Overlays<B>, at_least: Int) {
 }
 
 // Returns none if no better cut is possible.
-fn Walker.next_goal<B: Bitboard>(self, overlays: Overlays<B>, at_least: Int) -> Goal? {
-  puzzle = overlays.puzzle
-  fewest = @podium.piece_count()
+pub fn next_goal<B>(role: Role, podium: Podium<B>, puzzle: Puzzle, at_least: Int) -> Goal? {
+  fewest = podium.piece_count()
     else return Goal { piece_count: puzzle.most_pieces(), min_size: puzzle.min_size }
-  min_size = @podium.size_to_reach(puzzle, fewest)
-  can_polish = fewest * min_size <= overlays.area
-  if fewest > at_least and not (@role is :polisher and can_polish) {
+  min_size = podium.size_to_reach(puzzle, fewest)
+  can_polish = fewest * min_size <= puzzle.first.area()
+  if fewest > at_least and not (role is :polisher and can_polish) {
     return Goal { piece_count: fewest - 1, min_size: puzzle.min_size }
   }
 

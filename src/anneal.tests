@@ -1,5 +1,5 @@
 import ./bitboard { Fixed }
-import ./cut { Cut, Puzzle }
+import ./cut { Cut }
 import ./helpers { dense_puzzle, puzzle_of, random_puzzle }
 import ./model
 

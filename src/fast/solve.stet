@@ -1,10 +1,9 @@
 // Runs the fast search, which gives just the plain one's outcome.
-import ../anneal
 import ../budget { Budget }
 import ../cut { Puzzle }
-import ../overlays
 import ../podium
 import ../solve { Outcome, Settings }
+import ./anneal
 import ./exhaustive
 import ./grid { Grid, PlainBoard, has_room_for }
 import ./patches { Patches, max_area }
@@ -34,8 +33,7 @@ fn solve_on<n>(puzzle: Puzzle, settings: Settings) -> Outcome? {
 
   var rest = Budget.new(settings.overlays - budget.spent)
   if not is_complete {
-    laid = overlays.overlays_of<PlainBoard>(puzzle)
-    anneal.improve(laid, at_least, settings.seed, edit best, edit rest)
+    anneal.improve(grid, patches, at_least, settings.seed, edit best, edit rest)
   }
 
   Outcome { cuts: best.cuts(puzzle), at_least, overlays_tried: budget.spent + rest.spent }
