@@ -6,6 +6,17 @@ pub fn Budget.new(limit: Int) -> Budget { Budget { limit } }
 
 pub inline fn Budget.spend(edit self, overlays: Int) { @spent += overlays }
 
+// Spends the same for each of some steps, but not for any that would begin once it's all spent.
+pub inline fn Budget.spend_each(edit self, steps: Int, overlays: Int) {
+  require overlays > 0
+
+  if steps * overlays <= @left() {
+    @spend(steps * overlays)
+  } else {
+    @spend(@left().round_up(overlays))
+  }
+}
+
 pub fn Budget.left(self) -> Int { max(@limit - @spent, 0) }
 
 // Once this is true it stays true, so a search that ends without it skipped nothing.

@@ -181,15 +181,14 @@ fn Walker.even_out<n>(edit self, grid: Grid<n>, patches: Patches<n>) {
   var before = copy again
   for part in parts {
     swap(edit again, edit before)
-    (patch, move) = (patches.squares[part.patch], patches.moves[part.patch])
-    if not again.follow(grid, before, patch, move, pick(part.squares, edit @rng)) {
+    if not again.follow(grid, patches, before, part.patch, pick(part.squares, edit @rng)) {
       panic("a draft's pieces overlap")
     }
   }
 
   var allowance = Budget.new(min(plain.overlays_to_even_out, @budget.left()))
-  if again.settle(grid, edit allowance) {
-    assign.offer_best(grid, again, edit @podium, edit allowance)
+  if again.settle(grid, patches, edit allowance) {
+    assign.offer_best(grid, patches, again, edit @podium, edit allowance)
   }
 
   @budget.spend(allowance.spent)

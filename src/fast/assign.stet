@@ -3,25 +3,32 @@ import ../budget { Budget }
 import ../podium { Podium }
 import ./board { Board }
 import ./grid { Grid, PlainBoard }
+import ./patches { Patches }
 import ./plan { Plan }
 
 // The plan has to be settled.
 pub fn offer_best<n>(
   grid: Grid<n>,
+  patches: Patches<n>,
   take plan: Plan<n>,
   edit best: Podium<PlainBoard>,
   edit budget: Budget,
 ) {
-  while assign(grid, plan, edit budget) is some(found) {
+  while assign(grid, patches, plan, edit budget) is some(found) {
     budget.spend(grid.area)
     pieces = found.map(piece => grid.plain(piece))
     best.offer(grid.puzzle, pieces)
     plan.require_size(podium.smallest_size(pieces) + 1)
-    if not plan.settle(grid, edit budget) { return }
+    if not plan.settle(grid, patches, edit budget) { return }
   }
 }
 
-fn assign<n>(grid: Grid<n>, take plan: Plan<n>, edit budget: Budget) -> List<Board<n>>? {
+fn assign<n>(
+  grid: Grid<n>,
+  patches: Patches<n>,
+  take plan: Plan<n>,
+  edit budget: Budget,
+) -> List<Board<n>>? {
   require plan.spare() == 0
 
   while not budget.is_spent() {
@@ -30,12 +37,12 @@ fn assign<n>(grid: Grid<n>, take plan: Plan<n>, edit budget: Budget) -> List<Boa
     square = next_to_grow_into(grid, plan, faulty)
 
     var trial = copy plan
-    if trial.give(grid, faulty, square) and trial.settle(grid, edit budget) {
-      if assign(grid, trial, edit budget) is some(found) { return found }
+    if trial.give(grid, patches, faulty, square) and trial.settle(grid, patches, edit budget) {
+      if assign(grid, patches, trial, edit budget) is some(found) { return found }
     }
 
     plan.deny(grid, faulty, square)
-    if not plan.settle(grid, edit budget) { return none }
+    if not plan.settle(grid, patches, edit budget) { return none }
   }
 
   none

@@ -4,7 +4,6 @@ import ../bitboard { Bitboard }
 import ../helpers { dense_puzzle }
 import ../overlays
 import ../plan as plain_plan
-import ./patches { Patches }
 
 // Adds the same patches to both kinds of plan, and compares them after each. Each patch is the best
 // of a few at filling gaps, so that many plans get as far as matching. Returns how many found a
@@ -12,7 +11,7 @@ import ./patches { Patches }
 fn check_against_plain<n>(seed: Int) -> Int {
   puzzle = dense_puzzle(seed, 12 + seed % 3, 1, false)
   (laid, slow) = (Grid.new<n>(puzzle), overlays.overlays_of<PlainBoard>(puzzle))
-  patches = Patches.of(laid) else panic("there are few patches")
+  index = Patches.of(laid) else panic("there are few patches")
   var rng = random.new(seed), cuts_found = 0
   for round in 0..60 {
     min_size = 1 + round % 2
@@ -21,7 +20,7 @@ fn check_against_plain<n>(seed: Int) -> Int {
     while is_open and plain.spare > 0 {
       gaps = slow.all.without(plain.cover(slow).once)
       id = List
-          .filled_by(40, _ => rng.below(patches.count / 4))
+          .filled_by(40, _ => rng.below(index.count / 4))
           .max_by(at => slow.patches[at].squares.count_within(gaps))
         else panic("there are tries")
       squares = slow.patches[id].squares
@@ -29,8 +28,8 @@ fn check_against_plain<n>(seed: Int) -> Int {
         else panic("a patch has squares")
       number = laid.number(square / laid.area, square % laid.area)
       parent = copy fast
-      is_open = fast.follow(laid, parent, patches.squares[id], patches.moves[id], number)
-        and fast.settle(laid, edit spent)
+      is_open =
+        fast.follow(laid, index, parent, id, number) and fast.settle(laid, index, edit spent)
       expect is_open == (plain.add(slow, id, square) and plain.settle(slow, edit expected))
       expect spent == expected
       if not is_open { break }
@@ -40,7 +39,7 @@ fn check_against_plain<n>(seed: Int) -> Int {
 
     if not is_open { continue }
     var found = podium.empty_podium<PlainBoard>(9), wanted = podium.empty_podium<PlainBoard>(9)
-    offer_best(laid, fast, edit found, edit spent)
+    offer_best(laid, index, fast, edit found, edit spent)
     plain_assign.offer_best(slow, plain, edit wanted, edit expected)
     expect found == wanted and spent == expected
     cuts_found += Int(found.piece_count() is not none)

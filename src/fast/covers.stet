@@ -1,6 +1,7 @@
 // Finds the patches that can fill a plan's gaps.
+import hint
 import ./board { Board }
-import ./patches { Patches, Row, row_of }
+import ./patches { PatchId, Patches, Row, row_of }
 
 // The rows of the index for a few of the gaps. Squares that are close together are in much the same
 // patches, so these are the lowest and the highest gap in each of some bands.
@@ -42,7 +43,7 @@ inline fn large_enough<n>(patches: Patches<n>, gaps: Board<n>, min_size: Int) ->
 
 // Visits the patches that have at least `min_size` squares and hold all of the gaps, in order,
 // until `visit` returns false. Returns false if it did.
-pub inline fn each_cover<n>(
+inline fn each_probed<n>(
   patches: Patches<n>,
   gaps: Board<n>,
   min_size: Int,
@@ -61,7 +62,7 @@ pub inline fn each_cover<n>(
       bits = passed[group]
       id = 512 * block + 64 * group + bits.trailing_zeros()
       if id >= end { return true }
-      if patches.squares[id].has_all(gaps) and not visit(id) { return false }
+      if not visit(id) { return false }
       passed[group] = bits & (bits -% 1)
       groups ^= u64(Int(bits & (bits -% 1) == 0)) << group
     }
@@ -70,13 +71,34 @@ pub inline fn each_cover<n>(
   true
 }
 
-pub inline fn can_one_cover<n>(patches: Patches<n>, gaps: Board<n>, min_size: Int) -> Bool {
-  gaps.is_empty() or not each_cover(patches, gaps, min_size, _ => false)
+// Lists those patches at the start of `ids`, and returns how many there are.
+pub simd fn list_covers<n>(
+  patches: Patches<n>,
+  gaps: Board<n>,
+  min_size: Int,
+  edit ids: [PatchId],
+) -> Int {
+  hint.no_inline()
+  var count = 0
+  _ = each_probed(patches, gaps, min_size, id => {
+    ids[count] = u16(id)
+    count += Int(patches.squares[id].has_all(gaps))
+    true
+  })
+
+  count
+}
+
+pub simd fn can_one_cover<n>(patches: Patches<n>, gaps: Board<n>, min_size: Int) -> Bool {
+  hint.no_inline()
+  gaps.is_empty()
+    or not each_probed(patches, gaps, min_size, id => not patches.squares[id].has_all(gaps))
 }
 
 // Returns the most gaps that any patch holds, and how many patches have to be tried, from the
 // largest down, before the rest are too small to hold more.
 pub simd fn most_covered<n>(patches: Patches<n>, gaps: Board<n>) -> (Int, Int) {
+  hint.no_inline()
   var most = 0, tried = 0
   while tried + 32 <= patches.count {
     boards = patches.squares[tried..tried + 32]

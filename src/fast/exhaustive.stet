@@ -11,8 +11,9 @@ import ./assign
 import ./board { Board, Side }
 import ./covers
 import ./grid { Grid, PlainBoard }
-import ./patches { Patches }
+import ./patches { PatchId, Patches }
 import ./plan { Plan }
+import ./rivals
 
 // `scarce_first` has every square, from the one that's hardest to cover.
 pub type Sweeper { scarce_first: List<u16>, openings: List<Opening> }
@@ -26,6 +27,9 @@ type Search<n> {
   size_to_reach: Int,
   budget: Budget,
   podium: Podium<PlainBoard>,
+
+  // Space to work in.
+  last_pieces: List<PatchId>,
 }
 
 pub fn sweeper_for<n>(grid: Grid<n>, patches: Patches<n>) -> Sweeper {
@@ -66,6 +70,7 @@ pub fn Sweeper.sweep<n>(
         size_to_reach: podium.size_to_reach(grid.puzzle, piece_count),
         budget: Budget.new(share),
         podium,
+        last_pieces: List.filled(most_holders(grid) + 1, PatchId(0)),
       }
 
       start = Plan.new<n>(piece_count, search.size_to_reach)
@@ -86,6 +91,9 @@ pub fn Sweeper.sweep<n>(
 
   true
 }
+
+// A square is in one patch for each square of the other silhouette, in each orientation.
+fn most_holders<n>(grid: Grid<n>) -> Int { 8 * grid.area }
 
 fn openings_in<n>(
   grid: Grid<n>,
@@ -117,16 +125,16 @@ simd fn Search.try_patch<n>(
   square: Int,
   edit plans: [Plan<n>],
 ) {
-  if plans[0].follow(@grid, plan, @patches.squares[patch], @patches.moves[patch], square) {
+  if plans[0].follow(@grid, @patches, plan, patch, square) {
     @explore(edit plans[0], edit plans[1..])
   }
 }
 
 simd fn Search.explore<n>(edit self, edit plan: Plan<n>, edit plans: [Plan<n>]) {
   plan.require_size(@size_to_reach)
-  if @budget.is_spent() or not plan.settle(@grid, edit @budget) { return }
+  if @budget.is_spent() or not plan.settle(@grid, @patches, edit @budget) { return }
   if plan.spare() == 0 {
-    assign.offer_best(@grid, plan, edit @podium, edit @budget)
+    assign.offer_best(@grid, @patches, plan, edit @podium, edit @budget)
     @size_to_reach = @podium.size_to_reach(@grid.puzzle, @piece_count)
     return
   }
@@ -154,7 +162,7 @@ fn Search.give_to_each<n>(edit self, plan: Plan<n>, square: Int, edit plans: [Pl
   for at, slot in plan.slots() {
     if not slot.reach.has(square) { continue }
     var trial = copy plan
-    if trial.give(@grid, at, square) { @explore(edit trial, edit plans) }
+    if trial.give(@grid, @patches, at, square) { @explore(edit trial, edit plans) }
   }
 }
 
@@ -167,19 +175,24 @@ simd fn Search.add_last_piece<n>(
 ) {
   (grid, patches) = (@grid, @patches)
   @budget.spend(1)
-  _ = covers.each_cover(patches, gaps, plan.min_size, patch => {
-    if @budget.is_spent() { return false }
-    move = patches.moves[patch]
-    partner = grid.partner(move, square)
-    if plan.may_finish_with(grid, patches.squares[patch], move, partner) {
-      @try_patch(plan, patch, square, edit plans)
-    } else {
-      // This is what settling would have spent before it found the gap.
-      @budget.spend(@piece_count * Int(not plan.taken.has(partner)))
-    }
+  found = covers.list_covers(patches, gaps, plan.min_size, edit @last_pieces)
 
-    true
-  })
+  // A piece whose first square has a taken partner isn't settled, and so costs nothing.
+  var count = 0
+  for at in 0..found {
+    patch = @last_pieces[at]
+    @last_pieces[count] = patch
+    count += Int(not plan.taken.has(grid.partner(patches.moves[patch], square)))
+  }
+
+  var at = 0
+  while at < count and not @budget.is_spent() {
+    doomed = rivals.count_doomed(grid, patches, plan, @last_pieces[at..count])
+    @budget.spend_each(doomed, @piece_count)
+    at += doomed
+    if at < count { @try_patch(plan, @last_pieces[at], square, edit plans) }
+    at += 1
+  }
 }
 
 simd fn Search.add_piece<n>(

@@ -13,17 +13,22 @@ pub const cell_count = 1 << 14
 pub data Move { shifts: [u16; 2], way: Way }
 pub type Way = u8 where it < 8
 
+pub type WordSize = Int where 0 <= it <= 64
+
+// A square's number, or 128 * n for no square. The tables have room for any, so it needs no check.
+pub type Spot = u16 where it <= 512
+
 pub type PlainBoard = Fixed<8>
 
 // Each silhouette's squares are in reading order, and are shared evenly among its words, so that a
-// word is a band across the silhouette. The number 128 * n stands for no square.
+// word is a band across the silhouette.
 pub type Grid<n> {
   pub readonly puzzle: Puzzle,
   pub readonly area: Int,
-  pub readonly per_word: Int,
+  pub readonly per_word: WordSize,
   pub readonly all: Board<n>,
-  singles: [Board<n>; 128 * n + 1],
-  neighbors: [Board<n>; 128 * n],
+  singles: [Board<n>; 513],
+  neighbors: [Board<n>; 513],
   links: Board<n>,  // The squares whose neighbor to the right is the next bit in the word.
 
   // A *run* is some squares in a row that are joined by links. No two of them share any other
@@ -31,8 +36,8 @@ pub type Grid<n> {
   // of those of the word's squares below that bit.
   beside_runs: [[[Half<n>; 65]; n]; 2],
   stride: Int,
-  cells: [[u16; 128 * n]; 8],
-  square_in: [u16; cell_count],
+  cells: [[u16; 513]; 8],
+  square_in: [Spot; cell_count],
 }
 
 // Is there room for the silhouettes' boxes on the ring?
@@ -54,13 +59,13 @@ pub fn Grid.new<n>(puzzle: Puzzle) -> Box<Grid<n>> {
     area: puzzle.first.area(),
     per_word: puzzle.first.area().ceil_div(n),
     all: nothing,
-    singles: [nothing; 128 * n + 1],
-    neighbors: [nothing; 128 * n],
+    singles: [nothing; 513],
+    neighbors: [nothing; 513],
     links: nothing,
     beside_runs: [[[Half.empty<n>(); 65]; n]; 2],
     stride: stride_for(puzzle),
-    cells: [[u16(0); 128 * n]; 8],
-    square_in: [u16(128 * n); cell_count],
+    cells: [[u16(0); 513]; 8],
+    square_in: [Spot(128 * n); cell_count],
   })
 
   grid.add_silhouette(0, puzzle.first)
@@ -96,13 +101,13 @@ pub inline fn Grid.move_joining<n>(self, way: Way, a: Int, b: Int) -> Move {
 }
 
 // Returns where a move lays a square, which may be on no square at all.
-pub inline fn Grid.partner<n>(self, move: Move, square: Int) -> Int {
+pub inline fn Grid.partner<n>(self, move: Move, square: Int) -> Spot {
   @partner_from(move, @side(square), square)
 }
 
 // This is quicker where the side is known.
-pub inline fn Grid.partner_from<n>(self, move: Move, side: Side, square: Int) -> Int {
-  Int(@square_in[(@cells[move.way][square] +% move.shifts[side]) % cell_count])
+pub inline fn Grid.partner_from<n>(self, move: Move, side: Side, square: Int) -> Spot {
+  @square_in[(Int(@cells[move.way][square]) + Int(move.shifts[side])) % cell_count]
 }
 
 pub inline fn Grid.with_partners<n>(self, move: Move, squares: Board<n>) -> Board<n> {

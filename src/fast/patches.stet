@@ -1,8 +1,10 @@
 // The same patches as in overlays.stet, and in the same order. Only those that are large enough for
 // a piece are indexed.
+import hint
 import ../moves
 import ./board { Board, Half, each_bit, nth_bit }
-import ./grid { Grid, Move, Way, cell_count }
+import ./lookups { Lookup }
+import ./grid { Grid, Move, Way, WordSize, cell_count }
 
 // The patches are numbered from the largest down. One more comes after them, which is empty.
 pub type PatchId = u16
@@ -20,6 +22,10 @@ pub type Patches<n> {
 
   // For each 512 patches, the row that says which of them hold each square (see `row_of`).
   pub readonly holders: List<[Row; 130 * n + 1]>,
+
+  // For each patch and each word of a board, where each square's partner is in the other Half. This
+  // is left empty for a board of more than four words, where it would outgrow the cache.
+  partners: List<u8>,
 
   // For each 64 patches, how many of the earlier ones hold each square.
   holders_before: List<[u16; 128 * n]>,
@@ -52,6 +58,7 @@ pub fn Patches.of<n>(grid: Grid<n>) -> Patches<n>? {
     from_size: List.filled_by(grid.area + 2, size => found.partition_point(p => p.size >= size)),
     upper_half: (u64(1) << (grid.per_word / 2)) - 1,
     holders: List.filled(usable / 512 + 1, [[u64(0); 8]; 130 * n + 1]),
+    partners: [],
     holders_before: List.filled(usable / 64 + 1, [u16(0); 128 * n]),
   }
 
@@ -60,12 +67,44 @@ pub fn Patches.of<n>(grid: Grid<n>) -> Patches<n>? {
   }
 
   patches.index(usable)
+  if n <= 2 { patches.list_partners(grid, usable) }
   patches
 }
 
 // Returns how many patches have at least this many squares.
 pub inline fn Patches.at_least<n>(self, size: Int) -> Int {
   @from_size[min(size, @from_size.size - 1)]
+}
+
+// Returns the partners of some squares of a patch.
+pub inline fn Patches.mirror<n>(self, grid: Grid<n>, id: Int, squares: Board<n>) -> Board<n> {
+  if n <= 2 {
+    return look_up(@partners_in(grid, id), grid.per_word, @squares[id], squares)
+  }
+
+  grid.partners(@moves[id], 0, squares.half(0)).plus(grid.partners(@moves[id], 1, squares.half(1)))
+}
+
+// The partners for each word of a patch's board start `per_word` after those of the one before.
+pub inline fn Patches.partners_in<n>(self, grid: Grid<n>, id: Int) -> [u8] {
+  @partners[2 * n * id * grid.per_word..]
+}
+
+simd fn look_up<n>(
+  partners: [u8],
+  per_word: WordSize,
+  patch: Board<n>,
+  squares: Board<n>,
+) -> Board<n> {
+  hint.no_inline()
+  var found = Board.empty<n>()
+  for w in 0..2 * n {
+    low = n * (1 - w / n)
+    lookup = Lookup.of(partners[w * per_word..][..64])
+    found.words[w] = lookup.find(squares.words[low], squares.words[low + n - 1])
+  }
+
+  found.within(patch)
 }
 
 // Returns a bit for each of 64 patches, which is set if it holds the square.
@@ -139,5 +178,16 @@ fn Patches.index<n>(edit self, usable: Int) {
     })
 
     if id % 64 == 63 { @holders_before[id / 64 + 1] = seen }
+  }
+}
+
+fn Patches.list_partners<n>(edit self, grid: Grid<n>, usable: Int) {
+  // The last 64 are only there to be read past.
+  @partners = List.filled(2 * n * usable * grid.per_word + 64, u8(0))
+  for id, squares in @squares[..usable] {
+    squares.each_square(square => {
+      @partners[2 * n * id * grid.per_word + grid.index(square)] =
+        u8(grid.partner(@moves[id], square) % (64 * n))
+    })
   }
 }

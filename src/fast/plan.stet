@@ -1,16 +1,19 @@
 // A cut that's partly decided. It narrows down just as in ../plan.stet, and spends the same budget.
 //
 // But here a square leaves every other slot's reach as soon as it's taken.
+import hint
 import ../budget { Budget }
 import ./board { Board, Half }
-import ./grid { Grid, Move }
+import ./grid { Grid, Move, Spot }
+import ./patches { PatchId, Patches }
 
 // `seed` is the pair of squares that the slot began with, in the first silhouette and the second.
 pub type Slot<n> {
   pub readonly own: Board<n>,
   pub readonly reach: Board<n>,
   pub readonly move: Move,
-  seed: [u16; 2],
+  pub readonly patch: PatchId,
+  seed: [Spot; 2],
   may_be_split: Bool,
 }
 
@@ -29,7 +32,7 @@ pub data Cover<n> { once: Board<n>, twice: Board<n> }
 pub fn Plan.new<n>(piece_count: Int, min_size: Int) -> Plan<n> {
   nothing = Board.empty<n>()
   move = Move { shifts: [0, 0], way: 0 }
-  unused = Slot { own: nothing, reach: nothing, move, seed: [0, 0], may_be_split: false }
+  unused = Slot { own: nothing, reach: nothing, move, patch: 0, seed: [0, 0], may_be_split: false }
   Plan { room: List.filled(piece_count, unused), used: 0, taken: nothing, given: nothing, min_size }
 }
 
@@ -44,11 +47,12 @@ pub inline fn Plan.require_size<n>(edit self, size: Int) { @min_size = max(@min_
 pub inline fn Plan.follow<n>(
   edit self,
   grid: Grid<n>,
+  patches: Patches<n>,
   parent: Plan<n>,
-  patch: Board<n>,
-  move: Move,
+  patch: Int,
   square: Int,
 ) -> Bool {
+  (squares, move) = (patches.squares[patch], patches.moves[patch])
   partner = grid.partner(move, square)
   (a, b) = (min(square, partner), max(square, partner))
   own = grid.only(a).plus(grid.only(b))
@@ -65,10 +69,11 @@ pub inline fn Plan.follow<n>(
 
   slots[parent.used] = Slot {
     own,
-    reach: patch.without(lost),
+    reach: squares.without(lost),
     move,
+    patch: u16(patch),
     seed: [u16(a), u16(b)],
-    may_be_split: patch.meets(lost),
+    may_be_split: squares.meets(lost),
   }
 
   (@used, @taken, @given) = (parent.used + 1, parent.taken.plus(own), parent.given)
@@ -76,29 +81,10 @@ pub inline fn Plan.follow<n>(
   true
 }
 
-// Returns false if a last piece in this patch would leave a square out of everyone's reach.
-// `partner` is one of the two squares that it would start with.
-pub inline fn Plan.may_finish_with<n>(
-  self,
-  grid: Grid<n>,
-  patch: Board<n>,
-  move: Move,
-  partner: Int,
-) -> Bool {
-  var lost = Board.empty<n>(), gaps = copy grid.all
-  side = grid.side(partner)
-  for slot in @slots() {
-    lost = lost.plus(partners_of(grid, move, slot.seed[0], slot.seed[1]))
-    gaps = gaps.without(slot.reach.without(grid.only(grid.partner_from(slot.move, side, partner))))
-  }
-
-  patch.without(lost).has_all(gaps)
-}
-
 // The square has to be within the slot's reach. If this returns false, the plan is of no more use.
-pub fn Plan.give<n>(edit self, grid: Grid<n>, at: Int, square: Int) -> Bool {
+pub fn Plan.give<n>(edit self, grid: Grid<n>, patches: Patches<n>, at: Int, square: Int) -> Bool {
   is_free = @claim_for(at, grid.with_partners(@room[at].move, grid.only(square)))
-  @drop_taken(grid)
+  @drop_taken(grid, patches)
   is_free
 }
 
@@ -119,7 +105,12 @@ pub inline fn Plan.cover<n>(self) -> Cover<n> {
 }
 
 // Applies the rules until none has more to say. Returns false if the plan can't be finished.
-pub simd fn Plan.settle<n>(edit self, grid: Grid<n>, edit budget: Budget) -> Bool {
+pub simd fn Plan.settle<n>(
+  edit self,
+  grid: Grid<n>,
+  patches: Patches<n>,
+  edit budget: Budget,
+) -> Bool {
   loop {
     budget.spend(@used)
     if @spare() == 0 {
@@ -127,12 +118,12 @@ pub simd fn Plan.settle<n>(edit self, grid: Grid<n>, edit budget: Budget) -> Boo
       if not cover.once.has_all(grid.all) { return false }
       uncontested = cover.once.without(cover.twice).without(@taken)
       if not uncontested.is_empty() {
-        if not @give_uncontested(grid, uncontested) { return false }
+        if not @give_uncontested(grid, patches, uncontested) { return false }
         continue
       }
     }
 
-    match @drop_cut_off(grid, edit budget) {
+    match @drop_cut_off(grid, patches, edit budget) {
       :broken => return false
       :changed => {}
       :unchanged => return @has_room(grid)
@@ -157,25 +148,39 @@ inline fn Plan.claim_for<n>(edit self, at: Int, squares: Board<n>) -> Bool {
   true
 }
 
-inline fn Plan.drop_taken<n>(edit self, grid: Grid<n>) {
+inline fn Plan.drop_taken<n>(edit self, grid: Grid<n>, patches: Patches<n>) {
   for edit slot in @room[..@used] {
-    slot.lose(grid.with_partners(slot.move, slot.reach.within(@taken).without(slot.own)))
+    lost = slot.reach.within(@taken).without(slot.own)
+    slot.lose(lost.plus(patches.mirror(grid, slot.patch, lost)))
   }
 }
 
-simd fn Plan.give_uncontested<n>(edit self, grid: Grid<n>, squares: Board<n>) -> Bool {
+simd fn Plan.give_uncontested<n>(
+  edit self,
+  grid: Grid<n>,
+  patches: Patches<n>,
+  squares: Board<n>,
+) -> Bool {
+  hint.no_inline()
   for at in 0..@used {
-    gained = grid.with_partners(@room[at].move, squares.within(@room[at].reach))
-    if not @claim_for(at, gained) { return false }
+    gained = squares.within(@room[at].reach)
+    if not @claim_for(at, gained.plus(patches.mirror(grid, @room[at].patch, gained))) {
+      return false
+    }
   }
 
-  @drop_taken(grid)
+  @drop_taken(grid, patches)
   true
 }
 
 type Progress = broken | changed | unchanged
 
-inline fn Plan.drop_cut_off<n>(edit self, grid: Grid<n>, edit budget: Budget) -> Progress {
+inline fn Plan.drop_cut_off<n>(
+  edit self,
+  grid: Grid<n>,
+  patches: Patches<n>,
+  edit budget: Budget,
+) -> Progress {
   var progress = Progress.unchanged
   for edit slot in @room[..@used] {
     if not slot.may_be_split { continue }
@@ -187,7 +192,8 @@ inline fn Plan.drop_cut_off<n>(edit self, grid: Grid<n>, edit budget: Budget) ->
     if joined.count() < @min_size { return :broken }
     if cut_off.is_empty() { continue }
     if not cut_off.within(own).is_empty() { return :broken }
-    slot.reach = Board.of(joined, slot.reach.half(1)).without(grid.partners(slot.move, 0, cut_off))
+    lost = Board.of(cut_off, Half.empty<n>())
+    slot.reach = slot.reach.without(lost).without(patches.mirror(grid, slot.patch, lost))
     progress = :changed
   }
 
