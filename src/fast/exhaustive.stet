@@ -8,21 +8,23 @@ import ../exhaustive as plain
 import ../moves
 import ../podium { Podium }
 import ./assign
-import ./board { Board, Side }
+import ./board { Board, Side, each_bit }
 import ./covers
 import ./grid { Grid, PlainBoard }
 import ./patches { PatchId, Patches }
 import ./plan { Plan }
 import ./rivals
+import ./sieve { Sieve }
 
 // `scarce_first` has every square, from the one that's hardest to cover.
-pub type Sweeper { scarce_first: List<u16>, openings: List<Opening> }
+pub type Sweeper { scarce_first: List<u16>, probe_order: List<u16>, openings: List<Opening> }
 data Opening { patch: Int, square: Int }
 
 type Search<n> {
   grid: read Grid<n>,
   patches: read Patches<n>,
   scarce_first: [u16],
+  probe_order: [u16],
   piece_count: Int,
   size_to_reach: Int,
   budget: Budget,
@@ -30,6 +32,7 @@ type Search<n> {
 
   // Space to work in.
   last_pieces: List<PatchId>,
+  sieve: Sieve,
 }
 
 pub fn sweeper_for<n>(grid: Grid<n>, patches: Patches<n>) -> Sweeper {
@@ -43,6 +46,7 @@ pub fn sweeper_for<n>(grid: Grid<n>, patches: Patches<n>) -> Sweeper {
   in_first = openings_in(grid, patches, scarce_first, 0)
   in_second = openings_in(grid, patches, scarce_first, 1)
   Sweeper {
+    probe_order: sieve.probe_order(grid, scarce_first),
     scarce_first,
     openings: if in_first.size <= in_second.size { in_first } else { in_second },
   }
@@ -66,11 +70,13 @@ pub fn Sweeper.sweep<n>(
         grid,
         patches,
         scarce_first: @scarce_first,
+        probe_order: @probe_order,
         piece_count,
         size_to_reach: podium.size_to_reach(grid.puzzle, piece_count),
         budget: Budget.new(share),
         podium,
         last_pieces: List.filled(most_holders(grid) + 1, PatchId(0)),
+        sieve: Sieve.new(most_holders(grid)),
       }
 
       start = Plan.new<n>(piece_count, search.size_to_reach)
@@ -195,7 +201,7 @@ simd fn Search.add_last_piece<n>(
   }
 }
 
-simd fn Search.add_piece<n>(
+fn Search.add_piece<n>(
   edit self,
   plan: Plan<n>,
   square: Int,
@@ -207,14 +213,31 @@ simd fn Search.add_piece<n>(
   @budget.spend(tried / 16)
   needed = gaps.count() - (plan.spare() - 1) * most
   end = patches.at_least(max(plan.min_size, needed / 2))
-  var is_stopped = false
-  patches.each_holder(square, end, patch => {
-    if is_stopped { return }
-    @budget.spend(1)
-    squares = patches.squares[patch]
-    is_promising = squares.within(gaps).count() >= needed
-      and (plan.spare() > 2 or covers.can_one_cover(patches, gaps.without(squares), plan.min_size))
-    if is_promising { @try_patch(plan, patch, square, edit plans) }
-    is_stopped = @budget.is_spent()
-  })
+  count = patches.count_holders(square, end)
+
+  // The plain search pays for a patch before it looks at the budget.
+  if @budget.is_spent() { return @budget.spend(min(count, 1)) }
+  if plan.spare() > 2 {
+    return patches.each_holder(square, end, patch => {
+      @budget.spend_each(1, 1)
+      if not @budget.is_spent() and patches.squares[patch].within(gaps).count() >= needed {
+        @try_patch(plan, patch, square, edit plans)
+      }
+    })
+  }
+
+  var paid_for = 0
+  for group, ranks in @sieve.sift(@grid, patches, @probe_order, square, count, gaps, most) {
+    each_bit(ranks, bit => {
+      rank = 64 * group + bit
+      patch = @sieve.holders[rank]
+      @budget.spend_each(rank + 1 - paid_for, 1)
+      paid_for = rank + 1
+      if covers.can_one_cover(patches, gaps.without(patches.squares[patch]), plan.min_size) {
+        @try_patch(plan, patch, square, edit plans)
+      }
+    })
+  }
+
+  @budget.spend_each(count - paid_for, 1)
 }

@@ -2,6 +2,7 @@
 //
 // A function only gets a version for AVX-512 if it mostly works on rows this wide. So those that
 // use these keep away from a Board's own operations, and aren't inlined.
+import ./board { Board }
 
 // The byte of the Half that has each lane's square, and the bit in that byte. A lane with no bit
 // never finds anything.
@@ -26,6 +27,18 @@ pub inline fn Lookup.find(self, low: u64, high: u64) -> u64 {
   var table = [u8(0); 16], hits = [u8(0); 64], found: u64 = 0
   for k in 0..16 { table[k] = u8.wrap(words[k / 8] >> (8 * (k % 8))) }
   for k in 0..64 { hits[k] = table[@bytes[k] % 16] & @bits[k] }
+  for k in 0..64 {
+    found |= if hits[k] != 0 { u64(1) << k } else { 0 }
+  }
+
+  found
+}
+
+// Does the same for a lookup whose squares are numbered as on a whole board.
+pub inline fn Lookup.find_in<n>(self, squares: Board<n>) -> u64 {
+  var table = [u8(0); 16 * n], hits = [u8(0); 64], found: u64 = 0
+  for k in 0..16 * n { table[k] = u8.wrap(squares.words[k / 8] >> (8 * (k % 8))) }
+  for k in 0..64 { hits[k] = table[@bytes[k] % (16 * n)] & @bits[k] }
   for k in 0..64 {
     found |= if hits[k] != 0 { u64(1) << k } else { 0 }
   }
