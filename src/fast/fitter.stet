@@ -4,11 +4,12 @@
 // rough test. Here only the patches that lay the square on a bare one are looked at, eight at a
 // time. Each gets an upper bound on its piece, and only those that might be the best so far are
 // grown. The rest are just counted, for the budget.
+import hint
 import random { Rng }
 import ../budget { Budget }
 import ../draft { chance_to_overlook }
 import ../moves
-import ./board { Board, Half, Side }
+import ./board { Board, Half, each_bit }
 import ./grid { Grid }
 import ./patches { PatchId, Patches }
 
@@ -18,8 +19,10 @@ fn ring_stride(n: Int) -> Int {
   if n <= 2 { 12 } else { 19 }
 }
 
+type WayCount = Int where 4 <= it <= 8
+
 pub type Fitter<n> {
-  ways: Int,
+  ways: WayCount,
 
   // For each square of the first silhouette and each of the second, the patch that lays one on the
   // other in each orientation. It's the empty patch if that's too small for a piece.
@@ -35,6 +38,7 @@ pub type Candidates<n> {
   in_first: [u8; 512 * n + 32],
   in_second: [u8; 512 * n + 32],
   bounds: [u8; 512 * n + 32],
+  places: [u8; 64 * n],  // Where each of those bare squares is on the ring.
 }
 
 // The squares are those in the silhouette that was being filled.
@@ -71,7 +75,13 @@ pub fn Fitter.new<n>(grid: Grid<n>, patches: Patches<n>) -> Fitter<n> {
 
 pub fn Candidates.new<n>() -> Candidates<n> {
   zeros = [u8(0); 512 * n + 32]
-  Candidates { ids: [u16(0); 512 * n + 32], in_first: zeros, in_second: zeros, bounds: zeros }
+  Candidates {
+    ids: [u16(0); 512 * n + 32],
+    in_first: zeros,
+    in_second: zeros,
+    bounds: zeros,
+    places: [u8(0); 64 * n],
+  }
 }
 
 // `room` is the bare squares that are joined to `square`, and has at least `min_size` of them.
@@ -89,15 +99,15 @@ pub simd fn Fitter.best_fit<n>(
 ) -> Fit<n>? {
   side = grid.side(square)
   elsewhere = bare.half(1 - side)
-  lanes = @list(grid, patches, room, elsewhere, square, edit candidates)
+  open = if side == 0 { Board.of(room, elsewhere) } else { Board.of(elsewhere, room) }
+  lanes = candidates.list(self, grid, patches, open, square)
   start = grid.only(square).half(side)
 
   var best: Fit<n>? = none, to_beat = u8(min_size - 1), from: PatchId = 0, uncounted: PatchId = 0
   var grown = 0
   while candidates.next(lanes, from, to_beat) is some(id) {
     from = id + 1
-    within_reach = patches.squares[id].half(side).within(room)
-    free = grid.with_partner_in(patches.moves[id], side, within_reach, bare)
+    free = patches.with_partner_in(grid, id, side, room, bare)
     if free.count() <= to_beat { continue }
     squares = grid.flood(side, start, free)
     if squares.count() > to_beat and (best is none or not rng.chance(chance_to_overlook)) {
@@ -115,99 +125,103 @@ pub simd fn Fitter.best_fit<n>(
   best
 }
 
-// Lists the candidates, and returns how many there are.
-inline fn Fitter.list<n>(
-  self,
+// Lists the candidates, with how many of the `open` squares each has in each silhouette. Returns
+// how many there are.
+simd fn Candidates.list<n>(
+  edit self,
+  fitter: Fitter<n>,
   grid: Grid<n>,
   patches: Patches<n>,
-  room: Half<n>,
-  elsewhere: Half<n>,
+  open: Board<n>,
   square: Int,
-  edit candidates: Candidates<n>,
 ) -> Int {
+  hint.no_inline()
   side = grid.side(square)
-  (near, far) = (64 * n * side, 64 * n * (1 - side))
-  place_mask = u8(64 * max(n, 2) - 1)
+  (near, far) = (n * side, n * (1 - side))
+  last_place = 64 * max(n, 2) - 1
 
   // The room goes on the ring in each orientation, with the square at place 0.
-  var rooms = [[u64(0); 8]; max(n, 2)]
-  origin = @places[square]
-  room.each_square(other => {
-    places = @places[near + other]
-    for w in 0..max(n, 2) {
-      for k in 0..8 {
-        place = u64((places[k] -% origin[k]) & place_mask)
-        rooms[w][k] |= if place >> 6 == u64(w) { u64(1) << Int(place & 63) } else { 0 }
+  var rooms = [[u64(0); 8]; max(n, 2)], origin = [u64(0); 8], room_size: u64 = 0
+  for k in 0..8 { origin[k] = u64(fitter.places[square][k]) }
+  for word in near..near + n {
+    room_size += u64(open.words[word].count_ones())
+    each_bit(open.words[word], bit => {
+      var places = [u64(0); 8], singles = [u64(0); 8]
+      for k in 0..8 { places[k] = u64(fitter.places[64 * word + bit][k]) }
+      for k in 0..8 { places[k] = (places[k] -% origin[k]) & u64(last_place) }
+      for k in 0..8 { singles[k] = u64(1) << Int(places[k] & 63) }
+      for w in 0..max(n, 2) {
+        for k in 0..8 {
+          rooms[w][k] |= if places[k] >> 6 == u64(w) { singles[k] } else { 0 }
+        }
       }
-    }
-  })
+    })
+  }
 
-  // Squares that share a place might all fit.
-  var hidden = [u64(room.count()); 8]
+  // So do the other silhouette's bare squares, twice over.
+  var ring = [u64(0); 2 * max(n, 2)], count = 0
+  (own_step, other_step) = if side == 0 { (grid.area, 1) } else { (1, grid.area) }
+  joining = fitter.joining[grid.index(square - 64 * near) * own_step * fitter.ways..]
+  (step, ways, boards, wanted) =
+    (other_step * fitter.ways, fitter.ways, patches.squares[..], copy open)
+  for w in 0..n {
+    each_bit(open.words[far + w], bit => {
+      if count >= 64 * n { panic("there is a lane for each square and orientation") }
+      place = Int(fitter.places[64 * (far + w) + bit][0]) & last_place
+      ring[place >> 6] |= u64(1) << (place & 63)
+      @places[count] = u8(place)
+
+      // Each lane has the counts for one word, with a byte for each orientation.
+      ids = joining[grid.index(64 * w + bit) * step..][..8]
+      var packed = [u64(0); 2 * n], in_first: u64 = 0, in_second: u64 = 0
+      for at in 0..8 {
+        if at == 4 and ways == 4 { break }
+        held = boards[ids[at]]
+        for k in 0..2 * n {
+          packed[k] |= u64((held.words[k] & wanted.words[k]).count_ones()) <<% (8 * at)
+        }
+      }
+
+      for k in 0..n {
+        (in_first, in_second) = (in_first +% packed[k], in_second +% packed[n + k])
+      }
+
+      @ids[count * ways..][..8].copy_from(ids)
+      @in_first.store_le64(count * ways, in_first)
+      @in_second.store_le64(count * ways, in_second)
+      count += 1
+    })
+  }
+
+  for w in 0..max(n, 2) { ring[max(n, 2) + w] = ring[w] }
+  @in_first[count * ways..][..32].fill(0)
+
+  // A piece can't have more squares than meet on the ring, and those of the room that share a
+  // place.
+  var hidden = [room_size; 8]
   for w in 0..max(n, 2) {
     for k in 0..8 { hidden[k] -%= u64(rooms[w][k].count_ones()) }
   }
 
-  var ring = [u64(0); 2 * max(n, 2)]
-  elsewhere.each_square(other => {
-    place = Int(@places[far + other][0] & place_mask)
-    ring[place >> 6] |= u64(1) << (place & 63)
-  })
-
-  for w in 0..max(n, 2) { ring[max(n, 2) + w] = ring[w] }
-
-  open = if side == 0 { Board.of(room, elsewhere) } else { Board.of(elsewhere, room) }
-  (own_step, other_step) = if side == 0 { (grid.area, 1) } else { (1, grid.area) }
-  joining = @joining[grid.index(square - near) * own_step * @ways..]
-  step = other_step * @ways
-  var lanes = 0
-  elsewhere.each_square(other => {
-    ids = joining[grid.index(other) * step..][..8]
-    var packed = [u64(0); 2 * n]
-    for at in 0..4 {
-      add_counts(edit packed, patches.squares[ids[at]].within(open), at)
-    }
-
-    if @ways == 8 {
-      for at in 4..8 {
-        add_counts(edit packed, patches.squares[ids[at]].within(open), at)
-      }
-    }
-
-    var in_first: u64 = 0, in_second: u64 = 0
-    for k in 0..n {
-      (in_first, in_second) = (in_first +% packed[k], in_second +% packed[n + k])
-    }
-
-    place = Int(@places[far + other][0] & place_mask)
-    var bounds = copy hidden
+  for at, spot in @places[..count] {
+    place = Int(spot) & last_place
+    var bounds = copy hidden, narrow = [u8(0); 8]
     for w in 0..max(n, 2) {
       (low, high) = (ring[(place >> 6) + w], ring[(place >> 6) + w + 1])
       turned = (low >> (place & 63)) | ((high <<% 1) <<% (63 - (place & 63)))
       for k in 0..8 { bounds[k] +%= u64((rooms[w][k] & turned).count_ones()) }
     }
 
-    if lanes > 512 * n { panic("there is a lane for each square and orientation") }
-    for k in 0..8 { candidates.ids[lanes + k] = ids[k] }
-    for k in 0..8 { candidates.bounds[lanes + k] = u8.wrap(bounds[k]) }
-    candidates.in_first.store_le64(lanes, in_first)
-    candidates.in_second.store_le64(lanes, in_second)
-    lanes += @ways
-  })
-
-  for k in 0..32 { candidates.in_first[lanes + k] = 0 }
-  lanes
-}
-
-// Puts the count of each word in one of its lane's bytes.
-inline fn add_counts<n>(edit packed: [u64; 2 * n], squares: Board<n>, byte: Int) {
-  for k in 0..2 * n {
-    packed[k] |= u64(squares.words[k].count_ones()) <<% (8 * byte)
+    for k in 0..8 { narrow[k] = u8.wrap(bounds[k]) }
+    @bounds[at * ways..][..8].copy_from(narrow)
   }
+
+  count * ways
 }
 
 // Returns the first patch from `from` on whose piece might have more than `to_beat` squares.
-inline fn Candidates.next<n>(self, lanes: Int, from: PatchId, to_beat: u8) -> PatchId? {
+simd fn Candidates.next<n>(self, lanes: Int, from: PatchId, to_beat: u8) -> PatchId? {
+  hint.no_inline()
   var least = [u16.max_value(); 32]
   for row in 0..16 * n {
     if 32 * row >= lanes { break }
@@ -225,7 +239,8 @@ inline fn Candidates.next<n>(self, lanes: Int, from: PatchId, to_beat: u8) -> Pa
 }
 
 // Counts the patches in from..to that pass the plain search's rough test.
-inline fn Candidates.count<n>(self, lanes: Int, from: PatchId, to: PatchId, to_beat: u8) -> Int {
+simd fn Candidates.count<n>(self, lanes: Int, from: PatchId, to: PatchId, to_beat: u8) -> Int {
+  hint.no_inline()
   var total = 0
   for row in 0..16 * n {
     if 32 * row >= lanes { break }

@@ -3,7 +3,7 @@ import ../bitboard { Bitboard, Fixed }
 import ../cut { Puzzle }
 import ../moves { Orientation }
 import ../shape { Shape, Square }
-import ./board { Board, Half, Side, each_bit }
+import ./board { Board, Half, Side }
 
 // Both silhouettes lie on a ring of this many cells, so a sum of cells is meant to wrap around.
 pub const cell_count = 1 << 14
@@ -121,28 +121,6 @@ pub inline fn Grid.partners<n>(self, move: Move, side: Side, squares: Half<n>) -
   })
 
   found
-}
-
-// Keeps the squares whose partners are on a board. They all have to have one.
-pub inline fn Grid.with_partner_in<n>(
-  self,
-  move: Move,
-  side: Side,
-  squares: Half<n>,
-  board: Board<n>,
-) -> Half<n> {
-  var kept = Half.empty<n>()
-  for k in 0..n {
-    var word: u64 = 0
-    each_bit(squares.words[k], bit => {
-      word |= u64(Int(board.has(@partner_from(move, side, 64 * (n * side + k) + bit))))
-        << (bit & 63)
-    })
-
-    kept.words[k] = word
-  }
-
-  kept
 }
 
 // Returns the squares of `region` that are joined to `start`, which has to be within it. It takes a

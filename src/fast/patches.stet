@@ -2,7 +2,7 @@
 // a piece are indexed.
 import hint
 import ../moves
-import ./board { Board, Half, each_bit, nth_bit }
+import ./board { Board, Half, Side, each_bit, nth_bit }
 import ./lookups { Lookup }
 import ./grid { Grid, Move, Way, WordSize, cell_count }
 
@@ -83,6 +83,36 @@ pub inline fn Patches.mirror<n>(self, grid: Grid<n>, id: Int, squares: Board<n>)
   }
 
   grid.partners(@moves[id], 0, squares.half(0)).plus(grid.partners(@moves[id], 1, squares.half(1)))
+}
+
+// Keeps those of one silhouette's squares that are in a patch, and whose partners are on a board.
+pub inline fn Patches.with_partner_in<n>(
+  self,
+  grid: Grid<n>,
+  id: Int,
+  side: Side,
+  squares: Half<n>,
+  board: Board<n>,
+) -> Half<n> {
+  var kept = squares.within(@squares[id].half(side))
+  other = board.half(1 - side)
+  for w in 0..n {
+    word = n * side + w
+    var found: u64 = 0
+    if n <= 2 {
+      lookup = Lookup.of(@partners_in(grid, id)[word * grid.per_word..][..64])
+      found = lookup.find(other.words[0], other.words[n - 1])
+    } else {
+      each_bit(kept.words[w], bit => {
+        found |= u64(Int(board.has(grid.partner_from(@moves[id], side, 64 * word + bit))))
+          << (bit & 63)
+      })
+    }
+
+    kept.words[w] &= found
+  }
+
+  kept
 }
 
 // The partners for each word of a patch's board start `per_word` after those of the one before.
