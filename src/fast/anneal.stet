@@ -7,7 +7,7 @@ import ./assign
 import ./board { Board }
 import ./draft { Draft, blob, pick }
 import ./fitter { Candidates, Fitter }
-import ./grid { Grid, PlainBoard }
+import ./grid { Grid, PlainBoard, Spot }
 import ./patches { Patches }
 import ./plan { Plan }
 
@@ -16,10 +16,27 @@ type Walker<n> {
   role: Role,
   rng: Rng,
   draft: Draft<n>,
-  costs: [F64; 128 * n],
+  bare: BareSquares<n>,
+  costs: [F64; 513],
   podium: Podium<PlainBoard>,
   budget: Budget = Budget.new(0),
   steps: Int = 0,
+}
+
+// A list of the draft's bare squares, which change far less often than they're read. Each
+// silhouette has half of them.
+type BareSquares<n> { squares: [Spot; 128 * n], size: Int }
+
+inline fn BareSquares.list<n>(self) -> [Spot] { @squares[..@size] }
+
+fn BareSquares.set_to<n>(edit self, bare: Board<n>) {
+  var size = 0
+  bare.each_square(square => {
+    @squares[size] = Spot(square)
+    size += 1
+  })
+
+  @size = size
 }
 
 type Tables<n> { grid: read Grid<n>, patches: read Patches<n>, fitter: read Fitter<n> }
@@ -40,7 +57,8 @@ pub fn improve<n>(
     role: plain.roles[index],
     rng: random.stream(seed, index),
     draft: Draft.new(grid),
-    costs: [1.0; 128 * n],
+    costs: [1.0; 513],
+    bare: BareSquares { squares: [Spot(0); 128 * n], size: 0 },
     podium: best,
   })
 
@@ -72,10 +90,15 @@ simd fn Walker.walk<n>(edit self, tables: Tables<n>, at_least: Int) {
   while not @budget.is_spent() {
     goal = plain.next_goal(@role, @podium, grid.puzzle, at_least) else return
     @cut_back_to(grid, goal)
-    while not @draft.bare.is_empty() {
+    @bare.set_to(@draft.bare)
+    while @bare.size > 0 {
       if @budget.is_spent() { return }
       @rework(tables, edit scratch, goal)
-      if @accepts(scratch.trial) { swap(edit scratch.trial, edit @draft) }
+      if @accepts(scratch.trial) {
+        if scratch.trial.bare != @draft.bare { @bare.set_to(scratch.trial.bare) }
+        swap(edit scratch.trial, edit @draft)
+      }
+
       @update_costs()
     }
 
@@ -99,7 +122,7 @@ inline fn Walker.rework<n>(edit self, tables: Tables<n>, edit scratch: Scratch<n
   (grid, patches) = (tables.grid, tables.patches)
   edit trial = scratch.trial
   @budget.spend(4)
-  target = pick(@draft.bare, edit @rng)
+  target = @bare.squares[@rng.below(@bare.size)]
   trial.shuffle_from(@draft, edit scratch.order, edit @rng)
   if @rng.chance(plain.chance_to_annex)
       and trial.annex(grid, patches, target, goal.min_size, edit @budget) {
@@ -108,13 +131,13 @@ inline fn Walker.rework<n>(edit self, tables: Tables<n>, edit scratch: Scratch<n
 
   var hole = @hole_around(grid, target)
   if @rng.chance(plain.chance_of_second_hole) {
-    side = 1 - grid.side(target)
-    opposite = trial.bare.half(side)
-    hole = hole.plus(@hole_around(grid, 64 * n * side + opposite.nth(@rng.below(opposite.count()))))
+    half = @bare.size / 2
+    opposite = @bare.squares[half * (1 - grid.side(target)) + @rng.below(half)]
+    hole = hole.plus(@hole_around(grid, opposite))
   }
 
   if trial.size > 0 and @rng.chance(plain.chance_to_drop) { trial.drop(@rng.below(trial.size)) }
-  trial.carve(grid, hole, goal.min_size, edit @budget)
+  trial.carve(grid, patches, hole, goal.min_size, edit @budget)
   if trial.size < goal.piece_count and @rng.chance(@role.chance_to_wedge) {
     _ = trial.wedge(grid, patches, target, goal.min_size, edit @rng, edit @budget)
   }
@@ -156,21 +179,17 @@ inline fn Walker.hole_around<n>(edit self, grid: Grid<n>, start: Int) -> Board<n
 inline fn Walker.accepts<n>(edit self, trial: Draft<n>) -> Bool {
   luck = @rng.float()
   if trial.size == @draft.size and trial.bare == @draft.bare { return true }
-  (after, before) = (@cost(trial), @cost(@draft))
+  var after = plain.piece_cost * F64(trial.size), before = plain.piece_cost * F64(@draft.size)
+  trial.bare.each_square(square => after += @costs[square])
+  for square in @bare.list() { before += @costs[square] }
   after <= before or after <= before + -plain.temperature * luck.ln()
 }
 
-inline fn Walker.cost<n>(self, draft: Draft<n>) -> F64 {
-  var total = plain.piece_cost * F64(draft.size)
-  draft.bare.each_square(square => total += @costs[square])
-  total
-}
-
 inline fn Walker.update_costs<n>(edit self) {
-  @draft.bare.each_square(square => @costs[square] += plain.cost_growth)
+  for square in @bare.list() { @costs[square] += plain.cost_growth }
   @steps += 1
   if @steps % plain.steps_between_decays == 0 {
-    for edit cost in @costs { cost = 1.0 + (cost - 1.0) * plain.cost_retention }
+    for edit cost in @costs[..128 * n] { cost = 1.0 + (cost - 1.0) * plain.cost_retention }
   }
 }
 

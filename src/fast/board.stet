@@ -52,10 +52,15 @@ pub inline fn Board.without<n>(self, other: Board<n>) -> Board<n> {
   Board { words }
 }
 
+// A mask of the empty words takes fewer instructions than an OR of them all, if there are over two.
 pub inline fn Board.is_empty<n>(self) -> Bool {
-  var any_bits: u64 = 0
-  for k in 0..2 * n { any_bits |= @words[k] }
-  any_bits == 0
+  if n == 1 { return @words[0] | @words[1] == 0 }
+  var empty: u64 = 0
+  for k in 0..2 * n {
+    empty |= if @words[k] == 0 { u64(1) << k } else { 0 }
+  }
+
+  empty == (u64(1) << (2 * n)) - 1
 }
 
 pub inline fn Board.meets<n>(self, other: Board<n>) -> Bool { not @within(other).is_empty() }

@@ -42,6 +42,7 @@ pub inline fn Draft.drop<n>(edit self, at: Int) { @bare = @bare.plus(@remove(at)
 pub simd fn Draft.carve<n>(
   edit self,
   grid: Grid<n>,
+  patches: Patches<n>,
   hole: Board<n>,
   min_size: Int,
   edit budget: Budget,
@@ -49,8 +50,8 @@ pub simd fn Draft.carve<n>(
   for at in reverse 0..@size {
     if not @room[at].squares.meets(hole) { continue }
     budget.spend(2)
-    (squares, move) = (@room[at].squares, @room[at].move)
-    var kept = squares.without(grid.with_partners(move, squares.within(hole)))
+    (squares, patch) = (@room[at].squares, @room[at].patch)
+    var kept = squares.without(hole).without(patches.mirror(grid, patch, squares.within(hole)))
     left = kept.half(0)
     largest = largest_region(grid, left, min_size)
     if largest.is_empty() {
@@ -59,7 +60,8 @@ pub simd fn Draft.carve<n>(
     }
 
     if largest != left {
-      kept = Board.of(largest, kept.half(1)).without(grid.partners(move, 0, left.without(largest)))
+      lost = Board.of(left.without(largest), Half.empty<n>())
+      kept = kept.without(lost).without(patches.mirror(grid, patch, lost))
     }
 
     @bare = @bare.plus(squares.without(kept))
@@ -103,7 +105,7 @@ pub inline fn Draft.annex<n>(
   var part = @remove(at)
   partner = grid.partner(part.move, square)
   pair = grid.only(square).plus(grid.only(partner))
-  @carve(grid, pair, min_size, edit budget)
+  @carve(grid, patches, pair, min_size, edit budget)
   part.squares = part.squares.plus(pair)
   part.rim = part.rim.plus(beside.plus(grid.beside(partner)).within(patches.squares[part.patch]))
   @push(part)
@@ -126,7 +128,7 @@ pub simd fn Draft.wedge<n>(
   side = grid.side(square)
   squares = blob(grid, square, patches.squares[patch], min_size, edit rng)
   part = new_part(grid, patches, patch, side, squares.half(side))
-  @carve(grid, part.squares, min_size, edit budget)
+  @carve(grid, patches, part.squares, min_size, edit budget)
   @push(part)
   true
 }
@@ -222,25 +224,34 @@ inline fn new_part<n>(
   Part { squares, rim: rim.within(patches.squares[patch]).plus(squares), move, patch: u16(patch) }
 }
 
-// Takes each pair of bare squares that the piece can get to.
+// Takes each pair of bare squares that the piece can get to. The next square is kept out of
+// vectors, since each step has to wait for it.
 inline fn Part.grow<n>(edit self, grid: Grid<n>, patch: Board<n>, edit bare: Board<n>) {
-  var waiting = @rim.within(bare).half(0)
-  while not waiting.is_empty() {
-    square = waiting.first()
-    waiting = waiting.without(grid.only(square).half(0))
-    partner = grid.partner_from(@move, 0, square)
-    if not bare.meets(grid.only(partner)) { continue }
-    pair = grid.only(square).plus(grid.only(partner))
-    if not grid.beside(square).meets(@squares) {
-      @rim = @rim.without(pair)
-      continue
+  var untried = patch.within(bare), gained = Board.empty<n>()
+  loop {
+    for k in 0..n {
+      var waiting = @rim.words[k] & untried.words[k]
+      while waiting != 0 {
+        square = 64 * k + waiting.trailing_zeros()
+        waiting &= waiting - 1
+        partner = grid.partner_from(@move, 0, square)
+        pair = grid.only(square).plus(grid.only(partner))
+        if not bare.has(partner) {
+          untried = untried.without(pair)
+        } else if grid.beside(square).meets(@squares) {
+          (@squares, gained, untried) =
+            (@squares.plus(pair), gained.plus(pair), untried.without(pair))
+          @rim = @rim.plus(grid.beside(square).plus(grid.beside(partner)).within(patch))
+        } else {
+          @rim = @rim.without(pair)
+        }
+      }
     }
 
-    (@squares, bare) = (@squares.plus(pair), bare.without(pair))
-    beside = grid.beside(square).plus(grid.beside(partner)).within(patch)
-    @rim = @rim.plus(beside)
-    waiting = waiting.plus(beside.within(bare).half(0))
+    if @rim.within(untried).half(0).is_empty() { break }
   }
+
+  bare = bare.without(gained)
 }
 
 // Returns the first of the largest connected parts, or no squares if it's smaller than `min_size`.

@@ -37,7 +37,7 @@ fn check_against_plain<n>(puzzle: cut.Puzzle, seed: Int, edits: [Edit]) {
           == plain.annex(slow, at, size, edit expected)
       }
       :carve(_) => {
-        fast.carve(laid, blob(laid, square, laid.all, 4, edit rng), size, edit spent)
+        fast.carve(laid, index, blob(laid, square, laid.all, 4, edit rng), size, edit spent)
         plain.carve(
           slow,
           plain_draft.blob(slow, at, slow.all, 4, edit plain_rng),
