@@ -11,19 +11,20 @@ import ./assign
 import ./board { Board, Side, each_bit }
 import ./covers
 import ./grid { Grid, PlainBoard }
+import ./lookups { Ranking }
 import ./patches { PatchId, Patches }
-import ./plan { Plan }
+import ./plan { Cover, Plan }
 import ./rivals
 import ./sieve { Sieve }
 
 // `scarce_first` has every square, from the one that's hardest to cover.
-pub type Sweeper { scarce_first: List<u16>, probe_order: List<u16>, openings: List<Opening> }
+pub type Sweeper { scarce_first: Ranking, probe_order: List<u16>, openings: List<Opening> }
 data Opening { patch: Int, square: Int }
 
 type Search<n> {
   grid: read Grid<n>,
   patches: read Patches<n>,
-  scarce_first: [u16],
+  scarce_first: read Ranking,
   probe_order: [u16],
   piece_count: Int,
   size_to_reach: Int,
@@ -32,6 +33,7 @@ type Search<n> {
 
   // Space to work in.
   last_pieces: List<PatchId>,
+  viable_places: List<u16>,
   sieve: Sieve,
 }
 
@@ -47,7 +49,7 @@ pub fn sweeper_for<n>(grid: Grid<n>, patches: Patches<n>) -> Sweeper {
   in_second = openings_in(grid, patches, scarce_first, 1)
   Sweeper {
     probe_order: sieve.probe_order(grid, scarce_first),
-    scarce_first,
+    scarce_first: Ranking.new(scarce_first),
     openings: if in_first.size <= in_second.size { in_first } else { in_second },
   }
 }
@@ -76,6 +78,7 @@ pub fn Sweeper.sweep<n>(
         budget: Budget.new(share),
         podium,
         last_pieces: List.filled(most_holders(grid) + 1, PatchId(0)),
+        viable_places: List.filled(most_holders(grid), u16(0)),
         sieve: Sieve.new(most_holders(grid)),
       }
 
@@ -119,7 +122,7 @@ fn openings_in<n>(
 }
 
 inline fn Search.scarcest<n>(self, squares: Board<n>) -> Int {
-  @scarce_first.first_where(square => squares.has(square)) else panic("there is a square to pick")
+  @scarce_first.first_in(squares) else panic("there is a square to pick")
 }
 
 // Tries a new piece that lies in `patch` and has `square`. Here and below, `plans` has one to work
@@ -158,7 +161,7 @@ simd fn Search.explore<n>(edit self, edit plan: Plan<n>, edit plans: [Plan<n>]) 
   }
 
   if plan.spare() == 1 {
-    @add_last_piece(plan, square, gaps, edit plans)
+    @add_last_piece(plan, cover, square, gaps, edit plans)
   } else {
     @add_piece(plan, square, gaps, edit plans)
   }
@@ -175,6 +178,7 @@ fn Search.give_to_each<n>(edit self, plan: Plan<n>, square: Int, edit plans: [Pl
 simd fn Search.add_last_piece<n>(
   edit self,
   plan: Plan<n>,
+  cover: Cover<n>,
   square: Int,
   gaps: Board<n>,
   edit plans: [Plan<n>],
@@ -191,14 +195,19 @@ simd fn Search.add_last_piece<n>(
     count += Int(not plan.taken.has(grid.partner(patches.moves[patch], square)))
   }
 
-  var at = 0
-  while at < count and not @budget.is_spent() {
-    doomed = rivals.count_doomed(grid, patches, plan, @last_pieces[at..count])
-    @budget.spend_each(doomed, @piece_count)
-    at += doomed
-    if at < count { @try_patch(plan, @last_pieces[at], square, edit plans) }
-    at += 1
+  // The rest cost a round of settling each, even if they're sure to fail.
+  viable =
+    rivals.find_viable(grid, patches, plan, cover, @last_pieces[..count], edit @viable_places)
+  var paid_for = 0
+  for at in 0..viable {
+    place = Int(@viable_places[at])
+    @budget.spend_each(place - paid_for, @piece_count)
+    if @budget.is_spent() { return }
+    @try_patch(plan, @last_pieces[place], square, edit plans)
+    paid_for = place + 1
   }
+
+  @budget.spend_each(count - paid_for, @piece_count)
 }
 
 fn Search.add_piece<n>(

@@ -2,6 +2,7 @@
 //
 // A function only gets a version for AVX-512 if it mostly works on rows this wide. So those that
 // use these keep away from a Board's own operations, and aren't inlined.
+import hint
 import ./board { Board }
 
 // The byte of the Half that has each lane's square, and the bit in that byte. A lane with no bit
@@ -19,6 +20,10 @@ pub inline fn Lookup.of(squares: [u8]) -> Lookup {
   }
 
   Lookup { bytes, bits }
+}
+
+pub inline fn Lookup.set(edit self, lane: Int, square: u16) {
+  (@bytes[lane], @bits[lane]) = (u8(square >> 3), single_bits[square % 8])
 }
 
 // Returns a bit for each lane whose square is in the Half that has these words.
@@ -58,4 +63,27 @@ pub inline fn Lookup.blend(self, other: Lookup, lanes: u64) -> Lookup {
   }
 
   Lookup { bytes, bits }
+}
+
+// Some of a board's squares in an order, with a lookup for each 64 of them.
+pub type Ranking { squares: List<u16>, lookups: List<Lookup> }
+
+pub fn Ranking.new(take squares: List<u16>) -> Ranking {
+  lookups = squares.chunks(64).map(chunk => {
+    var lookup = Lookup { bytes: [u8(0); 64], bits: [u8(0); 64] }
+    for lane, square in chunk { lookup.set(lane, square) }
+    lookup
+  })
+
+  Ranking { squares, lookups }
+}
+
+pub simd fn Ranking.first_in<n>(self, board: Board<n>) -> Int? {
+  hint.no_inline()
+  for at, lookup in @lookups {
+    found = lookup.find_in(board)
+    if found != 0 { return @squares[64 * at + found.trailing_zeros()] }
+  }
+
+  none
 }

@@ -4,7 +4,7 @@ import hint
 import ../moves
 import ./board { Board, Half, Side, each_bit, nth_bit }
 import ./lookups { Lookup }
-import ./grid { Grid, Move, Way, WordSize, cell_count }
+import ./grid { Grid, Move, Way, cell_count }
 
 // The patches are numbered from the largest down. One more comes after them, which is empty.
 pub type PatchId = u16
@@ -77,11 +77,8 @@ pub inline fn Patches.at_least<n>(self, size: Int) -> Int {
 }
 
 // Returns the partners of some squares of a patch.
-pub inline fn Patches.mirror<n>(self, grid: Grid<n>, id: Int, squares: Board<n>) -> Board<n> {
-  if n <= 2 {
-    return look_up(@partners_in(grid, id), grid.per_word, @squares[id], squares)
-  }
-
+pub inline fn Patches.mirror<n>(self, grid: Grid<n>, id: PatchId, squares: Board<n>) -> Board<n> {
+  if n <= 2 { return @look_up(grid, id, squares) }
   grid.partners(@moves[id], 0, squares.half(0)).plus(grid.partners(@moves[id], 1, squares.half(1)))
 }
 
@@ -100,8 +97,7 @@ pub inline fn Patches.with_partner_in<n>(
     word = n * side + w
     var found: u64 = 0
     if n <= 2 {
-      lookup = Lookup.of(@partners_in(grid, id)[word * grid.per_word..][..64])
-      found = lookup.find(other.words[0], other.words[n - 1])
+      found = @partners_of(grid, id, word).find(other.words[0], other.words[n - 1])
     } else {
       each_bit(kept.words[w], bit => {
         found |= u64(Int(board.has(grid.partner_from(@moves[id], side, 64 * word + bit))))
@@ -115,26 +111,21 @@ pub inline fn Patches.with_partner_in<n>(
   kept
 }
 
-// The partners for each word of a patch's board start `per_word` after those of the one before.
-pub inline fn Patches.partners_in<n>(self, grid: Grid<n>, id: Int) -> [u8] {
-  @partners[2 * n * id * grid.per_word..]
+// Returns where the partners of one word of a patch's squares are. The other lanes mean nothing.
+pub inline fn Patches.partners_of<n>(self, grid: Grid<n>, id: Int, word: Int) -> Lookup {
+  start = (2 * n * id + word) * grid.per_word
+  Lookup.of(@partners[start..start + 64])
 }
 
-simd fn look_up<n>(
-  partners: [u8],
-  per_word: WordSize,
-  patch: Board<n>,
-  squares: Board<n>,
-) -> Board<n> {
+simd fn Patches.look_up<n>(self, grid: Grid<n>, id: PatchId, squares: Board<n>) -> Board<n> {
   hint.no_inline()
   var found = Board.empty<n>()
   for w in 0..2 * n {
-    low = n * (1 - w / n)
-    lookup = Lookup.of(partners[w * per_word..][..64])
-    found.words[w] = lookup.find(squares.words[low], squares.words[low + n - 1])
+    far = n * (1 - w / n)
+    found.words[w] = @partners_of(grid, id, w).find(squares.words[far], squares.words[far + n - 1])
   }
 
-  found.within(patch)
+  found.within(@squares[id])
 }
 
 // Returns a bit for each of 64 patches, which is set if it holds the square.

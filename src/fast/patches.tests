@@ -16,7 +16,7 @@ fn check_against_plain<n>(puzzle: Puzzle) {
     if patch.size >= puzzle.min_size and id % 4 == 0 {
       scattered = Board<n> { words: [u64(id) *% 0x9e37_79b9_7f4a_7c15; 2 * n] }
       some_squares = patches.squares[id].within(scattered)
-      expect laid.plain(some_squares.plus(patches.mirror(laid, id, some_squares)))
+      expect laid.plain(some_squares.plus(patches.mirror(laid, u16(id), some_squares)))
         == plain.with_partners(patch, laid.plain(some_squares))
     }
 

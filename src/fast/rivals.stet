@@ -4,72 +4,93 @@
 // nearly every last piece that covers the gaps, two pieces need the same square, and settling gives
 // up in its first round.
 import hint
-import ./board { Board }
+import ./board { Board, Half, Side }
 import ./grid { Grid }
 import ./lookups { Lookup }
 import ./patches { PatchId, Patches }
-import ./plan { Plan }
+import ./plan { Cover, Plan }
 
-// Returns how many patches at the start of the list are sure to fail like that. Each has to cover
-// the gaps.
-pub inline fn count_doomed<n>(
+// Lists in `places` where those patches are in `ids` that aren't sure to fail like that, and
+// returns how many there are. Each has to cover the gaps.
+pub inline fn find_viable<n>(
   grid: Grid<n>,
   patches: Patches<n>,
   plan: Plan<n>,
+  cover: Cover<n>,
   ids: [PatchId],
+  edit places: [u16],
 ) -> Int {
-  cover = plan.cover()
   (gaps, uncontested) = (grid.all.without(cover.once), cover.once.without(cover.twice))
-  if n <= 2 {
-    return count_by_lookups(grid, patches, plan, ids, gaps, uncontested)
+  var count = 0
+  for place, id in ids {
+    places[count] = u16(place)
+    count += Int(n <= 2 or not is_in_the_way(grid, patches, plan, id, gaps, uncontested))
   }
 
-  ids.find_where(id => {
-    not is_in_the_way(grid, patches, plan, id, gaps, uncontested.without(patches.squares[id]))
-  }) else ids.size
+  for side in 0..2 {
+    if n > 2 or count == 0 { break }
+    far = 1 - side
+    count = keep_viable(
+      grid,
+      patches,
+      plan,
+      side,
+      gaps.half(far),
+      uncontested.half(far),
+      ids,
+      edit places[..count],
+    )
+  }
+
+  count
 }
 
-simd fn count_by_lookups<n>(
+// Looks for rivals in one silhouette. `gaps` and `uncontested` are in the other.
+simd fn keep_viable<n>(
   grid: Grid<n>,
   patches: Patches<n>,
   plan: Plan<n>,
+  side: Side,
+  gaps: Half<n>,
+  uncontested: Half<n>,
   ids: [PatchId],
-  gaps: Board<n>,
-  uncontested: Board<n>,
+  edit places: [u16],
 ) -> Int {
   hint.no_inline()
+  (near, far) = (n * side, n * (1 - side))
 
   // For each square, these have up to two uncontested squares whose slots need it. They don't if
   // the last piece can have the uncontested square instead.
   nothing = Lookup { bytes: [u8(0); 64], bits: [u8(0); 64] }
-  var firsts = [nothing; 2 * n], seconds = [nothing; 2 * n]
+  var firsts = [nothing; n], seconds = [nothing; n]
   for slot in plan.slots() {
-    partners = patches.partners_in(grid, slot.patch)
-    for w in 0..2 * n {
-      (low, high) = (n * (1 - w / n), n * (1 - w / n) + n - 1)
-      lookup = Lookup.of(partners[w * grid.per_word..][..64])
-      needed = lookup.find(uncontested.words[low], uncontested.words[high]) & slot.reach.words[w]
+    for w in 0..n {
+      lookup = patches.partners_of(grid, slot.patch, near + w)
+      needed =
+        lookup.find(uncontested.words[0], uncontested.words[n - 1]) & slot.reach.words[near + w]
       seconds[w] = seconds[w].blend(firsts[w], needed)
       firsts[w] = firsts[w].blend(lookup, needed)
     }
   }
 
-  for count, id in ids {
-    (patch, partners) = (patches.squares[id], patches.partners_in(grid, id))
+  var count = 0
+  for at in 0..places.size {
+    id = ids[places[at]]
+    patch = patches.squares[id]
+    low = ~patch.words[far] | plan.taken.words[far]
+    high = ~patch.words[far + n - 1] | plan.taken.words[far + n - 1]
     var contested: u64 = 0
-    for w in 0..2 * n {
-      (low, high) = (n * (1 - w / n), n * (1 - w / n) + n - 1)
-      kept =
-        (~patch.words[low] | plan.taken.words[low], ~patch.words[high] | plan.taken.words[high])
-      (first, second) = (firsts[w].find(kept.0, kept.1), seconds[w].find(kept.0, kept.1))
-      last = Lookup.of(partners[w * grid.per_word..][..64]).find(gaps.words[low], gaps.words[high])
-      contested |= (first & second) | ((first | second) & last & patch.words[w])
+    for w in 0..n {
+      (first, second) = (firsts[w].find(low, high), seconds[w].find(low, high))
+      last = patches.partners_of(grid, id, near + w).find(gaps.words[0], gaps.words[n - 1])
+      contested |= (first & second) | ((first | second) & last & patch.words[near + w])
     }
 
-    if contested == 0 { return count }
+    places[count] = places[at]
+    count += Int(contested == 0)
   }
 
-  ids.size
+  count
 }
 
 // Large puzzles are mirrored a square at a time, but they have so many gaps that a few will do.
@@ -79,8 +100,9 @@ inline fn is_in_the_way<n>(
   plan: Plan<n>,
   id: Int,
   gaps: Board<n>,
-  kept: Board<n>,
+  uncontested: Board<n>,
 ) -> Bool {
+  kept = uncontested.without(patches.squares[id])
   for k in 0..2 * n {
     side = k / n
     var left = gaps.words[k]
