@@ -258,7 +258,7 @@ inline fn Part.grow<n>(edit self, grid: Grid<n>, patch: Board<n>, edit bare: Boa
 inline fn largest_region<n>(grid: Grid<n>, squares: Half<n>, min_size: Int) -> Half<n> {
   var left = copy squares, largest = Half.empty<n>(), to_beat = min_size - 1
   while left.count() > to_beat {
-    region = grid.flood(0, left.lowest(), left)
+    region = grid.flood_from_top(left)
     left = left.without(region)
     if region.count() > to_beat { (largest, to_beat) = (region, region.count()) }
   }

@@ -123,11 +123,47 @@ pub inline fn Grid.partners<n>(self, move: Move, side: Side, squares: Half<n>) -
   found
 }
 
-// Returns the squares of `region` that are joined to `start`, which has to be within it. It takes a
-// whole run at each step.
+// Returns the squares of `region` that are joined to `start`, which has to be within it.
 pub inline fn Grid.flood<n>(self, side: Side, start: Half<n>, region: Half<n>) -> Half<n> {
+  region.without(@unreached(side, start, region))
+}
+
+// Does the same from the lowest square, in the first silhouette. Most of the way is downward, so it
+// first goes through the runs in order, where no step has to wait to learn what the next one is.
+pub inline fn Grid.flood_from_top<n>(self, region: Half<n>) -> Half<n> {
+  var left = copy region, touched = region.lowest()
+  for k in 0..n {
+    word = region.words[k]
+    links = @links.words[k] & word & (word >> 1)
+    var firsts = word & ~(links <<% 1), lasts = word & ~links
+    var touched_here = touched.words[k], reached: u64 = 0
+    while firsts != 0 {
+      (from, to) = (
+        @beside_runs[0][k][firsts.trailing_zeros()],
+        @beside_runs[0][k][(lasts | (1 << 63)).trailing_zeros() + 1],
+      )
+      run = (lasts ^ (lasts -% 1)) & (firsts | (0 -% firsts))
+      is_reached = 0 -% u64(Int(run & touched_here != 0))
+      touched_here |= (from.words[k] ^ to.words[k]) & is_reached
+      reached |= run & is_reached
+      for j in 0..n {
+        touched.words[j] |= (from.words[j] ^ to.words[j]) & is_reached
+      }
+
+      (firsts, lasts) = (firsts & (firsts - 1), lasts & (lasts -% 1))
+    }
+
+    left.words[k] = word & ~reached
+  }
+
+  region.without(@unreached(0, touched, left))
+}
+
+// Returns the squares of `region` that aren't joined to any of `start`. It takes a whole run at
+// each step.
+inline fn Grid.unreached<n>(self, side: Side, start: Half<n>, region: Half<n>) -> Half<n> {
   var left = copy region, touched = copy start
-  loop {
+  while not touched.within(left).is_empty() {
     for k in 0..n {
       word = region.words[k]
       links = @links.words[n * side + k] & word & (word >> 1)
@@ -143,9 +179,9 @@ pub inline fn Grid.flood<n>(self, side: Side, start: Half<n>, region: Half<n>) -
         waiting = touched.words[k] & left.words[k]
       }
     }
-
-    if n == 1 or touched.within(left).is_empty() { return region.without(left) }
   }
+
+  left
 }
 
 // The cell that a square is in.

@@ -22,6 +22,8 @@ fn check_floods<n>(puzzle: Puzzle, seed: Int) {
     grid.flood(side, start, region.half(side))
       .each_square(square => { reached.push(grid.area * side + grid.index(square)) })
 
+    squares = region.half(0)
+    expect grid.flood_from_top(squares) == grid.flood(0, squares.lowest(), squares)
     expect reached == plain.flood(grid.area * side + indexes[0], plain_region).list()
   }
 }

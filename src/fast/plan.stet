@@ -187,7 +187,8 @@ inline fn Plan.drop_cut_off<n>(
     budget.spend(1)
     slot.may_be_split = false
     (own, reach) = (slot.own.half(0), slot.reach.half(0))
-    joined = grid.flood(0, own.lowest(), reach)
+    var joined = grid.flood_from_top(reach)
+    if joined.within(own.lowest()).is_empty() { joined = grid.flood(0, own.lowest(), reach) }
     cut_off = reach.without(joined)
     if joined.count() < @min_size { return :broken }
     if cut_off.is_empty() { continue }
