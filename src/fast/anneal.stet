@@ -1,4 +1,5 @@
 // The local search of ../anneal.stet, step for step, on the fast boards.
+import parallel
 import random { Rng }
 import ../anneal as plain { Goal, Role }
 import ../budget { Budget }
@@ -11,8 +12,14 @@ import ./grid { Grid, PlainBoard, Spot }
 import ./patches { Patches }
 import ./plan { Plan }
 
-// What a walker keeps from one round to the next.
+const turns_per_round = 16
+
+// A shorter turn than this, in overlays, wouldn't be worth handing to another core.
+const min_turn = 10_000
+
+// What a walker keeps from one turn to the next.
 type Walker<n> {
+  index: Int,
   role: Role,
   rng: Rng,
   draft: Draft<n>,
@@ -20,6 +27,7 @@ type Walker<n> {
   costs: [F64; 513],
   podium: Podium<PlainBoard>,
   budget: Budget = Budget.new(0),
+  goal: Goal? = none,
   steps: Int = 0,
 }
 
@@ -54,6 +62,7 @@ pub fn improve<n>(
 ) {
   fitter = Fitter.new(grid, patches)
   var walkers = List.filled_by(plain.roles.size, index => Walker {
+    index,
     role: plain.roles[index],
     rng: random.stream(seed, index),
     draft: Draft.new(grid),
@@ -65,13 +74,12 @@ pub fn improve<n>(
   for round in 0..plain.round_count {
     if round > 0 and budget.is_spent() { break }
     share = max(1, budget.left() / (plain.round_count - round) / plain.roles.size)
-    walkers.parallel_each((_, edit walker) => {
-      // Working on a copy keeps each core off its neighbors' cache lines.
-      var own = Walker { ..walker, podium: best, budget: Budget.new(share) }
-      own.walk(Tables { grid, patches, fitter }, at_least)
-      walker = own
-    })
+    for edit walker in walkers {
+      (walker.podium, walker.budget, walker.goal) = (best, Budget.new(share), none)
+    }
 
+    walkers =
+      run_round(grid, patches, fitter, at_least, walkers, max(min_turn, share / turns_per_round))
     for walker in walkers {
       best.merge(grid.puzzle, walker.podium)
       budget.spend(walker.budget.spent)
@@ -79,7 +87,42 @@ pub fn improve<n>(
   }
 }
 
-simd fn Walker.walk<n>(edit self, tables: Tables<n>, at_least: Int) {
+type Round<n> { waiting: Deque<Walker<n>>, finished: List<Walker<n>> }
+
+// Some walkers take longer than others to spend the same budget. So they take short turns, and no
+// core is idle for long. A walker goes on just where it left off, so the turns don't change its
+// path.
+fn run_round<n>(
+  grid: Grid<n>,
+  patches: Patches<n>,
+  fitter: Fitter<n>,
+  at_least: Int,
+  take walkers: List<Walker<n>>,
+  turn: Int,
+) -> List<Walker<n>> {
+  var round = Round { waiting: Deque<Walker<n>>(), finished: [] }
+  for walker in take walkers { round.waiting.push_back(walker) }
+  round = parallel.work_through(
+    round,
+    at_once: plain.roles.size,
+    next: (edit agenda) => agenda.waiting.pop_front(),
+    run: (take walker) => {
+      has_more = walker.walk(Tables { grid, patches, fitter }, at_least, walker.budget.spent + turn)
+      (walker, has_more)
+    },
+    finish: (edit agenda, take outcome) => {
+      (walker, has_more) = take outcome
+      if has_more { agenda.waiting.push_back(walker) } else { agenda.finished.push(walker) }
+    },
+  )
+
+  round.finished.sort_by(walker => walker.index)
+  take round.finished
+}
+
+// Walks until the budget is spent, or until about `pause_at` of it is. Returns true if it only
+// paused.
+simd fn Walker.walk<n>(edit self, tables: Tables<n>, at_least: Int, pause_at: Int) -> Bool {
   grid = tables.grid
   var scratch = Scratch {
     trial: Draft.new(grid),
@@ -88,11 +131,10 @@ simd fn Walker.walk<n>(edit self, tables: Tables<n>, at_least: Int) {
   }
 
   while not @budget.is_spent() {
-    goal = plain.next_goal(@role, @podium, grid.puzzle, at_least) else return
-    @cut_back_to(grid, goal)
-    @bare.set_to(@draft.bare)
+    goal = @goal else (@set_goal(grid, at_least) else return false)
     while @bare.size > 0 {
-      if @budget.is_spent() { return }
+      if @budget.is_spent() { return false }
+      if @budget.spent >= pause_at { return true }
       @rework(tables, edit scratch, goal)
       if @accepts(scratch.trial) {
         if scratch.trial.bare != @draft.bare { @bare.set_to(scratch.trial.bare) }
@@ -102,10 +144,22 @@ simd fn Walker.walk<n>(edit self, tables: Tables<n>, at_least: Int) {
       @update_costs()
     }
 
+    @goal = none
     @budget.spend(grid.area)
     @podium.offer(grid.puzzle, @draft.parts().map(part => grid.plain(part.squares)))
     @even_out(grid, tables.patches)
   }
+
+  false
+}
+
+// Returns none if no better cut is possible.
+fn Walker.set_goal<n>(edit self, grid: Grid<n>, at_least: Int) -> Goal? {
+  goal = try plain.next_goal(@role, @podium, grid.puzzle, at_least)
+  @cut_back_to(grid, goal)
+  @bare.set_to(@draft.bare)
+  @goal = goal
+  goal
 }
 
 fn Walker.cut_back_to<n>(edit self, grid: Grid<n>, goal: Goal) {

@@ -29,6 +29,11 @@ test "it finds the cuts that the plain search does, and stops at the very same p
   check_against_plain<2>(dense_puzzle(seed, area, size, is_one_sided), seed, limit)
 }
 
-test "so it does after enough steps for the costs to decay" {
+test "so it does over enough steps for the costs to decay" {
   check_against_plain<1>(random_puzzle(3, 24, 3, each(false, true)), 0, 300_000)
+}
+
+test "so it does when a round takes several turns" {
+  set_time_limit(120s)
+  check_against_plain<1>(random_puzzle(4, 30, 3, false), 0, 128 * min_turn * 3 / 2)
 }
