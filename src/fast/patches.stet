@@ -42,28 +42,28 @@ pub inline fn row_of(word: Int, bit: Int) -> Int { 65 * word + bit + 1 }
 pub fn Patches.of<n>(grid: Grid<n>) -> Patches<n>? {
   require grid.area <= max_area
 
-  var found = List<Found<n>>()
+  var found = Found<n> { squares: [], moves: [], sizes: [] }
+
+  // Room that's never filled takes no memory, whereas a list that grows leaves its old room behind.
+  found.squares.reserve(min(8 * grid.area * grid.area, u16.max_value()) + 1)
   for way in 0..moves.orientations(grid.puzzle.is_one_sided).size {
-    find_patches(grid, u8(way), edit found)
-    if found.size >= u16.max_value() { return none }
+    found.add_patches(grid, u8(way))
+    if found.sizes.size >= u16.max_value() { return none }
   }
 
-  found.sort_by_int(patch => -Int(patch.size))
-  usable = found.partition_point(patch => patch.size >= grid.puzzle.min_size)
+  from_size = found.sort(grid.area)
+  usable = from_size[min(grid.puzzle.min_size, grid.area + 1)]
+  found.squares.push(Board.empty<n>())
   var patches = Patches<n> {
-    count: found.size,
-    squares: List.filled(found.size + 1, Board.empty<n>()),
-    moves: found.map(patch => patch.move),
-    sizes: found.map(patch => patch.size),
-    from_size: List.filled_by(grid.area + 2, size => found.partition_point(p => p.size >= size)),
+    count: found.sizes.size,
+    squares: take found.squares,
+    moves: take found.moves,
+    sizes: take found.sizes,
     upper_half: (u64(1) << (grid.per_word / 2)) - 1,
+    from_size,
     holders: List.filled(usable / 512 + 1, [[u64(0); 8]; 130 * n + 1]),
     partners: [],
     holders_before: List.filled(usable / 64 + 1, [u16(0); 128 * n]),
-  }
-
-  for id, patch in found {
-    patches.squares[id] = grid.with_partners(patch.move, Board.of(patch.squares, Half.empty<n>()))
   }
 
   patches.index(usable)
@@ -156,10 +156,9 @@ pub inline fn Patches.each_holder<n>(self, square: Int, end: Int, visit: fn(Int)
 // The bits for the patches that come before `end` in its group of 64.
 inline fn below(end: Int) -> u64 { (u64(1) << (end & 63)) - 1 }
 
-// A patch, with just its squares in the first silhouette.
-data Found<n> { squares: Half<n>, move: Move, size: u8 }
+type Found<n> { squares: List<Board<n>>, moves: List<Move>, sizes: List<u8> }
 
-fn find_patches<n>(grid: Grid<n>, way: Way, edit found: List<Found<n>>) {
+fn Found.add_patches<n>(edit self, grid: Grid<n>, way: Way) {
   // Each pair of squares meets under just one shift.
   var overlaps = List<(Move, Half<n>)>(), place_of = List.filled(cell_count, u16(0))
   grid.all.half(0).each_square(a => {
@@ -180,9 +179,37 @@ fn find_patches<n>(grid: Grid<n>, way: Way, edit found: List<Found<n>>) {
     while not left.is_empty() {
       part = grid.flood(0, left.lowest(), left)
       left = left.without(part)
-      found.push(Found { squares: part, move, size: u8(part.count()) })
+      @squares.push(grid.with_partners(move, Board.of(part, Half.empty<n>())))
+      @moves.push(move)
+      @sizes.push(u8(part.count()))
     }
   }
+}
+
+// Puts the largest first, without a second copy, and keeps those of a size in order. Returns how
+// many have at least each size, up to one more than the area.
+fn Found.sort<n>(edit self, area: Int) -> List<Int> {
+  var from_size = List.filled(area + 2, 0)
+  for size in @sizes { from_size[size] += 1 }
+  for size in reverse 0..=area { from_size[size] += from_size[size + 1] }
+
+  var next = copy from_size[1..]
+  var places = @sizes.map(size => {
+    next[size] += 1
+    u16(next[size] - 1)
+  })
+
+  for at in 0..places.size {
+    while places[at] != at {
+      to = Int(places[at])
+      @squares.swap(at, to)
+      @moves.swap(at, to)
+      @sizes.swap(at, to)
+      places.swap(at, to)
+    }
+  }
+
+  from_size
 }
 
 fn Patches.index<n>(edit self, usable: Int) {
