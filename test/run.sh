@@ -31,3 +31,16 @@ STET_CORES=4 "$PROGRAM" "$shapes/teapot.txt" "$shapes/cat.txt" --effort 5 > four
 "$PROGRAM" "$shapes/teapot.txt" "$shapes/cat.txt" --effort 5 --seed 1 > other-seed
 cmp one-core four-cores
 if cmp -s one-core other-seed; then echo "--seed made no difference"; exit 1; fi
+
+# The optimized build of the fast search prints just what the plain search did, for each size of
+# board. slow/batch.py does the same at full effort.
+expect_checksum() {
+  sum=$1 first=$2 second=$3
+  shift 3
+  "$PROGRAM" "$shapes/$first.txt" "$shapes/$second.txt" "$@" > out
+  [ "$(cksum < out | cut -d ' ' -f 1)" = "$sum" ] || { echo "$first has changed"; exit 1; }
+}
+
+expect_checksum 1809777219 teapot cat -m 4 -e 20
+expect_checksum 1477045010 batch/mug-85 batch/rabbit-85 -m 8 -e 20 --one-sided
+expect_checksum 459733037 batch/cat-160 batch/kettle-160 -m 4 -e 20
