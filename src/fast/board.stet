@@ -110,16 +110,6 @@ pub inline fn Half.count<n>(self) -> Int {
 
 pub inline fn Half.nth<n>(self, skip: Int) -> Int { nth_of(@words, skip) }
 
-// Returns the lowest square. There has to be one.
-pub inline fn Half.first<n>(self) -> Int {
-  var square = 0
-  for k in reverse 0..n {
-    square = @words[k].trailing_zeros() + (square & -Int(@words[k] == 0))
-  }
-
-  square
-}
-
 // Keeps only the lowest square, if there is one.
 pub inline fn Half.lowest<n>(self) -> Half<n> {
   var words = [u64(0); n], borrow: u64 = 1

@@ -104,7 +104,7 @@ pub simd fn most_covered<n>(patches: Patches<n>, gaps: Board<n>) -> (Int, Int) {
     boards = patches.squares[tried..tried + 32]
     var counts = [u16(0); 32]
     for group in 0..8 {
-      // Each lane has the counts for one word of four patches.
+      // Each lane has the counts for one word of four patches. None is over 510, so none wraps.
       var packed = [u64(0); 2 * n], total: u64 = 0
       for at in 0..4 {
         held = boards[4 * group + at].within(gaps)

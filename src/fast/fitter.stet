@@ -171,7 +171,8 @@ simd fn Candidates.list<n>(
       ring[place >> 6] |= u64(1) << (place & 63)
       @places[count] = u8(place)
 
-      // Each lane has the counts for one word, with a byte for each orientation.
+      // Each lane has the counts for one word, with a byte for each orientation. No count of
+      // squares, here or below, is over `max_area`, so none wraps.
       ids = joining[grid.index(64 * w + bit) * step..][..8]
       var packed = [u64(0); 2 * n], in_first: u64 = 0, in_second: u64 = 0
       for at in 0..8 {

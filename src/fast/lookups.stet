@@ -11,6 +11,8 @@ pub data Lookup { bytes: [u8; 64], bits: [u8; 64] }
 
 const single_bits = [u8(1), 2, 4, 8, 16, 32, 64, 128, 1, 2, 4, 8, 16, 32, 64, 128]
 
+pub inline fn Lookup.empty() -> Lookup { Lookup { bytes: [u8(0); 64], bits: [u8(0); 64] } }
+
 pub inline fn Lookup.of(squares: [u8]) -> Lookup {
   require squares.size == 64
 
@@ -70,7 +72,7 @@ pub type Ranking { squares: List<u16>, lookups: List<Lookup> }
 
 pub fn Ranking.new(take squares: List<u16>) -> Ranking {
   lookups = squares.chunks(64).map(chunk => {
-    var lookup = Lookup { bytes: [u8(0); 64], bits: [u8(0); 64] }
+    var lookup = Lookup.empty()
     for lane, square in chunk { lookup.set(lane, square) }
     lookup
   })

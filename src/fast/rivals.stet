@@ -61,8 +61,7 @@ simd fn keep_viable<n>(
 
   // For each square, these have up to two uncontested squares whose slots need it. They don't if
   // the last piece can have the uncontested square instead.
-  nothing = Lookup { bytes: [u8(0); 64], bits: [u8(0); 64] }
-  var firsts = [nothing; n], seconds = [nothing; n]
+  var firsts = [Lookup.empty(); n], seconds = [Lookup.empty(); n]
   for slot in plan.slots() {
     for w in 0..n {
       lookup = patches.partners_of(grid, slot.patch, near + w)

@@ -81,23 +81,17 @@ pub fn Sieve.sift<n>(
   }
 
   probes[found] = u16(square)
-  var bytes = [u8(0); 64], bits = [u8(0); 64], probe_rows = [u16(0); probe_count]
+  var lookup = Lookup.empty(), probe_rows = [u16(0); probe_count]
   for group in 0..group_count {
     for at in 0..group_size {
-      (probe, lane) = (probes[group_size * group + at], 8 * group + 3 + at)
-      (bytes[lane], bits[lane]) = (u8(probe >> 3), u8(1) << Int(probe & 7))
+      probe = probes[group_size * group + at]
+      lookup.set(8 * group + 3 + at, probe)
       probe_rows[group_size * group + at] = u16(row_of(probe >> 6, probe & 63))
     }
   }
 
-  kept = list_choices(
-    patches.squares,
-    @holders[..count],
-    gaps,
-    most,
-    Lookup { bytes, bits },
-    edit @choices[..count],
-  )
+  kept =
+    list_choices(patches.squares, @holders[..count], gaps, most, lookup, edit @choices[..count])
   var coverable = [u64(0); 8 * n]
   hits = find_coverable(patches, probe_rows, edit @choices[..kept], edit @ranks)
   for rank in @ranks[..hits] { coverable[rank / 64] |= u64(1) << Int(rank % 64) }
@@ -131,6 +125,8 @@ simd fn list_choices<n>(
   for rank, id in ids {
     left = open.without(squares[id])
     missed = lookup.find_in(left)
+
+    // These count squares, so they can't wrap.
     var counts = [u64(0); 2 * n], in_first: u64 = 0, in_second: u64 = 0
     for k in 0..2 * n { counts[k] = u64(left.words[k].count_ones()) }
     for k in 0..n {
