@@ -49,7 +49,7 @@ On a terminal with 256 colors, the pieces are colored, unless `NO_COLOR` is set.
 | `-m`, `--min-size N` | Every piece has at least N squares. The default is 1. |
 | `--one-sided` | No piece is flipped over. |
 | `-n`, `--show N` | Draws up to N different cuts, all with the fewest pieces found. The default is 3. |
-| `-e`, `--effort N` | Tries about N million overlays. The default takes some ten seconds on four cores. |
+| `-e`, `--effort N` | Tries about N million overlays. On four cores, the default takes a second or two, or some ten seconds over 255 squares. |
 | `--seed N` | Tries a different search. The same arguments always give the same cuts. |
 
 It exits with 0 if it found a cut, 1 if it didn't, 2 for bad input, and 3 if the output was lost.
@@ -68,6 +68,24 @@ to lie in a connected part of such an overlay (src/overlays.stet).
 The last line of the output says which it was. It's at its best up to about 200 squares. There's no
 limit, but time and memory grow quickly: 4,000 squares take 25 seconds and 450 MB.
 
+## How fast it is
+The search is there twice. The plain one, in src/, takes any puzzle. The one in src/fast/ makes the
+same choices and counts the same overlays, so it prints just the same. It gets there sooner by
+indexing the patches, ruling out many at once with vector instructions, and charging for the choices
+that are sure to fail without making them.
+
+The fast one takes a puzzle of up to 255 squares, if the two silhouettes' longer sides add up to at
+most 90, and they aren't so scattered that there are 65,535 patches. The rest go to the plain one.
+
+slow/batch.py times a puzzle maker's batch: a dozen pairs of 40 to 250 squares, at 100 to 400 million
+overlays each. On four cores:
+
+| Search | The batch | Peak memory for a pair |
+|-|-|-|
+| Plain | 46 s | 2.6 to 5.4 MB |
+| Fast, with AVX-512 | 10 s | 3.4 to 6.4 MB |
+| Fast, with AVX2 | 14 s | |
+
 ## What's proved and what's tested
 **Checked on every run.** A cut is drawn only after a check (src/cut.stet), which is proved to pass it
 only if:
@@ -77,7 +95,9 @@ only if:
 
 **Proved.** A move keeps a piece's shape, and only a flip makes a mirror image of it.
 
-**Only tested.** The search isn't proved, so nor is "No cut has fewer than…", "Any cut needs at
+**Only tested.** Neither search is proved, so nor is "No cut has fewer than…", "Any cut needs at
 least…" or "There is no cut". They're compared with a plain solver on puzzles of up to 10 squares,
-and tried on planted and well-known cuts of larger ones. Reading the files and options, and drawing,
-are tested too: test/pictures.py reads the cuts back from the pictures and checks every rule again.
+and tried on planted and well-known cuts of larger ones. The fast search is compared with the plain
+one, part by part and as a whole, on drawn and generated puzzles. Reading the files and options, and
+drawing, are tested too: test/pictures.py reads the cuts back from the pictures and checks every rule
+again.

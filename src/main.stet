@@ -23,7 +23,7 @@ data Options {
   second: cli.File,
   min_size: MinSize = 1,  // the fewest squares that a piece may have
   one_sided: Bool,        // never flip a piece over
-  effort: Positive?,      // how many millions of overlays to try, if not about ten seconds' worth
+  effort: Positive?,      // how many millions of overlays to try, if not a few seconds' worth
   show: Positive = 3,     // the most cuts to draw
   seed: Int = 0,          // another number gives another search
 }
