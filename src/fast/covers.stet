@@ -1,5 +1,4 @@
 // Finds the patches that can fill a plan's gaps.
-import hint
 import ./board { Board }
 import ./patches { PatchId, Patches, Row, row_of }
 
@@ -78,7 +77,6 @@ pub simd fn list_covers<n>(
   min_size: Int,
   edit ids: [PatchId],
 ) -> Int {
-  hint.no_inline()
   var count = 0
   _ = each_probed(patches, gaps, min_size, id => {
     ids[count] = u16(id)
@@ -90,7 +88,6 @@ pub simd fn list_covers<n>(
 }
 
 pub simd fn can_one_cover<n>(patches: Patches<n>, gaps: Board<n>, min_size: Int) -> Bool {
-  hint.no_inline()
   gaps.is_empty()
     or not each_probed(patches, gaps, min_size, id => not patches.squares[id].has_all(gaps))
 }
@@ -98,7 +95,6 @@ pub simd fn can_one_cover<n>(patches: Patches<n>, gaps: Board<n>, min_size: Int)
 // Returns the most gaps that any patch holds, and how many patches have to be tried, from the
 // largest down, before the rest are too small to hold more.
 pub simd fn most_covered<n>(patches: Patches<n>, gaps: Board<n>) -> (Int, Int) {
-  hint.no_inline()
   var most = 0, tried = 0
   while tried + 32 <= patches.count {
     boards = patches.squares[tried..tried + 32]

@@ -4,7 +4,6 @@
 // rough test. Here only the patches that lay the square on a bare one are looked at, eight at a
 // time. Each gets an upper bound on its piece, and only those that might be the best so far are
 // grown. The rest are just counted, for the budget.
-import hint
 import random { Rng }
 import ../budget { Budget }
 import ../draft { chance_to_overlook }
@@ -135,7 +134,6 @@ simd fn Candidates.list<n>(
   open: Board<n>,
   square: Int,
 ) -> Int {
-  hint.no_inline()
   side = grid.side(square)
   (near, far) = (n * side, n * (1 - side))
   last_place = 64 * max(n, 2) - 1
@@ -222,7 +220,6 @@ simd fn Candidates.list<n>(
 
 // Returns the first patch from `from` on whose piece might have more than `to_beat` squares.
 simd fn Candidates.next<n>(self, lanes: Int, from: PatchId, to_beat: u8) -> PatchId? {
-  hint.no_inline()
   var least = [u16.max_value(); 32]
   for row in 0..16 * n {
     if 32 * row >= lanes { break }
@@ -241,7 +238,6 @@ simd fn Candidates.next<n>(self, lanes: Int, from: PatchId, to_beat: u8) -> Patc
 
 // Counts the patches in from..to that pass the plain search's rough test.
 simd fn Candidates.count<n>(self, lanes: Int, from: PatchId, to: PatchId, to_beat: u8) -> Int {
-  hint.no_inline()
   var total = 0
   for row in 0..16 * n {
     if 32 * row >= lanes { break }

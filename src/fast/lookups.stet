@@ -1,8 +1,7 @@
 // Looks up 64 squares at once in a Half of one or two words, by shuffling its bytes.
 //
 // A function only gets a version for AVX-512 if it mostly works on rows this wide. So those that
-// use these keep away from a Board's own operations, and aren't inlined.
-import hint
+// use these keep away from a Board's own operations.
 import ./board { Board }
 
 // The byte of the Half that has each lane's square, and the bit in that byte. A lane with no bit
@@ -81,7 +80,6 @@ pub fn Ranking.new(take squares: List<u16>) -> Ranking {
 }
 
 pub simd fn Ranking.first_in<n>(self, board: Board<n>) -> Int? {
-  hint.no_inline()
   for at, lookup in @lookups {
     found = lookup.find_in(board)
     if found != 0 { return @squares[64 * at + found.trailing_zeros()] }

@@ -1,6 +1,5 @@
 // The same patches as in overlays.stet, and in the same order. Only those that are large enough for
 // a piece are indexed.
-import hint
 import ../moves
 import ./board { Board, Half, Side, each_bit, nth_bit }
 import ./lookups { Lookup }
@@ -118,7 +117,6 @@ pub inline fn Patches.partners_of<n>(self, grid: Grid<n>, id: Int, word: Int) ->
 }
 
 simd fn Patches.look_up<n>(self, grid: Grid<n>, id: PatchId, squares: Board<n>) -> Board<n> {
-  hint.no_inline()
   var found = Board.empty<n>()
   for w in 0..2 * n {
     far = n * (1 - w / n)

@@ -1,7 +1,6 @@
 // A cut that's partly decided. It narrows down just as in ../plan.stet, and spends the same budget.
 //
 // But here a square leaves every other slot's reach as soon as it's taken.
-import hint
 import ../budget { Budget }
 import ./board { Board, Half }
 import ./grid { Grid, Move, Spot }
@@ -161,7 +160,6 @@ simd fn Plan.give_uncontested<n>(
   patches: Patches<n>,
   squares: Board<n>,
 ) -> Bool {
-  hint.no_inline()
   for at in 0..@used {
     gained = squares.within(@room[at].reach)
     if not @claim_for(at, gained.plus(patches.mirror(grid, @room[at].patch, gained))) {

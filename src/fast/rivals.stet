@@ -3,7 +3,6 @@
 // Each piece has to have the squares that only it can reach, and so *needs* their partners too. For
 // nearly every last piece that covers the gaps, two pieces need the same square, and settling gives
 // up in its first round.
-import hint
 import ./board { Board, Half, Side }
 import ./grid { Grid }
 import ./lookups { Lookup }
@@ -56,7 +55,6 @@ simd fn keep_viable<n>(
   ids: [PatchId],
   edit places: [u16],
 ) -> Int {
-  hint.no_inline()
   (near, far) = (n * side, n * (1 - side))
 
   // For each square, these have up to two uncontested squares whose slots need it. They don't if

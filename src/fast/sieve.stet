@@ -4,7 +4,6 @@
 // It takes some of the gaps as *probes*, in a few groups. For each subset of a group, it works out
 // once which patches hold all of those probes. A choice then needs just one row from each group to
 // be tested against 512 patches.
-import hint
 import ./board { Board }
 import ./grid { Grid }
 import ./lookups { Lookup }
@@ -119,7 +118,6 @@ simd fn list_choices<n>(
 ) -> Int {
   require ids.size == choices.size, ids.size <= u16.max_value()
 
-  hint.no_inline()
   (open, lookup) = (copy gaps, copy probes)
   var kept = 0
   for rank, id in ids {
@@ -152,7 +150,6 @@ simd fn find_coverable<n>(
   edit choices: [Choice],
   edit ranks: [u16],
 ) -> Int {
-  hint.no_inline()
   var holding = [u64(0); 256 * group_count + 8], left = choices.size, found = 0
   for block, index in patches.holders {
     if left <= too_few_to_sift { break }
