@@ -83,7 +83,7 @@ overlays each. On four cores:
 | Search | The batch | Peak memory for a pair |
 |-|-|-|
 | Plain | 46 s | 2.6 to 5.4 MB |
-| Fast, with AVX-512 | 10 s | 3.4 to 6.4 MB |
+| Fast, with AVX-512 | 11 s | 3.6 to 6.4 MB |
 | Fast, with AVX2 | 14 s | |
 
 ## What's proved and what's tested
