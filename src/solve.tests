@@ -43,3 +43,9 @@ test "areas at the edge of each kind of bitboard work" {
     solve(puzzle_of("#".repeat(area), "#/".repeat(area), is_one_sided: true), with_budget(10_000))
   expect outcome.cuts.map(cut => cut.pieces.size) == [1]
 }
+
+test "parts that are drawn far apart don't hide a cut" {
+  parts = "###/.##/.#{"/".repeat(50)}..#/###/.##/.###{"/".repeat(16)}##"
+  outcome = solve(puzzle_of(parts, ".#.###/.###/..###/####/###"), with_budget(20_000_000))
+  expect outcome.at_least == 4 and outcome.cuts.first()?.pieces.size == 4
+}

@@ -5,8 +5,9 @@ import ../moves { Orientation }
 import ../shape { Shape, Square }
 import ./board { Board, Half, Side }
 
-// Both silhouettes lie on a ring of this many cells, so a sum of cells is meant to wrap around.
-pub const cell_count = 1 << 14
+// Each silhouette lies on a ring of this many cells, so a sum of cells is meant to wrap around.
+// They can't share a ring, since a square that misses one silhouette could then land on the other.
+pub const cell_count = 1 << 13
 
 // `way` is an orientation's place in `moves.orientations`. A square's partner is in the cell that's
 // `shifts[side]` on from where that orientation puts the square.
@@ -37,11 +38,11 @@ pub type Grid<n> {
   beside_runs: [[[Half<n>; 65]; n]; 2],
   stride: Int,
   cells: [[u16; 513]; 8],
-  square_in: [Spot; cell_count],
+  square_in: [[Spot; cell_count]; 2],
 }
 
-// Is there room for the silhouettes' boxes on the ring?
-pub fn has_room_for(puzzle: Puzzle) -> Bool { stride_for(puzzle) <= (cell_count / 2).isqrt() }
+// Is there room for the silhouettes' boxes on the rings?
+pub fn has_room_for(puzzle: Puzzle) -> Bool { stride_for(puzzle) <= cell_count.isqrt() }
 
 // A move that lays any square on the other silhouette leaves the rest within this distance of every
 // square there. So none of them can land on a wrong one by wrapping around.
@@ -65,7 +66,7 @@ pub fn Grid.new<n>(puzzle: Puzzle) -> Box<Grid<n>> {
     beside_runs: [[[Half.empty<n>(); 65]; n]; 2],
     stride: stride_for(puzzle),
     cells: [[u16(0); 513]; 8],
-    square_in: [Spot(128 * n); cell_count],
+    square_in: [[Spot(128 * n); cell_count]; 2],
   })
 
   grid.add_silhouette(0, puzzle.first)
@@ -107,7 +108,7 @@ pub inline fn Grid.partner<n>(self, move: Move, square: Int) -> Spot {
 
 // This is quicker where the side is known.
 pub inline fn Grid.partner_from<n>(self, move: Move, side: Side, square: Int) -> Spot {
-  @square_in[(Int(@cells[move.way][square]) + Int(move.shifts[side])) % cell_count]
+  @square_in[1 - side][(Int(@cells[move.way][square]) + Int(move.shifts[side])) % cell_count]
 }
 
 pub inline fn Grid.with_partners<n>(self, move: Move, squares: Board<n>) -> Board<n> {
@@ -185,9 +186,7 @@ inline fn Grid.unreached<n>(self, side: Side, start: Half<n>, region: Half<n>) -
 }
 
 // The cell that a square is in.
-inline fn Grid.home<n>(self, square: Int) -> u16 {
-  @cells[0][square] +% u16(cell_count / 2 * @side(square))
-}
+inline fn Grid.home<n>(self, square: Int) -> u16 { @cells[0][square] }
 
 fn Grid.add_silhouette<n>(edit self, side: Side, shape: Shape) {
   ways = moves.orientations(false)
@@ -200,7 +199,7 @@ fn Grid.add_silhouette<n>(edit self, side: Side, shape: Shape) {
       @cells[at][number] = u16.wrap(turned.y * @stride + turned.x)
     }
 
-    @square_in[@home(number) % cell_count] = u16(number)
+    @square_in[side][@home(number) % cell_count] = u16(number)
     if square.x > 0 { @join(number, 1) }
     if square.y > 0 { @join(number, @stride) }
   }
@@ -221,7 +220,7 @@ fn Grid.add_silhouette<n>(edit self, side: Side, shape: Shape) {
 
 // Joins a square to the one that's so many cells before it, if there is one.
 fn Grid.join<n>(edit self, square: Int, cells_back: Int) {
-  other = Int(@square_in[(@home(square) -% u16(cells_back)) % cell_count])
+  other = Int(@square_in[@side(square)][(@home(square) -% u16(cells_back)) % cell_count])
   if other == 128 * n { return }
   @neighbors[square].add(other)
   @neighbors[other].add(square)

@@ -39,26 +39,28 @@ test "a flood works on full words, and on rows that are longer than a word" {
   check_floods<4>(puzzle_of("{"#".repeat(70)}/".repeat(3), "{"#".repeat(14)}/".repeat(15)), 0)
 }
 
-fn check_moves(puzzle: Puzzle, way: Way, a: Int, b: Int) {
-  grid = Grid.new<2>(puzzle)
+fn check_moves<n>(puzzle: Puzzle, way: Way, a: Int, b: Int) {
+  (grid, nowhere) = (Grid.new<n>(puzzle), 128 * n)
   move = grid.move_joining(way, grid.number(0, a), grid.number(1, b))
   orientation = moves.orientations(false)[way]
   (from, to) = (orientation.apply(puzzle.first.squares[a]), puzzle.second.squares[b])
   plain = moves.Move { orientation, right: to.x - from.x, down: to.y - from.y }
   for index, square in puzzle.first.squares {
     found = puzzle.second.squares.find(plain.apply(square))
-    expect grid.partner(move, grid.number(0, index)) == (found.map(i => grid.number(1, i)) else 256)
+    expect grid.partner(move, grid.number(0, index))
+      == (found.map(i => grid.number(1, i)) else nowhere)
   }
 
   for index, square in puzzle.second.squares {
     found = puzzle.first.squares.find_where(other => plain.apply(other) == square)
-    expect grid.partner(move, grid.number(1, index)) == (found.map(i => grid.number(0, i)) else 256)
+    expect grid.partner(move, grid.number(1, index))
+      == (found.map(i => grid.number(0, i)) else nowhere)
   }
 }
 
 test "a move lays each square on its partner, or on nothing" (seed: Int, area: Area, way: Way) {
   var rng = random.new(seed)
-  check_moves(random_puzzle(seed, area, 1, false), way, rng.below(area), rng.below(area))
+  check_moves<2>(random_puzzle(seed, area, 1, false), way, rng.below(area), rng.below(area))
 }
 
 // Just the corners of a box.
@@ -71,6 +73,17 @@ test "nothing wraps around onto a square, even in the widest boxes that there's 
   expect not has_room_for(puzzle_of(corners(size), corners(91 - size)))
   puzzle = puzzle_of(corners(size), corners(90 - size))
   for way in 0..8 {
-    for pair in 0..16 { check_moves(puzzle, u8(way), pair / 4, pair % 4) }
+    for pair in 0..16 { check_moves<2>(puzzle, u8(way), pair / 4, pair % 4) }
+  }
+}
+
+test "nor does a square of a long silhouette land on its own silhouette" {
+  (long, compact) = ("###/".repeat(63), "#######/".repeat(27))
+  puzzle = each(puzzle_of(long, compact), puzzle_of(compact, long))
+  last = puzzle.first.area() - 1
+  for way in 0..8 {
+    for pair in 0..4 {
+      check_moves<4>(puzzle, u8(way), pair / 2 * last, pair % 2 * last)
+    }
   }
 }

@@ -49,6 +49,10 @@ test "so it is at the edge of each size of board" {
   check_against_plain(dense_puzzle(1, each(64, 65, 128, 129, 255), 4, true), 50_000)
 }
 
+test "so it is for a tall rectangle and a compact one" {
+  check_against_plain(puzzle_of("###/".repeat(63), "#######/".repeat(27)), 1_000_000)
+}
+
 // A bar of 44 squares and one more that's far from it, and a bar of 45.
 fn bars(distance: Int) -> Puzzle {
   puzzle_of("{"#".repeat(44)}{"/".repeat(distance)}#", "#/".repeat(45))
