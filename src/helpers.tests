@@ -76,3 +76,23 @@ fn dense_shape(edit rng: random.Rng, area: Int) -> Shape {
   box = List.filled_by(area + rng.below(4), i => Square { x: i % width, y: i / width })
   Shape.of(rng.sample(box, area))
 }
+
+// One compact silhouette and one long one, in either order, whose longer sides add up to all or
+// most of what the fast search has room for. The long one is a strip that's broken in three.
+pub fn long_puzzle(seed: Int, area: Int, min_size: MinSize, is_one_sided: Bool) -> Puzzle {
+  var rng = random.new(seed)
+  compact = dense_shape(edit rng, area)
+  length = 90 - max(compact.width, compact.height) - if rng.chance(0.6) { 0 } else { rng.below(20) }
+  width = area.ceil_div(length) + rng.below(4)
+  rows = area.ceil_div(width)
+  first_gap = rng.below(length - rows + 1)
+  offsets = [0, first_gap, length - rows]
+  is_upright = rng.chance(0.75)
+  long = Shape.of(List.filled_by(area, i => {
+    (across, along) = (i % width, i / width + offsets[i / width * 3 / rows])
+    if is_upright { Square { x: across, y: along } } else { Square { x: along, y: across } }
+  }))
+
+  (first, second) = if rng.chance(0.5) { (long, compact) } else { (compact, long) }
+  Puzzle { first, second, min_size, is_one_sided }
+}

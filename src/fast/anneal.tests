@@ -1,5 +1,5 @@
 import ../cut { Puzzle }
-import ../helpers { dense_puzzle, random_puzzle }
+import ../helpers { dense_puzzle, long_puzzle, random_puzzle }
 import ../overlays
 
 type Area = Int where 1 <= it <= 30
@@ -27,6 +27,7 @@ test "it finds the cuts that the plain search does, and stops at the very same p
   size = min(min_size, area)
   check_against_plain<1>(random_puzzle(seed, area, size, is_one_sided), seed, limit)
   check_against_plain<2>(dense_puzzle(seed, area, size, is_one_sided), seed, limit)
+  check_against_plain<1>(long_puzzle(seed, area, size, is_one_sided), seed, limit)
 }
 
 test "so it does over enough steps for the costs to decay" {

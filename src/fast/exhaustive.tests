@@ -1,5 +1,5 @@
 import ../cut { Puzzle }
-import ../helpers { dense_puzzle, puzzle_of, random_puzzle }
+import ../helpers { dense_puzzle, long_puzzle, puzzle_of, random_puzzle }
 import ../overlays
 
 type Area = Int where 1 <= it <= 24
@@ -29,6 +29,7 @@ test "a sweep finds what a plain one does, and stops at the very same point" (
 ) {
   check_against_plain<1>(random_puzzle(seed, area, min_size, is_one_sided), limit)
   check_against_plain<2>(dense_puzzle(seed, area, min_size, is_one_sided), limit)
+  check_against_plain<1>(long_puzzle(seed, area, min_size, is_one_sided), limit)
 }
 
 test "so it does when the silhouettes are the same, and there are no gaps to follow" {

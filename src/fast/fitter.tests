@@ -2,7 +2,7 @@ import random
 import ../bitboard { Bitboard }
 import ../cut { Puzzle }
 import ../draft
-import ../helpers { dense_puzzle, random_puzzle }
+import ../helpers { dense_puzzle, long_puzzle, random_puzzle }
 import ../overlays
 import ./grid { PlainBoard }
 
@@ -55,6 +55,7 @@ test "it finds the piece that a plain fill does, for the same budget and random 
 ) {
   check_against_plain<1>(random_puzzle(seed, area, min_size, is_one_sided), seed)
   check_against_plain<4>(dense_puzzle(seed, area, min_size, is_one_sided), seed)
+  check_against_plain<2>(long_puzzle(seed, area, min_size, is_one_sided), seed)
 }
 
 test "so it does when every square is a candidate, and many share a place on the ring" {

@@ -1,6 +1,6 @@
 import random
 import ../bitboard { Bitboard, Long }
-import ../helpers { dense_puzzle, puzzle_of, random_puzzle }
+import ../helpers { dense_puzzle, long_puzzle, puzzle_of, random_puzzle }
 import ../overlays
 
 type Area = Int where 1 <= it <= 64
@@ -32,6 +32,7 @@ test "a flood reaches just what a plain one does" (seed: Int, area: Area) {
   check_floods<1>(random_puzzle(seed, area, 1, false), seed)
   check_floods<2>(dense_puzzle(seed, 2 * area, 1, false), seed)
   check_floods<4>(random_puzzle(seed, 4 * area, 1, false), seed)
+  check_floods<2>(long_puzzle(seed, 2 * area, 1, false), seed)
 }
 
 test "a flood works on full words, and on rows that are longer than a word" {
@@ -61,6 +62,7 @@ fn check_moves<n>(puzzle: Puzzle, way: Way, a: Int, b: Int) {
 test "a move lays each square on its partner, or on nothing" (seed: Int, area: Area, way: Way) {
   var rng = random.new(seed)
   check_moves<2>(random_puzzle(seed, area, 1, false), way, rng.below(area), rng.below(area))
+  check_moves<1>(long_puzzle(seed, area, 1, false), way, rng.below(area), rng.below(area))
 }
 
 // Just the corners of a box.

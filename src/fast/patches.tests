@@ -1,5 +1,5 @@
 import ../cut { Puzzle }
-import ../helpers { dense_puzzle, puzzle_of, random_puzzle }
+import ../helpers { dense_puzzle, long_puzzle, puzzle_of, random_puzzle }
 import ../overlays
 import ./grid { PlainBoard }
 
@@ -48,6 +48,7 @@ test "the patches and their index are the plain ones" (
 ) {
   check_against_plain<1>(random_puzzle(seed, area, min_size, is_one_sided))
   check_against_plain<4>(dense_puzzle(seed, area, min_size, is_one_sided))
+  check_against_plain<2>(long_puzzle(seed, area, min_size, is_one_sided))
 }
 
 test "so they are with thousands of patches" {

@@ -1,4 +1,4 @@
-import ../helpers { dense_puzzle, puzzle_of, random_puzzle }
+import ../helpers { dense_puzzle, long_puzzle, puzzle_of, random_puzzle }
 import ../shape { Shape }
 import ../solve as plain
 
@@ -47,6 +47,21 @@ test "so it is on drawn silhouettes, for each size of board" {
 test "so it is at the edge of each size of board" {
   set_time_limit(120s)
   check_against_plain(dense_puzzle(1, each(64, 65, 128, 129, 255), 4, true), 50_000)
+}
+
+test "so it is for a long silhouette and a compact one" (
+  seed: Int,
+  area: Area,
+  min_size: SmallSize,
+  is_one_sided: Bool,
+) {
+  check_against_plain(long_puzzle(seed, area, min_size, is_one_sided), 30_000, seed: seed)
+}
+
+test "so it is for such a pair on each size of board" {
+  set_time_limit(120s)
+  (seed, area) = (each(0..3), each(60, 100, 200))
+  check_against_plain(long_puzzle(seed, area, 1 + seed, seed > 0), 200_000)
 }
 
 test "so it is for a tall rectangle and a compact one" {
