@@ -6,20 +6,12 @@ import re
 import subprocess
 from pathlib import Path
 
-SHAPES = Path(__file__).resolve().parent.parent / "shapes"
+from puzzles import TOP, in_corner, read_shape
+
+SHAPES = TOP / "shapes"
 TURNS = ["not turned", "turned a quarter clockwise", "turned halfway round",
          "turned a quarter counterclockwise"]
 GUTTER = 6
-
-
-def in_corner(squares):
-    left, top = min(x for x, _ in squares), min(y for _, y in squares)
-    return {(x - left, y - top) for x, y in squares}
-
-
-def read_shape(path):
-    rows = Path(path).read_text().splitlines()
-    return in_corner({(x, y) for y, row in enumerate(rows) for x, c in enumerate(row) if c == "#"})
 
 
 def picture_size(shape):
