@@ -3,6 +3,9 @@
 // x grows to the right, and y grows downward.
 pub data Square { x: Int, y: Int }
 
+// The same for claims, where a coordinate has no limit.
+pub spec data Place { x: Int, y: Int }
+
 // The squares are in reading order, and touch the top and left sides of a box of width by height.
 // They needn't be connected, and may surround holes.
 pub type Shape {
@@ -10,6 +13,8 @@ pub type Shape {
   pub readonly width: Int,
   pub readonly height: Int,
 }
+  claim @squares.size > 0
+  claim every square in @squares { 0 <= square.x < @width and 0 <= square.y < @height }
 
 pub type ParseError = no_squares | unknown_symbol(line: Int, column: Int)
 
@@ -24,26 +29,47 @@ pub fn ParseError.message(self) -> Text {
 // Slides the squares into the corner, so that shapes which differ only by a shift are equal.
 pub fn Shape.of(squares: [Square]) -> Shape {
   require squares.size > 0
+  claim any margin: Square { is_slid(squares, margin, result.squares) }
 
   var left = squares[0].x, right = left, top = squares[0].y, bottom = top
-  for square in squares {
+  for at, square in squares {
+    invariant every seen in squares[..at] { left <= seen.x <= right and top <= seen.y <= bottom }
+
     (left, right) = (min(left, square.x), max(right, square.x))
     (top, bottom) = (min(top, square.y), max(bottom, square.y))
   }
 
   slid = squares.map(square => Square { x: square.x - left, y: square.y - top })
-  Shape {
-    squares: slid.sorted_by(square => (square.y, square.x)),
-    width: right - left + 1,
-    height: bottom - top + 1,
-  }
+  prove is_slid(squares, Square { x: left, y: top }, slid)
+  in_order = slid.sorted_by(square => (square.y, square.x))
+  prove is_slid(squares, Square { x: left, y: top }, in_order)
+  Shape { squares: in_order, width: right - left + 1, height: bottom - top + 1 }
 }
 
 // Reads a drawing in which # is a square, and a period or a space is a gap.
 pub fn Shape.parse(drawing: Str) -> Shape {
+  spec rows = rows_of(drawing)
+
+  // But for the margin, the shape has a square just where the drawing has a #, and has none twice.
+  claim if succeeds {
+    any margin: Square { is_read_from(rows, margin, result.squares) }
+  }
+
+  // A drawing is only refused if it has no square, or has a stray symbol where the error says.
+  claim succeeds == ((every row in rows { is_legible(row) }) and (any row in rows { row.has('#') }))
+  claim if fails :unknown_symbol(line, column) {
+    symbol_at(rows, column - 1, line - 1) is some(symbol) and not is_legible([symbol])
+  }
+
   var squares = List<Square>()
-  for y, line in drawing.trim_prefix("\u{feff}").lines() {
+  for y, line in rows_of(drawing) {
+    invariant is_read_up_to(rows, 0, y, squares)
+    invariant every row in rows[..y] { is_legible(row) }
+
     for x, symbol in line.bytes {
+      invariant is_read_up_to(rows, x, y, squares)
+      invariant is_legible(line.bytes[..x])
+
       match symbol {
         '#' => squares.push(Square { x, y })
         '.' | ' ' => {}
@@ -57,3 +83,35 @@ pub fn Shape.parse(drawing: Str) -> Shape {
 }
 
 pub fn Shape.area(self) -> Int { @squares.size }
+
+fn rows_of(drawing: Str) -> List<Str> { drawing.trim_prefix("\u{feff}").lines() }
+
+spec fn symbol_at(rows: [[u8]], x: Int, y: Int) -> u8? { (try rows.get(y)).get(x) }
+
+spec fn is_legible(row: [u8]) -> Bool {
+  every symbol in row { symbol is '#' | '.' | ' ' }
+}
+
+spec fn count_at(squares: [Square], x: Int, y: Int) -> Int {
+  squares.count(square => square.x == x and square.y == y)
+}
+
+spec fn is_read_from(rows: [[u8]], margin: Square, squares: [Square]) -> Bool {
+  every at: Place {
+    count_at(squares, at.x - margin.x, at.y - margin.y) == Int(symbol_at(rows, at.x, at.y) == '#')
+  }
+}
+
+// The squares are those that are drawn before column x of row y.
+spec fn is_read_up_to(rows: [[u8]], x: Int, y: Int, squares: [Square]) -> Bool {
+  every at: Place {
+    count_at(squares, at.x, at.y)
+      == Int(symbol_at(rows, at.x, at.y) == '#' and (at.y < y or (at.y == y and at.x < x)))
+  }
+}
+
+spec fn is_slid(squares: [Square], margin: Square, slid: [Square]) -> Bool {
+  every at: Place {
+    count_at(slid, at.x - margin.x, at.y - margin.y) == count_at(squares, at.x, at.y)
+  }
+}
