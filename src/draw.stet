@@ -1,49 +1,85 @@
 // Draws a cut in both arrangements, with an outline around each piece and its name in each square.
-import ./cut { Cut }
+import ./cut { Cut, Piece }
 import ./moves { Orientation }
-import ./shape { Shape, Square }
+import ./page { Arrangement }
+import ./shape { Shape, Square, places }
 
 // The two arrangements go side by side if they fit in this many columns.
 pub data Style { columns: Int, has_color: Bool }
 
-const gutter = "      "
-const pastels = [217, 153, 229, 157, 183, 223, 159, 218, 193, 147, 252, 180]
+pub const gutter = "      "
+pub const pastels = [217, 153, 229, 157, 183, 223, 159, 218, 193, 147, 252, 180]
 
 // Indexed by which lines leave the corner: 1 for up, 2 for down, 4 for left and 8 for right.
 const corners = [" ", "╵", "╷", "│", "╴", "┘", "┐", "┤", "╶", "└", "┌", "├", "─", "┴", "┬", "┼"]
 
 // One arrangement. A square is `inside` columns wide between its outlines.
-type Picture { shape: Shape, owners: Map<Square, Int>, inside: Int, has_color: Bool }
+type Picture {
+  shape: Shape,
+  owners: Map<Square, Int>,
+  inside: Int,
+  has_color: Bool,
+  shown: ProofOnly<Arrangement>,
+}
+  claim @shown.width == @shape.width and @shown.height == @shape.height
+  claim @shown.inside == @inside and @inside >= 3 and @shown.has_color == @has_color
+  claim every square: Square { @owners.get(square) == @shown.piece_at(square.x, square.y) }
 
 pub fn draw(cut: Cut, style: Style) -> Text {
+  claim result == page.of_cut(cut, style)
+
   first = Picture.new(cut.puzzle.first, cut.pieces.map(piece => piece.squares), style)
   second = Picture.new(cut.puzzle.second, cut.pieces.map(piece => piece.moved_squares()), style)
-  var lines = List<Text>()
-  if first.width() + gutter.size + second.width() <= style.columns {
-    for row in 0..max(first.height(), second.height()) {
-      lines.push(first.line(row) + gutter + second.line(row))
-    }
+  prove first.shown == page.before(cut, style) and second.shown == page.after(cut, style)
+  text_of(lay_out(first, second, style.columns)) + text_of(first.legend(cut.pieces))
+}
+
+fn text_of(lines: [Text]) -> Text {
+  claim result == page.text_of(lines)
+
+  var text = ""
+  for line in lines { text += "{line.trim_end_chars(" ")}\n" }
+  text
+}
+
+fn lay_out(first: Picture, second: Picture, columns: Int) -> List<Text> {
+  claim result == page.pictures(first.shown, second.shown, columns)
+
+  if first.width() + gutter.size + second.width() <= columns {
+    List.filled_by(
+      max(first.height(), second.height()),
+      row => first.line(row) + gutter + second.line(row),
+    )
   } else {
-    for row in 0..first.height() { lines.push(first.line(row)) }
-    for row in 0..second.height() { lines.push(second.line(row)) }
+    List.filled_by(first.height(), row => first.line(row))
+      + List.filled_by(second.height(), row => second.line(row))
   }
+}
 
-  for index, piece in cut.pieces {
-    name = first.paint(index, first.centered(name_of(index)))
-    size = piece.squares.size.with_noun("square", "squares")
-    lines.push("{name} {size}, {describe(piece.move.orientation)}")
-  }
+fn Picture.legend(self, pieces: [Piece]) -> List<Text> {
+  claim result == @shown.legend(pieces)
 
-  lines.map(line => "{line.trim_end()}\n").join("")
+  List.filled_by(pieces.size, at => @legend_line(at, pieces[at]))
+}
+
+fn Picture.legend_line(self, at: Size, piece: Piece) -> Text {
+  claim result == @shown.legend_line(at, piece)
+
+  size = piece.squares.size.with_noun("square", "squares")
+  "{@paint(at, @centered(name_of(at)))} {size}, {describe(piece.move.orientation)}"
 }
 
 // A to Z, and then AA, AB and so on.
-fn name_of(piece: Int) -> Text {
+fn name_of(piece: Size) -> Text {
+  claim result == page.name(piece)
+
   letter = "{Char(u8(Int('A') + piece % 26))}"
   if piece < 26 { letter } else { name_of(piece / 26 - 1) + letter }
 }
 
 fn describe(orientation: Orientation) -> Text {
+  claim result == page.words(orientation)
+
   turn = match orientation.turns {
     0 => "not turned"
     1 => "turned a quarter clockwise"
@@ -60,37 +96,81 @@ fn describe(orientation: Orientation) -> Text {
 }
 
 fn Picture.new(shape: Shape, pieces: [List<Square>], style: Style) -> Picture {
+  spec laid = pieces.map(piece => places(piece))
+  claim result.shown == page.arrangement(shape, laid, style)
+
   var owners = Map<Square, Int>()
   for index, squares in pieces {
-    for square in squares { owners[square] = index }
+    invariant every square: Square {
+      owners.get(square) == page.last_with(laid[..index], square.x, square.y)
+    }
+
+    for at, added in squares {
+      invariant every square: Square {
+        owners.get(square)
+          == if squares[..at].has(square) {
+            index
+          } else {
+            page.last_with(laid[..index], square.x, square.y)
+          }
+      }
+
+      owners[added] = index
+    }
   }
 
-  Picture { shape, owners, inside: max(3, name_of(pieces.size).size), has_color: style.has_color }
+  Picture {
+    shape,
+    owners,
+    inside: max(3, name_of(pieces.size).size),
+    has_color: style.has_color,
+    shown: proof_only(page.arrangement(shape, laid, style)),
+  }
 }
 
 fn Picture.width(self) -> Int { @shape.width * (@inside + 1) + 1 }
 fn Picture.height(self) -> Int { @shape.height * 2 + 1 }
-fn Picture.owner(self, x: Int, y: Int) -> Int? { @owners.get(Square { x, y }) }
+
+fn Picture.owner(self, x: Int, y: Int) -> Int? {
+  claim result == @shown.piece_at(x, y)
+
+  @owners.get(Square { x, y })
+}
 
 // Even rows run along the squares' top edges, and odd rows through their middles. Rows below the
 // picture are blank.
 fn Picture.line(self, row: Int) -> Text {
-  y = row / 2
+  require row >= 0
+  claim result == @shown.line(row)
+
   var line = ""
-  for x in 0..=@shape.width {
-    owner = @owner(x, y)
-    line += if row % 2 == 0 { @corner(x, y) } else { @left_edge(x, y) }
-    if x == @shape.width { break }
-    line += if row % 2 == 1 {
-      @paint(owner, @centered(owner.map(piece => name_of(piece)) else ""))
-    } else if owner == @owner(x, y - 1) {
-      @paint(owner, @centered(""))
-    } else {
-      "─".repeat(@inside)
-    }
+  for x in 0..@shape.width {
+    invariant line == range_list(0, x).flat_map(at => @shown.narrow(at, row) + @shown.wide(at, row))
+
+    line += @narrow(x, row) + @wide(x, row)
   }
 
-  line
+  line + @narrow(@shape.width, row)
+}
+
+fn Picture.wide(self, x: Int, row: Int) -> Text {
+  require row >= 0
+  claim result == @shown.wide(x, row)
+
+  owner = @owner(x, row / 2)
+  if row % 2 == 1 {
+    @paint(owner, @centered(owner.map(piece => name_of(piece)) else ""))
+  } else if owner == @owner(x, row / 2 - 1) {
+    @paint(owner, @centered(""))
+  } else {
+    "─".repeat(@inside)
+  }
+}
+
+fn Picture.narrow(self, x: Int, row: Int) -> Text {
+  claim result == @shown.narrow(x, row)
+
+  if row % 2 == 0 { @corner(x, row / 2) } else { @left_edge(x, row / 2) }
 }
 
 fn Picture.left_edge(self, x: Int, y: Int) -> Text {
@@ -109,10 +189,16 @@ fn Picture.corner(self, x: Int, y: Int) -> Text {
 }
 
 fn Picture.centered(self, name: Str) -> Text {
-  name.pad_start((@inside + name.size) / 2).pad_end(@inside)
+  claim result == page.centered(name, @inside)
+
+  spare = @inside - name.size
+  " ".repeat(spare / 2) + name + " ".repeat(spare - spare / 2)
 }
 
 fn Picture.paint(self, owner: Int?, text: Str) -> Text {
+  proved require if owner is some(piece) { piece >= 0 }
+  claim result == @shown.painted(owner, text)
+
   if @has_color and owner is some(piece) {
     "\u{1b}[38;5;16;48;5;{pastels[piece % pastels.size]}m{text}\u{1b}[0m"
   } else {

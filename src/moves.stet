@@ -1,5 +1,5 @@
 // The ways to carry a piece from one place on the grid to another.
-import ./shape { Shape, Square }
+import ./shape { Place, Shape, Square }
 
 pub type QuarterTurns = Int where 0 <= it < 4
 
@@ -17,7 +17,25 @@ pub fn orientations(is_one_sided: Bool) -> List<Orientation> {
   })
 }
 
+// The same as `apply`, for claims.
+pub spec fn Orientation.carry(self, at: Place) -> Place {
+  x = if @is_flipped { -at.x } else { at.x }
+  match @turns {
+    0 => Place { x, y: at.y }
+    1 => Place { x: -at.y, y: x }
+    2 => Place { x: -x, y: -at.y }
+    else => Place { x: at.y, y: -x }
+  }
+}
+
+pub spec fn Move.carry(self, at: Place) -> Place {
+  turned = @orientation.carry(at)
+  Place { x: turned.x + @right, y: turned.y + @down }
+}
+
 pub fn Orientation.apply(self, square: Square) -> Square {
+  claim result.place() == @carry(square.place())
+
   x = if @is_flipped { -square.x } else { square.x }
   y = square.y
   match @turns {
@@ -47,6 +65,8 @@ pub fn Orientation.inverse(self) -> Orientation {
 }
 
 pub fn Move.apply(self, square: Square) -> Square {
+  claim result.place() == @carry(square.place())
+
   turned = @orientation.apply(square)
   Square { x: turned.x + @right, y: turned.y + @down }
 }

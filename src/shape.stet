@@ -6,6 +6,9 @@ pub data Square { x: Int, y: Int }
 // The same for claims, where a coordinate has no limit.
 pub spec data Place { x: Int, y: Int }
 
+pub spec fn Square.place(self) -> Place { Place { x: @x, y: @y } }
+pub spec fn places(squares: [Square]) -> [Place] { squares.map(square => square.place()) }
+
 // The squares are in reading order, and touch the top and left sides of a box of width by height.
 // They needn't be connected, and may surround holes.
 pub type Shape {
