@@ -11,11 +11,21 @@ pub data Move { orientation: Orientation, right: Int, down: Int }
 
 // Lists the orientations that the material allows, with the unflipped ones first.
 pub fn orientations(is_one_sided: Bool) -> List<Orientation> {
+  claim every way: Orientation { result.has(way) == not (is_one_sided and way.is_flipped) } by {
+    prove way.rank() >= result.size or result[way.rank()] == way
+  }
+
+  claim result.size == if is_one_sided { 4 } else { 8 }
+  claim every at, way in result { way.rank() == at }
+
   List.filled_by(if is_one_sided { 4 } else { 8 }, i => Orientation {
     is_flipped: i >= 4,
     turns: i % 4,
   })
 }
+
+// An orientation's place in that list.
+pub spec fn Orientation.rank(self) -> Int { 4 * Int(@is_flipped) + @turns }
 
 // The same as `apply`, for claims.
 pub spec fn Orientation.carry(self, at: Place) -> Place {
@@ -61,6 +71,10 @@ pub fn simplest_move(from: [Square], to: [Square]) -> Move? {
 
 // Returns the orientation that puts a piece back. Every flipped one is its own inverse.
 pub fn Orientation.inverse(self) -> Orientation {
+  claim every at: Place {
+    result.carry(@carry(at)) == at and @carry(result.carry(at)) == at
+  }
+
   if @is_flipped { self } else { Orientation { is_flipped: false, turns: (4 - @turns) % 4 } }
 }
 

@@ -1,8 +1,10 @@
 // Where the squares of both silhouettes lie: which are neighbors, and where a move carries each.
+part rings
+
 import ../bitboard { Bitboard, Fixed }
 import ../cut { Puzzle }
 import ../moves { Orientation }
-import ../shape { Shape, Square }
+import ../shape { Place, Shape, Square }
 import ./board { Board, Half, Side }
 
 // Each silhouette lies on a ring of this many cells, so a sum of cells is meant to wrap around.
@@ -52,6 +54,7 @@ fn stride_for(puzzle: Puzzle) -> Int {
 
 pub fn Grid.new<n>(puzzle: Puzzle) -> Box<Grid<n>> {
   require puzzle.first.area() == puzzle.second.area(), puzzle.first.area() <= 64 * n
+  claim result.puzzle == puzzle and result.has_rings() and result.finds_partners()
 
   if not has_room_for(puzzle) { panic("the silhouettes are too wide for the fast search") }
   nothing = Board.empty<n>()
@@ -71,6 +74,7 @@ pub fn Grid.new<n>(puzzle: Puzzle) -> Box<Grid<n>> {
 
   grid.add_silhouette(0, puzzle.first)
   grid.add_silhouette(1, puzzle.second)
+  proof rings_find_partners(grid)
   grid
 }
 
@@ -189,17 +193,18 @@ inline fn Grid.unreached<n>(self, side: Side, start: Half<n>, region: Half<n>) -
 inline fn Grid.home<n>(self, square: Int) -> u16 { @cells[0][square] }
 
 fn Grid.add_silhouette<n>(edit self, side: Side, shape: Shape) {
-  ways = moves.orientations(false)
+  proved require @has_room() and shape == @silhouette(side) and @has_placed(side, 0)
+  claim @has_placed(side, @area)
+  claim @keeps(old self, 1 - side)
+
   for index, square in shape.squares {
+    invariant @has_placed(side, index)
+    invariant @keeps(old self, 1 - side)
+
+    @place(side, index, square)
     number = @number(side, index)
     @singles[number].add(number)
     @all.add(number)
-    for at, way in ways {
-      turned = (if side == 0 { way } else { way.inverse() }).apply(square)
-      @cells[at][number] = u16.wrap(turned.y * @stride + turned.x)
-    }
-
-    @square_in[side][@home(number) % cell_count] = u16(number)
     if square.x > 0 { @join(number, 1) }
     if square.y > 0 { @join(number, @stride) }
   }
@@ -216,6 +221,38 @@ fn Grid.add_silhouette<n>(edit self, side: Side, shape: Shape) {
       }
     }
   }
+}
+
+// Puts a square on its ring, and notes where each orientation puts it on the other.
+fn Grid.place<n>(edit self, side: Side, index: Int, square: Square) {
+  proved require @has_room() and @silhouette(side).squares.get(index) == square
+  proved require @has_placed(side, index)
+  claim @has_placed(side, index + 1)
+  claim @keeps(old self, 1 - side)
+
+  number = @number(side, index)
+  prove number == @spot(side, index)
+  for at, way in moves.orientations(false) {
+    invariant every done: Orientation {
+      if done.rank() < at {
+        Int(@cells[done.rank()][number]) % cell_count
+          == cell_at(across(side, done, square.place()), @stride)
+      }
+    }
+
+    invariant every rank in 0..8 {
+      every other in 0..513 {
+        other == number or @cells[rank][other] == (old @cells)[rank][other]
+      }
+    }
+
+    turned = (if side == 0 { way } else { way.inverse() }).apply(square)
+    @cells[at][number] = u16.wrap(turned.y * @stride + turned.x)
+  }
+
+  prove across(side, Orientation { is_flipped: false, turns: 0 }, square.place()) == square.place()
+  prove Int(@home(number)) % cell_count == cell_at(square.place(), @stride)
+  @square_in[side][@home(number) % cell_count] = u16(number)
 }
 
 // Joins a square to the one that's so many cells before it, if there is one.
