@@ -10,6 +10,13 @@ pub data Puzzle { first: Shape, second: Shape, min_size: MinSize, is_one_sided: 
 // No cut can have more pieces than this, since each needs its minimum size.
 pub fn Puzzle.most_pieces(self) -> Int { @first.area() / @min_size }
 
+// No cut of this puzzle has fewer pieces.
+pub spec fn Puzzle.needs(self, piece_count: Int) -> Bool {
+  every cut: Cut {
+    if cut.puzzle == self { cut.pieces.size >= piece_count }
+  }
+}
+
 // The squares are where the piece lies in the first silhouette, and the move carries it to its
 // place in the second. Each square shares an edge with an earlier one, which shows that the piece
 // holds together.
@@ -101,7 +108,7 @@ pub spec fn layers(pieces: [List<Place>], at: Place) -> Int {
   pieces.sum(piece => piece.count_of(at))
 }
 
-spec fn holds_together(squares: [Square]) -> Bool {
+pub spec fn holds_together(squares: [Square]) -> Bool {
   every i in 1..squares.size {
     any earlier in squares[..i] { share_an_edge(earlier, squares[i]) }
   }

@@ -41,6 +41,15 @@ data Failure { exit_code: u8, message: Text }
 fn bad_input(take message: Text) -> Failure { Failure { exit_code: 2, message } }
 
 fn read_shape(file: cli.File) -> Shape {
+  claim if succeeds {
+    any io.read(path, _) returned contents {
+      path == file.path()
+        and any Shape.parse(text) returned shape {
+          text == contents.utf8_lossy() and shape == result
+        }
+    }
+  }
+
   drawing = io.read(file.path()) catch e { fail bad_input(e.unquoted()) }
   Shape.parse(drawing.utf8_lossy()) catch e { fail bad_input("{file.text()}: {e.message()}") }
 }
@@ -60,6 +69,25 @@ fn output_style() -> Style {
 
 // Returns whether a cut was found.
 fn run(options: Options) -> Bool {
+  // The puzzle that's solved is the one that the user asked about.
+  claim before solve(asked, _) {
+    (any read_shape(file) returned shape {
+      file.path() == options.first.path() and shape == asked.first
+    })
+      and (any read_shape(file) returned shape {
+        file.path() == options.second.path() and shape == asked.second
+      })
+      and asked.min_size == options.min_size
+      and asked.is_one_sided == options.one_sided
+  }
+
+  // All that's printed is the report on it.
+  claim if succeeds {
+    any solve(asked, _) returned found {
+      any output_style() returned style { io.printed() == report(asked, found, style) }
+    }
+  }
+
   first = read_shape(options.first)
   second = read_shape(options.second)
   if first.area() != second.area() {

@@ -43,6 +43,38 @@ pub spec fn Move.carry(self, at: Place) -> Place {
   Place { x: turned.x + @right, y: turned.y + @down }
 }
 
+// A move for claims, whose shift has no limit.
+pub spec data Motion { way: Orientation, shift: Place }
+
+pub spec fn Move.motion(self) -> Motion {
+  claim every at: Place { result.carry(at) == @carry(at) }
+
+  Motion { way: @orientation, shift: Place { x: @right, y: @down } }
+}
+
+pub spec fn Motion.carry(self, at: Place) -> Place {
+  opaque
+
+  turned = @way.carry(at)
+  Place { x: turned.x + @shift.x, y: turned.y + @shift.y }
+}
+
+pub spec fn Motion.carry_all(self, piece: [Place]) -> [Place] {
+  claim every at: Place { result.has(at) == piece.has(@inverse().carry(at)) }
+
+  piece.map(at => @carry(at))
+}
+
+pub spec fn Motion.inverse(self) -> Motion {
+  opaque
+
+  claim every at: Place { result.carry(@carry(at)) == at }
+  claim every at: Place { @carry(result.carry(at)) == at }
+
+  back = @way.inverse()
+  Motion { way: back, shift: back.carry(Place { x: -@shift.x, y: -@shift.y }) }
+}
+
 pub fn Orientation.apply(self, square: Square) -> Square {
   claim result.place() == @carry(square.place())
 

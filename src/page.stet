@@ -32,6 +32,15 @@ pub spec fn after(cut: Cut, style: Style) -> Arrangement {
   arrangement(cut.puzzle.second, cut.pieces.map(piece => piece.moved_places()), style)
 }
 
+pub spec fn of_cuts(cuts: [Cut], style: Style) -> [u8] {
+  last = cuts.last() else return []
+  count = decimal_with_commas(last.pieces.size)
+    + " "
+    + if last.pieces.size == 1 { "piece" } else { "pieces" }
+  heading = "Cut " + signed_decimal(cuts.size) + ": " + count + "\n"
+  of_cuts(cuts[..cuts.size - 1], style) + heading + of_cut(last, style) + "\n"
+}
+
 // The pieces before and after their moves, and then a line for each.
 pub spec fn of_cut(cut: Cut, style: Style) -> [u8] {
   opaque

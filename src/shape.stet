@@ -7,6 +7,11 @@ pub data Square { x: Int, y: Int }
 pub spec data Place { x: Int, y: Int }
 
 pub spec fn Square.place(self) -> Place { Place { x: @x, y: @y } }
+
+pub spec fn Place.is_beside(self, other: Place) -> Bool {
+  (@x - other.x).abs() + (@y - other.y).abs() == 1
+}
+
 pub spec fn places(squares: [Square]) -> [Place] { squares.map(square => square.place()) }
 
 // The squares are in reading order, and touch the top and left sides of a box of width by height.
@@ -16,7 +21,7 @@ pub type Shape {
   pub readonly width: Int,
   pub readonly height: Int,
 }
-  claim @squares.size > 0
+  claim @squares.size > 0 and @squares.all_distinct(square => square)
   claim every square in @squares { 0 <= square.x < @width and 0 <= square.y < @height }
 
 pub type ParseError = no_squares | unknown_symbol(line: Int, column: Int)
@@ -46,6 +51,7 @@ pub fn Shape.of(squares: [Square]) -> Shape {
   prove is_slid(squares, Square { x: left, y: top }, slid)
   in_order = slid.sorted_by(square => (square.y, square.x))
   prove is_slid(squares, Square { x: left, y: top }, in_order)
+  if not is_in_reading_order(in_order) { panic("a square is listed twice") }
   Shape { squares: in_order, width: right - left + 1, height: bottom - top + 1 }
 }
 
@@ -86,6 +92,24 @@ pub fn Shape.parse(drawing: Str) -> Shape {
 }
 
 pub fn Shape.area(self) -> Int { @squares.size }
+
+fn is_in_reading_order(squares: [Square]) -> Bool {
+  claim if result { squares.all_distinct(square => square) }
+
+  for at in 1..squares.size {
+    invariant every j in 0..min(at, squares.size) {
+      every i in 0..j { squares[i].is_before(squares[j]) }
+    }
+
+    if not squares[at - 1].is_before(squares[at]) { return false }
+  }
+
+  true
+}
+
+fn Square.is_before(self, other: Square) -> Bool {
+  @y < other.y or (@y == other.y and @x < other.x)
+}
 
 fn rows_of(drawing: Str) -> List<Str> { drawing.trim_prefix("\u{feff}").lines() }
 

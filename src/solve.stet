@@ -16,7 +16,13 @@ pub data Settings { overlays: Positive, cuts_to_keep: Positive, seed: Int }
 pub data Outcome { cuts: List<Cut>, at_least: Int, overlays_tried: Int }
 
 pub fn solve(puzzle: Puzzle, settings: Settings) -> Outcome {
-  fast.solve(puzzle, settings) else plain_solve(puzzle, settings)
+  claim every cut in result.cuts { cut.puzzle == puzzle and cut.pieces.size >= result.at_least }
+
+  outcome = fast.solve(puzzle, settings) else plain_solve(puzzle, settings)
+  is_consistent =
+    outcome.cuts.all(cut => cut.puzzle == puzzle and cut.pieces.size >= outcome.at_least)
+  if not is_consistent { panic("the search found a cut that it had ruled out") }
+  outcome
 }
 
 pub fn plain_solve(puzzle: Puzzle, settings: Settings) -> Outcome {

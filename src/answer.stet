@@ -1,0 +1,249 @@
+// Any way at all to solve a puzzle, for proofs that a search misses none. None of this is built.
+//
+// Squares are numbered as in overlays.stet, and a side is 0 for the first silhouette or 1 for the
+// second.
+part proofs/answer
+
+import ./cut { Cut, Piece, Puzzle, holds_together, layers }
+import ./counting { is_distinct, no_more_than }
+import ./moves { Motion }
+import ./shape { Place, Square, places }
+
+// A piece, as it lies in the first silhouette, and what carries it to the second.
+pub spec data Tile { places: List<Place>, motion: Motion }
+
+// Every Cut gives one of these, but their numbers have no limit.
+pub spec type Answer { pub readonly puzzle: Puzzle, pub readonly tiles: List<Tile> }
+  claim solves(@puzzle, @tiles)
+
+spec fn solves(puzzle: Puzzle, tiles: [Tile]) -> Bool {
+  opaque
+
+  (every tile in tiles { tile.is_allowed(puzzle) })
+    and fill(puzzle, tiles, 0)
+    and fill(puzzle, tiles, 1)
+}
+
+spec fn Tile.is_allowed(self, puzzle: Puzzle) -> Bool {
+  @places.size >= puzzle.min_size
+    and not (puzzle.is_one_sided and @motion.way.is_flipped)
+    and @places.all_distinct(at => at)
+    and is_joined(@places)
+}
+
+spec fn is_joined(piece: [Place]) -> Bool {
+  opaque
+
+  every i in 1..piece.size {
+    any j in 0..i { piece[j].is_beside(piece[i]) }
+  }
+}
+
+spec fn fill(puzzle: Puzzle, tiles: [Tile], side: Int) -> Bool {
+  opaque
+
+  every at: Place {
+    tiles.count(tile => tile.covers(side, at)) == Int(silhouette(puzzle, side).has(at))
+  }
+}
+
+spec fn Tile.covers(self, side: Int, at: Place) -> Bool {
+  @places.has(if side == 0 { at } else { @motion.inverse().carry(at) })
+}
+
+pub spec fn silhouette(puzzle: Puzzle, side: Int) -> [Place] {
+  places(if side == 0 { puzzle.first.squares } else { puzzle.second.squares })
+}
+
+pub spec fn place_of(puzzle: Puzzle, square: Int) -> Place {
+  opaque
+
+  (silhouette(puzzle, 0) + silhouette(puzzle, 1)).get(square) else Place { x: 0, y: 0 }
+}
+
+// No answer has fewer pieces than this.
+pub spec fn takes_at_least(puzzle: Puzzle, piece_count: Int) -> Bool {
+  every answer: Answer {
+    if answer.puzzle == puzzle { answer.tiles.size >= piece_count }
+  }
+}
+
+pub proof fn cuts_are_answers(puzzle: Puzzle, piece_count: Int) {
+  require takes_at_least(puzzle, piece_count)
+  claim puzzle.needs(piece_count)
+
+  prove every cut: Cut {
+    if cut.puzzle == puzzle { cut.pieces.size >= piece_count }
+  } by {
+    cut_solves(cut)
+    answer = Answer { puzzle, tiles: cut.pieces.map(piece => tile_of(piece)) }
+    prove answer.tiles.size >= piece_count
+  }
+}
+
+pub spec fn Answer.area(self) -> Int { @puzzle.first.squares.size }
+pub spec fn Answer.square_count(self) -> Int { @area() + @puzzle.second.squares.size }
+pub spec fn Answer.side(self, square: Int) -> Int { Int(square >= @area()) }
+
+// Returns the piece that has a square, or -1 if there's no such square.
+pub spec fn Answer.owner(self, square: Int) -> Int {
+  opaque
+
+  claim if 0 <= square < @square_count() { 0 <= result < @tiles.size } else { result == -1 }
+
+  if not 0 <= square < @square_count() { return -1 }
+  (side, at) = (@side(square), place_of(@puzzle, square))
+  prove silhouette(@puzzle, side).has(at) and fill(@puzzle, @tiles, side)
+  @tiles.find_where(tile => tile.covers(side, at)) else -1
+}
+
+// Returns where a square's material lies in the other arrangement.
+pub spec fn Answer.mate(self, square: Int) -> Int {
+  opaque
+
+  tile = @tiles.get(@owner(square)) else return -1
+  at = place_of(@puzzle, square)
+  if square < @area() {
+    number_of(@puzzle, 1, tile.motion.carry(at))
+  } else {
+    number_of(@puzzle, 0, tile.motion.inverse().carry(at))
+  }
+}
+
+pub proof fn squares_pair_up(answer: Answer, square: Int) {
+  require 0 <= square < answer.square_count()
+
+  spec mate = answer.mate(square)
+  spec motion = answer.tiles[answer.owner(square)].motion
+  claim answer.owner(mate) == answer.owner(square) and answer.side(mate) != answer.side(square)
+  claim answer.mate(mate) == square
+  claim motion.carry(place_of(answer.puzzle, min(square, mate)))
+    == place_of(answer.puzzle, max(square, mate))
+
+  mate_is_across(answer, square)
+  mate_is_across(answer, mate)
+  numbers_are_unique(answer.puzzle, square, answer.mate(mate))
+}
+
+// A piece's squares in one silhouette.
+pub spec fn Answer.squares(self, piece: Int, side: Int) -> [Int] {
+  opaque
+
+  claim is_distinct(result)
+  claim every square in result { @owner(square) == piece >= 0 and @side(square) == side }
+  claim every square: Int {
+    if @owner(square) == piece >= 0 and @side(square) == side { result.has(square) }
+  }
+
+  range_list(0, @square_count()).filter(square => @owner(square) == piece and @side(square) == side)
+}
+
+pub spec fn Answer.size(self, piece: Int) -> Int { @squares(piece, 0).size }
+
+pub proof fn piece_is_large_enough(answer: Answer, piece: Int) {
+  require 0 <= piece < answer.tiles.size
+  claim answer.size(piece) >= answer.puzzle.min_size
+  claim answer.size(piece) >= answer.squares(piece, 1).size
+
+  tile = answer.tiles[piece]
+  prove tile.is_allowed(answer.puzzle)
+  prove every at in tile.places {
+    answer.squares(piece, 0).has(number_of(answer.puzzle, 0, at))
+      and place_of(answer.puzzle, number_of(answer.puzzle, 0, at)) == at
+  } by {
+    covered_place_is_owned(answer, piece, 0, at)
+  }
+
+  pigeonhole(tile.places, at => number_of(answer.puzzle, 0, at), answer.squares(piece, 0))
+  prove every square in answer.squares(piece, 1) {
+    answer.squares(piece, 0).has(answer.mate(square)) and answer.mate(answer.mate(square)) == square
+  } by {
+    squares_pair_up(answer, square)
+  }
+
+  pigeonhole(answer.squares(piece, 1), square => answer.mate(square), answer.squares(piece, 0))
+}
+
+// How many of these squares a piece has.
+pub spec fn Answer.share(self, squares: [Int], piece: Int) -> Int {
+  squares.count(square => @owner(square) == piece)
+}
+
+pub proof fn shares_add_up(answer: Answer, squares: [Int], pieces: [Int]) {
+  require is_distinct(pieces)
+  claim pieces.sum(piece => answer.share(squares, piece))
+    == squares.count(square => pieces.has(answer.owner(square)))
+
+  if pieces.last() is some(last) {
+    rest = pieces[..pieces.size - 1]
+    shares_add_up(answer, squares, rest)
+    prove not rest.has(last)
+    prove every square in squares {
+      pieces.has(answer.owner(square))
+        == (rest.has(answer.owner(square)) or answer.owner(square) == last)
+    }
+  }
+}
+
+pub proof fn sizes_fit_the_area(answer: Answer, pieces: [Int]) {
+  require is_distinct(pieces)
+  claim pieces.sum(piece => answer.size(piece)) <= answer.area()
+
+  first = range_list(0, answer.area())
+  shares_add_up(answer, first, pieces)
+  prove every piece in pieces { answer.size(piece) <= answer.share(first, piece) } by {
+    prove every square in answer.squares(piece, 0) { first.get(square) == square }
+    prove every square in answer.squares(piece, 0) { first.has(square) }
+    no_more_than(answer.squares(piece, 0), first.filter(square => answer.owner(square) == piece))
+  }
+}
+
+// So no answer has more pieces than `most_pieces` says.
+pub proof fn pieces_fit_the_area(answer: Answer) {
+  claim answer.tiles.size * answer.puzzle.min_size <= answer.area()
+  claim answer.tiles.size >= 1
+
+  pieces = range_list(0, answer.tiles.size)
+  sizes_fit_the_area(answer, pieces)
+  prove answer.owner(0) >= 0
+  prove every piece in pieces { answer.size(piece) >= answer.puzzle.min_size } by {
+    piece_is_large_enough(answer, piece)
+  }
+}
+
+// If some squares have one of a piece's in the first silhouette, and none of them is beside one of
+// the piece's that's left out, they have them all.
+pub proof fn piece_holds_together(answer: Answer, start: Int, reached: [Int]) {
+  spec piece = answer.squares(answer.owner(start), 0)
+
+  require 0 <= start < answer.area(), reached.has(start)
+  require every from in piece {
+    every to in piece {
+      if reached.has(from) and are_neighbors(answer.puzzle, from, to) { reached.has(to) }
+    }
+  }
+
+  claim every square in piece { reached.has(square) } by {
+    tile = answer.tiles[answer.owner(start)]
+    owner_covers(answer, start, answer.owner(start))
+    owner_covers(answer, square, answer.owner(start))
+    like_the_first(
+      answer,
+      answer.owner(start),
+      reached,
+      tile.places.find(place_of(answer.puzzle, start)) else 0,
+    )
+    like_the_first(
+      answer,
+      answer.owner(start),
+      reached,
+      tile.places.find(place_of(answer.puzzle, square)) else 0,
+    )
+  }
+}
+
+pub spec fn are_neighbors(puzzle: Puzzle, a: Int, b: Int) -> Bool {
+  opaque
+
+  place_of(puzzle, a).is_beside(place_of(puzzle, b))
+}
