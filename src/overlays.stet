@@ -68,13 +68,50 @@ pub inline fn Overlays.other_silhouette<B: Bitboard>(self, square: Int) -> B {
 
 // The square has to be in the patch.
 pub inline fn Overlays.partner(self, patch: Patch<B>, square: Int) -> Int {
+  claim result == @partner_of(patch, square)
+
   shift = if square < @area { patch.forward } else { patch.backward }
   @square_in[@cells[patch.cells_start + square] + shift]
 }
 
 pub inline fn Overlays.with_partners<B: Bitboard>(self, patch: Patch<B>, squares: B) -> B {
+  claim every square: Int {
+    if squares.holds(square) {
+      result.holds(square) and result.holds(@partner_of(patch, square))
+    }
+  }
+
+  claim every other: Int {
+    if result.holds(other) {
+      squares.holds(other) or any square: Int {
+        squares.holds(square) and @partner_of(patch, square) == other
+      }
+    }
+  }
+
   var both = copy squares
-  squares.each_square(square => both.add(@partner(patch, square)))
+  for next in squares.squares() {
+    invariant every square: Int {
+      if _rest.has_left(square) { squares.holds(square) }
+    }
+
+    invariant every square: Int {
+      if squares.holds(square) {
+        both.holds(square) and (_rest.has_left(square) or both.holds(@partner_of(patch, square)))
+      }
+    }
+
+    invariant every other: Int {
+      if both.holds(other) {
+        squares.holds(other) or any square: Int {
+          squares.holds(square) and @partner_of(patch, square) == other
+        }
+      }
+    }
+
+    both.add(@partner(patch, next))
+  }
+
   both
 }
 
@@ -253,4 +290,24 @@ fn Overlays.index_patches<B: Bitboard>(edit self) {
     List.filled_by(@area + 1, size => @patches.partition_point(patch => patch.size >= size))
   @halves = List.filled(4, @nothing)
   for square in 0..2 * @area { @halves[2 * square / @area].add(square) }
+}
+
+// The same as `partner`, for claims.
+pub spec fn Overlays.partner_of(self, patch: Patch<B>, square: Int) -> Int {
+  look_up(
+    @square_in,
+    @cells,
+    patch.cells_start + square,
+    if square < @area { patch.forward } else { patch.backward },
+  )
+}
+
+spec fn look_up(square_in: [Int], cells: [Int], at: Int, shift: Int) -> Int {
+  opaque
+
+  claim Int.min_value() <= result <= Int.max_value()
+
+  cell = cells.get(at) else return -1
+  found = square_in.get(cell + shift) else -1
+  if Int.min_value() <= found <= Int.max_value() { found } else { -1 }
 }
