@@ -6,7 +6,7 @@ part proofs/answer
 
 import ./cut { Cut, Piece, Puzzle, holds_together, layers }
 import ./counting { is_distinct, no_more_than }
-import ./moves { Motion }
+import ./moves { Motion, Orientation }
 import ./shape { Place, Square, places }
 
 // A piece, as it lies in the first silhouette, and what carries it to the second.
@@ -84,6 +84,13 @@ pub proof fn cuts_are_answers(puzzle: Puzzle, piece_count: Int) {
 pub spec fn Answer.area(self) -> Int { @puzzle.first.squares.size }
 pub spec fn Answer.square_count(self) -> Int { @area() + @puzzle.second.squares.size }
 pub spec fn Answer.side(self, square: Int) -> Int { Int(square >= @area()) }
+
+pub spec fn Answer.way(self, piece: Int) -> Orientation {
+  require 0 <= piece < @tiles.size
+  claim not (@puzzle.is_one_sided and result.is_flipped)
+
+  @tiles[piece].motion.way
+}
 
 // Returns the piece that has a square, or -1 if there's no such square.
 pub spec fn Answer.owner(self, square: Int) -> Int {

@@ -25,7 +25,7 @@ pub fn orientations(is_one_sided: Bool) -> List<Orientation> {
 }
 
 // An orientation's place in that list.
-pub spec fn Orientation.rank(self) -> Int { 4 * Int(@is_flipped) + @turns }
+pub fn Orientation.rank(self) -> Int { 4 * Int(@is_flipped) + @turns }
 
 // The same as `apply`, for claims.
 pub spec fn Orientation.carry(self, at: Place) -> Place {

@@ -6,10 +6,17 @@
 // A move lays some squares of the first silhouette on squares of the second, which are their
 // *partners*. A *patch* is a connected part of that overlap, together with its partners. Any piece
 // lies within a patch, so choosing a move for a piece comes down to choosing a patch.
+part proofs/overlays
+
+import ./answer {
+  Answer, are_neighbors, numbers_are_unique, piece_holds_together, piece_is_large_enough, place_of,
+  squares_pair_up,
+}
+import ./counting { no_more_than }
 import ./bitboard { Bitboard }
 import ./cut { Puzzle }
-import ./moves { Orientation }
-import ./shape { Shape, Square }
+import ./moves { Motion, Orientation }
+import ./shape { Place, Shape, Square }
 
 // size counts the squares in one silhouette. The private fields locate partners.
 pub type Patch<B> {
@@ -40,23 +47,45 @@ pub type Overlays<B> {
   // each. For each orientation, cells says where each square falls in the other silhouette's box.
   // A cell is linear in x and y, so a shift just adds a patch's `forward` or `backward` to it.
   square_in: List<Int>,
-  cells: List<Int> = [],
+  cells: List<Int>,
 }
 
 pub fn overlays_of<B: Bitboard>(puzzle: Puzzle) -> Overlays<B> {
   require puzzle.first.area() == puzzle.second.area()
+  claim result.puzzle == puzzle and result.is_laid_out()
 
-  var overlays = lay_out<B>(puzzle)
-  for orientation in moves.orientations(puzzle.is_one_sided) {
-    overlays.add_patches(puzzle.first, puzzle.second, orientation)
+  // Each piece of any answer has a patch.
+  claim every answer: Answer {
+    every piece in 0..answer.tiles.size {
+      if answer.puzzle == puzzle { result.tables().any_carries(result.patches, answer, piece) }
+    }
   }
 
-  overlays.patches.sort_by_int(patch => -patch.size)
+  var overlays = lay_out<B>(puzzle), patches = List<Patch<B>>()
+  ways = moves.orientations(puzzle.is_one_sided)
+  for rank, way in ways {
+    invariant every answer: Answer {
+      every piece in 0..answer.tiles.size {
+        if answer.puzzle == puzzle and answer.way(piece).rank() < rank {
+          overlays.tables().any_carries(patches, answer, piece)
+        }
+      }
+    }
+
+    overlays.add_patches(way, edit patches)
+  }
+
+  patches.sort_by_int(patch => -patch.size)
+  overlays.patches = patches
   overlays.index_patches()
   overlays
 }
 
 pub inline fn Overlays.only<B: Bitboard>(self, square: Int) -> B {
+  claim every other: Int {
+    result.holds(other) == (other == square or @nothing.holds(other))
+  }
+
   var board = copy @nothing
   board.add(square)
   board
@@ -117,10 +146,23 @@ pub inline fn Overlays.with_partners<B: Bitboard>(self, patch: Patch<B>, squares
 
 // Returns the squares of `region` that `start` is joined to, in its own silhouette.
 pub inline fn Overlays.flood<B: Bitboard>(self, start: Int, region: B) -> B {
+  claim result.holds(start) and @has_spread(result, region, @nothing)
+  claim every square: Int {
+    if result.holds(square) {
+      square == start or region.holds(square) or @nothing.holds(square)
+    }
+  }
+
   var reached = @only(start), wave = @only(start)
   while not wave.is_empty() {
-    var next = copy @nothing
-    wave.each_square(square => next.add_all(@neighbors[square]))
+    invariant reached.holds(start) and @has_spread(reached, region, wave)
+    invariant every square: Int {
+      if reached.holds(square) {
+        square == start or region.holds(square) or @nothing.holds(square)
+      }
+    }
+
+    var next = @beside(wave)
     next.keep_only(region)
     next.remove_all(reached)
     reached.add_all(next)
@@ -128,6 +170,29 @@ pub inline fn Overlays.flood<B: Bitboard>(self, start: Int, region: B) -> B {
   }
 
   reached
+}
+
+inline fn Overlays.beside<B: Bitboard>(self, squares: B) -> B {
+  claim every from: Int {
+    every to: Int {
+      if squares.holds(from) and links(@neighbors, from, to) { result.holds(to) }
+    }
+  }
+
+  var found = copy @nothing
+  for square in squares.squares() {
+    invariant every from: Int {
+      every to: Int {
+        if squares.holds(from) and links(@neighbors, from, to) {
+          found.holds(to) or _rest.has_left(from)
+        }
+      }
+    }
+
+    found.add_all(@neighbors[square])
+  }
+
+  found
 }
 
 // Returns how many patches have at least this many squares.
@@ -196,13 +261,22 @@ inline fn each_patch_in(word: u64, group: Int, end: Int, visit: fn(Int) -> Bool)
   true
 }
 
-fn cell_of(square: Square, shape: Shape) -> Int { square.y * shape.width + square.x }
+fn cell_of(square: Square, shape: Shape) -> Int {
+  claim result == cell_at(square.place(), shape.width)
+
+  square.y * shape.width + square.x
+}
+
 fn cell_count(shape: Shape) -> Int { shape.width * shape.height }
 
-// Numbers the squares, and finds their neighbors.
+// Numbers the squares, and finds their neighbors and their cells.
 pub fn lay_out<B: Bitboard>(puzzle: Puzzle) -> Overlays<B> {
+  require puzzle.first.area() == puzzle.second.area()
+  claim result.puzzle == puzzle and result.is_laid_out()
+
   area = puzzle.first.area()
   nothing = B.with_room(2 * area)
+  prove every square: Int { not nothing.holds(square) }
   var overlays = Overlays {
     puzzle,
     area,
@@ -211,18 +285,65 @@ pub fn lay_out<B: Bitboard>(puzzle: Puzzle) -> Overlays<B> {
     all: nothing,
     neighbors: List.filled(2 * area, nothing),
     square_in: [],
+    cells: list_cells(puzzle),
   }
 
   overlays.add_silhouette(puzzle.first, 0)
   overlays.first = overlays.all
   overlays.add_silhouette(puzzle.second, area)
+  prove links_all(overlays.neighbors, puzzle)
+  prove overlays.tables().are_filled()
   overlays
 }
 
-fn Overlays.add_silhouette<B: Bitboard>(edit self, shape: Shape, first_number: Int) {
+fn list_cells(puzzle: Puzzle) -> List<Int> {
+  require puzzle.first.area() == puzzle.second.area()
+  claim has_cells(puzzle, result, 8)
+
+  var cells = List<Int>()
+  for rank, way in moves.orientations(false) {
+    invariant cells.size == 2 * puzzle.first.area() * rank and has_cells(puzzle, cells, rank)
+
+    cells.append(cells_in(puzzle, way))
+  }
+
+  cells
+}
+
+fn cells_in(puzzle: Puzzle, way: Orientation) -> List<Int> {
+  claim result.size == puzzle.first.area() + puzzle.second.area()
+  claim every square, cell in result { cell == cell_across(puzzle, way, square) }
+
+  (first, second) = (puzzle.first, puzzle.second)
+  first.squares.map(square => cell_count(first) + cell_of(way.apply(square), second))
+    + second.squares.map(square => cell_of(way.inverse().apply(square), first))
+}
+
+fn Overlays.add_silhouette<B: Bitboard>(edit self, shape: Shape, first_number: Size) {
+  claim @square_in.size == old @square_in.size + shape.width * shape.height
+  claim (old @square_in).is_prefix_of(@square_in)
+  claim has_squares(@square_in, old @square_in.size, shape, first_number, shape.squares.size)
+  claim every square: Int {
+    @all.holds(square)
+      == ((old @all).holds(square) or 0 <= square - first_number < shape.squares.size)
+  }
+
+  claim keeps_links(old @neighbors, @neighbors)
+    and has_links(@neighbors, shape, first_number, shape.squares.size)
+
   start = @square_in.size
   @square_in.grow_by(cell_count(shape), -1)
   for index, square in shape.squares {
+    invariant (old @square_in).is_prefix_of(@square_in)
+    invariant has_squares(@square_in, start, shape, first_number, index)
+    invariant every other: Int {
+      @all.holds(other) == ((old @all).holds(other) or 0 <= other - first_number < index)
+    }
+
+    invariant keeps_links(old @neighbors, @neighbors)
+      and has_links(@neighbors, shape, first_number, index)
+
+    proof earlier_cells(shape, index)
     (number, cell) = (first_number + index, start + cell_of(square, shape))
     @square_in[cell] = number
     @all.add(number)
@@ -233,47 +354,176 @@ fn Overlays.add_silhouette<B: Bitboard>(edit self, shape: Shape, first_number: I
 
 // `other` is negative if its cell is empty.
 fn Overlays.join<B: Bitboard>(edit self, square: Int, other: Int) {
+  claim keeps_links(old @neighbors, @neighbors)
+  claim other < 0 or (links(@neighbors, square, other) and links(@neighbors, other, square))
+
   if other < 0 { return }
   @neighbors[square].add(other)
   @neighbors[other].add(square)
 }
 
-fn Overlays.add_patches<B: Bitboard>(edit self, first: Shape, second: Shape, way: Orientation) {
-  cells_start = @cells.size
-  for square in first.squares {
-    @cells.push(cell_count(first) + cell_of(way.apply(square), second))
+fn Overlays.add_patches<B: Bitboard>(self, way: Orientation, edit patches: List<Patch<B>>) {
+  proved require @is_laid_out()
+  claim every answer: Answer {
+    every piece in 0..answer.tiles.size {
+      if @tables().any_carries(old patches, answer, piece)
+          or (answer.puzzle == @puzzle and answer.way(piece) == way) {
+        @tables().any_carries(patches, answer, piece)
+      }
+    }
   }
 
-  for square in second.squares { @cells.push(cell_of(way.inverse().apply(square), first)) }
-
-  // Each pair of squares meets under just one shift.
-  var overlaps = Map<Square, B>()
-  for a, from in first.squares {
-    turned = way.apply(from)
-    for to in second.squares {
-      shift = Square { x: to.x - turned.x, y: to.y - turned.y }
-      overlaps.get_or_insert_by(shift, () => @nothing).add(a)
+  overlaps = @overlaps(way)
+  prove every answer: Answer {
+    every piece in 0..answer.tiles.size {
+      if answer.puzzle == @puzzle and answer.way(piece) == way {
+        any shift, overlap in overlaps {
+          moves_within(answer, piece, motion_of(way, shift), overlap)
+        }
+      }
     }
+  } by {
+    piece_has_an_overlap(answer, piece, overlaps)
   }
 
   for shift, overlap in overlaps {
-    var left = copy overlap
-    while left.lowest() is some(start) {
-      part = @flood(start, left)
-      left.remove_all(part)
-      var patch = Patch {
-        squares: part,
-        size: part.count(),
-        orientation: way,
-        cells_start,
-        forward: cell_of(shift, second),
-        backward: -cell_of(way.inverse().apply(shift), first),
+    invariant every answer: Answer {
+      every piece in 0..answer.tiles.size {
+        if @tables().any_carries(old patches, answer, piece) {
+          @tables().any_carries(patches, answer, piece)
+        }
+      }
+    }
+
+    invariant every answer: Answer {
+      every piece in 0..answer.tiles.size {
+        every done, squares in overlaps {
+          if answer.puzzle == @puzzle
+              and moves_within(answer, piece, motion_of(way, done), squares) {
+            _rest.has(done) or @tables().any_carries(patches, answer, piece)
+          }
+        }
+      }
+    }
+
+    @split(way, shift, overlap, edit patches)
+  }
+}
+
+// For each shift, the squares of the first silhouette that it lays on the second. Each pair of
+// squares meets under just one shift.
+fn Overlays.overlaps<B: Bitboard>(self, way: Orientation) -> Map<Square, B> {
+  proved require @is_laid_out()
+  claim all_land(@puzzle, way, result) and have_met(@puzzle, way, result, @area, 0)
+
+  var overlaps = Map<Square, B>()
+  for a, from in @puzzle.first.squares {
+    invariant all_land(@puzzle, way, overlaps) and have_met(@puzzle, way, overlaps, a, 0)
+
+    turned = way.apply(from)
+    for b, to in @puzzle.second.squares {
+      invariant all_land(@puzzle, way, overlaps) and have_met(@puzzle, way, overlaps, a, b)
+
+      shift = Square { x: to.x - turned.x, y: to.y - turned.y }
+      prove lays_on(@puzzle, motion_of(way, shift), a, @area + b)
+      spec before = overlaps
+      overlaps.get_or_insert_by(shift, () => @nothing).add(a)
+      prove every other: Square {
+        every square: Int {
+          is_noted(overlaps, other, square)
+            == (is_noted(before, other, square) or (other == shift and square == a))
+        }
       }
 
-      patch.squares = @with_partners(patch, part)
-      @patches.push(patch)
+      prove is_noted(overlaps, shift, a)
     }
   }
+
+  overlaps
+}
+
+// Adds a patch for each connected part of an overlap.
+fn Overlays.split<B: Bitboard>(
+  self,
+  way: Orientation,
+  shift: Square,
+  overlap: B,
+  edit patches: List<Patch<B>>,
+) {
+  spec motion = motion_of(way, shift)
+  proved require @is_laid_out() and lands(@puzzle, motion, overlap)
+  claim every answer: Answer {
+    every piece in 0..answer.tiles.size {
+      if @tables().any_carries(old patches, answer, piece)
+          or (answer.puzzle == @puzzle and moves_within(answer, piece, motion, overlap)) {
+        @tables().any_carries(patches, answer, piece)
+      }
+    }
+  }
+
+  var left = copy overlap
+  while left.lowest() is some(start) {
+    invariant lands(@puzzle, motion, left)
+    invariant every answer: Answer {
+      every piece in 0..answer.tiles.size {
+        if @tables().any_carries(old patches, answer, piece)
+            or (answer.puzzle == @puzzle and moves_within(answer, piece, motion, overlap)) {
+          @tables().any_carries(patches, answer, piece)
+            or (answer.puzzle == @puzzle and moves_within(answer, piece, motion, left))
+        }
+      }
+    }
+
+    part = @flood(start, left)
+    spec before = left
+    left.remove_all(part)
+    prove every answer: Answer {
+      every piece in 0..answer.tiles.size {
+        if answer.puzzle == @puzzle and moves_within(answer, piece, motion, before) {
+          moves_within(answer, piece, motion, part) or moves_within(answer, piece, motion, left)
+        }
+      }
+    } by {
+      if answer.squares(piece, 0).first_where(square => part.holds(square)) is some(square) {
+        flood_reaches_piece(self, answer, square, before, part)
+      }
+    }
+
+    spec earlier = patches
+    patches.push(@patch_of(way, shift, part))
+    proof one_more_patch(@tables(), earlier, patches)
+  }
+}
+
+inline fn Overlays.patch_of<B: Bitboard>(
+  self,
+  way: Orientation,
+  shift: Square,
+  part: B,
+) -> Patch<B> {
+  spec motion = motion_of(way, shift)
+  proved require @is_laid_out() and lands(@puzzle, motion, part)
+  claim every answer: Answer {
+    every piece in 0..answer.tiles.size {
+      if answer.puzzle == @puzzle and moves_within(answer, piece, motion, part) {
+        @tables().carries(result, answer, piece)
+      }
+    }
+  } by {
+    patch_carries(@tables(), result, part, answer, piece)
+  }
+
+  var patch = Patch {
+    squares: part,
+    size: part.count(),
+    orientation: way,
+    cells_start: 2 * @area * way.rank(),
+    forward: cell_of(shift, @puzzle.second),
+    backward: -cell_of(way.inverse().apply(shift), @puzzle.first),
+  }
+
+  patch.squares = @with_partners(patch, part)
+  patch
 }
 
 fn Overlays.index_patches<B: Bitboard>(edit self) {
@@ -294,20 +544,14 @@ fn Overlays.index_patches<B: Bitboard>(edit self) {
 
 // The same as `partner`, for claims.
 pub spec fn Overlays.partner_of(self, patch: Patch<B>, square: Int) -> Int {
-  look_up(
-    @square_in,
-    @cells,
-    patch.cells_start + square,
-    if square < @area { patch.forward } else { patch.backward },
-  )
+  @tables().partner(patch, square)
 }
 
-spec fn look_up(square_in: [Int], cells: [Int], at: Int, shift: Int) -> Int {
-  opaque
-
-  claim Int.min_value() <= result <= Int.max_value()
-
-  cell = cells.get(at) else return -1
-  found = square_in.get(cell + shift) else -1
-  if Int.min_value() <= found <= Int.max_value() { found } else { -1 }
+pub spec fn Overlays.is_laid_out<B: Bitboard>(self) -> Bool {
+  @area == @puzzle.first.squares.size == @puzzle.second.squares.size
+    and (every square: Int { not @nothing.holds(square) })
+    and (every square: Int { @first.holds(square) == (0 <= square < @area) })
+    and (every square: Int { @all.holds(square) == (0 <= square < 2 * @area) })
+    and links_all(@neighbors, @puzzle)
+    and @tables().are_filled()
 }

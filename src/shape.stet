@@ -22,6 +22,9 @@ pub type Shape {
   pub readonly height: Int,
 }
   claim @squares.size > 0 and @squares.all_distinct(square => square)
+  claim every j in 0..@squares.size {
+    every i in 0..j { @squares[i].is_before(@squares[j]) }
+  }
   claim every square in @squares { 0 <= square.x < @width and 0 <= square.y < @height }
 
 pub type ParseError = no_squares | unknown_symbol(line: Int, column: Int)
@@ -94,7 +97,11 @@ pub fn Shape.parse(drawing: Str) -> Shape {
 pub fn Shape.area(self) -> Int { @squares.size }
 
 fn is_in_reading_order(squares: [Square]) -> Bool {
-  claim if result { squares.all_distinct(square => square) }
+  claim if result {
+    every j in 0..squares.size {
+      every i in 0..j { squares[i].is_before(squares[j]) }
+    }
+  }
 
   for at in 1..squares.size {
     invariant every j in 0..min(at, squares.size) {

@@ -73,7 +73,7 @@ spec fn number_of(puzzle: Puzzle, side: Int, at: Place) -> Int {
   side * puzzle.first.squares.size + (silhouette(puzzle, side).find(at) else 0)
 }
 
-proof fn numbers_are_unique(puzzle: Puzzle, a: Int, b: Int) {
+pub proof fn numbers_are_unique(puzzle: Puzzle, a: Int, b: Int) {
   spec area = puzzle.first.squares.size
 
   require 0 <= min(a, b), max(a, b) < area + puzzle.second.squares.size, (a < area) == (b < area)
