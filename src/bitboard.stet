@@ -44,6 +44,12 @@ pub spec fn Bitboard.holds(self, square: Int) -> Bool {
   0 <= square < 64 * @word_count() and has_bit(@word(square / 64), square % 64)
 }
 
+pub spec fn Bitboard.includes(self, other: Self) -> Bool {
+  every square: Int {
+    if other.holds(square) { @holds(square) }
+  }
+}
+
 // The squares that are on both boards.
 pub spec fn Bitboard.shared_with(self, other: Self) -> [Int] {
   opaque
@@ -208,6 +214,8 @@ pub inline fn Bitboard.lowest(self) -> Int? {
 }
 
 pub inline fn Bitboard.highest(self) -> Int? {
+  claim if result is some(highest) { @holds(highest) }
+
   for at in reverse 0..@word_count() {
     if @word(at) != 0 { return 64 * at + 63 - @word(at).leading_zeros() }
   }

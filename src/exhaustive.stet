@@ -147,22 +147,24 @@ simd fn Search.add_piece<B: Bitboard>(edit self, plan: Plan<B>, square: Int, gap
   overlays = @overlays
   if plan.spare == 1 {
     @budget.spend(1)
-    return overlays.each_cover(gaps, size_to_cover(overlays, gaps, plan.min_size), patch => {
+    for patch in overlays.covers_of(gaps, size_to_cover(overlays, gaps, plan.min_size)) {
       @try_patch(plan, patch, square)
-      not @budget.is_spent()
-    })
+      if @budget.is_spent() { break }
+    }
+
+    return
   }
 
   // This piece has to cover what the others couldn't, even if each did as well as any patch can.
   needed = gaps.count() - (plan.spare - 1) * @most_covered(gaps)
-  overlays.each_holder(square, max(plan.min_size, needed / 2), patch => {
+  for patch in overlays.holders_of(square, max(plan.min_size, needed / 2)) {
     @budget.spend(1)
     squares = overlays.patches[patch].squares
     is_promising = squares.count_within(gaps) >= needed
       and (plan.spare > 2 or can_one_cover(overlays, gaps.without(squares), plan.min_size))
     if is_promising { @try_patch(plan, patch, square) }
-    not @budget.is_spent()
-  })
+    if @budget.is_spent() { break }
+  }
 }
 
 inline fn Search.most_covered<B: Bitboard>(edit self, gaps: B) -> Int {
@@ -179,13 +181,8 @@ inline fn Search.most_covered<B: Bitboard>(edit self, gaps: B) -> Int {
 
 inline fn can_one_cover<B: Bitboard>(overlays: Overlays<B>, gaps: B, min_size: Int) -> Bool {
   if gaps.is_empty() { return true }
-  var is_found = false
-  overlays.each_cover(gaps, size_to_cover(overlays, gaps, min_size), _ => {
-    is_found = true
-    false
-  })
-
-  is_found
+  var covers = overlays.covers_of(gaps, size_to_cover(overlays, gaps, min_size))
+  covers.next() is not none
 }
 
 inline fn size_to_cover<B: Bitboard>(overlays: Overlays<B>, gaps: B, min_size: Int) -> Int {

@@ -8,12 +8,13 @@
 // lies within a patch, so choosing a move for a piece comes down to choosing a patch.
 part proofs/overlays
 
+import arrays
 import ./answer {
   Answer, are_neighbors, numbers_are_unique, piece_holds_together, piece_is_large_enough, place_of,
   squares_pair_up,
 }
 import ./counting { no_more_than }
-import ./bitboard { Bitboard }
+import ./bitboard { Bitboard, pop_bit }
 import ./cut { Puzzle }
 import ./moves { Motion, Orientation }
 import ./shape { Place, Shape, Square }
@@ -21,7 +22,7 @@ import ./shape { Place, Shape, Square }
 // size counts the squares in one silhouette. The private fields locate partners.
 pub type Patch<B> {
   pub readonly squares: B,
-  pub readonly size: Int,
+  pub readonly size: Size,
   pub readonly orientation: Orientation,
   cells_start: Int,
   forward: Int,
@@ -52,7 +53,7 @@ pub type Overlays<B> {
 
 pub fn overlays_of<B: Bitboard>(puzzle: Puzzle) -> Overlays<B> {
   require puzzle.first.area() == puzzle.second.area()
-  claim result.puzzle == puzzle and result.is_laid_out()
+  claim result.puzzle == puzzle and result.is_laid_out() and result.is_indexed()
 
   // Each piece of any answer has a patch.
   claim every answer: Answer {
@@ -75,7 +76,7 @@ pub fn overlays_of<B: Bitboard>(puzzle: Puzzle) -> Overlays<B> {
     overlays.add_patches(way, edit patches)
   }
 
-  patches.sort_by_int(patch => -patch.size)
+  put_largest_first(edit patches)
   overlays.patches = patches
   overlays.index_patches()
   overlays
@@ -196,69 +197,122 @@ inline fn Overlays.beside<B: Bitboard>(self, squares: B) -> B {
 }
 
 // Returns how many patches have at least this many squares.
-pub inline fn Overlays.patches_from(self, size: Int) -> Int {
+pub inline fn Overlays.patches_from<B: Bitboard>(self, size: Int) -> Int {
+  claim every at, patch in @patches {
+    if @is_indexed() and size <= min(patch.size, @area) { at < result }
+  }
+
   if size > @area { 0 } else { @patches_from_size[size] }
 }
 
-// Visits the patches that hold a square and have at least `min_size` squares, from the largest
-// down, until `visit` returns false.
-pub inline fn Overlays.each_holder(self, square: Int, min_size: Int, visit: fn(Int) -> Bool) {
-  end = @patches_from(min_size)
-  for group, word in @row(square, end) {
-    if not each_patch_in(word, group, end, visit) { return }
+// Goes through the patches before `end` that are in each of some rows of the index, from the
+// largest down.
+pub type Holders<m> { rows: [[u64]; m], end: Int, next_group: Int = 0, bits: u64 = 0 }
+
+pub Holders<m> is Iterator {
+  inline fn next(edit self) -> Int? {
+    claim every patch: Int {
+      if (old self).has_left(patch) { result is some(next) and (patch == next or @has_left(patch)) }
+    }
+
+    while @bits == 0 {
+      invariant every patch: Int {
+        if (old self).has_left(patch) { @has_left(patch) }
+      }
+
+      if 64 * @next_group >= @end { return none }
+      var passed = u64.max_value()
+      for at in 0..m {
+        invariant every bit in 0..64 {
+          if is_in_all(@rows, 64 * @next_group + bit) { has_bit(passed, bit) }
+        }
+
+        passed &= @rows[at][@next_group]
+      }
+
+      (@bits, @next_group) = (passed, @next_group + 1)
+    }
+
+    found = 64 * (@next_group - 1) + pop_bit(edit @bits)
+    if found < @end { found } else { none }
   }
 }
 
-// Does the same for the patches that hold all of `squares`.
-//
-// Squares that are close together are in much the same patches. So it takes eight that are far
-// apart, tests 64 patches at a time for those, and only looks at the few patches that pass.
-pub inline fn Overlays.each_cover<B: Bitboard>(
+// Returns the patches that hold a square and have at least `min_size` squares.
+pub inline fn Overlays.holders_of<B: Bitboard>(self, square: Int, min_size: Int) -> Holders<1> {
+  claim every at, patch in @patches {
+    if @is_indexed() and patch.squares.holds(square) and min_size <= min(patch.size, @area) {
+      result.has_left(at)
+    }
+  }
+
+  end = @patches_from(min_size)
+  Holders { rows: [@row(square)], end }
+}
+
+// Visits those until `visit` returns false.
+pub inline fn Overlays.each_holder<B: Bitboard>(
   self,
-  squares: B,
+  square: Int,
   min_size: Int,
   visit: fn(Int) -> Bool,
 ) {
-  end = @patches_from(min_size)
+  for patch in @holders_of(square, min_size) {
+    if not visit(patch) { return }
+  }
+}
+
+// Goes through the patches that hold all of some squares.
+pub type Covers<B> { probed: Holders<8>, patches: [Patch<B>], squares: read B }
+
+pub Covers<B: Bitboard> is Iterator {
+  inline fn next(edit self) -> Int? {
+    claim every patch: Int {
+      if (old self).has_left(patch) { result is some(next) and (patch == next or @has_left(patch)) }
+    }
+
+    loop {
+      invariant every patch: Int {
+        if (old self).has_left(patch) { @has_left(patch) }
+      }
+
+      found = try @probed.next()
+      if @patches[found].squares.has_all(@squares) { return found }
+    }
+  }
+}
+
+// Returns the patches that hold all of `squares` and have at least `min_size` squares.
+//
+// Squares that are close together are in much the same patches. So it takes eight that are far
+// apart, tests 64 patches at a time for those, and only looks at the few patches that pass.
+pub inline fn Overlays.covers_of<B: Bitboard>(self, squares: B, min_size: Int) -> Covers<B> {
+  claim every at, patch in @patches {
+    if @is_indexed() and patch.squares.includes(squares) and min_size <= min(patch.size, @area) {
+      result.has_left(at)
+    }
+  }
+
   var probes = [squares.lowest() else panic("there is a square to cover"); 8]
-  for at in 0..4 {
-    part = squares.within(@halves[at])
-    if part.lowest() is some(square) { probes[2 * at] = square }
-    if part.highest() is some(square) { probes[2 * at + 1] = square }
+  for half in 0..4 {
+    invariant every probe in probes { squares.holds(probe) }
+
+    part = squares.within(@halves[half])
+    if part.lowest() is some(square) { probes[2 * half] = square }
+    if part.highest() is some(square) { probes[2 * half + 1] = square }
   }
 
-  (a, b, c, d) =
-    (@row(probes[0], end), @row(probes[1], end), @row(probes[2], end), @row(probes[3], end))
-  (e, f, g, h) =
-    (@row(probes[4], end), @row(probes[5], end), @row(probes[6], end), @row(probes[7], end))
-  for i in 0..a.size {
-    passed = a[i] & b[i] & c[i] & d[i] & e[i] & f[i] & g[i] & h[i]
-    is_done = not each_patch_in(
-      passed,
-      i,
-      end,
-      patch => not @patches[patch].squares.has_all(squares) or visit(patch),
-    )
-    if is_done { return }
-  }
+  probed = Holders { rows: arrays.map(probes, probe => @row(probe)), end: @patches_from(min_size) }
+  Covers { probed, patches: @patches, squares }
 }
 
-// The start of a square's row in the index, with room for the patches before `end`.
-inline fn Overlays.row(self, square: Int, end: Int) -> [u64] {
-  @holders[square * @row_size..][..(end + 63) >> 6]
-}
-
-// Returns false if `visit` did.
-inline fn each_patch_in(word: u64, group: Int, end: Int, visit: fn(Int) -> Bool) -> Bool {
-  var left = word
-  while left != 0 {
-    patch = 64 * group + left.trailing_zeros()
-    if patch >= end { break }
-    if not visit(patch) { return false }
-    left &= left - 1
+// A square's row in the index, and whatever follows it.
+inline fn Overlays.row<B: Bitboard>(self, square: Int) -> [u64] {
+  claim every at, patch in @patches {
+    if @is_indexed() and patch.squares.holds(square) { is_in(result, 0, at) }
   }
 
-  true
+  @holders[square * @row_size..]
 }
 
 fn cell_of(square: Square, shape: Shape) -> Int {
@@ -526,13 +580,34 @@ inline fn Overlays.patch_of<B: Bitboard>(
   patch
 }
 
+fn put_largest_first<B: Bitboard>(edit patches: List<Patch<B>>) {
+  claim is_largest_first(patches)
+  claim every patch in old patches {
+    any kept in patches { identical(kept, patch) }
+  }
+
+  patches.sort_by_int(patch => -patch.size)
+}
+
 fn Overlays.index_patches<B: Bitboard>(edit self) {
+  proved require is_largest_first(@patches)
+  claim @is_indexed()
+
   row_size = @patches.size.ceil_div(64)
   var holders = List.filled(2 * @area * row_size, u64(0))
   for index, patch in @patches {
-    patch.squares.each_square(
-      square => holders[square * row_size + index / 64] |= u64(1) << (index % 64)
-    )
+    invariant lists_holders(holders, row_size, @patches, index)
+
+    for square in patch.squares.squares() {
+      invariant lists_holders(holders, row_size, @patches, index)
+      invariant every other: Int {
+        if patch.squares.holds(other) {
+          _rest.has_left(other) or is_in(holders, other * row_size, index)
+        }
+      }
+
+      put_in(edit holders, square * row_size, index)
+    }
   }
 
   (@holders, @row_size) = (holders, row_size)
@@ -540,6 +615,18 @@ fn Overlays.index_patches<B: Bitboard>(edit self) {
     List.filled_by(@area + 1, size => @patches.partition_point(patch => patch.size >= size))
   @halves = List.filled(4, @nothing)
   for square in 0..2 * @area { @halves[2 * square / @area].add(square) }
+}
+
+// Sets a patch's bit in the row that begins at `start`.
+inline fn put_in(edit holders: [u64], start: Int, patch: Size) {
+  claim is_in(holders, start, patch)
+  claim every row: Int {
+    every other: Int {
+      if is_in(old holders, row, other) { is_in(holders, row, other) }
+    }
+  }
+
+  holders[start + patch / 64] |= u64(1) << (patch % 64)
 }
 
 // The same as `partner`, for claims.

@@ -54,17 +54,13 @@ test "the index finds the same patches as a scan" (
   for pick in picks {
     square = Int(pick) % (4 * area)
     wanted.add(square)
-    var holders = List<Int>(), covers = List<Int>()
+    var holders = List<Int>()
     overlays.each_holder(square, min_size, patch => {
       holders.push(patch)
       true
     })
 
-    overlays.each_cover(wanted, min_size, patch => {
-      covers.push(patch)
-      true
-    })
-
+    covers = overlays.covers_of(wanted, min_size).list()
     large = List
       .filled_by(overlays.patches.size, at => at)
       .filter(at => overlays.patches[at].size >= min_size)

@@ -419,3 +419,63 @@ proof fn patch_carries<B: Bitboard>(
 
   no_more_than(answer.squares(piece, 0), part.shared_with(part))
 }
+
+// The index
+
+pub spec fn Overlays.is_indexed<B: Bitboard>(self) -> Bool {
+  opaque
+
+  is_largest_first(@patches)
+    and lists_holders(@holders, @row_size, @patches, @patches.size)
+    and every size, end in @patches_from_size {
+      every at, patch in @patches {
+        if patch.size >= size { at < end }
+      }
+    }
+}
+
+pub spec fn is_largest_first<B>(patches: [Patch<B>]) -> Bool {
+  every j in 0..patches.size {
+    every i in 0..j { patches[i].size >= patches[j].size }
+  }
+}
+
+spec fn lists_holders<B: Bitboard>(
+  holders: [u64],
+  row_size: Int,
+  patches: [Patch<B>],
+  count: Int,
+) -> Bool {
+  require count <= patches.size
+
+  every at in 0..count {
+    every square: Int {
+      if patches[at].squares.holds(square) { is_in(holders, square * row_size, at) }
+    }
+  }
+}
+
+spec fn is_in(words: [u64], start: Int, patch: Int) -> Bool {
+  opaque
+
+  patch >= 0 and words.get(start + patch / 64) is some(word) and has_bit(word, patch % 64)
+}
+
+spec fn is_in_all(rows: [[u64]], patch: Int) -> Bool {
+  every row in rows { is_in(row, 0, patch) }
+}
+
+pub spec fn Holders.has_left<m>(self, patch: Int) -> Bool {
+  opaque
+
+  bit = patch - 64 * (@next_group - 1)
+  patch < @end and if bit < 64 { has_bit(@bits, bit) } else { is_in_all(@rows, patch) }
+}
+
+pub spec fn Covers.has_left<B: Bitboard>(self, patch: Int) -> Bool {
+  opaque
+
+  @probed.has_left(patch)
+    and @patches.get(patch) is some(found)
+    and found.squares.includes(@squares)
+}
