@@ -205,6 +205,41 @@ pub proof fn sizes_fit_the_area(answer: Answer, pieces: [Int]) {
   }
 }
 
+// The pieces that aren't among these.
+pub spec fn Answer.others(self, pieces: [Int]) -> [Int] {
+  opaque
+
+  require is_distinct(pieces), every piece in pieces { 0 <= piece < @tiles.size }
+  claim is_distinct(result)
+  claim every piece in result { 0 <= piece < @tiles.size and not pieces.has(piece) }
+  claim every piece in 0..@tiles.size { pieces.has(piece) or result.has(piece) }
+  claim result.size == @tiles.size - pieces.size by {
+    among = range_list(0, @tiles.size).filter(piece => pieces.has(piece))
+    prove every piece in pieces { range_list(0, @tiles.size).get(piece) == piece }
+    no_more_than(among, pieces)
+    no_more_than(pieces, among)
+  }
+
+  range_list(0, @tiles.size).filter(piece => not pieces.has(piece))
+}
+
+// Some pieces have at least these sizes, and the rest have at least `min_size`.
+pub proof fn there_is_room(answer: Answer, pieces: [Int], sizes: [Int], min_size: Int) {
+  require is_distinct(pieces), every piece in pieces { 0 <= piece < answer.tiles.size }
+  require sizes.size == pieces.size, every at, piece in pieces { sizes[at] <= answer.size(piece) }
+  require min_size <= answer.puzzle.min_size
+  claim (answer.tiles.size - pieces.size) * min_size + sizes.sum() <= answer.area()
+
+  others = answer.others(pieces)
+  sizes_fit_the_area(answer, pieces + others)
+  prove every piece in others { answer.size(piece) >= min_size } by {
+    piece_is_large_enough(answer, piece)
+  }
+
+  prove others.size * min_size <= others.sum(piece => answer.size(piece))
+  prove sizes.sum() <= pieces.sum(piece => answer.size(piece))
+}
+
 // So no answer has more pieces than `most_pieces` says.
 pub proof fn pieces_fit_the_area(answer: Answer) {
   claim answer.tiles.size * answer.puzzle.min_size <= answer.area()

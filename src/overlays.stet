@@ -634,6 +634,18 @@ pub spec fn Overlays.partner_of(self, patch: Patch<B>, square: Int) -> Int {
   @tables().partner(patch, square)
 }
 
+// All that a search needs to know of the overlays, if it's not to miss this answer.
+pub spec fn Overlays.is_for<B: Bitboard>(self, answer: Answer) -> Bool {
+  answer.puzzle == @puzzle
+    and @is_laid_out()
+    and @is_indexed()
+    and every piece in 0..answer.tiles.size { @tables().any_carries(@patches, answer, piece) }
+}
+
+pub spec fn Overlays.carries<B: Bitboard>(self, patch: Int, answer: Answer, piece: Int) -> Bool {
+  0 <= patch < @patches.size and @tables().carries(@patches[patch], answer, piece)
+}
+
 pub spec fn Overlays.is_laid_out<B: Bitboard>(self) -> Bool {
   @area == @puzzle.first.squares.size == @puzzle.second.squares.size
     and (every square: Int { not @nothing.holds(square) })
