@@ -171,6 +171,18 @@ pub proof fn piece_is_large_enough(answer: Answer, piece: Int) {
   pigeonhole(answer.squares(piece, 1), square => answer.mate(square), answer.squares(piece, 0))
 }
 
+pub proof fn mates_are_as_many(answer: Answer, squares: [Int], mates: [Int]) {
+  require is_distinct(squares)
+  require every square in squares { answer.owner(square) >= 0 and mates.has(answer.mate(square)) }
+  claim squares.size <= mates.size
+
+  prove every square in squares { answer.mate(answer.mate(square)) == square } by {
+    squares_pair_up(answer, square)
+  }
+
+  pigeonhole(squares, square => answer.mate(square), mates)
+}
+
 // How many of these squares a piece has.
 pub spec fn Answer.share(self, squares: [Int], piece: Int) -> Int {
   squares.count(square => @owner(square) == piece)

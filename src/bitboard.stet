@@ -241,12 +241,17 @@ pub inline fn Bitboard.nth(self, n: Int) -> Int {
 
 // Tries the squares from the lowest up.
 pub inline fn Bitboard.first_where(self, is_wanted: fn(Int) -> Bool) -> Int? {
+  claim if result is some(square) { @holds(square) }
+
   for at in 0..@word_count() {
     var bits = @word(at)
     while bits != 0 {
-      square = 64 * at + bits.trailing_zeros()
+      invariant every left in 0..64 {
+        if has_bit(bits, left) { @holds(64 * at + left) }
+      }
+
+      square = 64 * at + pop_bit(edit bits)
       if is_wanted(square) { return square }
-      bits &= bits - 1
     }
   }
 

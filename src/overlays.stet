@@ -31,7 +31,7 @@ pub type Patch<B> {
 
 pub type Overlays<B> {
   pub readonly puzzle: Puzzle,
-  pub readonly area: Int,
+  pub readonly area: Size,
   pub readonly nothing: B,
   pub readonly first: B,  // The squares of the first silhouette.
   pub readonly all: B,

@@ -12,6 +12,7 @@ type Kind = List<(Int, Int)>
 
 // The entries all have the same number of pieces, and the best comes first.
 pub type Podium<B> { places: Int, entries: List<Entry<B>> }
+  claim @places > 0
 
 pub fn empty_podium<B>(places: Int) -> Podium<B> {
   require places > 0
@@ -21,8 +22,12 @@ pub fn empty_podium<B>(places: Int) -> Podium<B> {
 
 pub fn Podium.piece_count(self) -> Int? { @entries.first()?.pieces.size }
 
+pub spec fn Podium.has_cut(self) -> Bool { not @entries.is_empty() }
+
 // Returns how large a cut's smallest piece has to be for it to win a place.
 pub fn Podium.size_to_reach(self, puzzle: Puzzle, piece_count: Int) -> Int {
+  claim @has_cut() or result == puzzle.min_size
+
   if @entries.size == @places and @piece_count() == piece_count {
     @entries[@places - 1].smallest + 1
   } else {
@@ -31,6 +36,8 @@ pub fn Podium.size_to_reach(self, puzzle: Puzzle, piece_count: Int) -> Int {
 }
 
 pub fn Podium.offer<B: Bitboard>(edit self, puzzle: Puzzle, pieces: List<B>) {
+  claim if (old self).has_cut() { @has_cut() }
+
   if @piece_count() is some(fewest) and pieces.size > fewest { return }
   smallest = smallest_size(pieces)
   if smallest < @size_to_reach(puzzle, pieces.size) { return }
@@ -44,7 +51,10 @@ pub fn Podium.offer<B: Bitboard>(edit self, puzzle: Puzzle, pieces: List<B>) {
 }
 
 pub fn Podium.merge<B: Bitboard>(edit self, puzzle: Puzzle, other: Podium<B>) {
+  claim if (old self).has_cut() or other.has_cut() { @has_cut() }
+
   for entry in other.entries { @offer(puzzle, entry.pieces) }
+  if @entries.is_empty() and not other.entries.is_empty() { panic("an empty podium takes any cut") }
 }
 
 // Each cut is checked against the rules here, and has its largest piece first.

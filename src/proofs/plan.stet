@@ -74,9 +74,16 @@ pub proof fn square_has_a_slot<B: Bitboard>(
   square: Int,
 ) {
   require plan.fits(overlays, answer), plan.spare == 0, 0 <= square < answer.square_count()
-  claim any slot in plan.slots { slot.piece(answer) == answer.owner(square) }
+  claim any slot in plan.slots {
+    slot.piece(answer) == answer.owner(square)
+      and slot.reach.holds(square)
+      and overlays.patches.get(slot.patch) is some(patch)
+      and overlays.partner_of(patch, square) == answer.mate(square)
+  }
 
+  unfold plan.fits(overlays, answer)
   pigeonhole_in_range(plan.slots, slot => slot.piece(answer), 0, answer.tiles.size)
+  prove any slot in plan.slots { slot.piece(answer) == answer.owner(square) }
 }
 
 proof fn every_piece_has_a_slot<B: Bitboard>(
