@@ -16,7 +16,13 @@ pub spec data Tile { places: List<Place>, motion: Motion }
 pub spec type Answer { pub readonly puzzle: Puzzle, pub readonly tiles: List<Tile> }
   claim solves(@puzzle, @tiles)
 
-spec fn solves(puzzle: Puzzle, tiles: [Tile]) -> Bool {
+pub spec fn Answer.of(puzzle: Puzzle, tiles: [Tile]) -> Answer {
+  require solves(puzzle, tiles)
+
+  Answer { puzzle, tiles }
+}
+
+pub spec fn solves(puzzle: Puzzle, tiles: [Tile]) -> Bool {
   opaque
 
   (every tile in tiles { tile.is_allowed(puzzle) })
@@ -24,14 +30,14 @@ spec fn solves(puzzle: Puzzle, tiles: [Tile]) -> Bool {
     and fill(puzzle, tiles, 1)
 }
 
-spec fn Tile.is_allowed(self, puzzle: Puzzle) -> Bool {
+pub spec fn Tile.is_allowed(self, puzzle: Puzzle) -> Bool {
   @places.size >= puzzle.min_size
     and not (puzzle.is_one_sided and @motion.way.is_flipped)
     and @places.all_distinct(at => at)
     and is_joined(@places)
 }
 
-spec fn is_joined(piece: [Place]) -> Bool {
+pub spec fn is_joined(piece: [Place]) -> Bool {
   opaque
 
   every i in 1..piece.size {
@@ -39,7 +45,7 @@ spec fn is_joined(piece: [Place]) -> Bool {
   }
 }
 
-spec fn fill(puzzle: Puzzle, tiles: [Tile], side: Int) -> Bool {
+pub spec fn fill(puzzle: Puzzle, tiles: [Tile], side: Int) -> Bool {
   opaque
 
   every at: Place {
@@ -47,7 +53,7 @@ spec fn fill(puzzle: Puzzle, tiles: [Tile], side: Int) -> Bool {
   }
 }
 
-spec fn Tile.covers(self, side: Int, at: Place) -> Bool {
+pub spec fn Tile.covers(self, side: Int, at: Place) -> Bool {
   @places.has(if side == 0 { at } else { @motion.inverse().carry(at) })
 }
 

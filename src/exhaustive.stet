@@ -7,12 +7,10 @@ import parallel
 import ./assign
 import ./bitboard { Bitboard }
 import ./budget { Budget }
-import ./cut { Puzzle }
-import ./moves { Orientation }
 import ./overlays { Overlays }
 import ./plan { Plan }
 import ./podium { Podium }
-import ./shape
+import ./symmetry { needed_orientations }
 
 // What all of a puzzle's sweeps share. For each square, `choices` has the total size of the patches
 // that hold it. The openings are the ways to choose the first piece.
@@ -65,21 +63,6 @@ pub fn Sweeper.sweep<B: Bitboard>(
   }
 
   true
-}
-
-// If the other silhouette is symmetric, turning it over or around gives the same pieces with other
-// moves. So of the orientations in which it looks the same from here, only one is needed.
-pub fn needed_orientations(puzzle: Puzzle, is_from_first: Bool) -> List<Orientation> {
-  var looks = Set<shape.Shape>()
-  moves.orientations(puzzle.is_one_sided).filter(way => {
-    looks.add(
-      if is_from_first {
-        way.inverse().shape_of(puzzle.second.squares)
-      } else {
-        way.shape_of(puzzle.first.squares)
-      }
-    )
-  })
 }
 
 fn openings_at<B: Bitboard>(overlays: Overlays<B>, square: Int) -> List<Opening> {

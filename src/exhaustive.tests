@@ -3,6 +3,8 @@ import ./bitboard { Fixed }
 import ./helpers { dense_puzzle, patch_joining, puzzle_of, random_puzzle }
 import ./model
 import ./shape { Shape, Square }
+import ./cut { Puzzle }
+import ./moves
 
 type Area = Int where 1 <= it <= 9
 type SmallSize = Int where 1 <= it <= 3

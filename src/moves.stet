@@ -1,5 +1,5 @@
 // The ways to carry a piece from one place on the grid to another.
-import ./shape { Place, Shape, Square }
+import ./shape { Place, Shape, Square, is_slid, places, slid_has_the_same }
 
 pub type QuarterTurns = Int where 0 <= it < 4
 
@@ -70,9 +70,32 @@ pub spec fn Motion.inverse(self) -> Motion {
 
   claim every at: Place { result.carry(@carry(at)) == at }
   claim every at: Place { @carry(result.carry(at)) == at }
+  claim result.way == @way.inverse()
 
   back = @way.inverse()
   Motion { way: back, shift: back.carry(Place { x: -@shift.x, y: -@shift.y }) }
+}
+
+// Makes this motion, and then another.
+pub spec fn Motion.then(self, next: Motion) -> Motion {
+  opaque
+
+  claim every at: Place { result.carry(at) == next.carry(@carry(at)) }
+  claim result.way == @way.then(next.way)
+
+  Motion { way: @way.then(next.way), shift: next.carry(@shift) }
+}
+
+pub spec fn Orientation.then(self, next: Orientation) -> Orientation {
+  turns = if next.is_flipped { 4 - @turns } else { @turns }
+  Orientation { is_flipped: @is_flipped != next.is_flipped, turns: (turns + next.turns) % 4 }
+}
+
+// Does it lay one set of places just on another?
+pub spec fn Motion.lays(self, from: [Place], onto: [Place]) -> Bool {
+  opaque
+
+  every at: Place { onto.has(@carry(at)) == from.has(at) }
 }
 
 pub fn Orientation.apply(self, square: Square) -> Square {
@@ -89,7 +112,31 @@ pub fn Orientation.apply(self, square: Square) -> Square {
 }
 
 pub fn Orientation.shape_of(self, squares: [Square]) -> Shape {
-  Shape.of(squares.map(square => @apply(square)))
+  claim any motion: Motion {
+    motion.way == self and motion.lays(places(squares), places(result.squares))
+  }
+
+  turned = squares.map(square => @apply(square))
+  slid = Shape.of(turned)
+  prove places(turned) == places(squares).map(at => @carry(at))
+  prove every at: Place { places(turned).has(@carry(at)) == places(squares).has(at) }
+  prove every margin: Square {
+    if is_slid(turned, margin, slid.squares) {
+      Motion { way: self, shift: Place { x: -margin.x, y: -margin.y } }.lays(
+        places(squares),
+        places(slid.squares),
+      )
+    }
+  } by {
+    motion = Motion { way: self, shift: Place { x: -margin.x, y: -margin.y } }
+    prove every at: Place {
+      places(slid.squares).has(motion.carry(at)) == places(squares).has(at)
+    } by {
+      slid_has_the_same(turned, margin, slid.squares, @carry(at))
+    }
+  }
+
+  slid
 }
 
 // Finds a move that lays one set of squares on another. It flips or turns them only if it must.

@@ -144,8 +144,16 @@ spec fn is_read_up_to(rows: [[u8]], x: Int, y: Int, squares: [Square]) -> Bool {
   }
 }
 
-spec fn is_slid(squares: [Square], margin: Square, slid: [Square]) -> Bool {
+pub spec fn is_slid(squares: [Square], margin: Square, slid: [Square]) -> Bool {
   every at: Place {
     count_at(slid, at.x - margin.x, at.y - margin.y) == count_at(squares, at.x, at.y)
   }
+}
+
+pub proof fn slid_has_the_same(squares: [Square], margin: Square, slid: [Square], at: Place) {
+  require is_slid(squares, margin, slid)
+  claim places(slid).has(Place { x: at.x - margin.x, y: at.y - margin.y })
+    == places(squares).has(at)
+
+  prove count_at(slid, at.x - margin.x, at.y - margin.y) == count_at(squares, at.x, at.y)
 }

@@ -4,9 +4,9 @@
 // made.
 import parallel
 import ../budget { Budget }
-import ../exhaustive as plain
 import ../moves
 import ../podium { Podium }
+import ../symmetry { needed_orientations }
 import ./assign
 import ./board { Board, Side, each_bit }
 import ./covers
@@ -112,7 +112,7 @@ fn openings_in<n>(
 ) -> List<Opening> {
   square: Int = scarce_first.first_where(square => grid.side(square) == side)
     else panic("a silhouette has a square")
-  (ways, needed) = (moves.orientations(false), plain.needed_orientations(grid.puzzle, side == 0))
+  (ways, needed) = (moves.orientations(false), needed_orientations(grid.puzzle, side == 0))
   var found = List<Opening>()
   patches.each_holder(square, patches.at_least(grid.puzzle.min_size), patch => {
     if needed.has(ways[patches.moves[patch].way]) { found.push(Opening { patch, square }) }

@@ -1,4 +1,5 @@
 import ../cut { Puzzle }
+import ../exhaustive as plain
 import ../helpers { dense_puzzle, long_puzzle, puzzle_of, random_puzzle }
 import ../overlays
 

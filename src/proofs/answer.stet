@@ -81,7 +81,7 @@ pub proof fn numbers_are_unique(puzzle: Puzzle, a: Int, b: Int) {
   claim if place_of(puzzle, a) == place_of(puzzle, b) { a == b }
 }
 
-proof fn owner_covers(answer: Answer, square: Int, piece: Int) {
+pub proof fn owner_covers(answer: Answer, square: Int, piece: Int) {
   require 0 <= square < answer.square_count(), 0 <= piece < answer.tiles.size
 
   spec side = answer.side(square)
