@@ -258,6 +258,47 @@ pub proof fn there_is_room(answer: Answer, pieces: [Int], sizes: [Int], min_size
   prove sizes.sum() <= pieces.sum(piece => answer.size(piece))
 }
 
+// If some pieces have none of the gaps, each of the rest has all that the others are too small for.
+pub proof fn gaps_are_shared(answer: Answer, pieces: [Int], gaps: [Int], piece: Int, most: Int) {
+  require is_distinct(pieces), every placed in pieces { 0 <= placed < answer.tiles.size }
+  require every gap in gaps { answer.owner(gap) >= 0 and not pieces.has(answer.owner(gap)) }
+  require 0 <= piece < answer.tiles.size, not pieces.has(piece)
+  require every other in 0..answer.tiles.size { answer.share(gaps, other) <= most }
+  claim answer.share(gaps, piece) >= gaps.size - (answer.tiles.size - pieces.size - 1) * most
+
+  others = answer.others(pieces + [piece])
+  shares_add_up(answer, gaps, others + [piece])
+  prove every gap in gaps { (others + [piece]).has(answer.owner(gap)) } by {
+    prove answer.owner(gap) < answer.tiles.size
+    prove (pieces + [piece]).has(answer.owner(gap)) or others.has(answer.owner(gap))
+    prove answer.owner(gap) == piece or others.has(answer.owner(gap))
+  }
+
+  prove others.sum(other => answer.share(gaps, other)) <= others.size * most
+}
+
+pub proof fn share_is_at_most_both_sides(answer: Answer, squares: [Int], piece: Int) {
+  require is_distinct(squares), 0 <= piece < answer.tiles.size
+  claim answer.share(squares, piece) <= 2 * answer.size(piece)
+
+  piece_is_large_enough(answer, piece)
+  no_more_than(
+    squares.filter(square => answer.owner(square) == piece),
+    answer.squares(piece, 0) + answer.squares(piece, 1),
+  )
+}
+
+pub proof fn one_piece_is_left(answer: Answer, pieces: [Int], piece: Int) {
+  require is_distinct(pieces), every placed in pieces { 0 <= placed < answer.tiles.size }
+  require 0 <= piece < answer.tiles.size, not pieces.has(piece)
+  claim pieces.size < answer.tiles.size
+  claim if pieces.size + 1 == answer.tiles.size {
+    every other in 0..answer.tiles.size { other == piece or pieces.has(other) }
+  }
+
+  prove answer.others(pieces).has(piece)
+}
+
 // So no answer has more pieces than `most_pieces` says.
 pub proof fn pieces_fit_the_area(answer: Answer) {
   claim answer.tiles.size * answer.puzzle.min_size <= answer.area()

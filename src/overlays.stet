@@ -11,7 +11,7 @@ part proofs/overlays
 import arrays
 import ./answer {
   Answer, are_neighbors, numbers_are_unique, piece_holds_together, piece_is_large_enough, place_of,
-  squares_pair_up,
+  sizes_fit_the_area, squares_pair_up,
 }
 import ./counting { no_more_than }
 import ./bitboard { Bitboard, pop_bit }
@@ -54,13 +54,7 @@ pub type Overlays<B> {
 pub fn overlays_of<B: Bitboard>(puzzle: Puzzle) -> Overlays<B> {
   require puzzle.first.area() == puzzle.second.area()
   claim result.puzzle == puzzle and result.is_laid_out() and result.is_indexed()
-
-  // Each piece of any answer has a patch.
-  claim every answer: Answer {
-    every piece in 0..answer.tiles.size {
-      if answer.puzzle == puzzle { result.tables().any_carries(result.patches, answer, piece) }
-    }
-  }
+  claim result.has_every_piece()
 
   var overlays = lay_out<B>(puzzle), patches = List<Patch<B>>()
   ways = moves.orientations(puzzle.is_one_sided)
@@ -636,14 +630,44 @@ pub spec fn Overlays.partner_of(self, patch: Patch<B>, square: Int) -> Int {
 
 // All that a search needs to know of the overlays, if it's not to miss this answer.
 pub spec fn Overlays.is_for<B: Bitboard>(self, answer: Answer) -> Bool {
-  answer.puzzle == @puzzle
-    and @is_laid_out()
-    and @is_indexed()
-    and every piece in 0..answer.tiles.size { @tables().any_carries(@patches, answer, piece) }
+  answer.puzzle == @puzzle and @is_laid_out() and @is_indexed() and @has_every_piece()
+}
+
+// Each piece of any answer has a patch.
+pub spec fn Overlays.has_every_piece<B: Bitboard>(self) -> Bool {
+  opaque
+
+  every answer: Answer {
+    every piece in 0..answer.tiles.size {
+      if answer.puzzle == @puzzle { @tables().any_carries(@patches, answer, piece) }
+    }
+  }
 }
 
 pub spec fn Overlays.carries<B: Bitboard>(self, patch: Int, answer: Answer, piece: Int) -> Bool {
   0 <= patch < @patches.size and @tables().carries(@patches[patch], answer, piece)
+}
+
+// The patch that a search should choose for one of an answer's pieces.
+pub spec fn Overlays.patch_for<B: Bitboard>(self, answer: Answer, piece: Int) -> Int {
+  opaque
+
+  claim if @is_for(answer) and 0 <= piece < answer.tiles.size {
+    @carries(result, answer, piece)
+      and @patches[result].orientation == answer.way(piece)
+      and answer.puzzle.min_size <= answer.size(piece) <= min(@patches[result].size, @area)
+      and every square: Int {
+        if answer.owner(square) == piece { @patches[result].squares.holds(square) }
+      }
+  } by {
+    piece_is_large_enough(answer, piece)
+    sizes_fit_the_area(answer, [piece])
+    unfold @has_every_piece()
+    unfold @tables().any_carries(@patches, answer, piece)
+    prove @carries(result, answer, piece)
+  }
+
+  @patches.find_where(patch => @tables().carries(patch, answer, piece)) else -1
 }
 
 pub spec fn Overlays.is_laid_out<B: Bitboard>(self) -> Bool {

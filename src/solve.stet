@@ -1,5 +1,6 @@
 // Runs the whole search for a puzzle.
 import ./anneal
+import ./answer { Answer, pieces_fit_the_area, takes_at_least }
 import ./bitboard { Bitboard, Fixed, Long }
 import ./budget { Budget }
 import ./cut { Cut, Puzzle }
@@ -26,6 +27,8 @@ pub fn solve(puzzle: Puzzle, settings: Settings) -> Outcome {
 }
 
 pub fn plain_solve(puzzle: Puzzle, settings: Settings) -> Outcome {
+  claim takes_at_least(puzzle, result.at_least)
+
   match 2 * puzzle.first.area() {
     ..=128 => solve_on<Fixed<2>>(puzzle, settings)
     ..=256 => solve_on<Fixed<4>>(puzzle, settings)
@@ -37,11 +40,16 @@ pub fn plain_solve(puzzle: Puzzle, settings: Settings) -> Outcome {
 // The exhaustive search goes first, with up to half of the budget, and tries one piece, then two,
 // and so on. If it can't get to the end, the local search has the rest.
 fn solve_on<B: Bitboard>(puzzle: Puzzle, settings: Settings) -> Outcome {
+  claim takes_at_least(puzzle, result.at_least)
+
   laid = overlays.overlays_of<B>(puzzle)
   sweeper = exhaustive.sweeper_for(laid)
   var best = podium.empty_podium<B>(settings.cuts_to_keep)
   var budget = Budget.new(settings.overlays / 2), at_least = 1, is_complete = true
+  prove every answer: Answer { answer.tiles.size >= 1 } by { pieces_fit_the_area(answer) }
   while at_least <= puzzle.most_pieces() {
+    invariant takes_at_least(puzzle, at_least)
+
     is_complete = sweeper.sweep(laid, at_least, edit best, edit budget)
     if not is_complete or best.piece_count() is not none { break }
     at_least += 1

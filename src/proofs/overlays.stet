@@ -425,6 +425,8 @@ proof fn patch_carries<B: Bitboard>(
 pub spec fn Overlays.is_indexed<B: Bitboard>(self) -> Bool {
   opaque
 
+  claim if result { is_largest_first(@patches) }
+
   is_largest_first(@patches)
     and lists_holders(@holders, @row_size, @patches, @patches.size)
     and every size, end in @patches_from_size {
