@@ -329,7 +329,7 @@ pub inline fn pop_bit(edit word: u64) -> Int {
   at
 }
 
-proof fn ones_are_counted(word: u64, start: Int) {
+pub proof fn ones_are_counted(word: u64, start: Int) {
   claim word.count_ones() == range_list(start, start + 64).count(at => has_bit(word, at - start))
 
   low_ones_are_counted(word, start, 64)
