@@ -1,9 +1,11 @@
 // Where the squares of both silhouettes lie: which are neighbors, and where a move carries each.
-part rings
+part proofs/rings, proofs/numbers, proofs/partners
 
-import ../bitboard { Bitboard, Fixed }
+import ../answer { Answer, piece_is_large_enough, place_of, squares_pair_up }
+import ../counting { is_distinct, no_more_than }
+import ../bitboard { Bitboard, Fixed, pop_bit }
 import ../cut { Puzzle }
-import ../moves { Orientation }
+import ../moves { Motion, Orientation }
 import ../shape { Place, Shape, Square }
 import ./board { Board, Half, Side }
 
@@ -54,7 +56,10 @@ fn stride_for(puzzle: Puzzle) -> Int {
 
 pub fn Grid.new<n>(puzzle: Puzzle) -> Box<Grid<n>> {
   require puzzle.first.area() == puzzle.second.area(), puzzle.first.area() <= 64 * n
-  claim result.puzzle == puzzle and result.has_rings() and result.finds_partners()
+  claim result.puzzle == puzzle
+    and result.has_rings()
+    and result.finds_partners()
+    and result.is_sound()
 
   if not has_room_for(puzzle) { panic("the silhouettes are too wide for the fast search") }
   nothing = Board.empty<n>()
@@ -75,6 +80,7 @@ pub fn Grid.new<n>(puzzle: Puzzle) -> Box<Grid<n>> {
   grid.add_silhouette(0, puzzle.first)
   grid.add_silhouette(1, puzzle.second)
   proof rings_find_partners(grid)
+  proof spots_are_the_squares(grid)
   grid
 }
 
@@ -97,7 +103,17 @@ pub fn Grid.plain<n>(self, squares: Board<n>) -> PlainBoard {
 }
 
 pub inline fn Grid.side<n>(self, square: Int) -> Side { Int(square >= 64 * n) }
-pub inline fn Grid.only<n>(self, square: Int) -> Board<n> { @singles[square] }
+
+pub inline fn Grid.only<n>(self, square: Int) -> Board<n> {
+  claim every other: Int {
+    if @is_sound() {
+      result.holds(other) == (other == square and @all.holds(square))
+    }
+  }
+
+  @singles[square]
+}
+
 pub inline fn Grid.beside<n>(self, square: Int) -> Board<n> { @neighbors[square] }
 
 // Returns the move that lays square a of the first silhouette on square b of the second.
@@ -107,23 +123,50 @@ pub inline fn Grid.move_joining<n>(self, way: Way, a: Int, b: Int) -> Move {
 
 // Returns where a move lays a square, which may be on no square at all.
 pub inline fn Grid.partner<n>(self, move: Move, square: Int) -> Spot {
+  claim result == @across(move, square)
+
   @partner_from(move, @side(square), square)
 }
 
 // This is quicker where the side is known.
 pub inline fn Grid.partner_from<n>(self, move: Move, side: Side, square: Int) -> Spot {
+  claim if side == Int(square >= 64 * n) { result == @across(move, square) }
+
   @square_in[1 - side][(Int(@cells[move.way][square]) + Int(move.shifts[side])) % cell_count]
 }
 
 pub inline fn Grid.with_partners<n>(self, move: Move, squares: Board<n>) -> Board<n> {
+  claim every square: Int {
+    if @is_true(move) and @all.includes(squares) {
+      result.holds(square)
+        == (squares.holds(square) or (@all.holds(square) and squares.holds(@across(move, square))))
+    }
+  }
+
   squares.plus(@partners(move, 0, squares.half(0))).plus(@partners(move, 1, squares.half(1)))
 }
 
 pub inline fn Grid.partners<n>(self, move: Move, side: Side, squares: Half<n>) -> Board<n> {
+  claim every square: Int {
+    if @is_true(move) and @has_half(side, squares) {
+      result.holds(square)
+        == (@all.holds(square) and squares.holds(@across(move, square) - 64 * n * side))
+    }
+  }
+
   var found = Board.empty<n>()
-  squares.each_square(square => {
-    found = found.plus(@singles[@partner_from(move, side, 64 * n * side + square)])
-  })
+  for k in 0..n {
+    invariant @has_found(move, side, squares, found, k, squares.words.get(k) else 0)
+
+    var left = squares.words[k]
+    while left != 0 {
+      invariant @has_found(move, side, squares, found, k, left)
+
+      square = 64 * (n * side + k) + pop_bit(edit left)
+      prove squares.holds(square - 64 * n * side)
+      found = found.plus(@only(@partner_from(move, side, square)))
+    }
+  }
 
   found
 }
@@ -195,10 +238,22 @@ inline fn Grid.home<n>(self, square: Int) -> u16 { @cells[0][square] }
 fn Grid.add_silhouette<n>(edit self, side: Side, shape: Shape) {
   proved require @has_room() and shape == @silhouette(side) and @has_placed(side, 0)
   claim @has_placed(side, @area)
+  claim every other: Int {
+    @all.holds(other)
+      == ((old @all).holds(other) or any done in 0..@area { other == @spot(side, done) })
+  }
+
+  claim if (old self).has_singles() { @has_singles() }
   claim @keeps(old self, 1 - side)
 
   for index, square in shape.squares {
     invariant @has_placed(side, index)
+    invariant every other: Int {
+      @all.holds(other)
+        == ((old @all).holds(other) or any done in 0..index { other == @spot(side, done) })
+    }
+
+    invariant if (old self).has_singles() { @has_singles() }
     invariant @keeps(old self, 1 - side)
 
     @place(side, index, square)
@@ -236,7 +291,7 @@ fn Grid.place<n>(edit self, side: Side, index: Int, square: Square) {
     invariant every done: Orientation {
       if done.rank() < at {
         Int(@cells[done.rank()][number]) % cell_count
-          == cell_at(across(side, done, square.place()), @stride)
+          == cell_at(oriented(side, done, square.place()), @stride)
       }
     }
 
@@ -250,7 +305,8 @@ fn Grid.place<n>(edit self, side: Side, index: Int, square: Square) {
     @cells[at][number] = u16.wrap(turned.y * @stride + turned.x)
   }
 
-  prove across(side, Orientation { is_flipped: false, turns: 0 }, square.place()) == square.place()
+  prove oriented(side, Orientation { is_flipped: false, turns: 0 }, square.place())
+    == square.place()
   prove Int(@home(number)) % cell_count == cell_at(square.place(), @stride)
   @square_in[side][@home(number) % cell_count] = u16(number)
 }

@@ -35,8 +35,8 @@ spec fn Grid.landing<n>(self, trial: Trial) -> Place {
   require @has_room(), trial.is_within(@area)
 
   side = trial.side
-  turned = across(side, trial.way, @place_of(side, trial.index))
-  from = across(side, trial.way, @place_of(side, trial.anchor(side)))
+  turned = oriented(side, trial.way, @place_of(side, trial.index))
+  from = oriented(side, trial.way, @place_of(side, trial.anchor(side)))
   to = @place_of(1 - side, trial.anchor(1 - side))
   Place { x: turned.x - from.x + to.x, y: turned.y - from.y + to.y }
 }
@@ -72,12 +72,12 @@ proof fn ring_finds_partner<n>(grid: Grid<n>, trial: Trial) {
   claim grid.is_at(1 - trial.side, found, landing)
 
   (way, side, index) = (trial.way, trial.side, trial.index)
-  turned = across(side, way, grid.place_of(side, index))
-  from = across(side, way, grid.place_of(side, trial.anchor(side)))
+  turned = oriented(side, way, grid.place_of(side, index))
+  from = oriented(side, way, grid.place_of(side, trial.anchor(side)))
   to = grid.place_of(1 - side, trial.anchor(1 - side))
   cells_add_up(turned, from, to, grid.stride)
   unturned = Orientation { is_flipped: false, turns: 0 }
-  prove across(1 - side, unturned, to) == to and unturned.rank() == 0
+  prove oriented(1 - side, unturned, to) == to and unturned.rank() == 0
   prove grid.has_placed(side, grid.area) and grid.has_placed(1 - side, grid.area)
   prove Int(grid.cells[way.rank()][grid.spot(side, index)]) % cell_count
     == cell_at(turned, grid.stride)
@@ -119,7 +119,7 @@ spec fn Grid.has_placed<n>(self, side: Side, count: Int) -> Bool {
   (every index in 0..count {
     every way: Orientation {
       Int(@cells[way.rank()][@spot(side, index)]) % cell_count
-        == cell_at(across(side, way, @place_of(side, index)), @stride)
+        == cell_at(oriented(side, way, @place_of(side, index)), @stride)
     }
   })
     and (every index in 0..count {
@@ -175,7 +175,7 @@ spec fn index_for(bit: Int, per_word: Int) -> Int {
 }
 
 // A move turns the first silhouette one way, and so the second one back.
-spec fn across(side: Side, way: Orientation, at: Place) -> Place {
+spec fn oriented(side: Side, way: Orientation, at: Place) -> Place {
   if side == 0 { way.carry(at) } else { way.inverse().carry(at) }
 }
 
