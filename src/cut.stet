@@ -89,7 +89,7 @@ fn is_joined(squares: [Square]) -> Bool {
   true
 }
 
-fn is_beside(a: Square, b: Square) -> Bool { (a.x - b.x).abs() + (a.y - b.y).abs() == 1 }
+pub fn is_beside(a: Square, b: Square) -> Bool { (a.x - b.x).abs() + (a.y - b.y).abs() == 1 }
 
 // There's no gap and no overlap, and nothing sticks out.
 spec fn fills(squares: [Square], silhouette: [Square]) -> Bool {

@@ -138,6 +138,12 @@ pub inline fn Half.empty<n>() -> Half<n> {
   Half { words: [u64(0); n] }
 }
 
+pub inline fn Half.has<n>(self, square: Int) -> Bool {
+  claim result == @holds(square)
+
+  (@words[square >> 6] >> (square & 63)) & 1 != 0
+}
+
 pub inline fn Half.plus<n>(self, other: Half<n>) -> Half<n> {
   claim every square: Int {
     result.holds(square) == (@holds(square) or other.holds(square))

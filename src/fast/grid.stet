@@ -1,10 +1,12 @@
 // Where the squares of both silhouettes lie: which are neighbors, and where a move carries each.
-part proofs/rings, proofs/numbers, proofs/partners
+part proofs/rings, proofs/numbers, proofs/partners, proofs/floods
 
-import ../answer { Answer, piece_is_large_enough, place_of, squares_pair_up }
+import ../answer {
+  Answer, are_neighbors, piece_holds_together, piece_is_large_enough, place_of, squares_pair_up,
+}
 import ../counting { is_distinct, no_more_than }
 import ../bitboard { Bitboard, Fixed, pop_bit }
-import ../cut { Puzzle }
+import ../cut { Puzzle, is_beside }
 import ../moves { Motion, Orientation }
 import ../shape { Place, Shape, Square }
 import ./board { Board, Half, Side }
@@ -81,6 +83,7 @@ pub fn Grid.new<n>(puzzle: Puzzle) -> Box<Grid<n>> {
   grid.add_silhouette(1, puzzle.second)
   proof rings_find_partners(grid)
   proof spots_are_the_squares(grid)
+  if not grid.check_runs() { panic("two squares of a run share a neighbor") }
   grid
 }
 
@@ -173,29 +176,61 @@ pub inline fn Grid.partners<n>(self, move: Move, side: Side, squares: Half<n>) -
 
 // Returns the squares of `region` that are joined to `start`, which has to be within it.
 pub inline fn Grid.flood<n>(self, side: Side, start: Half<n>, region: Half<n>) -> Half<n> {
+  claim region.includes(result) and result.includes(region.within(start))
+  claim if side == 0 and @is_sound() { @is_closed(result, region) }
+
   region.without(@unreached(side, start, region))
 }
 
 // Does the same from the lowest square, in the first silhouette. Most of the way is downward, so it
 // first goes through the runs in order, where no step has to wait to learn what the next one is.
 pub inline fn Grid.flood_from_top<n>(self, region: Half<n>) -> Half<n> {
+  claim if @is_sound() { @is_closed(result, region) }
+
   var left = copy region, touched = region.lowest()
   for k in 0..n {
+    invariant if @is_sound() { @has_spread(region, left, touched) }
+    invariant every j in k..n { left.words[j] == region.words[j] }
+
     word = region.words[k]
     links = @links.words[k] & word & (word >> 1)
     var firsts = word & ~(links <<% 1), lasts = word & ~links
     var touched_here = touched.words[k], reached: u64 = 0
+    spec var done = u64(0)
     while firsts != 0 {
+      invariant are_runs_left(word, links, done, firsts, lasts)
+      invariant if @is_sound() {
+        @has_spread(region, with_word(left, k, word & ~reached), touched)
+      }
+
       (from, to) = (
         @beside_runs[0][k][firsts.trailing_zeros()],
         @beside_runs[0][k][(lasts | (1 << 63)).trailing_zeros() + 1],
       )
       run = (lasts ^ (lasts -% 1)) & (firsts | (0 -% firsts))
+      spec low = firsts.trailing_zeros()
+      spec high = (lasts | (1 << 63)).trailing_zeros()
+      spec touched_before = touched
+      spec left_before = with_word(left, k, word & ~reached)
+      proof next_run_is_whole(word, links, done, firsts, lasts)
+      spec done = lasts ^ (lasts -% 1)
       is_reached = 0 -% u64(Int(run & touched_here != 0))
       touched_here |= (from.words[k] ^ to.words[k]) & is_reached
       reached |= run & is_reached
       for j in 0..n {
         touched.words[j] |= (from.words[j] ^ to.words[j]) & is_reached
+      }
+
+      proof if @is_sound() and is_reached != 0 {
+        run_is_spread_from(
+          self,
+          region,
+          Wave { left: left_before, touched: touched_before },
+          Wave { left: with_word(left, k, word & ~reached), touched },
+          k,
+          low,
+          high,
+        )
       }
 
       (firsts, lasts) = (firsts & (firsts - 1), lasts & (lasts -% 1))
@@ -210,20 +245,47 @@ pub inline fn Grid.flood_from_top<n>(self, region: Half<n>) -> Half<n> {
 // Returns the squares of `region` that aren't joined to any of `start`. It takes a whole run at
 // each step.
 inline fn Grid.unreached<n>(self, side: Side, start: Half<n>, region: Half<n>) -> Half<n> {
+  claim region.includes(result)
+    and every square: Int { not (result.holds(square) and start.holds(square)) }
+  claim if side == 0 and @is_sound() { @has_spread(region, result, Half.empty<n>()) }
+
   var left = copy region, touched = copy start
   while not touched.within(left).is_empty() {
+    invariant region.includes(left) and touched.includes(start)
+    invariant if side == 0 and @is_sound() { @has_spread(region, left, touched) }
+
     for k in 0..n {
+      invariant region.includes(left) and touched.includes(start)
+      invariant if side == 0 and @is_sound() { @has_spread(region, left, touched) }
+
       word = region.words[k]
       links = @links.words[n * side + k] & word & (word >> 1)
       (firsts, lasts) = (~(links <<% 1), ~links)
       var waiting = touched.words[k] & left.words[k]
       while waiting != 0 {
+        invariant region.includes(left) and touched.includes(start)
+        invariant if side == 0 and @is_sound() { @has_spread(region, left, touched) }
+
         up_to = waiting ^ (waiting - 1)
         low = 63 - ((firsts & up_to) | 1).leading_zeros()
         ends = lasts & (waiting | (0 -% waiting))
         (from, to) = (@beside_runs[side][k][low], @beside_runs[side][k][ends.trailing_zeros() + 1])
+        spec before = Wave { left, touched }
         for j in 0..n { touched.words[j] |= from.words[j] ^ to.words[j] }
         left.words[k] &= ~((ends ^ (ends -% 1)) & (u64.max_value() <<% low))
+        proof if side == 0 and @is_sound() {
+          run_around_is_whole(links, waiting)
+          run_is_spread_from(
+            self,
+            region,
+            before,
+            Wave { left, touched },
+            k,
+            low,
+            ends.trailing_zeros(),
+          )
+        }
+
         waiting = touched.words[k] & left.words[k]
       }
     }
@@ -318,4 +380,53 @@ fn Grid.join<n>(edit self, square: Int, cells_back: Int) {
   @neighbors[square].add(other)
   @neighbors[other].add(square)
   if cells_back == 1 and other >> 6 == square >> 6 { @links.add(other) }
+}
+
+// Confirms that `beside_runs` has each neighbor in the first silhouette, so that how it's made
+// needs no proof.
+fn Grid.check_runs<n>(self) -> Bool {
+  proved require @has_room() and @has_numbers()
+  claim if result { @has_runs() } by { checked_runs_have_all(self) }
+
+  squares = @puzzle.first.squares
+  for a, square in squares {
+    invariant @has_checked(a, 0)
+
+    for b, other in squares {
+      invariant @has_checked(a, b)
+
+      prove @number(0, a) == @spot(0, a) and @number(0, b) == @spot(0, b)
+      if is_beside(square, other) and not @check_run(@number(0, a), @number(0, b)) { return false }
+    }
+  }
+
+  true
+}
+
+fn Grid.check_run<n>(self, square: Int, neighbor: Int) -> Bool {
+  require square < 64 * n
+  claim if result { @leads_to(square, neighbor) }
+
+  (k, bit) = (square >> 6, square & 63)
+  if (square - neighbor).abs() == 1 and neighbor >> 6 == k and @links.has(min(square, neighbor)) {
+    return true
+  }
+
+  entries = @beside_runs[0][k]
+  at_start = entries[bit].has(neighbor)
+  var low = bit, high = bit
+  while low > 0 and @links.has(64 * k + low - 1) {
+    invariant every at in low..bit + 1 { entries[at].holds(neighbor) == at_start }
+
+    low -= 1
+    if entries[low].has(neighbor) != at_start { return false }
+  }
+
+  loop {
+    invariant every at in bit..high { entries[at + 1].holds(neighbor) != at_start }
+
+    if entries[high + 1].has(neighbor) == at_start { return false }
+    if high == 63 or not @links.has(64 * k + high) { return true }
+    high += 1
+  }
 }

@@ -4,7 +4,7 @@ part of grid
 pub spec fn Grid.is_sound<n>(self) -> Bool {
   opaque
 
-  @has_rings() and @finds_partners() and @has_numbers() and @has_singles()
+  @has_rings() and @finds_partners() and @has_numbers() and @has_singles() and @has_runs()
 }
 
 pub spec fn Grid.is_for<n>(self, answer: Answer) -> Bool {
