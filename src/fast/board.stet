@@ -144,6 +144,14 @@ pub inline fn Half.has<n>(self, square: Int) -> Bool {
   (@words[square >> 6] >> (square & 63)) & 1 != 0
 }
 
+pub inline fn Half.add<n>(edit self, square: Int) {
+  claim every other: Int {
+    @holds(other) == ((old self).holds(other) or other == square)
+  }
+
+  @words[square >> 6] |= u64(1) << (square & 63)
+}
+
 pub inline fn Half.plus<n>(self, other: Half<n>) -> Half<n> {
   claim every square: Int {
     result.holds(square) == (@holds(square) or other.holds(square))

@@ -114,9 +114,9 @@ fn openings_in<n>(
     else panic("a silhouette has a square")
   (ways, needed) = (moves.orientations(false), needed_orientations(grid.puzzle, side == 0))
   var found = List<Opening>()
-  patches.each_holder(square, patches.at_least(grid.puzzle.min_size), patch => {
+  for patch in patches.holders_of(square, patches.at_least(grid.puzzle.min_size)) {
     if needed.has(ways[patches.moves[patch].way]) { found.push(Opening { patch, square }) }
-  })
+  }
 
   found
 }
@@ -227,12 +227,14 @@ fn Search.add_piece<n>(
   // The plain search pays for a patch before it looks at the budget.
   if @budget.is_spent() { return @budget.spend(min(count, 1)) }
   if plan.spare() > 2 {
-    return patches.each_holder(square, end, patch => {
+    for patch in patches.holders_of(square, end) {
       @budget.spend_each(1, 1)
       if not @budget.is_spent() and patches.squares[patch].within(gaps).count() >= needed {
         @try_patch(plan, patch, square, edit plans)
       }
-    })
+    }
+
+    return
   }
 
   var paid_for = 0

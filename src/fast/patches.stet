@@ -1,9 +1,16 @@
 // The same patches as in overlays.stet, and in the same order. Only those that are large enough for
 // a piece are indexed.
+part proofs/patches
+
+import ../answer { Answer, piece_is_large_enough }
+import ../bitboard { pop_bit }
 import ../moves
-import ./board { Board, Half, Side, each_bit, nth_bit }
+import ./board { Board, Half, Side, each_bit, is_set, nth_bit, squares_in }
 import ./lookups { Lookup }
-import ./grid { Grid, Move, Way, cell_count }
+import ./grid {
+  Grid, Move, Way, cell_count, half_has_piece, flood_reaches_piece, joining_is_true,
+  one_square_is_enough, spots_pair_up,
+}
 
 // The patches are numbered from the largest down. One more comes after them, which is empty.
 pub type PatchId = u16
@@ -40,19 +47,25 @@ pub inline fn row_of(word: Int, bit: Int) -> Int { 65 * word + bit + 1 }
 // Returns none if there are too many to number.
 pub fn Patches.of<n>(grid: Grid<n>) -> Patches<n>? {
   require grid.area <= max_area
+  proved require grid.is_sound()
+  claim if result is some(patches) { patches.is_sound(grid) }
 
   var found = Found<n> { squares: [], moves: [], sizes: [] }
 
   // Room that's never filled takes no memory, whereas a list that grows leaves its old room behind.
   found.squares.reserve(min(8 * grid.area * grid.area, u16.max_value()) + 1)
   for way in 0..moves.orientations(grid.puzzle.is_one_sided).size {
+    invariant found.is_sound(grid) and found.has_ways(grid, way)
+
     found.add_patches(grid, u8(way))
     if found.sizes.size >= u16.max_value() { return none }
   }
 
   from_size = found.sort(grid.area)
-  usable = from_size[min(grid.puzzle.min_size, grid.area + 1)]
-  found.squares.push(Board.empty<n>())
+  if not is_in_order(found.sizes, from_size) { panic("the patches aren't sorted") }
+  usable = from_size[min(grid.puzzle.min_size, from_size.size - 1)]
+  prove found.is_sound(grid) and found.has_ways(grid, 8)
+  spec sorted = found
   var patches = Patches<n> {
     count: found.sizes.size,
     squares: take found.squares,
@@ -65,18 +78,29 @@ pub fn Patches.of<n>(grid: Grid<n>) -> Patches<n>? {
     holders_before: List.filled(usable / 64 + 1, [u16(0); 128 * n]),
   }
 
+  patches.squares.push(Board.empty<n>())
   patches.index(usable)
   if n <= 2 { patches.list_partners(grid, usable) }
+  proof found_makes_patches(grid, sorted, patches)
   patches
 }
 
 // Returns how many patches have at least this many squares.
 pub inline fn Patches.at_least<n>(self, size: Int) -> Int {
+  claim result == @end_for(size)
+
   @from_size[min(size, @from_size.size - 1)]
 }
 
 // Returns the partners of some squares of a patch.
 pub inline fn Patches.mirror<n>(self, grid: Grid<n>, id: PatchId, squares: Board<n>) -> Board<n> {
+  claim every square: Int {
+    if @is_usable(grid, id) and @squares[id].includes(squares) {
+      result.holds(square)
+        == (grid.all.holds(square) and squares.holds(grid.across(@moves[id], square)))
+    }
+  }
+
   if n <= 2 { return @look_up(grid, id, squares) }
   grid.partners(@moves[id], 0, squares.half(0)).plus(grid.partners(@moves[id], 1, squares.half(1)))
 }
@@ -112,15 +136,45 @@ pub inline fn Patches.with_partner_in<n>(
 
 // Returns where the partners of one word of a patch's squares are. The other lanes mean nothing.
 pub inline fn Patches.partners_of<n>(self, grid: Grid<n>, id: Int, word: Int) -> Lookup {
+  claim every square in 64 * word..64 * word + 64 {
+    if n <= 2 and @is_usable(grid, id) and @squares[id].holds(square) {
+      result.is_for(square - 64 * word, grid.across(@moves[id], square) % (64 * n))
+    }
+  }
+
   start = (2 * n * id + word) * grid.per_word
   Lookup.of(@partners[start..start + 64])
 }
 
 simd fn Patches.look_up<n>(self, grid: Grid<n>, id: PatchId, squares: Board<n>) -> Board<n> {
+  claim every square: Int {
+    if n <= 2 and @is_usable(grid, id) {
+      result.holds(square)
+        == (@squares[id].holds(square) and squares.holds(grid.across(@moves[id], square)))
+    }
+  }
+
   var found = Board.empty<n>()
   for w in 0..2 * n {
+    invariant every square in 0..64 * w {
+      if n <= 2 and @is_usable(grid, id) and @squares[id].holds(square) {
+        found.holds(square) == squares.holds(grid.across(@moves[id], square))
+      }
+    }
+
     far = n * (1 - w / n)
     found.words[w] = @partners_of(grid, id, w).find(squares.words[far], squares.words[far + n - 1])
+    prove every square in 64 * w..64 * w + 64 {
+      if n <= 2 and @is_usable(grid, id) and @squares[id].holds(square) {
+        found.holds(square) == squares.holds(grid.across(@moves[id], square))
+      }
+    } by {
+      partner = grid.across(@moves[id], square)
+      prove partner == 64 * far + partner % (64 * n)
+      prove is_set([squares.words[far], squares.words[far + n - 1]], partner % (64 * n))
+        == squares.holds(partner)
+      prove has_bit(found.words[w], square - 64 * w) == squares.holds(partner)
+    }
   }
 
   found.within(@squares[id])
@@ -128,6 +182,10 @@ simd fn Patches.look_up<n>(self, grid: Grid<n>, id: PatchId, squares: Board<n>) 
 
 // Returns a bit for each of 64 patches, which is set if it holds the square.
 pub inline fn Patches.holder_bits<n>(self, square: Int, group: Int) -> u64 {
+  claim every id in 64 * group..64 * group + 64 {
+    has_bit(result, id - 64 * group) == @is_in_row(row_for(square), id)
+  }
+
   @holders[group >> 3][row_of(square >> 6, square & 63)][group & 7]
 }
 
@@ -143,11 +201,42 @@ pub fn Patches.nth_holder<n>(self, square: Int, skip: Int) -> Int {
   64 * group + nth_bit(@holder_bits(square, group), skip - @holders_before[group][square])
 }
 
-// Visits the patches before `end` that hold the square, in order.
-pub inline fn Patches.each_holder<n>(self, square: Int, end: Int, visit: fn(Int)) {
-  for group in 0..=end >> 6 {
-    wanted = if group == end >> 6 { below(end) } else { u64.max_value() }
-    each_bit(@holder_bits(square, group) & wanted, bit => visit(64 * group + bit))
+// Goes through the patches before `end` that hold a square, in order.
+pub type Holders<n> {
+  patches: read Patches<n>,
+  square: Int,
+  end: Int,
+  next_group: Size = 0,
+  bits: u64 = 0,
+}
+
+pub inline fn Patches.holders_of<n>(self, square: Int, end: Int) -> Holders<n> {
+  claim every id in 0..end {
+    if @is_in_row(row_for(square), id) { result.has_left(id) }
+  }
+
+  Holders { patches: self, square, end }
+}
+
+pub Holders<n> is Iterator {
+  inline fn next(edit self) -> Int? {
+    claim every id: Int {
+      if (old self).has_left(id) {
+        result is some(next) and (id == next or (id > next and @has_left(id)))
+      }
+    }
+
+    while @bits == 0 {
+      invariant every id: Int {
+        if (old self).has_left(id) { @has_left(id) }
+      }
+
+      if 64 * @next_group >= @end { return none }
+      (@bits, @next_group) = (@patches.holder_bits(@square, @next_group), @next_group + 1)
+    }
+
+    found = 64 * (@next_group - 1) + pop_bit(edit @bits)
+    if found < @end { found } else { none }
   }
 }
 
@@ -155,38 +244,153 @@ pub inline fn Patches.each_holder<n>(self, square: Int, end: Int, visit: fn(Int)
 inline fn below(end: Int) -> u64 { (u64(1) << (end & 63)) - 1 }
 
 type Found<n> { squares: List<Board<n>>, moves: List<Move>, sizes: List<u8> }
+  claim @squares.size == @moves.size == @sizes.size
 
 fn Found.add_patches<n>(edit self, grid: Grid<n>, way: Way) {
-  // Each pair of squares meets under just one shift.
-  var overlaps = List<(Move, Half<n>)>(), place_of = List.filled(cell_count, u16(0))
-  grid.all.half(0).each_square(a => {
-    grid.all.half(1).each_square(b => {
-      move = grid.move_joining(way, a, 64 * n + b)
-      edit place = place_of[move.shifts[0] % cell_count]
-      if place == 0 {
-        overlaps.push((move, Half.empty<n>()))
-        place = u16(overlaps.size)
+  proved require grid.is_sound() and @is_sound(grid) and @has_ways(grid, way)
+  claim @is_sound(grid) and @has_ways(grid, way + 1)
+
+  overlaps = list_overlaps(grid, way)
+  for at, overlap in overlaps {
+    invariant @is_sound(grid) and @has_ways(grid, way) and @has_split(grid, overlaps[..at])
+
+    @split(grid, overlap)
+  }
+}
+
+// The squares of the first silhouette that a move lays on the second.
+data Overlap<n> { move: Move, squares: Half<n> }
+
+// Each pair of squares meets under just one shift.
+fn list_overlaps<n>(grid: Grid<n>, way: Way) -> List<Overlap<n>> {
+  proved require grid.is_sound()
+  claim every overlap in result { overlap.is_sound(grid) }
+  claim every answer: Answer {
+    every piece in 0..answer.tiles.size {
+      if grid.is_for(answer) and answer.way(piece).rank() == way {
+        any overlap in result { overlap.has_piece(grid, answer, piece) }
       }
+    }
+  } by {
+    piece_has_an_overlap(grid, result, answer, piece)
+  }
 
-      overlaps[place - 1].1.words[a >> 6] |= u64(1) << (a & 63)
-    })
-  })
+  var overlaps = List<Overlap<n>>(), place_of = List.filled(cell_count, u16(0))
+  (firsts, seconds) = (list_squares(grid, 0), list_squares(grid, 1))
+  for i, a in firsts {
+    invariant are_placed(grid, way, overlaps, place_of)
+      and have_met(grid, overlaps, firsts[..i], seconds)
 
-  for (move, overlap) in overlaps {
-    var left = copy overlap
-    while not left.is_empty() {
-      part = grid.flood(0, left.lowest(), left)
-      left = left.without(part)
-      @squares.push(grid.with_partners(move, Board.of(part, Half.empty<n>())))
-      @moves.push(move)
-      @sizes.push(u8(part.count()))
+    for j, b in seconds {
+      invariant are_placed(grid, way, overlaps, place_of)
+        and have_met(grid, overlaps, firsts[..i], seconds)
+      invariant have_met(grid, overlaps, [a], seconds[..j])
+
+      note_meeting(grid, way, a, b, edit overlaps, edit place_of)
     }
   }
+
+  overlaps
+}
+
+fn list_squares<n>(grid: Grid<n>, side: Side) -> List<Int> {
+  claim every square: Int {
+    result.has(square) == (grid.all.holds(square) and Int(square >= 64 * n) == side)
+  }
+
+  var squares = List<Int>()
+  for next in 64 * n * side..64 * n * (side + 1) {
+    invariant every square: Int {
+      squares.has(square) == (grid.all.holds(square) and 64 * n * side <= square < next)
+    }
+
+    if grid.all.has(next) { squares.push(next) }
+  }
+
+  squares
+}
+
+inline fn note_meeting<n>(
+  grid: Grid<n>,
+  way: Way,
+  a: Int,
+  b: Int,
+  edit overlaps: List<Overlap<n>>,
+  edit place_of: [u16],
+) {
+  proved require grid.is_sound() and grid.all.holds(a) and grid.all.holds(b) and a < 64 * n <= b
+  proved require are_placed(grid, way, overlaps, place_of)
+  claim are_placed(grid, way, overlaps, place_of) and has_met(grid, overlaps, a, b)
+  claim every from: Int {
+    every to: Int {
+      if has_met(grid, old overlaps, from, to) { has_met(grid, overlaps, from, to) }
+    }
+  }
+
+  move = grid.move_joining(way, a, b)
+  proof joining_is_true(grid, way, a, b)
+  edit place = place_of[move.shifts[0] % cell_count]
+  if place == 0 {
+    overlaps.push(Overlap { move, squares: Half.empty<n>() })
+    place = u16(overlaps.size)
+  }
+
+  overlaps[place - 1].squares.add(a)
+}
+
+// Adds a patch for each connected part of an overlap.
+fn Found.split<n>(edit self, grid: Grid<n>, overlap: Overlap<n>) {
+  proved require @is_sound(grid) and overlap.is_sound(grid)
+  claim @is_sound(grid) and @has_gained(old self, grid, overlap, Half.empty<n>())
+
+  move = overlap.move
+  var left = copy overlap.squares
+  while not left.is_empty() {
+    invariant @is_sound(grid)
+      and overlap.squares.includes(left)
+      and @has_gained(old self, grid, overlap, left)
+
+    part = grid.flood(0, left.lowest(), left)
+    squares = grid.with_partners(move, Board.of(part, Half.empty<n>()))
+    size = u8(part.count())
+    proof part_makes_a_patch(grid, Overlap { move, squares: left }, part, Entry {
+      squares,
+      move,
+      size,
+    })
+
+    left = left.without(part)
+    @push(squares, move, size)
+  }
+}
+
+inline fn Found.push<n>(edit self, squares: Board<n>, move: Move, size: u8) {
+  claim @entries() == (old self).entries() + [Entry { squares, move, size }]
+
+  @squares.push(squares)
+  @moves.push(move)
+  @sizes.push(size)
+}
+
+inline fn Found.swap<n>(edit self, a: Int, b: Int) {
+  claim @is_like(old self) by {
+    before = (old self).entries()
+    prove @entries() == before.with_item_at(a, before[b]).with_item_at(b, before[a])
+    prove every at, entry in before {
+      @entries()[if at == a { b } else if at == b { a } else { at }] == entry
+    }
+  }
+
+  @squares.swap(a, b)
+  @moves.swap(a, b)
+  @sizes.swap(a, b)
 }
 
 // Puts the largest first, without a second copy, and keeps those of a size in order. Returns how
 // many have at least each size, up to one more than the area.
 fn Found.sort<n>(edit self, area: Int) -> List<Int> {
+  claim @is_like(old self)
+
   var from_size = List.filled(area + 2, 0)
   for size in @sizes { from_size[size] += 1 }
   for size in reverse 0..=area { from_size[size] += from_size[size + 1] }
@@ -198,11 +402,13 @@ fn Found.sort<n>(edit self, area: Int) -> List<Int> {
   })
 
   for at in 0..places.size {
+    invariant @is_like(old self)
+
     while places[at] != at {
+      invariant @is_like(old self)
+
       to = Int(places[at])
-      @squares.swap(at, to)
-      @moves.swap(at, to)
-      @sizes.swap(at, to)
+      @swap(at, to)
       places.swap(at, to)
     }
   }
@@ -210,30 +416,137 @@ fn Found.sort<n>(edit self, area: Int) -> List<Int> {
   from_size
 }
 
+// Confirms what the sort did, so that its counting needs no proof.
+fn is_in_order(sizes: [u8], from_size: [Int]) -> Bool {
+  claim if result { are_largest_first(sizes, from_size) }
+
+  for id in 1..sizes.size {
+    invariant every j in 0..min(id, sizes.size) {
+      every i in 0..j { sizes[i] >= sizes[j] }
+    }
+
+    if sizes[id - 1] < sizes[id] { return false }
+  }
+
+  for size, end in from_size {
+    invariant every done in 0..size {
+      every id, other in sizes { other < done or id < from_size[done] }
+    }
+
+    if end < sizes.size and sizes[end] >= size { return false }
+  }
+
+  true
+}
+
 fn Patches.index<n>(edit self, usable: Int) {
-  for edit rows in @holders {
-    for word in 0..=2 * n { rows[row_of(word, -1)] = [u64.max_value(); 8] }
+  require usable <= 512 * @holders.size
+  claim @has_full_rows(usable) and @has_rows(usable)
+
+  for block in 0..@holders.size {
+    invariant every rows in @holders[..block] {
+      every word in 0..2 * n + 1 { rows[65 * word] == [u64.max_value(); 8] }
+    }
+
+    for word in 0..=2 * n { @holders[block][row_of(word, -1)] = [u64.max_value(); 8] }
   }
 
   var seen = [u16(0); 128 * n]
-  for id, squares in @squares[..usable] {
-    edit rows = @holders[id / 512]
-    squares.each_square(square => {
-      rows[row_of(square >> 6, square & 63)][id / 64 % 8] |= u64(1) << (id % 64)
+  for id in 0..usable {
+    invariant @has_full_rows(usable) and @has_rows(id)
+
+    squares = copy @squares[id]
+    for square in squares_in(squares.words) {
+      invariant @has_full_rows(usable) and @has_rows(id)
+      invariant every other: Int {
+        if squares.holds(other) { _rest.has_left(other) or @is_in_row(row_for(other), id) }
+      }
+
+      @put_in_row(row_of(square >> 6, square & 63), id)
       seen[square] += 1
-    })
+    }
 
     if id % 64 == 63 { @holders_before[id / 64 + 1] = seen }
   }
 }
 
+inline fn Patches.put_in_row<n>(edit self, row: Int, id: Size) {
+  claim @is_in_row(row, id)
+  claim every at: Int {
+    every other: Int {
+      if (old self).is_in_row(at, other) { @is_in_row(at, other) }
+    }
+  }
+
+  @holders[id / 512][row][id / 64 % 8] |= u64(1) << (id % 64)
+}
+
 fn Patches.list_partners<n>(edit self, grid: Grid<n>, usable: Int) {
+  claim @has_partners(grid, usable)
+
   // The last 64 are only there to be read past.
   @partners = List.filled(2 * n * usable * grid.per_word + 64, u8(0))
-  for id, squares in @squares[..usable] {
-    squares.each_square(square => {
-      @partners[2 * n * id * grid.per_word + grid.index(square)] =
-        u8(grid.partner(@moves[id], square) % (64 * n))
-    })
+  for id in 0..usable {
+    invariant @has_partners(grid, id)
+
+    squares = copy @squares[id]
+    for square in squares_in(squares.words) {
+      invariant @has_partners(grid, id)
+      invariant every other: Int {
+        if squares.holds(other) { _rest.has_left(other) or @has_partner(grid, id, other) }
+      }
+
+      @put_partner(grid, id, square)
+    }
   }
+}
+
+inline fn Patches.put_partner<n>(edit self, grid: Grid<n>, id: Int, square: Int) {
+  require 0 <= square < 128 * n, square % 64 < grid.per_word
+  claim @has_partner(grid, id, square)
+  claim every patch: Int {
+    every other: Int {
+      if (old self).has_partner(grid, patch, other) { @has_partner(grid, patch, other) }
+    }
+  } by {
+    lanes_differ(
+      2 * n * id + square / 64,
+      square % 64,
+      2 * n * patch + other / 64,
+      other % 64,
+      grid.per_word,
+    )
+  }
+
+  @partners[(2 * n * id + square / 64) * grid.per_word + square % 64] =
+    u8(grid.partner(@moves[id], square) % (64 * n))
+}
+
+// All that a search needs to know of its tables, if it's not to miss this answer.
+pub spec fn Patches.is_for<n>(self, grid: Grid<n>, answer: Answer) -> Bool {
+  grid.is_for(answer) and @is_sound(grid)
+}
+
+// The patch that a search should choose for one of an answer's pieces.
+pub spec fn Patches.patch_for<n>(self, grid: Grid<n>, answer: Answer, piece: Int) -> Int {
+  opaque
+
+  claim if @is_for(grid, answer) and 0 <= piece < answer.tiles.size {
+    @is_usable(grid, result)
+      and @entry(result).suits(grid, answer, piece)
+      and answer.size(piece) >= answer.puzzle.min_size
+  } by {
+    piece_is_large_enough(answer, piece)
+    unfold @is_sound(grid)
+    unfold @has_every_piece(grid)
+    prove every id in 0..@count {
+      if @entry(id).carries(grid, answer, piece) { range_list(0, @count)[id] == id and result >= 0 }
+    }
+
+    prove result >= 0 and @entry(result).carries(grid, answer, piece)
+    unfold @entry(result).carries(grid, answer, piece)
+  }
+
+  range_list(0, @count).find_where(id => @has(id) and @entry(id).carries(grid, answer, piece))
+    else -1
 }

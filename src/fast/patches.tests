@@ -25,14 +25,14 @@ fn check_against_plain<n>(puzzle: Puzzle) {
 
   for size in [puzzle.min_size, puzzle.min_size + 2, laid.area + 9] {
     for square in 0..2 * laid.area by 3 {
-      var expected = List<Int>(), found = List<Int>()
+      var expected = List<Int>()
       plain.each_holder(square, size, id => {
         expected.push(id)
         true
       })
 
       number = laid.number(square / laid.area, square % laid.area)
-      patches.each_holder(number, patches.at_least(size), id => found.push(id))
+      found = patches.holders_of(number, patches.at_least(size)).list()
       expect found == expected
       expect expected.is_empty() or patches.nth_holder(number, expected.size - 1) == expected.last()
       expect patches.count_holders(number, patches.at_least(size)) == expected.size

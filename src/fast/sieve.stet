@@ -101,10 +101,10 @@ fn Sieve.list_holders<n>(edit self, patches: Patches<n>, square: Int, end: Int) 
   @square = square
   edit holders = @holders[..]
   var count = 0
-  patches.each_holder(square, end, id => {
+  for id in patches.holders_of(square, end) {
     holders[count] = u16(id)
     count += 1
-  })
+  }
 }
 
 // Returns how many it has put at the start of `choices`.
