@@ -41,7 +41,7 @@ fn assign<n>(
       if assign(grid, patches, trial, edit budget) is some(found) { return found }
     }
 
-    plan.deny(grid, faulty, square)
+    plan.deny(grid, patches, faulty, square)
     if not plan.settle(grid, patches, edit budget) { return none }
   }
 
