@@ -130,6 +130,21 @@ pub proof fn spots_pair_up<n>(grid: Grid<n>, answer: Answer, square: Int) {
   number_has_a_square(grid, answer, answer.mate(grid.to_plain(square)))
 }
 
+pub proof fn mates_are_as_many<n>(grid: Grid<n>, answer: Answer, squares: [Int], mates: [Int]) {
+  require grid.is_for(answer), is_distinct(squares)
+  require every square in squares {
+    grid.all.holds(square) and mates.has(grid.mate(answer, square))
+  }
+
+  claim squares.size <= mates.size
+
+  prove every square in squares { grid.mate(answer, grid.mate(answer, square)) == square } by {
+    spots_pair_up(grid, answer, square)
+  }
+
+  pigeonhole(squares, square => grid.mate(answer, square), mates)
+}
+
 // One of a piece's squares in the first silhouette.
 pub spec fn Grid.square_of<n>(self, answer: Answer, piece: Int) -> Int {
   opaque
