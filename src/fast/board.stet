@@ -31,6 +31,7 @@ pub inline fn Board.of<n>(first: Half<n>, second: Half<n>) -> Board<n> {
 }
 
 pub inline fn Board.half<n>(self, side: Side) -> Half<n> {
+  claim every k in 0..n { result.words[k] == @words[n * side + k] }
   claim every square: Int {
     result.holds(square) == (0 <= square < 64 * n and @holds(64 * n * side + square))
   }

@@ -238,7 +238,7 @@ fn Search.add_piece<n>(
   }
 
   var paid_for = 0
-  for group, ranks in @sieve.sift(@grid, patches, @probe_order, square, count, gaps, most) {
+  for group, ranks in @sieve.sift(@grid, patches, @probe_order, square, end, gaps, most) {
     each_bit(ranks, bit => {
       rank = 64 * group + bit
       patch = @sieve.holders[rank]

@@ -18,7 +18,7 @@ fn check_against_scan<n>(puzzle: Puzzle, seed: Int) -> (Int, Int) {
     for _ in 0..=round { gaps = gaps.without(usable[rng.below(usable.size / 8)]) }
     square = gaps.nth(rng.below(gaps.count()))
     count = index.count_holders(square, usable.size)
-    kept = sieve.sift(laid, index, order, square, count, gaps, 2 * laid.area)
+    kept = sieve.sift(laid, index, order, square, usable.size, gaps, 2 * laid.area)
     for rank, id in sieve.holders[..count] {
       left = gaps.without(usable[id])
       is_kept = (kept[rank / 64] >> (rank % 64)) & 1 == 1
