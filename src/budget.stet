@@ -8,7 +8,8 @@ pub inline fn Budget.spend(edit self, overlays: Int) { @spent += overlays }
 
 // Spends the same for each of some steps, but not for any that would begin once it's all spent.
 pub inline fn Budget.spend_each(edit self, steps: Int, overlays: Int) {
-  require overlays > 0
+  require steps >= 0, overlays > 0
+  claim @spent >= old @spent
 
   if steps * overlays <= @left() {
     @spend(steps * overlays)

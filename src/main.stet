@@ -7,7 +7,7 @@ import system
 import terminal
 import ./cut { MinSize, Puzzle }
 import ./draw { Style }
-import ./report { report }
+import ./report { report, verdict }
 import ./shape { Shape }
 import ./solve { Positive, Settings, solve }
 
@@ -87,6 +87,9 @@ fn run(options: Options) -> Bool {
       any output_style() returned style { io.printed() == report(asked, found, style) }
     }
   }
+
+  // What its last line says about the number of pieces is true.
+  claim every solve(asked, _) returned found { verdict(asked, found).is_true_of(asked) }
 
   first = read_shape(options.first)
   second = read_shape(options.second)

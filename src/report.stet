@@ -5,7 +5,7 @@ import ./draw { Style }
 import ./page
 import ./solve { Outcome }
 
-type Verdict =
+pub type Verdict =
   | same_shape
   | fewest(Int)
   | may_be_fewer(at_least: Int, found: Int)
@@ -29,7 +29,7 @@ fn last_line(puzzle: Puzzle, outcome: Outcome) -> Text {
   "Tried {outcome.overlays_tried.with_commas()} overlays. {verdict(puzzle, outcome).words()}\n"
 }
 
-fn verdict(puzzle: Puzzle, outcome: Outcome) -> Verdict {
+pub fn verdict(puzzle: Puzzle, outcome: Outcome) -> Verdict {
   // If the search's bound is right, so is all that the user is told.
   claim if takes_at_least(puzzle, outcome.at_least)
       and every cut in outcome.cuts { cut.puzzle == puzzle } {
@@ -59,7 +59,7 @@ fn Verdict.words(self) -> Text {
   }
 }
 
-spec fn Verdict.is_true_of(self, puzzle: Puzzle) -> Bool {
+pub spec fn Verdict.is_true_of(self, puzzle: Puzzle) -> Bool {
   match self {
     :same_shape => any cut: Cut { cut.puzzle == puzzle and cut.pieces.size == 1 }
     :fewest(count) | :may_be_fewer(count, _) | :none_found(count) => puzzle.needs(count)

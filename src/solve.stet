@@ -17,6 +17,7 @@ pub data Settings { overlays: Positive, cuts_to_keep: Positive, seed: Int }
 pub data Outcome { cuts: List<Cut>, at_least: Int, overlays_tried: Int }
 
 pub fn solve(puzzle: Puzzle, settings: Settings) -> Outcome {
+  claim takes_at_least(puzzle, result.at_least)
   claim every cut in result.cuts { cut.puzzle == puzzle and cut.pieces.size >= result.at_least }
 
   outcome = fast.solve(puzzle, settings) else plain_solve(puzzle, settings)

@@ -60,6 +60,7 @@ pub inline fn Plan.follow<n>(
   square: Int,
 ) -> Bool {
   require @room.size == parent.room.size
+  claim if result { @used == parent.used + 1 and @used <= @room.size }
   claim every answer: Answer {
     if parent.leads_to(grid, patches, answer, patch, square) {
       result and @fits(grid, patches, answer)
