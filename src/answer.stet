@@ -134,7 +134,6 @@ pub proof fn squares_pair_up(answer: Answer, square: Int) {
     == place_of(answer.puzzle, max(square, mate))
 
   mate_is_across(answer, square)
-  mate_is_across(answer, mate)
   numbers_are_unique(answer.puzzle, square, answer.mate(mate))
 }
 
@@ -160,12 +159,6 @@ pub proof fn piece_is_large_enough(answer: Answer, piece: Int) {
 
   tile = answer.tiles[piece]
   prove tile.is_allowed(answer.puzzle)
-  prove every at in tile.places {
-    answer.squares(piece, 0).has(number_of(answer.puzzle, 0, at))
-      and place_of(answer.puzzle, number_of(answer.puzzle, 0, at)) == at
-  } by {
-    covered_place_is_owned(answer, piece, 0, at)
-  }
 
   pigeonhole(tile.places, at => number_of(answer.puzzle, 0, at), answer.squares(piece, 0))
   prove every square in answer.squares(piece, 1) {
@@ -202,11 +195,6 @@ pub proof fn shares_add_up(answer: Answer, squares: [Int], pieces: [Int]) {
   if pieces.last() is some(last) {
     rest = pieces[..pieces.size - 1]
     shares_add_up(answer, squares, rest)
-    prove not rest.has(last)
-    prove every square in squares {
-      pieces.has(answer.owner(square))
-        == (rest.has(answer.owner(square)) or answer.owner(square) == last)
-    }
   }
 }
 
@@ -218,7 +206,6 @@ pub proof fn sizes_fit_the_area(answer: Answer, pieces: [Int]) {
   shares_add_up(answer, first, pieces)
   prove every piece in pieces { answer.size(piece) <= answer.share(first, piece) } by {
     prove every square in answer.squares(piece, 0) { first.get(square) == square }
-    prove every square in answer.squares(piece, 0) { first.has(square) }
     no_more_than(answer.squares(piece, 0), first.filter(square => answer.owner(square) == piece))
   }
 }
@@ -255,7 +242,6 @@ pub proof fn there_is_room(answer: Answer, pieces: [Int], sizes: [Int], min_size
   }
 
   prove others.size * min_size <= others.sum(piece => answer.size(piece))
-  prove sizes.sum() <= pieces.sum(piece => answer.size(piece))
 }
 
 // If some pieces have none of the gaps, each of the rest has all that the others are too small for.
@@ -270,8 +256,6 @@ pub proof fn gaps_are_shared(answer: Answer, pieces: [Int], gaps: [Int], piece: 
   shares_add_up(answer, gaps, others + [piece])
   prove every gap in gaps { (others + [piece]).has(answer.owner(gap)) } by {
     prove answer.owner(gap) < answer.tiles.size
-    prove (pieces + [piece]).has(answer.owner(gap)) or others.has(answer.owner(gap))
-    prove answer.owner(gap) == piece or others.has(answer.owner(gap))
   }
 
   prove others.sum(other => answer.share(gaps, other)) <= others.size * most
@@ -327,7 +311,6 @@ pub proof fn piece_holds_together(answer: Answer, start: Int, reached: [Int]) {
   claim every square in piece { reached.has(square) } by {
     tile = answer.tiles[answer.owner(start)]
     owner_covers(answer, start, answer.owner(start))
-    owner_covers(answer, square, answer.owner(start))
     like_the_first(
       answer,
       answer.owner(start),

@@ -52,17 +52,10 @@ fn assign<B: Bitboard>(overlays: Overlays<B>, take plan: Plan<B>, edit budget: B
       if (old plan).fits(overlays, answer) { plan.fits(overlays, answer) or budget.is_spent() }
     }
 
-    invariant budget.spent >= old budget.spent
-
     pieces = try match_squares(overlays, plan, edit budget)
     faulty =
       pieces.find_where(piece => not is_sound(overlays, piece, plan.min_size)) else return pieces
     square = next_to_grow_into(overlays, plan, faulty)
-    prove every answer: Answer {
-      if plan.fits(overlays, answer) and plan.slots[faulty].piece(answer) == answer.owner(square) {
-        not plan.taken.holds(square) and plan.pieces(answer).get(faulty) == answer.owner(square)
-      }
-    }
 
     var trial = copy plan
     if trial.give(overlays, faulty, square) and trial.settle(overlays, edit budget) {
@@ -109,8 +102,6 @@ fn match_squares<B: Bitboard>(
   var free = overlays.all.without(plan.taken)
   undecided = overlays.first.without(plan.taken)
   for square in undecided.squares() {
-    invariant budget.spent >= old budget.spent
-
     var tried = copy overlays.nothing
     is_matched = augment(overlays, plan, square, edit pieces, edit free, edit tried)
     budget.spend(1 + tried.count())

@@ -148,8 +148,6 @@ pub inline fn Bitboard.meets(self, other: Self) -> Bool {
       has_bit(both, square - 64 * at) == (@holds(square) and other.holds(square))
     }
 
-    prove both == 0
-      or (@holds(64 * at + both.trailing_zeros()) and other.holds(64 * at + both.trailing_zeros()))
     shared |= both
   }
 
@@ -161,12 +159,7 @@ pub inline fn Bitboard.has_all(self, other: Self) -> Bool {
 
   var missing: u64 = 0
   for at in 0..@word_count() {
-    invariant missing == 0 or any square: Int { other.holds(square) and not @holds(square) }
-
     lacked = other.word(at) & ~@word(at)
-    prove lacked == 0
-      or (other.holds(64 * at + lacked.trailing_zeros())
-        and not @holds(64 * at + lacked.trailing_zeros()))
     missing |= lacked
   }
 
@@ -204,8 +197,6 @@ pub inline fn Bitboard.lowest(self) -> Int? {
   }
 
   for at in 0..@word_count() {
-    invariant every square in 0..64 * at { not @holds(square) }
-
     var bits = @word(at)
     if bits != 0 { return 64 * at + pop_bit(edit bits) }
   }
@@ -349,9 +340,7 @@ proof fn low_ones_are_counted(word: u64, start: Int, width: Int) {
 proof fn one_more_bit(word: u64, at: Int) {
   require 0 <= at < 64
   claim low_bits(word, at + 1).count_ones()
-      == low_bits(word, at).count_ones() + Int(has_bit(word, at)) by {
-    cases at
-  }
+    == low_bits(word, at).count_ones() + Int(has_bit(word, at))
 }
 
 spec fn low_bits(word: u64, width: Int) -> u64 {

@@ -135,7 +135,6 @@ proof fn filling_tiles(puzzle: Puzzle, pieces: [Piece]) {
   } by {
     layers_count_squares(pieces, at)
     fills_once(before, puzzle.first.squares, at)
-    fills_once(after, puzzle.second.squares, at)
   }
 }
 

@@ -187,9 +187,6 @@ fn Search.explore<B: Bitboard>(edit self, take plan: Plan<B>) {
   claim if (old self).is_excused() { @is_excused() }
 
   plan.require_size(@podium.size_to_reach(@overlays.puzzle, plan.slots.size + plan.spare))
-  prove every answer: Answer {
-    if (old plan).fits(@overlays, answer) { @is_excused() or plan.fits(@overlays, answer) }
-  }
 
   if @budget.is_spent() or not plan.settle(@overlays, edit @budget) { return }
   if plan.spare == 0 {
@@ -198,9 +195,6 @@ fn Search.explore<B: Bitboard>(edit self, take plan: Plan<B>) {
 
   cover = plan.cover(@overlays)
   gaps = @overlays.all.without(cover.once)
-  prove every answer: Answer {
-    if plan.fits(@overlays, answer) { are_for_spares(gaps, plan, answer) }
-  }
 
   if not gaps.is_empty() { return @add_piece(plan, scarcest(gaps, @choices), gaps) }
 
@@ -232,8 +226,6 @@ fn Search.give_to_each<B: Bitboard>(edit self, plan: Plan<B>, square: Int) {
         @is_excused()
       }
     }
-
-    invariant if (old self).is_excused() { @is_excused() }
 
     if not slot.reach.has(square) { continue }
     var trial = copy plan
@@ -279,8 +271,6 @@ simd fn Search.add_piece<B: Bitboard>(edit self, plan: Plan<B>, square: Int, gap
       }
     }
 
-    invariant if (old self).is_excused() { @is_excused() }
-
     @budget.spend(1)
     is_promising = overlays.patches[patch].squares.count_within(gaps) >= needed
       and (plan.spare > 2 or can_one_more_cover(overlays, plan, gaps, patch))
@@ -305,7 +295,6 @@ simd fn Search.add_last_piece<B: Bitboard>(edit self, plan: Plan<B>, square: Int
       are_all_in(gaps, answer, answer.owner(square))
     }
   } by {
-    pieces_are_distinct(overlays, answer, plan)
     one_piece_is_left(answer, plan.pieces(answer), answer.owner(square))
   }
 
@@ -318,8 +307,6 @@ simd fn Search.add_last_piece<B: Bitboard>(edit self, plan: Plan<B>, square: Int
         @is_excused() or _rest.has_left(@overlays.patch_for(answer, answer.owner(square)))
       }
     }
-
-    invariant if (old self).is_excused() { @is_excused() }
 
     @try_patch(plan, patch, square)
     if @budget.is_spent() { break }

@@ -11,9 +11,7 @@ pub data Move { orientation: Orientation, right: Int, down: Int }
 
 // Lists the orientations that the material allows, with the unflipped ones first.
 pub fn orientations(is_one_sided: Bool) -> List<Orientation> {
-  claim every way: Orientation { result.has(way) == not (is_one_sided and way.is_flipped) } by {
-    prove way.rank() >= result.size or result[way.rank()] == way
-  }
+  claim every way: Orientation { result.has(way) == not (is_one_sided and way.is_flipped) }
 
   claim result.size == if is_one_sided { 4 } else { 8 }
   claim every at, way in result { way.rank() == at }
@@ -118,8 +116,6 @@ pub fn Orientation.shape_of(self, squares: [Square]) -> Shape {
 
   turned = squares.map(square => @apply(square))
   slid = Shape.of(turned)
-  prove places(turned) == places(squares).map(at => @carry(at))
-  prove every at: Place { places(turned).has(@carry(at)) == places(squares).has(at) }
   prove every margin: Square {
     if is_slid(turned, margin, slid.squares) {
       Motion { way: self, shift: Place { x: -margin.x, y: -margin.y } }.lays(

@@ -125,14 +125,6 @@ pub inline fn Overlays.with_partners<B: Bitboard>(self, patch: Patch<B>, squares
       }
     }
 
-    invariant every other: Int {
-      if both.holds(other) {
-        squares.holds(other) or any square: Int {
-          squares.holds(square) and @partner_of(patch, square) == other
-        }
-      }
-    }
-
     both.add(@partner(patch, next))
   }
 
@@ -151,11 +143,6 @@ pub inline fn Overlays.flood<B: Bitboard>(self, start: Int, region: B) -> B {
   var reached = @only(start), wave = @only(start)
   while not wave.is_empty() {
     invariant reached.holds(start) and @has_spread(reached, region, wave)
-    invariant every square: Int {
-      if reached.holds(square) {
-        square == start or region.holds(square) or @nothing.holds(square)
-      }
-    }
 
     var next = @beside(wave)
     next.keep_only(region)
@@ -324,7 +311,6 @@ pub fn lay_out<B: Bitboard>(puzzle: Puzzle) -> Overlays<B> {
 
   area = puzzle.first.area()
   nothing = B.with_room(2 * area)
-  prove every square: Int { not nothing.holds(square) }
   var overlays = Overlays {
     puzzle,
     area,
@@ -340,7 +326,6 @@ pub fn lay_out<B: Bitboard>(puzzle: Puzzle) -> Overlays<B> {
   overlays.first = overlays.all
   overlays.add_silhouette(puzzle.second, area)
   prove links_all(overlays.neighbors, puzzle)
-  prove overlays.tables().are_filled()
   overlays
 }
 
@@ -382,15 +367,6 @@ fn Overlays.add_silhouette<B: Bitboard>(edit self, shape: Shape, first_number: S
   start = @square_in.size
   @square_in.grow_by(cell_count(shape), -1)
   for index, square in shape.squares {
-    invariant (old @square_in).is_prefix_of(@square_in)
-    invariant has_squares(@square_in, start, shape, first_number, index)
-    invariant every other: Int {
-      @all.holds(other) == ((old @all).holds(other) or 0 <= other - first_number < index)
-    }
-
-    invariant keeps_links(old @neighbors, @neighbors)
-      and has_links(@neighbors, shape, first_number, index)
-
     proof earlier_cells(shape, index)
     (number, cell) = (first_number + index, start + cell_of(square, shape))
     @square_in[cell] = number
@@ -511,7 +487,6 @@ fn Overlays.split<B: Bitboard>(
 
   var left = copy overlap
   while left.lowest() is some(start) {
-    invariant lands(@puzzle, motion, left)
     invariant every answer: Answer {
       every piece in 0..answer.tiles.size {
         if @tables().any_carries(old patches, answer, piece)
@@ -537,9 +512,7 @@ fn Overlays.split<B: Bitboard>(
       }
     }
 
-    spec earlier = patches
     patches.push(@patch_of(way, shift, part))
-    proof one_more_patch(@tables(), earlier, patches)
   }
 }
 
@@ -590,8 +563,6 @@ fn Overlays.index_patches<B: Bitboard>(edit self) {
   row_size = @patches.size.ceil_div(64)
   var holders = List.filled(2 * @area * row_size, u64(0))
   for index, patch in @patches {
-    invariant lists_holders(holders, row_size, @patches, index)
-
     for square in patch.squares.squares() {
       invariant lists_holders(holders, row_size, @patches, index)
       invariant every other: Int {

@@ -233,9 +233,7 @@ pub proof fn names_fit(cut: Cut, style: Style, piece: Int) {
 // A move orients a piece as its words say: it mirrors it first, and then turns it clockwise.
 pub proof fn words_give_the_move(way: Orientation, at: Place) {
   spec mirrored = if way.is_flipped { Place { x: -at.x, y: at.y } } else { at }
-  claim way.carry(at) == turned_clockwise(mirrored, way.turns) by {
-    unfold turned_clockwise(mirrored, way.turns) 4
-  }
+  claim way.carry(at) == turned_clockwise(mirrored, way.turns)
 }
 
 // With each quarter turn, what was to the right goes below, and what was below goes to the left.

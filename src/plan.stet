@@ -116,7 +116,6 @@ inline fn Plan.claim_for<B: Bitboard>(
   if gained.meets(@taken) { return false }
   @slots[at].own.add_all(gained)
   @taken.add_all(gained)
-  prove every answer: Answer { @pieces(answer) == (old self).pieces(answer) }
   true
 }
 
@@ -126,8 +125,6 @@ inline fn Slot.lose<B: Bitboard>(edit self, overlays: Overlays<B>, squares: B) {
     if (old self).reaches_piece(overlays, answer) and (old self).may_lose(answer, squares) {
       @reaches_piece(overlays, answer)
     }
-  } by {
-    unfold overlays.tables().carries(overlays.patches[@patch], answer, @piece(answer))
   }
 
   @reach.remove_all(overlays.with_partners(overlays.patches[@patch], squares))
@@ -156,9 +153,7 @@ pub inline fn Plan.cover<B: Bitboard>(self, overlays: Overlays<B>) -> Cover<B> {
   claim if overlays.is_laid_out() { result.is_of(@slots) }
 
   var once = copy overlays.nothing, twice = copy overlays.nothing
-  for at, slot in @slots {
-    invariant if overlays.is_laid_out() { Cover { once, twice }.is_of(@slots[..at]) }
-
+  for slot in @slots {
     twice.add_all(slot.reach.within(once))
     once.add_all(slot.reach)
   }
@@ -180,8 +175,6 @@ pub fn Plan.settle<B: Bitboard>(edit self, overlays: Overlays<B>, edit budget: B
       if (old self).fits(overlays, answer) { @fits(overlays, answer) }
     }
 
-    invariant budget.spent >= old budget.spent
-
     budget.spend(@slots.size)
     @drop_taken(overlays)
     if @spare == 0 {
@@ -195,10 +188,6 @@ pub fn Plan.settle<B: Bitboard>(edit self, overlays: Overlays<B>, edit budget: B
       if not cover.once.has_all(overlays.all) { return false }
       uncontested = overlays.all.without(cover.twice).without(@taken)
       if not uncontested.is_empty() {
-        prove every answer: Answer {
-          if @fits(overlays, answer) { @are_forced(answer, uncontested, 0) }
-        }
-
         if not @give_uncontested(overlays, uncontested) { return false }
         continue
       }
@@ -219,10 +208,6 @@ inline fn Plan.drop_taken<B: Bitboard>(edit self, overlays: Overlays<B>) {
   }
 
   for at in 0..@slots.size {
-    invariant every answer: Answer {
-      if (old self).fits(overlays, answer) { @fits(overlays, answer) }
-    }
-
     edit slot = @slots[at]
     lost = slot.reach.within(@taken).without(slot.own)
     if lost.is_empty() { continue }
@@ -271,8 +256,6 @@ inline fn Plan.drop_cut_off<B: Bitboard>(
     invariant every answer: Answer {
       if (old self).fits(overlays, answer) { @fits(overlays, answer) }
     }
-
-    invariant budget.spent >= old budget.spent and progress is not :broken
 
     if not @slots[at].may_be_split { continue }
     budget.spend(1)

@@ -53,7 +53,6 @@ pub fn Shape.of(squares: [Square]) -> Shape {
   slid = squares.map(square => Square { x: square.x - left, y: square.y - top })
   prove is_slid(squares, Square { x: left, y: top }, slid)
   in_order = slid.sorted_by(square => (square.y, square.x))
-  prove is_slid(squares, Square { x: left, y: top }, in_order)
   if not is_in_reading_order(in_order) { panic("a square is listed twice") }
   Shape { squares: in_order, width: right - left + 1, height: bottom - top + 1 }
 }
@@ -104,10 +103,6 @@ fn is_in_reading_order(squares: [Square]) -> Bool {
   }
 
   for at in 1..squares.size {
-    invariant every j in 0..min(at, squares.size) {
-      every i in 0..j { squares[i].is_before(squares[j]) }
-    }
-
     if not squares[at - 1].is_before(squares[at]) { return false }
   }
 

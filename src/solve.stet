@@ -49,6 +49,7 @@ fn solve_on<B: Bitboard>(puzzle: Puzzle, settings: Settings) -> Outcome {
   var budget = Budget.new(settings.overlays / 2), at_least = 1, is_complete = true
   prove every answer: Answer { answer.tiles.size >= 1 } by { pieces_fit_the_area(answer) }
   while at_least <= puzzle.most_pieces() {
+    // The bound only rises after a whole sweep has found no cut.
     invariant takes_at_least(puzzle, at_least)
 
     is_complete = sweeper.sweep(laid, at_least, edit best, edit budget)

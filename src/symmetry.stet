@@ -99,10 +99,8 @@ proof fn has_a_twin(answer: Answer, square: Int, ways: [Orientation]) {
     symmetry_reorients(side, way, kept)
     symmetry_keeps_solving(answer, 1 - side, symmetry)
     found = Answer.of(puzzle, answer.tiles.map(tile => moved(tile, 1 - side, symmetry)))
-    owner_covers(answer, square, answer.owner(square))
     owner_covers(found, square, answer.owner(square))
     moved_covers(answer.tiles[answer.owner(square)], 1 - side, symmetry, place_of(puzzle, square))
-    prove is_twin(found, answer, square, ways)
   }
 }
 
@@ -123,19 +121,6 @@ proof fn has_a_symmetry(puzzle: Puzzle, side: Int, a: Orientation, b: Orientatio
         }
       }
     }
-  } by {
-    there_and_back(far, places(look.squares), there, back)
-  }
-}
-
-proof fn there_and_back(far: [Place], look: [Place], there: Motion, back: Motion) {
-  require there.lays(far, look), back.lays(far, look)
-  claim there.then(back.inverse()).lays(far, far)
-
-  unfold there.lays(far, look)
-  unfold back.lays(far, look)
-  prove every at: Place { far.has(there.then(back.inverse()).carry(at)) == far.has(at) } by {
-    prove back.carry(back.inverse().carry(there.carry(at))) == there.carry(at)
   }
 }
 
@@ -160,14 +145,6 @@ proof fn moved_covers(tile: Tile, side: Int, motion: Motion, at: Place) {
   spec after = moved(tile, side, motion)
   claim after.covers(side, at) == tile.covers(side, motion.inverse().carry(at))
   claim after.covers(1 - side, at) == tile.covers(1 - side, at)
-
-  from = after.motion.inverse().carry(at)
-  prove after.motion.carry(from) == at
-  prove if side == 0 {
-    tile.motion.inverse().carry(at) == motion.inverse().carry(from)
-  }
-
-  prove if side == 1 { motion.inverse().carry(at) == tile.motion.carry(from) }
 }
 
 proof fn moved_is_allowed(puzzle: Puzzle, tile: Tile, side: Int, motion: Motion) {
@@ -182,7 +159,6 @@ proof fn moved_is_allowed(puzzle: Puzzle, tile: Tile, side: Int, motion: Motion)
   }
 
   unfold is_joined(tile.places)
-  prove is_joined(motion.carry_all(tile.places))
 }
 
 proof fn symmetry_keeps_solving(answer: Answer, side: Int, symmetry: Motion) {
@@ -194,7 +170,6 @@ proof fn symmetry_keeps_solving(answer: Answer, side: Int, symmetry: Motion) {
 
   claim solves(puzzle, tiles)
 
-  unfold solves(puzzle, answer.tiles)
   prove every at, tile in tiles { tile.is_allowed(puzzle) } by {
     moved_is_allowed(puzzle, answer.tiles[at], side, symmetry)
   }
@@ -213,10 +188,5 @@ proof fn symmetry_keeps_solving(answer: Answer, side: Int, symmetry: Motion) {
 
     prove tiles.count(tile => tile.covers(seen, at))
       == answer.tiles.count(tile => tile.covers(seen, from))
-    prove symmetry.carry(symmetry.inverse().carry(at)) == at
-    prove silhouette(puzzle, seen).has(at) == silhouette(puzzle, seen).has(from)
-    unfold fill(puzzle, answer.tiles, seen)
   }
-
-  prove fill(puzzle, tiles, 0) and fill(puzzle, tiles, 1)
 }

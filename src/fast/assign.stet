@@ -55,8 +55,6 @@ fn assign<n>(
       }
     }
 
-    invariant budget.spent >= old budget.spent
-
     pieces = try match_squares(grid, patches, plan, edit budget)
     faulty = pieces.find_where(piece => not is_sound(grid, piece, plan.min_size)) else return pieces
     square = next_to_grow_into(grid, plan, faulty)

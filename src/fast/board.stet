@@ -91,7 +91,7 @@ pub inline fn Board.without<n>(self, other: Board<n>) -> Board<n> {
 
 // A mask of the empty words takes fewer instructions than an OR of them all, if there are over two.
 pub inline fn Board.is_empty<n>(self) -> Bool {
-  claim result == every square: Int { not @holds(square) } by { only_zeros_are_empty(@words) }
+  claim result == every square: Int { not @holds(square) }
 
   if n == 1 { return @words[0] | @words[1] == 0 }
   var empty: u64 = 0
@@ -184,7 +184,7 @@ pub inline fn Half.without<n>(self, other: Half<n>) -> Half<n> {
 }
 
 pub inline fn Half.is_empty<n>(self) -> Bool {
-  claim result == every square: Int { not @holds(square) } by { only_zeros_are_empty(@words) }
+  claim result == every square: Int { not @holds(square) }
 
   var any_bits: u64 = 0
   for k in 0..n { any_bits |= @words[k] }
@@ -207,7 +207,6 @@ pub inline fn Half.lowest<n>(self) -> Half<n> {
   claim if any square: Int { @holds(square) } {
     any square: Int { result.holds(square) }
   } by {
-    only_zeros_are_empty(@words)
     only_zeros_are_empty(result.words)
   }
 
@@ -221,7 +220,6 @@ pub inline fn Half.lowest<n>(self) -> Half<n> {
     borrow &= u64(Int(@words[k] == 0))
   }
 
-  prove (every word in words { word == 0 }) == (every word in @words { word == 0 })
   Half { words }
 }
 
@@ -251,8 +249,6 @@ pub Squares is Iterator {
     }
 
     while @bits == 0 {
-      invariant every square: Int { @has_left(square) == (old self).has_left(square) }
-
       @bits = try @words.get(@next_word)
       @next_word += 1
     }
@@ -397,6 +393,4 @@ proof fn first_members_are_counted(words: [u64], end: Int) {
 proof fn only_zeros_are_empty(words: [u64]) {
   require words.size <= 8
   claim (every word in words { word == 0 }) == every square: Int { not is_set(words, square) }
-
-  prove every k, word in words { word == 0 or is_set(words, 64 * k + word.trailing_zeros()) }
 }

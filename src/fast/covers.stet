@@ -15,8 +15,6 @@ inline fn probes_for<n>(patches: Patches<n>, gaps: Board<n>) -> Probes<n> {
 
   var rows = [0; 4 * max(n, 2)]
   for band in 0..2 * max(n, 2) {
-    invariant every at in 0..2 * band { is_a_row_for(gaps, rows[at]) }
-
     word = if n == 1 { band / 2 } else { band }
     mask = if n > 1 {
       u64.max_value()
@@ -83,7 +81,6 @@ inline fn find_covers<n>(
 
   var count = 0
   for block, index in patches.holders[..(end + 511) >> 9] {
-    invariant 0 <= count <= ids.size
     invariant every cover: Int {
       if is_cover(patches, cover, gaps, min_size) {
         cover >= 512 * block or is_among(ids, count, cover)
@@ -92,7 +89,6 @@ inline fn find_covers<n>(
 
     var passed = probes.passed(index), groups = nonzero_words(passed)
     while groups != 0 {
-      invariant 0 <= count <= ids.size and are_nonzero_words(groups, passed)
       invariant every cover: Int {
         if is_cover(patches, cover, gaps, min_size) {
           is_ahead(passed, block, cover) or is_among(ids, count, cover)
@@ -176,8 +172,6 @@ pub simd fn most_covered<n>(patches: Patches<n>, gaps: Board<n>) -> (Int, Int) {
 
   var most = 0, tried = 0
   while tried + 32 <= patches.count {
-    invariant tried >= 0 and holds_no_more(patches, gaps, most, tried)
-
     boards = patches.squares[tried..tried + 32]
     var counts = [u16(0); 32]
     for group in 0..8 {
@@ -194,17 +188,11 @@ pub simd fn most_covered<n>(patches: Patches<n>, gaps: Board<n>) -> (Int, Int) {
       best = max(best, counts[k])
     }
 
-    prove every id in tried..tried + 32 {
-      count_held(patches.squares[id], gaps) == counts[id - tried]
-    }
-
     if 2 * Int(patches.sizes[tried + 31]) <= max(most, Int(best)) { break }
     (most, tried) = (max(most, Int(best)), tried + 32)
   }
 
   while tried < patches.count and 2 * Int(patches.sizes[tried]) > most {
-    invariant tried >= 0 and holds_no_more(patches, gaps, most, tried)
-
     most = max(most, patches.squares[tried].within(gaps).count())
     tried += 1
   }
@@ -243,8 +231,6 @@ inline fn count_four<n>(boards: [Board<n>], first: Size, gaps: Board<n>) -> u64 
 inline fn with_count(packed: u64, at: Int, count: Int) -> u64 {
   claim if 0 <= at < 4 and count <= 64 and packed < 1 << (16 * at) {
     result == packed + (count << (16 * at))
-  } by {
-    cases at
   }
 
   packed | (u64(count) <<% (16 * at))

@@ -304,7 +304,6 @@ fn Search.give_to_each<n>(edit self, plan: Plan<n>, square: Int, edit plans: [Pl
     }
 
     invariant @follows_on(old self)
-    invariant if plan.spare() <= 1 { identical(@sieve, old @sieve) }
 
     if not slot.reach.has(square) { continue }
     var trial = copy plan

@@ -166,7 +166,6 @@ pub inline fn Grid.partners<n>(self, move: Move, side: Side, squares: Half<n>) -
       invariant @has_found(move, side, squares, found, k, left)
 
       square = 64 * (n * side + k) + pop_bit(edit left)
-      prove squares.holds(square - 64 * n * side)
       found = found.plus(@only(@partner_from(move, side, square)))
     }
   }
@@ -198,7 +197,9 @@ pub inline fn Grid.flood_from_top<n>(self, region: Half<n>) -> Half<n> {
     var touched_here = touched.words[k], reached: u64 = 0
     spec var done = u64(0)
     while firsts != 0 {
+      // The lowest bits of `firsts` and `lasts` are always the ends of the same run.
       invariant are_runs_left(word, links, done, firsts, lasts)
+
       invariant if @is_sound() {
         @has_spread(region, with_word(left, k, word & ~reached), touched)
       }
@@ -255,17 +256,11 @@ inline fn Grid.unreached<n>(self, side: Side, start: Half<n>, region: Half<n>) -
     invariant if side == 0 and @is_sound() { @has_spread(region, left, touched) }
 
     for k in 0..n {
-      invariant region.includes(left) and touched.includes(start)
-      invariant if side == 0 and @is_sound() { @has_spread(region, left, touched) }
-
       word = region.words[k]
       links = @links.words[n * side + k] & word & (word >> 1)
       (firsts, lasts) = (~(links <<% 1), ~links)
       var waiting = touched.words[k] & left.words[k]
       while waiting != 0 {
-        invariant region.includes(left) and touched.includes(start)
-        invariant if side == 0 and @is_sound() { @has_spread(region, left, touched) }
-
         up_to = waiting ^ (waiting - 1)
         low = 63 - ((firsts & up_to) | 1).leading_zeros()
         ends = lasts & (waiting | (0 -% waiting))
@@ -309,14 +304,10 @@ fn Grid.add_silhouette<n>(edit self, side: Side, shape: Shape) {
   claim @keeps(old self, 1 - side)
 
   for index, square in shape.squares {
-    invariant @has_placed(side, index)
     invariant every other: Int {
       @all.holds(other)
         == ((old @all).holds(other) or any done in 0..index { other == @spot(side, done) })
     }
-
-    invariant if (old self).has_singles() { @has_singles() }
-    invariant @keeps(old self, 1 - side)
 
     @place(side, index, square)
     number = @number(side, index)

@@ -55,8 +55,6 @@ pub fn Patches.of<n>(grid: Grid<n>) -> Patches<n>? {
   // Room that's never filled takes no memory, whereas a list that grows leaves its old room behind.
   found.squares.reserve(min(8 * grid.area * grid.area, u16.max_value()) + 1)
   for way in 0..moves.orientations(grid.puzzle.is_one_sided).size {
-    invariant found.is_sound(grid) and found.has_ways(grid, way)
-
     found.add_patches(grid, u8(way))
     if found.sizes.size >= u16.max_value() { return none }
   }
@@ -300,10 +298,6 @@ fn list_squares<n>(grid: Grid<n>, side: Side) -> List<Int> {
 
   var squares = List<Int>()
   for next in 64 * n * side..64 * n * (side + 1) {
-    invariant every square: Int {
-      squares.has(square) == (grid.all.holds(square) and 64 * n * side <= square < next)
-    }
-
     if grid.all.has(next) { squares.push(next) }
   }
 
@@ -376,9 +370,6 @@ inline fn Found.swap<n>(edit self, a: Int, b: Int) {
   claim @is_like(old self) by {
     before = (old self).entries()
     prove @entries() == before.with_item_at(a, before[b]).with_item_at(b, before[a])
-    prove every at, entry in before {
-      @entries()[if at == a { b } else if at == b { a } else { at }] == entry
-    }
   }
 
   @squares.swap(a, b)
@@ -402,11 +393,7 @@ fn Found.sort<n>(edit self, area: Int) -> List<Int> {
   })
 
   for at in 0..places.size {
-    invariant @is_like(old self)
-
     while places[at] != at {
-      invariant @is_like(old self)
-
       to = Int(places[at])
       @swap(at, to)
       places.swap(at, to)
@@ -421,18 +408,10 @@ fn is_in_order(sizes: [u8], from_size: [Int]) -> Bool {
   claim if result { are_largest_first(sizes, from_size) }
 
   for id in 1..sizes.size {
-    invariant every j in 0..min(id, sizes.size) {
-      every i in 0..j { sizes[i] >= sizes[j] }
-    }
-
     if sizes[id - 1] < sizes[id] { return false }
   }
 
   for size, end in from_size {
-    invariant every done in 0..size {
-      every id, other in sizes { other < done or id < from_size[done] }
-    }
-
     if end < sizes.size and sizes[end] >= size { return false }
   }
 
@@ -487,8 +466,6 @@ fn Patches.list_partners<n>(edit self, grid: Grid<n>, usable: Int) {
   // The last 64 are only there to be read past.
   @partners = List.filled(2 * n * usable * grid.per_word + 64, u8(0))
   for id in 0..usable {
-    invariant @has_partners(grid, id)
-
     squares = copy @squares[id]
     for square in squares_in(squares.words) {
       invariant @has_partners(grid, id)
@@ -508,14 +485,6 @@ inline fn Patches.put_partner<n>(edit self, grid: Grid<n>, id: Int, square: Int)
     every other: Int {
       if (old self).has_partner(grid, patch, other) { @has_partner(grid, patch, other) }
     }
-  } by {
-    lanes_differ(
-      2 * n * id + square / 64,
-      square % 64,
-      2 * n * patch + other / 64,
-      other % 64,
-      grid.per_word,
-    )
   }
 
   @partners[(2 * n * id + square / 64) * grid.per_word + square % 64] =

@@ -165,9 +165,7 @@ pub inline fn Plan.cover<n>(self) -> Cover<n> {
   claim result.is_of(@filled())
 
   var once = Board.empty<n>(), twice = Board.empty<n>()
-  for at, slot in @slots() {
-    invariant Cover { once, twice }.is_of(@room[..at])
-
+  for slot in @slots() {
     twice = twice.plus(slot.reach.within(once))
     once = once.plus(slot.reach)
   }
@@ -193,8 +191,6 @@ pub simd fn Plan.settle<n>(
       if (old self).fits(grid, patches, answer) { @fits(grid, patches, answer) }
     }
 
-    invariant budget.spent >= old budget.spent
-
     budget.spend(@used)
     if @spare() == 0 {
       cover = @cover()
@@ -207,10 +203,6 @@ pub simd fn Plan.settle<n>(
       if not cover.once.has_all(grid.all) { return false }
       uncontested = cover.once.without(cover.twice).without(@taken)
       if not uncontested.is_empty() {
-        prove every answer: Answer {
-          if @fits(grid, patches, answer) { @are_forced(grid, answer, uncontested, 0) }
-        }
-
         if not @give_uncontested(grid, patches, uncontested) { return false }
         continue
       }
@@ -273,10 +265,6 @@ inline fn Plan.drop_taken<n>(edit self, grid: Grid<n>, patches: Patches<n>) {
   }
 
   for at in 0..@used {
-    invariant every answer: Answer {
-      if (old self).fits(grid, patches, answer) { @fits(grid, patches, answer) }
-    }
-
     spec before = self
     edit slot = @room[at]
     lost = slot.reach.within(@taken).without(slot.own)
@@ -336,8 +324,6 @@ inline fn Plan.drop_cut_off<n>(
     invariant every answer: Answer {
       if (old self).fits(grid, patches, answer) { @fits(grid, patches, answer) }
     }
-
-    invariant budget.spent >= old budget.spent and progress is not :broken
 
     spec before = self
     edit slot = @room[at]

@@ -39,7 +39,6 @@ pub inline fn find_viable<n>(
 
   var count = 0
   for place, id in ids {
-    invariant 0 <= count <= places.size
     invariant every done in 0..place {
       if can_finish(grid, patches, plan, cover, ids[done]) { is_among(places, count, done) }
     }
@@ -126,10 +125,6 @@ simd fn keep_viable<n>(
         }
       } by {
         prove slot.reaches_piece(grid, patches, end.answer)
-        unfold end.is_seen_from(grid, patches, plan, 1 - side, gaps, uncontested)
-        prove slot == plan.filled()[at] and far_word(near + w, n) == far
-        prove end.leaves_all(grid, plan, 64 * far, uncontested)
-        prove has_partners(lookup, grid, patches, slot.patch, near + w)
         prove every lane in 0..64 {
           has_bit(needed, lane)
             == (slot.reach.holds(64 * (near + w) + lane)
@@ -144,11 +139,6 @@ simd fn keep_viable<n>(
   var count = 0
   for at in 0..places.size {
     invariant 0 <= count <= at and places[at..] == (old places)[at..]
-    invariant every end: Ending {
-      if n <= 2 and end.is_seen_from(grid, patches, plan, 1 - side, gaps, uncontested) {
-        end.is_kept(ids, (old places)[..at], places, count)
-      }
-    }
 
     id = ids[places[at]]
     patch = patches.squares[id]
@@ -232,16 +222,6 @@ inline fn is_in_the_way<n>(
 
       var lost = Board.empty<n>()
       for slot in plan.slots() {
-        invariant every end: Ending {
-          every square: Int {
-            if end.is_of(grid, patches, plan)
-                and end.patch == id
-                and end.agrees_with(grid, plan, gaps, uncontested) {
-              not (lost.holds(square) and kept.holds(square))
-            }
-          }
-        }
-
         rival = grid.partner_from(slot.move, 1 - side, partner)
         prove every end: Ending {
           if end.is_of(grid, patches, plan)

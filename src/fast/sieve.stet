@@ -84,9 +84,6 @@ pub fn Sieve.sift<n>(
     if (old self).is_for(grid, patches) and is_holder(grid, patches, id, square) {
       is_among(@holders, count, id)
     }
-  } by {
-    prove @is_for(grid, patches)
-    prove is_ranked(@holders, @holder_count, id)
   }
 
   probes = probes_for(grid, order, square, gaps)
@@ -144,8 +141,6 @@ inline fn probes_for<n>(grid: Grid<n>, order: [u16], square: Int, gaps: Board<n>
   squares[found] = u16(square)
   var probes = Probes { lookup: Lookup.empty(), rows: [u16(0); probe_count] }
   for group in 0..group_count {
-    invariant probes.are_set(n, group_size * group)
-
     for at in 0..group_size {
       invariant probes.are_set(n, group_size * group + at)
 
@@ -165,7 +160,6 @@ fn Sieve.list_holders<n>(edit self, grid: Grid<n>, patches: Patches<n>, square: 
   edit holders = @holders[..]
   var count = 0
   for id in patches.holders_of(square, patches.at_least(grid.puzzle.min_size)) {
-    invariant 0 <= count <= holders.size
     invariant every holder: Int {
       if is_holder(grid, patches, holder, square) {
         is_ranked(holders, count, holder)
@@ -199,13 +193,6 @@ simd fn list_choices<n>(
   (open, lookup) = (copy gaps, copy probes)
   var kept = 0
   for rank, id in ids {
-    invariant 0 <= kept <= rank
-    invariant every done in 0..rank {
-      if squares.get(ids[done]) is some(patch) and gaps.without(patch).members().size <= most {
-        has_choice(choices, kept, done, probes, gaps.without(patch))
-      }
-    }
-
     (choice, gaps_left) = choice_for(open.without(squares[id]), lookup, u16(rank))
     choices[kept] = choice
     kept += Int(gaps_left <= u64(most))
@@ -261,7 +248,7 @@ simd fn find_coverable<n>(
 
   var holding = [u64(0); 256 * group_count + 8], left = choices.size, found = 0
   for block, index in patches.holders {
-    invariant 0 <= left <= choices.size and found >= 0
+    // A choice that has a cover has got through, or is waiting for that cover's block.
     invariant every choice in old choices {
       every cover: Int {
         if choice.passes(patches, probe_rows, cover) {
@@ -271,6 +258,8 @@ simd fn find_coverable<n>(
       }
     }
 
+    invariant 0 <= left <= choices.size and found >= 0
+
     if left <= too_few_to_sift { break }
     list_subsets(index, probe_rows, edit holding)
 
@@ -279,7 +268,6 @@ simd fn find_coverable<n>(
     next_size = u16(patches.sizes.get(512 * (block + 1)) else 0)
     var kept = 0
     for at in 0..left {
-      invariant 0 <= kept <= at and found >= 0
       invariant every choice in old choices {
         every cover: Int {
           if choice.passes(patches, probe_rows, cover) {
@@ -329,13 +317,9 @@ inline fn list_subsets(index: [Row], probe_rows: [u16; probe_count], edit holdin
   claim has_subsets(holding, index, probe_rows, 256 * group_count)
 
   for group in 0..group_count {
-    invariant has_subsets(holding, index, probe_rows, 256 * group)
-
     var rows = [[u64(0); 8]; group_size]
     for at in 0..group_size { rows[at] = index[probe_rows[group_size * group + at]] }
     for subset in 0..1 << group_size {
-      invariant has_subsets(holding, index, probe_rows, 256 * group + 8 * subset)
-
       held = held_by_all(rows, subset)
       prove every k in 0..8 {
         every bit in 0..64 {
@@ -355,8 +339,6 @@ inline fn held_by_all(rows: [Row; group_size], subset: Int) -> Row {
 
   var held = [u64.max_value(); 8]
   for at in 0..group_size {
-    invariant has_all_common(held, rows, subset)
-
     if (subset >> at) & 1 == 1 {
       for k in 0..8 { held[k] &= rows[at][k] }
     }

@@ -16,10 +16,8 @@ proof fn cut_solves(cut: Cut) {
     single_layers_count_tiles(cut.pieces, at)
   }
 
-  prove fill(cut.puzzle, tiles, 0) and fill(cut.puzzle, tiles, 1)
   prove every i, tile in tiles { tile.is_allowed(cut.puzzle) } by {
     single_places_differ(tile.places)
-    prove tile.places == places(cut.pieces[i].squares)
     places_stay_joined(cut.pieces[i].squares)
   }
 }
@@ -27,14 +25,6 @@ proof fn cut_solves(cut: Cut) {
 proof fn places_stay_joined(squares: [Square]) {
   require holds_together(squares)
   claim is_joined(places(squares))
-
-  piece = places(squares)
-  prove every i in 1..piece.size {
-    any j in 0..i { piece[j].is_beside(piece[i]) }
-  } by {
-    earlier = squares[..i].find_where(square => square.place().is_beside(piece[i])) else i
-    prove earlier < i and piece[earlier].is_beside(piece[i])
-  }
 }
 
 proof fn single_places_differ(piece: [Place]) {
@@ -55,7 +45,6 @@ proof fn single_layers_count_tiles(pieces: [Piece], at: Place) {
 
   if pieces.last() is some(last) {
     single_layers_count_tiles(pieces[..pieces.size - 1], at)
-    prove last.moved_places() == last.move.motion().carry_all(places(last.squares))
     prove tile_of(last).covers(1, at) == last.moved_places().has(at)
   }
 }
@@ -89,10 +78,7 @@ pub proof fn owner_covers(answer: Answer, square: Int, piece: Int) {
   claim (answer.owner(square) == piece) == answer.tiles[piece].covers(side, at)
   claim number_of(answer.puzzle, side, at) == square
 
-  prove silhouette(answer.puzzle, side).has(at) and fill(answer.puzzle, answer.tiles, side)
   prove answer.tiles.count(tile => tile.covers(side, at)) == 1
-  numbers_are_unique(answer.puzzle, square, number_of(answer.puzzle, side, at))
-  unfold answer.owner(square)
 }
 
 proof fn covered_place_is_owned(answer: Answer, piece: Int, side: Int, at: Place) {
@@ -103,9 +89,6 @@ proof fn covered_place_is_owned(answer: Answer, piece: Int, side: Int, at: Place
   claim place_of(answer.puzzle, square) == at
 
   prove fill(answer.puzzle, answer.tiles, side)
-  prove answer.tiles.count(tile => tile.covers(side, at)) > 0
-  prove silhouette(answer.puzzle, side).has(at)
-  owner_covers(answer, square, piece)
 }
 
 proof fn mate_is_across(answer: Answer, square: Int) {
@@ -118,9 +101,7 @@ proof fn mate_is_across(answer: Answer, square: Int) {
   claim answer.owner(mate) == answer.owner(square) and answer.side(mate) != answer.side(square)
   claim place_of(answer.puzzle, mate) == landing
 
-  owner_covers(answer, square, answer.owner(square))
   covered_place_is_owned(answer, answer.owner(square), 1 - answer.side(square), landing)
-  unfold answer.mate(square)
 }
 
 // Each of a tile's places is beside an earlier one, so it's reached just if the first is.
@@ -140,12 +121,10 @@ proof fn like_the_first(answer: Answer, piece: Int, reached: [Int], index: Int) 
 
   if index == 0 { return }
   prove is_joined(tile.places)
-  prove any j in 0..index { tile.places[j].is_beside(tile.places[index]) }
   earlier = tile.places.find_where(at => at.is_beside(tile.places[index])) else 0
   like_the_first(answer, piece, reached, earlier)
   covered_place_is_owned(answer, piece, 0, tile.places[earlier])
   covered_place_is_owned(answer, piece, 0, tile.places[index])
   other = number_of(answer.puzzle, 0, tile.places[earlier])
   prove are_neighbors(answer.puzzle, square, other) and are_neighbors(answer.puzzle, other, square)
-  prove answer.squares(piece, 0).has(square) and answer.squares(piece, 0).has(other)
 }

@@ -85,7 +85,6 @@ proof fn piece_covers_enough<B: Bitboard>(
   claim gaps.shared_with(gaps).size - (plan.spare - 1) * most
     <= min(2 * answer.size(piece), held.size)
 
-  pieces_are_distinct(overlays, answer, plan)
   patch_has_the_share(overlays, answer, gaps, piece)
   gaps_are_shared(answer, plan.pieces(answer), gaps.shared_with(gaps), piece, most)
 }

@@ -72,7 +72,6 @@ pub proof fn flood_reaches_piece<B: Bitboard>(
   require has_piece(region, answer, answer.owner(start))
   claim has_piece(reached, answer, answer.owner(start))
 
-  unfold links_all(overlays.neighbors, overlays.puzzle)
   piece_holds_together(answer, start, reached.shared_with(reached))
 }
 
@@ -181,15 +180,12 @@ proof fn shifts_find_partners(tables: Tables, motion: Motion, a: Int, b: Int) {
   claim look_up(tables.square_in, tables.cells, start + a, forward) == b
   claim look_up(tables.square_in, tables.cells, start + b, backward) == a
 
-  unfold tables.are_filled()
-  unfold lays_on(puzzle, motion, a, b)
   from = puzzle.first.squares[a].place()
   to = puzzle.second.squares[b - tables.area].place()
   prove place_of(puzzle, a) == from and place_of(puzzle, b) == to
   cells_are_linear(motion, from, puzzle.first.width)
   cells_are_linear(motion, from, puzzle.second.width)
   prove tables.cells.get(start + a) == cell_across(puzzle, motion.way, a)
-  prove tables.cells.get(start + b) == cell_across(puzzle, motion.way, b)
 }
 
 proof fn cells_are_linear(motion: Motion, at: Place, width: Int) {
@@ -344,18 +340,6 @@ pub spec fn Tables.any_carries<B: Bitboard>(
   any patch in patches { @carries(patch, answer, piece) }
 }
 
-proof fn one_more_patch<B: Bitboard>(tables: Tables, before: [Patch<B>], after: [Patch<B>]) {
-  require after.size == before.size + 1, identical(after[..before.size], before)
-  claim every answer: Answer {
-    every piece in 0..answer.tiles.size {
-      if tables.any_carries(before, answer, piece)
-          or tables.carries(after[before.size], answer, piece) {
-        tables.any_carries(after, answer, piece)
-      }
-    }
-  }
-}
-
 proof fn patch_carries<B: Bitboard>(
   tables: Tables,
   patch: Patch<B>,
@@ -387,7 +371,6 @@ proof fn patch_carries<B: Bitboard>(
 
   claim tables.carries(patch, answer, piece)
 
-  prove tables.area == answer.area()
   prove every a: Int {
     every b: Int {
       if lays_on(tables.puzzle, motion, a, b) {
@@ -396,12 +379,6 @@ proof fn patch_carries<B: Bitboard>(
     }
   } by {
     shifts_find_partners(tables, motion, a, b)
-  }
-
-  prove every square: Int {
-    if patch.squares.holds(square) {
-      tables.partner(patch, tables.partner(patch, square)) == square
-    }
   }
 
   prove every square: Int {
@@ -414,7 +391,6 @@ proof fn patch_carries<B: Bitboard>(
     squares_pair_up(answer, square)
     a = min(square, answer.mate(square))
     prove lays_on(tables.puzzle, motion, a, max(square, answer.mate(square)))
-    prove answer.squares(piece, 0).has(a) and part.holds(a)
   }
 
   no_more_than(answer.squares(piece, 0), part.shared_with(part))

@@ -81,9 +81,7 @@ pub proof fn square_has_a_slot<B: Bitboard>(
       and overlays.partner_of(patch, square) == answer.mate(square)
   }
 
-  unfold plan.fits(overlays, answer)
   pigeonhole_in_range(plan.slots, slot => slot.piece(answer), 0, answer.tiles.size)
-  prove any slot in plan.slots { slot.piece(answer) == answer.owner(square) }
 }
 
 proof fn every_piece_has_a_slot<B: Bitboard>(
@@ -147,7 +145,6 @@ proof fn partners_may_be_claimed<B: Bitboard>(
 
   claim plan.may_claim(answer, at, gained) and is_paired(gained, answer)
 
-  unfold overlays.tables().carries(patch, answer, plan.slots[at].piece(answer))
   prove every square: Int {
     mate = overlays.partner_of(patch, square)
     if squares.holds(square) {
@@ -187,7 +184,6 @@ proof fn flood_keeps_piece<B: Bitboard>(
   claim joined.shared_with(joined).size >= plan.min_size
 
   squares_pair_up(answer, anchor)
-  prove plan.taken.holds(answer.mate(anchor))
   prove slot.own.holds(answer.mate(anchor))
   flood_reaches_piece(overlays, answer, anchor, slot.reach, joined)
   piece_is_large_enough(answer, slot.piece(answer))

@@ -96,6 +96,5 @@ proof fn counts_unpack<n>(boards: [Board<n>], gaps: Board<n>, total: u64) {
   claim every at in 0..4 { u16.wrap(total >> (16 * at)) == count_held(boards[at], gaps) } by {
     words_are_summed(boards[at], gaps, 2 * n)
     members_are_counted(boards[at].within(gaps).words)
-    prove u16.wrap(total >> (16 * at)) == count_words(boards[at], gaps, 0, 2 * n) by { cases at }
   }
 }

@@ -97,7 +97,6 @@ proof fn last_piece_is_found<n>(
   one_piece_is_left(answer, plan.pieces(grid, answer), piece)
   prove Ending { answer, piece, patch }.is_of(grid, patches, plan)
   covers.piece_is_a_cover(grid, patches, answer, piece, gaps, plan.min_size)
-  prove not plan.taken.holds(grid.across(patches.moves[patch], square))
 }
 
 // The patch passes each test that `add_piece` makes.
@@ -138,7 +137,6 @@ proof fn patch_has_the_share<n>(
   claim owned.size <= min(2 * answer.size(piece), count_held(patch, gaps))
 
   squares_have_numbers(grid, answer, gaps.members())
-  prove share(grid, answer, gaps, piece) == owned.size
   share_is_at_most_both_sides(answer, grid.numbers(gaps.members()), piece)
   no_more_than(owned, patch.within(gaps).members())
 }

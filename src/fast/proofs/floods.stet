@@ -110,9 +110,6 @@ proof fn checked_runs_have_all<n>(grid: Grid<n>) {
         and grid.spot(0, index) == square
         and grid.place_of(0, index) == place_of(grid.puzzle, index)
     }
-  } by {
-    unfold grid.has_numbers()
-    unfold grid.from_plain(grid.to_plain(square))
   }
 }
 
@@ -198,12 +195,6 @@ proof fn next_run_is_whole(word: u64, links: u64, done: u64, firsts: u64, lasts:
   prove ((links & ~run) <<% 1) & run == 0 by bits
 }
 
-proof fn run_has_its_bits(links: u64, low: Int, high: Int, bit: Int) {
-  require is_whole_run(links, low, high), 0 <= bit < 64
-  claim has_bit(run_of(low, high), bit) == (low <= bit <= high)
-  claim if low - 1 <= bit <= high { has_bit(links, bit) == (low <= bit < high) }
-}
-
 proof fn run_is_spread_from<n>(
   grid: Grid<n>,
   region: Half<n>,
@@ -237,8 +228,6 @@ proof fn run_is_spread_from<n>(
             and bit < 63)
           == (low <= bit < high)
       }
-  } by {
-    run_has_its_bits(links, low, high, square - 64 * k)
   }
 
   prove every square: Int {
@@ -262,9 +251,7 @@ proof fn run_is_spread_from<n>(
       }
     }
   } by {
-    prove grid.leads_to(from, to)
     prove from / 64 == k
       and every linked in 64 * k + low..64 * k + high { grid.links.holds(linked) }
-    unfold grid.leads_to(from, to)
   }
 }

@@ -63,15 +63,6 @@ proof fn spots_are_the_squares<n>(grid: Grid<n>) {
   }
 
   claim grid.has_numbers()
-
-  prove every index in 0..grid.area {
-    grid.to_plain(grid.spot(0, index)) == index and grid.from_plain(index) == grid.spot(0, index)
-  }
-
-  prove every index in 0..grid.area {
-    grid.to_plain(grid.spot(1, index)) == grid.area + index
-      and grid.from_plain(grid.area + index) == grid.spot(1, index)
-  }
 }
 
 // Returns the piece that has a square, or -1 if there's no such square.
@@ -99,9 +90,6 @@ pub proof fn square_has_a_number<n>(grid: Grid<n>, answer: Answer, square: Int) 
   claim 0 <= number < answer.square_count() and grid.from_plain(number) == square
   claim answer.owner(number) == grid.owner(answer, square)
     and answer.side(number) == Int(square >= 64 * n)
-
-  unfold grid.is_sound()
-  unfold grid.has_numbers()
 }
 
 proof fn number_has_a_square<n>(grid: Grid<n>, answer: Answer, number: Int) {
@@ -111,9 +99,6 @@ proof fn number_has_a_square<n>(grid: Grid<n>, answer: Answer, number: Int) {
   claim grid.all.holds(square) and grid.to_plain(square) == number
   claim answer.owner(number) == grid.owner(answer, square)
     and answer.side(number) == Int(square >= 64 * n)
-
-  unfold grid.is_sound()
-  unfold grid.has_numbers()
 }
 
 pub proof fn spots_pair_up<n>(grid: Grid<n>, answer: Answer, square: Int) {
@@ -171,8 +156,6 @@ pub proof fn squares_have_numbers<n>(grid: Grid<n>, answer: Answer, squares: [In
     grid.from_plain(number) == squares[at]
       and answer.owner(number) == grid.owner(answer, squares[at])
       and answer.side(number) == Int(squares[at] >= 64 * n)
-  } by {
-    square_has_a_number(grid, answer, squares[at])
   }
 
   claim is_distinct(grid.numbers(squares))
@@ -192,7 +175,6 @@ pub proof fn half_has_piece<n>(grid: Grid<n>, answer: Answer, half: Half<n>, pie
   piece_is_large_enough(answer, piece)
   prove every number in answer.squares(piece, 0) { grid.numbers(half.members()).has(number) } by {
     number_has_a_square(grid, answer, number)
-    prove half.members().has(grid.from_plain(number))
   }
 
   no_more_than(answer.squares(piece, 0), grid.numbers(half.members()))

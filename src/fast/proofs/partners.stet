@@ -114,8 +114,6 @@ proof fn square_has_an_index<n>(grid: Grid<n>, square: Int) {
     and grid.place_of(side, index) == place_of(grid.puzzle, grid.to_plain(square))
 
   unfold grid.is_sound()
-  unfold grid.has_numbers()
-  unfold grid.from_plain(grid.to_plain(square))
 }
 
 proof fn partner_is_landing<n>(grid: Grid<n>, move: Move, trial: Trial, square: Int) {
@@ -133,18 +131,8 @@ proof fn partner_is_landing<n>(grid: Grid<n>, move: Move, trial: Trial, square: 
   claim partner == 128 * n or (grid.all.holds(partner) and (partner < 64 * n) != (square < 64 * n))
 
   square_has_an_index(grid, square)
-  prove partner == grid.looked_up(here) by {
-    unfold grid.is_made_by(move, trial)
-    unfold grid.across(move, square)
-  }
-
-  prove grid.is_at(1 - side, partner, grid.landing(here)) by {
-    unfold grid.is_sound()
-    unfold grid.finds_partners()
-  }
 
   prove every index in 0..grid.area { grid.all.holds(grid.spot(1 - side, index)) } by {
-    prove grid.has_numbers()
     prove grid.spot(1 - side, index)
       == grid.from_plain(index + if side == 0 { grid.area } else { 0 })
   }
@@ -166,8 +154,7 @@ proof fn partner_is_laid_on<n>(grid: Grid<n>, move: Move, trial: Trial, square: 
   }
 
   is_there = grid.landing(here) == place_of(grid.puzzle, grid.to_plain(other))
-  prove is_there == grid.lays_on(grid.motion_of(trial), square, other) by { cases side }
-  prove is_there == (grid.across(move, square) == other) by { cases side }
+  prove is_there == grid.lays_on(grid.motion_of(trial), square, other)
 }
 
 proof fn partners_pair_up<n>(grid: Grid<n>, move: Move, trial: Trial, square: Int) {
@@ -203,23 +190,8 @@ pub proof fn joining_is_true<n>(grid: Grid<n>, way: Way, a: Int, b: Int) {
     index: 0,
   }
 
-  prove grid.is_made_by(move, trial)
   partner_is_laid_on(grid, move, trial, a, b)
   prove grid.across(move, a) == b
-  square_has_one_cell(grid, trial.b)
-}
-
-proof fn square_has_one_cell<n>(grid: Grid<n>, index: Int) {
-  require grid.has_rings(), 0 <= index < grid.area
-
-  spec square = grid.spot(1, index)
-  claim every cell in 0..cell_count {
-    if grid.square_in[1][cell] == square { cell == Int(grid.cells[0][square]) % cell_count }
-  }
-
-  unturned = Orientation { is_flipped: false, turns: 0 }
-  prove oriented(1, unturned, grid.place_of(1, index)) == grid.place_of(1, index)
-    and unturned.rank() == 0
 }
 
 pub proof fn one_square_is_enough<n>(grid: Grid<n>, move: Move, answer: Answer, start: Int) {
@@ -241,11 +213,9 @@ pub proof fn one_square_is_enough<n>(grid: Grid<n>, move: Move, answer: Answer, 
     mate_is_laid_on(grid, answer, start)
     mate_is_laid_on(grid, answer, square)
     partner_is_laid_on(grid, move, trial, start, grid.mate(answer, start))
-    partner_is_laid_on(grid, move, trial, square, grid.mate(answer, square))
     prove grid.motion_of(trial) == answer.tiles[piece].motion
   }
 
-  prove any trial: Trial { grid.is_made_by(move, trial) }
   prove every square: Int {
     if grid.all.holds(square) {
       grid.owner(answer, grid.mate(answer, square)) == grid.owner(answer, square)
@@ -263,6 +233,5 @@ proof fn mate_is_laid_on<n>(grid: Grid<n>, answer: Answer, square: Int) {
   claim grid.lays_on(answer.tiles[grid.owner(answer, square)].motion, square, mate)
 
   spots_pair_up(grid, answer, square)
-  square_has_a_number(grid, answer, square)
   squares_pair_up(answer, grid.to_plain(square))
 }

@@ -174,14 +174,6 @@ spec fn Patches.has_partner<n>(self, grid: Grid<n>, id: Int, square: Int) -> Boo
     and partner == grid.across(move, square) % (64 * n)
 }
 
-proof fn lanes_differ(word: Int, lane: Int, other_word: Int, other_lane: Int, per_word: Int) {
-  claim if 0 <= min(lane, other_lane)
-      and max(lane, other_lane) < per_word
-      and word * per_word + lane == other_word * per_word + other_lane {
-    word == other_word and lane == other_lane
-  }
-}
-
 // How the patches are found
 
 spec fn Overlap.is_sound<n>(self, grid: Grid<n>) -> Bool {
@@ -265,12 +257,9 @@ proof fn piece_has_an_overlap<n>(
   prove every square in 0..64 * n {
     if grid.owner(answer, square) == piece { found.squares.holds(square) }
   } by {
-    spots_pair_up(grid, answer, square)
     prove has_met(grid, overlaps, square, grid.mate(answer, square))
     joining_is_true(grid, found.move.way, square, grid.mate(answer, square))
   }
-
-  prove found.has_piece(grid, answer, piece)
 }
 
 proof fn part_makes_a_patch<n>(grid: Grid<n>, left: Overlap<n>, part: Half<n>, entry: Entry<n>) {
@@ -371,7 +360,4 @@ proof fn found_makes_patches<n>(grid: Grid<n>, found: Found<n>, patches: Patches
     patches.sizes == found.sizes
   claim patches.has_every_piece(grid)
     and every id in 0..patches.count { patches.entry(id).is_sound(grid) }
-
-  prove found.entries().size == patches.count
-  prove every id, entry in found.entries() { patches.entry(id) == entry }
 }

@@ -54,8 +54,6 @@ proof fn fitting_plan_is_sound<n>(
   claim plan.is_sound(grid)
 
   unfold plan.fits(grid, patches, answer)
-  prove grid.all.includes(plan.taken)
-  prove every slot in plan.filled() { plan.taken.holds(slot.seed[1]) }
 }
 
 proof fn slot_may_lose<n>(
@@ -256,9 +254,7 @@ pub proof fn squares_have_slots<n>(
   require plan.fits(grid, patches, answer), plan.spare() == 0
   claim every square: Int { not plan.is_for_a_spare(grid, answer, square) }
 
-  pieces_are_distinct(grid, patches, answer, plan)
   pigeonhole_in_range(plan.pieces(grid, answer), piece => piece, 0, answer.tiles.size)
-  prove every piece in 0..answer.tiles.size { plan.pieces(grid, answer).has(piece) }
   prove every square: Int {
     if grid.all.holds(square) { plan.pieces(grid, answer).has(grid.owner(answer, square)) }
   }
@@ -275,7 +271,6 @@ proof fn every_piece_has_a_slot<n>(
   claim plan.is_guided_by(grid, cover, answer)
 
   squares_have_slots(grid, patches, answer, plan)
-  prove every slot in plan.filled() { slot.reaches_piece(grid, patches, answer) }
 }
 
 proof fn flood_keeps_piece<n>(
@@ -296,7 +291,6 @@ proof fn flood_keeps_piece<n>(
   claim grid.has_piece(joined, answer, slot.piece(grid, answer))
     and joined.members().size >= plan.min_size
 
-  unfold plan.fits(grid, patches, answer)
   start = joined.members().first_where(square => slot.own.holds(square)) else -1
   flood_reaches_piece(grid, answer, start, slot.reach.half(0), joined)
   half_has_piece(grid, answer, joined, slot.piece(grid, answer))
@@ -318,12 +312,10 @@ proof fn pieces_leave_room<n>(grid: Grid<n>, patches: Patches<n>, answer: Answer
       <= answer.size(slot.piece(grid, answer))
       <= slot.reach.half(0).members().size
   } by {
-    unfold plan.fits(grid, patches, answer)
     half_has_piece(grid, answer, slot.reach.half(0), slot.piece(grid, answer))
     piece_has_half(grid, answer, slot.own.half(0), 0, slot.piece(grid, answer))
   }
 
-  pieces_are_distinct(grid, patches, answer, plan)
   there_is_room(
     answer,
     plan.pieces(grid, answer),

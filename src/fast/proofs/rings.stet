@@ -85,7 +85,6 @@ proof fn ring_finds_partner<n>(grid: Grid<n>, trial: Trial) {
     == cell_at(from, grid.stride)
   prove Int(grid.cells[0][grid.spot(1 - side, trial.anchor(1 - side))]) % cell_count
     == cell_at(to, grid.stride)
-  prove found == grid.square_in[1 - side][cell_at(landing, grid.stride)] by { cases side }
   own = grid.silhouette(side)
   prove (turned.x - from.x).abs() < max(own.width, own.height)
     and (turned.y - from.y).abs() < max(own.width, own.height)
@@ -198,5 +197,4 @@ proof fn near_places_have_other_cells(a: Place, b: Place, stride: Int) {
 
   apart = (a.y - b.y) * stride + a.x - b.x
   prove apart.abs() < stride * stride
-  prove if apart == 0 { a == b }
 }

@@ -153,7 +153,6 @@ proof fn lane_finds_partner<n>(
   claim lookup.lane(lane).finds([half.words[0], half.words[n - 1]]) == half.holds(partner)
 
   prove partner == grid.across(patches.moves[id], 64 * word + lane) % (64 * n)
-  prove is_set([half.words[0], half.words[n - 1]], partner) == half.holds(partner)
 }
 
 proof fn one_more_need<n>(
@@ -188,9 +187,7 @@ proof fn one_more_need<n>(
 
   claim after.is_right(grid, plan, end, word, at + 1)
 
-  piece = slot.piece(grid, end.answer)
   prove slot.reaches_piece(grid, patches, end.answer)
-  prove every i in 0..at { plan.filled()[i].piece(grid, end.answer) != piece }
   prove every words: [u64; 2] {
     every lane in 0..64 {
       if end.avoids(grid, word, words) {
@@ -199,17 +196,12 @@ proof fn one_more_need<n>(
     }
   } by {
     square = 64 * word + lane
-    prove before.is_right_at(grid, plan, end, word, at, words, lane) by {
-      unfold before.is_right(grid, plan, end, word, at)
-    }
+    prove before.is_right_at(grid, plan, end, word, at, words, lane)
 
     if slot.reach.holds(square)
         and lookup.lane(lane).finds([uncontested.words[0], uncontested.words[n - 1]])
         and lookup.lane(lane).finds(words) {
       lane_finds_partner(grid, patches, slot.patch, word, lane, lookup, uncontested)
-      unfold end.avoids(grid, word, words)
-      prove grid.owner(end.answer, grid.across(slot.move, square)) == piece
-      prove grid.owner(end.answer, square) == piece
     }
   }
 }
@@ -242,14 +234,7 @@ proof fn lane_has_no_rivals<n>(
     and patch.holds(64 * word + lane)
     and partners.lane(lane).finds([gaps.words[0], gaps.words[n - 1]]))
 
-  prove every square: Int {
-    if plan.taken.holds(square) { grid.owner(end.answer, square) != end.piece }
-  }
-
-  prove end.avoids(grid, word, words)
-  prove needs.is_right_at(grid, plan, end, word, plan.used, words, lane) by {
-    unfold needs.is_right(grid, plan, end, word, plan.used)
-  }
+  prove needs.is_right_at(grid, plan, end, word, plan.used, words, lane)
 
   if patch.holds(64 * word + lane) {
     lane_finds_partner(grid, patches, end.patch, word, lane, partners, gaps)

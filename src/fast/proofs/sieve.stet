@@ -50,8 +50,6 @@ proof fn bytes_have_the_bits(word: u64) {
     every bit in 0..8 {
       has_bit(word.le_bytes()[group], bit) == has_bit(word, 8 * group + bit)
     }
-  } by {
-    cases group
   }
 }
 
@@ -137,14 +135,8 @@ proof fn cover_has_missed_probes<n>(
     is_cover(patches, cover, left, 0)
   claim choice.passes(patches, probes.rows, cover)
 
-  unfold choice.leaves(probes.lookup, left)
-  unfold is_cover(patches, cover, left, 0)
-  prove patches.is_in_row(65 * 0, cover)
   prove every group in 0..group_count { choice.missed[group] % 8 == 0 } by {
     prove every bit in 0..3 { not has_bit(choice.missed[group], bit) }
-    prove not has_bit(choice.missed[group], 0)
-      and not has_bit(choice.missed[group], 1)
-      and not has_bit(choice.missed[group], 2)
   }
 
   prove every group in 0..group_count {
@@ -156,7 +148,6 @@ proof fn cover_has_missed_probes<n>(
   } by {
     (lane, row) = (probes.lookup.lane(8 * group + 3 + at), probes.rows[group_size * group + at])
     prove is_probe(lane, row, n) and lane.finds(left.words)
-    prove left.holds(square_for(row)) and row_for(square_for(row)) == row
   }
 }
 
