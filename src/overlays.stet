@@ -8,7 +8,6 @@
 // lies within a patch, so choosing a move for a piece comes down to choosing a patch.
 part proofs/overlays
 
-import arrays
 import ./answer {
   Answer, are_neighbors, numbers_are_unique, piece_holds_together, piece_is_large_enough, place_of,
   sizes_fit_the_area, squares_pair_up,
@@ -283,7 +282,16 @@ pub inline fn Overlays.covers_of<B: Bitboard>(self, squares: B, min_size: Int) -
     if part.highest() is some(square) { probes[2 * half + 1] = square }
   }
 
-  probed = Holders { rows: arrays.map(probes, probe => @row(probe)), end: @patches_from(min_size) }
+  var rows = [@row(probes[0]); 8]
+  for probe in 1..8 {
+    invariant every at, patch in @patches {
+      if @is_indexed() and patch.squares.includes(squares) { is_in_all(rows, at) }
+    }
+
+    rows[probe] = @row(probes[probe])
+  }
+
+  probed = Holders { rows, end: @patches_from(min_size) }
   Covers { probed, patches: @patches, squares }
 }
 
