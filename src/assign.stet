@@ -31,6 +31,8 @@ pub fn offer_best<B: Bitboard>(
 
     budget.spend(overlays.area)
     best.offer(overlays.puzzle, pieces)
+
+    // A lost cut would pass for proof that there's none.
     if best.piece_count() is none { panic("an empty podium takes any cut") }
     plan.require_size(podium.smallest_size(pieces) + 1)
     if not plan.settle(overlays, edit budget) { return }

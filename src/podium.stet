@@ -54,6 +54,8 @@ pub fn Podium.merge<B: Bitboard>(edit self, puzzle: Puzzle, other: Podium<B>) {
   claim if (old self).has_cut() or other.has_cut() { @has_cut() }
 
   for entry in other.entries { @offer(puzzle, entry.pieces) }
+
+  // A lost cut would pass for proof that there's none. This makes sure, so `offer` needs no proof.
   if @entries.is_empty() and not other.entries.is_empty() { panic("an empty podium takes any cut") }
 }
 

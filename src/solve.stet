@@ -21,6 +21,8 @@ pub fn solve(puzzle: Puzzle, settings: Settings) -> Outcome {
   claim every cut in result.cuts { cut.puzzle == puzzle and cut.pieces.size >= result.at_least }
 
   outcome = fast.solve(puzzle, settings) else plain_solve(puzzle, settings)
+
+  // The cuts may come from the local search, which isn't proved.
   is_consistent =
     outcome.cuts.all(cut => cut.puzzle == puzzle and cut.pieces.size >= outcome.at_least)
   if not is_consistent { panic("the search found a cut that it had ruled out") }

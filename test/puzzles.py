@@ -1,5 +1,5 @@
-"""Makes puzzles for the scripts, and asks the built program about them. A silhouette or a piece is a
-set of (x, y)."""
+"""Makes puzzles for the scripts, and asks the built program about them. A silhouette or a piece is
+a set of (x, y)."""
 import math
 import os
 import re
@@ -64,7 +64,8 @@ def pieces_needed(puzzle, effort):
         command = [PROGRAM, first, second, f"--effort={effort}", f"--min-size={puzzle.min_size}"]
         run = subprocess.run(command + ["--one-sided"] * puzzle.is_one_sided, capture_output=True,
                              encoding="utf-8")
-    assert run.returncode == (0 if run.stdout.startswith("Cut 1") else 1), run.stderr + describe(puzzle)
+    exit_code = 0 if run.stdout.startswith("Cut 1") else 1
+    assert run.returncode == exit_code, run.stderr + describe(puzzle)
     verdict = run.stdout.splitlines()[-1]
     if "There is no cut" in verdict:
         return math.inf
@@ -80,7 +81,8 @@ def connected_shape(rng, area):
         width = rng.randint(max(2, area // 60), math.isqrt(area))
         return rectangle(width, area // width)
     if kind == "diamond":
-        nearest = sorted(shifted(rectangle(41, 41), -20, -20), key=lambda s: (abs(s[0]) + abs(s[1]), s))
+        nearest = sorted(shifted(rectangle(41, 41), -20, -20),
+                         key=lambda s: (abs(s[0]) + abs(s[1]), s))
         return set(nearest[:area])
     squares = [(0, 0)]
     while len(squares) < area:

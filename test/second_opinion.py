@@ -1,6 +1,6 @@
 #!/usr/bin/env python3
-"""Has a second solver confirm what the built program rules out, up to three pieces, on puzzles of 40
-to 250 squares whose answers aren't known in advance. An argument gives the number of rounds."""
+"""Has a second solver confirm what the built program rules out, up to three pieces, on puzzles of
+40 to 250 squares whose answers aren't known in advance. An argument gives the number of rounds."""
 import math
 import random
 import sys

@@ -1,5 +1,5 @@
-"""Decides whether a puzzle has a cut with a few pieces. It's written from SPEC.md, and shares no code
-with the program. It has no budget, takes no notice of symmetry, and works on coordinates."""
+"""Decides whether a puzzle has a cut with a few pieces. It's written from SPEC.md, and shares no
+code with the program. It has no budget, takes no notice of symmetry, and works on coordinates."""
 from collections import Counter, defaultdict
 
 from puzzles import beside
@@ -89,7 +89,8 @@ def has_cut(puzzle, most_pieces):
 
     def can_finish(chosen, gaps, spare):
         if spare == 0:
-            options = [(piece, *pair) for piece, at in enumerate(chosen) for pair in regions[at].items()]
+            options = [(piece, *pair) for piece, at in enumerate(chosen)
+                       for pair in regions[at].items()]
             return can_share_out(puzzle, len(chosen), options)
         return any(can_finish(chosen + [at], gaps & ~masks[at], spare - 1)
                    for at in next_regions(gaps, spare))

@@ -29,6 +29,8 @@ pub fn offer_best<n>(
     budget.spend(grid.area)
     pieces = found.map(piece => grid.plain(piece))
     best.offer(grid.puzzle, pieces)
+
+    // A lost cut would pass for proof that there's none.
     if best.piece_count() is none { panic("an empty podium takes any cut") }
     plan.require_size(podium.smallest_size(pieces) + 1)
     if not plan.settle(grid, patches, edit budget) { return }

@@ -89,3 +89,10 @@ test "nor does a square of a long silhouette land on its own silhouette" {
     }
   }
 }
+
+test "the check of the runs refuses a table that has lost a neighbor" {
+  var grid = Grid.new<1>(puzzle_of("###/###", "######"))
+  expect grid.check_runs()
+  grid.beside_runs[0][0][2] = grid.beside_runs[0][0][1]
+  expect not grid.check_runs()
+}

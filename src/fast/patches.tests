@@ -59,3 +59,9 @@ test "scattered squares have too many patches to number" {
   scattered = "{"#.".repeat(10)}/" + "{".#".repeat(10)}/"
   expect Patches.of(Grid.new<2>(puzzle_of(scattered.repeat(5), scattered.repeat(5)))) is none
 }
+
+test "the check of the sort refuses a patch that's out of order, or a count that stops short" {
+  expect is_in_order([3, 2, 2], [3, 3, 3, 1, 0])
+  expect not is_in_order([2, 3, 2], [3, 3, 3, 2, 0])
+  expect not is_in_order([3, 2, 2], [3, 3, 2, 1, 0])
+}

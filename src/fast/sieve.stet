@@ -79,6 +79,8 @@ pub fn Sieve.sift<n>(
 
   if @square != square { @list_holders(grid, patches, square) }
   count = patches.count_holders(square, end)
+
+  // The holders are in order, so this confirms the count, which then needs no proof.
   if count < @holder_count and @holders[count] < end { panic("a holder wasn't counted") }
   prove every id in 0..end {
     if (old self).is_for(grid, patches) and is_holder(grid, patches, id, square) {
