@@ -70,9 +70,9 @@ limit, but time and memory grow quickly: 4,000 squares take 25 seconds and 450 M
 
 ## How fast it is
 The search is there twice. The plain one, in src/, takes any puzzle. The one in src/fast/ makes the
-same choices and counts the same overlays, so it prints just the same. It gets there sooner by
-indexing the patches, ruling out many at once with vector instructions, and charging for the choices
-that are sure to fail without making them.
+same choices and counts the same overlays, and is tested to print just the same. It gets there sooner
+by indexing the patches, ruling out many at once with vector instructions, and charging for the
+choices that are sure to fail without making them.
 
 The fast one takes a puzzle of up to 255 squares, if the two silhouettes' longer sides add up to at
 most 90, and they aren't so scattered that there are 65,535 patches. The rest go to the plain one.
@@ -87,17 +87,49 @@ overlays each. On four cores:
 | Fast, with AVX2 | 14 s | |
 
 ## What's proved and what's tested
-**Checked on every run.** A cut is drawn only after a check (src/cut.stet), which is proved to pass it
-only if:
+**Proved,** for puzzles of any size:
+- When it says "No cut has fewer than N" or "Any cut needs at least N", no cut of fewer pieces keeps
+  to your options. When it says "There is no cut", none does. That holds for both searches, whatever
+  the effort and the seed.
+- A drawing is read as just the squares that were drawn, less its margin. It's only refused if it has
+  no square, or has a stray symbol where the message says.
+- The puzzle that's solved is the one in your two files, with your minimum size and your material.
+- The pictures show the cut that was checked. A square has a piece's letter just if it's in that
+  piece, and an edge has a line just if it's on a piece's border. No two pieces have the same name,
+  and the list gives each one's true size, flip and turn. Nothing but the cuts and the last line goes
+  to the output.
+- A move keeps a piece's shape, and only a flip makes a mirror image of it.
+
+The claims to read are on `run` in src/main.stet, on `solve`, `report` and `Shape.parse`, and in
+src/page.stet. What counts as a cut is in src/cut.stet.
+
+**Checked on every run.** A cut is drawn only after a check, which is proved to pass it only if:
 - the pieces fill the first silhouette, and after their moves the second, with no gap or overlap
 - each piece is joined along full edges, and has the minimum size
 - no move is a flip, if the material is one-sided
 
-**Proved.** A move keeps a piece's shape, and only a flip makes a mirror image of it.
+The proofs also lean on a few steps that are checked each time instead of proved. A slip in one would
+stop the program with a panic, before it printed anything:
+- a silhouette's squares are in reading order, with none twice
+- when matching up the squares fails, there really are too few partners
+- the list of best cuts isn't left empty when a cut is found
+- no cut that's found has fewer pieces than were said to be needed, or is for another puzzle
+- in the fast search, the table of neighbors has them all, the patches are sorted by size, all that
+  hold a square are counted, and a square that's picked as a gap is one
 
-**Only tested.** Neither search is proved, so nor is "No cut has fewer than…", "Any cut needs at
-least…" or "There is no cut". They're compared with a plain solver on puzzles of up to 10 squares,
-and tried on planted and well-known cuts of larger ones. The fast search is compared with the plain
-one, part by part and as a whole, on drawn and generated puzzles. Reading the files and options, and
-drawing, are tested too: test/pictures.py reads the cuts back from the pictures and checks every rule
-again.
+**Where the proofs stop.** They're about runs that finish: they don't rule out a panic, or bound the
+time or the memory. Nor do they say that a cut is found, or that "at least N" is as high as the effort
+allows. A search that gave up at once would meet them.
+
+**Only tested.**
+- That cuts are found and the bounds are high. The searches are compared with a simple solver up to 10
+  squares. test/planted.py plants cuts of up to five pieces in 15 to 300 squares, and
+  test/second_opinion.py asks a solver that shares no code, up to three pieces at 40 to 250 squares.
+  Both check the last line of the built program, and slow/verdicts.py runs them for longer.
+- That the fast search prints just what the plain one does, with the same cuts and count of overlays.
+  They're compared part by part and as a whole, on compact, scattered and long silhouettes.
+- The local search, how cuts are ranked, and which count as the same.
+- Putting the proved verdict into the last line's words.
+- Reading the options, splitting a file into lines, and finding a terminal's width and colors.
+- That the pictures look as src/page.stet means them to: test/pictures.py reads the cuts back from
+  them, and checks the pieces again.
