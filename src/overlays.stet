@@ -200,7 +200,7 @@ pub Holders<m> is Iterator {
         if (old self).has_left(patch) { @has_left(patch) }
       }
 
-      if 64 * @next_group >= @end { return none }
+      if @next_group >= @end.ceil_div(64) { return none }
       var passed = u64.max_value()
       for at in 0..m {
         invariant every bit in 0..64 {
@@ -295,13 +295,13 @@ pub inline fn Overlays.covers_of<B: Bitboard>(self, squares: B, min_size: Int) -
   Covers { probed, patches: @patches, squares }
 }
 
-// A square's row in the index, and whatever follows it.
+// A square's row in the index. Rows of the same length can share one bounds check.
 inline fn Overlays.row<B: Bitboard>(self, square: Int) -> [u64] {
   claim every at, patch in @patches {
     if @is_indexed() and patch.squares.holds(square) { is_in(result, 0, at) }
   }
 
-  @holders[square * @row_size..]
+  @holders[square * @row_size..][..@row_size]
 }
 
 fn cell_of(square: Square, shape: Shape) -> Int {

@@ -404,6 +404,7 @@ pub spec fn Overlays.is_indexed<B: Bitboard>(self) -> Bool {
   claim if result { is_largest_first(@patches) }
 
   is_largest_first(@patches)
+    and @patches.size <= 64 * @row_size
     and lists_holders(@holders, @row_size, @patches, @patches.size)
     and every size, end in @patches_from_size {
       every at, patch in @patches {
