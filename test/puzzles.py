@@ -54,9 +54,7 @@ def describe(puzzle):
             f"{drawing(puzzle.first)}\n{drawing(puzzle.second)}")
 
 
-def pieces_needed(puzzle, effort):
-    """Returns how many pieces the program says that any cut needs. That's infinite if it says that
-    there is no cut."""
+def last_line(puzzle, effort):
     with tempfile.TemporaryDirectory() as folder:
         first, second = Path(folder, "first"), Path(folder, "second")
         first.write_text(drawing(puzzle.first))
@@ -66,7 +64,13 @@ def pieces_needed(puzzle, effort):
                              encoding="utf-8")
     exit_code = 0 if run.stdout.startswith("Cut 1") else 1
     assert run.returncode == exit_code, run.stderr + describe(puzzle)
-    verdict = run.stdout.splitlines()[-1]
+    return run.stdout.splitlines()[-1]
+
+
+def pieces_needed(puzzle, effort):
+    """Returns how many pieces the program says that any cut needs. That's infinite if it says that
+    there is no cut."""
+    verdict = last_line(puzzle, effort)
     if "There is no cut" in verdict:
         return math.inf
     if "the same shape" in verdict:
