@@ -39,7 +39,7 @@ Cut 1: 6 pieces
  E  9 squares, turned a quarter clockwise
  F  7 squares, turned halfway round
 
-Tried 400,000,632 overlays. Any cut needs at least 5 pieces, and more --effort may find one with fewer than 6.
+Tried 400,000,768 overlays. Any cut needs at least 5 pieces, and more --effort may find one with fewer than 6.
 ```
 
 On a terminal with 256 colors, the pieces are colored, unless `NO_COLOR` is set.

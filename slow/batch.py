@@ -13,17 +13,17 @@ PROGRAM = os.environ.get("PROGRAM", TOP / "tmp/main")
 
 # The two silhouettes, the options, and how the SHA-256 of the output begins.
 BATCH = [
-    ("batch/duck-40", "batch/mug-40", "-m 4 -e 200 --one-sided", "ec325a1a6a9d"),
-    ("teapot", "cat", "-m 4 -e 400", "4671dc8f3451"),
-    ("batch/fish-64", "batch/house-64", "-m 5 -e 300 --one-sided", "3552f9e76f58"),
-    ("batch/rabbit-68", "batch/kettle-68", "-m 6 -e 200", "87ace3f0717c"),
-    ("batch/dog-72", "batch/teapot-72", "-m 4 -e 300 --one-sided", "aacc4dea8552"),
-    ("batch/whale-80", "batch/cat-80", "-m 5 -e 300", "aef1654b5e19"),
-    ("batch/mug-85", "batch/rabbit-85", "-m 8 -e 200 --one-sided", "cbc7dc154fdb"),
-    ("batch/kettle-90", "batch/duck-90", "-m 6 -e 250", "a7c55251c6e3"),
-    ("batch/house-100", "batch/dog-100", "-m 5 -e 200 --one-sided", "d030f265a2c2"),
-    ("batch/teapot-120", "batch/fish-120", "-m 7 -e 200", "e2b72f10c3f8"),
-    ("batch/cat-160", "batch/kettle-160", "-m 6 -e 150 --one-sided", "777c7a0f4e7b"),
+    ("batch/duck-40", "batch/mug-40", "-m 4 -e 200 --one-sided", "0f57d4310d08"),
+    ("teapot", "cat", "-m 4 -e 400", "6a1503d02b54"),
+    ("batch/fish-64", "batch/house-64", "-m 5 -e 300 --one-sided", "d98e3bcafbd3"),
+    ("batch/rabbit-68", "batch/kettle-68", "-m 6 -e 200", "9db22195d2a2"),
+    ("batch/dog-72", "batch/teapot-72", "-m 4 -e 300 --one-sided", "ef6753980060"),
+    ("batch/whale-80", "batch/cat-80", "-m 5 -e 300", "6f84fe7a8da9"),
+    ("batch/mug-85", "batch/rabbit-85", "-m 8 -e 200 --one-sided", "481e46d4520b"),
+    ("batch/kettle-90", "batch/duck-90", "-m 6 -e 250", "608985891cbf"),
+    ("batch/house-100", "batch/dog-100", "-m 5 -e 200 --one-sided", "8b456541b522"),
+    ("batch/teapot-120", "batch/fish-120", "-m 7 -e 200", "7cc0e07b291a"),
+    ("batch/cat-160", "batch/kettle-160", "-m 6 -e 150 --one-sided", "c8d5bf0c9062"),
     ("batch/teapot-250", "batch/whale-250", "-m 8 -e 100", "974539c055bc"),
 ]
 

@@ -102,8 +102,7 @@ fn Walker.walk<B: Bitboard>(edit self, overlays: Overlays<B>, at_least: Int) {
       @update_costs()
     }
 
-    @budget.spend(overlays.area)
-    @podium.offer(overlays.puzzle, @draft.parts.map(part => part.squares))
+    @podium.offer(overlays.puzzle, @draft.parts.map(part => part.squares), edit @budget)
     @even_out(overlays)
   }
 }

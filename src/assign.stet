@@ -29,8 +29,7 @@ pub fn offer_best<B: Bitboard>(
     invariant best.has_cut() or (not (old best).has_cut() and identical(plan, old plan))
     invariant budget.spent >= old budget.spent
 
-    budget.spend(overlays.area)
-    best.offer(overlays.puzzle, pieces)
+    best.offer(overlays.puzzle, pieces, edit budget)
 
     // A lost cut would pass for proof that there's none.
     if best.piece_count() is none { panic("an empty podium takes any cut") }

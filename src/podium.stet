@@ -1,9 +1,13 @@
 // Keeps the best few cuts that a search has found. The fewest pieces win, and then the cut whose
 // smallest piece is largest.
 import ./bitboard { Bitboard }
+import ./budget { Budget }
 import ./cut { Cut, Piece, Puzzle }
 import ./moves
 import ./shape { Square }
+
+// Telling whether a cut is new takes about as long as this for each piece, and an overlay a square.
+const overlays_per_piece = 50
 
 // Each piece is a board with its squares in both silhouettes, numbered as in overlays.stet. `kinds`
 // is the same for any two cuts that make the same pieces.
@@ -35,7 +39,16 @@ pub fn Podium.size_to_reach(self, puzzle: Puzzle, piece_count: Int) -> Int {
   }
 }
 
-pub fn Podium.offer<B: Bitboard>(edit self, puzzle: Puzzle, pieces: List<B>) {
+// The budget pays for this, since a search may find the same cut a great many times.
+pub fn Podium.offer<B: Bitboard>(edit self, puzzle: Puzzle, pieces: List<B>, edit budget: Budget) {
+  claim if (old self).has_cut() { @has_cut() }
+  claim budget.spent >= old budget.spent
+
+  budget.spend(puzzle.first.area() + overlays_per_piece * pieces.size)
+  @consider(puzzle, pieces)
+}
+
+fn Podium.consider<B: Bitboard>(edit self, puzzle: Puzzle, pieces: List<B>) {
   claim if (old self).has_cut() { @has_cut() }
 
   if @piece_count() is some(fewest) and pieces.size > fewest { return }
@@ -53,9 +66,9 @@ pub fn Podium.offer<B: Bitboard>(edit self, puzzle: Puzzle, pieces: List<B>) {
 pub fn Podium.merge<B: Bitboard>(edit self, puzzle: Puzzle, other: Podium<B>) {
   claim if (old self).has_cut() or other.has_cut() { @has_cut() }
 
-  for entry in other.entries { @offer(puzzle, entry.pieces) }
+  for entry in other.entries { @consider(puzzle, entry.pieces) }
 
-  // A lost cut would pass for proof that there's none. This makes sure, so `offer` needs no proof.
+  // A lost cut would pass for proof that there's none. This makes sure, in place of a proof.
   if @entries.is_empty() and not other.entries.is_empty() { panic("an empty podium takes any cut") }
 }
 

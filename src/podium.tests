@@ -6,10 +6,10 @@ import ./overlays
 // kept.
 fn kept(offers: [List<Int>], places: Int, min_size: Int = 1) -> List<List<Int>> {
   bars = overlays.overlays_of<Fixed<1>>(puzzle_of("########", "########", min_size))
-  var podium = empty_podium<Fixed<1>>(places)
+  var podium = empty_podium<Fixed<1>>(places), budget = Budget.new(0)
   for sizes in offers {
     var start = 0
-    podium.offer(bars.puzzle, sizes.map(size => {
+    pieces = sizes.map(size => {
       var piece = copy bars.nothing
       for square in start..start + size {
         piece.add(square)
@@ -18,7 +18,9 @@ fn kept(offers: [List<Int>], places: Int, min_size: Int = 1) -> List<List<Int>> 
 
       start += size
       piece
-    }))
+    })
+
+    podium.offer(bars.puzzle, pieces, edit budget)
   }
 
   podium.cuts(bars.puzzle).map(cut => cut.pieces.map(piece => piece.squares.size))

@@ -41,6 +41,6 @@ expect_checksum() {
   [ "$(cksum < out | cut -d ' ' -f 1)" = "$sum" ] || { echo "$first has changed"; exit 1; }
 }
 
-expect_checksum 1809777219 teapot cat -m 4 -e 20
-expect_checksum 1477045010 batch/mug-85 batch/rabbit-85 -m 8 -e 20 --one-sided
-expect_checksum 459733037 batch/cat-160 batch/kettle-160 -m 4 -e 20
+expect_checksum 10461287 teapot cat -m 4 -e 20
+expect_checksum 3569923482 batch/mug-85 batch/rabbit-85 -m 8 -e 20 --one-sided
+expect_checksum 3552101067 batch/cat-160 batch/kettle-160 -m 4 -e 20

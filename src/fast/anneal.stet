@@ -145,8 +145,7 @@ simd fn Walker.walk<n>(edit self, tables: Tables<n>, at_least: Int, pause_at: In
     }
 
     @goal = none
-    @budget.spend(grid.area)
-    @podium.offer(grid.puzzle, @draft.parts().map(part => grid.plain(part.squares)))
+    @podium.offer(grid.puzzle, @draft.parts().map(part => grid.plain(part.squares)), edit @budget)
     @even_out(grid, tables.patches)
   }
 

@@ -26,9 +26,8 @@ pub fn offer_best<n>(
     invariant best.has_cut() or (not (old best).has_cut() and identical(plan, old plan))
     invariant budget.spent >= old budget.spent
 
-    budget.spend(grid.area)
     pieces = found.map(piece => grid.plain(piece))
-    best.offer(grid.puzzle, pieces)
+    best.offer(grid.puzzle, pieces, edit budget)
 
     // A lost cut would pass for proof that there's none.
     if best.piece_count() is none { panic("an empty podium takes any cut") }
