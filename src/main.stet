@@ -88,8 +88,10 @@ fn run(options: Options) -> Bool {
     }
   }
 
-  // What its last line says about the number of pieces is true.
-  claim every solve(asked, _) returned found { verdict(asked, found).is_true_of(asked) }
+  // What its last line says about the number of pieces is true, and fits the cuts above it.
+  claim every solve(asked, _) returned found {
+    verdict(asked, found).is_true_of(asked) and verdict(asked, found).agrees_with(found.cuts)
+  }
 
   first = read_shape(options.first)
   second = read_shape(options.second)

@@ -30,6 +30,8 @@ fn last_line(puzzle: Puzzle, outcome: Outcome) -> Text {
 }
 
 pub fn verdict(puzzle: Puzzle, outcome: Outcome) -> Verdict {
+  claim result.agrees_with(outcome.cuts)
+
   // If the search's bound is right, so is all that the user is told.
   claim if takes_at_least(puzzle, outcome.at_least)
       and every cut in outcome.cuts { cut.puzzle == puzzle } {
@@ -64,6 +66,16 @@ pub spec fn Verdict.is_true_of(self, puzzle: Puzzle) -> Bool {
     :same_shape => any cut: Cut { cut.puzzle == puzzle and cut.pieces.size == 1 }
     :fewest(count) | :may_be_fewer(count, _) | :none_found(count) => puzzle.needs(count)
     :no_cut(min_size) => min_size == puzzle.min_size and every cut: Cut { cut.puzzle != puzzle }
+  }
+}
+
+// Under a cut of 6 pieces, "No cut has fewer than 5" may be true, but passes it off as the best.
+pub spec fn Verdict.agrees_with(self, drawn: [Cut]) -> Bool {
+  first_size = drawn.first()?.pieces.size
+  match self {
+    :same_shape => first_size == 1
+    :fewest(count) | :may_be_fewer(_, count) => first_size == count
+    :no_cut(_) | :none_found(_) => drawn.is_empty()
   }
 }
 
