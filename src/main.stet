@@ -50,6 +50,8 @@ fn read_shape(file: cli.File) -> Shape {
     }
   }
 
+  claim if fails { io.read failed or Shape.parse failed }
+
   drawing = io.read(file.path()) catch e { fail bad_input(e.unquoted()) }
   Shape.parse(drawing.utf8_lossy()) catch e { fail bad_input("{file.text()}: {e.message()}") }
 }
@@ -93,6 +95,20 @@ fn run(options: Options) -> Bool {
     verdict(asked, found).is_true_of(asked) and verdict(asked, found).agrees_with(found.cuts)
   }
 
+  claim if succeeds {
+    any solve(_, _) returned found { result != found.cuts.is_empty() }
+  }
+
+  // Input is only refused for one of these reasons, and a failure never passes for an answer.
+  claim if fails failure {
+    if solve called {
+      failure.exit_code == 3
+    } else {
+      failure.exit_code == 2
+        and (read_shape failed or have_different_areas() or is_too_much(options.effort))
+    }
+  }
+
   first = read_shape(options.first)
   second = read_shape(options.second)
   if first.area() != second.area() {
@@ -113,7 +129,31 @@ fn run(options: Options) -> Bool {
   not outcome.cuts.is_empty()
 }
 
+spec fn have_different_areas() -> Bool {
+  any read_shape(_) returned one {
+    any read_shape(_) returned other { one.squares.size != other.squares.size }
+  }
+}
+
+spec fn is_too_much(effort: Positive?) -> Bool {
+  effort is some(millions) and millions * million > Int.max_value()
+}
+
 fn main() -> u8 {
+  // `run` gets the user's options, nothing else prints but the help, and the exit code says how it
+  // ended.
+  claim never uses Stdout except [run, cli.read, cli.report]
+  claim run.calls.size == 1 or cli.read failed
+  claim before run(given) {
+    any cli.read<Options>(_) returned parsed { identical(parsed, given) }
+  }
+
+  claim every run(_) returned is_found {
+    result == if is_found { 0 } else { 1 }
+  }
+
+  claim every run(_) failed failure { result == failure.exit_code }
+
   options = cli.read<Options>("dissect") catch e { return cli.report(e) }
   is_found = run(options) catch failure {
     return io.report(failure.exit_code, "dissect: {system.unquoted_line(failure.message)}")
