@@ -46,6 +46,15 @@ test "color adds nothing but a background for each piece" {
     == draw(bar_to_block(), Style { columns: 80, has_color: false })
 }
 
+test "each color is light enough for black letters, and no two are the same" {
+  expect Set.of(pastels).size == pastels.size
+  for color in pastels {
+    // From 16 to 231 is a cube of red, green and blue, whose level 2 is about half. Grays follow.
+    levels = [(color - 16) / 36, (color - 16) / 6 % 6, (color - 16) % 6]
+    expect if color < 232 { levels.all(level => level >= 2) } else { 248 <= color <= 255 }
+  }
+}
+
 test name_of {
   0   => "A"
   25  => "Z"

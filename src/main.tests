@@ -8,7 +8,10 @@ fn with_tool(scene: fn()) {
     ("s", ".##\n##"),
     ("z", "##\n.##"),
     ("dot", "#\n"),
-    ("typo", "##\n#o\n"),
+    ("typo", "##\n#.o\n"),
+    ("bar-9", "#########\n"),
+    ("bar-10", "##########\n"),
+    ("bar-12", "############\n"),
   ]
   scenarios.run(main, autostart: false, files: files.map(x => (x.0, x.1.bytes)), scene)
 }
@@ -70,13 +73,40 @@ test "bad input is refused" with scenarios {
   with_tool(() => {
     expect run_command("bar nothing") == refusal("nothing: no such file or folder")
     expect run_command("typo bar")
-      == refusal("typo: line 2, column 2: draw a square as #, and a gap as a period or a space")
+      == refusal("typo: line 2, column 3: draw a square as #, and a gap as a period or a space")
     expect run_command("bar dot")
       == refusal("the silhouettes have 4 and 1 squares, and need the same number")
     expect run_command("bar block --effort {Int.max_value()}")
       == refusal("--effort is too large to count")
     for words in ["", "block --min-size 0", "block --effort 0", "block --show 0"] {
       expect run_command("bar {words}").exit_code == 2
+    }
+  })
+}
+
+fn is_side_by_side(output: Str) -> Bool { output.lines()[1].count("┌") == 2 }
+
+test "the pictures are laid out for the terminal, or for 100 columns in a pipe" with scenarios {
+  with_tool(() => {
+    // The terminal has 80 columns. These pairs take 80, 88, 88 and 104.
+    expect is_side_by_side(run_command("bar-9 bar-9", has_terminal: true).stdout)
+    expect not is_side_by_side(run_command("bar-10 bar-10", has_terminal: true).stdout)
+    expect is_side_by_side(run_command("bar-10 bar-10").stdout)
+    expect not is_side_by_side(run_command("bar-12 bar-12").stdout)
+  })
+}
+
+test "the pieces are colored on a terminal with 256 colors, unless NO_COLOR is set" with scenarios {
+  with_tool(() => {
+    for (variables, has_terminal, has_color) in [
+      ("TERM=xterm-256color", true, true),
+      ("TERM=xterm COLORTERM=truecolor", true, true),
+      ("TERM=xterm-256color NO_COLOR=1", true, false),
+      ("TERM=xterm", true, false),
+      ("TERM=xterm-256color", false, false),
+    ] {
+      output = run_command("{variables} bar block", has_terminal: has_terminal).stdout
+      expect output.contains(" A ") and output.contains("\u{1b}[") == has_color
     }
   })
 }

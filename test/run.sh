@@ -24,6 +24,14 @@ expect_fewest 2 wide twelve
 rectangle 5 5 > five
 expect_fewest 4 three-and-four five
 
+# Output that's lost doesn't pass for an answer.
+if [ -w /dev/full ]; then
+  code=0
+  "$PROGRAM" wide twelve > /dev/full 2> error || code=$?
+  [ "$code" = 3 ] || { echo "a full disk gave exit code $code"; exit 1; }
+  grep -q "the output is incomplete" error
+fi
+
 # The number of cores makes no difference to either search, but the seed does.
 shapes=$(dirname "$0")/../shapes
 STET_CORES=1 "$PROGRAM" "$shapes/teapot.txt" "$shapes/cat.txt" --effort 5 > one-core
