@@ -5,6 +5,14 @@
   whose smallest piece is largest.
 - SPEC.md gives no figure for the minimum size. It's 1 unless the user asks for more, so that every
   pair of silhouettes has a cut.
+- Should the runners-up be the next best that exist? The search keeps the best way to share out the
+  squares for each choice of moves, and skips others that are no better. So `###/###/..#/.##` and
+  `.###/.###/###` with `-m 2 --one-sided` show cuts of 5+4, 7+2 and 7+2, though there's a second 5+4.
+  Listing them all would fill the page with cuts that differ by a square or two.
+- Should a puzzle that's too large be refused? SPEC.md gives no limit, so none is, and a few thousand
+  thin or scattered squares can use up the machine's memory.
+- What should happen to a picture that's wider than the terminal? It's printed whole, so over 19
+  squares across, its lines wrap at 80 columns.
 
 ## Rules that must always hold
 1. My pieces fill the first silhouette exactly, with no gaps or overlaps, and the very same pieces
@@ -20,7 +28,9 @@
 - A piece is described as flipped only if no turn would put it in its place.
 - With a minimum size of 1, a cut is always found, however low the effort.
 - The count of overlays measures work, and weights cheap and costly steps to do so. A run stops early
-  if it has tried everything, and on a very large puzzle it may go past `--effort`.
+  if it has tried every choice of moves, or can't better the cuts that it has. On a very large puzzle
+  it may go past `--effort`.
+- A cut from the local search may have two pieces that could be joined into one.
 - The two arrangements go side by side if they fit the terminal, or 100 columns in a pipe. Otherwise
   the first goes above the second.
 - Pieces are named A to Z and then AA, AB and so on, from the largest down.

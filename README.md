@@ -49,10 +49,11 @@ On a terminal with 256 colors, the pieces are colored, unless `NO_COLOR` is set.
 | `-m`, `--min-size N` | Every piece has at least N squares. The default is 1. |
 | `--one-sided` | No piece is flipped over. |
 | `-n`, `--show N` | Draws up to N different cuts, all with the fewest pieces found. The default is 3. |
-| `-e`, `--effort N` | Tries about N million overlays. On four cores, the default takes a second or two, or some ten seconds over 255 squares. |
+| `-e`, `--effort N` | Tries about N million overlays. On four cores, the default usually takes a second or two, or some ten seconds over 255 squares. Thin or scattered silhouettes can take twenty. |
 | `--seed N` | Tries a different search. The same arguments always give the same cuts. |
 
-It exits with 0 if it found a cut, 1 if it didn't, 2 for bad input, and 3 if the output was lost.
+It exits with 0 if it found a cut, 1 if it didn't, 2 for bad input, and 3 if its answer couldn't be
+written.
 
 ## How it searches
 A bitboard holds both silhouettes. Each shift, turn and flip lays one over the other, and a piece has
@@ -66,7 +67,10 @@ to lie in a connected part of such an overlay (src/overlays.stet).
    cuts are as valid, but there may be better ones.
 
 The last line of the output says which it was. It's at its best up to about 200 squares. There's no
-limit, but time and memory grow quickly: 4,000 squares take 25 seconds and 450 MB.
+limit, but time and memory grow quickly: 4,000 squares take 25 seconds and 450 MB if both silhouettes
+are compact. Thin or scattered ones take far more, whatever the effort. A checkerboard of 800 squares
+and a box take 2.4 GB, and two lines of 3,000, one of them bent, take over 9 GB. Empty space counts
+too: four squares in a box of 10,000 by 10,000 take 30 seconds and 800 MB.
 
 ## How fast it is
 The search is there twice. The plain one, in src/, takes any puzzle. The one in src/fast/ makes the
@@ -91,17 +95,21 @@ overlays each. On four cores:
 - When it says "No cut has fewer than N" or "Any cut needs at least N", no cut of fewer pieces keeps
   to your options. When it says "There is no cut", none does. That holds for both searches, whatever
   the effort and the seed.
-- A drawing is read as just the squares that were drawn, less its margin. It's only refused if it has
-  no square, or has a stray symbol where the message says.
+- "No cut has fewer than N" is only said when the first cut that's drawn has N pieces. It only says
+  that there's no cut, or that it found none, when it draws none.
+- A drawing is read as just the squares that were drawn, less its margin. It's only refused if it can't
+  be read, has no square, or has a stray symbol. A pair is only refused if the areas differ, or the
+  effort is too large to count.
 - The puzzle that's solved is the one in your two files, with your minimum size and your material.
 - The pictures show the cut that was checked. A square has a piece's letter just if it's in that
   piece, and an edge has a line just if it's on a piece's border. No two pieces have the same name,
-  and the list gives each one's true size, flip and turn. Nothing but the cuts and the last line goes
-  to the output.
+  and the list gives each one's true size, flip and turn. Nothing but the cuts and the last line, or
+  the help, goes to the output.
+- Once the options are read, it exits with 0 only if it drew a cut, and with 1 only if it drew none.
 - A move keeps a piece's shape, and only a flip makes a mirror image of it.
 
-The claims to read are on `run` in src/main.stet, on `solve`, `report` and `Shape.parse`, and in
-src/page.stet. What counts as a cut is in src/cut.stet.
+The claims to read are in src/main.stet and src/page.stet, and on `solve`, `report`, `verdict` and
+`Shape.parse`. What counts as a cut is in src/cut.stet.
 
 **Checked on every run.** A cut is drawn only after a check, which is proved to pass it only if:
 - the pieces fill the first silhouette, and after their moves the second, with no gap or overlap
@@ -129,7 +137,8 @@ allows. A search that gave up at once would meet them.
 - That the fast search prints just what the plain one does, with the same cuts and count of overlays.
   They're compared part by part and as a whole, on compact, scattered and long silhouettes.
 - The local search, how cuts are ranked, and which count as the same.
-- Putting the proved verdict into the last line's words.
+- That the effort limits the time. test/pace.py tries puzzles whose cuts are found over and over.
+- Putting the proved verdict into the last line's words, and a stray symbol's place into its message.
 - Reading the options, splitting a file into lines, and finding a terminal's width and colors.
 - That the pictures look as src/page.stet means them to: test/pictures.py reads the cuts back from
-  them, and checks the pieces again.
+  them, and checks the pieces again. The colors and the gap between the pictures are only tested too.

@@ -35,8 +35,8 @@ pub fn sweeper_for<B: Bitboard>(overlays: Overlays<B>) -> Sweeper {
   Sweeper { choices, openings: if in_first.size <= in_second.size { in_first } else { in_second } }
 }
 
-// Offers the podium the cuts that have just this many pieces. Returns true if it missed none that
-// would have won, and false if the budget ran out.
+// Offers the podium the best cut of just this many pieces for each choice of moves. Returns true if
+// it missed none that would have come first, and false if the budget ran out.
 //
 // Each opening is a job with an equal share of the budget, so the outcome
 // doesn't depend on the number of cores. Jobs that need more start again with what the others left.
