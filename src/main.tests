@@ -1,6 +1,9 @@
 // These tests run the real main on a simulated machine.
 import server/scenarios { CommandResult, run_command }
 
+const house: [u8] = embed "../shapes/batch/house-100.txt"
+const dog: [u8] = embed "../shapes/batch/dog-100.txt"
+
 fn with_tool(scene: fn()) {
   files = [
     ("bar", "####\n"),
@@ -54,6 +57,18 @@ test "--show limits how many cuts are drawn" with scenarios {
   with_tool(() => {
     expect run_command("s z --one-sided").stdout.count("Cut ") == 2
     expect run_command("s z --one-sided --show 1").stdout.count("Cut ") == 1
+  })
+}
+
+test "two pieces that could be one are drawn as one" with scenarios {
+  set_time_limit(120s)
+  scenarios.run(main, autostart: false, files: [("house", house), ("dog", dog)], () => {
+    // The search ends with 12 pieces, of which those with 14 and 7 squares could be one.
+    output = run_command("house dog -m 3 -e 1 --seed 11").stdout
+    expect output.lines()[0] == "Cut 1: 11 pieces" and output.contains(" A  21 squares")
+    expect output.ends_with(
+      "at least 4 pieces, and more --effort may find one with fewer than 11.\n"
+    )
   })
 }
 
