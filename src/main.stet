@@ -7,6 +7,7 @@ import system
 import terminal
 import ./cut { MinSize, Puzzle }
 import ./draw { Style }
+import ./join { has_needless_pair }
 import ./report { report, verdict }
 import ./shape { Shape }
 import ./solve { Positive, Settings, solve }
@@ -93,6 +94,11 @@ fn run(options: Options) -> Bool {
   // What its last line says about the number of pieces is true, and fits the cuts above it.
   claim every solve(asked, _) returned found {
     verdict(asked, found).is_true_of(asked) and verdict(asked, found).agrees_with(found.cuts)
+  }
+
+  // No cut in it has two pieces that could be one.
+  claim every solve(_, _) returned found {
+    every cut in found.cuts { not has_needless_pair(cut) }
   }
 
   claim if succeeds {

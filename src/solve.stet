@@ -6,6 +6,7 @@ import ./budget { Budget }
 import ./cut { Cut, Puzzle }
 import ./exhaustive
 import ./fast/solve as fast
+import ./join { has_needless_pair }
 import ./overlays
 import ./podium
 
@@ -19,6 +20,7 @@ pub data Outcome { cuts: List<Cut>, at_least: Int, overlays_tried: Int }
 pub fn solve(puzzle: Puzzle, settings: Settings) -> Outcome {
   claim takes_at_least(puzzle, result.at_least)
   claim every cut in result.cuts { cut.puzzle == puzzle and cut.pieces.size >= result.at_least }
+  claim every cut in result.cuts { not has_needless_pair(cut) }
 
   outcome = fast.solve(puzzle, settings) else plain_solve(puzzle, settings)
 

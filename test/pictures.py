@@ -1,12 +1,14 @@
 #!/usr/bin/env python3
 """Reads the cuts back from the pictures that the built program draws, as a puzzle maker would, and
 checks them against the rules."""
+import itertools
 import os
+import random
 import re
 import subprocess
 from pathlib import Path
 
-from puzzles import TOP, in_corner, read_shape
+from puzzles import TOP, beside, connected_shape, drawing, in_corner, read_shape
 
 SHAPES = TOP / "shapes"
 TURNS = ["not turned", "turned a quarter clockwise", "turned halfway round",
@@ -45,7 +47,16 @@ def is_connected(squares):
     return not left
 
 
+def kind_of(piece, is_one_sided):
+    """This is the same for two pieces just if one can be laid on the other."""
+    ways = [piece] if is_one_sided else [piece, {(-x, y) for x, y in piece}]
+    for at in range(3 * len(ways)):
+        ways.append({(-y, x) for x, y in ways[at]})
+    return min(tuple(sorted(in_corner(way))) for way in ways)
+
+
 def check_cut(text, first, second, min_size, is_one_sided):
+    """Returns the kinds of its pieces."""
     heading, *lines = text.splitlines()
     width, height = picture_size(first)
     is_side_by_side = width + GUTTER + picture_size(second)[0] <= 100
@@ -54,7 +65,7 @@ def check_cut(text, first, second, min_size, is_one_sided):
                          else lines[height:], second)
     legend = re.findall(r"^ ?([A-Z]+) +([\d,]+) squares?, (flipped left to right)?(?:, then )?(.*)$",
                         text, re.MULTILINE)
-    assert heading.endswith(f": {len(before)} pieces")
+    assert heading.endswith(f": {len(before)} piece{'s' * (len(before) > 1)}")
     assert sorted(before) == sorted(after) == sorted(name for name, *_ in legend)
     for name, size, flipped, turn in legend:
         piece = before[name]
@@ -65,21 +76,47 @@ def check_cut(text, first, second, min_size, is_one_sided):
         for _ in range(TURNS.index(turn or "not turned")):
             piece = {(-y, x) for x, y in piece}
         assert in_corner(piece) == in_corner(after[name])
-    return len(before)
+    for a, b in itertools.combinations(before, 2):
+        if any(other in before[b] for square in before[a] for other in beside(square)):
+            together = [kind_of(laid[a] | laid[b], is_one_sided) for laid in (before, after)]
+            assert together[0] != together[1], f"{a} and {b} could be one in\n{text}"
+    return tuple(sorted(kind_of(piece, is_one_sided) for piece in before.values()))
 
 
-def check(first, second, effort, most_pieces, min_size=1, is_one_sided=False):
-    command = [os.environ["PROGRAM"], first, second, f"--effort={effort}", f"--min-size={min_size}"]
+def check(first, second, effort, most_pieces, min_size=1, is_one_sided=False, seed=0):
+    command = [os.environ["PROGRAM"], first, second, f"--effort={effort}", f"--min-size={min_size}",
+               f"--seed={seed}"]
     output = subprocess.check_output(command + ["--one-sided"] * is_one_sided, encoding="utf-8")
-    *cuts, _verdict = output.split("\n\n")
-    assert cuts, output
-    for cut in cuts:
-        count = check_cut(cut, read_shape(first), read_shape(second), min_size, is_one_sided)
-        assert count <= most_pieces, output
+    *texts, verdict = output.split("\n\n")
+    cuts = [check_cut(text, read_shape(first), read_shape(second), min_size, is_one_sided)
+            for text in texts]
+
+    # The cuts differ, have the number of pieces that the last line gives, and come best first.
+    assert 1 <= len(cuts) == len(set(cuts)) <= 3, output
+    found = 1 if "same shape" in verdict else int(re.search(r"fewer than (\d+)", verdict)[1])
+    assert all(len(cut) == found <= most_pieces for cut in cuts), output
+    smallest = [min(map(len, cut)) for cut in cuts]
+    assert smallest == sorted(smallest, reverse=True), output
+
+
+def check_random_pair(seed):
+    """Low effort leaves the local search's cuts rough."""
+    rng = random.Random(seed)
+    first, second = connected_shape(rng, rng.randint(60, 160)), set()
+    while len(second) != len(first):
+        second = connected_shape(rng, len(first))
+    Path("first").write_text(drawing(first))
+    Path("second").write_text(drawing(second))
+    check("first", "second", 1, most_pieces=len(first), is_one_sided=rng.random() < 0.5, seed=seed)
 
 
 check(SHAPES / "teapot.txt", SHAPES / "cat.txt", 20, most_pieces=6, min_size=4)
 check(SHAPES / "teapot.txt", SHAPES / "cat.txt", 20, most_pieces=7, min_size=3, is_one_sided=True)
+check(SHAPES / "batch/teapot-250.txt", SHAPES / "batch/whale-250.txt", 20, most_pieces=17,
+      min_size=3, seed=7)
+
+for seed in range(400):
+    check_random_pair(seed)
 
 # A diamond and a square of 841 squares each, which are too large for a fixed bitboard.
 Path("diamond").write_text("".join(" " * abs(y) + "#" * (41 - 2 * abs(y)) + "\n"
