@@ -22,6 +22,8 @@
 4. If my material is one-sided, no piece has to be turned over.
 5. I'm never told that a cut has the fewest pieces, or that there's no cut, unless that's so.
 6. The pictures show the cut that was found, and I can tell each piece from its neighbors.
+7. I'm never shown a cut in which two pieces could be one: they share an edge in the first silhouette,
+   and one move that my material allows lays them both on their two places in the second.
 
 ## Other rules
 - Two cuts count as one if they make the same set of pieces, however those are arranged.
@@ -30,7 +32,8 @@
 - The count of overlays measures work, and weights cheap and costly steps to do so. A run stops early
   if it has tried every choice of moves, or can't better the cuts that it has. On a very large puzzle
   it may go past `--effort`.
-- A cut from the local search may have two pieces that could be joined into one.
+- Pieces that could be one are joined when the search is over, which isn't counted as overlays. A cut
+  that then has more pieces than another, or the same pieces, isn't drawn.
 - The two arrangements go side by side if they fit the terminal, or 100 columns in a pipe. Otherwise
   the first goes above the second.
 - Pieces are named A to Z and then AA, AB and so on, from the largest down.

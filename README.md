@@ -64,7 +64,8 @@ to lie in a connected part of such an overlay (src/overlays.stet).
    squares by matching and backtracking (src/assign.stet). This is what shows that fewer pieces
    can't work. At 60 squares it gets to about four pieces.
 2. If that doesn't finish in half of the effort, a local search has the rest (src/anneal.stet). Its
-   cuts are as valid, but there may be better ones.
+   cuts are as valid, but there may be better ones. At the end, any two pieces that could be one are
+   joined (src/join.stet), and the cuts are ranked again.
 
 The last line of the output says which it was. It's at its best up to about 200 squares. There's no
 limit, but time and memory grow quickly: 4,000 squares take 25 seconds and 450 MB if both silhouettes
@@ -97,6 +98,10 @@ overlays each. On four cores:
   the effort and the seed.
 - "No cut has fewer than N" is only said when the first cut that's drawn has N pieces. It only says
   that there's no cut, or that it found none, when it draws none.
+- No cut that's drawn has two pieces that could be one: that share an edge in the first silhouette,
+  and can be moved together onto their two places in the second, without a flip if it's one-sided.
+- The cuts that are drawn all have the same number of pieces, and come in order of their smallest
+  piece, from the largest down.
 - A drawing is read as just the squares that were drawn, less its margin. It's only refused if it can't
   be read, has no square, or has a stray symbol. A pair is only refused if the areas differ, or the
   effort is too large to count.
@@ -109,7 +114,7 @@ overlays each. On four cores:
 - A move keeps a piece's shape, and only a flip makes a mirror image of it.
 
 The claims to read are in src/main.stet and src/page.stet, and on `solve`, `report`, `verdict` and
-`Shape.parse`. What counts as a cut is in src/cut.stet.
+`Shape.parse`. What counts as a cut is in src/cut.stet, and as a needless pair in src/join.stet.
 
 **Checked on every run.** A cut is drawn only after a check, which is proved to pass it only if:
 - the pieces fill the first silhouette, and after their moves the second, with no gap or overlap
@@ -136,7 +141,8 @@ allows. A search that gave up at once would meet them.
   Both check the last line of the built program, and slow/verdicts.py runs them for longer.
 - That the fast search prints just what the plain one does, with the same cuts and count of overlays.
   They're compared part by part and as a whole, on compact, scattered and long silhouettes.
-- The local search, how cuts are ranked, and which count as the same.
+- The local search, which of the cuts that were found are kept, and which count as the same. That
+  joining leaves a cut alone if it has no such pair.
 - That the effort limits the time. test/pace.py tries puzzles whose cuts are found over and over.
 - Putting the proved verdict into the last line's words, and a stray symbol's place into its message.
 - Reading the options, splitting a file into lines, and finding a terminal's width and colors.

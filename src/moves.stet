@@ -137,11 +137,75 @@ pub fn Orientation.shape_of(self, squares: [Square]) -> Shape {
 
 // Finds a move that lays one set of squares on another. It flips or turns them only if it must.
 pub fn simplest_move(from: [Square], to: [Square]) -> Move? {
-  wanted = Shape.of(to)
-  orientation = try orientations(false).first_where(way => way.shape_of(from) == wanted)
-  start = try from.map(square => orientation.apply(square)).min_by(square => (square.y, square.x))
-  end = try to.min_by(square => (square.y, square.x))
-  Move { orientation, right: end.x - start.x, down: end.y - start.y }
+  claim every motion: Motion {
+    if motion.lays(places(from), places(to)) {
+      result is some(move) and (motion.way.is_flipped or not move.orientation.is_flipped)
+    }
+  }
+
+  for way in orientations(false) {
+    if way.move_onto(from, to) is some(move) { return move }
+  }
+
+  none
+}
+
+// Only one shift can work: the one that brings together the first squares in reading order.
+fn Orientation.move_onto(self, from: [Square], to: [Square]) -> Move? {
+  claim if result is some(move) { move.orientation == self }
+  claim every motion: Motion {
+    if motion.way == self and motion.lays(places(from), places(to)) { result is not none }
+  }
+
+  start = first_of(from.map(square => @apply(square)))
+  end = first_of(to)
+  move = Move { orientation: self, right: end.x - start.x, down: end.y - start.y }
+  moved = from.map(square => move.apply(square))
+  prove every motion: Motion {
+    if motion.way == self and motion.lays(places(from), places(to)) {
+      (every square in moved { to.has(square) }) and (every square in to { moved.has(square) })
+    }
+  } by {
+    first_goes_to_first(motion, from, to, start, end)
+    prove motion == move.motion()
+    prove every square in moved { to.has(square) } by { prove places(to).has(square.place()) }
+    prove every square in to { moved.has(square) } by {
+      prove places(from).has(motion.inverse().carry(square.place()))
+    }
+  }
+
+  if Set.of(moved) == Set.of(to) { move } else { none }
+}
+
+fn first_of(squares: [Square]) -> Square {
+  claim is_first(result.place(), places(squares))
+
+  squares.min_by(square => (square.y, square.x)) else panic("a piece has a square")
+}
+
+spec fn is_first(first: Place, among: [Place]) -> Bool {
+  among.has(first) and every at in among { first.y < at.y or (first.y == at.y and first.x <= at.x) }
+}
+
+proof fn first_goes_to_first(
+  motion: Motion,
+  from: [Square],
+  to: [Square],
+  start: Square,
+  end: Square,
+) {
+  spec turned = places(from).map(at => motion.way.carry(at))
+
+  require motion.lays(places(from), places(to))
+  require is_first(start.place(), turned), is_first(end.place(), places(to))
+
+  claim motion.shift == Place { x: end.x - start.x, y: end.y - start.y }
+
+  source = places(from).first_where(at => motion.way.carry(at) == start.place()) else start.place()
+  prove places(to).has(motion.carry(source))
+  back = motion.inverse().carry(end.place())
+  prove places(from).has(back)
+  prove turned.has(motion.way.carry(back))
 }
 
 // Returns the orientation that puts a piece back. Every flipped one is its own inverse.

@@ -84,6 +84,42 @@ pub fn Podium.cuts<B: Bitboard>(self, puzzle: Puzzle) -> List<Cut> {
   })
 }
 
+// Ranks finished cuts as a podium would, for when their pieces have changed. Ties keep their order.
+pub fn ranked(cuts: [Cut]) -> List<Cut> {
+  claim every cut in result { cuts.has(cut) }
+  claim are_best_first(result)
+
+  fewest = cuts.map(cut => cut.pieces.size).min()
+  var kept = List<Cut>(), seen = Set<List<Kind>>()
+  for cut in cuts {
+    kinds = cut.pieces.map(piece => kind_of(piece.squares, cut.puzzle.is_one_sided)).sorted()
+    if cut.pieces.size == fewest and not seen.has(kinds) {
+      seen.add(kinds)
+      kept.push(cut)
+    }
+  }
+
+  kept.sorted_by(cut => -smallest_piece(cut))
+}
+
+// They all have the same number of pieces, and none has a larger smallest piece than one before it.
+pub spec fn are_best_first(cuts: [Cut]) -> Bool {
+  every j in 0..cuts.size {
+    every i in 0..j {
+      cuts[i].pieces.size == cuts[j].pieces.size and every piece in cuts[i].pieces {
+        any other in cuts[j].pieces { other.squares.size <= piece.squares.size }
+      }
+    }
+  }
+}
+
+fn smallest_piece(cut: Cut) -> Size {
+  claim every piece in cut.pieces { result <= piece.squares.size }
+  claim any piece in cut.pieces { result == piece.squares.size }
+
+  cut.pieces.map(piece => piece.squares.size).min() else panic("a cut has a piece")
+}
+
 pub fn smallest_size<B: Bitboard>(pieces: [B]) -> Int {
   pieces.map(piece => piece.count() / 2).min() else panic("a cut has a piece")
 }

@@ -1,5 +1,5 @@
 import ./bitboard { Fixed }
-import ./helpers { puzzle_of }
+import ./helpers { piece_of, puzzle_of }
 import ./overlays
 
 // Offers cuts of a bar of 8 into itself, and returns the sizes of the pieces in those that are
@@ -37,6 +37,27 @@ test "the same pieces in another order aren't another cut" {
 
 test "a cut with a piece that's too small takes no place" {
   expect kept([[3, 3, 2], [1, 7]], 3, min_size: 2) == [[3, 3, 2]]
+}
+
+// Ranks cuts of a bar of 8 into itself, and returns the sizes of their pieces.
+fn ranked_sizes(offers: [List<Int>]) -> List<List<Int>> {
+  cuts = offers.map(sizes => {
+    pieces = List.filled_by(sizes.size, at => {
+      piece_of(List.filled_by(sizes[at], x => (sizes[..at].sum() + x, 0)))
+    })
+
+    Cut.of(puzzle_of("########", "########"), pieces) else panic("the cut is valid")
+  })
+
+  ranked(cuts).map(cut => cut.pieces.map(piece => piece.squares.size))
+}
+
+test "finished cuts are ranked by the same rules, and ties keep their order" {
+  expect ranked_sizes([]) == []
+  expect ranked_sizes([[3, 3, 2], [7, 1], [4, 2, 2]]) == [[7, 1]]
+  expect ranked_sizes([[7, 1], [5, 3], [6, 2], [3, 5], [4, 4]]) == [[4, 4], [5, 3], [6, 2], [7, 1]]
+  expect ranked_sizes([[6, 1, 1], [4, 2, 2], [4, 3, 1], [3, 3, 2]])
+    == [[4, 2, 2], [3, 3, 2], [6, 1, 1], [4, 3, 1]]
 }
 
 test "a piece and its mirror image differ only if the material is one-sided" {

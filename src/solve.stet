@@ -6,7 +6,7 @@ import ./budget { Budget }
 import ./cut { Cut, Puzzle }
 import ./exhaustive
 import ./fast/solve as fast
-import ./join { has_needless_pair }
+import ./join { has_needless_pair, join_pairs }
 import ./overlays
 import ./podium
 
@@ -21,8 +21,12 @@ pub fn solve(puzzle: Puzzle, settings: Settings) -> Outcome {
   claim takes_at_least(puzzle, result.at_least)
   claim every cut in result.cuts { cut.puzzle == puzzle and cut.pieces.size >= result.at_least }
   claim every cut in result.cuts { not has_needless_pair(cut) }
+  claim podium.are_best_first(result.cuts)
 
-  outcome = fast.solve(puzzle, settings) else plain_solve(puzzle, settings)
+  found = fast.solve(puzzle, settings) else plain_solve(puzzle, settings)
+
+  // The local search can leave two pieces that could be one.
+  outcome = Outcome { ..found, cuts: podium.ranked(found.cuts.map(cut => join_pairs(cut))) }
 
   // The cuts may come from the local search, which isn't proved.
   is_consistent =
