@@ -3,6 +3,7 @@ import server/scenarios { CommandResult, run_command }
 
 const house: [u8] = embed "../shapes/batch/house-100.txt"
 const dog: [u8] = embed "../shapes/batch/dog-100.txt"
+const fish: Str = embed "../shapes/batch/fish-120.txt"
 
 fn with_tool(scene: fn()) {
   files = [
@@ -15,6 +16,7 @@ fn with_tool(scene: fn()) {
     ("bar-9", "#########\n"),
     ("bar-10", "##########\n"),
     ("bar-12", "############\n"),
+    ("fish", fish),
   ]
   scenarios.run(main, autostart: false, files: files.map(x => (x.0, x.1.bytes)), scene)
 }
@@ -108,6 +110,14 @@ test "the pictures are laid out for the terminal, or for 100 columns in a pipe" 
     expect not is_side_by_side(run_command("bar-10 bar-10", has_terminal: true).stdout)
     expect is_side_by_side(run_command("bar-10 bar-10").stdout)
     expect not is_side_by_side(run_command("bar-12 bar-12").stdout)
+  })
+}
+
+test "a picture that would wrap on the terminal is drawn narrower" with scenarios {
+  with_tool(() => {
+    // The fish is 20 squares across.
+    lines = run_command("fish fish", has_terminal: true).stdout.lines().map(line => "{line}")
+    expect lines.filter(line => line.contains("│")).map(line => line.char_count()).max() == 61
   })
 }
 
