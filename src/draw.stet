@@ -97,7 +97,8 @@ fn describe(orientation: Orientation) -> Text {
 
 fn Picture.new(shape: Shape, pieces: [List<Square>], style: Style) -> Picture {
   spec laid = pieces.map(piece => places(piece))
-  claim result.shown == page.arrangement(shape, laid, style)
+  spec inside = max(3, page.name(pieces.size).size)
+  claim result.shown == page.arrangement(shape, laid, inside, style)
 
   var owners = Map<Square, Int>()
   for index, squares in pieces {
@@ -124,7 +125,7 @@ fn Picture.new(shape: Shape, pieces: [List<Square>], style: Style) -> Picture {
     owners,
     inside: max(3, name_of(pieces.size).size),
     has_color: style.has_color,
-    shown: proof_only(page.arrangement(shape, laid, style)),
+    shown: proof_only(page.arrangement(shape, laid, inside, style)),
   }
 }
 

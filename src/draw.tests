@@ -1,4 +1,4 @@
-import ./helpers { piece_of, puzzle_of }
+import ./helpers { piece_of, puzzle_of, random_puzzle }
 
 fn bar_to_block() -> Cut {
   halves = [piece_of([(0, 0), (1, 0)], turns: 1), piece_of([(2, 0), (3, 0)], 1, 3, 1, true)]
@@ -21,6 +21,33 @@ test "the arrangements are side by side if they fit" {
 test "on a narrow screen, one goes above the other" {
   lines = draw(bar_to_block(), Style { columns: 31, has_color: false }).lines().map(l => "{l}")
   expect lines[2..5] == ["└───────┴───────┘", "┌───┬───┐", "│ A │ B │"]
+}
+
+type Area = Int where 1 <= it <= 40
+type Columns = Int where 1 <= it <= 90
+
+fn cut_into_squares(puzzle: cut.Puzzle) -> Cut {
+  pieces = List.filled_by(puzzle.first.area(), at => {
+    (from, to) = (puzzle.first.squares[at], puzzle.second.squares[at])
+    piece_of([(from.x, from.y)], to.x - from.x, to.y - from.y)
+  })
+
+  Cut.of(puzzle, pieces) else panic("the cut is valid")
+}
+
+test "no picture is wider than the page, unless it's as narrow as its names allow" (
+  seed: Int,
+  area: Area,
+  columns: Columns,
+) {
+  puzzle = random_puzzle(seed, area, 1, false)
+  drawing = draw(cut_into_squares(puzzle), Style { columns, has_color: false })
+  lines = drawing.lines()
+  narrowest = max(puzzle.first.width, puzzle.second.width) * (if area > 26 { 3 } else { 2 }) + 1
+  for line in lines[..lines.size - area] { expect line.char_count() <= max(columns, narrowest) }
+
+  // The list of pieces is the same at any width.
+  expect lines[lines.size - area] == " A  1 square, not turned"
 }
 
 test "a hole is outlined and left empty" {

@@ -8,6 +8,7 @@ import terminal
 import ./cut { MinSize, Puzzle }
 import ./draw { Style }
 import ./join { has_needless_pair }
+import ./page
 import ./report { report, verdict }
 import ./shape { Shape }
 import ./solve { Positive, Settings, solve }
@@ -88,6 +89,15 @@ fn run(options: Options) -> Bool {
   claim if succeeds {
     any solve(asked, _) returned found {
       any output_style() returned style { io.printed() == report(asked, found, style) }
+    }
+  }
+
+  // The user is told, once, just if a picture is wider than the page.
+  claim io.print_error.calls.size <= 1
+  claim every solve(_, _) returned found {
+    every output_style() returned style {
+      (io.print_error called)
+        == any cut in found.cuts { page.columns_needed(cut, style) > style.columns }
     }
   }
 

@@ -14,22 +14,54 @@ pub spec data Arrangement {
   has_color: Bool,
 }
 
-pub spec fn arrangement(shape: Shape, pieces: [List<Place>], style: Style) -> Arrangement {
+pub spec fn arrangement(
+  shape: Shape,
+  pieces: [List<Place>],
+  inside: Int,
+  style: Style,
+) -> Arrangement {
   Arrangement {
     pieces,
     width: shape.width,
     height: shape.height,
-    inside: max(3, name(pieces.size).size),
+    inside,
     has_color: style.has_color,
   }
 }
 
+// A square has the most of 3, 2 or 1 columns with which both pictures fit, but has room for any
+// name.
+pub spec fn square_width(cut: Cut, style: Style) -> Int {
+  wanted = if both_fit(cut, 3, style) { 3 } else if both_fit(cut, 2, style) { 2 } else { 1 }
+  max(wanted, name(cut.pieces.size - 1).size)
+}
+
+spec fn both_fit(cut: Cut, inside: Int, style: Style) -> Bool {
+  cut.puzzle.first.width * (inside + 1) + 1 <= style.columns
+    and cut.puzzle.second.width * (inside + 1) + 1 <= style.columns
+}
+
+// The width of the wider picture, as it's drawn.
+pub spec fn columns_needed(cut: Cut, style: Style) -> Int {
+  max(before(cut, style).columns(), after(cut, style).columns())
+}
+
 pub spec fn before(cut: Cut, style: Style) -> Arrangement {
-  arrangement(cut.puzzle.first, cut.pieces.map(piece => places(piece.squares)), style)
+  arrangement(
+    cut.puzzle.first,
+    cut.pieces.map(piece => places(piece.squares)),
+    square_width(cut, style),
+    style,
+  )
 }
 
 pub spec fn after(cut: Cut, style: Style) -> Arrangement {
-  arrangement(cut.puzzle.second, cut.pieces.map(piece => piece.moved_places()), style)
+  arrangement(
+    cut.puzzle.second,
+    cut.pieces.map(piece => piece.moved_places()),
+    square_width(cut, style),
+    style,
+  )
 }
 
 pub spec fn of_cuts(cuts: [Cut], style: Style) -> [u8] {
@@ -71,7 +103,7 @@ pub spec fn Arrangement.legend_line(self, at: Int, piece: Piece) -> [u8] {
   opaque
 
   size = piece.squares.size
-  @label(at)
+  @painted(at, centered(name(at), max(3, @inside)))
     + " "
     + decimal_with_commas(size)
     + " "
@@ -227,7 +259,13 @@ pub proof fn names_fit(cut: Cut, style: Style, piece: Int) {
   spec inside = before(cut, style).inside
   claim centered(name(piece), inside).size == inside == after(cut, style).inside
 
-  names_differ(piece, cut.pieces.size)
+  if piece < cut.pieces.size - 1 { names_differ(piece, cut.pieces.size - 1) }
+}
+
+// A picture is only wider than the page if no size of square that has room for the names would fit.
+pub proof fn fits_if_it_can(cut: Cut, style: Style, inside: Int) {
+  require inside >= 1, inside >= name(cut.pieces.size - 1).size, both_fit(cut, inside, style)
+  claim columns_needed(cut, style) <= style.columns
 }
 
 // A move orients a piece as its words say: it mirrors it first, and then turns it clockwise.
