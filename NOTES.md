@@ -11,8 +11,6 @@
   Listing them all would fill the page with cuts that differ by a square or two.
 - Should a puzzle that's too large be refused? SPEC.md gives no limit, so none is, and a few thousand
   thin or scattered squares can use up the machine's memory.
-- What should happen to a picture that's wider than the terminal? It's printed whole, so over 19
-  squares across, its lines wrap at 80 columns.
 
 ## Rules that must always hold
 1. My pieces fill the first silhouette exactly, with no gaps or overlaps, and the very same pieces
@@ -21,7 +19,8 @@
 3. No piece is smaller than the size that I asked for.
 4. If my material is one-sided, no piece has to be turned over.
 5. I'm never told that a cut has the fewest pieces, or that there's no cut, unless that's so.
-6. The pictures show the cut that was found, and I can tell each piece from its neighbors.
+6. The pictures show the cut that was found at every width, and I can tell each piece from its
+   neighbors. None is wider than the page unless I'm told so.
 7. I'm never shown a cut in which two pieces could be one: they share an edge in the first silhouette,
    and one move that my material allows lays them both on their two places in the second.
 
@@ -34,6 +33,10 @@
   it may go past `--effort`.
 - Pieces that could be one are joined when the search is over, which isn't counted as overlays. A cut
   that then has more pieces than another, or the same pieces, isn't drawn.
-- The two arrangements go side by side if they fit the terminal, or 100 columns in a pipe. Otherwise
-  the first goes above the second.
+- The two arrangements go side by side if they fit the page. Otherwise the first goes above the
+  second. Squares are never narrowed just to put them side by side.
+- In a square of 2 columns, a name of one letter stands on the left.
+- Only the pictures are fitted to the page. The list of pieces and the last line may be wider.
+- The warning that the pictures don't fit comes before them, and its number has no commas, so that it
+  can be given to `--width`.
 - Pieces are named A to Z and then AA, AB and so on, from the largest down.

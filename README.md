@@ -51,6 +51,11 @@ On a terminal with 256 colors, the pieces are colored, unless `NO_COLOR` is set.
 | `-n`, `--show N` | Draws up to N different cuts, all with the fewest pieces found. The default is 3. |
 | `-e`, `--effort N` | Tries about N million overlays. On four cores, the default usually takes a second or two, or some ten seconds over 255 squares. Thin or scattered silhouettes can take twenty. |
 | `--seed N` | Tries a different search. The same arguments always give the same cuts. |
+| `--width N` | The page has N columns. The default is the terminal's width, or else 100. |
+
+A square is 3 columns wide between its outlines. If the wider picture doesn't fit the page, both get
+squares of 2 columns, or else of 1, but never too few for the longest name. If that's still too wide,
+they're drawn whole, and standard error says `dissect: the pictures need N columns`.
 
 It exits with 0 if it found a cut, 1 if it didn't, 2 for bad input, and 3 if its answer couldn't be
 written.
@@ -106,10 +111,12 @@ overlays each. On four cores:
   be read, has no square, or has a stray symbol. A pair is only refused if the areas differ, or the
   effort is too large to count.
 - The puzzle that's solved is the one in your two files, with your minimum size and your material.
-- The pictures show the cut that was checked. A square has a piece's letter just if it's in that
-  piece, and an edge has a line just if it's on a piece's border. No two pieces have the same name,
-  and the list gives each one's true size, flip and turn. Nothing but the cuts and the last line, or
-  the help, goes to the output.
+- The pictures show the cut that was checked, at every width. A square has a piece's letter just if
+  it's in that piece, and an edge has a line just if it's on a piece's border. No two pieces have the
+  same name, and the list gives each one's true size, flip and turn. Nothing but the cuts and the last
+  line, or the help, goes to the output.
+- The pictures are laid out to fit the page whenever squares with room for the names can. There's one
+  warning if they don't fit, and none if they do.
 - Once the options are read, it exits with 0 only if it drew a cut, and with 1 only if it drew none.
 - A move keeps a piece's shape, and only a flip makes a mirror image of it.
 
@@ -147,4 +154,5 @@ allows. A search that gave up at once would meet them.
 - Putting the proved verdict into the last line's words, and a stray symbol's place into its message.
 - Reading the options, splitting a file into lines, and finding a terminal's width and colors.
 - That the pictures look as src/page.stet means them to: test/pictures.py reads the cuts back from
-  them, and checks the pieces again. The colors and the gap between the pictures are only tested too.
+  them at many widths, measures their lines, and checks the pieces again. The colors, the gap between
+  the pictures, and the warning's words and number are only tested too.

@@ -4,8 +4,12 @@ import ./moves { Orientation }
 import ./page { Arrangement }
 import ./shape { Shape, Square, places }
 
-// The two arrangements go side by side if they fit in this many columns.
+// `columns` is the width of the page.
 pub data Style { columns: Int, has_color: Bool }
+
+// A square has this many columns between its outlines if there's room, and so does a name in the
+// list.
+const full_width = 3
 
 pub const gutter = "      "
 pub const pastels = [217, 153, 229, 157, 183, 223, 159, 218, 193, 147, 252, 180]
@@ -22,17 +26,43 @@ type Picture {
   shown: ProofOnly<Arrangement>,
 }
   claim @shown.width == @shape.width and @shown.height == @shape.height
-  claim @shown.inside == @inside and @inside >= 3 and @shown.has_color == @has_color
+  claim @shown.inside == @inside and @inside >= 1 and @shown.has_color == @has_color
   claim every square: Square { @owners.get(square) == @shown.piece_at(square.x, square.y) }
 
 pub fn draw(cut: Cut, style: Style) -> Text {
   claim result == page.of_cut(cut, style)
 
-  first = Picture.new(cut.puzzle.first, cut.pieces.map(piece => piece.squares), style)
-  second = Picture.new(cut.puzzle.second, cut.pieces.map(piece => piece.moved_squares()), style)
+  inside = square_width(cut, style)
+  first = Picture.new(cut.puzzle.first, cut.pieces.map(piece => piece.squares), inside, style)
+  second =
+    Picture.new(cut.puzzle.second, cut.pieces.map(piece => piece.moved_squares()), inside, style)
   prove first.shown == page.before(cut, style) and second.shown == page.after(cut, style)
   text_of(lay_out(first, second, style.columns)) + text_of(first.legend(cut.pieces))
 }
+
+// The width of the wider picture, which is more than the page's if it can't be drawn any narrower.
+pub fn columns_needed(cut: Cut, style: Style) -> Int {
+  claim result == page.columns_needed(cut, style)
+
+  wider_picture(cut, square_width(cut, style))
+}
+
+fn square_width(cut: Cut, style: Style) -> Int {
+  claim result == page.square_width(cut, style)
+
+  longest_name = name_of(cut.pieces.size - 1).size
+  for inside in [full_width, 2] {
+    if wider_picture(cut, inside) <= style.columns { return max(inside, longest_name) }
+  }
+
+  longest_name
+}
+
+fn wider_picture(cut: Cut, inside: Int) -> Int {
+  max(picture_width(cut.puzzle.first, inside), picture_width(cut.puzzle.second, inside))
+}
+
+fn picture_width(shape: Shape, inside: Int) -> Int { shape.width * (inside + 1) + 1 }
 
 fn text_of(lines: [Text]) -> Text {
   claim result == page.text_of(lines)
@@ -66,7 +96,7 @@ fn Picture.legend_line(self, at: Size, piece: Piece) -> Text {
   claim result == @shown.legend_line(at, piece)
 
   size = piece.squares.size.with_noun("square", "squares")
-  "{@paint(at, @centered(name_of(at)))} {size}, {describe(piece.move.orientation)}"
+  "{@paint(at, centered(name_of(at), max(full_width, @inside)))} {size}, {describe(piece.move.orientation)}"
 }
 
 // A to Z, and then AA, AB and so on.
@@ -95,9 +125,9 @@ fn describe(orientation: Orientation) -> Text {
   }
 }
 
-fn Picture.new(shape: Shape, pieces: [List<Square>], style: Style) -> Picture {
+fn Picture.new(shape: Shape, pieces: [List<Square>], inside: Int, style: Style) -> Picture {
+  require inside >= 1
   spec laid = pieces.map(piece => places(piece))
-  spec inside = max(3, page.name(pieces.size).size)
   claim result.shown == page.arrangement(shape, laid, inside, style)
 
   var owners = Map<Square, Int>()
@@ -123,13 +153,13 @@ fn Picture.new(shape: Shape, pieces: [List<Square>], style: Style) -> Picture {
   Picture {
     shape,
     owners,
-    inside: max(3, name_of(pieces.size).size),
+    inside,
     has_color: style.has_color,
     shown: proof_only(page.arrangement(shape, laid, inside, style)),
   }
 }
 
-fn Picture.width(self) -> Int { @shape.width * (@inside + 1) + 1 }
+fn Picture.width(self) -> Int { picture_width(@shape, @inside) }
 fn Picture.height(self) -> Int { @shape.height * 2 + 1 }
 
 fn Picture.owner(self, x: Int, y: Int) -> Int? {
@@ -160,9 +190,9 @@ fn Picture.wide(self, x: Int, row: Int) -> Text {
 
   owner = @owner(x, row / 2)
   if row % 2 == 1 {
-    @paint(owner, @centered(owner.map(piece => name_of(piece)) else ""))
+    @paint(owner, centered(owner.map(piece => name_of(piece)) else "", @inside))
   } else if owner == @owner(x, row / 2 - 1) {
-    @paint(owner, @centered(""))
+    @paint(owner, centered("", @inside))
   } else {
     "─".repeat(@inside)
   }
@@ -189,10 +219,10 @@ fn Picture.corner(self, x: Int, y: Int) -> Text {
   if lines == 0 { @paint(own, " ") } else { corners[lines] }
 }
 
-fn Picture.centered(self, name: Str) -> Text {
-  claim result == page.centered(name, @inside)
+fn centered(name: Str, width: Int) -> Text {
+  claim result == page.centered(name, width)
 
-  spare = @inside - name.size
+  spare = width - name.size
   " ".repeat(spare / 2) + name + " ".repeat(spare - spare / 2)
 }
 

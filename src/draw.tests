@@ -50,11 +50,16 @@ test "no picture is wider than the page, unless it's as narrow as its names allo
   expect lines[lines.size - area] == " A  1 square, not turned"
 }
 
+test "26 pieces have names of one letter, and fit squares of one column" {
+  bars = puzzle_of("#".repeat(26), "#".repeat(26))
+  expect draw(cut_into_squares(bars), Style { columns: 53, has_color: false }).contains("│Y│Z│")
+}
+
 test "a hole is outlined and left empty" {
   puzzle = puzzle_of("###/#.#/###", "###/#.#/###")
   ring = piece_of(puzzle.first.squares.map(square => (square.x, square.y)))
   cut = Cut.of(puzzle, [ring]) else panic("the cut is valid")
-  expect draw(cut, Style { columns: 0, has_color: false }).starts_with("""
+  expect draw(cut, Style { columns: 13, has_color: false }).starts_with("""
     ┌───────────┐
     │ A   A   A │
     │   ┌───┐   │

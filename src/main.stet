@@ -5,7 +5,7 @@ import cli
 import io
 import system
 import terminal
-import ./cut { MinSize, Puzzle }
+import ./cut { Cut, MinSize, Puzzle }
 import ./draw { Style }
 import ./join { has_needless_pair }
 import ./page
@@ -15,7 +15,7 @@ import ./solve { Positive, Settings, solve }
 
 const million = 1_000_000
 
-// This is the width of the output when it doesn't go to a terminal.
+// This is the width of the page when there's no terminal and no --width.
 const default_columns = 100
 
 // Cuts the first silhouette into a few pieces that rearrange into the second. Each is a text file,
@@ -28,6 +28,7 @@ data Options {
   effort: Positive?,      // how many millions of overlays to try, if not a few seconds' worth
   show: Positive = 3,     // the most cuts to draw
   seed: Int = 0,          // another number gives another search
+  width: Positive?,       // the columns on the page, if not the terminal's, or else 100
 }
 
 Options is cli.Cli {
@@ -35,7 +36,8 @@ Options is cli.Cli {
   second as "SECOND",
   min_size as "-m --min-size N",
   effort as "-e --effort N",
-  show as "-n --show N"
+  show as "-n --show N",
+  width as "--width N"
 }
 
 data Failure { exit_code: u8, message: Text }
@@ -61,14 +63,25 @@ fn read_shape(file: cli.File) -> Shape {
 // An overlay takes longer on a larger board, so this keeps a run to about the same time.
 fn default_effort(area: Int) -> Positive { (24_000 / area).clamp(1, 400) }
 
-fn output_style() -> Style {
-  columns = if Terminal.is_terminal(:output) and Terminal.size(:output) is :ok(width, _) {
-    width
+fn output_style(width: Positive?) -> Style {
+  claim if width is some(asked) { result.columns == asked }
+
+  columns = if width is some(asked) {
+    asked
+  } else if Terminal.is_terminal(:output) and Terminal.size(:output) is :ok(across, _) {
+    across
   } else {
     default_columns
   }
 
   Style { columns, has_color: terminal.palette(:output) is :ansi256 | :true_color }
+}
+
+fn warn_if_too_wide(cuts: [Cut], style: Style) {
+  widest = cuts.map(cut => draw.columns_needed(cut, style)).max()
+  if widest is some(needed) and needed > style.columns {
+    io.print_error("dissect: the pictures need {needed} columns")
+  }
 }
 
 // Returns whether a cut was found.
@@ -88,14 +101,16 @@ fn run(options: Options) -> Bool {
   // All that's printed is the report on it.
   claim if succeeds {
     any solve(asked, _) returned found {
-      any output_style() returned style { io.printed() == report(asked, found, style) }
+      any output_style(_) returned style { io.printed() == report(asked, found, style) }
     }
   }
+
+  claim before output_style(width) { width == options.width }
 
   // The user is told, once, just if a picture is wider than the page.
   claim io.print_error.calls.size <= 1
   claim every solve(_, _) returned found {
-    every output_style() returned style {
+    every output_style(_) returned style {
       (io.print_error called)
         == any cut in found.cuts { page.columns_needed(cut, style) > style.columns }
     }
@@ -138,10 +153,16 @@ fn run(options: Options) -> Bool {
   puzzle = Puzzle { first, second, min_size: options.min_size, is_one_sided: options.one_sided }
   outcome = solve(puzzle, Settings { overlays, cuts_to_keep: options.show, seed: options.seed })
 
-  io.with_stdout(write => write(report(puzzle, outcome, output_style()))) catch e {
+  // The warning goes first, so that it isn't lost if the reader stops early.
+  style = output_style(options.width)
+  warn_if_too_wide(outcome.cuts, style)
+  text = report(puzzle, outcome, style)
+  io.with_stdout(write => write(text)) catch e {
     fail Failure { exit_code: 3, message: "the output is incomplete: {e.text()}" }
   }
 
+  prove io.printed() == text
+  prove io.printed() == report(puzzle, outcome, style)
   not outcome.cuts.is_empty()
 }
 

@@ -5,8 +5,16 @@ const house: [u8] = embed "../shapes/batch/house-100.txt"
 const dog: [u8] = embed "../shapes/batch/dog-100.txt"
 const fish: Str = embed "../shapes/batch/fish-120.txt"
 
+const three_columns: Str = embed "golden/three_columns.txt"
+const two_columns: Str = embed "golden/two_columns.txt"
+const one_column: Str = embed "golden/one_column.txt"
+const bar_beside_box: Str = embed "golden/bar_beside_box.txt"
+const two_letter_names: Str = embed "golden/two_letter_names.txt"
+
+fn rectangle(width: Int, height: Int) -> Text { "{"#".repeat(width)}\n".repeat(height) }
+
 fn with_tool(scene: fn()) {
-  files = [
+  files: List<(Str, Text)> = [
     ("bar", "####\n"),
     ("block", "##\n##\n"),
     ("s", ".##\n##"),
@@ -16,6 +24,12 @@ fn with_tool(scene: fn()) {
     ("bar-9", "#########\n"),
     ("bar-10", "##########\n"),
     ("bar-12", "############\n"),
+    ("bar-25", rectangle(25, 1)),
+    ("bar-27", rectangle(27, 1)),
+    ("wide", rectangle(9, 4)),
+    ("square", rectangle(6, 6)),
+    ("box", rectangle(5, 5)),
+    ("dots", "#.#.#.#.#.#.#.#.#\n.#.#.#.#.#.#.#.#.#\n#.#.#.#.#.#.#.#.#\n"),
     ("fish", fish),
   ]
   scenarios.run(main, autostart: false, files: files.map(x => (x.0, x.1.bytes)), scene)
@@ -24,6 +38,8 @@ fn with_tool(scene: fn()) {
 fn refusal(message: Str) -> CommandResult {
   CommandResult { exit_code: 2, stderr: "dissect: {message}\n" }
 }
+
+fn warning(columns: Int) -> Text { "dissect: the pictures need {columns} columns\n" }
 
 test "it draws the best cut in both arrangements" with scenarios {
   with_tool(() => {
@@ -95,7 +111,10 @@ test "bad input is refused" with scenarios {
       == refusal("the silhouettes have 4 and 1 squares, and need the same number")
     expect run_command("bar block --effort {Int.max_value()}")
       == refusal("--effort is too large to count")
-    for words in ["", "block --min-size 0", "block --effort 0", "block --show 0"] {
+    for words in [
+      "", "block --min-size 0", "block --effort 0", "block --show 0", "block --width 0",
+      "block --width -1",
+    ] {
       expect run_command("bar {words}").exit_code == 2
     }
   })
@@ -118,6 +137,53 @@ test "a picture that would wrap on the terminal is drawn narrower" with scenario
     // The fish is 20 squares across.
     lines = run_command("fish fish", has_terminal: true).stdout.lines().map(line => "{line}")
     expect lines.filter(line => line.contains("│")).map(line => line.char_count()).max() == 61
+  })
+}
+
+test "squares have 3 columns if the wider picture fits, or else 2, or else 1" with scenarios {
+  with_tool(() => {
+    expect run_command("wide square -n 1 --width 37") == CommandResult { stdout: three_columns }
+    for width in [28, 36] {
+      expect run_command("wide square -n 1 --width {width}")
+        == CommandResult { stdout: two_columns }
+    }
+
+    for width in [19, 27] {
+      expect run_command("wide square -n 1 --width {width}") == CommandResult { stdout: one_column }
+    }
+  })
+}
+
+test "narrower pictures still go side by side if they fit" with scenarios {
+  with_tool(() => {
+    expect run_command("bar-25 box -n 1 -e 5") == CommandResult { stdout: bar_beside_box }
+  })
+}
+
+test "pictures that can't fit are drawn whole, with one warning" with scenarios {
+  with_tool(() => {
+    expect run_command("wide square -n 1 --width 18")
+      == CommandResult { stdout: one_column, stderr: warning(19) }
+    several = run_command("z s --one-sided --width 1")
+    expect several.stdout.count("Cut ") == 2 and several.stderr == warning(7)
+    expect run_command("block bar --width 8").stderr == warning(9)
+    no_cut = run_command("bar block -m 3 --width 1")
+    expect no_cut.exit_code == 1 and no_cut.stderr == ""
+  })
+}
+
+test "a square is never narrower than the longest name" with scenarios {
+  set_time_limit(120s)
+  with_tool(() => {
+    expect run_command("bar-27 dots -n 1 -e 1 --width 60")
+      == CommandResult { stdout: two_letter_names, stderr: warning(82) }
+  })
+}
+
+test "--width outranks the terminal's" with scenarios {
+  with_tool(() => {
+    expect is_side_by_side(run_command("bar-10 bar-10 --width 88", has_terminal: true).stdout)
+    expect not is_side_by_side(run_command("bar-10 bar-10 --width 87").stdout)
   })
 }
 

@@ -8,7 +8,7 @@ import re
 import subprocess
 from pathlib import Path
 
-from puzzles import TOP, beside, connected_shape, drawing, in_corner, read_shape
+from puzzles import TOP, beside, box_size, connected_shape, drawing, in_corner, read_shape
 
 SHAPES = TOP / "shapes"
 TURNS = ["not turned", "turned a quarter clockwise", "turned halfway round",
@@ -16,24 +16,26 @@ TURNS = ["not turned", "turned a quarter clockwise", "turned halfway round",
 GUTTER = 6
 
 
-def picture_size(shape):
-    return 4 * max(x for x, _ in shape) + 5, 2 * max(y for _, y in shape) + 3
+def picture_size(shape, inside):
+    across, down = box_size(shape)
+    return (inside + 1) * across + 1, 2 * down + 1
 
 
-def read_picture(lines, shape):
+def read_picture(lines, shape, inside):
     """Returns each piece's squares. There must be a line just where two pieces, or a piece and the
     outside, meet."""
-    width, height = picture_size(shape)
+    width, height = picture_size(shape, inside)
+    step = inside + 1
     lines = [line.ljust(width) for line in lines[:height]]
-    names = {(x, y): lines[2 * y + 1][4 * x + 1:4 * x + 4].strip()
-             for x in range(width // 4) for y in range(height // 2)}
+    names = {(x, y): lines[2 * y + 1][step * x + 1:step * x + step].strip()
+             for x in range(width // step) for y in range(height // 2)}
     assert {square for square, name in names.items() if name} == shape
     pieces = {}
     for x, y in shape:
         name = names[x, y]
         pieces.setdefault(name, set()).add((x, y))
         for dx, dy in (1, 0), (-1, 0), (0, 1), (0, -1):
-            has_line = lines[2 * y + 1 + dy][4 * x + 2 + 2 * dx] != " "
+            has_line = lines[2 * y + 1 + dy][step * x + {-1: 0, 0: 1, 1: step}[dx]] != " "
             assert has_line == (names.get((x + dx, y + dy)) != name)
     return pieces
 
@@ -55,16 +57,22 @@ def kind_of(piece, is_one_sided):
     return min(tuple(sorted(in_corner(way))) for way in ways)
 
 
-def check_cut(text, first, second, min_size, is_one_sided):
+def check_cut(text, first, second, min_size, is_one_sided, page, warning):
     """Returns the kinds of its pieces."""
     heading, *lines = text.splitlines()
-    width, height = picture_size(first)
-    is_side_by_side = width + GUTTER + picture_size(second)[0] <= 100
-    before = read_picture(lines, first)
-    after = read_picture([line[width + GUTTER:] for line in lines] if is_side_by_side
-                         else lines[height:], second)
     legend = re.findall(r"^ ?([A-Z]+) +([\d,]+) squares?, (flipped left to right)?(?:, then )?(.*)$",
                         text, re.MULTILINE)
+    longest_name = max(len(name) for name, *_ in legend)
+    inside = max([longest_name] + [size for size in (2, 3) if all(
+        picture_size(shape, size)[0] <= page for shape in (first, second))])
+    widest = max(map(len, lines[:-len(legend)]))
+    assert warning == (f"dissect: the pictures need {widest} columns\n" if widest > page else "")
+
+    width, height = picture_size(first, inside)
+    is_side_by_side = width + GUTTER + picture_size(second, inside)[0] <= page
+    before = read_picture(lines, first, inside)
+    after = read_picture([line[width + GUTTER:] for line in lines] if is_side_by_side
+                         else lines[height:], second, inside)
     assert heading.endswith(f": {len(before)} piece{'s' * (len(before) > 1)}")
     assert sorted(before) == sorted(after) == sorted(name for name, *_ in legend)
     for name, size, flipped, turn in legend:
@@ -83,12 +91,14 @@ def check_cut(text, first, second, min_size, is_one_sided):
     return tuple(sorted(kind_of(piece, is_one_sided) for piece in before.values()))
 
 
-def check(first, second, effort, most_pieces, min_size=1, is_one_sided=False, seed=0):
+def check(first, second, effort, most_pieces, min_size=1, is_one_sided=False, seed=0, page=None):
     command = [os.environ["PROGRAM"], first, second, f"--effort={effort}", f"--min-size={min_size}",
-               f"--seed={seed}"]
-    output = subprocess.check_output(command + ["--one-sided"] * is_one_sided, encoding="utf-8")
+               f"--seed={seed}"] + ["--one-sided"] * is_one_sided + [f"--width={page}"] * bool(page)
+    run = subprocess.run(command, capture_output=True, encoding="utf-8", check=True)
+    output = run.stdout
     *texts, verdict = output.split("\n\n")
-    cuts = [check_cut(text, read_shape(first), read_shape(second), min_size, is_one_sided)
+    cuts = [check_cut(text, read_shape(first), read_shape(second), min_size, is_one_sided,
+                      page or 100, run.stderr)
             for text in texts]
 
     # The cuts differ, have the number of pieces that the last line gives, and come best first.
@@ -107,7 +117,8 @@ def check_random_pair(seed):
         second = connected_shape(rng, len(first))
     Path("first").write_text(drawing(first))
     Path("second").write_text(drawing(second))
-    check("first", "second", 1, most_pieces=len(first), is_one_sided=rng.random() < 0.5, seed=seed)
+    check("first", "second", 1, most_pieces=len(first), is_one_sided=rng.random() < 0.5, seed=seed,
+          page=rng.randint(15, 150))
 
 
 check(SHAPES / "teapot.txt", SHAPES / "cat.txt", 20, most_pieces=6, min_size=4)
