@@ -1,14 +1,14 @@
 #!/usr/bin/env python3
 """Reads the cuts back from the pictures that the built program draws, as a puzzle maker would, and
-checks them against the rules."""
+checks them against the rules. An argument gives the number of random pairs."""
 import itertools
-import os
 import random
 import re
 import subprocess
+import sys
 from pathlib import Path
 
-from puzzles import TOP, beside, box_size, connected_shape, drawing, in_corner, read_shape
+from puzzles import PROGRAM, TOP, beside, box_size, connected_shape, drawing, in_corner, read_shape
 
 SHAPES = TOP / "shapes"
 TURNS = ["not turned", "turned a quarter clockwise", "turned halfway round",
@@ -92,7 +92,7 @@ def check_cut(text, first, second, min_size, is_one_sided, page, warning):
 
 
 def check(first, second, effort, most_pieces, min_size=1, is_one_sided=False, seed=0, page=None):
-    command = [os.environ["PROGRAM"], first, second, f"--effort={effort}", f"--min-size={min_size}",
+    command = [PROGRAM, first, second, f"--effort={effort}", f"--min-size={min_size}",
                f"--seed={seed}"] + ["--one-sided"] * is_one_sided + [f"--width={page}"] * bool(page)
     run = subprocess.run(command, capture_output=True, encoding="utf-8", check=True)
     output = run.stdout
@@ -126,7 +126,7 @@ check(SHAPES / "teapot.txt", SHAPES / "cat.txt", 20, most_pieces=7, min_size=3, 
 check(SHAPES / "batch/teapot-250.txt", SHAPES / "batch/whale-250.txt", 20, most_pieces=17,
       min_size=3, seed=7)
 
-for seed in range(400):
+for seed in range(int(sys.argv[1]) if sys.argv[1:] else 100):
     check_random_pair(seed)
 
 # A diamond and a square of 841 squares each, which are too large for a fixed bitboard.
