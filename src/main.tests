@@ -31,6 +31,8 @@ fn with_tool(scene: fn()) {
     ("box", rectangle(5, 5)),
     ("dots", "#.#.#.#.#.#.#.#.#\n.#.#.#.#.#.#.#.#.#\n#.#.#.#.#.#.#.#.#\n"),
     ("fish", fish),
+    ("big", rectangle(77, 13)),
+    ("far", "#{".".repeat(999)}#\n"),
   ]
   scenarios.run(main, autostart: false, files: files.map(x => (x.0, x.1.bytes)), scene)
 }
@@ -117,6 +119,17 @@ test "bad input is refused" with scenarios {
     ] {
       expect run_command("bar {words}").exit_code == 2
     }
+  })
+}
+
+fn too_large(file: Str) -> CommandResult {
+  refusal("{file}: too large: at most 1,000 squares, and 1,000 across or down")
+}
+
+test "a silhouette that's too large is refused before the areas are compared" with scenarios {
+  with_tool(() => {
+    expect run_command("big bar") == too_large("big")
+    expect run_command("bar far") == too_large("far")
   })
 }
 
