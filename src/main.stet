@@ -98,6 +98,11 @@ fn run(options: Options) -> Bool {
       and asked.is_one_sided == options.one_sided
   }
 
+  // Nothing that's too large gets as far as a search.
+  claim before solve(asked, _) {
+    asked.first.is_within_limits() and asked.second.is_within_limits()
+  }
+
   // All that's printed is the report on it.
   claim if succeeds {
     any solve(asked, _) returned found {

@@ -66,8 +66,14 @@ pub fn Shape.parse(drawing: Str) -> Shape {
     any margin: Square { is_read_from(rows, margin, result.squares) }
   }
 
-  // A drawing is only refused if it has no square, or has a stray symbol where the error says.
-  claim succeeds == ((every row in rows { is_legible(row) }) and (any row in rows { row.has('#') }))
+  claim if succeeds { result.is_within_limits() }
+
+  // A drawing is only refused if it has no square, is too large, or has a stray symbol where the
+  // error says.
+  claim succeeds
+    == ((every row in rows { is_legible(row) })
+      and (any row in rows { row.has('#') })
+      and not is_too_large(rows))
   claim if fails :unknown_symbol(line, column) {
     symbol_at(rows, column - 1, line - 1) is some(symbol) and not is_legible([symbol])
   }
@@ -95,6 +101,10 @@ pub fn Shape.parse(drawing: Str) -> Shape {
 
 pub fn Shape.area(self) -> Int { @squares.size }
 
+pub spec fn Shape.is_within_limits(self) -> Bool {
+  @squares.size <= 1000 and @width <= 1000 and @height <= 1000
+}
+
 fn is_in_reading_order(squares: [Square]) -> Bool {
   claim if result {
     every j in 0..squares.size {
@@ -119,6 +129,20 @@ spec fn symbol_at(rows: [[u8]], x: Int, y: Int) -> u8? { (try rows.get(y)).get(x
 
 spec fn is_legible(row: [u8]) -> Bool {
   every symbol in row { symbol is '#' | '.' | ' ' }
+}
+
+spec fn is_too_large(rows: [[u8]]) -> Bool {
+  count_drawn(rows) > 1000 or any a: Place {
+    any b: Place { are_too_far_apart(rows, a, b) }
+  }
+}
+
+spec fn count_drawn(rows: [[u8]]) -> Int { rows.sum(row => row.count_of('#')) }
+
+spec fn are_too_far_apart(rows: [[u8]], a: Place, b: Place) -> Bool {
+  symbol_at(rows, a.x, a.y) == '#'
+    and symbol_at(rows, b.x, b.y) == '#'
+    and (b.x - a.x >= 1000 or b.y - a.y >= 1000)
 }
 
 spec fn count_at(squares: [Square], x: Int, y: Int) -> Int {
