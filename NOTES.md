@@ -9,8 +9,6 @@
   squares for each choice of moves, and skips others that are no better. So `###/###/..#/.##` and
   `.###/.###/###` with `-m 2 --one-sided` show cuts of 5+4, 7+2 and 7+2, though there's a second 5+4.
   Listing them all would fill the page with cuts that differ by a square or two.
-- Should a puzzle that's too large be refused? SPEC.md gives no limit, so none is, and a few thousand
-  thin or scattered squares can use up the machine's memory.
 
 ## Rules that must always hold
 1. My pieces fill the first silhouette exactly, with no gaps or overlaps, and the very same pieces
@@ -23,6 +21,7 @@
    neighbors. None is wider than the page unless I'm told so.
 7. I'm never shown a cut in which two pieces could be one: they share an edge in the first silhouette,
    and one move that my material allows lays them both on their two places in the second.
+8. A puzzle within the limits is never refused for its size, and one beyond them is never searched.
 
 ## Other rules
 - Two cuts count as one if they make the same set of pieces, however those are arranged.
@@ -39,4 +38,6 @@
 - Only the pictures are fitted to the page. The list of pieces and the last line may be wider.
 - The warning that the pictures don't fit comes before them, and its number has no commas, so that it
   can be given to `--width`.
+- A silhouette that's too large is refused before the areas are compared. If its file also has a stray
+  symbol, that's what is reported.
 - Pieces are named A to Z and then AA, AB and so on, from the largest down.

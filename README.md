@@ -4,7 +4,8 @@ Cuts one grid silhouette into a few connected pieces that rearrange into another
 cuts that it finds in both arrangements.
 
 Draw each silhouette in a text file, with `#` for a square and a period or a space for a gap. The two
-need the same number of squares. They may have holes, or be in several parts.
+need the same number of squares. They may have holes, or be in several parts. Each may have at most
+1,000 squares, and be at most 1,000 across or down, not counting its margin.
 
     stet build
     tmp/main shapes/teapot.txt shapes/cat.txt --min-size 4 --show 1
@@ -72,11 +73,11 @@ to lie in a connected part of such an overlay (src/overlays.stet).
    cuts are as valid, but there may be better ones. At the end, any two pieces that could be one are
    joined (src/join.stet), and the cuts are ranked again.
 
-The last line of the output says which it was. It's at its best up to about 200 squares. There's no
-limit, but time and memory grow quickly: 4,000 squares take 25 seconds and 450 MB if both silhouettes
-are compact. Thin or scattered ones take far more, whatever the effort. A checkerboard of 800 squares
-and a box take 2.4 GB, and two lines of 3,000, one of them bent, take over 9 GB. Empty space counts
-too: four squares in a box of 10,000 by 10,000 take 30 seconds and 800 MB.
+The last line of the output says which it was. It's at its best up to about 200 squares, and time and
+memory grow quickly after that. The most memory that was measured within the limit is 4.8 GB, for
+1,000 squares scattered over a box of 1,000 by 1,000, which took 30 seconds. A checkerboard of 1,000
+squares takes nearly as much, and two lines of 1,000, one of them bent, take 2.4 GB. A lower effort
+doesn't help. Two rectangles of 1,000 squares take under 250 MB.
 
 ## How fast it is
 The search is there twice. The plain one, in src/, takes any puzzle. The one in src/fast/ makes the
@@ -97,7 +98,7 @@ overlays each. On four cores:
 | Fast, with AVX2 | 14 s | |
 
 ## What's proved and what's tested
-**Proved,** for puzzles of any size:
+**Proved,** for every puzzle:
 - When it says "No cut has fewer than N" or "Any cut needs at least N", no cut of fewer pieces keeps
   to your options. When it says "There is no cut", none does. That holds for both searches, whatever
   the effort and the seed.
@@ -108,8 +109,8 @@ overlays each. On four cores:
 - The cuts that are drawn all have the same number of pieces, and come in order of their smallest
   piece, from the largest down.
 - A drawing is read as just the squares that were drawn, less its margin. It's only refused if it can't
-  be read, has no square, or has a stray symbol. A pair is only refused if the areas differ, or the
-  effort is too large to count.
+  be read, has no square, has a stray symbol, or is over the limit. One that's over the limit is never
+  searched. A pair is only refused if the areas differ, or the effort is too large to count.
 - The puzzle that's solved is the one in your two files, with your minimum size and your material.
 - The pictures show the cut that was checked, at every width. A square has a piece's letter just if
   it's in that piece, and an edge has a line just if it's on a piece's border. No two pieces have the

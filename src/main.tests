@@ -32,6 +32,7 @@ fn with_tool(scene: fn()) {
     ("dots", "#.#.#.#.#.#.#.#.#\n.#.#.#.#.#.#.#.#.#\n#.#.#.#.#.#.#.#.#\n"),
     ("fish", fish),
     ("big", rectangle(77, 13)),
+    ("big-too", rectangle(91, 11)),
     ("far", "#{".".repeat(999)}#\n"),
   ]
   scenarios.run(main, autostart: false, files: files.map(x => (x.0, x.1.bytes)), scene)
@@ -129,6 +130,7 @@ fn too_large(file: Str) -> CommandResult {
 test "a silhouette that's too large is refused before the areas are compared" with scenarios {
   with_tool(() => {
     expect run_command("big bar") == too_large("big")
+    expect run_command("big big-too") == too_large("big")
     expect run_command("bar far") == too_large("far")
   })
 }

@@ -27,11 +27,16 @@ pub type Shape {
   }
   claim every square in @squares { 0 <= square.x < @width and 0 <= square.y < @height }
 
-pub type ParseError = no_squares | unknown_symbol(line: Int, column: Int)
+// The search's memory grows quickly with the squares, and with the box around them.
+const max_squares = 1000
+const max_side = 1000
+
+pub type ParseError = no_squares | too_large | unknown_symbol(line: Int, column: Int)
 
 pub fn ParseError.message(self) -> Text {
   match self {
     :no_squares => "there are no squares: draw each one as #"
+    :too_large => "too large: at most {max_squares.with_commas()} squares, and {max_side.with_commas()} across or down"
     :unknown_symbol(line, column) =>
       "line {line}, column {column}: draw a square as #, and a gap as a period or a space"
   }
@@ -41,10 +46,13 @@ pub fn ParseError.message(self) -> Text {
 pub fn Shape.of(squares: [Square]) -> Shape {
   require squares.size > 0
   claim any margin: Square { is_slid(squares, margin, result.squares) }
+  claim result.squares.size == squares.size and is_box_of(squares, result.width, result.height)
 
   var left = squares[0].x, right = left, top = squares[0].y, bottom = top
   for at, square in squares {
     invariant every seen in squares[..at] { left <= seen.x <= right and top <= seen.y <= bottom }
+    invariant squares.any(one => one.x == left) and squares.any(one => one.x == right)
+    invariant squares.any(one => one.y == top) and squares.any(one => one.y == bottom)
 
     (left, right) = (min(left, square.x), max(right, square.x))
     (top, bottom) = (min(top, square.y), max(bottom, square.y))
@@ -78,17 +86,27 @@ pub fn Shape.parse(drawing: Str) -> Shape {
     symbol_at(rows, column - 1, line - 1) is some(symbol) and not is_legible([symbol])
   }
 
-  var squares = List<Square>()
+  claim if fails :too_large { is_too_large(rows) }
+
+  // Squares past the limit are only counted, so that a huge drawing takes little memory to refuse.
+  var squares = List<Square>(), count = 0
   for y, line in rows_of(drawing) {
-    invariant is_read_up_to(rows, 0, y, squares)
+    invariant count == count_drawn(rows[..y]) and squares.size == min(count, max_squares)
+    invariant if count <= max_squares { is_read_up_to(rows, 0, y, squares) }
+    invariant (count > 0) == any row in rows[..y] { row.has('#') }
     invariant every row in rows[..y] { is_legible(row) }
 
     for x, symbol in line.bytes {
-      invariant is_read_up_to(rows, x, y, squares)
+      invariant count == count_drawn(rows[..y]) + line.bytes[..x].count_of('#')
+      invariant squares.size == min(count, max_squares)
+      invariant if count <= max_squares { is_read_up_to(rows, x, y, squares) }
       invariant is_legible(line.bytes[..x])
 
       match symbol {
-        '#' => squares.push(Square { x, y })
+        '#' => {
+          count += 1
+          if count <= max_squares { squares.push(Square { x, y }) }
+        }
         '.' | ' ' => {}
         else => fail ParseError.unknown_symbol(y + 1, x + 1)
       }
@@ -96,7 +114,11 @@ pub fn Shape.parse(drawing: Str) -> Shape {
   }
 
   if squares.is_empty() { fail ParseError.no_squares }
-  Shape.of(squares)
+  if count > max_squares { fail ParseError.too_large }
+  shape = Shape.of(squares)
+  proof box_spans_the_drawing(rows, squares, shape.width, shape.height)
+  if max(shape.width, shape.height) > max_side { fail ParseError.too_large }
+  shape
 }
 
 pub fn Shape.area(self) -> Int { @squares.size }
@@ -160,6 +182,44 @@ spec fn is_read_up_to(rows: [[u8]], x: Int, y: Int, squares: [Square]) -> Bool {
   every at: Place {
     count_at(squares, at.x, at.y)
       == Int(symbol_at(rows, at.x, at.y) == '#' and (at.y < y or (at.y == y and at.x < x)))
+  }
+}
+
+// The smallest box around the squares has this size.
+spec fn is_box_of(squares: [Square], width: Int, height: Int) -> Bool {
+  (every a in squares {
+    every b in squares { b.x - a.x < width and b.y - a.y < height }
+  })
+    and (any a in squares {
+      any b in squares { b.x - a.x + 1 == width }
+    })
+    and (any a in squares {
+      any b in squares { b.y - a.y + 1 == height }
+    })
+}
+
+proof fn box_spans_the_drawing(rows: [[u8]], squares: [Square], width: Int, height: Int) {
+  require is_read_up_to(rows, 0, rows.size, squares), is_box_of(squares, width, height)
+  claim (max(width, height) > 1000) == any a: Place {
+    any b: Place { are_too_far_apart(rows, a, b) }
+  }
+
+  prove every square in squares { symbol_at(rows, square.x, square.y) == '#' } by {
+    prove count_at(squares, square.place().x, square.place().y) > 0
+  }
+
+  prove every a in squares {
+    every b in squares {
+      if b.x - a.x >= 1000 or b.y - a.y >= 1000 { are_too_far_apart(rows, a.place(), b.place()) }
+    }
+  }
+
+  prove every at: Place {
+    if symbol_at(rows, at.x, at.y) == '#' {
+      any square in squares { square.place() == at }
+    }
+  } by {
+    prove count_at(squares, at.x, at.y) == 1
   }
 }
 

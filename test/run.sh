@@ -24,6 +24,14 @@ expect_fewest 2 wide twelve
 rectangle 5 5 > five
 expect_fewest 4 three-and-four five
 
+# The largest silhouettes are searched.
+rectangle 40 25 > thousand
+rectangle 50 20 > thousand-too
+code=0
+"$PROGRAM" thousand thousand-too -m 501 > out || code=$?
+[ "$code" = 1 ] || { echo "1,000 squares gave exit code $code"; exit 1; }
+echo "Tried 151 overlays. There is no cut whose pieces all have 501 squares or more." | cmp - out
+
 # Output that's lost doesn't pass for an answer.
 if [ -w /dev/full ]; then
   code=0
