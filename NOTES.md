@@ -1,14 +1,7 @@
 # Notes
 
 ## Open questions
-- SPEC.md doesn't say which cuts are "best". Here the fewest pieces win, and a tie goes to the cut
-  whose smallest piece is largest.
-- SPEC.md gives no figure for the minimum size. It's 1 unless the user asks for more, so that every
-  pair of silhouettes has a cut.
-- Should the runners-up be the next best that exist? The search keeps the best way to share out the
-  squares for each choice of moves, and skips others that are no better. So `###/###/..#/.##` and
-  `.###/.###/###` with `-m 2 --one-sided` show cuts of 5+4, 7+2 and 7+2, though there's a second 5+4.
-  Listing them all would fill the page with cuts that differ by a square or two.
+None.
 
 ## Rules that must always hold
 1. My pieces fill the first silhouette exactly, with no gaps or overlaps, and the very same pieces

@@ -54,6 +54,10 @@ On a terminal with 256 colors, the pieces are colored, unless `NO_COLOR` is set.
 | `--seed N` | Tries a different search. The same arguments always give the same cuts. |
 | `--width N` | The page has N columns. The default is the terminal's width, or else 100. |
 
+The best cut has the fewest pieces, and then the largest smallest piece. The runners-up needn't be the
+next best that exist: other ways to share out the squares under the same moves are skipped unless
+they're better.
+
 A square is 3 columns wide between its outlines. If the wider picture doesn't fit the page, both get
 squares of 2 columns, or else of 1, but never too few for the longest name. If that's still too wide,
 they're drawn whole, and standard error says `dissect: the pictures need N columns`.
