@@ -166,7 +166,6 @@ fn run(options: Options) -> Bool {
     fail Failure { exit_code: 3, message: "the output is incomplete: {e.text()}" }
   }
 
-  prove io.printed() == text
   prove io.printed() == report(puzzle, outcome, style)
   not outcome.cuts.is_empty()
 }

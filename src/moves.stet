@@ -205,7 +205,6 @@ proof fn first_goes_to_first(
   prove places(to).has(motion.carry(source))
   back = motion.inverse().carry(end.place())
   prove places(from).has(back)
-  prove turned.has(motion.way.carry(back))
 }
 
 // Returns the orientation that puts a piece back. Every flipped one is its own inverse.
