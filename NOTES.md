@@ -1,7 +1,9 @@
 # Notes
 
 ## Open questions
-None.
+- A piece that has a hole, and lies wholly inside other pieces, comes loose before its hole is cut,
+  since the lines between pieces come first. The template keeps to that order, as it was asked for.
+  Should such a hole be cut first?
 
 ## Rules that must always hold
 1. My pieces fill the first silhouette exactly, with no gaps or overlaps, and the very same pieces
@@ -15,6 +17,10 @@ None.
 7. I'm never shown a cut in which two pieces could be one: they share an edge in the first silhouette,
    and one move that my material allows lays them both on their two places in the second.
 8. A puzzle within the limits is never refused for its size, and one beyond them is never searched.
+9. Cutting along a template's red lines gives just the pieces of the cut that I picked, at the size
+   that I asked for, and trays that they fit with that play.
+10. No stretch of line is cut twice.
+11. I'm never left with part of a template, or told that one was written when it wasn't.
 
 ## Other rules
 - Two cuts count as one if they make the same set of pieces, however those are arranged.
@@ -34,3 +40,16 @@ None.
 - A silhouette that's too large is refused before the areas are compared. If its file also has a stray
   symbol, that's what is reported.
 - Pieces are named A to Z and then AA, AB and so on, from the largest down.
+- A length is written in plain digits, such as 12, 12.5 or .25. A sign, an exponent, a point with
+  nothing after it and a third decimal are refused, even if that decimal is 0.
+- A template's name ends in `.svg` in small letters. Its options are checked before the drawings are
+  read.
+- Every edge of a hole counts as a line round it, even the outline of an island inside it.
+- Within each step of the order of cutting, the lines across come first, and then the lines down, from
+  the left. So a step never closes a loop before it has cut its other lines inside that loop.
+- A straight run is one line even where it passes from one piece to the next, or through a corner at
+  which two squares touch.
+- Red lines are 0.01 mm wide. A name's type is half a square high, or a third for two letters, or a
+  quarter for three.
+- The template is written before the cuts are printed, so it's kept even if the output is lost.
+- A cut's number has no commas, in its heading or anywhere else.
