@@ -6,18 +6,15 @@ import ./moves { Move, Orientation, QuarterTurns }
 import ./overlays { Overlays }
 import ./shape { Shape, Square }
 
+pub fn shape_of(drawing: Str) -> Shape { Shape.parse(drawing.replace("/", "\n")) }
+
 pub fn puzzle_of(
   first: Str,
   second: Str,
   min_size: MinSize = 1,
   is_one_sided: Bool = false,
 ) -> Puzzle {
-  Puzzle {
-    first: Shape.parse(first.replace("/", "\n")),
-    second: Shape.parse(second.replace("/", "\n")),
-    min_size,
-    is_one_sided,
-  }
+  Puzzle { first: shape_of(first), second: shape_of(second), min_size, is_one_sided }
 }
 
 pub fn piece_of(
