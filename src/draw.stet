@@ -100,7 +100,7 @@ fn Picture.legend_line(self, at: Size, piece: Piece) -> Text {
 }
 
 // A to Z, and then AA, AB and so on.
-fn name_of(piece: Size) -> Text {
+pub fn name_of(piece: Size) -> Text {
   claim result == page.name(piece)
 
   letter = "{Char(u8(Int('A') + piece % 26))}"

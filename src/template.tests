@@ -1,0 +1,38 @@
+import ./helpers { piece_of, puzzle_of }
+
+const bar_and_block: Str = embed "golden/bar_and_block.svg"
+
+// A cut with one piece, for a silhouette and itself.
+fn uncut(drawing: Str) -> Cut {
+  puzzle = puzzle_of(drawing, drawing)
+  whole = piece_of(puzzle.first.squares.map(square => (square.x, square.y)))
+  Cut.of(puzzle, [whole]) else panic("the cut is valid")
+}
+
+test "the page has the pieces and then the trays, at true scale" {
+  halves = [piece_of([(0, 0), (1, 0)]), piece_of([(2, 0), (3, 0)], -2, 1)]
+  cut = Cut.of(puzzle_of("####", "##/##"), halves) else panic("the cut is valid")
+  template = Template.of(cut, Sizes { square: 10, play: 0.2 })
+  expect template.svg() == bar_and_block
+  expect template.summary() == "160 by 50 mm, with 633.2 mm to cut"
+}
+
+test "a hole leaves a loose bit in each tray that has it" {
+  // With no play it would be 12,000. In each tray, the play adds 0.08 and each hole loses as much.
+  expect Template.of(uncut("#####/#.#.#/#####"), Sizes { square: 100, play: 0.01 }).summary()
+    == "1,920 by 510 mm, with 11,999.84 mm to cut and 4 loose bits"
+}
+
+test "a name is in its piece's first square in reading order" {
+  hook = piece_of([(0, 1), (1, 1), (2, 1), (2, 0)])
+  expect label("A", hook, 12) == Label { name: "A", x: 30, y: 8, font_size: 6 }
+}
+
+test "a name fits its square, even if each letter is as wide and as tall as its font" (side: Side) {
+  for name in ["W", "WW", "WWW"] {
+    placed = label(name, piece_of([(0, 0)]), side)
+    width = placed.font_size * name.size
+    expect width <= placed.x * 2 <= side * 2 - width
+    expect 0 < placed.font_size <= placed.y < side
+  }
+}
