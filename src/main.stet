@@ -10,13 +10,19 @@ import ./draw { Style }
 import ./join { has_needless_pair }
 import ./page
 import ./report { report, verdict }
+import ./saving { save_or_leave }
 import ./shape { Shape }
+import ./sizes { Mm, Side, Sizes, read_length }
 import ./solve { Positive, Settings, solve }
+import ./template { Template }
 
 const million = 1_000_000
 
 // This is the width of the page when there's no terminal and no --width.
 const default_columns = 100
+
+const default_square: Side = 10
+const default_play: Mm = 0.2
 
 // Cuts the first silhouette into a few pieces that rearrange into the second. Each is a text file,
 // with # for a square and a period or a space for a gap.
@@ -29,6 +35,10 @@ data Options {
   show: Positive = 3,     // the most cuts to draw
   seed: Int = 0,          // another number gives another search
   width: Positive?,       // the columns on the page, if not the terminal's, or else 100
+  template: cli.File?,    // also write an SVG of a cut and its trays, for a laser cutter
+  pick: Positive?,        // the cut that the template is of, if not Cut 1
+  square: Text?,          // a square's side in the template, from 2 to 100 mm, if not 10
+  play: Text?,            // the slack in a tray, from 0 to less than half a square, if not 0.2 mm
 }
 
 Options is cli.Cli {
@@ -37,12 +47,20 @@ Options is cli.Cli {
   min_size as "-m --min-size N",
   effort as "-e --effort N",
   show as "-n --show N",
-  width as "--width N"
+  width as "--width N",
+  template as "--template FILE",
+  pick as "--pick N",
+  square as "--square MM",
+  play as "--play MM"
 }
+
+// The template that the user asked for.
+data Request { file: cli.File, pick: Positive, sizes: Sizes }
 
 data Failure { exit_code: u8, message: Text }
 
 fn bad_input(take message: Text) -> Failure { Failure { exit_code: 2, message } }
+fn lost_answer(take message: Text) -> Failure { Failure { exit_code: 3, message } }
 
 fn read_shape(file: cli.File) -> Shape {
   claim if succeeds {
@@ -58,6 +76,49 @@ fn read_shape(file: cli.File) -> Shape {
 
   drawing = io.read(file.path()) catch e { fail bad_input(e.unquoted()) }
   Shape.parse(drawing.utf8_lossy()) catch e { fail bad_input("{file.text()}: {e.message()}") }
+}
+
+fn read_request(options: Options) -> Request? {
+  file = options.template else {
+    if options.pick is not none or options.square is not none or options.play is not none {
+      fail bad_input("--pick, --square and --play need --template")
+    }
+
+    return none
+  }
+
+  if not file.text().ends_with(".svg") { fail bad_input("--template has to end in .svg") }
+  pick = options.pick else 1
+  if pick > options.show {
+    fail bad_input("--pick can't be above --show, which is {options.show}")
+  }
+
+  Request { file, pick, sizes: read_sizes(options) }
+}
+
+fn read_sizes(options: Options) -> Sizes {
+  square = Side.of(length_option("--square", options.square, default_square))
+    else fail bad_input("--square has to be from 2 to 100")
+  play = length_option("--play", options.play, default_play)
+  if not (0 <= play < square - play) {
+    fail bad_input("--play has to be from 0 to less than half a square")
+  }
+
+  Sizes { square, play }
+}
+
+fn length_option(name: Str, given: Str?, otherwise: Mm) -> Mm {
+  text = given else return otherwise
+  read_length(text)
+    else fail bad_input("{name} has to be millimetres, in digits with at most two decimals")
+}
+
+// Returns the line that tells the user about it.
+fn write_template(request: Request, cuts: [Cut]) -> Text {
+  cut = cuts.get(request.pick - 1) else fail lost_answer("there is no Cut {request.pick}")
+  template = Template.of(cut, request.sizes)
+  save_or_leave(request.file.path(), template.svg()) catch e { fail lost_answer(e.unquoted()) }
+  "Wrote Cut {request.pick} to {request.file.text()}: {template.summary()}.\n"
 }
 
 // An overlay takes longer on a larger board, so this keeps a run to about the same time.
@@ -103,10 +164,15 @@ fn run(options: Options) -> Bool {
     asked.first.is_within_limits() and asked.second.is_within_limits()
   }
 
-  // All that's printed is the report on it.
+  // All that's printed is the report on it, with a line about the template just if that was saved.
   claim if succeeds {
     any solve(asked, _) returned found {
-      any output_style(_) returned style { io.printed() == report(asked, found, style) }
+      any output_style(_) returned style {
+        (write_template never called and io.printed() == report(asked, found, style, ""))
+          or any write_template(_, _) returned line {
+            io.printed() == report(asked, found, style, line)
+          }
+      }
     }
   }
 
@@ -141,10 +207,14 @@ fn run(options: Options) -> Bool {
       failure.exit_code == 3
     } else {
       failure.exit_code == 2
-        and (read_shape failed or have_different_areas() or is_too_much(options.effort))
+        and (read_request failed
+          or read_shape failed
+          or have_different_areas()
+          or is_too_much(options.effort))
     }
   }
 
+  request = read_request(options)
   first = read_shape(options.first)
   second = read_shape(options.second)
   if first.area() != second.area() {
@@ -158,15 +228,26 @@ fn run(options: Options) -> Bool {
   puzzle = Puzzle { first, second, min_size: options.min_size, is_one_sided: options.one_sided }
   outcome = solve(puzzle, Settings { overlays, cuts_to_keep: options.show, seed: options.seed })
 
+  // The cuts are printed even if there's no template, and the template is kept if they're lost.
+  var wrote_line = "", problems = List<Text>()
+  if request is some(wanted) and not outcome.cuts.is_empty() {
+    wrote_line = write_template(wanted, outcome.cuts) catch failure {
+      problems.push(failure.message)
+      ""
+    }
+  }
+
   // The warning goes first, so that it isn't lost if the reader stops early.
   style = output_style(options.width)
   warn_if_too_wide(outcome.cuts, style)
-  text = report(puzzle, outcome, style)
+  text = report(puzzle, outcome, style, wrote_line)
   io.with_stdout(write => write(text)) catch e {
-    fail Failure { exit_code: 3, message: "the output is incomplete: {e.text()}" }
+    problems.push("the output is incomplete: {e.text()}")
   }
 
-  prove io.printed() == report(puzzle, outcome, style)
+  if not problems.is_empty() { fail lost_answer(problems.join(", and ")) }
+
+  prove io.printed() == report(puzzle, outcome, style, wrote_line)
   not outcome.cuts.is_empty()
 }
 

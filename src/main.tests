@@ -1,5 +1,5 @@
 // These tests run the real main on a simulated machine.
-import server/scenarios { CommandResult, run_command }
+import server/scenarios { CommandResult, read_file, run_command }
 
 const house: [u8] = embed "../shapes/batch/house-100.txt"
 const dog: [u8] = embed "../shapes/batch/dog-100.txt"
@@ -10,6 +10,7 @@ const two_columns: Str = embed "golden/two_columns.txt"
 const one_column: Str = embed "golden/one_column.txt"
 const bar_beside_box: Str = embed "golden/bar_beside_box.txt"
 const two_letter_names: Str = embed "golden/two_letter_names.txt"
+const bar_and_block: Str = embed "golden/bar_and_block.svg"
 
 fn rectangle(width: Int, height: Int) -> Text { "{"#".repeat(width)}\n".repeat(height) }
 
@@ -33,6 +34,15 @@ fn with_tool(scene: fn()) {
     ("fish", fish),
     ("big", rectangle(77, 13)),
     ("big-too", rectangle(91, 11)),
+    ("ring", "###\n#.#\n###\n"),
+    ("slab", rectangle(4, 2)),
+    ("hook", "##.\n#.#\n###\n"),
+    ("hook-too", ".##\n#.#\n###\n"),
+    ("arch", "###\n###\n#.#\n"),
+    ("blob", ".##.\n.###\n###.\n"),
+    ("domino", "##\n"),
+    ("upright", "#\n#\n"),
+    ("old.svg", "an old template"),
     ("far", "#{".".repeat(999)}#\n"),
   ]
   scenarios.run(main, autostart: false, files: files.map(x => (x.0, x.1.bytes)), scene)
@@ -214,6 +224,219 @@ test "the pieces are colored on a terminal with 256 colors, unless NO_COLOR is s
       output = run_command("{variables} bar block", has_terminal: has_terminal).stdout
       expect output.contains(" A ") and output.contains("\u{1b}[") == has_color
     }
+  })
+}
+
+const bar_pictures = """
+  Cut 1: 2 pieces
+  ┌───────┬───────┐      ┌───────┐
+  │ A   A │ B   B │      │ A   A │
+  └───────┴───────┘      ├───────┤
+                         │ B   B │
+                         └───────┘
+   A  2 squares, not turned
+   B  2 squares, not turned
+
+
+  """
+
+const bar_verdict = "Tried 256 overlays. No cut has fewer than 2 pieces.\n"
+
+test "a template is written, or replaced, and a line above the last says so" with scenarios {
+  with_tool(() => {
+    for file in ["t.svg", "old.svg"] {
+      wrote_line = "Wrote Cut 1 to {file}: 160 by 50 mm, with 633.2 mm to cut.\n"
+      expect run_command("bar block -n 1 --template {file}")
+        == CommandResult { stdout: bar_pictures + wrote_line + bar_verdict }
+      expect read_file(file) == bar_and_block
+    }
+  })
+}
+
+test "--square and --play set the template's sizes" with scenarios {
+  with_tool(() => {
+    result = run_command("ring slab -n 1 --template ring.svg --square 12.5 --play 0.25")
+    expect result.exit_code == 0 and result.stderr == ""
+    expect result.stdout == """
+      Cut 1: 2 pieces
+      ┌───────────┐      ┌───────────┬───┐
+      │ A   A   A │      │ A   A   A │ B │
+      │   ┌───┬───┤      │   ┌───────┘   │
+      │ A │   │ B │      │ A │ B   B   B │
+      ├───┴───┘   │      └───┴───────────┘
+      │ B   B   B │
+      └───────────┘
+       A  4 squares, not turned
+       B  4 squares, not turned
+
+      Wrote Cut 1 to ring.svg: 195 by 72.5 mm, with 1,077 mm to cut and 1 loose bit.
+      Tried 266 overlays. No cut has fewer than 2 pieces.
+
+      """
+  })
+}
+
+test "a gap that's closed at a corner is a loose bit, at the largest square and play"
+    with scenarios {
+  with_tool(() => {
+    result = run_command("hook hook-too --template t.svg --square 100 --play 49.99")
+    expect result.exit_code == 0 and result.stderr == ""
+    expect result.stdout == """
+      Cut 1: 1 piece
+      ┌───────┐              ┌───────┐
+      │ A   A │              │ A   A │
+      │   ┌───┼───┐      ┌───┼───┐   │
+      │ A │   │ A │      │ A │   │ A │
+      │   └───┘   │      │   └───┘   │
+      │ A   A   A │      │ A   A   A │
+      └───────────┘      └───────────┘
+       A  7 squares, turned a quarter counterclockwise
+
+      Wrote Cut 1 to t.svg: 1,320 by 510 mm, with 8,800 mm to cut and 2 loose bits.
+      Tried 87 overlays. The silhouettes are the same shape, so there's nothing to cut.
+
+      """
+  })
+}
+
+test "--pick chooses the template's cut" with scenarios {
+  with_tool(() => {
+    result = run_command("arch blob --one-sided -n 2 --template t.svg --pick 2 --square 8 --play 0")
+    expect result.exit_code == 0 and result.stderr == ""
+    expect result.stdout == """
+      Cut 1: 2 pieces
+      ┌───────┬───┐          ┌───┬───┐
+      │ A   A │ B │          │ A │ B │
+      │   ┌───┘   │          │   │   └───┐
+      │ A │ B   B │          │ A │ B   B │
+      │   ├───┐   │      ┌───┘   │   ┌───┘
+      │ A │   │ B │      │ A   A │ B │
+      └───┘   └───┘      └───────┴───┘
+       A  4 squares, turned halfway round
+       B  4 squares, turned halfway round
+
+      Cut 2: 2 pieces
+      ┌───────┬───┐          ┌───────┐
+      │ A   A │ B │          │ A   A │
+      │       │   │          │       └───┐
+      │ A   A │ B │          │ A   A   A │
+      │   ┌───┤   │      ┌───┴───────┬───┘
+      │ A │   │ B │      │ B   B   B │
+      └───┘   └───┘      └───────────┘
+       A  5 squares, turned a quarter counterclockwise
+       B  3 squares, turned a quarter clockwise
+
+      Wrote Cut 2 to t.svg: 132 by 50 mm, with 688 mm to cut.
+      Tried 1,086 overlays. No cut has fewer than 2 pieces.
+
+      """
+  })
+}
+
+test "with no cut, there's no template" with scenarios {
+  with_tool(() => {
+    no_cut = "Tried 0 overlays. There is no cut whose pieces all have 3 squares or more.\n"
+    for words in ["t.svg", "old.svg", "old.svg --pick 2", "missing/t.svg"] {
+      expect run_command("bar block -m 3 --template {words}")
+        == CommandResult { exit_code: 1, stdout: no_cut }
+    }
+
+    expect read_file("t.svg") is none and read_file("old.svg") == "an old template"
+  })
+}
+
+test "the cuts are still printed if the one that's picked isn't among them" with scenarios {
+  with_tool(() => {
+    for file in ["t.svg", "old.svg"] {
+      result = run_command("domino upright --template {file} --pick 2")
+      expect result.exit_code == 3 and result.stderr == "dissect: there is no Cut 2\n"
+      expect result.stdout == """
+        Cut 1: 1 piece
+        ┌───────┐      ┌───┐
+        │ A   A │      │ A │
+        └───────┘      │   │
+                       │ A │
+                       └───┘
+         A  2 squares, turned a quarter clockwise
+
+        Tried 58 overlays. The silhouettes are the same shape, so there's nothing to cut.
+
+        """
+    }
+
+    expect read_file("t.svg") is none and read_file("old.svg") == "an old template"
+  })
+}
+
+fn not_written(message: Str) -> CommandResult {
+  CommandResult { exit_code: 3, stdout: bar_pictures + bar_verdict, stderr: "dissect: {message}\n" }
+}
+
+test "the cuts are still printed if the template can't be written" with scenarios {
+  with_tool(() => {
+    expect run_command("bar block -n 1 --template missing/t.svg")
+      == not_written("missing/t.svg: no such file or folder")
+    scenarios.main_host().edit_disk(disk => { disk.free_bytes = 100 })
+    expect run_command("bar block -n 1 --template old.svg")
+      == not_written("old.svg: the disk is full")
+    expect read_file("old.svg") == "an old template"
+  })
+}
+
+test "a kill, a power cut or a failing disk leaves a whole template or none" with scenarios {
+  with_tool(() => {
+    scenarios.check_all_or_nothing("bar block -n 1 --template {each("t.svg", "old.svg")}")
+  })
+}
+
+test "whichever write fails, the file is as it was unless the user is told" with scenarios {
+  with_tool(() => {
+    (file, failing) = (each("t.svg", "old.svg"), each(0..8))
+    before = read_file(file)
+    scenarios.main_host().edit_disk(disk => { disk.failing_changes = [failing] })
+    result = run_command("bar block -n 1 --template {file}")
+    if result.stdout.contains("Wrote") {
+      expect result.exit_code == 0 and read_file(file) == bar_and_block
+    } else {
+      expect result.exit_code == 3 and result.stderr.starts_with("dissect: {file}: ")
+      expect read_file(file) == before
+    }
+  })
+}
+
+test "a template's options are refused if they're out of range, or there's no template"
+    with scenarios {
+  with_tool(() => {
+    for (words, message) in [
+      ("--pick 1", "--pick, --square and --play need --template"),
+      ("--square 10", "--pick, --square and --play need --template"),
+      ("--play 0.2", "--pick, --square and --play need --template"),
+      ("--template t.txt", "--template has to end in .svg"),
+      ("--template t.SVG", "--template has to end in .svg"),
+      ("--template svg", "--template has to end in .svg"),
+    ] {
+      expect run_command("bar block {words}") == refusal(message)
+    }
+
+    for (words, message) in [
+      ("--pick 4", "--pick can't be above --show, which is 3"),
+      ("--pick 2 -n 1", "--pick can't be above --show, which is 1"),
+      ("--square 1.99", "--square has to be from 2 to 100"),
+      ("--square 100.01", "--square has to be from 2 to 100"),
+      ("--square 1e1", "--square has to be millimetres, in digits with at most two decimals"),
+      ("--play 0.125", "--play has to be millimetres, in digits with at most two decimals"),
+      ("--play -0.1", "--play has to be millimetres, in digits with at most two decimals"),
+      ("--play 5", "--play has to be from 0 to less than half a square"),
+      ("--square 5 --play 2.5", "--play has to be from 0 to less than half a square"),
+      ("--play 92233720368547758.07", "--play has to be from 0 to less than half a square"),
+    ] {
+      expect run_command("bar block --template old.svg {words}") == refusal(message)
+    }
+
+    expect run_command("bar block --template old.svg --pick 0").exit_code == 2
+    expect read_file("old.svg") == "an old template"
+    expect run_command("bar block --template t.svg --square 2 --play 0.99").exit_code == 0
+    expect run_command("bar block --template t.svg --square 2.01 --play 1").exit_code == 0
   })
 }
 

@@ -12,8 +12,9 @@ pub type Verdict =
   | no_cut(min_size: Int)
   | none_found(at_least: Int)
 
-pub fn report(puzzle: Puzzle, outcome: Outcome, style: Style) -> Text {
-  claim result == page.of_cuts(outcome.cuts, style) + last_line(puzzle, outcome)
+// `wrote_line` is empty unless a template was written.
+pub fn report(puzzle: Puzzle, outcome: Outcome, style: Style, wrote_line: Str) -> Text {
+  claim result == page.of_cuts(outcome.cuts, style) + wrote_line + last_line(puzzle, outcome)
 
   var text = ""
   for index, cut in outcome.cuts {
@@ -22,7 +23,7 @@ pub fn report(puzzle: Puzzle, outcome: Outcome, style: Style) -> Text {
     text += "Cut {index + 1}: {pieces(cut.pieces.size)}\n{draw.draw(cut, style)}\n"
   }
 
-  text + last_line(puzzle, outcome)
+  text + wrote_line + last_line(puzzle, outcome)
 }
 
 fn last_line(puzzle: Puzzle, outcome: Outcome) -> Text {
