@@ -1,0 +1,199 @@
+#!/usr/bin/env python3
+"""Reads the templates that the built program writes, as a laser cutter would, and checks them
+against the pictures that it drew. Lengths are in hundredths of a millimetre. An argument gives the
+number of random pairs."""
+import random
+import subprocess
+import sys
+from decimal import Decimal
+from pathlib import Path
+from xml.etree import ElementTree
+
+from puzzles import (PROGRAM, TOP, beside, box_size, drawing, in_corner, read_shape, rectangle,
+                     shifted)
+
+SVG = "{http://www.w3.org/2000/svg}"
+SPACING = 500
+BETWEEN_PIECES, ROUND_HOLE, OUTLINE, RECTANGLE = range(4)
+
+
+def hundredths(text):
+    length = Decimal(text) * 100
+    assert length == int(length)
+    return int(length)
+
+
+def in_words(length):
+    return f"{Decimal(length) / 100:,f}"
+
+
+def group_of(start, places):
+    """Takes the places that are joined to this one out of the set, and returns them."""
+    group, wave = set(), {start}
+    while wave:
+        group |= wave
+        places -= wave
+        wave = {other for place in wave for other in beside(place) if other in places}
+    return group
+
+
+def holes_of(shape):
+    width, height = box_size(shape)
+    gaps = shifted(rectangle(width + 2, height + 2), -1, -1) - shape
+    group_of((-1, -1), gaps)
+    holes = []
+    while gaps:
+        holes.append(group_of(min(gaps), gaps))
+    return holes
+
+
+def read_lines(group, left, top):
+    """Returns each line as whether it's upright, its level and its two ends, from this corner."""
+    lines = []
+    for line in group.iter(SVG + "line"):
+        assert (line.get("stroke"), line.get("fill")) == ("#ff0000", "none")
+        assert 0 < hundredths(line.get("stroke-width")) <= 2
+        x1, x2 = sorted(hundredths(line.get(end)) - left for end in ("x1", "x2"))
+        y1, y2 = sorted(hundredths(line.get(end)) - top for end in ("y1", "y2"))
+        assert (x1 == x2) != (y1 == y2)
+        lines.append((True, x1, y1, y2) if x1 == x2 else (False, y1, x1, x2))
+    return lines
+
+
+def step_between(one, other):
+    """A piece or an opening has a name in capitals."""
+    if one.isupper() and other.isupper():
+        return BETWEEN_PIECES
+    if "hole" in (one, other):
+        return ROUND_HOLE
+    return OUTLINE if one.isupper() or other.isupper() else RECTANGLE
+
+
+def check_lines(lines, names, holes, side, play, is_tray):
+    """There has to be one line wherever the wood on its two sides belongs apart, and no other."""
+    width, height = box_size(names)
+    in_hole = set().union(*holes)
+
+    def wood_at(x, y):
+        if is_tray and not (-side <= x < (width + 1) * side and -side <= y < (height + 1) * side):
+            return "waste"
+        for square in {((x + dx) // side, (y + dy) // side)
+                       for dx in (-play, play) for dy in (-play, play)}:
+            if square in names:
+                return names[square]
+        return "hole" if (x // side, y // side) in in_hole else "gap"
+
+    # Nothing changes between one stop and the next.
+    stops = sorted({(at + far) * side + slack for square in names for at in square
+                    for far in (0, 1) for slack in (-play, play)}
+                   | {-side, (width + 1) * side, (height + 1) * side}
+                   | {at for line in lines for at in line[1:]})
+    wanted = {}
+    for level in stops:
+        for at in stops:
+            for is_upright, before, after in ((False, wood_at(at, level - 1), wood_at(at, level)),
+                                              (True, wood_at(level - 1, at), wood_at(level, at))):
+                if before != after:
+                    wanted[is_upright, level, at] = step_between(before, after)
+
+    steps, starts, ends = [], set(), set()
+    for is_upright, level, start, end in lines:
+        # A stretch that's cut twice, or shouldn't be cut, is missing here.
+        [step] = {wanted.pop((is_upright, level, at)) for at in stops if start <= at < end}
+        steps.append(step)
+        starts.add((step, is_upright, level, start))
+        ends.add((step, is_upright, level, end))
+    assert not wanted and steps == sorted(steps) and not starts & ends
+
+
+def check_names(group, names, side):
+    texts = group.findall(SVG + "text")
+    assert list(group)[:len(texts)] == texts
+    assert sorted(text.text for text in texts) == sorted(set(names.values()))
+    for text in texts:
+        assert (text.get("fill"), text.get("text-anchor")) == ("#0000ff", "middle")
+        row, column = min((y, x) for (x, y), name in names.items() if name == text.text)
+        x = hundredths(text.get("x")) - SPACING - column * side
+        y = hundredths(text.get("y")) - SPACING - row * side
+        size = hundredths(text.get("font-size"))
+        assert size * len(text.text) / 2 <= min(x, side - x) and side // 4 <= size <= y < side
+
+
+def check(first, second, *options, pick=1, side=1000, play=20):
+    """Returns the line about the template, or None if the cut that was picked wasn't drawn."""
+    Path("first").write_text(drawing(first))
+    Path("second").write_text(drawing(second))
+    Path("t.svg").write_text("old")
+    command = [PROGRAM, "first", "second", "--width=10000", "--template=t.svg", f"--pick={pick}",
+               f"--square={in_words(side)}", f"--play={in_words(play)}", *options]
+    run = subprocess.run(command, capture_output=True, encoding="utf-8")
+    drawn, last_lines = run.stdout.rsplit("\n\n", 1)
+    cuts = drawn.split("\n\nCut ")
+    if len(cuts) < pick:
+        assert (run.returncode, run.stderr) == (3, f"dissect: there is no Cut {pick}\n")
+        assert last_lines.startswith("Tried") and Path("t.svg").read_text() == "old"
+        return None
+    assert (run.returncode, run.stderr) == (0, "")
+    picture = cuts[pick - 1].splitlines()[1:]
+    names = {(x, y): picture[2 * y + 1][4 * x + 1:4 * x + 4].strip() for x, y in first}
+
+    page = ElementTree.parse("t.svg").getroot()
+    assert [group.get("id") for group in page] == ["pieces", "first-tray", "second-tray"]
+    check_names(page[0], names, side)
+    left, height, length, bits = SPACING, 0, 0, 0
+    for group, shape, is_tray in zip(page, (first, first, second), (False, True, True)):
+        rim, holes = side * is_tray, holes_of(shape)
+        lines = read_lines(group, left + rim, SPACING + rim)
+        assert len(group) == len(lines) + (0 if is_tray else len(set(names.values())))
+        check_lines(lines, dict.fromkeys(shape, "OPENING") if is_tray else names, holes, side,
+                    play * is_tray, is_tray)
+        across, down = box_size(shape)
+        left += across * side + 2 * rim + SPACING
+        height = max(height, down * side + 2 * rim + 2 * SPACING)
+        length += sum(end - start for *_, start, end in lines)
+        bits += len(holes) * is_tray
+
+    across, down = (in_words(size).replace(",", "") for size in (left, height))
+    assert page.attrib == {"width": f"{across}mm", "height": f"{down}mm",
+                           "viewBox": f"0 0 {across} {down}"}
+    wrote, _ = last_lines.splitlines()
+    assert wrote == (f"Wrote Cut {pick} to t.svg: {in_words(left)} by {in_words(height)} mm, with "
+                     f"{in_words(length)} mm to cut"
+                     + f" and {bits} loose bit{'s' * (bits > 1)}" * (bits > 0) + ".")
+    return wrote
+
+
+def check_random_pair(seed):
+    """Squares are knocked out of a box, which leaves holes, islands and corners that touch."""
+    rng = random.Random(seed)
+    box = sorted(rectangle(rng.randint(1, 8), rng.randint(2, 8)))
+    area = rng.randint(len(box) // 3 + 1, len(box))
+    first, second = (in_corner(rng.sample(box, area)) for _ in range(2))
+    side = rng.choice([200, 10000, rng.randint(200, 10000)])
+    most_play = (side - 1) // 2
+    check(first, second, "--effort=1", pick=rng.choice([1, 1, 2, 3]), side=side,
+          play=rng.choice([0, 1, most_play, rng.randint(0, most_play)]))
+
+
+teapot, cat = (read_shape(TOP / "shapes" / name) for name in ("teapot.txt", "cat.txt"))
+assert (check(teapot, cat, "--effort=5", "--min-size=4")
+        == "Wrote Cut 1 to t.svg: 420 by 130 mm, with 2,891.6 mm to cut and 1 loose bit.")
+assert Path("t.svg").read_text().count("<line") == 114
+
+for seed in range(int(sys.argv[1]) if sys.argv[1:] else 100):
+    check_random_pair(seed)
+
+# The most squares, the largest box, and names of two letters.
+assert check(rectangle(40, 25), rectangle(50, 20), "--effort=1", side=10000, play=4999)
+assert check({(0, 0), (999, 999)}, {(0, 0), (1, 0)}, "--effort=1", side=10000, play=4999)
+assert check({(x, y) for x, y in rectangle(9, 9) if (x + y) % 2}, rectangle(8, 5), "--effort=1",
+             side=200)
+
+# A template isn't lost with the output, and nor is the reason that there's none.
+if Path("/dev/full").exists():
+    for file, reason in ("kept.svg", ""), ("missing/t.svg", "missing/t.svg: no such file"):
+        with open("/dev/full", "w") as full:
+            run = subprocess.run([PROGRAM, "first", "first", "--template", file], stdout=full,
+                                 stderr=subprocess.PIPE, encoding="utf-8")
+        assert run.returncode == 3 and "the output is incomplete" in run.stderr
+        assert reason in run.stderr and Path(file).exists() == (not reason)
