@@ -1,9 +1,15 @@
 // The lines that a laser follows to cut the pieces or a tray, measured from the top left corner of
 // the silhouette's box.
-import ./cut { Cut, Piece }
+part proofs/lines
+
+import ./cut { Cut, layers }
 import ./holes { Holes }
-import ./shape { Shape, Square }
+import ./shape { Place, Shape, Square, places }
 import ./sizes { Mm, Side, Sizes }
+import ./wood {
+  Stretch, borders, borders_tray, cover, cut_out_pieces, cut_out_tray, passes, place_at,
+  run_forward,
+}
 
 // These are in the order of cutting, so that nothing drops out too soon.
 pub type Step = between_pieces | round_hole | outline | rectangle
@@ -17,16 +23,28 @@ pub data Line { step: Step, direction: Direction, level: Mm, from: Mm, to: Mm }
 data Cell { direction: Direction, along: Int, level: Int }
 
 pub fn piece_lines(cut: Cut, side: Side) -> List<Line> {
-  shape = cut.puzzle.first
-  seams = cells_of(shape).flat_map(cell => seam(cut.pieces, cell, side))
-  in_runs(seams + outline(shape, Sizes { square: side, play: 0 }))
+  claim cut_out_pieces(result, cut, side) by { seams_and_outline(cut, side.units) }
+
+  in_runs(seams(cut, side) + outline(cut.puzzle.first, Sizes { square: side, play: 0 }))
 }
 
 pub fn tray_lines(shape: Shape, sizes: Sizes) -> List<Line> {
+  claim cut_out_tray(result, shape, sizes)
+
   in_runs(outline(shape, sizes) + rectangle(shape, sizes.square))
 }
 
 fn cells_of(shape: Shape) -> List<Cell> {
+  claim every cell in result {
+    has_cell(shape.squares, cell.direction, cell.along, cell.level)
+  }
+
+  claim every direction: Direction {
+    every place: Place {
+      count_at(result, direction, place) == Int(places(shape.squares).has(place))
+    }
+  }
+
   shape.squares.map(square => Cell { direction: :across, along: square.x, level: square.y })
     + shape.squares.map(square => Cell { direction: :down, along: square.y, level: square.x })
 }
@@ -38,11 +56,51 @@ fn Cell.neighbor(self, along: Int, level: Int) -> Square {
   }
 }
 
-// The cell's top or left side, if another piece lies beyond it. The other sides are left to the
-// neighbors, so that none is cut twice.
-fn seam(pieces: [Piece], cell: Cell, side: Side) -> List<Line> {
-  other = owner(pieces, cell.neighbor(0, -1))
-  if other is none or other == owner(pieces, cell.neighbor(0, 0)) { return [] }
+// Each square has the seams on its top and its left. Its neighbors have the others.
+fn seams(cut: Cut, side: Side) -> List<Line> {
+  claim run_forward(result)
+  claim every stretch: Stretch {
+    passes(result, stretch) == Int(is_on_seam(cut, side.units, stretch))
+  }
+
+  cells = cells_of(cut.puzzle.first)
+  var lines = List<Line>()
+  for at, cell in cells {
+    invariant run_forward(lines)
+    invariant every stretch: Stretch {
+      passes(lines, stretch)
+        == if is_on_seam(cut, side.units, stretch) {
+          count_at(cells[..at], stretch.direction, square_under(stretch.after(), side.units))
+        } else {
+          0
+        }
+    }
+
+    lines += seam(cut, side, cell)
+  }
+
+  lines
+}
+
+fn seam(cut: Cut, side: Side, cell: Cell) -> List<Line> {
+  proved require has_cell(cut.puzzle.first.squares, cell.direction, cell.along, cell.level)
+  claim run_forward(result)
+  claim every stretch: Stretch {
+    passes(result, stretch) == Int(
+      is_on_seam(cut, side.units, stretch)
+        and cell.is_at(stretch.direction, square_under(stretch.after(), side.units))
+    )
+  } by {
+    reaches(stretch.along, side.units, 0, cell.along)
+    reaches(stretch.level, side.units, 0, cell.level)
+    reaches(stretch.level - 1, side.units, 0, cell.level)
+    one_step(stretch.level, side.units, 0)
+  }
+
+  (own, beyond) = (cell.neighbor(0, 0), cell.neighbor(0, -1))
+  are_apart = cut.pieces.any(piece => piece.squares.has(beyond) != piece.squares.has(own))
+  prove are_apart == are_parted(cut, beyond.place(), own.place())
+  if not (are_apart and cut.puzzle.first.squares.has(beyond)) { return [] }
   [
     Line {
       step: :between_pieces,
@@ -54,22 +112,48 @@ fn seam(pieces: [Piece], cell: Cell, side: Side) -> List<Line> {
   ]
 }
 
-fn owner(pieces: [Piece], square: Square) -> Int? {
-  pieces.find_where(piece => piece.squares.has(square))
-}
-
 // The edge of the silhouette, once each square has grown by the play.
 fn outline(shape: Shape, sizes: Sizes) -> List<Line> {
-  holes = Holes.of(shape)
-  cells_of(shape).flat_map(cell => {
-    bare_side(shape, holes, sizes, cell, -1) + bare_side(shape, holes, sizes, cell, 1)
-  })
+  claim run_forward(result)
+  claim every stretch: Stretch {
+    passes(result, stretch)
+      == Int(borders(shape.squares, sizes.square.units, sizes.play.units, stretch))
+  }
+
+  spec side = sizes.square.units
+  spec play = sizes.play.units
+  (holes, cells) = (Holes.of(shape), cells_of(shape))
+  var lines = List<Line>()
+  for at, cell in cells {
+    invariant run_forward(lines)
+    invariant every stretch: Stretch {
+      passes(lines, stretch)
+        == if borders(shape.squares, side, play, stretch) {
+          count_at(cells[..at], stretch.direction, maker(shape.squares, side, play, stretch))
+        } else {
+          0
+        }
+    }
+
+    proof sides_are_made_once(shape.squares, side, play, cell)
+    lines += bare_side(shape, holes, sizes, cell, -1) + bare_side(shape, holes, sizes, cell, 1)
+  }
+
+  proof borders_have_a_maker(shape.squares, side, play)
+  lines
 }
 
 // What's left of one side of a grown square: its top or left if `outward` is -1, and otherwise its
 // bottom or right. A square across the corner covers one end of it. Where it overlaps the side of
 // the square before, that square has the overlap.
 fn bare_side(shape: Shape, holes: Holes, sizes: Sizes, cell: Cell, outward: Int) -> List<Line> {
+  claim run_forward(result)
+  claim every stretch: Stretch {
+    passes(result, stretch) == Int(
+      is_on_side(shape.squares, sizes.square.units, sizes.play.units, cell, outward, stretch)
+    )
+  }
+
   beyond = cell.neighbor(0, outward)
   if shape.squares.has(beyond) { return [] }
 
@@ -89,6 +173,11 @@ fn bare_side(shape: Shape, holes: Holes, sizes: Sizes, cell: Cell, outward: Int)
 }
 
 fn rectangle(shape: Shape, side: Side) -> List<Line> {
+  claim run_forward(result)
+  claim every stretch: Stretch {
+    passes(result, stretch) == Int(borders_tray(shape, side.units, stretch))
+  }
+
   (right, bottom) = (side * (shape.width + 1), side * (shape.height + 1))
   [
     Line { step: :rectangle, direction: :across, level: -side, from: -side, to: right },
@@ -101,8 +190,16 @@ fn rectangle(shape: Shape, side: Side) -> List<Line> {
 // Puts the lines in the order of cutting, and makes each straight run one line. A loop's last line
 // is its rightmost, so an island in a hole is cut before the hole comes loose.
 fn in_runs(lines: [Line]) -> List<Line> {
+  proved require run_forward(lines)
+  claim run_forward(result)
+  claim every stretch: Stretch { passes(result, stretch) == passes(lines, stretch) }
+
+  in_order = lines.sorted_by(line => (Int(line.step), Int(line.direction), line.level, line.from))
   var runs = List<Line>()
-  for line in lines.sorted_by(one => (Int(one.step), Int(one.direction), one.level, one.from)) {
+  for at, line in in_order {
+    invariant run_forward(runs)
+    invariant every stretch: Stretch { passes(runs, stretch) == passes(in_order[..at], stretch) }
+
     if runs.last() is some(run) and run.leads_into(line) {
       runs[runs.size - 1].to = line.to
     } else {
