@@ -6,6 +6,9 @@ import ./holes { Holes }
 import ./lines { Line, piece_lines, tray_lines }
 import ./shape { Shape }
 import ./sizes { Mm, Side, Sizes, plain, with_commas }
+import ./wood {
+  Stretch, covered_near_the_box, cut_out_pieces, cut_out_tray, passes, pieces_are_in_the_box,
+}
 
 // This is the page's margin, and the room between two parts.
 const spacing: Mm = 5
@@ -20,6 +23,9 @@ data Part { id: Text, x: Mm, y: Mm, right: Mm, bottom: Mm, labels: List<Label>, 
 pub type Template { parts: List<Part>, width: Mm, height: Mm, loose_bits: Int }
 
 pub fn Template.of(cut: Cut, sizes: Sizes) -> Template {
+  claim result.cuts_out(cut, sizes)
+  claim every stretch: Stretch { result.passes(stretch) <= 1 }
+
   pieces = pieces_part(cut, sizes.square)
   first = tray_part("first-tray", cut.puzzle.first, sizes, pieces.right + spacing)
   second = tray_part("second-tray", cut.puzzle.second, sizes, first.right + spacing)
@@ -31,7 +37,35 @@ pub fn Template.of(cut: Cut, sizes: Sizes) -> Template {
   }
 }
 
+pub spec fn Template.cuts_out(self, cut: Cut, sizes: Sizes) -> Bool {
+  @parts.size == 3
+    and cut_out_pieces(@parts[0].lines, cut, sizes.square)
+    and cut_out_tray(@parts[1].lines, cut.puzzle.first, sizes)
+    and cut_out_tray(@parts[2].lines, cut.puzzle.second, sizes)
+}
+
+// How often the laser goes over a stretch of the page, for all three parts.
+pub spec fn Template.passes(self, stretch: Stretch) -> Int {
+  @parts.sum(part => passes(part.lines, part.own(stretch)))
+}
+
+// A stretch of the page, as the part measures it.
+spec fn Part.own(self, stretch: Stretch) -> Stretch {
+  (along, level) = if stretch.direction == :across { (@x, @y) } else { (@y, @x) }
+  Stretch { ..stretch, level: stretch.level - level.units, along: stretch.along - along.units }
+}
+
+// It cuts nothing twice, and nothing beyond this edge of the page or its own right edge.
+spec fn Part.keeps_to_its_box(self, left: Mm) -> Bool {
+  every stretch: Stretch {
+    passes(@lines, @own(stretch)) <= Int(left.units <= stretch.after().x <= @right.units)
+  }
+}
+
 fn pieces_part(cut: Cut, side: Side) -> Part {
+  claim cut_out_pieces(result.lines, cut, side) and result.keeps_to_its_box(spacing)
+
+  proof pieces_are_in_the_box(cut, side.units)
   Part {
     id: "pieces",
     x: spacing,
@@ -44,6 +78,9 @@ fn pieces_part(cut: Cut, side: Side) -> Part {
 }
 
 fn tray_part(take id: Text, shape: Shape, sizes: Sizes, left: Mm) -> Part {
+  claim cut_out_tray(result.lines, shape, sizes) and result.keeps_to_its_box(left)
+
+  proof covered_near_the_box(shape, sizes.square.units, sizes.play.units)
   side = sizes.square
   Part {
     id,
