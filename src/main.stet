@@ -79,6 +79,16 @@ fn read_shape(file: cli.File) -> Shape {
 }
 
 fn read_request(options: Options) -> Request? {
+  claim if fails failure { failure.exit_code == 2 and has_template_option(options) }
+  claim if succeeds { (result is none) == (options.template is none) }
+  claim if succeeds and result is some(request) {
+    options.template is some(named)
+      and request.file.path() == named.path()
+      and request.pick == (options.pick else 1)
+      and is_given(request.sizes.square, options.square, 10)
+      and is_given(request.sizes.play, options.play, 0.2)
+  }
+
   file = options.template else {
     if options.pick is not none or options.square is not none or options.play is not none {
       fail bad_input("--pick, --square and --play need --template")
@@ -115,6 +125,18 @@ fn length_option(name: Str, given: Str?, otherwise: Mm) -> Mm {
 
 // Returns the line that tells the user about it.
 fn write_template(request: Request, cuts: [Cut]) -> Text {
+  // What's saved is a template of the cut that was picked, at the sizes that were asked for.
+  claim before save_or_leave(path, contents) {
+    path == request.file.path()
+      and request.pick <= cuts.size
+      and any Template.svg(drawn) returned text {
+        text == contents and drawn.cuts_out(cuts[request.pick - 1], request.sizes)
+      }
+  }
+
+  claim save_or_leave.calls.size <= 1
+  claim succeeds == (save_or_leave returned _)
+
   cut = cuts.get(request.pick - 1) else fail lost_answer("there is no Cut {request.pick}")
   template = Template.of(cut, request.sizes)
   save_or_leave(request.file.path(), template.svg()) catch e { fail lost_answer(e.unquoted()) }
@@ -164,17 +186,31 @@ fn run(options: Options) -> Bool {
     asked.first.is_within_limits() and asked.second.is_within_limits()
   }
 
-  // All that's printed is the report on it, with a line about the template just if that was saved.
+  // All that's printed is the report on it.
   claim if succeeds {
     any solve(asked, _) returned found {
       any output_style(_) returned style {
-        (write_template never called and io.printed() == report(asked, found, style, ""))
-          or any write_template(_, _) returned line {
-            io.printed() == report(asked, found, style, line)
-          }
+        any report(subject, findings, layout, _) returned whole {
+          subject == asked and findings == found and layout == style and io.printed() == whole
+        }
       }
     }
   }
+
+  // A template is only written as it was asked for, and the user is only told of one that was.
+  claim never uses files except [files.read, write_template]
+  claim before read_request(given) { identical(given, options) }
+  claim before write_template(wanted, cuts) {
+    (any read_request(_) returned read { read is some(asked) and identical(asked, wanted) })
+      and any solve(_, _) returned found { found.cuts == cuts and not cuts.is_empty() }
+  }
+
+  claim before report(_, _, _, line) {
+    (line == "" or write_template returned _)
+      and every write_template(_, _) returned told { told == line }
+  }
+
+  claim if succeeds and result and options.template is not none { write_template returned _ }
 
   claim before output_style(width) { width == options.width }
 
@@ -247,7 +283,7 @@ fn run(options: Options) -> Bool {
 
   if not problems.is_empty() { fail lost_answer(problems.join(", and ")) }
 
-  prove io.printed() == report(puzzle, outcome, style, wrote_line)
+  prove io.printed() == text
   not outcome.cuts.is_empty()
 }
 
@@ -255,6 +291,17 @@ spec fn have_different_areas() -> Bool {
   any read_shape(_) returned one {
     any read_shape(_) returned other { one.squares.size != other.squares.size }
   }
+}
+
+spec fn has_template_option(options: Options) -> Bool {
+  options.template is not none
+    or options.pick is not none
+    or options.square is not none
+    or options.play is not none
+}
+
+spec fn is_given(length: Mm, option: Text?, otherwise: Mm) -> Bool {
+  if option is some(text) { Mm.read(text) == length } else { length == otherwise }
 }
 
 spec fn is_too_much(effort: Positive?) -> Bool {

@@ -3,6 +3,14 @@ import io
 // Writes the whole file, or fails and leaves what was there. `io.save` alone may fail with the new
 // file already in place, if the folder can't be synced.
 pub fn save_or_leave(path: Path, contents: [u8]) {
+  // A file is only ever written whole.
+  claim never uses files except [files.read, io.save, io.remove]
+  claim if succeeds {
+    undo_save never called and any io.save(saved, data, is_durable) returned _ {
+      saved == path and data == contents and is_durable
+    }
+  }
+
   before = contents_of(path)
   io.save(path, contents) catch e {
     // If the disk refuses this too, the file is still whole, and the first failure says why.
