@@ -66,7 +66,6 @@ fn seams(cut: Cut, side: Side) -> List<Line> {
   cells = cells_of(cut.puzzle.first)
   var lines = List<Line>()
   for at, cell in cells {
-    invariant run_forward(lines)
     invariant every stretch: Stretch {
       passes(lines, stretch)
         == if is_on_seam(cut, side.units, stretch) {
@@ -125,7 +124,6 @@ fn outline(shape: Shape, sizes: Sizes) -> List<Line> {
   (holes, cells) = (Holes.of(shape), cells_of(shape))
   var lines = List<Line>()
   for at, cell in cells {
-    invariant run_forward(lines)
     invariant every stretch: Stretch {
       passes(lines, stretch)
         == if borders(shape.squares, side, play, stretch) {

@@ -6,9 +6,7 @@ import ./holes { Holes }
 import ./lines { Line, piece_lines, tray_lines }
 import ./shape { Shape }
 import ./sizes { Mm, Side, Sizes, plain, with_commas }
-import ./wood {
-  Stretch, covered_near_the_box, cut_out_pieces, cut_out_tray, passes, pieces_are_in_the_box,
-}
+import ./wood { Stretch, cut_out_pieces, cut_out_tray, passes, pieces_are_in_the_box }
 
 // This is the page's margin, and the room between two parts.
 const spacing: Mm = 5
@@ -80,7 +78,6 @@ fn pieces_part(cut: Cut, side: Side) -> Part {
 fn tray_part(take id: Text, shape: Shape, sizes: Sizes, left: Mm) -> Part {
   claim cut_out_tray(result.lines, shape, sizes) and result.keeps_to_its_box(left)
 
-  proof covered_near_the_box(shape, sizes.square.units, sizes.play.units)
   side = sizes.square
   Part {
     id,

@@ -69,13 +69,6 @@ pub spec fn is_in_tray(shape: Shape, side: Int, speck: Place) -> Bool {
   -side <= speck.x < side * (shape.width + 1) and -side <= speck.y < side * (shape.height + 1)
 }
 
-pub proof fn covered_near_the_box(shape: Shape, side: Int, play: Int) {
-  require side > 0
-  claim every speck: Place {
-    if cover(shape.squares, side, play, speck) { -play <= speck.x < side * shape.width + play }
-  }
-}
-
 pub proof fn pieces_are_in_the_box(cut: Cut, side: Int) {
   require side > 0
   claim every piece in cut.pieces {

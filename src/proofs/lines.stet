@@ -7,13 +7,6 @@ spec fn index(at: Int, side: Int) -> Int {
   if side > 0 { at.floor_div(side) } else { 0 }
 }
 
-proof fn index_is(at: Int, side: Int, other: Int) {
-  require side > 0
-  claim (side * other <= at) == (other <= index(at, side))
-
-  unfold index(at, side)
-}
-
 spec fn has_cell(squares: [Square], direction: Direction, along: Int, level: Int) -> Bool {
   places(squares).has(place_at(direction, along, level))
 }
@@ -56,6 +49,7 @@ proof fn covered_from(
   reaches(level, side, play, 0)
 }
 
+// The grown squares that reach a speck are those from `low` to `high`.
 proof fn reaches(at: Int, side: Int, play: Int, other: Int) {
   require 0 <= 2 * play < side
 
@@ -66,15 +60,6 @@ proof fn reaches(at: Int, side: Int, play: Int, other: Int) {
   claim (at < side * (other + 1) + play) == (low <= other)
   claim (at < side * other + play) == (low < other)
   claim (side * (other + 1) - play <= at) == (other < high)
-
-  index_is(at + play, side, other)
-  index_is(at + play, side, other + 1)
-  index_is(at - play, side, other)
-  index_is(at - play, side, other + 1)
-  index_is(at - play, side, low)
-  index_is(at + play, side, low)
-  index_is(at + play, side, high)
-  index_is(at - play, side, high - 1)
 }
 
 // A stretch of the outline is cut for just one cell: the first that covers the speck inside it.
@@ -99,6 +84,7 @@ spec fn Cell.is_at(self, direction: Direction, place: Place) -> Bool {
   @direction == direction and place_at(direction, @along, @level) == place
 }
 
+// The stretch is on the line that `bare_side` gives.
 spec fn is_on_side(
   squares: [Square],
   side: Int,
@@ -145,13 +131,6 @@ proof fn one_step(at: Int, side: Int, play: Int) {
   spec high = index(at + play, side)
   claim low <= index(at - play, side) <= high <= low + 1
   claim low <= index(at - 1 + play, side) <= high
-
-  reaches(at, side, play, low)
-  reaches(at - 1, side, play, low)
-  reaches(at, side, play, high)
-  reaches(at - 1, side, play, high)
-  reaches(at, side, play, low + 1)
-  reaches(at - 1, side, play, low + 1)
 }
 
 proof fn borders_have_a_maker(squares: [Square], side: Int, play: Int) {
@@ -197,12 +176,11 @@ proof fn seams_and_outline(cut: Cut, side: Int) {
         == (places(piece.squares).has(square_under(stretch.before(), side))
           != places(piece.squares).has(square_under(stretch.after(), side)))
     } by {
+      // With no play, each of the two specks goes with the square that it lies in.
       covered_with_no_play(piece.squares, side, stretch.before())
       covered_with_no_play(piece.squares, side, stretch.after())
     }
 
-    covered_with_no_play(cut.puzzle.first.squares, side, stretch.before())
-    covered_with_no_play(cut.puzzle.first.squares, side, stretch.after())
     in_some_piece(cut, square_under(stretch.before(), side))
     in_some_piece(cut, square_under(stretch.after(), side))
   }
@@ -218,7 +196,4 @@ proof fn covered_with_no_play(squares: [Square], side: Int, speck: Place) {
 proof fn in_some_piece(cut: Cut, at: Place) {
   claim places(cut.puzzle.first.squares).has(at)
     == any piece in cut.pieces { places(piece.squares).has(at) }
-
-  prove layers(cut.pieces.map(piece => places(piece.squares)), at)
-    == Int(places(cut.puzzle.first.squares).has(at))
 }
