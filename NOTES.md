@@ -52,4 +52,5 @@
 - Red lines are 0.01 mm wide. A name's type is half a square high, or a third for two letters, or a
   quarter for three.
 - The template is written before the cuts are printed, so it's kept even if the output is lost.
+- An old template that can't be read isn't replaced, since it couldn't be put back after a failure.
 - A cut's number has no commas, in its heading or anywhere else.

@@ -1,7 +1,7 @@
 # dissect
 
 Cuts one grid silhouette into a few connected pieces that rearrange into another, and draws the best
-cuts that it finds in both arrangements.
+cuts that it finds in both arrangements. It can also write a template for a laser cutter.
 
 Draw each silhouette in a text file, with `#` for a square and a period or a space for a gap. The two
 need the same number of squares. They may have holes, or be in several parts. Each may have at most
@@ -53,6 +53,10 @@ On a terminal with 256 colors, the pieces are colored, unless `NO_COLOR` is set.
 | `-e`, `--effort N` | Tries about N million overlays. On four cores, the default usually takes a second or two, or some ten seconds over 255 squares. Thin or scattered silhouettes can take twenty. |
 | `--seed N` | Tries a different search. The same arguments always give the same cuts. |
 | `--width N` | The page has N columns. The default is the terminal's width, or else 100. |
+| `--template FILE` | Also writes a template of a cut. FILE has to end in `.svg`. |
+| `--pick N` | The template is of Cut N, which can't be above `--show`. The default is 1. |
+| `--square MM` | A square's side in the template, from 2 to 100. The default is 10. |
+| `--play MM` | The slack in a tray, from 0 to less than half a square. The default is 0.2. |
 
 The best cut has the fewest pieces, and then the largest smallest piece. The runners-up needn't be the
 next best that exist: other ways to share out the squares under the same moves are skipped unless
@@ -62,8 +66,40 @@ A square is 3 columns wide between its outlines. If the wider picture doesn't fi
 squares of 2 columns, or else of 1, but never too few for the longest name. If that's still too wide,
 they're drawn whole, and standard error says `dissect: the pictures need N columns`.
 
-It exits with 0 if it found a cut, 1 if it didn't, 2 for bad input, and 3 if its answer couldn't be
-written.
+It exits with 0 if it found a cut, 1 if it didn't, 2 for bad input, and 3 if its answer or its
+template couldn't be written.
+
+## From two drawings to a template
+1. Draw the two silhouettes, as in shapes/teapot.txt and shapes/cat.txt.
+2. Look at the cuts, and choose one:
+
+       tmp/main shapes/teapot.txt shapes/cat.txt --min-size 4
+
+3. Run the same command again with the template's options, which don't change the cuts. Lengths are
+   in millimetres, with at most two decimals.
+
+       tmp/main shapes/teapot.txt shapes/cat.txt --min-size 4 --template t.svg --pick 1 --square 10 --play 0.2
+
+   Just above the last line, it says:
+
+       Wrote Cut 1 to t.svg: 420 by 130 mm, with 2,891.6 mm to cut and 1 loose bit.
+
+4. Open t.svg in the cutter's program, at true scale. Engrave the blue names, and cut the red lines in
+   the file's order. They're hairlines, so a viewer may show them faintly.
+5. Glue down the loose bits. Each hole in a silhouette leaves one in its tray, as the teapot's handle
+   does.
+
+The template has three groups that you can move, in a row and 5 mm apart. `pieces` is the first
+silhouette, cut as in its picture, with each piece's name in its first square. `first-tray` and
+`second-tray` are rectangles, one square larger than their silhouette's box on every side. Each opening
+is the silhouette, with its squares grown by the play. Nothing is allowed for the width of the beam.
+
+In each group, the lines between pieces come first, then those round holes, then the rest of the
+outline, and then a tray's rectangle.
+
+If no cut is found, there's no template. If there's no Cut N, or FILE can't be written, the cuts are
+still printed, standard error says why, and the exit code is 3. In those cases an old FILE stays as it
+was. Otherwise it's replaced.
 
 ## How it searches
 A bitboard holds both silhouettes. Each shift, turn and flip lays one over the other, and a piece has
@@ -114,19 +150,26 @@ overlays each. On four cores:
   piece, from the largest down.
 - A drawing is read as just the squares that were drawn, less its margin. It's only refused if it can't
   be read, has no square, has a stray symbol, or is over the limit. One that's over the limit is never
-  searched. A pair is only refused if the areas differ, or the effort is too large to count.
+  searched. A pair is only refused if the areas differ, the effort is too large to count, or a
+  template's option is refused.
 - The puzzle that's solved is the one in your two files, with your minimum size and your material.
 - The pictures show the cut that was checked, at every width. A square has a piece's letter just if
   it's in that piece, and an edge has a line just if it's on a piece's border. No two pieces have the
-  same name, and the list gives each one's true size, flip and turn. Nothing but the cuts and the last
-  line, or the help, goes to the output.
+  same name, and the list gives each one's true size, flip and turn. Nothing but the cuts, the line
+  about a template and the last line, or the help, goes to the output.
 - The pictures are laid out to fit the page whenever squares with room for the names can. There's one
   warning if they don't fit, and none if they do.
 - Once the options are read, it exits with 0 only if it drew a cut, and with 1 only if it drew none.
 - A move keeps a piece's shape, and only a flip makes a mirror image of it.
+- The lines that are worked out for a template follow every edge of the picked cut's pieces, of the
+  two openings with your play, and of the trays' rectangles, at your size. They go nowhere else, and
+  no stretch of the page has two of them. Putting them into the SVG's words is only tested.
+- A template is only written by a save that replaces the whole file, and the `Wrote` line is only
+  printed once that has succeeded. If you asked for a template, it exits with 0 only if it saved one.
 
-The claims to read are in src/main.stet and src/page.stet, and on `solve`, `report`, `verdict` and
-`Shape.parse`. What counts as a cut is in src/cut.stet, and as a needless pair in src/join.stet.
+The claims to read are in src/main.stet, src/page.stet and src/wood.stet, and on `solve`, `report`,
+`verdict`, `Shape.parse` and `Template.of`. What counts as a cut is in src/cut.stet, and as a needless
+pair in src/join.stet.
 
 **Checked on every run.** A cut is drawn only after a check, which is proved to pass it only if:
 - the pieces fill the first silhouette, and after their moves the second, with no gap or overlap
@@ -161,3 +204,10 @@ allows. A search that gave up at once would meet them.
 - That the pictures look as src/page.stet means them to: test/pictures.py reads the cuts back from
   them at many widths, measures their lines, and checks the pieces again. The colors, the gap between
   the pictures, and the warning's words and number are only tested too.
+- The rest of a template: the SVG's text, the page's layout, the names, the holes, the order of the
+  lines, that a straight run is one line, and the numbers in the `Wrote` line. The lines are compared
+  with a simple model, and test/template.py reads the file back and checks it against the pictures.
+- That the cuts are still printed when a template isn't written, and that an old file is kept. A
+  simulated disk is filled, fails at each write and loses its power, and the run is killed. If the
+  disk fails just after the new file is in place, the old one is put back. Should that fail too, the
+  whole new template stays, though you're told that it couldn't be written.
