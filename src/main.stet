@@ -134,6 +134,7 @@ fn write_template(request: Request, cuts: [Cut]) -> Text {
       }
   }
 
+  claim never uses files except [save_or_leave]
   claim save_or_leave.calls.size <= 1
   claim succeeds == (save_or_leave returned _)
 

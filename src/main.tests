@@ -389,6 +389,12 @@ test "a kill, a power cut or a failing disk leaves a whole template or none" wit
   })
 }
 
+test "two runs that write the same template leave one of them, whole" with scenarios {
+  with_tool(() => {
+    scenarios.check_concurrent("bar block --template old.svg", "ring slab --template old.svg")
+  })
+}
+
 test "whichever write fails, the file is as it was unless the user is told" with scenarios {
   with_tool(() => {
     (file, failing) = (each("t.svg", "old.svg"), each(0..8))
