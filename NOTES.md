@@ -1,9 +1,7 @@
 # Notes
 
 ## Open questions
-- A piece that has a hole, and lies wholly inside other pieces, comes loose before its hole is cut,
-  since the lines between pieces come first. The template keeps to that order, as it was asked for.
-  Should such a hole be cut first?
+None.
 
 ## Rules that must always hold
 1. My pieces fill the first silhouette exactly, with no gaps or overlaps, and the very same pieces
@@ -21,6 +19,7 @@
    that I asked for, and trays that they fit with that play.
 10. No stretch of line is cut twice.
 11. I'm never left with part of a template, or told that one was written when it wasn't.
+12. With `--nest`, I get the same pieces and the same trays as without it.
 
 ## Other rules
 - Two cuts count as one if they make the same set of pieces, however those are arranged.
@@ -44,7 +43,11 @@
   nothing after it and a third decimal are refused, even if that decimal is 0.
 - A template's name ends in `.svg` in small letters. Its options are checked before the drawings are
   read.
-- Every edge of a hole counts as a line round it, even the outline of an island inside it.
+- Every edge of a hole or a loose bit counts as a line round it, even the outline of an island inside
+  it. The order of cutting is kept even where that lets wood come loose early.
+- With `--nest` and no play, the silhouette's outline is the opening's, and a hole's is its loose
+  bit's. Each is cut once, and counts once in the length to cut.
+- With `--nest`, the scrap that the play leaves round the pieces isn't counted as a loose bit.
 - Within each step of the order of cutting, the lines across come first, and then the lines down, from
   the left. So a step never closes a loop before it has cut its other lines inside that loop.
 - A straight run is one line even where it passes from one piece to the next, or through a corner at
