@@ -1,5 +1,5 @@
-// The lines that a laser follows to cut the pieces or a tray, measured from the top left corner of
-// the silhouette's box.
+// The lines that a laser follows to cut the pieces, a tray, or the one inside the other. They're
+// measured from the top left corner of the silhouette's box.
 part proofs/lines
 
 import ./cut { Cut, layers }
@@ -11,8 +11,14 @@ import ./wood {
   run_forward,
 }
 
-// These are in the order of cutting, so that nothing drops out too soon.
-pub type Step = between_pieces | round_hole | outline | rectangle
+// These are in the order of cutting.
+pub type Step = between_pieces | round_loose_bit | round_hole | outline | opening | rectangle
+
+// Whose outline it is decides when its holes are cut, and when the rest is.
+table Rim    | round_holes: Step | rest: Step {
+  silhouette | :round_hole       | :outline
+  opening    | :round_loose_bit  | :opening
+}
 
 pub type Direction = across | down
 
@@ -25,13 +31,21 @@ data Cell { direction: Direction, along: Int, level: Int }
 pub fn piece_lines(cut: Cut, side: Side) -> List<Line> {
   claim cut_out_pieces(result, cut, side) by { seams_and_outline(cut, side.units) }
 
-  in_runs(seams(cut, side) + outline(cut.puzzle.first, Sizes { square: side, play: 0 }))
+  edge = outline(cut.puzzle.first, Sizes { square: side, play: 0 }, :silhouette)
+  in_runs(seams(cut, side) + edge)
 }
 
 pub fn tray_lines(shape: Shape, sizes: Sizes) -> List<Line> {
   claim cut_out_tray(result, shape, sizes)
 
-  in_runs(outline(shape, sizes) + rectangle(shape, sizes.square))
+  in_runs(outline(shape, sizes, :opening) + rectangle(shape, sizes.square))
+}
+
+// The pieces lie in the first tray's opening. With no play they fill it, so their lines cut it too.
+pub fn nested_lines(cut: Cut, sizes: Sizes) -> List<Line> {
+  (shape, side) = (cut.puzzle.first, sizes.square)
+  tray = if sizes.play == 0 { rectangle(shape, side) } else { tray_lines(shape, sizes) }
+  in_runs(piece_lines(cut, side) + tray)
 }
 
 fn cells_of(shape: Shape) -> List<Cell> {
@@ -112,7 +126,7 @@ fn seam(cut: Cut, side: Side, cell: Cell) -> List<Line> {
 }
 
 // The edge of the silhouette, once each square has grown by the play.
-fn outline(shape: Shape, sizes: Sizes) -> List<Line> {
+fn outline(shape: Shape, sizes: Sizes, rim: Rim) -> List<Line> {
   claim run_forward(result)
   claim every stretch: Stretch {
     passes(result, stretch)
@@ -134,7 +148,8 @@ fn outline(shape: Shape, sizes: Sizes) -> List<Line> {
     }
 
     proof sides_are_made_once(shape.squares, side, play, cell)
-    lines += bare_side(shape, holes, sizes, cell, -1) + bare_side(shape, holes, sizes, cell, 1)
+    lines += bare_side(shape, holes, sizes, rim, cell, -1)
+      + bare_side(shape, holes, sizes, rim, cell, 1)
   }
 
   proof borders_have_a_maker(shape.squares, side, play)
@@ -144,7 +159,14 @@ fn outline(shape: Shape, sizes: Sizes) -> List<Line> {
 // What's left of one side of a grown square: its top or left if `outward` is -1, and otherwise its
 // bottom or right. A square across the corner covers one end of it. Where it overlaps the side of
 // the square before, that square has the overlap.
-fn bare_side(shape: Shape, holes: Holes, sizes: Sizes, cell: Cell, outward: Int) -> List<Line> {
+fn bare_side(
+  shape: Shape,
+  holes: Holes,
+  sizes: Sizes,
+  rim: Rim,
+  cell: Cell,
+  outward: Int,
+) -> List<Line> {
   claim run_forward(result)
   claim every stretch: Stretch {
     passes(result, stretch) == Int(
@@ -161,7 +183,7 @@ fn bare_side(shape: Shape, holes: Holes, sizes: Sizes, cell: Cell, outward: Int)
   ends_early = shape.squares.has(cell.neighbor(1, outward))
   [
     Line {
-      step: if holes.has(beyond) { :round_hole } else { :outline },
+      step: if holes.has(beyond) { rim.round_holes } else { rim.rest },
       direction: cell.direction,
       level: if outward < 0 { side * cell.level - play } else { side * (cell.level + 1) + play },
       from: side * cell.along + if starts_late { play } else { -play },
@@ -186,7 +208,7 @@ fn rectangle(shape: Shape, side: Side) -> List<Line> {
 }
 
 // Puts the lines in the order of cutting, and makes each straight run one line. A loop's last line
-// is its rightmost, so an island in a hole is cut before the hole comes loose.
+// is its rightmost, so within a step, an island is cut before the loop around it is closed.
 fn in_runs(lines: [Line]) -> List<Line> {
   proved require run_forward(lines)
   claim run_forward(result)

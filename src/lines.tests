@@ -1,4 +1,5 @@
 import random
+import ./cut { Piece }
 import ./helpers { piece_of, shape_of }
 
 // Cuts a shape into itself, with a piece for each list of squares.
@@ -26,36 +27,62 @@ test "the play widens a tray's opening, and shrinks its loose bit" {
   lines = tray_lines(shape_of("###/#.#/###"), Sizes { square: 12.5, play: 0.25 })
   expect lines.size == 12
   for direction in Direction.all {
-    expect spans(lines, :round_hole, direction) == [(12.75, 12.75, 24.75), (24.75, 12.75, 24.75)]
-    expect spans(lines, :outline, direction) == [(-0.25, -0.25, 37.75), (37.75, -0.25, 37.75)]
+    expect spans(lines, :round_loose_bit, direction)
+      == [(12.75, 12.75, 24.75), (24.75, 12.75, 24.75)]
+    expect spans(lines, :opening, direction) == [(-0.25, -0.25, 37.75), (37.75, -0.25, 37.75)]
     expect spans(lines, :rectangle, direction) == [(-12.5, -12.5, 50), (50, -12.5, 50)]
   }
 }
 
 test "squares that meet at a corner make one opening, or share their lines if there's no play" {
   corners = shape_of("#./.#")
-  expect spans(tray_lines(corners, Sizes { square: 10, play: 1 }), :outline, :across)
+  expect spans(tray_lines(corners, Sizes { square: 10, play: 1 }), :opening, :across)
     == [(-1, -1, 11), (9, 11, 21), (11, -1, 9), (21, 9, 21)]
-  expect spans(tray_lines(corners, Sizes { square: 10, play: 0 }), :outline, :across)
+  expect spans(tray_lines(corners, Sizes { square: 10, play: 0 }), :opening, :across)
     == [(0, 0, 10), (10, 0, 20), (20, 10, 20)]
 }
 
 test "an island is cut before the hole around it comes loose" {
   lines = tray_lines(shape_of("#####/#...#/#.#.#/#...#/#####"), Sizes { square: 10, play: 0 })
-  expect lines[..8].all(line => line.step == :round_hole)
-  expect lines[7] == Line { step: :round_hole, direction: :down, level: 40, from: 10, to: 40 }
+  expect lines[..8].all(line => line.step == :round_loose_bit)
+  expect lines[7] == Line { step: :round_loose_bit, direction: :down, level: 40, from: 10, to: 40 }
+}
+
+fn halved_ring() -> Cut {
+  halves = [[(0, 0), (1, 0), (2, 0), (0, 1)], [(2, 1), (0, 2), (1, 2), (2, 2)]]
+  cut_of(shape_of("###/#.#/###"), halves.map(half => copy half[..]))
+}
+
+fn levels_across(lines: [Line]) -> List<Mm> {
+  lines.filter(line => line.direction == :across).map(line => line.level)
+}
+
+test "nested, the order is seams, loose bits, holes, silhouette, opening and rectangle" {
+  lines = nested_lines(halved_ring(), Sizes { square: 10, play: 0.01 })
+  expect lines.size == 22
+  expect levels_across(lines) == [10, 20, 10.01, 19.99, 10, 20, 0, 30, -0.01, 30.01, -10, 40]
+}
+
+test "nested with no play, a line that the pieces share with the tray is cut once" {
+  lines = nested_lines(halved_ring(), Sizes { square: 10, play: 0 })
+  expect lines.size == 14
+  expect levels_across(lines) == [10, 20, 10, 20, 0, 30, -10, 40]
 }
 
 // The model paints a part a millimetre at a time, and has a line wherever the paint changes.
-type Paint = piece(Int) | hole | gap | off_the_tray
+// Scrap is what's in a tray's opening and isn't a piece.
+type Paint = piece(Int) | scrap | scrap_in_hole | hole | gap | off_the_tray
 
 fn step_between(a: Paint, b: Paint) -> Step? {
   match (a, b) {
     _ if a == b => none
     (:piece(_), :piece(_)) => :between_pieces
-    (:hole, _) | (_, :hole) => :round_hole
+    (:piece(_), :hole | :scrap_in_hole) | (:hole | :scrap_in_hole, :piece(_)) => :round_hole
     (:piece(_), _) | (_, :piece(_)) => :outline
-    else => :rectangle
+    (:hole, _) | (_, :hole) => :round_loose_bit
+    (:off_the_tray, _) | (_, :off_the_tray) => :rectangle
+    (:gap, _) | (_, :gap) => :opening
+    else => none
   }
 }
 
@@ -81,16 +108,40 @@ fn model_lines(shape: Shape, side: Int, paint: fn(Int, Int) -> Paint) -> List<Li
     }
   }
 
-  lines.sorted_by(line => Int(line.step))
+  order: List<Step> = [
+    :between_pieces,
+    :round_loose_bit,
+    :round_hole,
+    :outline,
+    :opening,
+    :rectangle,
+  ]
+  order.flat_map(step => lines.filter(line => line.step == step))
 }
 
-fn paint_at(pieces: [List<Square>], holes: Holes, side: Int, play: Int, x: Int, y: Int) -> Paint {
-  under = pieces.find_where(squares => squares.any(square => {
-    -play <= x - square.x * side < side + play and -play <= y - square.y * side < side + play
-  }))
+fn lies_over(square: Square, side: Int, play: Int, x: Int, y: Int) -> Bool {
+  -play <= x - square.x * side < side + play and -play <= y - square.y * side < side + play
+}
 
-  if under is some(piece) { return :piece(piece) }
-  if holes.has(Square { x: x.floor_div(side), y: y.floor_div(side) }) { :hole } else { :gap }
+// A part has some pieces or none, and has a tray if it's given the play.
+fn model_part(shape: Shape, pieces: [Piece], side: Int, tray_play: Int?) -> List<Line> {
+  holes = Holes.of(shape)
+  model_lines(shape, side, (x, y) => {
+    if not (-side <= x < (shape.width + 1) * side and -side <= y < (shape.height + 1) * side) {
+      return if tray_play is none { :gap } else { :off_the_tray }
+    }
+
+    under =
+      pieces.find_where(piece => piece.squares.any(square => lies_over(square, side, 0, x, y)))
+    if under is some(piece) { return :piece(piece) }
+    is_in_hole = holes.has(Square { x: x.floor_div(side), y: y.floor_div(side) })
+    if tray_play is some(play)
+        and shape.squares.any(square => lies_over(square, side, play, x, y)) {
+      return if is_in_hole { :scrap_in_hole } else { :scrap }
+    }
+
+    if is_in_hole { :hole } else { :gap }
+  })
 }
 
 type Area = Int where 1 <= it <= 20
@@ -101,22 +152,7 @@ fn ragged_shape(edit rng: random.Rng, area: Area) -> Shape {
   Shape.of(rng.sample(List.filled_by(25, i => Square { x: i % 5, y: i / 5 }), area))
 }
 
-test "a tray's lines are those of the model" (seed: Int, area: Area, side: SmallSide) {
-  var rng = random.new(seed)
-  shape = ragged_shape(edit rng, area)
-  (holes, play) = (Holes.of(shape), rng.below((side + 1) / 2))
-  expect tray_lines(shape, Sizes { square: Mm(side), play: Mm(play) })
-    == model_lines(shape, side, (x, y) => {
-      if -side <= x < (shape.width + 1) * side and -side <= y < (shape.height + 1) * side {
-        paint_at([shape.squares], holes, side, play, x, y)
-      } else {
-        :off_the_tray
-      }
-    })
-}
-
-test "the pieces' lines are those of the model" (seed: Int, area: Area, side: SmallSide) {
-  var rng = random.new(seed)
+fn ragged_cut(edit rng: random.Rng, area: Area) -> Cut {
   shape = ragged_shape(edit rng, area)
   var pieces = List<List<Square>>()
   for square in shape.squares {
@@ -128,13 +164,27 @@ test "the pieces' lines are those of the model" (seed: Int, area: Area, side: Sm
     }
   }
 
-  holes = Holes.of(shape)
-  made = cut_of(shape, pieces.map(piece => piece.map(square => (square.x, square.y))))
-  expect piece_lines(made, Mm(side)) == model_lines(shape, side, (x, y) => {
-    if 0 <= x < shape.width * side and 0 <= y < shape.height * side {
-      paint_at(pieces, holes, side, 0, x, y)
-    } else {
-      :gap
-    }
-  })
+  cut_of(shape, pieces.map(piece => piece.map(square => (square.x, square.y))))
+}
+
+test "a tray's lines are those of the model" (seed: Int, area: Area, side: SmallSide) {
+  var rng = random.new(seed)
+  shape = ragged_shape(edit rng, area)
+  play = rng.below((side + 1) / 2)
+  expect tray_lines(shape, Sizes { square: Mm(side), play: Mm(play) })
+    == model_part(shape, [], side, play)
+}
+
+test "the pieces' lines are those of the model" (seed: Int, area: Area, side: SmallSide) {
+  var rng = random.new(seed)
+  made = ragged_cut(edit rng, area)
+  expect piece_lines(made, Mm(side)) == model_part(made.puzzle.first, made.pieces, side, none)
+}
+
+test "nested lines are those of the model" (seed: Int, area: Area, side: SmallSide) {
+  var rng = random.new(seed)
+  made = ragged_cut(edit rng, area)
+  play = rng.below((side + 1) / 2)
+  expect nested_lines(made, Sizes { square: Mm(side), play: Mm(play) })
+    == model_part(made.puzzle.first, made.pieces, side, play)
 }
