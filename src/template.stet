@@ -3,7 +3,7 @@ import markup
 import ./cut { Cut, Piece }
 import ./draw { name_of }
 import ./holes { Holes }
-import ./lines { Line, piece_lines, tray_lines }
+import ./lines { Line, nested_lines, piece_lines, tray_lines }
 import ./shape { Shape }
 import ./sizes { Mm, Side, Sizes, plain, with_commas }
 import ./wood { Stretch, cut_out_pieces, cut_out_tray, passes, pieces_are_in_the_box }
@@ -20,17 +20,24 @@ data Part { id: Text, x: Mm, y: Mm, right: Mm, bottom: Mm, labels: List<Label>, 
 
 pub type Template { parts: List<Part>, width: Mm, height: Mm, loose_bits: Int }
 
-pub fn Template.of(cut: Cut, sizes: Sizes) -> Template {
+// If it's nested, the pieces are cut out of the first tray's opening.
+pub fn Template.of(cut: Cut, sizes: Sizes, is_nested: Bool = false) -> Template {
   claim result.cuts_out(cut, sizes)
   claim every stretch: Stretch { result.passes(stretch) <= 1 }
 
-  pieces = pieces_part(cut, sizes.square)
-  first = tray_part("first-tray", cut.puzzle.first, sizes, pieces.right + spacing)
+  var parts = List<Part>()
+  first = if is_nested {
+    nested_part(cut, sizes)
+  } else {
+    parts.push(pieces_part(cut, sizes.square))
+    tray_part("first-tray", cut.puzzle.first, sizes, parts[0].right + spacing)
+  }
+
   second = tray_part("second-tray", cut.puzzle.second, sizes, first.right + spacing)
   Template {
     width: second.right + spacing,
     height: max(first.bottom, second.bottom) + spacing,
-    parts: [pieces, first, second],
+    parts: parts + [first, second],
     loose_bits: Holes.of(cut.puzzle.first).count + Holes.of(cut.puzzle.second).count,
   }
 }
@@ -70,7 +77,7 @@ fn pieces_part(cut: Cut, side: Side) -> Part {
     y: spacing,
     right: spacing + side * cut.puzzle.first.width,
     bottom: spacing + side * cut.puzzle.first.height,
-    labels: List.filled_by(cut.pieces.size, at => label(name_of(at), cut.pieces[at], side)),
+    labels: labels_of(cut, side),
     lines: piece_lines(cut, side),
   }
 }
@@ -78,7 +85,18 @@ fn pieces_part(cut: Cut, side: Side) -> Part {
 fn tray_part(take id: Text, shape: Shape, sizes: Sizes, left: Mm) -> Part {
   claim cut_out_tray(result.lines, shape, sizes) and result.keeps_to_its_box(left)
 
-  side = sizes.square
+  Part { ..blank_tray(id, shape, sizes.square, left), lines: tray_lines(shape, sizes) }
+}
+
+fn nested_part(cut: Cut, sizes: Sizes) -> Part {
+  Part {
+    ..blank_tray("first-tray", cut.puzzle.first, sizes.square, spacing),
+    labels: labels_of(cut, sizes.square),
+    lines: nested_lines(cut, sizes),
+  }
+}
+
+fn blank_tray(take id: Text, shape: Shape, side: Side, left: Mm) -> Part {
   Part {
     id,
     x: left + side,
@@ -86,8 +104,12 @@ fn tray_part(take id: Text, shape: Shape, sizes: Sizes, left: Mm) -> Part {
     right: left + side * (shape.width + 2),
     bottom: spacing + side * (shape.height + 2),
     labels: [],
-    lines: tray_lines(shape, sizes),
+    lines: [],
   }
+}
+
+fn labels_of(cut: Cut, side: Side) -> List<Label> {
+  List.filled_by(cut.pieces.size, at => label(name_of(at), cut.pieces[at], side))
 }
 
 // The name fits its square in any font whose capitals are no wider than the font's size. Capitals

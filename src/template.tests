@@ -1,6 +1,7 @@
 import ./helpers { piece_of, puzzle_of }
 
 const bar_and_block: Str = embed "golden/bar_and_block.svg"
+const nested_bar_and_block: Str = embed "golden/nested_bar_and_block.svg"
 
 // A cut with one piece, for a silhouette and itself.
 fn uncut(drawing: Str) -> Cut {
@@ -9,12 +10,28 @@ fn uncut(drawing: Str) -> Cut {
   Cut.of(puzzle, [whole]) else panic("the cut is valid")
 }
 
-test "the page has the pieces and then the trays, at true scale" {
+fn halved_bar() -> Cut {
   halves = [piece_of([(0, 0), (1, 0)]), piece_of([(2, 0), (3, 0)], -2, 1)]
-  cut = Cut.of(puzzle_of("####", "##/##"), halves) else panic("the cut is valid")
-  template = Template.of(cut, Sizes { square: 10, play: 0.2 })
+  Cut.of(puzzle_of("####", "##/##"), halves) else panic("the cut is valid")
+}
+
+test "the page has the pieces and then the trays, at true scale" {
+  template = Template.of(halved_bar(), Sizes { square: 10, play: 0.2 })
   expect template.svg() == bar_and_block
   expect template.summary() == "160 by 50 mm, with 633.2 mm to cut"
+}
+
+test "a nested page has just the trays, with the pieces and their names in the first" {
+  template = Template.of(halved_bar(), Sizes { square: 10, play: 0.2 }, is_nested: true)
+  expect template.svg() == nested_bar_and_block
+  expect template.summary() == "115 by 50 mm, with 633.2 mm to cut"
+}
+
+test "nested with no play, the silhouette's outline counts once in the length" {
+  sizes = Sizes { square: 10, play: 0 }
+  expect Template.of(halved_bar(), sizes).summary() == "160 by 50 mm, with 630 mm to cut"
+  expect Template.of(halved_bar(), sizes, is_nested: true).summary()
+    == "115 by 50 mm, with 530 mm to cut"
 }
 
 test "a hole leaves a loose bit in each tray that has it" {
