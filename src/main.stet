@@ -39,6 +39,7 @@ data Options {
   pick: Positive?,        // the cut that the template is of, if not Cut 1
   square: Text?,          // a square's side in the template, from 2 to 100 mm, if not 10
   play: Text?,            // the slack in a tray, from 0 to less than half a square, if not 0.2 mm
+  nest: Bool,             // cut the template's pieces out of the first tray, to save wood
 }
 
 Options is cli.Cli {
@@ -55,7 +56,7 @@ Options is cli.Cli {
 }
 
 // The template that the user asked for.
-data Request { file: cli.File, pick: Positive, sizes: Sizes }
+data Request { file: cli.File, pick: Positive, sizes: Sizes, is_nested: Bool }
 
 data Failure { exit_code: u8, message: Text }
 
@@ -87,6 +88,7 @@ fn read_request(options: Options) -> Request? {
       and request.pick == (options.pick else 1)
       and is_given(request.sizes.square, options.square, 10)
       and is_given(request.sizes.play, options.play, 0.2)
+      and request.is_nested == options.nest
   }
 
   file = options.template else {
@@ -94,6 +96,7 @@ fn read_request(options: Options) -> Request? {
       fail bad_input("--pick, --square and --play need --template")
     }
 
+    if options.nest { fail bad_input("--nest needs --template") }
     return none
   }
 
@@ -103,7 +106,7 @@ fn read_request(options: Options) -> Request? {
     fail bad_input("--pick can't be above --show, which is {options.show}")
   }
 
-  Request { file, pick, sizes: read_sizes(options) }
+  Request { file, pick, sizes: read_sizes(options), is_nested: options.nest }
 }
 
 fn read_sizes(options: Options) -> Sizes {
@@ -139,7 +142,7 @@ fn write_template(request: Request, cuts: [Cut]) -> Text {
   claim succeeds == (save_or_leave returned _)
 
   cut = cuts.get(request.pick - 1) else fail lost_answer("there is no Cut {request.pick}")
-  template = Template.of(cut, request.sizes)
+  template = Template.of(cut, request.sizes, request.is_nested)
   save_or_leave(request.file.path(), template.svg()) catch e { fail lost_answer(e.unquoted()) }
   "Wrote Cut {request.pick} to {request.file.text()}: {template.summary()}.\n"
 }
@@ -299,6 +302,7 @@ spec fn has_template_option(options: Options) -> Bool {
     or options.pick is not none
     or options.square is not none
     or options.play is not none
+    or options.nest
 }
 
 spec fn is_given(length: Mm, option: Text?, otherwise: Mm) -> Bool {

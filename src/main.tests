@@ -11,6 +11,7 @@ const one_column: Str = embed "golden/one_column.txt"
 const bar_beside_box: Str = embed "golden/bar_beside_box.txt"
 const two_letter_names: Str = embed "golden/two_letter_names.txt"
 const bar_and_block: Str = embed "golden/bar_and_block.svg"
+const nested_bar_and_block: Str = embed "golden/nested_bar_and_block.svg"
 
 fn rectangle(width: Int, height: Int) -> Text { "{"#".repeat(width)}\n".repeat(height) }
 
@@ -333,10 +334,103 @@ test "--pick chooses the template's cut" with scenarios {
   })
 }
 
+test "--nest cuts the pieces out of the first tray, on a shorter page" with scenarios {
+  with_tool(() => {
+    wrote_line = "Wrote Cut 1 to t.svg: 115 by 50 mm, with 633.2 mm to cut.\n"
+    expect run_command("bar block -n 1 --template t.svg --nest")
+      == CommandResult { stdout: bar_pictures + wrote_line + bar_verdict }
+    expect read_file("t.svg") == nested_bar_and_block
+  })
+}
+
+test "--nest keeps to --square and --play" with scenarios {
+  with_tool(() => {
+    result = run_command("block bar -n 1 --template t.svg --nest --square 7.5 --play 0.15")
+    expect result.exit_code == 0 and result.stderr == ""
+    expect result.stdout == """
+      Cut 1: 2 pieces
+      ┌───────┐      ┌───────┬───────┐
+      │ A   A │      │ A   A │ B   B │
+      ├───────┤      └───────┴───────┘
+      │ B   B │
+      └───────┘
+       A  2 squares, not turned
+       B  2 squares, not turned
+
+      Wrote Cut 1 to t.svg: 90 by 40 mm, with 467.4 mm to cut.
+      Tried 256 overlays. No cut has fewer than 2 pieces.
+
+      """
+  })
+}
+
+test "--nest leaves the same loose bit" with scenarios {
+  with_tool(() => {
+    result = run_command("ring slab -n 1 --nest --template ring.svg --square 12.5 --play 0.25")
+    expect result.exit_code == 0 and result.stderr == ""
+    expect result.stdout == """
+      Cut 1: 2 pieces
+      ┌───────────┐      ┌───────────┬───┐
+      │ A   A   A │      │ A   A   A │ B │
+      │   ┌───┬───┤      │   ┌───────┘   │
+      │ A │   │ B │      │ A │ B   B   B │
+      ├───┴───┘   │      └───┴───────────┘
+      │ B   B   B │
+      └───────────┘
+       A  4 squares, not turned
+       B  4 squares, not turned
+
+      Wrote Cut 1 to ring.svg: 152.5 by 72.5 mm, with 1,077 mm to cut and 1 loose bit.
+      Tried 266 overlays. No cut has fewer than 2 pieces.
+
+      """
+  })
+}
+
+test "--nest keeps to --pick, at the largest play" with scenarios {
+  with_tool(() => {
+    result = run_command(
+      "arch blob --one-sided -n 2 --template t.svg --nest --pick 2 --square 8 --play 3.99"
+    )
+    expect result.exit_code == 0 and result.stderr == ""
+    expect result.stdout == """
+      Cut 1: 2 pieces
+      ┌───────┬───┐          ┌───┬───┐
+      │ A   A │ B │          │ A │ B │
+      │   ┌───┘   │          │   │   └───┐
+      │ A │ B   B │          │ A │ B   B │
+      │   ├───┐   │      ┌───┘   │   ┌───┘
+      │ A │   │ B │      │ A   A │ B │
+      └───┘   └───┘      └───────┴───┘
+       A  4 squares, turned halfway round
+       B  4 squares, turned halfway round
+
+      Cut 2: 2 pieces
+      ┌───────┬───┐          ┌───────┐
+      │ A   A │ B │          │ A   A │
+      │       │   │          │       └───┐
+      │ A   A │ B │          │ A   A   A │
+      │   ┌───┤   │      ┌───┴───────┬───┘
+      │ A │   │ B │      │ B   B   B │
+      └───┘   └───┘      └───────────┘
+       A  5 squares, turned a quarter counterclockwise
+       B  3 squares, turned a quarter clockwise
+
+      Wrote Cut 2 to t.svg: 103 by 50 mm, with 751.84 mm to cut.
+      Tried 1,086 overlays. No cut has fewer than 2 pieces.
+
+      """
+  })
+}
+
+test "the help tells of --nest" with scenarios {
+  with_tool(() => { expect run_command("--help").stdout.contains("\n  --nest  ") })
+}
+
 test "with no cut, there's no template" with scenarios {
   with_tool(() => {
     no_cut = "Tried 0 overlays. There is no cut whose pieces all have 3 squares or more.\n"
-    for words in ["t.svg", "old.svg", "old.svg --pick 2", "missing/t.svg"] {
+    for words in ["t.svg", "old.svg", "old.svg --pick 2", "missing/t.svg", "t.svg --nest"] {
       expect run_command("bar block -m 3 --template {words}")
         == CommandResult { exit_code: 1, stdout: no_cut }
     }
@@ -347,8 +441,8 @@ test "with no cut, there's no template" with scenarios {
 
 test "the cuts are still printed if the one that's picked isn't among them" with scenarios {
   with_tool(() => {
-    for file in ["t.svg", "old.svg"] {
-      result = run_command("domino upright --template {file} --pick 2")
+    for words in ["t.svg", "old.svg", "t.svg --nest"] {
+      result = run_command("domino upright --template {words} --pick 2")
       expect result.exit_code == 3 and result.stderr == "dissect: there is no Cut 2\n"
       expect result.stdout == """
         Cut 1: 1 piece
@@ -417,6 +511,7 @@ test "a template's options are refused if they're out of range, or there's no te
       ("--pick 1", "--pick, --square and --play need --template"),
       ("--square 10", "--pick, --square and --play need --template"),
       ("--play 0.2", "--pick, --square and --play need --template"),
+      ("--nest", "--nest needs --template"),
       ("--template t.txt", "--template has to end in .svg"),
       ("--template t.SVG", "--template has to end in .svg"),
       ("--template svg", "--template has to end in .svg"),
