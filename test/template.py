@@ -14,7 +14,7 @@ from puzzles import (PROGRAM, TOP, beside, box_size, drawing, in_corner, read_sh
 
 SVG = "{http://www.w3.org/2000/svg}"
 SPACING = 500
-BETWEEN_PIECES, ROUND_HOLE, OUTLINE, RECTANGLE = range(4)
+BETWEEN_PIECES, ROUND_LOOSE_BIT, ROUND_HOLE, OUTLINE, OPENING, RECTANGLE = range(6)
 
 
 def hundredths(text):
@@ -60,41 +60,45 @@ def read_lines(group, left, top):
     return lines
 
 
-def step_between(one, other):
-    """A piece or an opening has a name in capitals."""
+def step_between(one, other, is_in_hole):
+    """A piece has a name in capitals, and the rest of an opening is scrap."""
     if one.isupper() and other.isupper():
         return BETWEEN_PIECES
-    if "hole" in (one, other):
-        return ROUND_HOLE
-    return OUTLINE if one.isupper() or other.isupper() else RECTANGLE
+    if one.isupper() or other.isupper():
+        return ROUND_HOLE if is_in_hole else OUTLINE
+    if "scrap" in (one, other):
+        return ROUND_LOOSE_BIT if is_in_hole else OPENING
+    return RECTANGLE
 
 
-def check_lines(lines, names, holes, side, play, is_tray):
+def check_lines(lines, shape, names, holes, side, play, is_tray):
     """There has to be one line wherever the wood on its two sides belongs apart, and no other."""
-    width, height = box_size(names)
+    width, height = box_size(shape)
     in_hole = set().union(*holes)
 
     def wood_at(x, y):
         if is_tray and not (-side <= x < (width + 1) * side and -side <= y < (height + 1) * side):
             return "waste"
-        for square in {((x + dx) // side, (y + dy) // side)
-                       for dx in (-play, play) for dy in (-play, play)}:
-            if square in names:
-                return names[square]
-        return "hole" if (x // side, y // side) in in_hole else "gap"
+        if (x // side, y // side) in names:
+            return names[x // side, y // side]
+        near = {((x + dx) // side, (y + dy) // side)
+                for dx in (-play, play) for dy in (-play, play)}
+        return "scrap" if near & shape else "gap"
 
     # Nothing changes between one stop and the next.
-    stops = sorted({(at + far) * side + slack for square in names for at in square
-                    for far in (0, 1) for slack in (-play, play)}
+    stops = sorted({(at + far) * side + slack for square in shape for at in square
+                    for far in (0, 1) for slack in (-play, 0, play)}
                    | {-side, (width + 1) * side, (height + 1) * side}
                    | {at for line in lines for at in line[1:]})
     wanted = {}
     for level in stops:
         for at in stops:
-            for is_upright, before, after in ((False, wood_at(at, level - 1), wood_at(at, level)),
-                                              (True, wood_at(level - 1, at), wood_at(level, at))):
+            for is_upright, specks in ((False, [(at, level - 1), (at, level)]),
+                                       (True, [(level - 1, at), (level, at)])):
+                before, after = (wood_at(x, y) for x, y in specks)
                 if before != after:
-                    wanted[is_upright, level, at] = step_between(before, after)
+                    is_in_hole = any((x // side, y // side) in in_hole for x, y in specks)
+                    wanted[is_upright, level, at] = step_between(before, after, is_in_hole)
 
     steps, starts, ends = [], set(), set()
     for is_upright, level, start, end in lines:
@@ -106,26 +110,27 @@ def check_lines(lines, names, holes, side, play, is_tray):
     assert not wanted and steps == sorted(steps) and not starts & ends
 
 
-def check_names(group, names, side):
+def check_names(group, names, side, left, top):
     texts = group.findall(SVG + "text")
     assert list(group)[:len(texts)] == texts
     assert sorted(text.text for text in texts) == sorted(set(names.values()))
     for text in texts:
         assert (text.get("fill"), text.get("text-anchor")) == ("#0000ff", "middle")
         row, column = min((y, x) for (x, y), name in names.items() if name == text.text)
-        x = hundredths(text.get("x")) - SPACING - column * side
-        y = hundredths(text.get("y")) - SPACING - row * side
+        x = hundredths(text.get("x")) - left - column * side
+        y = hundredths(text.get("y")) - top - row * side
         size = hundredths(text.get("font-size"))
         assert size * len(text.text) / 2 <= min(x, side - x) and side // 4 <= size <= y < side
 
 
-def check(first, second, *options, pick=1, side=1000, play=20):
+def check(first, second, *options, pick=1, side=1000, play=20, is_nested=False):
     """Returns the line about the template, or None if the cut that was picked wasn't drawn."""
     Path("first").write_text(drawing(first))
     Path("second").write_text(drawing(second))
     Path("t.svg").write_text("old")
     command = [PROGRAM, "first", "second", "--width=10000", "--template=t.svg", f"--pick={pick}",
                f"--square={in_words(side)}", f"--play={in_words(play)}", *options]
+    command += ["--nest"] * is_nested
     run = subprocess.run(command, capture_output=True, encoding="utf-8")
     drawn, last_lines = run.stdout.rsplit("\n\n", 1)
     cuts = drawn.split("\n\nCut ")
@@ -138,15 +143,18 @@ def check(first, second, *options, pick=1, side=1000, play=20):
     names = {(x, y): picture[2 * y + 1][4 * x + 1:4 * x + 4].strip() for x, y in first}
 
     page = ElementTree.parse("t.svg").getroot()
-    assert [group.get("id") for group in page] == ["pieces", "first-tray", "second-tray"]
-    check_names(page[0], names, side)
+    parts = [("first-tray", first, names)] if is_nested else [("pieces", first, names),
+                                                              ("first-tray", first, {})]
+    parts.append(("second-tray", second, {}))
+    assert [group.get("id") for group in page] == [part for part, _, _ in parts]
     left, height, length, bits = SPACING, 0, 0, 0
-    for group, shape, is_tray in zip(page, (first, first, second), (False, True, True)):
+    for group, (part, shape, pieces) in zip(page, parts):
+        is_tray = part != "pieces"
         rim, holes = side * is_tray, holes_of(shape)
         lines = read_lines(group, left + rim, SPACING + rim)
-        assert len(group) == len(lines) + (0 if is_tray else len(set(names.values())))
-        check_lines(lines, dict.fromkeys(shape, "OPENING") if is_tray else names, holes, side,
-                    play * is_tray, is_tray)
+        assert len(group) == len(lines) + len(set(pieces.values()))
+        check_names(group, pieces, side, left + rim, SPACING + rim)
+        check_lines(lines, shape, pieces, holes, side, play * is_tray, is_tray)
         across, down = box_size(shape)
         left += across * side + 2 * rim + SPACING
         height = max(height, down * side + 2 * rim + 2 * SPACING)
@@ -163,6 +171,10 @@ def check(first, second, *options, pick=1, side=1000, play=20):
     return wrote
 
 
+def check_both_ways(*arguments, **options):
+    return [check(*arguments, **options, is_nested=is_nested) for is_nested in (False, True)]
+
+
 def check_random_pair(seed):
     """Squares are knocked out of a box, which leaves holes, islands and corners that touch."""
     rng = random.Random(seed)
@@ -171,23 +183,35 @@ def check_random_pair(seed):
     first, second = (in_corner(rng.sample(box, area)) for _ in range(2))
     side = rng.choice([200, 10000, rng.randint(200, 10000)])
     most_play = (side - 1) // 2
-    check(first, second, "--effort=1", pick=rng.choice([1, 1, 2, 3]), side=side,
-          play=rng.choice([0, 1, most_play, rng.randint(0, most_play)]))
+    check_both_ways(first, second, "--effort=1", pick=rng.choice([1, 1, 2, 3]), side=side,
+                    play=rng.choice([0, 1, most_play, rng.randint(0, most_play)]))
 
 
 teapot, cat = (read_shape(TOP / "shapes" / name) for name in ("teapot.txt", "cat.txt"))
 assert (check(teapot, cat, "--effort=5", "--min-size=4")
         == "Wrote Cut 1 to t.svg: 420 by 130 mm, with 2,891.6 mm to cut and 1 loose bit.")
 assert Path("t.svg").read_text().count("<line") == 114
+assert (check(teapot, cat, "--effort=5", "--min-size=4", is_nested=True)
+        == "Wrote Cut 1 to t.svg: 285 by 130 mm, with 2,891.6 mm to cut and 1 loose bit.")
+assert Path("t.svg").read_text().count("<line") == 114
 
 for seed in range(int(sys.argv[1]) if sys.argv[1:] else 100):
     check_random_pair(seed)
 
 # The most squares, the largest box, and names of two letters.
-assert check(rectangle(40, 25), rectangle(50, 20), "--effort=1", side=10000, play=4999)
-assert check({(0, 0), (999, 999)}, {(0, 0), (1, 0)}, "--effort=1", side=10000, play=4999)
-assert check({(x, y) for x, y in rectangle(9, 9) if (x + y) % 2}, rectangle(8, 5), "--effort=1",
-             side=200)
+assert all(check_both_ways(rectangle(40, 25), rectangle(50, 20), "--effort=1", side=10000,
+                           play=4999))
+assert all(check_both_ways({(0, 0), (999, 999)}, {(0, 0), (1, 0)}, "--effort=1", side=10000,
+                           play=4999))
+assert all(check_both_ways({(x, y) for x, y in rectangle(9, 9) if (x + y) % 2}, rectangle(8, 5),
+                           "--effort=1", side=200))
+
+# An island in a hole, and a piece that lies wholly inside another.
+moat = rectangle(5, 5) - shifted(rectangle(3, 3), 1, 1) | {(2, 2)}
+frame_and_dot = rectangle(3, 3) - {(1, 1)} | {(4, 0)}
+for play in 0, 20:
+    assert all(check_both_ways(moat, moat, play=play))
+    assert all(check_both_ways(rectangle(3, 3), frame_and_dot, play=play))
 
 # A template isn't lost with the output, and nor is the reason that there's none.
 if Path("/dev/full").exists():
