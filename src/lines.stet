@@ -7,8 +7,8 @@ import ./holes { Holes }
 import ./shape { Place, Shape, Square, places }
 import ./sizes { Mm, Side, Sizes }
 import ./wood {
-  Stretch, borders, borders_tray, cover, cut_out_pieces, cut_out_tray, passes, place_at,
-  run_forward,
+  Stretch, borders, borders_tray, cover, cut_out_nest, is_in_tray, is_inside, spare_pieces_and_tray,
+  cut_out_pieces, cut_out_tray, passes, place_at, run_forward,
 }
 
 // These are in the order of cutting.
@@ -43,6 +43,12 @@ pub fn tray_lines(shape: Shape, sizes: Sizes) -> List<Line> {
 
 // The pieces lie in the first tray's opening. With no play they fill it, so their lines cut it too.
 pub fn nested_lines(cut: Cut, sizes: Sizes) -> List<Line> {
+  claim cut_out_nest(result, cut, sizes) by {
+    pieces_in_the_opening(cut, sizes.square.units, sizes.play.units)
+  }
+
+  claim spare_pieces_and_tray(result, cut, sizes)
+
   (shape, side) = (cut.puzzle.first, sizes.square)
   tray = if sizes.play == 0 { rectangle(shape, side) } else { tray_lines(shape, sizes) }
   in_runs(piece_lines(cut, side) + tray)

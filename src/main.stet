@@ -82,6 +82,7 @@ fn read_shape(file: cli.File) -> Shape {
 fn read_request(options: Options) -> Request? {
   claim if fails failure { failure.exit_code == 2 and has_template_option(options) }
   claim if succeeds { (result is none) == (options.template is none) }
+  claim if options.nest and options.template is none { fails }
   claim if succeeds and result is some(request) {
     options.template is some(named)
       and request.file.path() == named.path()
@@ -128,12 +129,13 @@ fn length_option(name: Str, given: Str?, otherwise: Mm) -> Mm {
 
 // Returns the line that tells the user about it.
 fn write_template(request: Request, cuts: [Cut]) -> Text {
-  // What's saved is a template of the cut that was picked, at the sizes that were asked for.
+  // What's saved is a template of the cut that was picked, with the sizes and layout asked for.
   claim before save_or_leave(path, contents) {
     path == request.file.path()
       and request.pick <= cuts.size
       and any Template.svg(drawn) returned text {
-        text == contents and drawn.cuts_out(cuts[request.pick - 1], request.sizes)
+        text == contents
+          and drawn.cuts_out(cuts[request.pick - 1], request.sizes, request.is_nested)
       }
   }
 

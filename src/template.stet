@@ -6,7 +6,7 @@ import ./holes { Holes }
 import ./lines { Line, nested_lines, piece_lines, tray_lines }
 import ./shape { Shape }
 import ./sizes { Mm, Side, Sizes, plain, with_commas }
-import ./wood { Stretch, cut_out_pieces, cut_out_tray, passes, pieces_are_in_the_box }
+import ./wood { Stretch, cut_out_nest, cut_out_pieces, cut_out_tray, passes, pieces_are_in_the_box }
 
 // This is the page's margin, and the room between two parts.
 const spacing: Mm = 5
@@ -22,7 +22,7 @@ pub type Template { parts: List<Part>, width: Mm, height: Mm, loose_bits: Int }
 
 // If it's nested, the pieces are cut out of the first tray's opening.
 pub fn Template.of(cut: Cut, sizes: Sizes, is_nested: Bool = false) -> Template {
-  claim result.cuts_out(cut, sizes)
+  claim result.cuts_out(cut, sizes, is_nested)
   claim every stretch: Stretch { result.passes(stretch) <= 1 }
 
   var parts = List<Part>()
@@ -42,14 +42,20 @@ pub fn Template.of(cut: Cut, sizes: Sizes, is_nested: Bool = false) -> Template 
   }
 }
 
-pub spec fn Template.cuts_out(self, cut: Cut, sizes: Sizes) -> Bool {
+pub spec fn Template.cuts_out(self, cut: Cut, sizes: Sizes, is_nested: Bool) -> Bool {
+  if is_nested {
+    return @parts.size == 2
+      and cut_out_nest(@parts[0].lines, cut, sizes)
+      and cut_out_tray(@parts[1].lines, cut.puzzle.second, sizes)
+  }
+
   @parts.size == 3
     and cut_out_pieces(@parts[0].lines, cut, sizes.square)
     and cut_out_tray(@parts[1].lines, cut.puzzle.first, sizes)
     and cut_out_tray(@parts[2].lines, cut.puzzle.second, sizes)
 }
 
-// How often the laser goes over a stretch of the page, for all three parts.
+// How often the laser goes over a stretch of the page, for all the parts.
 pub spec fn Template.passes(self, stretch: Stretch) -> Int {
   @parts.sum(part => passes(part.lines, part.own(stretch)))
 }
@@ -89,6 +95,9 @@ fn tray_part(take id: Text, shape: Shape, sizes: Sizes, left: Mm) -> Part {
 }
 
 fn nested_part(cut: Cut, sizes: Sizes) -> Part {
+  claim cut_out_nest(result.lines, cut, sizes) and result.keeps_to_its_box(spacing)
+
+  proof pieces_are_in_the_box(cut, sizes.square.units)
   Part {
     ..blank_tray("first-tray", cut.puzzle.first, sizes.square, spacing),
     labels: labels_of(cut, sizes.square),

@@ -49,6 +49,40 @@ pub spec fn cut_out_tray(lines: [Line], shape: Shape, sizes: Sizes) -> Bool {
   }
 }
 
+// All that's cut for the pieces or for the first tray is cut once, and nothing else is cut.
+pub spec fn cut_out_nest(lines: [Line], cut: Cut, sizes: Sizes) -> Bool {
+  (shape, side) = (cut.puzzle.first, sizes.square.units)
+  run_forward(lines) and every stretch: Stretch {
+    passes(lines, stretch) == Int(
+      (any piece in cut.pieces { borders(piece.squares, side, 0, stretch) })
+        or borders(shape.squares, side, sizes.play.units, stretch)
+        or borders_tray(shape, side, stretch)
+    )
+  }
+}
+
+// No line runs through a piece, or through the wood that's left of the first tray.
+pub spec fn spare_pieces_and_tray(lines: [Line], cut: Cut, sizes: Sizes) -> Bool {
+  (shape, side) = (cut.puzzle.first, sizes.square.units)
+  every stretch: Stretch {
+    if (any piece in cut.pieces { is_inside(piece.squares, side, stretch) })
+        or (is_tray_wood(shape, sizes, stretch.before())
+          and is_tray_wood(shape, sizes, stretch.after())) {
+      passes(lines, stretch) == 0
+    }
+  }
+}
+
+pub spec fn is_inside(squares: [Square], side: Int, stretch: Stretch) -> Bool {
+  cover(squares, side, 0, stretch.before()) and cover(squares, side, 0, stretch.after())
+}
+
+// That includes its loose bits.
+pub spec fn is_tray_wood(shape: Shape, sizes: Sizes, speck: Place) -> Bool {
+  side = sizes.square.units
+  is_in_tray(shape, side, speck) and not cover(shape.squares, side, sizes.play.units, speck)
+}
+
 pub spec fn borders(squares: [Square], side: Int, play: Int, stretch: Stretch) -> Bool {
   cover(squares, side, play, stretch.before()) != cover(squares, side, play, stretch.after())
 }

@@ -197,3 +197,57 @@ proof fn in_some_piece(cut: Cut, at: Place) {
   claim places(cut.puzzle.first.squares).has(at)
     == any piece in cut.pieces { places(piece.squares).has(at) }
 }
+
+// The pieces' edges are in the opening, and are only on its edge if there's no play.
+proof fn pieces_in_the_opening(cut: Cut, side: Int, play: Int) {
+  require 0 <= 2 * play < side
+
+  spec shape = cut.puzzle.first
+  claim every stretch: Stretch {
+    is_on_piece = any piece in cut.pieces { borders(piece.squares, side, 0, stretch) }
+    is_in_piece = any piece in cut.pieces { is_inside(piece.squares, side, stretch) }
+    is_on_rim = borders(shape.squares, side, play, stretch)
+    is_in_opening = cover(shape.squares, side, play, stretch.before())
+      or cover(shape.squares, side, play, stretch.after())
+    (if is_on_piece or is_in_piece { is_in_opening })
+      and (if is_in_opening { not borders_tray(shape, side, stretch) })
+      and (if is_in_piece { not is_on_piece and not is_on_rim })
+      and (if is_on_rim { is_on_piece == (play == 0) })
+  } by {
+    in_one_piece(cut, side, stretch.before())
+    in_one_piece(cut, side, stretch.after())
+    grown_squares_reach_across(shape, side, play, stretch)
+  }
+}
+
+proof fn in_one_piece(cut: Cut, side: Int, speck: Place) {
+  require side > 0
+  claim cut.pieces.count(piece => cover(piece.squares, side, 0, speck))
+    == Int(cover(cut.puzzle.first.squares, side, 0, speck))
+
+  spec at = square_under(speck, side)
+  prove every piece in cut.pieces {
+    cover(piece.squares, side, 0, speck) == places(piece.squares).has(at)
+  } by {
+    covered_with_no_play(piece.squares, side, speck)
+  }
+
+  covered_with_no_play(cut.puzzle.first.squares, side, speck)
+  in_some_piece(cut, at)
+  prove cut.pieces.count(piece => places(piece.squares).has(at))
+    <= layers(cut.pieces.map(piece => places(piece.squares)), at)
+}
+
+proof fn grown_squares_reach_across(shape: Shape, side: Int, play: Int, stretch: Stretch) {
+  require 0 <= 2 * play < side
+
+  spec a = stretch.before()
+  spec b = stretch.after()
+  claim if play > 0 and (cover(shape.squares, side, 0, a) or cover(shape.squares, side, 0, b)) {
+    cover(shape.squares, side, play, a) and cover(shape.squares, side, play, b)
+  }
+
+  claim if cover(shape.squares, side, play, a) or cover(shape.squares, side, play, b) {
+    is_in_tray(shape, side, a) and is_in_tray(shape, side, b)
+  }
+}
