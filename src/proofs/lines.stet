@@ -220,6 +220,7 @@ proof fn pieces_in_the_opening(cut: Cut, side: Int, play: Int) {
   }
 }
 
+// A speck of the silhouette is in just one piece, and any other is in none.
 proof fn in_one_piece(cut: Cut, side: Int, speck: Place) {
   require side > 0
   claim cut.pieces.count(piece => cover(piece.squares, side, 0, speck))
@@ -228,16 +229,14 @@ proof fn in_one_piece(cut: Cut, side: Int, speck: Place) {
   spec at = square_under(speck, side)
   prove every piece in cut.pieces {
     cover(piece.squares, side, 0, speck) == places(piece.squares).has(at)
-  } by {
-    covered_with_no_play(piece.squares, side, speck)
   }
 
   covered_with_no_play(cut.puzzle.first.squares, side, speck)
-  in_some_piece(cut, at)
   prove cut.pieces.count(piece => places(piece.squares).has(at))
     <= layers(cut.pieces.map(piece => places(piece.squares)), at)
 }
 
+// Any play reaches across the silhouette's edge, but none reaches the edge of the tray.
 proof fn grown_squares_reach_across(shape: Shape, side: Int, play: Int, stretch: Stretch) {
   require 0 <= 2 * play < side
 
