@@ -57,6 +57,7 @@ On a terminal with 256 colors, the pieces are colored, unless `NO_COLOR` is set.
 | `--pick N` | The template is of Cut N, which can't be above `--show`. The default is 1. |
 | `--square MM` | A square's side in the template, from 2 to 100. The default is 10. |
 | `--play MM` | The slack in a tray, from 0 to less than half a square. The default is 0.2. |
+| `--nest` | The template's pieces are cut out of the first tray's opening, to save wood. It needs `--template`. |
 
 The best cut has the fewest pieces, and then the largest smallest piece. The runners-up needn't be the
 next best that exist: other ways to share out the squares under the same moves are skipped unless
@@ -96,6 +97,23 @@ is the silhouette, with its squares grown by the play. Nothing is allowed for th
 
 In each group, the lines between pieces come first, then those round holes, then the rest of the
 outline, and then a tray's rectangle.
+
+To save wood, add `--nest`. You get the same pieces and trays, but the pieces are cut from what would
+fall out of the first tray, so the teapot and cat take 285 mm in place of 420. The row is then just the
+two trays. The pieces and their names belong to `first-tray`, with each square in the middle of its
+grown square. The names come first, and then the lines in this order:
+1. those between two pieces
+2. those round loose bits
+3. those round the silhouette's holes
+4. the rest of the silhouette's outline
+5. the rest of the opening's outline
+6. the rectangle
+
+The play leaves a thin strip of scrap between the pieces and the tray. With `--play 0` there's none,
+and a line that they share is cut once.
+
+**Watch for wood that comes loose early,** with or without `--nest`. Wood that lies wholly inside other
+pieces, or inside a hole, may come loose before all its lines are cut.
 
 If no cut is found, there's no template. If there's no Cut N, or FILE can't be written, the cuts are
 still printed, standard error says why, and the exit code is 3. In those cases an old FILE stays as it
@@ -164,6 +182,8 @@ overlays each. On four cores:
 - The lines that are worked out for a template follow every edge of the picked cut's pieces, of the
   two openings with your play, and of the trays' rectangles, at your size. They go nowhere else, and
   no stretch of the page has two of them. Putting them into the SVG's words is only tested.
+- That holds with `--nest` too, so the pieces and trays are the same. The pieces then lie in the first
+  tray's opening, and none of that tray's lines runs through a piece or through the tray's own wood.
 - A template is only written by a save that replaces the whole file, and the `Wrote` line is only
   printed once that has succeeded. If you asked for a template, it exits with 0 only if it saved one.
 
@@ -206,7 +226,8 @@ allows. A search that gave up at once would meet them.
   the pictures, and the warning's words and number are only tested too.
 - The rest of a template: the SVG's text, the page's layout, the names, the holes, the order of the
   lines, that a straight run is one line, and the numbers in the `Wrote` line. The lines are compared
-  with a simple model, and test/template.py reads the file back and checks it against the pictures.
+  with a simple model, and test/template.py reads the file back and checks it against the pictures,
+  with and without `--nest`.
 - That the cuts are still printed when a template isn't written, and that an old file is kept. A
   simulated disk is filled, fails at each write and loses its power, and the run is killed. If the
   disk fails just after the new file is in place, the old one is put back. Should that fail too, the
