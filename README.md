@@ -49,7 +49,7 @@ On a terminal with 256 colors, the pieces are colored, unless `NO_COLOR` is set.
 |-|-|
 | `-m`, `--min-size N` | Every piece has at least N squares. The default is 1. |
 | `--one-sided` | No piece is flipped over. |
-| `-n`, `--show N` | Draws up to N different cuts, all with the fewest pieces found. The default is 3. |
+| `-n`, `--show N` | Draws up to N different cuts, all with the fewest pieces found. The default is 3. Another N can give other cuts, even for Cut 1. |
 | `-e`, `--effort N` | Tries about N million overlays. On four cores, the default usually takes a second or two, or some ten seconds over 255 squares. Thin or scattered silhouettes can take twenty. |
 | `--seed N` | Tries a different search. The same arguments always give the same cuts. |
 | `--width N` | The page has N columns. The default is the terminal's width, or else 100. |
@@ -76,8 +76,8 @@ template couldn't be written.
 
        tmp/main shapes/teapot.txt shapes/cat.txt --min-size 4
 
-3. Run the same command again with the template's options, which don't change the cuts. Lengths are
-   in millimetres, with at most two decimals.
+3. Run the same command again with the template's options, which don't change the cuts. Keep the other
+   options as they were, even `--show`. Lengths are in millimetres, with at most two decimals.
 
        tmp/main shapes/teapot.txt shapes/cat.txt --min-size 4 --template t.svg --pick 1 --square 10 --play 0.2
 
@@ -131,11 +131,14 @@ to lie in a connected part of such an overlay (src/overlays.stet).
    cuts are as valid, but there may be better ones. At the end, any two pieces that could be one are
    joined (src/join.stet), and the cuts are ranked again.
 
-The last line of the output says which it was. It's at its best up to about 200 squares, and time and
-memory grow quickly after that. The most memory that was measured within the limit is 4.8 GB, for
-1,000 squares scattered over a box of 1,000 by 1,000, which took 30 seconds. A checkerboard of 1,000
-squares takes nearly as much, and two lines of 1,000, one of them bent, take 2.4 GB. A lower effort
-doesn't help. Two rectangles of 1,000 squares take under 250 MB.
+The last line of the output says whether there may be a cut with fewer pieces. Even if there's none,
+another cut may have a larger smallest piece, and a higher `--min-size` may find it.
+
+The search is at its best up to about 200 squares, and time and memory grow quickly after that. The
+most memory that was measured within the limit is 4.8 GB, for 1,000 squares scattered over a box of
+1,000 by 1,000, which took 30 seconds. A checkerboard of 1,000 squares takes nearly as much, and two
+lines of 1,000, one of them bent, take 2.4 GB. A lower effort doesn't help. Two rectangles of 1,000
+squares take under 250 MB.
 
 ## How fast it is
 The search is there twice. The plain one, in src/, takes any puzzle. The one in src/fast/ makes the
@@ -156,36 +159,47 @@ overlays each. On four cores:
 | Fast, with AVX2 | 14 s | |
 
 ## What's proved and what's tested
-**Proved,** for every puzzle:
-- When it says "No cut has fewer than N" or "Any cut needs at least N", no cut of fewer pieces keeps
-  to your options. When it says "There is no cut", none does. That holds for both searches, whatever
-  the effort and the seed.
-- "No cut has fewer than N" is only said when the first cut that's drawn has N pieces. It only says
-  that there's no cut, or that it found none, when it draws none.
-- No cut that's drawn has two pieces that could be one: that share an edge in the first silhouette,
-  and can be moved together onto their two places in the second, without a flip if it's one-sided.
-- The cuts that are drawn all have the same number of pieces, and come in order of their smallest
-  piece, from the largest down.
-- A drawing is read as just the squares that were drawn, less its margin. It's only refused if it can't
-  be read, has no square, has a stray symbol, or is over the limit. One that's over the limit is never
-  searched. A pair is only refused if the areas differ, the effort is too large to count, or a
-  template's option is refused.
+These rules are proved for every puzzle. Reading your options from the command line, and putting the
+results into messages and the SVG's text, are only tested.
+
+**Proved of your drawings**
+- A drawing is read as just the squares that you drew, less its margin.
+- A drawing is only refused if it can't be read, has no square, has a stray symbol, or is over the
+  limit. One that's over the limit is never searched.
+- Two good drawings are only refused if their areas differ, the effort is too large to count, or a
+  template's option is refused. Which of those options are refused is mostly just tested.
 - The puzzle that's solved is the one in your two files, with your minimum size and your material.
-- The pictures show the cut that was checked, at every width. A square has a piece's letter just if
-  it's in that piece, and an edge has a line just if it's on a piece's border. No two pieces have the
-  same name, and the list gives each one's true size, flip and turn. Nothing but the cuts, the line
-  about a template and the last line, or the help, goes to the output.
-- The pictures are laid out to fit the page whenever squares with room for the names can. There's one
-  warning if they don't fit, and none if they do.
-- Once the options are read, it exits with 0 only if it drew a cut, and with 1 only if it drew none.
+
+**Proved of the answer,** whatever the effort and the seed
+- When it says "No cut has fewer than N" or "Any cut needs at least N", no cut of fewer pieces keeps
+  to your options. When it says "There is no cut", none does.
+- It only says "No cut has fewer than N" if Cut 1 has N pieces. It only says that there's no cut, or
+  that it found none, if it draws none.
+- The cuts that are drawn all have the same number of pieces. Of those cuts, the one whose smallest
+  piece is largest comes first, and so on down.
+- No cut that's drawn has two pieces that could be one. That means two that share an edge in the first
+  silhouette, and that your material lets you move together onto their places in the second.
 - A move keeps a piece's shape, and only a flip makes a mirror image of it.
-- The lines that are worked out for a template follow every edge of the picked cut's pieces, of the
-  two openings with your play, and of the trays' rectangles, at your size. They go nowhere else, and
-  no stretch of the page has two of them. Putting them into the SVG's words is only tested.
-- That holds with `--nest` too, so the pieces and trays are the same. The pieces then lie in the first
-  tray's opening, and none of that tray's lines runs through a piece or through the tray's own wood.
-- A template is only written by a save that replaces the whole file, and the `Wrote` line is only
-  printed once that has succeeded. If you asked for a template, it exits with 0 only if it saved one.
+- Once the options are read, it exits with 0 only if it drew a cut, and with 1 only if it drew none.
+
+**Proved of the pictures,** at every width
+- They show the cut that was found. Each square has its own piece's name, and lines run along the
+  pieces' borders and nowhere else.
+- No two pieces have the same name, and the list gives each one's true size, flip and turn.
+- They fit the page if they can with room for the names. You get one warning if they don't fit, and
+  none if they do.
+- The output has nothing but the cuts, the `Wrote` line and the last line, or else the help.
+
+**Proved of a template**
+- Its lines follow every edge of the picked cut's pieces, of the two openings and of the trays'
+  rectangles, at your size and with your play. They go nowhere else, and no stretch is cut twice.
+- With `--nest`, the lines outline the same pieces and trays. The pieces lie in the first tray's
+  opening, and none of that tray's lines runs through a piece or through the tray's own wood.
+- The file is only ever saved whole, and the `Wrote` line is only printed once it has been. If you
+  asked for a template, it exits with 0 only if it saved one.
+
+That the groups lie apart and within the page is only tested, and so is the order of cutting. Wood
+that comes loose early can still be spoiled: see the warning above.
 
 The claims to read are in src/main.stet, src/page.stet and src/wood.stet, and on `solve`, `report`,
 `verdict`, `Shape.parse` and `Template.of`. What counts as a cut is in src/cut.stet, and as a needless
@@ -206,8 +220,9 @@ stop the program with a panic, before it printed anything:
   hold a square are counted, and a square that's picked as a gap is one
 
 **Where the proofs stop.** They're about runs that finish: they don't rule out a panic, or bound the
-time or the memory. Nor do they say that a cut is found, or that "at least N" is as high as the effort
-allows. A search that gave up at once would meet them.
+time or the memory. Nor do they say that a cut is found, that Cut 1's smallest piece is as large as it
+could be, or that "at least N" is as high as the effort allows. A search that gave up at once would
+meet them.
 
 **Only tested.**
 - That cuts are found and the bounds are high. The searches are compared with a simple solver up to 10
