@@ -1,5 +1,55 @@
 # Reviews
 
+## 2027-01-08, a second look after `--nest`
+**Two small bugs were found.** No cut, picture or last line was wrong, and nothing panicked.
+
+### Bugs
+1. **A step of the template can free a piece before that same step has cut the piece's hole.** Run
+   these two with `--template t.svg`:
+
+       ######      ######.###
+       ######      ##...#.#.#
+       #.#.##      #....#.###
+       ######      ##...#
+       ######      ######
+
+   NOTES.md says that "a step never closes a loop before it has cut its other lines inside that
+   loop". So the lines inside the loop round piece B should come before the line that closes it.
+   But in `pieces`, the 10th line (x = 15) closes that loop, and the 11th to 13th (x = 25, 35 and 45)
+   are then cut in loose wood. They're B's left edge and the sides of its hole, so B is spoiled if it
+   drops or shifts. All four lines are in the step "round holes", so the ticket's order doesn't force
+   this: with the first drawing mirrored, nothing comes loose early. `--nest` does the same, at the
+   18th line of `first-tray`. It takes a piece with a hole, so it's rare, and README.md's general
+   warning does cover it.
+2. **README.md's "Two rectangles of 1,000 squares take under 250 MB" is false for thin ones.** With no
+   options, 500 by 2 and 250 by 4 take 310 MB, and 1,000 by 1 and 500 by 2 take 1.2 GB. It held
+   wherever both were at least 4 squares thick.
+
+### What was tried
+- The built program against a copy that only uses the plain search, on 17,000 pairs: rings, stairs,
+  combs, tiles and near twins, at the edges of each board size, with extreme seeds. They printed just
+  the same. One run without AVX-512 also gave its recorded checksum.
+- 1,800 pairs of 10 to 40 squares whose search finished, then swapped, turned and mirrored. Cut 1's
+  count and smallest piece never changed, and a higher `--min-size` never bettered it.
+- 3,500 pairs of 100 to 1,000 squares, many of them perforated or nearly alike, timed at low effort.
+  1,100 more with `--show 1000`, 415 planted cuts, and cuts of up to 1,000 pieces at high effort.
+- Closed standard streams, signals during the search, a drawing replaced and a folder removed in the
+  middle of a run, a limit on file size, odd file names, UTF-16, and the largest value of each option.
+
+### For the owner to decide
+The four points of the review below are still open.
+
+1. **On a large puzzle, Cut 1 can be far from the best.** At the default effort, a planted cut of 3 to
+   8 pieces wasn't matched in 8 of 311 puzzles of up to 200 squares, and in 46 of 104 of about 400 or
+   800. `planted(random.Random(5), 400, 4)` in test/puzzles.py gives 26 pieces, yet the stricter
+   `--min-size 10` gives 4, and so does `--effort 300`. The last line is true, and README.md names the
+   gap, but it only suggests a higher `--min-size` for a larger smallest piece. Should it, or the last
+   line, suggest one for fewer pieces too?
+2. **If no cut is found, an old template stays, and the run doesn't mention it.** Try `####` and
+   `##/##` with `-m 3 --template t.svg`, where t.svg is from another puzzle. It exits with 1, as the
+   ticket asks, but t.svg could be taken for this run's. Should standard error say that it wasn't
+   written?
+
 ## 2027-01-08, after `--nest`
 **No bug was found.**
 
