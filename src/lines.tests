@@ -69,6 +69,88 @@ test "nested with no play, a line that the pieces share with the tray is cut onc
   expect levels_across(lines) == [10, 20, 10, 20, 0, 30, -10, 40]
 }
 
+// Cuts the lines in order, and returns those that leave no wood beside some part of them joined to
+// the sheet. That also finds a line that closes a loop and then runs on inside it. The sheet is a
+// grid of tiles, with a border at each place where a line lies or ends.
+fn cut_in_loose_wood(lines: [Line]) -> List<Line> {
+  stops = Set.of(lines.flat_map(line => [line.level, line.from, line.to])).keys().sorted()
+  var parted = Set<(Tile, Tile)>(), loose = List<Line>()
+  for line in lines {
+    pairs = tiles_beside(line, stops)
+    for (a, b) in pairs { parted.extend([(a, b), (b, a)]) }
+    sheet = joined_to_sheet(parted, stops.size)
+    if not pairs.all(((a, b)) => sheet.has(a) or sheet.has(b)) { loose.push(line) }
+  }
+
+  loose
+}
+
+data Tile { x: Int, y: Int }
+
+fn tiles_beside(line: Line, stops: [Mm]) -> List<(Tile, Tile)> {
+  level = stops.count(stop => stop < line.level)
+  first = stops.count(stop => stop <= line.from)
+  List.filled_by(stops.count(stop => line.from <= stop < line.to), i => match line.direction {
+    :across => (Tile { x: first + i, y: level }, Tile { x: first + i, y: level + 1 })
+    :down => (Tile { x: level, y: first + i }, Tile { x: level + 1, y: first + i })
+  })
+}
+
+fn joined_to_sheet(parted: Set<(Tile, Tile)>, last: Int) -> Set<Tile> {
+  var waiting: List<Tile> = [Tile { x: 0, y: 0 }], joined = Set.of(waiting)
+  while waiting.pop() is some(tile) {
+    for (right, down) in [(-1, 0), (1, 0), (0, -1), (0, 1)] {
+      next = Tile { x: tile.x + right, y: tile.y + down }
+      is_on_sheet = 0 <= next.x <= last and 0 <= next.y <= last
+      if is_on_sheet and not joined.has(next) and not parted.has((tile, next)) {
+        joined.add(next)
+        waiting.push(next)
+      }
+    }
+  }
+
+  joined
+}
+
+// A period is a gap, and each patch of one letter is a piece.
+fn lettered_cut(drawing: Str) -> Cut {
+  var letters = Map<(Int, Int), u8>()
+  for y, row in drawing.split('/').list() {
+    for x, letter in row.bytes {
+      if letter != '.' { letters[(x, y)] = letter }
+    }
+  }
+
+  shape = Shape.of(letters.keys().map(((x, y)) => Square { x, y }))
+  var pieces = List<List<(Int, Int)>>()
+  while letters.keys().first() is some(start) {
+    letter = letters.get(start) else panic("it's a key")
+    var piece = List<(Int, Int)>(), waiting: List<(Int, Int)> = [start]
+    while waiting.pop() is some((x, y)) {
+      if letters.get((x, y)) == letter {
+        _ = letters.swap_remove((x, y))
+        piece.push((x, y))
+        waiting.extend([(x - 1, y), (x + 1, y), (x, y - 1), (x, y + 1)])
+      }
+    }
+
+    pieces.push(piece)
+  }
+
+  cut_of(shape, pieces)
+}
+
+test "a piece isn't freed until its own hole is cut" {
+  made = lettered_cut("AAAAAA/AABBBA/A.B.BA/AABBBA/AAAAAA")
+  expect cut_in_loose_wood(piece_lines(made, 10)) == []
+  expect cut_in_loose_wood(nested_lines(made, Sizes { square: 10, play: 0.2 })) == []
+}
+
+test "nested, an island is cut to size before the wood round it comes loose" {
+  made = lettered_cut("AAAAA/A...A/B.D.C/B...C/BBBCC")
+  expect cut_in_loose_wood(nested_lines(made, Sizes { square: 10, play: 0.2 })) == []
+}
+
 // The model paints a part a millimetre at a time, and has a line wherever the paint changes.
 // Scrap is what's in a tray's opening and isn't a piece.
 type Paint = piece(Int) | scrap | scrap_in_hole | hole | gap | off_the_tray
