@@ -270,3 +270,27 @@ test "nested lines are those of the model" (seed: Int, area: Area, side: SmallSi
   expect nested_lines(made, Sizes { square: Mm(side), play: Mm(play) })
     == model_part(made.puzzle.first, made.pieces, side, play)
 }
+
+// Each ring round the middle is a piece or a gap. That puts pieces in pieces, holes in those and
+// islands in the holes. A few stray squares then join or break the rings.
+fn ringed_cut(edit rng: random.Rng) -> Cut {
+  paints: List<Text> = ["A", "B", "."]
+  rings = List.filled_by(5, ring => if ring == 4 { "A" } else { paints[rng.below(3)] })
+  var rows = List.filled_by(9, y => {
+    List.filled_by(9, x => rings[max((x - 4).abs(), (y - 4).abs())])
+  })
+
+  for _ in 0..rng.below(12) { rows[rng.below(9)][rng.below(9)] = paints[rng.below(3)] }
+  lettered_cut(rows.map(row => row.join("")).join("/"))
+}
+
+test "no line is cut in loose wood, whatever lies inside what" (seed: Int) {
+  var rng = random.new(seed)
+  plays: List<Mm> = [0, 0.2, 4.99]
+  for made in [ringed_cut(edit rng), ragged_cut(edit rng, 18)] {
+    sizes = Sizes { square: 10, play: plays[rng.below(3)] }
+    expect cut_in_loose_wood(piece_lines(made, 10)) == []
+    expect cut_in_loose_wood(tray_lines(made.puzzle.first, sizes)) == []
+    expect cut_in_loose_wood(nested_lines(made, sizes)) == []
+  }
+}

@@ -110,6 +110,34 @@ def check_lines(lines, shape, names, holes, side, play, is_tray):
     assert not wanted and steps == sorted(steps) and not starts & ends
 
 
+def check_nothing_is_loose(lines):
+    """Once a line is cut, all of it still has to have the sheet on one side. This mends the lines
+    from the last to the first, on tiles with a border wherever a line lies or ends."""
+    stops = sorted({at for line in lines for at in line[1:]})
+    rank = {stop: at for at, stop in enumerate(stops)}
+
+    def tiles_beside(is_upright, level, start, end):
+        near, far = rank[level], rank[level] + 1
+        return [((near, at), (far, at)) if is_upright else ((at, near), (at, far))
+                for at in range(rank[start] + 1, rank[end] + 1)]
+
+    parted = {pair for line in lines for pair in tiles_beside(*line)}
+    loose = rectangle(len(stops) + 1, len(stops) + 1)
+
+    def join_to_sheet(wave):
+        while wave:
+            loose.difference_update(wave)
+            wave = {other for tile in wave for other in beside(tile)
+                    if other in loose and (min(tile, other), max(tile, other)) not in parted}
+
+    join_to_sheet({(0, 0)})
+    for line in reversed(lines):
+        pairs = tiles_beside(*line)
+        assert not any(loose.issuperset(pair) for pair in pairs), f"{line} is cut in loose wood"
+        parted.difference_update(pairs)
+        join_to_sheet({tile for pair in pairs for tile in pair})
+
+
 def check_names(group, names, side, left, top):
     texts = group.findall(SVG + "text")
     assert list(group)[:len(texts)] == texts
@@ -161,6 +189,7 @@ def check(first, second, *options, pick=1, side=1000, play=20, is_nested=False):
         length += sum(end - start for *_, start, end in lines)
         bits += len(holes) * is_tray
 
+    check_nothing_is_loose(read_lines(page, 0, 0))
     across, down = (in_words(size).replace(",", "") for size in (left, height))
     assert page.attrib == {"width": f"{across}mm", "height": f"{down}mm",
                            "viewBox": f"0 0 {across} {down}"}
@@ -206,10 +235,15 @@ assert all(check_both_ways({(0, 0), (999, 999)}, {(0, 0), (1, 0)}, "--effort=1",
 assert all(check_both_ways({(x, y) for x, y in rectangle(9, 9) if (x + y) % 2}, rectangle(8, 5),
                            "--effort=1", side=200))
 
-# An island in a hole, and a piece that lies wholly inside another.
+# An island in a hole, a piece that lies wholly inside another, and one that has a hole there.
 moat = rectangle(5, 5) - shifted(rectangle(3, 3), 1, 1) | {(2, 2)}
 frame_and_dot = rectangle(3, 3) - {(1, 1)} | {(4, 0)}
+pierced = rectangle(6, 5) - {(1, 2), (3, 2)}
+ring = rectangle(3, 3) - {(1, 1)}
+frame_and_ring = pierced - shifted(ring, 2, 1) | shifted(ring, 7, 0)
 for play in 0, 20:
+    assert all(check_both_ways(pierced, frame_and_ring, play=play))
+    assert all(check_both_ways(moat, rectangle(6, 3) - {(5, 2)}, play=play))
     assert all(check_both_ways(moat, moat, play=play))
     assert all(check_both_ways(rectangle(3, 3), frame_and_dot, play=play))
 
