@@ -20,6 +20,7 @@ None.
 10. No stretch of line is cut twice.
 11. I'm never left with part of a template, or told that one was written when it wasn't.
 12. With `--nest`, I get the same pieces and the same trays as without it.
+13. Cutting a template's lines in the file's order never cuts wood that has already come loose.
 
 ## Other rules
 - Two cuts count as one if they make the same set of pieces, however those are arranged.
@@ -44,14 +45,14 @@ None.
 - A template's name ends in `.svg` in small letters. Its options are checked before the drawings are
   read.
 - Every edge of a hole or a loose bit counts as a line round it, even the outline of an island inside
-  it. The order of cutting is kept even where that lets wood come loose early.
+  it.
 - With `--nest` and no play, the silhouette's outline is the opening's, and a hole's is its loose
   bit's. Each is cut once, and counts once in the length to cut.
 - With `--nest`, the scrap that the play leaves round the pieces isn't counted as a loose bit.
 - Within each step of the order of cutting, the lines across come first, and then the lines down, from
-  the left. So a step never closes a loop before it has cut its other lines inside that loop.
+  the left. No line frees the wood that the rest of it runs through, from whichever end it's cut.
 - A straight run is one line even where it passes from one piece to the next, or through a corner at
-  which two squares touch.
+  which two squares touch. It's two where it changes its kind, as from a seam to a hole's edge.
 - Red lines are 0.01 mm wide. A name's type is half a square high, or a third for two letters, or a
   quarter for three.
 - The template is written before the cuts are printed, so it's kept even if the output is lost.

@@ -95,25 +95,21 @@ silhouette, cut as in its picture, with each piece's name in its first square. `
 `second-tray` are rectangles, one square larger than their silhouette's box on every side. Each opening
 is the silhouette, with its squares grown by the play. Nothing is allowed for the width of the beam.
 
-In each group, the lines between pieces come first, then those round holes, then the rest of the
-outline, and then a tray's rectangle.
+In each group, the lines between pieces and round holes come first, mixed together. Then comes the
+rest of the outline, and then a tray's rectangle. In that order, no line runs through wood that has
+already come loose.
 
 To save wood, add `--nest`. You get the same pieces and trays, but the pieces are cut from what would
 fall out of the first tray, so the teapot and cat take 285 mm in place of 420. The row is then just the
 two trays. The pieces and their names belong to `first-tray`, with each square in the middle of its
 grown square. The names come first, and then the lines in this order:
-1. those between two pieces
-2. those round loose bits
-3. those round the silhouette's holes
-4. the rest of the silhouette's outline
-5. the rest of the opening's outline
-6. the rectangle
+1. those between two pieces, round loose bits and round the silhouette's holes, mixed together
+2. the rest of the silhouette's outline
+3. the rest of the opening's outline
+4. the rectangle
 
 The play leaves a thin strip of scrap between the pieces and the tray. With `--play 0` there's none,
 and a line that they share is cut once.
-
-**Watch for wood that comes loose early,** with or without `--nest`. Wood that lies wholly inside other
-pieces, or inside a hole, may come loose before all its lines are cut.
 
 If no cut is found, there's no template. If there's no Cut N, or FILE can't be written, the cuts are
 still printed, standard error says why, and the exit code is 3. In those cases an old FILE stays as it
@@ -198,8 +194,7 @@ results into messages and the SVG's text, are only tested.
 - The file is only ever saved whole, and the `Wrote` line is only printed once it has been. If you
   asked for a template, it exits with 0 only if it saved one.
 
-That the groups lie apart and within the page is only tested, and so is the order of cutting. Wood
-that comes loose early can still be spoiled: see the warning above.
+That the groups lie apart and within the page is only tested, and so is the order of cutting.
 
 The claims to read are in src/main.stet, src/page.stet and src/wood.stet, and on `solve`, `report`,
 `verdict`, `Shape.parse` and `Template.of`. What counts as a cut is in src/cut.stet, and as a needless
@@ -243,6 +238,8 @@ meet them.
   lines, that a straight run is one line, and the numbers in the `Wrote` line. The lines are compared
   with a simple model, and test/template.py reads the file back and checks it against the pictures,
   with and without `--nest`.
+- That no line is cut in loose wood. The tests follow what each line frees, with pieces, holes and
+  islands inside one another, and in every file that test/template.py reads back.
 - That the cuts are still printed when a template isn't written, and that an old file is kept. A
   simulated disk is filled, fails at each write and loses its power, and the run is killed. If the
   disk fails just after the new file is in place, the old one is put back. Should that fail too, the

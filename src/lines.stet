@@ -11,10 +11,18 @@ import ./wood {
   cut_out_pieces, cut_out_tray, passes, place_at, run_forward,
 }
 
-// These are in the order of cutting.
-pub type Step = between_pieces | round_loose_bit | round_hole | outline | opening | rectangle
+// The lines are cut stage by stage. The first three kinds share one, since a loop of any of them
+// can have the others inside it.
+pub table Step    | stage: Int {
+  between_pieces  | 0
+  round_loose_bit | 0
+  round_hole      | 0
+  outline         | 1
+  opening         | 2
+  rectangle       | 3
+}
 
-// Whose outline it is decides when its holes are cut, and when the rest is.
+// Whose outline it is decides the step of its holes, and of the rest.
 table Rim    | round_holes: Step | rest: Step {
   silhouette | :round_hole       | :outline
   opening    | :round_loose_bit  | :opening
@@ -213,14 +221,16 @@ fn rectangle(shape: Shape, side: Side) -> List<Line> {
   ]
 }
 
-// Puts the lines in the order of cutting, and makes each straight run one line. A loop's last line
-// is its rightmost, so within a step, an island is cut before the loop around it is closed.
+// Puts the lines in the order of cutting, and makes each straight run one line. No line is cut in
+// loose wood. In the first stage, the wood to a line's right is still held, as no line down has
+// been cut there. A later line runs beside the wood outside its outline, which only a later stage
+// frees.
 fn in_runs(lines: [Line]) -> List<Line> {
   proved require run_forward(lines)
   claim run_forward(result)
   claim every stretch: Stretch { passes(result, stretch) == passes(lines, stretch) }
 
-  in_order = lines.sorted_by(line => (Int(line.step), Int(line.direction), line.level, line.from))
+  in_order = lines.sorted_by(line => (line.step.stage, Int(line.direction), line.level, line.from))
   var runs = List<Line>()
   for at, line in in_order {
     invariant run_forward(runs)

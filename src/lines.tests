@@ -57,16 +57,16 @@ fn levels_across(lines: [Line]) -> List<Mm> {
   lines.filter(line => line.direction == :across).map(line => line.level)
 }
 
-test "nested, the order is seams, loose bits, holes, silhouette, opening and rectangle" {
+test "nested, the inner lines are mixed, and then come silhouette, opening and rectangle" {
   lines = nested_lines(halved_ring(), Sizes { square: 10, play: 0.01 })
   expect lines.size == 22
-  expect levels_across(lines) == [10, 20, 10.01, 19.99, 10, 20, 0, 30, -0.01, 30.01, -10, 40]
+  expect levels_across(lines) == [10, 10, 10.01, 19.99, 20, 20, 0, 30, -0.01, 30.01, -10, 40]
 }
 
 test "nested with no play, a line that the pieces share with the tray is cut once" {
   lines = nested_lines(halved_ring(), Sizes { square: 10, play: 0 })
   expect lines.size == 14
-  expect levels_across(lines) == [10, 20, 10, 20, 0, 30, -10, 40]
+  expect levels_across(lines) == [10, 10, 20, 20, 0, 30, -10, 40]
 }
 
 // Cuts the lines in order, and returns those that leave no wood beside some part of them joined to
@@ -190,15 +190,9 @@ fn model_lines(shape: Shape, side: Int, paint: fn(Int, Int) -> Paint) -> List<Li
     }
   }
 
-  order: List<Step> = [
-    :between_pieces,
-    :round_loose_bit,
-    :round_hole,
-    :outline,
-    :opening,
-    :rectangle,
-  ]
-  order.flat_map(step => lines.filter(line => line.step == step))
+  rest: List<Step> = [:outline, :opening, :rectangle]
+  lines.filter(line => not rest.has(line.step))
+    + rest.flat_map(step => lines.filter(line => line.step == step))
 }
 
 fn lies_over(square: Square, side: Int, play: Int, x: Int, y: Int) -> Bool {

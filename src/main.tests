@@ -43,6 +43,10 @@ fn with_tool(scene: fn()) {
     ("blob", ".##.\n.###\n###.\n"),
     ("domino", "##\n"),
     ("upright", "#\n#\n"),
+    ("pierced", "######\n######\n#.#.##\n######\n######\n"),
+    ("frame-and-ring", "######.###\n##...#.#.#\n#....#.###\n##...#\n######\n"),
+    ("moat", "#####\n#...#\n#.#.#\n#...#\n#####\n"),
+    ("chipped", "######\n######\n#####.\n"),
     ("old.svg", "an old template"),
     ("far", "#{".".repeat(999)}#\n"),
   ]
@@ -418,6 +422,62 @@ test "--nest keeps to --pick, at the largest play" with scenarios {
 
       Wrote Cut 2 to t.svg: 103 by 50 mm, with 751.84 mm to cut.
       Tried 1,086 overlays. No cut has fewer than 2 pieces.
+
+      """
+  })
+}
+
+test "a piece with a hole may lie inside another" with scenarios {
+  with_tool(() => {
+    result = run_command("pierced frame-and-ring -n 1 --template t.svg")
+    expect result.exit_code == 0 and result.stderr == ""
+    expect result.stdout == """
+      Cut 1: 2 pieces
+      ┌───────────────────────┐      ┌───────────────────────┐   ┌───────────┐
+      │ A   A   A   A   A   A │      │ A   A   A   A   A   A │   │ B   B   B │
+      │       ┌───────────┐   │      │       ┌───────────┐   │   │   ┌───┐   │
+      │ A   A │ B   B   B │ A │      │ A   A │           │ A │   │ B │   │ B │
+      │   ┌───┤   ┌───┐   │   │      │   ┌───┘           │   │   │   └───┘   │
+      │ A │   │ B │   │ B │ A │      │ A │               │ A │   │ B   B   B │
+      │   └───┤   └───┘   │   │      │   └───┐           │   │   └───────────┘
+      │ A   A │ B   B   B │ A │      │ A   A │           │ A │
+      │       └───────────┘   │      │       └───────────┘   │
+      │ A   A   A   A   A   A │      │ A   A   A   A   A   A │
+      └───────────────────────┘      └───────────────────────┘
+       A  20 squares, not turned
+       B  8 squares, not turned
+
+      Wrote Cut 1 to t.svg: 280 by 80 mm, with 1,908.4 mm to cut and 4 loose bits.
+      Tried 888 overlays. No cut has fewer than 2 pieces.
+
+      """
+  })
+}
+
+test "--nest takes a silhouette with an island" with scenarios {
+  with_tool(() => {
+    result = run_command("moat chipped -n 1 --template t.svg --nest")
+    expect result.exit_code == 0 and result.stderr == ""
+    expect result.stdout == """
+      Cut 1: 4 pieces
+      ┌───────────────────┐      ┌───┬───────────────────┐
+      │ A   A   A   A   A │      │ B │ A   A   A   A   A │
+      │   ┌───────────┐   │      │   │   ┌───────────┐   │
+      │ A │           │ A │      │ B │ A │ C   C   C │ A │
+      ├───┤   ┌───┐   ├───┤      │   └───┴───┬───┐   ├───┘
+      │ B │   │ D │   │ C │      │ B   B   B │ D │ C │
+      │   │   └───┘   │   │      └───────────┴───┴───┘
+      │ B │           │ C │
+      │   └───────┬───┘   │
+      │ B   B   B │ C   C │
+      └───────────┴───────┘
+       A  7 squares, not turned
+       B  5 squares, not turned
+       C  4 squares, turned a quarter counterclockwise
+       D  1 square, not turned
+
+      Wrote Cut 1 to t.svg: 165 by 80 mm, with 1,473.2 mm to cut and 1 loose bit.
+      Tried 80,383 overlays. No cut has fewer than 4 pieces.
 
       """
   })

@@ -107,7 +107,8 @@ def check_lines(lines, shape, names, holes, side, play, is_tray):
         steps.append(step)
         starts.add((step, is_upright, level, start))
         ends.add((step, is_upright, level, end))
-    assert not wanted and steps == sorted(steps) and not starts & ends
+    stages = [max(step, ROUND_HOLE) for step in steps]  # The first three steps may be mixed.
+    assert not wanted and stages == sorted(stages) and not starts & ends
 
 
 def check_nothing_is_loose(lines):
