@@ -48,6 +48,9 @@ fn with_tool(scene: fn()) {
     ("moat", "#####\n#...#\n#.#.#\n#...#\n#####\n"),
     ("chipped", "######\n######\n#####.\n"),
     ("old.svg", "an old template"),
+    ("bar.svg", "####\n"),
+    ("art/bar.svg", "####\n"),
+    ("art/block.svg", "##\n##\n"),
     ("far", "#{".".repeat(999)}#\n"),
   ]
   scenarios.run(main, autostart: false, files: files.map(x => (x.0, x.1.bytes)), scene)
@@ -560,6 +563,30 @@ test "whichever write fails, the file is as it was unless the user is told" with
     } else {
       expect result.exit_code == 3 and result.stderr.starts_with("dissect: {file}: ")
       expect read_file(file) == before
+    }
+  })
+}
+
+fn would_replace(drawing: Str) -> CommandResult {
+  refusal("the template would replace the drawing {drawing}")
+}
+
+test "a template is refused if it would replace a drawing" with scenarios {
+  with_tool(() => {
+    expect run_command("bar.svg block --template bar.svg") == would_replace("bar.svg")
+    expect run_command("bar art/block.svg -m 3 --template ./art/../art/block.svg --nest")
+      == would_replace("art/block.svg")
+    expect read_file("bar.svg") == "####\n" and read_file("art/block.svg") == "##\n##\n"
+  })
+}
+
+test "a template may go beside a drawing, or replace a copy of one" with scenarios {
+  with_tool(() => {
+    for (drawing, file) in [("bar.svg", "t.svg"), ("art/bar.svg", "bar.svg")] {
+      wrote_line = "Wrote Cut 1 to {file}: 160 by 50 mm, with 633.2 mm to cut.\n"
+      expect run_command("{drawing} block -n 1 --template {file}")
+        == CommandResult { stdout: bar_pictures + wrote_line + bar_verdict }
+      expect read_file(file) == bar_and_block and read_file(drawing) == "####\n"
     }
   })
 }
