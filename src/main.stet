@@ -203,6 +203,12 @@ fn run(options: Options) -> Bool {
     }
   }
 
+  // No file is written until it's known to be neither of the drawings.
+  claim before save_or_leave(path, _) {
+    (last io.is_same_file(path, options.first.path()) returned false)
+      and (last io.is_same_file(path, options.second.path()) returned false)
+  }
+
   // A template is only written as it was asked for, and the user is only told of one that was.
   claim never uses files except [files.read, write_template]
   claim before read_request(given) { identical(given, options) }

@@ -1,4 +1,6 @@
 // These tests run the real main on a simulated machine.
+import file_details
+import sim
 import server/scenarios { CommandResult, read_file, run_command }
 
 const house: [u8] = embed "../shapes/batch/house-100.txt"
@@ -577,6 +579,44 @@ test "a template is refused if it would replace a drawing" with scenarios {
     expect run_command("bar art/block.svg -m 3 --template ./art/../art/block.svg --nest")
       == would_replace("art/block.svg")
     expect read_file("bar.svg") == "####\n" and read_file("art/block.svg") == "##\n##\n"
+  })
+}
+
+fn link(target: Path, at: Path) {
+  scenarios.main_host().run_function(() => {
+    file_details.make_symlink(target, at) catch _ { panic("the name is free") }
+  })
+}
+
+test "a drawing is known by any path or link, and is named as it was given" with scenarios {
+  with_tool(() => {
+    link("art/bar.svg", "soft.svg")
+    link("soft.svg", "softer.svg")
+    link("art", "folder")
+    scenarios.main_host().run_function(() => {
+      file_details.make_hard_link("art/bar.svg", "hard.svg") catch _ { panic("the name is free") }
+    })
+
+    names = ["art/bar.svg", "/here/art//bar.svg", "softer.svg", "folder/bar.svg", "hard.svg"]
+    for drawing in names {
+      for file in names {
+        expect run_command("{drawing} block --template {file}") == would_replace(drawing)
+        expect run_command("block {drawing} --template {file}") == would_replace(drawing)
+      }
+    }
+
+    expect names.all(name => read_file(name) == "####\n")
+  })
+}
+
+test "whichever call to the disk fails, a drawing isn't replaced" with scenarios {
+  with_tool(() => {
+    failing = each(0..30)
+    scenarios.main_host().edit_disk(disk => { disk.failing_calls = [failing] })
+    result = run_command("{each("bar.svg block", "block bar.svg")} -n 1 --template bar.svg")
+    scenarios.main_host().edit_disk(disk => { disk.failing_calls = [] })
+    expect read_file("bar.svg") == "####\n" and not result.stdout.contains("Wrote")
+    expect result.exit_code == if result.stdout == "" { 2 } else { 3 }
   })
 }
 

@@ -2,6 +2,7 @@
 """Reads the templates that the built program writes, as a laser cutter would, and checks them
 against the pictures that it drew. Lengths are in hundredths of a millimetre. An argument gives the
 number of random pairs."""
+import os
 import random
 import subprocess
 import sys
@@ -247,6 +248,22 @@ for play in 0, 20:
     assert all(check_both_ways(moat, rectangle(6, 3) - {(5, 2)}, play=play))
     assert all(check_both_ways(moat, moat, play=play))
     assert all(check_both_ways(rectangle(3, 3), frame_and_dot, play=play))
+
+# A drawing may come from a pipe. If the template's name has come to lead to the other drawing by the
+# time that the search is over, that drawing is kept.
+os.mkfifo("pipe")
+for file, code, error in (("free.svg", 0, ""),
+                          ("late.svg", 3, "dissect: the template would replace the drawing first\n")):
+    kept = Path("first").read_text()
+    with subprocess.Popen([PROGRAM, "first", "pipe", "--template", file], stdout=subprocess.PIPE,
+                          stderr=subprocess.PIPE, encoding="utf-8") as run:
+        with open("pipe", "w") as pipe:
+            if error:
+                Path(file).symlink_to("first")
+            pipe.write(kept)
+        output, errors = run.communicate()
+    assert Path("first").read_text() == kept and output.startswith("Cut 1")
+    assert (run.returncode, errors, "Wrote" in output) == (code, error, not error)
 
 # A template isn't lost with the output, and nor is the reason that there's none.
 if Path("/dev/full").exists():
