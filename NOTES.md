@@ -21,6 +21,7 @@ None.
 11. I'm never left with part of a template, or told that one was written when it wasn't.
 12. With `--nest`, I get the same pieces and the same trays as without it.
 13. Cutting a template's lines in the file's order never cuts wood that has already come loose.
+14. A run never changes either of my drawings.
 
 ## Other rules
 - Two cuts count as one if they make the same set of pieces, however those are arranged.
@@ -43,7 +44,9 @@ None.
 - A length is written in plain digits, such as 12, 12.5 or .25. A sign, an exponent, a point with
   nothing after it and a third decimal are refused, even if that decimal is 0.
 - A template's name ends in `.svg` in small letters. Its options are checked before the drawings are
-  read.
+  read. Whether it's one of the drawings is checked last of those, and if it's both, the first is named.
+- If the template's name comes to lead to a drawing during the search, or the disk won't say whether it
+  does, that's a template that can't be written: the cuts are printed, and the exit code is 3.
 - Every edge of a hole or a loose bit counts as a line round it, even the outline of an island inside
   it.
 - With `--nest` and no play, the silhouette's outline is the opening's, and a hole's is its loose

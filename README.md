@@ -53,7 +53,7 @@ On a terminal with 256 colors, the pieces are colored, unless `NO_COLOR` is set.
 | `-e`, `--effort N` | Tries about N million overlays. On four cores, the default usually takes a second or two, or some ten seconds over 255 squares. Thin or scattered silhouettes can take twenty. |
 | `--seed N` | Tries a different search. The same arguments always give the same cuts. |
 | `--width N` | The page has N columns. The default is the terminal's width, or else 100. |
-| `--template FILE` | Also writes a template of a cut. FILE has to end in `.svg`. |
+| `--template FILE` | Also writes a template of a cut. FILE has to end in `.svg`, and can't be one of the drawings. |
 | `--pick N` | The template is of Cut N, which can't be above `--show`. The default is 1. |
 | `--square MM` | A square's side in the template, from 2 to 100. The default is 10. |
 | `--play MM` | The slack in a tray, from 0 to less than half a square. The default is 0.2. |
@@ -114,6 +114,10 @@ and a line that they share is cut once.
 If no cut is found, there's no template. If there's no Cut N, or FILE can't be written, the cuts are
 still printed, standard error says why, and the exit code is 3. In those cases an old FILE stays as it
 was. Otherwise it's replaced.
+
+If FILE is one of your drawings, by any path or link, that's bad input. Nothing is searched, and
+standard error says `dissect: the template would replace the drawing a.svg`. A copy of a drawing is
+replaced like any other file.
 
 ## How it searches
 A bitboard holds both silhouettes. Each shift, turn and flip lays one over the other, and a piece has
@@ -193,6 +197,8 @@ results into messages and the SVG's text, are only tested.
   opening, and none of that tray's lines runs through a piece or through the tray's own wood.
 - The file is only ever saved whole, and the `Wrote` line is only printed once it has been. If you
   asked for a template, it exits with 0 only if it saved one.
+- It's only saved once the system has said that FILE is neither of your drawings. That a drawing is
+  refused before the search is only tested.
 
 That the groups lie apart and within the page is only tested, and so is the order of cutting.
 

@@ -107,7 +107,23 @@ fn read_request(options: Options) -> Request? {
     fail bad_input("--pick can't be above --show, which is {options.show}")
   }
 
-  Request { file, pick, sizes: read_sizes(options), is_nested: options.nest }
+  sizes = read_sizes(options)
+
+  // If the disk won't say, the cuts are still wanted. It's asked again before anything is written.
+  replaced = drawing_at(file, options) catch _ { none }
+  if replaced is some(drawing) { fail bad_input(would_replace(drawing)) }
+  Request { file, pick, sizes, is_nested: options.nest }
+}
+
+// Returns the drawing that this file is, by any path or link.
+fn drawing_at(file: cli.File, options: Options) -> cli.File? {
+  if io.is_same_file(file.path(), options.first.path()) { return options.first }
+  if io.is_same_file(file.path(), options.second.path()) { return options.second }
+  none
+}
+
+fn would_replace(drawing: cli.File) -> Text {
+  "the template would replace the drawing {drawing.text()}"
 }
 
 fn read_sizes(options: Options) -> Sizes {
@@ -128,7 +144,7 @@ fn length_option(name: Str, given: Str?, otherwise: Mm) -> Mm {
 }
 
 // Returns the line that tells the user about it.
-fn write_template(request: Request, cuts: [Cut]) -> Text {
+fn write_template(request: Request, cuts: [Cut], options: Options) -> Text {
   // What's saved is a template of the cut that was picked, with the sizes and layout asked for.
   claim before save_or_leave(path, contents) {
     path == request.file.path()
@@ -139,12 +155,21 @@ fn write_template(request: Request, cuts: [Cut]) -> Text {
       }
   }
 
-  claim never uses files except [save_or_leave]
+  claim before save_or_leave(path, _) {
+    (last io.is_same_file(path, options.first.path()) returned false)
+      and (last io.is_same_file(path, options.second.path()) returned false)
+  }
+
+  claim never uses files except [files.read, save_or_leave]
   claim save_or_leave.calls.size <= 1
   claim succeeds == (save_or_leave returned _)
 
   cut = cuts.get(request.pick - 1) else fail lost_answer("there is no Cut {request.pick}")
   template = Template.of(cut, request.sizes, request.is_nested)
+
+  // A link may have changed during the search.
+  replaced = drawing_at(request.file, options) catch e { fail lost_answer(e.unquoted()) }
+  if replaced is some(drawing) { fail lost_answer(would_replace(drawing)) }
   save_or_leave(request.file.path(), template.svg()) catch e { fail lost_answer(e.unquoted()) }
   "Wrote Cut {request.pick} to {request.file.text()}: {template.summary()}.\n"
 }
@@ -212,14 +237,14 @@ fn run(options: Options) -> Bool {
   // A template is only written as it was asked for, and the user is only told of one that was.
   claim never uses files except [files.read, write_template]
   claim before read_request(given) { identical(given, options) }
-  claim before write_template(wanted, cuts) {
+  claim before write_template(wanted, cuts, _) {
     (any read_request(_) returned read { read is some(asked) and identical(asked, wanted) })
       and any solve(_, _) returned found { found.cuts == cuts and not cuts.is_empty() }
   }
 
   claim before report(_, _, _, line) {
     (line == "" or write_template returned _)
-      and every write_template(_, _) returned told { told == line }
+      and every write_template(_, _, _) returned told { told == line }
   }
 
   claim if succeeds and result and options.template is not none { write_template returned _ }
@@ -279,7 +304,7 @@ fn run(options: Options) -> Bool {
   // The cuts are printed even if there's no template, and the template is kept if they're lost.
   var wrote_line = "", problems = List<Text>()
   if request is some(wanted) and not outcome.cuts.is_empty() {
-    wrote_line = write_template(wanted, outcome.cuts) catch failure {
+    wrote_line = write_template(wanted, outcome.cuts, options) catch failure {
       problems.push(failure.message)
       ""
     }
