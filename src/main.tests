@@ -492,12 +492,13 @@ test "the help tells of --nest" with scenarios {
   with_tool(() => { expect run_command("--help").stdout.contains("\n  --nest  ") })
 }
 
-test "with no cut, there's no template" with scenarios {
+test "with no cut, there's no template, and the user is told so" with scenarios {
   with_tool(() => {
     no_cut = "Tried 0 overlays. There is no cut whose pieces all have 3 squares or more.\n"
     for words in ["t.svg", "old.svg", "old.svg --pick 2", "missing/t.svg", "t.svg --nest"] {
+      stderr = "dissect: no cut was found, so {words.cut(' ').0} wasn't written\n"
       expect run_command("bar block -m 3 --template {words}")
-        == CommandResult { exit_code: 1, stdout: no_cut }
+        == CommandResult { exit_code: 1, stdout: no_cut, stderr }
     }
 
     expect read_file("t.svg") is none and read_file("old.svg") == "an old template"
