@@ -249,6 +249,15 @@ fn run(options: Options) -> Bool {
 
   claim if succeeds and result and options.template is not none { write_template returned _ }
 
+  // A template that was asked for is never left unwritten in silence. `main` reports each failure.
+  claim if options.template is not none {
+    write_template returned _ or io.print_error called or fails
+  }
+
+  claim every write_template(_, _, _) failed problem {
+    fails failure and failure.message.starts_with(problem.message)
+  }
+
   claim before output_style(width) { width == options.width }
 
   // The user is told, once, just if a picture is wider than the page.
@@ -360,6 +369,7 @@ fn main() -> u8 {
   }
 
   claim every run(_) failed failure { result == failure.exit_code }
+  claim after run(_) failed _ { io.report called }
 
   options = cli.read<Options>("dissect") catch e { return cli.report(e) }
   is_found = run(options) catch failure {

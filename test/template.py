@@ -273,3 +273,9 @@ if Path("/dev/full").exists():
                                  stderr=subprocess.PIPE, encoding="utf-8")
         assert run.returncode == 3 and "the output is incomplete" in run.stderr
         assert reason in run.stderr and Path(file).exists() == (not reason)
+
+    with open("/dev/full", "w") as full:
+        run = subprocess.run([PROGRAM, "first", "first", "-m", "99", "--template", "t.svg"],
+                             stdout=full, stderr=subprocess.PIPE, encoding="utf-8")
+    assert run.returncode == 3 and "the output is incomplete" in run.stderr
+    assert run.stderr.startswith("dissect: no cut was found, so t.svg wasn't written\n")
