@@ -22,6 +22,7 @@ None.
 12. With `--nest`, I get the same pieces and the same trays as without it.
 13. Cutting a template's lines in the file's order never cuts wood that has already come loose.
 14. A run never changes either of my drawings.
+15. If I ask for a template and none is written, I'm told so.
 
 ## Other rules
 - Two cuts count as one if they make the same set of pieces, however those are arranged.
@@ -59,5 +60,7 @@ None.
 - Red lines are 0.01 mm wide. A name's type is half a square high, or a third for two letters, or a
   quarter for three.
 - The template is written before the cuts are printed, so it's kept even if the output is lost.
+- "No cut was found, so FILE wasn't written" only follows a search, and comes before the last line. If
+  the input is refused, or there's no Cut N, that reason is all that's said.
 - An old template that can't be read isn't replaced, since it couldn't be put back after a failure.
 - A cut's number has no commas, in its heading or anywhere else.

@@ -111,9 +111,10 @@ grown square. The names come first, and then the lines in this order:
 The play leaves a thin strip of scrap between the pieces and the tray. With `--play 0` there's none,
 and a line that they share is cut once.
 
-If no cut is found, there's no template. If there's no Cut N, or FILE can't be written, the cuts are
-still printed, standard error says why, and the exit code is 3. In those cases an old FILE stays as it
-was. Otherwise it's replaced.
+If no cut is found, standard error says `dissect: no cut was found, so t.svg wasn't written`, and the
+exit code is 1. If there's no Cut N, or FILE can't be written, the cuts are still printed, standard
+error says why, and the exit code is 3. In all those cases an old FILE stays as it was. Otherwise it's
+replaced.
 
 If FILE is one of your drawings, by any path or link, that's bad input. Nothing is searched, and
 standard error says `dissect: the template would replace the drawing a.svg`. A copy of a drawing is
@@ -186,8 +187,8 @@ results into messages and the SVG's text, are only tested.
 - They show the cut that was found. Each square has its own piece's name, and lines run along the
   pieces' borders and nowhere else.
 - No two pieces have the same name, and the list gives each one's true size, flip and turn.
-- They fit the page if they can with room for the names. You get one warning if they don't fit, and
-  none if they do.
+- They fit the page if they can with room for the names. You get one warning of their width if they
+  don't fit, and none if they do.
 - The output has nothing but the cuts, the `Wrote` line and the last line, or else the help.
 
 **Proved of a template**
@@ -197,6 +198,8 @@ results into messages and the SVG's text, are only tested.
   opening, and none of that tray's lines runs through a piece or through the tray's own wood.
 - The file is only ever saved whole, and the `Wrote` line is only printed once it has been. If you
   asked for a template, it exits with 0 only if it saved one.
+- If you asked for a template and none was saved, you get a message on standard error. Its words are
+  only tested.
 - It's only saved once the system has said that FILE is neither of your drawings. That a drawing is
   refused before the search is only tested.
 

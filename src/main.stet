@@ -198,6 +198,11 @@ fn warn_if_too_wide(cuts: [Cut], style: Style) {
   }
 }
 
+// An old file of that name could otherwise pass for this run's.
+fn warn_of_no_template(file: cli.File) {
+  io.print_error("dissect: no cut was found, so {system.unquoted_line(file.text())} wasn't written")
+}
+
 // Returns whether a cut was found.
 fn run(options: Options) -> Bool {
   // The puzzle that's solved is the one that the user asked about.
@@ -260,12 +265,13 @@ fn run(options: Options) -> Bool {
 
   claim before output_style(width) { width == options.width }
 
-  // The user is told, once, just if a picture is wider than the page.
+  // The user is warned, once, just if a picture is wider than the page or a template has no cut.
   claim io.print_error.calls.size <= 1
   claim every solve(_, _) returned found {
     every output_style(_) returned style {
       (io.print_error called)
-        == any cut in found.cuts { page.columns_needed(cut, style) > style.columns }
+        == ((any cut in found.cuts { page.columns_needed(cut, style) > style.columns })
+          or (found.cuts.is_empty() and options.template is not none))
     }
   }
 
@@ -312,10 +318,14 @@ fn run(options: Options) -> Bool {
 
   // The cuts are printed even if there's no template, and the template is kept if they're lost.
   var wrote_line = "", problems = List<Text>()
-  if request is some(wanted) and not outcome.cuts.is_empty() {
-    wrote_line = write_template(wanted, outcome.cuts, options) catch failure {
-      problems.push(failure.message)
-      ""
+  if request is some(wanted) {
+    if outcome.cuts.is_empty() {
+      warn_of_no_template(wanted.file)
+    } else {
+      wrote_line = write_template(wanted, outcome.cuts, options) catch failure {
+        problems.push(failure.message)
+        ""
+      }
     }
   }
 

@@ -505,6 +505,15 @@ test "with no cut, there's no template, and the user is told so" with scenarios 
   })
 }
 
+test "the user is also told if the search gave up, and the name is as it was given" with scenarios {
+  set_time_limit(120s)
+  scenarios.run(main, autostart: false, files: [("house", house), ("dog", dog)], () => {
+    result = run_command("house dog -m 16 -e 1 --template './my puzzle.svg'")
+    expect result.exit_code == 1 and result.stdout.contains("Found no cut, but more --effort may.")
+    expect result.stderr == "dissect: no cut was found, so ./my puzzle.svg wasn't written\n"
+  })
+}
+
 test "the cuts are still printed if the one that's picked isn't among them" with scenarios {
   with_tool(() => {
     for words in ["t.svg", "old.svg", "t.svg --nest"] {
