@@ -135,6 +135,11 @@ to lie in a connected part of such an overlay (src/overlays.stet).
 The last line of the output says whether there may be a cut with fewer pieces. Even if there's none,
 another cut may have a larger smallest piece, and a higher `--min-size` may find it.
 
+**On a large puzzle, Cut 1 can have several times too many pieces.** A higher `--min-size` or more
+`--effort` may find far fewer. One puzzle of 400 squares gives 26 pieces by default, but 4 with
+`--min-size 10`, in about the same time, or with `--effort 300`. A higher `--min-size` may also find no
+cut at all, so try a few.
+
 The search is at its best up to about 200 squares, and time and memory grow quickly after that. The
 most memory that was measured within the limit is 4.8 GB, for 1,000 squares scattered over a box of
 1,000 by 1,000, which took 30 seconds. A checkerboard of 1,000 squares takes nearly as much, and two
