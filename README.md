@@ -143,8 +143,17 @@ cut at all, so try a few.
 The search is at its best up to about 200 squares, and time and memory grow quickly after that. The
 most memory that was measured within the limit is 4.8 GB, for 1,000 squares scattered over a box of
 1,000 by 1,000, which took 30 seconds. A checkerboard of 1,000 squares takes nearly as much, and two
-lines of 1,000, one of them bent, take 2.4 GB. A lower effort doesn't help. Two rectangles of 1,000
-squares take under 250 MB.
+lines of 1,000, one of them bent, take 2.4 GB. A lower effort doesn't help.
+
+Two rectangles of 1,000 squares take more memory the thinner they are:
+
+| Rectangles | Peak memory |
+|-|-|
+| Both at least 4 squares thick | under 200 MB |
+| 500 by 2 and 250 by 4 | about 320 MB |
+| Both at least 2 squares thick | under 650 MB |
+| 1,000 by 1 and 500 by 2 | about 1.2 GB |
+| Both 1,000 by 1, which is the most | about 2.4 GB |
 
 ## How fast it is
 The search is there twice. The plain one, in src/, takes any puzzle. The one in src/fast/ makes the
