@@ -212,10 +212,10 @@ results into messages and the SVG's text, are only tested.
   opening, and none of that tray's lines runs through a piece or through the tray's own wood.
 - The file is only ever saved whole, and the `Wrote` line is only printed once it has been. If you
   asked for a template, it exits with 0 only if it saved one.
-- If you asked for a template and none was saved, you get a message on standard error. Its words are
-  only tested.
-- It's only saved once the system has said that FILE is neither of your drawings. That a drawing is
-  refused before the search is only tested.
+- Once the options are read, a template that you asked for is saved, or else you get a message on
+  standard error. Its words are only tested.
+- It's only saved once the system has said that FILE is neither of your drawings. That the system knows
+  a drawing by any path or link, and that it's refused before the search, are only tested.
 
 That the groups lie apart and within the page is only tested, and so is the order of cutting.
 
