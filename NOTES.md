@@ -16,13 +16,11 @@ None.
    and one move that my material allows lays them both on their two places in the second.
 8. A puzzle within the limits is never refused for its size, and one beyond them is never searched.
 9. Cutting along a template's red lines gives just the pieces of the cut that I picked, at the size
-   that I asked for, and trays that they fit with that play.
-10. No stretch of line is cut twice.
-11. I'm never left with part of a template, or told that one was written when it wasn't.
-12. With `--nest`, I get the same pieces and the same trays as without it.
-13. Cutting a template's lines in the file's order never cuts wood that has already come loose.
-14. A run never changes either of my drawings.
-15. If I ask for a template and none is written, I'm told so.
+   that I asked for, and trays that they fit with my play. That's so with `--nest` or without it.
+10. If I cut a template's lines in the file's order, I never cut a stretch twice, or cut wood that has
+    already come loose.
+11. If I ask for a template, I get all of it or none, and I'm told truly which.
+12. A run never changes either of my drawings.
 
 ## Other rules
 - Two cuts count as one if they make the same set of pieces, however those are arranged.
@@ -33,15 +31,16 @@ None.
   it may go past `--effort`.
 - Pieces that could be one are joined when the search is over, which isn't counted as overlays. A cut
   that then has more pieces than another, or the same pieces, isn't drawn.
-- The two arrangements go side by side if they fit the page. Otherwise the first goes above the
-  second. Squares are never narrowed just to put them side by side.
-- In a square of 2 columns, a name of one letter stands on the left.
-- Only the pictures are fitted to the page. The list of pieces and the last line may be wider.
-- The warning that the pictures don't fit comes before them, and its number has no commas, so that it
-  can be given to `--width`.
+- The two arrangements go side by side if they fit the page, and otherwise the first goes above the
+  second. Squares are never narrowed just to put them side by side. The list of pieces and the last
+  line may be wider than the page.
+- The warning that the pictures don't fit comes before them.
+- A number that can be given to an option has no commas. Those are a cut's number, and the columns in
+  that warning.
+- Pieces are named A to Z and then AA, AB and so on, from the largest down. In a square of 2 columns, a
+  name of one letter stands on the left.
 - A silhouette that's too large is refused before the areas are compared. If its file also has a stray
   symbol, that's what is reported.
-- Pieces are named A to Z and then AA, AB and so on, from the largest down.
 - A length is written in plain digits, such as 12, 12.5 or .25. A sign, an exponent, a point with
   nothing after it and a third decimal are refused, even if that decimal is 0.
 - A template's name ends in `.svg` in small letters. Its options are checked before the drawings are
@@ -50,9 +49,8 @@ None.
   does, that's a template that can't be written: the cuts are printed, and the exit code is 3.
 - Every edge of a hole or a loose bit counts as a line round it, even the outline of an island inside
   it.
-- With `--nest` and no play, the silhouette's outline is the opening's, and a hole's is its loose
-  bit's. Each is cut once, and counts once in the length to cut.
-- With `--nest`, the scrap that the play leaves round the pieces isn't counted as a loose bit.
+- With `--nest`, the scrap that the play leaves round the pieces isn't counted as a loose bit. With no
+  play, a line that the pieces share with the tray counts once in the length to cut.
 - Within each step of the order of cutting, the lines across come first, and then the lines down, from
   the left. No line frees the wood that the rest of it runs through, from whichever end it's cut.
 - A straight run is one line even where it passes from one piece to the next, or through a corner at
@@ -63,4 +61,3 @@ None.
 - "No cut was found, so FILE wasn't written" only follows a search, and comes before the last line. If
   the input is refused, or there's no Cut N, that reason is all that's said.
 - An old template that can't be read isn't replaced, since it couldn't be put back after a failure.
-- A cut's number has no commas, in its heading or anywhere else.
