@@ -219,7 +219,7 @@ results into messages and the SVG's text, are only tested.
 
 That the groups lie apart and within the page is only tested, and so is the order of cutting.
 
-The claims to read are in src/main.stet, src/page.stet and src/wood.stet, and on `solve`, `report`,
+The claims to read are in src/main.stet and its steps, src/page.stet and src/wood.stet, and on `solve`, `report`,
 `verdict`, `Shape.parse` and `Template.of`. What counts as a cut is in src/cut.stet, and as a needless
 pair in src/join.stet.
 

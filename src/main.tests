@@ -678,10 +678,3 @@ test "a template's options are refused if they're out of range, or there's no te
     expect run_command("bar block --template t.svg --square 2.01 --play 1").exit_code == 0
   })
 }
-
-test default_effort {
-  1       => 400
-  60      => 400
-  1000    => 24
-  100_000 => 1
-}
