@@ -2,13 +2,34 @@
 import server/scenarios { CommandResult, run_command }
 import ./main { File, bar, block, rectangle, refusal, with_files }
 
+test "a byte order mark, CR LF and a margin make no difference" with scenarios {
+  with_files([("s", "\u{feff}\r\n   ##\r\n  ##  \r\n"), ("z", "....\n.##.\n..##")], () => {
+    stdout = """
+      Cut 1: 1 piece
+          ┌───────┐      ┌───────┐
+          │ A   A │      │ A   A │
+      ┌───┘   ┌───┘      └───┐   └───┐
+      │ A   A │              │ A   A │
+      └───────┘              └───────┘
+       A  4 squares, flipped left to right
+
+      Tried 72 overlays. The silhouettes are the same shape, so there's nothing to cut.
+
+      """
+    expect run_command("s z") == CommandResult { stdout }
+  })
+}
+
 test "bad input is refused" with scenarios {
-  with_files([bar, block, ("dot", "#\n"), ("typo", "##\n#.o\n")], () => {
+  files: List<File> = [bar, block, ("dot", "#\n"), ("longer", "#####\n"), ("typo", "##\n#.o\n")]
+  with_files(files, () => {
     expect run_command("bar nothing") == refusal("nothing: no such file or folder")
     expect run_command("typo bar")
       == refusal("typo: line 2, column 3: draw a square as #, and a gap as a period or a space")
     expect run_command("bar dot")
       == refusal("the silhouettes have 4 and 1 squares, and need the same number")
+    expect run_command("bar longer")
+      == refusal("the silhouettes have 4 and 5 squares, and need the same number")
     expect run_command("bar block --effort {Int.max_value()}")
       == refusal("--effort is too large to count")
     for words in [

@@ -60,10 +60,50 @@ test "one-sided material needs another cut to make a mirror image" with scenario
   })
 }
 
-test "--show limits how many cuts are drawn" with scenarios {
+test "the runners-up follow the best cut, and --show limits how many are drawn" with scenarios {
   with_files([("s", ".##\n##"), ("z", "##\n.##")], () => {
-    expect run_command("s z --one-sided").stdout.count("Cut ") == 2
+    stdout = """
+      Cut 1: 2 pieces
+          ┌───────┐      ┌───────┐
+          │ A   A │      │ A   A │
+      ┌───┴───┬───┘      └───┬───┴───┐
+      │ B   B │              │ B   B │
+      └───────┘              └───────┘
+       A  2 squares, not turned
+       B  2 squares, not turned
+
+      Cut 2: 2 pieces
+          ┌───────┐      ┌───────┐
+          │ A   A │      │ A   A │
+      ┌───┤   ┌───┘      └───┐   ├───┐
+      │ B │ A │              │ A │ B │
+      └───┴───┘              └───┴───┘
+       A  3 squares, turned a quarter clockwise
+       B  1 square, not turned
+
+      Tried 1,351 overlays. No cut has fewer than 2 pieces.
+
+      """
+    expect run_command("s z --one-sided") == CommandResult { stdout }
     expect run_command("s z --one-sided --show 1").stdout.count("Cut ") == 1
+  })
+}
+
+const house_and_dog: Str = embed "golden/house_and_dog.txt"
+const staircase: Str = embed "golden/staircase.txt"
+
+test "with too little effort, the last line says that there may be fewer pieces" with scenarios {
+  set_time_limit(120s)
+  with_files([house, dog], () => {
+    expect run_command("house dog -m 3 -e 1 --seed 11 -n 1")
+      == CommandResult { stdout: house_and_dog }
+  })
+}
+
+test "a puzzle that's too large for the fast search is solved by the plain one" with scenarios {
+  set_time_limit(120s)
+  with_files([("wide", rectangle(24, 12)), ("tall", rectangle(18, 16))], () => {
+    expect run_command("wide tall -n 1 -e 5") == CommandResult { stdout: staircase }
   })
 }
 

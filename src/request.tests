@@ -44,6 +44,14 @@ test "--nest leaves the same loose bit" with scenarios {
   })
 }
 
+test "--nest with no play cuts the lines that the pieces share with the tray once" with scenarios {
+  with_files(ring_and_slab, () => {
+    expect run_command("ring slab -n 1 --template t.svg --nest --play 0") == ring_and_slab_result(
+      "Wrote Cut 1 to t.svg: 125 by 60 mm, with 700 mm to cut and 1 loose bit."
+    )
+  })
+}
+
 const arch_and_blob: List<File> = [("arch", "###\n###\n#.#\n"), ("blob", ".##.\n.###\n###.\n")]
 
 fn arch_and_blob_result(wrote_line: Str) -> CommandResult {

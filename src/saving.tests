@@ -43,7 +43,9 @@ test "the user is also told if the search gave up, and the name is as it was giv
   set_time_limit(120s)
   with_files([house, dog], () => {
     result = run_command("house dog -m 16 -e 1 --template './my puzzle.svg'")
-    expect result.exit_code == 1 and result.stdout.contains("Found no cut, but more --effort may.")
+    expect result.exit_code == 1
+    expect result.stdout
+      == "Tried 1,001,092 overlays. Found no cut, but more --effort may. Any cut needs at least 4 pieces.\n"
     expect result.stderr == "dissect: no cut was found, so ./my puzzle.svg wasn't written\n"
   })
 }
