@@ -1,7 +1,5 @@
 import ./helpers { piece_of, puzzle_of }
-
-fn left_half() -> Piece { piece_of([(0, 0), (1, 0)]) }
-fn right_half() -> Piece { piece_of([(2, 0), (3, 0)], -2, 1) }
+import ./sample_cuts { left_half, right_half }
 
 test "a bar's halves make a block, unless they're too small" {
   expect Cut.of(puzzle_of("####", "##/##", 2), [left_half(), right_half()]) is not none

@@ -1,8 +1,9 @@
 import ./helpers { piece_of, puzzle_of, random_puzzle }
+import ./sample_cuts { cut_of, lettered_cut }
 
 fn bar_to_block() -> Cut {
   halves = [piece_of([(0, 0), (1, 0)], turns: 1), piece_of([(2, 0), (3, 0)], 1, 3, 1, true)]
-  Cut.of(puzzle_of("####", "##/##"), halves) else panic("the cut is valid")
+  cut_of(puzzle_of("####", "##/##"), halves)
 }
 
 test "the arrangements are side by side if they fit" {
@@ -32,7 +33,7 @@ fn cut_into_squares(puzzle: cut.Puzzle) -> Cut {
     piece_of([(from.x, from.y)], to.x - from.x, to.y - from.y)
   })
 
-  Cut.of(puzzle, pieces) else panic("the cut is valid")
+  cut_of(puzzle, pieces)
 }
 
 test "no picture is wider than the page, unless it's as narrow as its names allow" (
@@ -56,10 +57,8 @@ test "26 pieces have names of one letter, and fit squares of one column" {
 }
 
 test "a hole is outlined and left empty" {
-  puzzle = puzzle_of("###/#.#/###", "###/#.#/###")
-  ring = piece_of(puzzle.first.squares.map(square => (square.x, square.y)))
-  cut = Cut.of(puzzle, [ring]) else panic("the cut is valid")
-  expect draw(cut, Style { columns: 13, has_color: false }).starts_with("""
+  ring = lettered_cut("AAA/A.A/AAA")
+  expect draw(ring, Style { columns: 13, has_color: false }).starts_with("""
     ┌───────────┐
     │ A   A   A │
     │   ┌───┐   │

@@ -1,9 +1,9 @@
 import ./cut { Puzzle }
 import ./helpers { piece_of, puzzle_of }
+import ./sample_cuts { cut_of }
 
 fn sizes_after_joining(puzzle: Puzzle, pieces: List<Piece>) -> List<Int> {
-  cut = Cut.of(puzzle, pieces) else panic("the cut is valid")
-  join_pairs(cut).pieces.map(piece => piece.squares.size)
+  join_pairs(cut_of(puzzle, pieces)).pieces.map(piece => piece.squares.size)
 }
 
 test "joining goes on until no pair is left, and the largest piece comes first" {

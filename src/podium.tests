@@ -1,6 +1,7 @@
 import ./bitboard { Fixed }
 import ./helpers { piece_of, puzzle_of }
 import ./overlays
+import ./sample_cuts { cut_of }
 
 // Offers cuts of a bar of 8 into itself, and returns the sizes of the pieces in those that are
 // kept.
@@ -46,7 +47,7 @@ fn ranked_sizes(offers: [List<Int>]) -> List<List<Int>> {
       piece_of(List.filled_by(sizes[at], x => (sizes[..at].sum() + x, 0)))
     })
 
-    Cut.of(puzzle_of("########", "########"), pieces) else panic("the cut is valid")
+    cut_of(puzzle_of("########", "########"), pieces)
   })
 
   ranked(cuts).map(cut => cut.pieces.map(piece => piece.squares.size))

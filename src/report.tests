@@ -1,10 +1,8 @@
-import ./cut { Cut }
-import ./helpers { piece_of, puzzle_of }
+import ./sample_cuts { halved_bar }
 
 test "the verdict says no more than the search has shown" {
-  puzzle = puzzle_of("####", "##/##", 2)
-  halves = [piece_of([(0, 0), (1, 0)]), piece_of([(2, 0), (3, 0)], -2, 1)]
-  cut = Cut.of(puzzle, halves) else panic("the cut is valid")
+  cut = halved_bar(min_size: 2)
+  puzzle = cut.puzzle
   expect verdict(puzzle, Outcome { cuts: [cut], at_least: 2, overlays_tried: 9 }).words()
     == "No cut has fewer than 2 pieces."
   expect verdict(puzzle, Outcome { cuts: [cut], at_least: 1, overlays_tried: 9 }).words()

@@ -1,19 +1,8 @@
-import ./helpers { piece_of, puzzle_of }
+import ./helpers { piece_of }
+import ./sample_cuts { halved_bar, lettered_cut }
 
 const bar_and_block: Str = embed "golden/bar_and_block.svg"
 const nested_bar_and_block: Str = embed "golden/nested_bar_and_block.svg"
-
-// A cut with one piece, for a silhouette and itself.
-fn uncut(drawing: Str) -> Cut {
-  puzzle = puzzle_of(drawing, drawing)
-  whole = piece_of(puzzle.first.squares.map(square => (square.x, square.y)))
-  Cut.of(puzzle, [whole]) else panic("the cut is valid")
-}
-
-fn halved_bar() -> Cut {
-  halves = [piece_of([(0, 0), (1, 0)]), piece_of([(2, 0), (3, 0)], -2, 1)]
-  Cut.of(puzzle_of("####", "##/##"), halves) else panic("the cut is valid")
-}
 
 test "the page has the pieces and then the trays, at true scale" {
   template = Template.of(halved_bar(), Sizes { square: 10, play: 0.2 })
@@ -36,7 +25,7 @@ test "nested with no play, the silhouette's outline counts once in the length" {
 
 test "a hole leaves a loose bit in each tray that has it" {
   // With no play it would be 12,000. In each tray, the play adds 0.08 and each hole loses as much.
-  expect Template.of(uncut("#####/#.#.#/#####"), Sizes { square: 100, play: 0.01 }).summary()
+  expect Template.of(lettered_cut("AAAAA/A.A.A/AAAAA"), Sizes { square: 100, play: 0.01 }).summary()
     == "1,920 by 510 mm, with 11,999.84 mm to cut and 4 loose bits"
 }
 
