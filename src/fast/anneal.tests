@@ -1,18 +1,17 @@
 import ../cut { Puzzle }
 import ../helpers { dense_puzzle, long_puzzle, random_puzzle }
-import ../overlays
+import ./setup { fast_tables, plain_overlays }
 
 type Area = Int where 1 <= it <= 30
 type SmallSize = Int where 1 <= it <= 5
 type SmallBudget = Int where 0 <= it <= 30_000
 
 fn check_against_plain<n>(puzzle: Puzzle, seed: Int, limit: Int) {
-  laid = Grid.new<n>(puzzle)
-  index = Patches.of(laid) else panic("there are few patches")
+  (grid, patches) = fast_tables<n>(puzzle)
   var found = podium.empty_podium<PlainBoard>(2), spent = Budget.new(limit)
   var wanted = podium.empty_podium<PlainBoard>(2), expected = Budget.new(limit)
-  improve(laid, index, 1, seed, edit found, edit spent)
-  plain.improve(overlays.overlays_of<PlainBoard>(puzzle), 1, seed, edit wanted, edit expected)
+  improve(grid, patches, 1, seed, edit found, edit spent)
+  plain.improve(plain_overlays(puzzle), 1, seed, edit wanted, edit expected)
   expect found == wanted and spent == expected
 }
 

@@ -2,45 +2,45 @@ import random
 import ../assign as plain_assign
 import ../bitboard { Bitboard }
 import ../helpers { dense_puzzle }
-import ../overlays
 import ../plan as plain_plan
+import ./setup { fast_number, fast_tables, plain_overlays }
 
 // Adds the same patches to both kinds of plan, and compares them after each. Each patch is the best
 // of a few at filling gaps, so that many plans get as far as matching. Returns how many found a
 // cut.
 fn check_against_plain<n>(seed: Int) -> Int {
   puzzle = dense_puzzle(seed, 12 + seed % 3, 1, false)
-  (laid, slow) = (Grid.new<n>(puzzle), overlays.overlays_of<PlainBoard>(puzzle))
-  index = Patches.of(laid) else panic("there are few patches")
+  (grid, patches) = fast_tables<n>(puzzle)
+  overlays = plain_overlays(puzzle)
   var rng = random.new(seed), cuts_found = 0
   for round in 0..60 {
     min_size = 1 + round % 2
-    var fast = Plan.new<n>(5, min_size), plain = plain_plan.empty_plan(slow, 5, min_size)
+    var fast = Plan.new<n>(5, min_size), plain = plain_plan.empty_plan(overlays, 5, min_size)
     var spent = Budget.new(1 << 40), expected = Budget.new(1 << 40), is_open = true
     while is_open and plain.spare > 0 {
-      gaps = slow.all.without(plain.cover(slow).once)
+      gaps = overlays.all.without(plain.cover(overlays).once)
       id = List
-          .filled_by(40, _ => rng.below(index.count / 4))
-          .max_by(at => slow.patches[at].squares.count_within(gaps))
+          .filled_by(40, _ => rng.below(patches.count / 4))
+          .max_by(at => overlays.patches[at].squares.count_within(gaps))
         else panic("there are tries")
-      squares = slow.patches[id].squares
+      squares = overlays.patches[id].squares
       square = rng.choice((if squares.meets(gaps) { squares.within(gaps) } else { squares }).list())
         else panic("a patch has squares")
-      number = laid.number(square / laid.area, square % laid.area)
+      number = fast_number(grid, square)
       parent = copy fast
       is_open =
-        fast.follow(laid, index, parent, id, number) and fast.settle(laid, index, edit spent)
-      expect is_open == (plain.add(slow, id, square) and plain.settle(slow, edit expected))
+        fast.follow(grid, patches, parent, id, number) and fast.settle(grid, patches, edit spent)
+      expect is_open == (plain.add(overlays, id, square) and plain.settle(overlays, edit expected))
       expect spent == expected
       if not is_open { break }
-      expect fast.slots().map(slot => (laid.plain(slot.own), laid.plain(slot.reach)))
+      expect fast.slots().map(slot => (grid.plain(slot.own), grid.plain(slot.reach)))
         == plain.slots.map(slot => (slot.own, slot.reach))
     }
 
     if not is_open { continue }
     var found = podium.empty_podium<PlainBoard>(9), wanted = podium.empty_podium<PlainBoard>(9)
-    offer_best(laid, index, fast, edit found, edit spent)
-    plain_assign.offer_best(slow, plain, edit wanted, edit expected)
+    offer_best(grid, patches, fast, edit found, edit spent)
+    plain_assign.offer_best(overlays, plain, edit wanted, edit expected)
     expect found == wanted and spent == expected
     cuts_found += Int(found.piece_count() is not none)
   }

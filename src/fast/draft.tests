@@ -1,20 +1,21 @@
 import ../bitboard { Bitboard }
+import ../cut { Puzzle }
 import ../draft as plain_draft
 import ../helpers { dense_puzzle, random_puzzle }
-import ../overlays
-import ./grid { PlainBoard }
-import ../cut
+import ./setup { fast_number, fast_tables, plain_overlays }
 
 type Square = Int where 0 <= it < 40
 type SmallSize = Int where 1 <= it <= 4
 type Edit = fill(Square) | wedge(Square) | annex(Square) | carve(Square) | spread | drop | shuffle
 
-fn check_against_plain<n>(puzzle: cut.Puzzle, seed: Int, edits: [Edit]) {
-  (laid, slow) = (Grid.new<n>(puzzle), overlays.overlays_of<PlainBoard>(puzzle))
-  index = Patches.of(laid) else panic("there are few patches")
-  (fits, size) = (Fitter.new(laid, index), puzzle.min_size)
-  var fast = Draft.new(laid), rng = random.new(seed), spent = Budget.new(0)
-  var plain = plain_draft.empty_draft(slow), plain_rng = random.new(seed), expected = Budget.new(0)
+fn check_against_plain<n>(puzzle: Puzzle, seed: Int, edits: [Edit]) {
+  (grid, patches) = fast_tables<n>(puzzle)
+  overlays = plain_overlays(puzzle)
+  (fits, size) = (Fitter.new(grid, patches), puzzle.min_size)
+  var fast = Draft.new(grid), rng = random.new(seed), spent = Budget.new(0)
+  var plain = plain_draft.empty_draft(overlays)
+  var plain_rng = random.new(seed)
+  var expected = Budget.new(0)
   var lanes = Candidates.new<n>(), order = [u8(0); 20]
   for change in [Edit.fill(0), :fill(39), :fill(10)].list() + edits {
     at = match change {
@@ -22,33 +23,33 @@ fn check_against_plain<n>(puzzle: cut.Puzzle, seed: Int, edits: [Edit]) {
       else => 0
     }
 
-    square = laid.number(at / laid.area, at % laid.area)
+    square = fast_number(grid, at)
     match change {
       :fill(_) => if plain.bare.has(at) {
-        expect fast.fill(laid, index, fits, square, size, edit lanes, edit rng, edit spent)
-          == plain.fill(slow, at, size, edit plain_rng, edit expected)
+        expect fast.fill(grid, patches, fits, square, size, edit lanes, edit rng, edit spent)
+          == plain.fill(overlays, at, size, edit plain_rng, edit expected)
       }
       :wedge(_) => if plain.bare.has(at) {
-        expect fast.wedge(laid, index, square, size, edit rng, edit spent)
-          == plain.wedge(slow, at, size, edit plain_rng, edit expected)
+        expect fast.wedge(grid, patches, square, size, edit rng, edit spent)
+          == plain.wedge(overlays, at, size, edit plain_rng, edit expected)
       }
       :annex(_) => if plain.bare.has(at) {
-        expect fast.annex(laid, index, square, size, edit spent)
-          == plain.annex(slow, at, size, edit expected)
+        expect fast.annex(grid, patches, square, size, edit spent)
+          == plain.annex(overlays, at, size, edit expected)
       }
       :carve(_) => {
-        fast.carve(laid, index, blob(laid, square, laid.all, 4, edit rng), size, edit spent)
+        fast.carve(grid, patches, blob(grid, square, grid.all, 4, edit rng), size, edit spent)
         plain.carve(
-          slow,
-          plain_draft.blob(slow, at, slow.all, 4, edit plain_rng),
+          overlays,
+          plain_draft.blob(overlays, at, overlays.all, 4, edit plain_rng),
           size,
           edit expected,
         )
       }
       :spread => {
-        fast.spread(laid, index, edit spent)
-        fast.charge_for_spread(index, edit spent)
-        for _ in 0..2 { plain.spread(slow, edit expected) }
+        fast.spread(grid, patches, edit spent)
+        fast.charge_for_spread(patches, edit spent)
+        for _ in 0..2 { plain.spread(overlays, edit expected) }
       }
       :drop => if fast.size > 0 {
         fast.drop(0)
@@ -61,9 +62,9 @@ fn check_against_plain<n>(puzzle: cut.Puzzle, seed: Int, edits: [Edit]) {
       }
     }
 
-    expect fast.parts().map(part => (Int(part.patch), laid.plain(part.squares)))
+    expect fast.parts().map(part => (Int(part.patch), grid.plain(part.squares)))
       == plain.parts.map(part => (part.patch, part.squares))
-    expect laid.plain(fast.bare) == plain.bare and spent == expected
+    expect grid.plain(fast.bare) == plain.bare and spent == expected
     expect rng.next() == plain_rng.next()
   }
 }

@@ -1,7 +1,7 @@
 import ../cut { Puzzle }
 import ../exhaustive as plain
 import ../helpers { dense_puzzle, long_puzzle, puzzle_of, random_puzzle }
-import ../overlays
+import ./setup { fast_tables, plain_overlays }
 
 type Area = Int where 1 <= it <= 24
 type SmallSize = Int where 1 <= it <= 5
@@ -9,14 +9,14 @@ type SmallBudget = Int where 0 <= it <= 30_000
 
 // The podium is kept from one number of pieces to the next, as it is in a real search.
 fn check_against_plain<n>(puzzle: Puzzle, limit: Int) {
-  (laid, slow) = (Grid.new<n>(puzzle), overlays.overlays_of<PlainBoard>(puzzle))
-  index = Patches.of(laid) else panic("there are few patches")
-  (fast_sweeper, plain_sweeper) = (sweeper_for(laid, index), plain.sweeper_for(slow))
+  (grid, patches) = fast_tables<n>(puzzle)
+  overlays = plain_overlays(puzzle)
+  (fast_sweeper, plain_sweeper) = (sweeper_for(grid, patches), plain.sweeper_for(overlays))
   var found = podium.empty_podium<PlainBoard>(2), wanted = podium.empty_podium<PlainBoard>(2)
   for piece_count in 1..=5 {
     var spent = Budget.new(limit), expected = Budget.new(limit)
-    expect fast_sweeper.sweep(laid, index, piece_count, edit found, edit spent)
-      == plain_sweeper.sweep(slow, piece_count, edit wanted, edit expected)
+    expect fast_sweeper.sweep(grid, patches, piece_count, edit found, edit spent)
+      == plain_sweeper.sweep(overlays, piece_count, edit wanted, edit expected)
     expect spent == expected and found == wanted
   }
 }

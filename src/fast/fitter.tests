@@ -3,31 +3,30 @@ import ../bitboard { Bitboard }
 import ../cut { Puzzle }
 import ../draft
 import ../helpers { dense_puzzle, long_puzzle, random_puzzle }
-import ../overlays
-import ./grid { PlainBoard }
+import ./setup { fast_number, fast_tables, plain_overlays }
 
 type Area = Int where 1 <= it <= 40
 type SmallSize = Int where 1 <= it <= 5
 
 // Fills a plain draft piece by piece, and looks for each piece here too.
 fn check_against_plain<n>(puzzle: Puzzle, seed: Int) {
-  (laid, slow) = (Grid.new<n>(puzzle), overlays.overlays_of<PlainBoard>(puzzle))
-  index = Patches.of(laid) else panic("there are few patches")
-  fitter = Fitter.new(laid, index)
-  var plain = draft.empty_draft(slow), candidates = Candidates.new<n>(), rng = random.new(seed)
+  (grid, patches) = fast_tables<n>(puzzle)
+  overlays = plain_overlays(puzzle)
+  fitter = Fitter.new(grid, patches)
+  var plain = draft.empty_draft(overlays), candidates = Candidates.new<n>(), rng = random.new(seed)
   for _ in 0..12 {
     square = rng.choice(plain.bare.list()) else return
     var bare = Board.empty<n>()
-    plain.bare.each_square(at => bare.add(laid.number(at / laid.area, at % laid.area)))
-    side = square / laid.area
-    number = laid.number(side, square % laid.area)
-    room = laid.flood(side, laid.only(number).half(side), bare.half(side))
+    plain.bare.each_square(at => bare.add(fast_number(grid, at)))
+    number = fast_number(grid, square)
+    side = grid.side(number)
+    room = grid.flood(side, grid.only(number).half(side), bare.half(side))
     if room.count() < puzzle.min_size { continue }
 
     var own_rng = copy rng, spent = Budget.new(0), expected = Budget.new(0)
     fit = fitter.best_fit(
-      laid,
-      index,
+      grid,
+      patches,
       bare,
       room,
       number,
@@ -36,7 +35,7 @@ fn check_against_plain<n>(puzzle: Puzzle, seed: Int) {
       edit own_rng,
       edit spent,
     )
-    is_filled = plain.fill(slow, square, puzzle.min_size, edit rng, edit expected)
+    is_filled = plain.fill(overlays, square, puzzle.min_size, edit rng, edit expected)
     expect spent == expected and own_rng.next() == rng.next()
     expect fit.map(found => (found.patch, 2 * found.squares.count()))
       == if is_filled {

@@ -1,37 +1,36 @@
 import ../cut { Puzzle }
 import ../helpers { dense_puzzle, long_puzzle, puzzle_of, random_puzzle }
-import ../overlays
-import ./grid { PlainBoard }
+import ./setup { fast_number, fast_tables, plain_overlays }
 
 type Area = Int where 1 <= it <= 24
 type SmallSize = Int where 1 <= it <= 5
 
 fn check_against_plain<n>(puzzle: Puzzle) {
-  (laid, plain) = (Grid.new<n>(puzzle), overlays.overlays_of<PlainBoard>(puzzle))
-  patches = Patches.of(laid) else panic("there are few patches")
-  expect patches.count == plain.patches.size
+  (grid, patches) = fast_tables<n>(puzzle)
+  overlays = plain_overlays(puzzle)
+  expect patches.count == overlays.patches.size
   ways = moves.orientations(false)
-  for id, patch in plain.patches {
-    expect laid.plain(patches.squares[id]) == patch.squares and patches.sizes[id] == patch.size
+  for id, patch in overlays.patches {
+    expect grid.plain(patches.squares[id]) == patch.squares and patches.sizes[id] == patch.size
     if patch.size >= puzzle.min_size and id % 4 == 0 {
       scattered = Board<n> { words: [u64(id) *% 0x9e37_79b9_7f4a_7c15; 2 * n] }
       some_squares = patches.squares[id].within(scattered)
-      expect laid.plain(some_squares.plus(patches.mirror(laid, u16(id), some_squares)))
-        == plain.with_partners(patch, laid.plain(some_squares))
+      expect grid.plain(some_squares.plus(patches.mirror(grid, u16(id), some_squares)))
+        == overlays.with_partners(patch, grid.plain(some_squares))
     }
 
     expect ways[patches.moves[id].way] == patch.orientation
   }
 
-  for size in [puzzle.min_size, puzzle.min_size + 2, laid.area + 9] {
-    for square in 0..2 * laid.area by 3 {
+  for size in [puzzle.min_size, puzzle.min_size + 2, grid.area + 9] {
+    for square in 0..2 * grid.area by 3 {
       var expected = List<Int>()
-      plain.each_holder(square, size, id => {
+      overlays.each_holder(square, size, id => {
         expected.push(id)
         true
       })
 
-      number = laid.number(square / laid.area, square % laid.area)
+      number = fast_number(grid, square)
       found = patches.holders_of(number, patches.at_least(size)).list()
       expect found == expected
       expect expected.is_empty() or patches.nth_holder(number, expected.size - 1) == expected.last()

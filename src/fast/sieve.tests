@@ -1,24 +1,24 @@
 import random
 import ../cut { Puzzle }
 import ../helpers { dense_puzzle, random_puzzle }
+import ./setup { fast_tables }
 
 // Leaves gaps where a random patch doesn't reach, and compares with a scan of every pair of
 // patches. Returns how many choices were dropped, and how many had to be kept.
 fn check_against_scan<n>(puzzle: Puzzle, seed: Int) -> (Int, Int) {
-  laid = Grid.new<n>(puzzle)
-  index = Patches.of(laid) else panic("there are few patches")
-  usable = index.squares[..index.at_least(puzzle.min_size)]
-  var all = List<u16>(), sieve = Sieve.new(8 * laid.area), rng = random.new(seed)
-  laid.all.each_square(square => all.push(u16(square)))
-  order = probe_order(laid, all)
+  (grid, patches) = fast_tables<n>(puzzle)
+  usable = patches.squares[..patches.at_least(puzzle.min_size)]
+  var all = List<u16>(), sieve = Sieve.new(8 * grid.area), rng = random.new(seed)
+  grid.all.each_square(square => all.push(u16(square)))
+  order = probe_order(grid, all)
   expect order.sorted() == all
   var dropped = 0, needed = 0
   for round in 0..3 {
-    var gaps = copy laid.all
+    var gaps = copy grid.all
     for _ in 0..=round { gaps = gaps.without(usable[rng.below(usable.size / 8)]) }
     square = gaps.nth(rng.below(gaps.count()))
-    count = index.count_holders(square, usable.size)
-    kept = sieve.sift(laid, index, order, square, usable.size, gaps, 2 * laid.area)
+    count = patches.count_holders(square, usable.size)
+    kept = sieve.sift(grid, patches, order, square, usable.size, gaps, 2 * grid.area)
     for rank, id in sieve.holders[..count] {
       left = gaps.without(usable[id])
       is_kept = (kept[rank / 64] >> (rank % 64)) & 1 == 1
