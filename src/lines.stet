@@ -5,7 +5,7 @@ part proofs/lines
 import ./cut { Cut, layers }
 import ./holes { Holes }
 import ./shape { Place, Shape, Square, places }
-import ./sizes { Mm, Side, Sizes }
+import ./sizes { Mm, SideLength, Sizes }
 import ./wood {
   Stretch, borders, borders_tray, cover, cut_out_nest, is_in_tray, is_inside, spare_pieces_and_tray,
   cut_out_pieces, cut_out_tray, passes, place_at, run_forward,
@@ -36,7 +36,7 @@ pub data Line { step: Step, direction: Direction, level: Mm, from: Mm, to: Mm }
 // A square, as it's seen by the lines in one direction.
 data Cell { direction: Direction, along: Int, level: Int }
 
-pub fn piece_lines(cut: Cut, side: Side) -> List<Line> {
+pub fn piece_lines(cut: Cut, side: SideLength) -> List<Line> {
   claim cut_out_pieces(result, cut, side) by { seams_and_outline(cut, side.units) }
 
   edge = outline(cut.puzzle.first, Sizes { square: side, play: 0 }, :silhouette)
@@ -85,7 +85,7 @@ fn Cell.neighbor(self, along: Int, level: Int) -> Square {
 }
 
 // Each square has the seams on its top and its left. Its neighbors have the others.
-fn seams(cut: Cut, side: Side) -> List<Line> {
+fn seams(cut: Cut, side: SideLength) -> List<Line> {
   claim run_forward(result)
   claim every stretch: Stretch {
     passes(result, stretch) == Int(is_on_seam(cut, side.units, stretch))
@@ -109,7 +109,7 @@ fn seams(cut: Cut, side: Side) -> List<Line> {
   lines
 }
 
-fn seam(cut: Cut, side: Side, cell: Cell) -> List<Line> {
+fn seam(cut: Cut, side: SideLength, cell: Cell) -> List<Line> {
   proved require has_cell(cut.puzzle.first.squares, cell.direction, cell.along, cell.level)
   claim run_forward(result)
   claim every stretch: Stretch {
@@ -206,7 +206,7 @@ fn bare_side(
   ]
 }
 
-fn rectangle(shape: Shape, side: Side) -> List<Line> {
+fn rectangle(shape: Shape, side: SideLength) -> List<Line> {
   claim run_forward(result)
   claim every stretch: Stretch {
     passes(result, stretch) == Int(borders_tray(shape, side.units, stretch))

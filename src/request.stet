@@ -6,11 +6,11 @@ import ./cut { Cut }
 import ./failure { Failure, bad_input, lost_answer }
 import ./options { Options }
 import ./saving { save_or_leave }
-import ./sizes { Mm, Side, Sizes, read_length }
+import ./sizes { Mm, SideLength, Sizes, read_length }
 import ./solve { Positive }
 import ./template { Template }
 
-const default_square: Side = 10
+const default_square: SideLength = 10
 const default_play: Mm = 0.2
 
 // The file may not be either of the drawings.
@@ -72,7 +72,7 @@ pub fn read_request(options: Options) -> Request? {
 }
 
 fn read_sizes(options: Options) -> Sizes {
-  square = Side.of(length_option("--square", options.square, default_square))
+  square = SideLength.of(length_option("--square", options.square, default_square))
     else fail bad_input("--square has to be from 2 to 100")
   play = length_option("--play", options.play, default_play)
   if not (0 <= play < square - play) {

@@ -2,10 +2,10 @@
 
 pub type Mm = Decimal(2)
 
-pub type Side = Mm where 2 <= it <= 100
+pub type SideLength = Mm where 2 <= it <= 100
 
 // The side of a square, and the slack in a tray. A gap of one square is never closed by the play.
-pub data Sizes { square: Side, play: Mm } where 0 <= play < square - play
+pub data Sizes { square: SideLength, play: Mm } where 0 <= play < square - play
 
 // Reads plain digits with up to two decimals. `Mm.read` alone also takes +1, 1e1 and 1.500.
 pub fn read_length(text: Str) -> Mm? {

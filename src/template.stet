@@ -5,7 +5,7 @@ import ./draw { name_of }
 import ./holes { Holes }
 import ./lines { Line, nested_lines, piece_lines, tray_lines }
 import ./shape { Shape }
-import ./sizes { Mm, Side, Sizes, plain, with_commas }
+import ./sizes { Mm, SideLength, Sizes, plain, with_commas }
 import ./wood { Stretch, cut_out_nest, cut_out_pieces, cut_out_tray, passes, pieces_are_in_the_box }
 
 // This is the page's margin, and the room between two parts.
@@ -73,7 +73,7 @@ spec fn Part.keeps_to_its_box(self, left: Mm) -> Bool {
   }
 }
 
-fn pieces_part(cut: Cut, side: Side) -> Part {
+fn pieces_part(cut: Cut, side: SideLength) -> Part {
   claim cut_out_pieces(result.lines, cut, side) and result.keeps_to_its_box(spacing)
 
   proof pieces_are_in_the_box(cut, side.units)
@@ -105,7 +105,7 @@ fn nested_part(cut: Cut, sizes: Sizes) -> Part {
   }
 }
 
-fn blank_tray(take id: Text, shape: Shape, side: Side, left: Mm) -> Part {
+fn blank_tray(take id: Text, shape: Shape, side: SideLength, left: Mm) -> Part {
   Part {
     id,
     x: left + side,
@@ -117,13 +117,13 @@ fn blank_tray(take id: Text, shape: Shape, side: Side, left: Mm) -> Part {
   }
 }
 
-fn labels_of(cut: Cut, side: Side) -> List<Label> {
+fn labels_of(cut: Cut, side: SideLength) -> List<Label> {
   List.filled_by(cut.pieces.size, at => label(name_of(at), cut.pieces[at], side))
 }
 
 // The name fits its square in any font whose capitals are no wider than the font's size. Capitals
 // are about two thirds of that high, so a baseline one third below the middle centers them.
-fn label(take name: Text, piece: Piece, side: Side) -> Label {
+fn label(take name: Text, piece: Piece, side: SideLength) -> Label {
   first = piece.squares.min_by(square => (square.y, square.x)) else panic("a piece has a square")
   (middle, font_size) = (side.div(2, :down), side.div(name.size + 1, :down))
   Label {

@@ -34,7 +34,9 @@ test "a name is in its piece's first square in reading order" {
   expect label("A", hook, 12) == Label { name: "A", x: 30, y: 8, font_size: 6 }
 }
 
-test "a name fits its square, even if each letter is as wide and as tall as its font" (side: Side) {
+test "a name fits its square, even if each letter is as wide and as tall as its font" (
+  side: SideLength,
+) {
   for name in ["W", "WW", "WWW"] {
     placed = label(name, piece_of([(0, 0)]), side)
     width = placed.font_size * name.size

@@ -3,7 +3,7 @@
 import ./cut { Cut }
 import ./lines { Direction, Line }
 import ./shape { Place, Shape, Square }
-import ./sizes { Side, Sizes }
+import ./sizes { SideLength, Sizes }
 
 // The wood is made of specks a hundredth wide, and a stretch is the edge between two of them.
 pub spec data Stretch { direction: Direction, level: Int, along: Int }
@@ -32,7 +32,7 @@ pub spec fn run_forward(lines: [Line]) -> Bool {
 }
 
 // The edge of each piece is cut once, and nothing else is cut.
-pub spec fn cut_out_pieces(lines: [Line], cut: Cut, side: Side) -> Bool {
+pub spec fn cut_out_pieces(lines: [Line], cut: Cut, side: SideLength) -> Bool {
   run_forward(lines) and every stretch: Stretch {
     passes(lines, stretch)
       == Int(any piece in cut.pieces { borders(piece.squares, side.units, 0, stretch) })

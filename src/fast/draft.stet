@@ -3,7 +3,7 @@ import random { Rng }
 import ../budget { Budget }
 import ./board { Board, Half, Side }
 import ./fitter { Candidates, Fitter }
-import ./grid { Grid, Move }
+import ./grid { Grid, RingMove }
 import ./patches { PatchId, Patches }
 
 // `rim` has every square of the patch that's in the piece or beside it. It may also have some that
@@ -11,20 +11,26 @@ import ./patches { PatchId, Patches }
 pub type Part<n> {
   pub readonly squares: Board<n>,
   rim: Board<n>,
-  move: Move,
+  move: RingMove,
   pub readonly patch: PatchId,
 }
 
-// The list has room for as many parts as a cut can have.
-pub type Draft<n> { room: List<Part<n>>, pub readonly size: Int, pub readonly bare: Board<n> }
+// The parts are the first `size` items of `storage`, which has as many as a cut can.
+pub type Draft<n> { storage: List<Part<n>>, pub readonly size: Int, pub readonly bare: Board<n> }
 
 pub fn Draft.new<n>(grid: Grid<n>) -> Draft<n> {
   nothing = Board.empty<n>()
-  unused = Part { squares: nothing, rim: nothing, move: Move { shifts: [0, 0], way: 0 }, patch: 0 }
-  Draft { room: List.filled(grid.puzzle.most_pieces(), unused), size: 0, bare: grid.all }
+  unused = Part {
+    squares: nothing,
+    rim: nothing,
+    move: RingMove { shifts: [0, 0], way: 0 },
+    patch: 0,
+  }
+
+  Draft { storage: List.filled(grid.puzzle.most_pieces(), unused), size: 0, bare: grid.all }
 }
 
-pub inline fn Draft.parts<n>(self) -> [Part<n>] { @room[..@size] }
+pub inline fn Draft.parts<n>(self) -> [Part<n>] { @storage[..@size] }
 pub inline fn Part.size<n>(self) -> Int { @squares.half(0).count() }
 
 // Makes this a copy of `other`, with its parts in a random order. `order` is space to work in.
@@ -33,7 +39,7 @@ pub inline fn Draft.shuffle_from<n>(edit self, other: Draft<n>, edit order: [u8]
   edit places = order[..parts.size]
   for at in 0..parts.size { places[at] = u8(at) }
   rng.shuffle(edit places)
-  for at, place in places { @room[at] = parts[place] }
+  for at, place in places { @storage[at] = parts[place] }
   (@size, @bare) = (other.size, other.bare)
 }
 
@@ -48,9 +54,9 @@ pub simd fn Draft.carve<n>(
   edit budget: Budget,
 ) {
   for at in reverse 0..@size {
-    if not @room[at].squares.meets(hole) { continue }
+    if not @storage[at].squares.meets(hole) { continue }
     budget.spend(2)
-    (squares, patch) = (@room[at].squares, @room[at].patch)
+    (squares, patch) = (@storage[at].squares, @storage[at].patch)
     var kept = squares.without(hole).without(patches.mirror(grid, patch, squares.within(hole)))
     left = kept.half(0)
     largest = largest_region(grid, left, min_size)
@@ -65,13 +71,13 @@ pub simd fn Draft.carve<n>(
     }
 
     @bare = @bare.plus(squares.without(kept))
-    @room[at].squares = kept
+    @storage[at].squares = kept
   }
 }
 
 pub simd fn Draft.spread<n>(edit self, grid: Grid<n>, patches: Patches<n>, edit budget: Budget) {
   var bare = copy @bare, tried = 0
-  for edit part in @room[..@size] {
+  for edit part in @storage[..@size] {
     patch = patches.squares[part.patch]
     tried += Int(patch.meets(bare))
     touching = part.rim.within(bare)
@@ -192,16 +198,16 @@ pub inline fn pick<n>(squares: Board<n>, edit rng: Rng) -> Int {
 }
 
 inline fn Draft.push<n>(edit self, part: Part<n>) {
-  @room[@size] = part
+  @storage[@size] = part
   @size += 1
   @bare = @bare.without(part.squares)
 }
 
 // The last part moves into its place.
 inline fn Draft.remove<n>(edit self, at: Int) -> Part<n> {
-  part = copy @room[at]
+  part = copy @storage[at]
   @size -= 1
-  @room[at] = @room[@size]
+  @storage[at] = @storage[@size]
   part
 }
 

@@ -15,9 +15,9 @@ import ./board { Board, Half, Side }
 // They can't share a ring, since a square that misses one silhouette could then land on the other.
 pub const cell_count = 1 << 13
 
-// `way` is an orientation's place in `moves.orientations`. A square's partner is in the cell that's
-// `shifts[side]` on from where that orientation puts the square.
-pub data Move { shifts: [u16; 2], way: Way }
+// A move, as it acts on the rings. `way` is an orientation's place in `moves.orientations`. A
+// square's partner is in the cell that's `shifts[side]` on from where that orientation puts it.
+pub data RingMove { shifts: [u16; 2], way: Way }
 pub type Way = u8 where it < 8
 
 pub type WordSize = Int where 0 <= it <= 64
@@ -120,25 +120,25 @@ pub inline fn Grid.only<n>(self, square: Int) -> Board<n> {
 pub inline fn Grid.beside<n>(self, square: Int) -> Board<n> { @neighbors[square] }
 
 // Returns the move that lays square a of the first silhouette on square b of the second.
-pub inline fn Grid.move_joining<n>(self, way: Way, a: Int, b: Int) -> Move {
-  Move { way, shifts: [@home(b) -% @cells[way][a], @home(a) -% @cells[way][b]] }
+pub inline fn Grid.move_joining<n>(self, way: Way, a: Int, b: Int) -> RingMove {
+  RingMove { way, shifts: [@home(b) -% @cells[way][a], @home(a) -% @cells[way][b]] }
 }
 
 // Returns where a move lays a square, which may be on no square at all.
-pub inline fn Grid.partner<n>(self, move: Move, square: Int) -> Spot {
+pub inline fn Grid.partner<n>(self, move: RingMove, square: Int) -> Spot {
   claim result == @across(move, square)
 
   @partner_from(move, @side(square), square)
 }
 
 // This is quicker where the side is known.
-pub inline fn Grid.partner_from<n>(self, move: Move, side: Side, square: Int) -> Spot {
+pub inline fn Grid.partner_from<n>(self, move: RingMove, side: Side, square: Int) -> Spot {
   claim if side == Int(square >= 64 * n) { result == @across(move, square) }
 
   @square_in[1 - side][(Int(@cells[move.way][square]) + Int(move.shifts[side])) % cell_count]
 }
 
-pub inline fn Grid.with_partners<n>(self, move: Move, squares: Board<n>) -> Board<n> {
+pub inline fn Grid.with_partners<n>(self, move: RingMove, squares: Board<n>) -> Board<n> {
   claim every square: Int {
     if @is_true(move) and @all.includes(squares) {
       result.holds(square)
@@ -149,7 +149,7 @@ pub inline fn Grid.with_partners<n>(self, move: Move, squares: Board<n>) -> Boar
   squares.plus(@partners(move, 0, squares.half(0))).plus(@partners(move, 1, squares.half(1)))
 }
 
-pub inline fn Grid.partners<n>(self, move: Move, side: Side, squares: Half<n>) -> Board<n> {
+pub inline fn Grid.partners<n>(self, move: RingMove, side: Side, squares: Half<n>) -> Board<n> {
   claim every square: Int {
     if @is_true(move) and @has_half(side, squares) {
       result.holds(square)

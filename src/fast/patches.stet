@@ -8,7 +8,7 @@ import ../moves
 import ./board { Board, Half, Side, each_bit, is_set, nth_bit, squares_in }
 import ./lookups { Lookup }
 import ./grid {
-  Grid, Move, Way, cell_count, half_has_piece, flood_reaches_piece, joining_is_true,
+  Grid, RingMove, Way, cell_count, half_has_piece, flood_reaches_piece, joining_is_true,
   one_square_is_enough, spots_pair_up,
 }
 
@@ -21,7 +21,7 @@ pub type Row = [u64; 8]
 pub type Patches<n> {
   pub readonly count: Int,
   pub readonly squares: List<Board<n>>,
-  pub readonly moves: List<Move>,
+  pub readonly moves: List<RingMove>,
   pub readonly sizes: List<u8>,
   pub readonly upper_half: u64,  // The bits for the first half of a word's squares.
   from_size: List<Int>,          // How many patches have at least each size.
@@ -241,7 +241,7 @@ pub Holders<n> is Iterator {
 // The bits for the patches that come before `end` in its group of 64.
 inline fn below(end: Int) -> u64 { (u64(1) << (end & 63)) - 1 }
 
-type Found<n> { squares: List<Board<n>>, moves: List<Move>, sizes: List<u8> }
+type Found<n> { squares: List<Board<n>>, moves: List<RingMove>, sizes: List<u8> }
   claim @squares.size == @moves.size == @sizes.size
 
 fn Found.add_patches<n>(edit self, grid: Grid<n>, way: Way) {
@@ -257,7 +257,7 @@ fn Found.add_patches<n>(edit self, grid: Grid<n>, way: Way) {
 }
 
 // The squares of the first silhouette that a move lays on the second.
-data Overlap<n> { move: Move, squares: Half<n> }
+data Overlap<n> { move: RingMove, squares: Half<n> }
 
 // Each pair of squares meets under just one shift.
 fn list_overlaps<n>(grid: Grid<n>, way: Way) -> List<Overlap<n>> {
@@ -358,7 +358,7 @@ fn Found.split<n>(edit self, grid: Grid<n>, overlap: Overlap<n>) {
   }
 }
 
-inline fn Found.push<n>(edit self, squares: Board<n>, move: Move, size: u8) {
+inline fn Found.push<n>(edit self, squares: Board<n>, move: RingMove, size: u8) {
   claim @entries() == (old self).entries() + [Entry { squares, move, size }]
 
   @squares.push(squares)

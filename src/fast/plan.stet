@@ -8,7 +8,7 @@ import ../counting { is_distinct }
 import ../budget { Budget }
 import ./board { Board, Half }
 import ./grid {
-  Grid, Move, Spot, flood_reaches_piece, half_has_piece, piece_has_half, spots_pair_up,
+  Grid, RingMove, Spot, flood_reaches_piece, half_has_piece, piece_has_half, spots_pair_up,
 }
 import ./patches { PatchId, Patches, is_paired }
 
@@ -16,15 +16,15 @@ import ./patches { PatchId, Patches, is_paired }
 pub type Slot<n> {
   pub readonly own: Board<n>,
   pub readonly reach: Board<n>,
-  pub readonly move: Move,
+  pub readonly move: RingMove,
   pub readonly patch: PatchId,
   seed: [Spot; 2],
   may_be_split: Bool,
 }
 
-// The list has room for every piece, so that one plan can be reused for each choice in turn.
+// `storage` has a slot for every piece, so that one plan can be reused for each choice in turn.
 pub type Plan<n> {
-  room: List<Slot<n>>,
+  storage: List<Slot<n>>,
   pub readonly used: Size,
   pub readonly taken: Board<n>,
   given: Board<n>,  // The taken squares that aren't seeds.
@@ -38,13 +38,19 @@ pub fn Plan.new<n>(piece_count: Size, min_size: Int) -> Plan<n> {
   claim result.is_new() and result.spare() == piece_count and result.min_size == min_size
 
   nothing = Board.empty<n>()
-  move = Move { shifts: [0, 0], way: 0 }
+  move = RingMove { shifts: [0, 0], way: 0 }
   unused = Slot { own: nothing, reach: nothing, move, patch: 0, seed: [0, 0], may_be_split: false }
-  Plan { room: List.filled(piece_count, unused), used: 0, taken: nothing, given: nothing, min_size }
+  Plan {
+    storage: List.filled(piece_count, unused),
+    used: 0,
+    taken: nothing,
+    given: nothing,
+    min_size,
+  }
 }
 
-pub inline fn Plan.slots<n>(self) -> [Slot<n>] { @room[..@used] }
-pub inline fn Plan.spare<n>(self) -> Int { @room.size - @used }
+pub inline fn Plan.slots<n>(self) -> [Slot<n>] { @storage[..@used] }
+pub inline fn Plan.spare<n>(self) -> Int { @storage.size - @used }
 
 // The plan has to be settled again afterward.
 pub inline fn Plan.require_size<n>(edit self, size: Int) { @min_size = max(@min_size, size) }
@@ -59,8 +65,8 @@ pub inline fn Plan.follow<n>(
   patch: Int,
   square: Int,
 ) -> Bool {
-  require @room.size == parent.room.size
-  claim if result { @used == parent.used + 1 and @used <= @room.size }
+  require @storage.size == parent.storage.size
+  claim if result { @used == parent.used + 1 and @used <= @storage.size }
   claim every answer: Answer {
     if parent.leads_to(grid, patches, answer, patch, square) {
       result and @fits(grid, patches, answer)
@@ -94,11 +100,11 @@ pub inline fn Plan.follow<n>(
 
   var lost = copy parent.taken
   if not parent.given.is_empty() { lost = lost.plus(grid.with_partners(move, parent.given)) }
-  edit slots = @room[..parent.used + 1]
+  edit slots = @storage[..parent.used + 1]
   for at, slot in parent.slots() {
     invariant if is_sound { parent.loses(grid, move, at, lost) }
     invariant if is_sound {
-      every i in 0..at { slots[i].is_without(parent.room[i], grid, own) }
+      every i in 0..at { slots[i].is_without(parent.storage[i], grid, own) }
     }
 
     lost = lost.plus(partners_of(grid, move, slot.seed[0], slot.seed[1]))
@@ -137,7 +143,7 @@ pub fn Plan.give<n>(edit self, grid: Grid<n>, patches: Patches<n>, at: Int, squa
   }
 
   single = grid.only(square)
-  pair = grid.with_partners(@room[at].move, single)
+  pair = grid.with_partners(@storage[at].move, single)
   proof partners_may_be_claimed(grid, patches, self, at, single, pair)
   is_free = @claim_for(grid, patches, at, pair)
   @drop_taken(grid, patches)
@@ -155,7 +161,7 @@ pub fn Plan.deny<n>(edit self, grid: Grid<n>, patches: Patches<n>, at: Int, squa
     }
   }
 
-  edit slot = @room[at]
+  edit slot = @storage[at]
   lost = grid.only(square)
   slot.lose(grid.with_partners(slot.move, lost))
   proof if at < @used { losing_still_fits(grid, patches, old self, self, at, lost) }
@@ -217,7 +223,7 @@ pub simd fn Plan.settle<n>(
 }
 
 // Where a move lays square a of the first silhouette and square b of the second, if anywhere.
-inline fn partners_of<n>(grid: Grid<n>, move: Move, a: Int, b: Int) -> Board<n> {
+inline fn partners_of<n>(grid: Grid<n>, move: RingMove, a: Int, b: Int) -> Board<n> {
   claim every square: Int {
     partner = grid.across(move, square)
     if grid.is_true(move) and grid.all.holds(a) and grid.all.holds(b) and a < 64 * n <= b {
@@ -248,13 +254,13 @@ inline fn Plan.claim_for<n>(
     }
   }
 
-  claim every i, slot in @room { slot == Slot { ..(old @room)[i], own: slot.own } }
+  claim every i, slot in @storage { slot == Slot { ..(old @storage)[i], own: slot.own } }
   claim every square: Int {
     if @taken.holds(square) { (old @taken).holds(square) or squares.holds(square) }
   }
 
   if @taken.meets(squares) { return false }
-  @room[at].own = @room[at].own.plus(squares)
+  @storage[at].own = @storage[at].own.plus(squares)
   (@taken, @given) = (@taken.plus(squares), @given.plus(squares))
   true
 }
@@ -266,7 +272,7 @@ inline fn Plan.drop_taken<n>(edit self, grid: Grid<n>, patches: Patches<n>) {
 
   for at in 0..@used {
     spec before = self
-    edit slot = @room[at]
+    edit slot = @storage[at]
     lost = slot.reach.within(@taken).without(slot.own)
     slot.lose(lost.plus(patches.mirror(grid, slot.patch, lost)))
     proof losing_still_fits(grid, patches, before, self, at, lost)
@@ -293,8 +299,8 @@ simd fn Plan.give_uncontested<n>(
       }
     }
 
-    gained = squares.within(@room[at].reach)
-    pairs = gained.plus(patches.mirror(grid, @room[at].patch, gained))
+    gained = squares.within(@storage[at].reach)
+    pairs = gained.plus(patches.mirror(grid, @storage[at].patch, gained))
     proof partners_may_be_claimed(grid, patches, self, at, gained, pairs)
     if not @claim_for(grid, patches, at, pairs) { return false }
   }
@@ -326,7 +332,7 @@ inline fn Plan.drop_cut_off<n>(
     }
 
     spec before = self
-    edit slot = @room[at]
+    edit slot = @storage[at]
     if not slot.may_be_split { continue }
     budget.spend(1)
     slot.may_be_split = false
@@ -336,7 +342,7 @@ inline fn Plan.drop_cut_off<n>(
     cut_off = reach.without(joined)
     prove every answer: Answer {
       if (old self).fits(grid, patches, answer) {
-        grid.has_piece(joined, answer, before.room[at].piece(grid, answer))
+        grid.has_piece(joined, answer, before.storage[at].piece(grid, answer))
           and joined.members().size >= @min_size
       }
     } by {
@@ -365,7 +371,8 @@ inline fn Plan.has_room<n>(self, grid: Grid<n>, patches: Patches<n>) -> Bool {
   var needed = @spare() * @min_size
   for at, slot in @slots() {
     invariant needed
-      == (@room.size - @used) * @min_size + @room[..at].sum(done => done.least_size(@min_size))
+      == (@storage.size - @used) * @min_size
+        + @storage[..at].sum(done => done.least_size(@min_size))
 
     if slot.reach.half(0).count() < @min_size { return false }
     needed += max(@min_size, slot.own.half(0).count())
@@ -378,16 +385,18 @@ pub spec fn Plan.fits<n>(self, grid: Grid<n>, patches: Patches<n>, answer: Answe
   opaque
 
   claim if result {
-    patches.is_for(grid, answer) and @min_size <= answer.puzzle.min_size and @used <= @room.size
+    patches.is_for(grid, answer) and @min_size <= answer.puzzle.min_size and @used <= @storage.size
   }
 
   slots = @filled()
   patches.is_for(grid, answer)
     and @min_size <= answer.puzzle.min_size
-    and @used <= @room.size
-    and @room.size == answer.tiles.size
+    and @used <= @storage.size
+    and @storage.size == answer.tiles.size
     and (every j in 0..@used {
-      every i in 0..j { @room[i].piece(grid, answer) != @room[j].piece(grid, answer) }
+      every i in 0..j {
+        @storage[i].piece(grid, answer) != @storage[j].piece(grid, answer)
+      }
     })
     and (every slot in slots { slot.reaches_piece(grid, patches, answer) })
     and (every slot in slots {
@@ -431,7 +440,7 @@ pub spec fn Plan.is_new<n>(self) -> Bool {
 }
 
 // The same as `slots`, for claims.
-pub spec fn Plan.filled<n>(self) -> [Slot<n>] { @room[..min(@used, @room.size)] }
+pub spec fn Plan.filled<n>(self) -> [Slot<n>] { @storage[..min(@used, @storage.size)] }
 
 pub spec fn Slot.piece<n>(self, grid: Grid<n>, answer: Answer) -> Int {
   grid.owner(answer, @seed[0])

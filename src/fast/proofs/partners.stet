@@ -2,7 +2,7 @@
 part of grid
 
 // The same as `partner`, for claims.
-pub spec fn Grid.across<n>(self, move: Move, square: Int) -> Int {
+pub spec fn Grid.across<n>(self, move: RingMove, square: Int) -> Int {
   opaque
 
   claim 0 <= result <= 512
@@ -13,7 +13,7 @@ pub spec fn Grid.across<n>(self, move: Move, square: Int) -> Int {
 }
 
 // The move lays some square on another, as `move_joining` has it do.
-pub spec fn Grid.is_true<n>(self, move: Move) -> Bool {
+pub spec fn Grid.is_true<n>(self, move: RingMove) -> Bool {
   opaque
 
   claim if result { @is_sound() }
@@ -30,7 +30,7 @@ pub spec fn Grid.is_true<n>(self, move: Move) -> Bool {
   @is_sound() and any trial: Trial { @is_made_by(move, trial) }
 }
 
-spec fn Grid.pairs_up<n>(self, move: Move, square: Int) -> Bool {
+spec fn Grid.pairs_up<n>(self, move: RingMove, square: Int) -> Bool {
   partner = @across(move, square)
   partner == 128 * n
     or (@all.holds(partner)
@@ -38,7 +38,7 @@ spec fn Grid.pairs_up<n>(self, move: Move, square: Int) -> Bool {
       and @across(move, partner) == square)
 }
 
-spec fn Grid.is_made_by<n>(self, move: Move, trial: Trial) -> Bool {
+spec fn Grid.is_made_by<n>(self, move: RingMove, trial: Trial) -> Bool {
   opaque
 
   claim if result {
@@ -51,7 +51,7 @@ spec fn Grid.is_made_by<n>(self, move: Move, trial: Trial) -> Bool {
 }
 
 // The move's partners for a piece's squares are the answer's, and it lays no other square on them.
-pub spec fn Grid.follows<n>(self, move: Move, answer: Answer, piece: Int) -> Bool {
+pub spec fn Grid.follows<n>(self, move: RingMove, answer: Answer, piece: Int) -> Bool {
   @is_true(move) and every square: Int {
     if @all.holds(square) {
       (@owner(answer, square) == piece) == (@owner(answer, @across(move, square)) == piece)
@@ -69,7 +69,7 @@ pub spec fn Grid.has_half<n>(self, side: Side, half: Half<n>) -> Bool {
 // `partners` has got to word k, and has these bits of it left.
 spec fn Grid.has_found<n>(
   self,
-  move: Move,
+  move: RingMove,
   side: Side,
   squares: Half<n>,
   found: Board<n>,
@@ -116,7 +116,7 @@ proof fn square_has_an_index<n>(grid: Grid<n>, square: Int) {
   unfold grid.is_sound()
 }
 
-proof fn partner_is_landing<n>(grid: Grid<n>, move: Move, trial: Trial, square: Int) {
+proof fn partner_is_landing<n>(grid: Grid<n>, move: RingMove, trial: Trial, square: Int) {
   require grid.is_sound(), grid.is_made_by(move, trial), grid.all.holds(square)
 
   spec side = Int(square >= 64 * n)
@@ -138,7 +138,13 @@ proof fn partner_is_landing<n>(grid: Grid<n>, move: Move, trial: Trial, square: 
   }
 }
 
-proof fn partner_is_laid_on<n>(grid: Grid<n>, move: Move, trial: Trial, square: Int, other: Int) {
+proof fn partner_is_laid_on<n>(
+  grid: Grid<n>,
+  move: RingMove,
+  trial: Trial,
+  square: Int,
+  other: Int,
+) {
   require grid.is_sound(), grid.is_made_by(move, trial)
   require grid.all.holds(square), grid.all.holds(other), (other < 64 * n) != (square < 64 * n)
   claim (grid.across(move, square) == other) == grid.lays_on(grid.motion_of(trial), square, other)
@@ -157,7 +163,7 @@ proof fn partner_is_laid_on<n>(grid: Grid<n>, move: Move, trial: Trial, square: 
   prove is_there == grid.lays_on(grid.motion_of(trial), square, other)
 }
 
-proof fn partners_pair_up<n>(grid: Grid<n>, move: Move, trial: Trial, square: Int) {
+proof fn partners_pair_up<n>(grid: Grid<n>, move: RingMove, trial: Trial, square: Int) {
   require grid.is_sound(), grid.is_made_by(move, trial), grid.all.holds(square)
   claim grid.pairs_up(move, square)
 
@@ -173,7 +179,7 @@ pub proof fn joining_is_true<n>(grid: Grid<n>, way: Way, a: Int, b: Int) {
 
   spec move = grid.move_joining(way, a, b)
   claim grid.is_true(move)
-  claim every other: Move {
+  claim every other: RingMove {
     if other.way == way {
       (grid.across(other, a) == b) == (other.shifts[0] % cell_count == move.shifts[0] % cell_count)
     }
@@ -194,7 +200,7 @@ pub proof fn joining_is_true<n>(grid: Grid<n>, way: Way, a: Int, b: Int) {
   prove grid.across(move, a) == b
 }
 
-pub proof fn one_square_is_enough<n>(grid: Grid<n>, move: Move, answer: Answer, start: Int) {
+pub proof fn one_square_is_enough<n>(grid: Grid<n>, move: RingMove, answer: Answer, start: Int) {
   require grid.is_for(answer), grid.is_true(move), grid.all.holds(start)
 
   spec piece = grid.owner(answer, start)

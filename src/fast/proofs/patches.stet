@@ -42,7 +42,7 @@ pub spec fn Patches.is_usable<n>(self, grid: Grid<n>, id: Int) -> Bool {
   @is_sound(grid) and 0 <= id < min(@count, @end_for(grid.puzzle.min_size))
 }
 
-pub spec data Entry<n> { squares: Board<n>, move: Move, size: u8 }
+pub spec data Entry<n> { squares: Board<n>, move: RingMove, size: u8 }
 
 spec fn Patches.has<n>(self, id: Int) -> Bool {
   0 <= id < min(@squares.size, min(@moves.size, @sizes.size))
@@ -59,7 +59,7 @@ spec fn Entry.is_sound<n>(self, grid: Grid<n>) -> Bool {
 }
 
 // The squares come with their partners.
-pub spec fn is_paired<n>(grid: Grid<n>, move: Move, squares: Board<n>) -> Bool {
+pub spec fn is_paired<n>(grid: Grid<n>, move: RingMove, squares: Board<n>) -> Bool {
   every square: Int {
     if grid.all.holds(square) {
       squares.holds(square) == squares.holds(grid.across(move, square))

@@ -22,15 +22,21 @@ spec fn Slot.is_without<n>(self, before: Slot<n>, grid: Grid<n>, lost: Board<n>)
 }
 
 // `lost` is what's taken, with the partners of all but the later slots' seeds.
-spec fn Plan.loses<n>(self, grid: Grid<n>, move: Move, slot_count: Int, lost: Board<n>) -> Bool {
-  require 0 <= slot_count <= @room.size
+spec fn Plan.loses<n>(
+  self,
+  grid: Grid<n>,
+  move: RingMove,
+  slot_count: Int,
+  lost: Board<n>,
+) -> Bool {
+  require 0 <= slot_count <= @storage.size
 
   every square: Int {
     partner = grid.across(move, square)
     lost.holds(square)
       == (@taken.holds(square)
         or (grid.all.holds(square)
-          and (@given.holds(partner) or has_seed(@room[..slot_count], partner))))
+          and (@given.holds(partner) or has_seed(@storage[..slot_count], partner))))
   }
 }
 
@@ -83,10 +89,10 @@ proof fn follower_fits<n>(
   square: Int,
 ) {
   require plan.used == parent.used + 1,
-    plan.used <= plan.room.size,
-    plan.room.size == parent.room.size
+    plan.used <= plan.storage.size,
+    plan.storage.size == parent.storage.size
 
-  spec slot = plan.room[parent.used]
+  spec slot = plan.storage[parent.used]
   spec mate = grid.mate(answer, square)
 
   require parent.leads_to(grid, patches, answer, slot.patch, square)
@@ -99,15 +105,18 @@ proof fn follower_fits<n>(
     plan.taken.holds(other) == (parent.taken.holds(other) or slot.own.holds(other))
   }
 
-  require every i in 0..parent.used { plan.room[i].is_without(parent.room[i], grid, slot.own) }
+  require every i in 0..parent.used {
+    plan.storage[i].is_without(parent.storage[i], grid, slot.own)
+  }
+
   require slot.is_without(Slot { ..slot, reach: patches.squares[slot.patch] }, grid, parent.taken)
 
   claim plan.fits(grid, patches, answer)
 
   unfold parent.fits(grid, patches, answer)
   spots_pair_up(grid, answer, square)
-  prove every i in 0..parent.used { plan.room[i].reaches_piece(grid, patches, answer) } by {
-    slot_may_lose(grid, patches, answer, parent.room[i], plan.room[i], slot.own)
+  prove every i in 0..parent.used { plan.storage[i].reaches_piece(grid, patches, answer) } by {
+    slot_may_lose(grid, patches, answer, parent.storage[i], plan.storage[i], slot.own)
   }
 
   slot_may_lose(
@@ -135,24 +144,26 @@ proof fn losing_still_fits<n>(
   at: Int,
   lost: Board<n>,
 ) {
-  require 0 <= at < min(before.used, before.room.size), after.room.size == before.room.size
-  require after == Plan { ..before, room: after.room },
-    every i, slot in after.room { i == at or slot == before.room[i] }
+  require 0 <= at < min(before.used, before.storage.size), after.storage.size == before.storage.size
+  require after == Plan { ..before, storage: after.storage },
+    every i, slot in after.storage { i == at or slot == before.storage[i] }
   require every answer: Answer {
-    if before.fits(grid, patches, answer) { after.room[at].is_without(before.room[at], grid, lost) }
+    if before.fits(grid, patches, answer) {
+      after.storage[at].is_without(before.storage[at], grid, lost)
+    }
   }
 
   claim every answer: Answer {
     if before.fits(grid, patches, answer) and every square: Int {
       if lost.holds(square) {
-        grid.owner(answer, square) != before.room[at].piece(grid, answer)
+        grid.owner(answer, square) != before.storage[at].piece(grid, answer)
       }
     } {
       after.fits(grid, patches, answer)
     }
   } by {
     unfold before.fits(grid, patches, answer)
-    slot_may_lose(grid, patches, answer, before.room[at], after.room[at], lost)
+    slot_may_lose(grid, patches, answer, before.storage[at], after.storage[at], lost)
   }
 }
 
@@ -177,7 +188,8 @@ proof fn partners_may_be_claimed<n>(
       if plan.fits(grid, patches, answer) and plan.may_claim(grid, answer, at, squares) {
         pairs.holds(square)
           == (squares.holds(square)
-            or (grid.all.holds(square) and squares.holds(grid.across(plan.room[at].move, square))))
+            or (grid.all.holds(square)
+              and squares.holds(grid.across(plan.storage[at].move, square))))
       }
     }
   }
@@ -187,7 +199,7 @@ proof fn partners_may_be_claimed<n>(
       plan.may_claim(grid, answer, at, pairs) and has_mates(grid, answer, pairs)
     }
   } by {
-    slot = plan.room[at]
+    slot = plan.storage[at]
     prove grid.follows(slot.move, answer, slot.piece(grid, answer))
       and slot.piece(grid, answer) >= 0
       and has_mates(grid, answer, plan.taken)
@@ -283,7 +295,7 @@ proof fn flood_keeps_piece<n>(
 ) {
   require plan.fits(grid, patches, answer), 0 <= at < plan.used
 
-  spec slot = plan.room[at]
+  spec slot = plan.storage[at]
 
   require grid.is_closed(joined, slot.reach.half(0)),
     any square: Int { joined.holds(square) and slot.own.holds(square) }
@@ -303,7 +315,7 @@ spec fn Slot.least_size<n>(self, min_size: Int) -> Int {
 proof fn pieces_leave_room<n>(grid: Grid<n>, patches: Patches<n>, answer: Answer, plan: Plan<n>) {
   require plan.fits(grid, patches, answer)
   claim every slot in plan.filled() { slot.reach.half(0).members().size >= plan.min_size }
-  claim (plan.room.size - plan.used) * plan.min_size
+  claim (plan.storage.size - plan.used) * plan.min_size
       + plan.filled().sum(slot => slot.least_size(plan.min_size))
     <= grid.area
 
