@@ -8,7 +8,7 @@ import ./assign
 import ./board { Board }
 import ./draft { Draft, blob, pick }
 import ./fitter { Candidates, Fitter }
-import ./grid { Grid, PlainBoard, Spot }
+import ./grid { Grid, PlainBoard, Spot, spot_count }
 import ./patches { Patches }
 import ./plan { Plan }
 
@@ -24,7 +24,7 @@ type Walker<n> {
   rng: Rng,
   draft: Draft<n>,
   bare: BareSquares<n>,
-  costs: [F64; 513],
+  costs: [F64; spot_count],
   podium: Podium<PlainBoard>,
   budget: Budget = Budget.new(0),
   goal: Goal? = none,
@@ -66,7 +66,7 @@ pub fn improve<n>(
     role: plain.roles[index],
     rng: random.stream(seed, index),
     draft: Draft.new(grid),
-    costs: [1.0; 513],
+    costs: [1.0; spot_count],
     bare: BareSquares { squares: [Spot(0); 128 * n], size: 0 },
     podium: best,
   })

@@ -4,7 +4,12 @@ part proofs/covers
 import ../answer { Answer }
 import ./grid { Grid, piece_has_half }
 import ./board { Board, members_are_counted }
-import ./patches { PatchId, Patches, Row, row_for, row_of }
+import ./patches {
+  Block, PatchId, Patches, Row, block_shift, block_size, row_for, row_of, row_words, rows_per_word,
+}
+
+// `most_covered` tries this many patches at a time, so that their counts fill the widest vector.
+const batch_size = 32
 
 // The rows of the index for a few of the gaps. Squares that are close together are in much the same
 // patches, so these are the lowest and the highest gap in each of some bands.
@@ -33,8 +38,8 @@ inline fn probes_for<n>(patches: Patches<n>, gaps: Board<n>) -> Probes<n> {
   Probes { rows }
 }
 
-inline fn Probes.passed<n>(self, index: [Row; 130 * n + 1]) -> Row {
-  claim every k in 0..8 {
+inline fn Probes.passed<n>(self, index: Block<n>) -> Row {
+  claim every k in 0..row_words {
     every bit in 0..64 {
       if every row in @rows { index.get(row) is some(held) and has_bit(held[k], bit) } {
         has_bit(result[k], bit)
@@ -44,7 +49,7 @@ inline fn Probes.passed<n>(self, index: [Row; 130 * n + 1]) -> Row {
 
   var passed = index[@rows[0]]
   for at in 1..4 * max(n, 2) {
-    for k in 0..8 { passed[k] &= index[@rows[at]][k] }
+    for k in 0..row_words { passed[k] &= index[@rows[at]][k] }
   }
 
   passed
@@ -80,10 +85,10 @@ inline fn find_covers<n>(
   }
 
   var count = 0
-  for block, index in patches.holders[..(end + 511) >> 9] {
+  for block, index in patches.holders[..(end + block_size - 1) >> block_shift] {
     invariant every cover: Int {
       if is_cover(patches, cover, gaps, min_size) {
-        cover >= 512 * block or is_among(ids, count, cover)
+        cover >= block_size * block or is_among(ids, count, cover)
       }
     }
 
@@ -95,7 +100,7 @@ inline fn find_covers<n>(
         }
       }
 
-      id = 512 * block + take_first(edit passed, edit groups)
+      id = block_size * block + take_first(edit passed, edit groups)
       if id >= end { return count }
       ids[count] = u16(id)
       count += Int(patches.squares[id].has_all(gaps))
@@ -110,7 +115,7 @@ pub inline fn nonzero_words(row: Row) -> u64 {
   claim are_nonzero_words(result, row)
 
   var groups: u64 = 0
-  for k in 0..8 {
+  for k in 0..row_words {
     groups |= if row[k] != 0 { u64(1) << k } else { 0 }
   }
 
@@ -125,7 +130,7 @@ inline fn take_first(edit row: Row, edit groups: u64) -> Int {
     if row_has(old row, at) { at == result or (at > result and row_has(row, at)) }
   }
 
-  group = groups.trailing_zeros() & 7
+  group = groups.trailing_zeros() & (row_words - 1)
   bits = row[group]
   prove bits != 0 and every k in 0..group { row[k] == 0 }
   prove every bit in 0..64 {
@@ -171,10 +176,10 @@ pub simd fn most_covered<n>(patches: Patches<n>, gaps: Board<n>) -> (Int, Int) {
   }
 
   var most = 0, tried = 0
-  while tried + 32 <= patches.count {
-    boards = patches.squares[tried..tried + 32]
-    var counts = [u16(0); 32]
-    for group in 0..8 {
+  while tried + batch_size <= patches.count {
+    boards = patches.squares[tried..tried + batch_size]
+    var counts = [u16(0); batch_size]
+    for group in 0..batch_size / 4 {
       invariant every done in 0..4 * group { counts[done] == count_held(boards[done], gaps) }
 
       total = count_four(boards, 4 * group, gaps)
@@ -182,14 +187,14 @@ pub simd fn most_covered<n>(patches: Patches<n>, gaps: Board<n>) -> (Int, Int) {
     }
 
     var best: u16 = 0
-    for k in 0..32 {
+    for k in 0..batch_size {
       invariant every done in 0..k { counts[done] <= best }
 
       best = max(best, counts[k])
     }
 
-    if 2 * Int(patches.sizes[tried + 31]) <= max(most, Int(best)) { break }
-    (most, tried) = (max(most, Int(best)), tried + 32)
+    if 2 * Int(patches.sizes[tried + batch_size - 1]) <= max(most, Int(best)) { break }
+    (most, tried) = (max(most, Int(best)), tried + batch_size)
   }
 
   while tried < patches.count and 2 * Int(patches.sizes[tried]) > most {
@@ -246,7 +251,7 @@ pub spec fn is_cover<n>(patches: Patches<n>, id: Int, gaps: Board<n>, min_size: 
   0 <= id < min(patches.end_for(size), min(patches.squares.size, patches.sizes.size))
     and patches.squares[id].includes(gaps)
     and (every earlier in 0..id + 1 { patches.sizes[earlier] >= size })
-    and (every word in 0..2 * n + 1 { patches.is_in_row(65 * word, id) })
+    and (every word in 0..2 * n + 1 { patches.is_in_row(rows_per_word * word, id) })
     and every square: Int {
       if gaps.holds(square) { patches.is_in_row(row_for(square), id) }
     }

@@ -14,7 +14,7 @@ import ../symmetry { needed_orientations }
 import ./assign
 import ./board { Board, Side, squares_in }
 import ./covers { count_held, is_among }
-import ./grid { Grid, PlainBoard, square_has_a_number, squares_have_numbers }
+import ./grid { Grid, PlainBoard, square_has_a_number, squares_have_numbers, way_count }
 import ./lookups { Ranking }
 import ./patches { PatchId, Patches }
 import ./plan { Cover, Plan, pieces_are_distinct }
@@ -156,7 +156,7 @@ fn Sweeper.try_opening<n>(
 }
 
 // A square is in one patch for each square of the other silhouette, in each orientation.
-fn most_holders<n>(grid: Grid<n>) -> Int { 8 * grid.area }
+fn most_holders<n>(grid: Grid<n>) -> Int { way_count * grid.area }
 
 fn openings_in<n>(
   grid: Grid<n>,

@@ -9,7 +9,7 @@ import ../budget { Budget }
 import ../draft { chance_to_overlook }
 import ../moves
 import ./board { Board, Half, each_bit }
-import ./grid { Grid }
+import ./grid { Grid, way_count }
 import ./patches { PatchId, Patches }
 
 // For the bound, the plane is wound onto a ring of 128 or 256 places, with this many to a row. Any
@@ -18,7 +18,7 @@ fn ring_stride(n: Int) -> Int {
   if n <= 2 { 12 } else { 19 }
 }
 
-type WayCount = Int where 4 <= it <= 8
+type WayCount = Int where 4 <= it <= way_count
 
 pub type Fitter<n> {
   ways: WayCount,
@@ -28,15 +28,28 @@ pub type Fitter<n> {
   joining: List<PatchId>,
 
   // Where each orientation puts each square on the ring.
-  places: [[u8; 8]; 128 * n],
+  places: [[u8; way_count]; 128 * n],
+}
+
+// For each square in a word of the other silhouette, there's a candidate in each orientation.
+const lanes_per_word = 64 * way_count
+
+// Candidates are tested this many at a time, since so many ids fill the widest vector. The last
+// batch may run past them, into lanes that are cleared.
+const lanes_at_once = 32
+
+type Lanes<T, n> = [T; lanes_per_word * n + lanes_at_once]
+
+inline fn fill_lanes<T: Plain, n>(value: T) -> Lanes<T, n> {
+  [value; lanes_per_word * n + lanes_at_once]
 }
 
 // Space to work in, with a lane for each patch that lays the square on a bare one.
 pub type Candidates<n> {
-  ids: [PatchId; 512 * n + 32],
-  in_first: [u8; 512 * n + 32],
-  in_second: [u8; 512 * n + 32],
-  bounds: [u8; 512 * n + 32],
+  ids: Lanes<PatchId, n>,
+  in_first: Lanes<u8, n>,
+  in_second: Lanes<u8, n>,
+  bounds: Lanes<u8, n>,
   places: [u8; 64 * n],  // Where each of those bare squares is on the ring.
 }
 
@@ -56,7 +69,7 @@ pub fn Fitter.new<n>(grid: Grid<n>, patches: Patches<n>) -> Fitter<n> {
     })
   }
 
-  var places = [[u8(0); 8]; 128 * n]
+  var places = [[u8(0); way_count]; 128 * n]
   for index in 0..grid.area {
     for at, way in ways {
       turned = [
@@ -73,9 +86,9 @@ pub fn Fitter.new<n>(grid: Grid<n>, patches: Patches<n>) -> Fitter<n> {
 }
 
 pub fn Candidates.new<n>() -> Candidates<n> {
-  zeros = [u8(0); 512 * n + 32]
+  zeros = fill_lanes<u8, n>(0)
   Candidates {
-    ids: [u16(0); 512 * n + 32],
+    ids: fill_lanes<PatchId, n>(0),
     in_first: zeros,
     in_second: zeros,
     bounds: zeros,
@@ -139,17 +152,17 @@ simd fn Candidates.list<n>(
   last_place = 64 * max(n, 2) - 1
 
   // The room goes on the ring in each orientation, with the square at place 0.
-  var rooms = [[u64(0); 8]; max(n, 2)], origin = [u64(0); 8], room_size: u64 = 0
-  for k in 0..8 { origin[k] = u64(fitter.places[square][k]) }
+  var rooms = [[u64(0); way_count]; max(n, 2)], origin = [u64(0); way_count], room_size: u64 = 0
+  for k in 0..way_count { origin[k] = u64(fitter.places[square][k]) }
   for word in near..near + n {
     room_size += u64(open.words[word].count_ones())
     each_bit(open.words[word], bit => {
-      var places = [u64(0); 8], singles = [u64(0); 8]
-      for k in 0..8 { places[k] = u64(fitter.places[64 * word + bit][k]) }
-      for k in 0..8 { places[k] = (places[k] -% origin[k]) & u64(last_place) }
-      for k in 0..8 { singles[k] = u64(1) << Int(places[k] & 63) }
+      var places = [u64(0); way_count], singles = [u64(0); way_count]
+      for k in 0..way_count { places[k] = u64(fitter.places[64 * word + bit][k]) }
+      for k in 0..way_count { places[k] = (places[k] -% origin[k]) & u64(last_place) }
+      for k in 0..way_count { singles[k] = u64(1) << Int(places[k] & 63) }
       for w in 0..max(n, 2) {
-        for k in 0..8 {
+        for k in 0..way_count {
           rooms[w][k] |= if places[k] >> 6 == u64(w) { singles[k] } else { 0 }
         }
       }
@@ -171,9 +184,9 @@ simd fn Candidates.list<n>(
 
       // Each lane has the counts for one word, with a byte for each orientation. No count of
       // squares, here or below, is over `max_area`, so none wraps.
-      ids = joining[grid.index(64 * w + bit) * step..][..8]
+      ids = joining[grid.index(64 * w + bit) * step..][..way_count]
       var packed = [u64(0); 2 * n], in_first: u64 = 0, in_second: u64 = 0
-      for at in 0..8 {
+      for at in 0..way_count {
         if at == 4 and ways == 4 { break }
         held = boards[ids[at]]
         for k in 0..2 * n {
@@ -185,7 +198,7 @@ simd fn Candidates.list<n>(
         (in_first, in_second) = (in_first +% packed[k], in_second +% packed[n + k])
       }
 
-      @ids[count * ways..][..8].copy_from(ids)
+      @ids[count * ways..][..way_count].copy_from(ids)
       @in_first.store_le64(count * ways, in_first)
       @in_second.store_le64(count * ways, in_second)
       count += 1
@@ -193,26 +206,26 @@ simd fn Candidates.list<n>(
   }
 
   for w in 0..max(n, 2) { ring[max(n, 2) + w] = ring[w] }
-  @in_first[count * ways..][..32].fill(0)
+  @in_first[count * ways..][..lanes_at_once].fill(0)
 
   // A piece can't have more squares than meet on the ring, and those of the room that share a
   // place.
-  var hidden = [room_size; 8]
+  var hidden = [room_size; way_count]
   for w in 0..max(n, 2) {
-    for k in 0..8 { hidden[k] -%= u64(rooms[w][k].count_ones()) }
+    for k in 0..way_count { hidden[k] -%= u64(rooms[w][k].count_ones()) }
   }
 
   for at, spot in @places[..count] {
     place = Int(spot) & last_place
-    var bounds = copy hidden, narrow = [u8(0); 8]
+    var bounds = copy hidden, narrow = [u8(0); way_count]
     for w in 0..max(n, 2) {
       (low, high) = (ring[(place >> 6) + w], ring[(place >> 6) + w + 1])
       turned = (low >> (place & 63)) | ((high <<% 1) <<% (63 - (place & 63)))
-      for k in 0..8 { bounds[k] +%= u64((rooms[w][k] & turned).count_ones()) }
+      for k in 0..way_count { bounds[k] +%= u64((rooms[w][k] & turned).count_ones()) }
     }
 
-    for k in 0..8 { narrow[k] = u8.wrap(bounds[k]) }
-    @bounds[at * ways..][..8].copy_from(narrow)
+    for k in 0..way_count { narrow[k] = u8.wrap(bounds[k]) }
+    @bounds[at * ways..][..way_count].copy_from(narrow)
   }
 
   count * ways
@@ -220,11 +233,11 @@ simd fn Candidates.list<n>(
 
 // Returns the first patch from `from` on whose piece might have more than `to_beat` squares.
 simd fn Candidates.next<n>(self, lanes: Int, from: PatchId, to_beat: u8) -> PatchId? {
-  var least = [u16.max_value(); 32]
-  for row in 0..16 * n {
-    if 32 * row >= lanes { break }
-    for k in 0..32 {
-      at = 32 * row + k
+  var least = [u16.max_value(); lanes_at_once]
+  for row in 0..lanes_per_word * n / lanes_at_once {
+    if lanes_at_once * row >= lanes { break }
+    for k in 0..lanes_at_once {
+      at = lanes_at_once * row + k
       bound = min(@bounds[at], min(@in_first[at], @in_second[at]))
       is_open = (@ids[at] >= from) & (bound > to_beat)
       least[k] = min(least[k], if is_open { @ids[at] } else { u16.max_value() })
@@ -232,18 +245,18 @@ simd fn Candidates.next<n>(self, lanes: Int, from: PatchId, to_beat: u8) -> Patc
   }
 
   var id = u16.max_value()
-  for k in 0..32 { id = min(id, least[k]) }
+  for k in 0..lanes_at_once { id = min(id, least[k]) }
   if id == u16.max_value() { none } else { id }
 }
 
 // Counts the patches in from..to that pass the plain search's rough test.
 simd fn Candidates.count<n>(self, lanes: Int, from: PatchId, to: PatchId, to_beat: u8) -> Int {
   var total = 0
-  for row in 0..16 * n {
-    if 32 * row >= lanes { break }
+  for row in 0..lanes_per_word * n / lanes_at_once {
+    if lanes_at_once * row >= lanes { break }
     var passed: u32 = 0
-    for k in 0..32 {
-      at = 32 * row + k
+    for k in 0..lanes_at_once {
+      at = lanes_at_once * row + k
       is_counted =
         (@ids[at] >= from) & (@ids[at] < to) & (min(@in_first[at], @in_second[at]) > to_beat)
       passed |= if is_counted { u32(1) << k } else { 0 }

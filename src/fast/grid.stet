@@ -18,14 +18,25 @@ pub const cell_count = 1 << 13
 // A move, as it acts on the rings. `way` is an orientation's place in `moves.orientations`. A
 // square's partner is in the cell that's `shifts[side]` on from where that orientation puts it.
 pub data RingMove { shifts: [u16; 2], way: Way }
-pub type Way = u8 where it < 8
+pub type Way = u8 where it < way_count
+
+// There are four turns, each with a flip and without.
+pub const way_count = 8
 
 pub type WordSize = Int where 0 <= it <= 64
 
-// A square's number, or 128 * n for no square. The tables have room for any, so it needs no check.
-pub type Spot = u16 where it <= 512
+// A square's number, or 128 * n for no square. A table of `spot_count` entries has room for any,
+// even on the largest board, so looking one up needs no check.
+pub type Spot = u16 where it < spot_count
+pub const spot_count = 128 * max_words + 1
 
-pub type PlainBoard = Fixed<8>
+// The largest board has this many words for each silhouette.
+const max_words = 4
+
+// A run may start at any bit of a word, and end just past the last.
+const run_ends_per_word = 64 + 1
+
+pub type PlainBoard = Fixed<2 * max_words>
 
 // Each silhouette's squares are in reading order, and are shared evenly among its words, so that a
 // word is a band across the silhouette.
@@ -34,16 +45,16 @@ pub type Grid<n> {
   pub readonly area: Int,
   pub readonly per_word: WordSize,
   pub readonly all: Board<n>,
-  singles: [Board<n>; 513],
-  neighbors: [Board<n>; 513],
+  singles: [Board<n>; spot_count],
+  neighbors: [Board<n>; spot_count],
   links: Board<n>,  // The squares whose neighbor to the right is the next bit in the word.
 
   // A *run* is some squares in a row that are joined by links. No two of them share any other
   // neighbor, so all those neighbors are the XOR of two entries here: [side][word][bit] is the XOR
   // of those of the word's squares below that bit.
-  beside_runs: [[[Half<n>; 65]; n]; 2],
+  beside_runs: [[[Half<n>; run_ends_per_word]; n]; 2],
   stride: Int,
-  cells: [[u16; 513]; 8],
+  cells: [[u16; spot_count]; way_count],
   square_in: [[Spot; cell_count]; 2],
 }
 
@@ -70,12 +81,12 @@ pub fn Grid.new<n>(puzzle: Puzzle) -> Box<Grid<n>> {
     area: puzzle.first.area(),
     per_word: puzzle.first.area().ceil_div(n),
     all: nothing,
-    singles: [nothing; 513],
-    neighbors: [nothing; 513],
+    singles: [nothing; spot_count],
+    neighbors: [nothing; spot_count],
     links: nothing,
-    beside_runs: [[[Half.empty<n>(); 65]; n]; 2],
+    beside_runs: [[[Half.empty<n>(); run_ends_per_word]; n]; 2],
     stride: stride_for(puzzle),
-    cells: [[u16(0); 513]; 8],
+    cells: [[u16(0); spot_count]; way_count],
     square_in: [[Spot(128 * n); cell_count]; 2],
   })
 
@@ -348,8 +359,8 @@ fn Grid.place<n>(edit self, side: Side, index: Int, square: Square) {
       }
     }
 
-    invariant every rank in 0..8 {
-      every other in 0..513 {
+    invariant every rank in 0..way_count {
+      every other in 0..spot_count {
         other == number or @cells[rank][other] == (old @cells)[rank][other]
       }
     }

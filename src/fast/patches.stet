@@ -9,14 +9,27 @@ import ./board { Board, Half, Side, each_bit, is_set, nth_bit, squares_in }
 import ./lookups { Lookup }
 import ./grid {
   Grid, RingMove, Way, cell_count, half_has_piece, flood_reaches_piece, joining_is_true,
-  one_square_is_enough, spots_pair_up,
+  one_square_is_enough, spots_pair_up, spot_count, way_count,
 }
 
 // The patches are numbered from the largest down. One more comes after them, which is empty.
 pub type PatchId = u16
 
-// A bit for each of 512 patches.
-pub type Row = [u64; 8]
+// The index takes the patches a block at a time. A row has a bit for each patch of a block, and is
+// as long as the widest vector.
+pub type Row = [u64; row_words]
+pub const block_shift = 9
+pub const block_size = 1 << block_shift
+pub const row_words = block_size / 64
+
+// A block has a row for each square, which says which of its patches hold that square. A word's 64
+// rows have a full one before them, and one more comes at the very end. So looking for the lowest
+// or the highest square of an empty word leads to a row that rules out nothing.
+pub type Block<n> = [Row; 2 * n * rows_per_word + 1]
+pub const rows_per_word = 1 + 64
+
+pub inline fn row_of(word: Int, bit: Int) -> Int { rows_per_word * word + bit + 1 }
+inline fn empty_block<n>() -> Block<n> { [[u64(0); row_words]; 2 * n * rows_per_word + 1] }
 
 pub type Patches<n> {
   pub readonly count: Int,
@@ -26,8 +39,7 @@ pub type Patches<n> {
   pub readonly upper_half: u64,  // The bits for the first half of a word's squares.
   from_size: List<Int>,          // How many patches have at least each size.
 
-  // For each 512 patches, the row that says which of them hold each square (see `row_of`).
-  pub readonly holders: List<[Row; 130 * n + 1]>,
+  pub readonly holders: List<Block<n>>,  // The index.
 
   // For each patch and each word of a board, where each square's partner is in the other Half. This
   // is left empty for a board of more than four words, where it would outgrow the cache.
@@ -40,10 +52,6 @@ pub type Patches<n> {
 // A count of squares has to fit in a byte.
 pub const max_area = 255
 
-// A word's rows have one on each side that's full. So looking for the lowest or the highest square
-// of an empty word leads to a row that rules out nothing.
-pub inline fn row_of(word: Int, bit: Int) -> Int { 65 * word + bit + 1 }
-
 // Returns none if there are too many to number.
 pub fn Patches.of<n>(grid: Grid<n>) -> Patches<n>? {
   require grid.area <= max_area
@@ -53,7 +61,7 @@ pub fn Patches.of<n>(grid: Grid<n>) -> Patches<n>? {
   var found = Found<n> { squares: [], moves: [], sizes: [] }
 
   // Room that's never filled takes no memory, whereas a list that grows leaves its old room behind.
-  found.squares.reserve(min(8 * grid.area * grid.area, u16.max_value()) + 1)
+  found.squares.reserve(min(way_count * grid.area * grid.area, u16.max_value()) + 1)
   for way in 0..moves.orientations(grid.puzzle.is_one_sided).size {
     found.add_patches(grid, u8(way))
     if found.sizes.size >= u16.max_value() { return none }
@@ -62,7 +70,7 @@ pub fn Patches.of<n>(grid: Grid<n>) -> Patches<n>? {
   from_size = found.sort(grid.area)
   if not is_in_order(found.sizes, from_size) { panic("the patches aren't sorted") }
   usable = from_size[min(grid.puzzle.min_size, from_size.size - 1)]
-  prove found.is_sound(grid) and found.has_ways(grid, 8)
+  prove found.is_sound(grid) and found.has_ways(grid, way_count)
   spec sorted = found
   var patches = Patches<n> {
     count: found.sizes.size,
@@ -71,7 +79,7 @@ pub fn Patches.of<n>(grid: Grid<n>) -> Patches<n>? {
     sizes: take found.sizes,
     upper_half: (u64(1) << (grid.per_word / 2)) - 1,
     from_size,
-    holders: List.filled(usable / 512 + 1, [[u64(0); 8]; 130 * n + 1]),
+    holders: List.filled(usable / block_size + 1, empty_block<n>()),
     partners: [],
     holders_before: List.filled(usable / 64 + 1, [u16(0); 128 * n]),
   }
@@ -184,7 +192,7 @@ pub inline fn Patches.holder_bits<n>(self, square: Int, group: Int) -> u64 {
     has_bit(result, id - 64 * group) == @is_in_row(row_for(square), id)
   }
 
-  @holders[group >> 3][row_of(square >> 6, square & 63)][group & 7]
+  @holders[group >> (block_shift - 6)][row_of(square >> 6, square & 63)][group & (row_words - 1)]
 }
 
 // Returns how many of the patches before `end` hold the square.
@@ -419,15 +427,17 @@ fn is_in_order(sizes: [u8], from_size: [Int]) -> Bool {
 }
 
 fn Patches.index<n>(edit self, usable: Int) {
-  require usable <= 512 * @holders.size
+  require usable <= block_size * @holders.size
   claim @has_full_rows(usable) and @has_rows(usable)
 
   for block in 0..@holders.size {
     invariant every rows in @holders[..block] {
-      every word in 0..2 * n + 1 { rows[65 * word] == [u64.max_value(); 8] }
+      every word in 0..2 * n + 1 { rows[rows_per_word * word] == [u64.max_value(); row_words] }
     }
 
-    for word in 0..=2 * n { @holders[block][row_of(word, -1)] = [u64.max_value(); 8] }
+    for word in 0..=2 * n {
+      @holders[block][row_of(word, -1)] = [u64.max_value(); row_words]
+    }
   }
 
   var seen = [u16(0); 128 * n]
@@ -457,7 +467,7 @@ inline fn Patches.put_in_row<n>(edit self, row: Int, id: Size) {
     }
   }
 
-  @holders[id / 512][row][id / 64 % 8] |= u64(1) << (id % 64)
+  @holders[id / block_size][row][id / 64 % row_words] |= u64(1) << (id % 64)
 }
 
 fn Patches.list_partners<n>(edit self, grid: Grid<n>, usable: Int) {

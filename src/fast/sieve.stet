@@ -3,18 +3,24 @@
 //
 // It takes some of the gaps as *probes*, in a few groups. For each subset of a group, it works out
 // once which patches hold all of those probes. A choice then needs just one row from each group to
-// be tested against 512 patches.
+// be tested against a whole block of patches.
 part proofs/sieve
 
 import ./board { Board, is_set, members_are_counted }
 import ./covers { is_among, is_cover, nonzero_words }
-import ./grid { Grid }
+import ./grid { Grid, way_count }
 import ./lookups { Lane, Lookup }
-import ./patches { PatchId, Patches, Row, row_for, row_of }
+import ./patches { PatchId, Patches, Row, block_size, row_for, row_of, row_words, rows_per_word }
 
 const group_count = 7
 const group_size = 5
 const probe_count = group_count * group_size
+
+// The table has a row for each subset of each group. One more at the end lets a row be read from
+// any byte's offset with no check.
+type Subsets = [u64; subset_words]
+const words_per_group = row_words << group_size
+const subset_words = words_per_group * group_count + row_words
 
 // It's quicker to let this many choices through than to work out the rows for them.
 const too_few_to_sift = 4
@@ -69,7 +75,7 @@ pub fn Sieve.sift<n>(
   end: Int,
   gaps: Board<n>,
   most: Int,
-) -> [u64; 8 * n] {
+) -> [u64; way_count * n] {
   claim if (old self).is_for(grid, patches) { @is_for(grid, patches) }
   claim every id in 0..end {
     if (old self).is_for(grid, patches) and is_promising(grid, patches, id, square, gaps, most) {
@@ -107,7 +113,7 @@ pub fn Sieve.sift<n>(
     promising_choice_passes(grid, patches, probes, listed, rank, @holders[rank], gaps)
   }
 
-  var coverable = [u64(0); 8 * n]
+  var coverable = [u64(0); way_count * n]
   for at, rank in @ranks[..hits] {
     invariant every done in 0..at { is_set(coverable, @ranks[done]) }
 
@@ -248,14 +254,14 @@ simd fn find_coverable<n>(
     }
   }
 
-  var holding = [u64(0); 256 * group_count + 8], left = choices.size, found = 0
+  var holding = [u64(0); subset_words], left = choices.size, found = 0
   for block, index in patches.holders {
     // A choice that has a cover has got through, or is waiting for that cover's block.
     invariant every choice in old choices {
       every cover: Int {
         if choice.passes(patches, probe_rows, cover) {
           is_among(ranks, found, choice.rank)
-            or (cover >= 512 * block and is_between(choices, 0, left, choice))
+            or (cover >= block_size * block and is_between(choices, 0, left, choice))
         }
       }
     }
@@ -267,22 +273,22 @@ simd fn find_coverable<n>(
 
     // A choice stays in the list while it has no cover, and the next block has large enough
     // patches.
-    next_size = u16(patches.sizes.get(512 * (block + 1)) else 0)
+    next_size = u16(patches.sizes.get(block_size * (block + 1)) else 0)
     var kept = 0
     for at in 0..left {
       invariant every choice in old choices {
         every cover: Int {
           if choice.passes(patches, probe_rows, cover) {
             is_among(ranks, found, choice.rank)
-              or (cover >= 512 * block and is_between(choices, at, left, choice))
-              or (cover >= 512 * (block + 1) and is_between(choices, 0, kept, choice))
+              or (cover >= block_size * block and is_between(choices, at, left, choice))
+              or (cover >= block_size * (block + 1) and is_between(choices, 0, kept, choice))
           }
         }
       }
 
       has_cover = may_have_cover(choices[at], holding)
       tried = choices[at]
-      prove every cover in 512 * block..512 * (block + 1) {
+      prove every cover in block_size * block..block_size * (block + 1) {
         if tried.passes(patches, probe_rows, cover) { has_cover }
       } by {
         cover_is_in_subsets(patches, probe_rows, holding, tried, cover)
@@ -312,26 +318,31 @@ simd fn find_coverable<n>(
   found + left
 }
 
-type Subsets = [u64; 256 * group_count + 8]
-
 // For each subset of each group, works out which of a block's patches hold all of those probes.
 inline fn list_subsets(index: [Row], probe_rows: [u16; probe_count], edit holding: Subsets) {
-  claim has_subsets(holding, index, probe_rows, 256 * group_count)
+  claim has_subsets(holding, index, probe_rows, words_per_group * group_count)
 
   for group in 0..group_count {
-    var rows = [[u64(0); 8]; group_size]
+    var rows = [[u64(0); row_words]; group_size]
     for at in 0..group_size { rows[at] = index[probe_rows[group_size * group + at]] }
     for subset in 0..1 << group_size {
       held = held_by_all(rows, subset)
-      prove every k in 0..8 {
+      prove every k in 0..row_words {
         every bit in 0..64 {
-          if is_in_subset(index, probe_rows, 256 * group + 8 * subset + k, bit) {
+          if is_in_subset(
+            index,
+            probe_rows,
+            words_per_group * group + row_words * subset + k,
+            bit,
+          ) {
             has_bit(held[k], bit)
           }
         }
       }
 
-      for k in 0..8 { holding[256 * group + 8 * subset + k] = held[k] }
+      for k in 0..row_words {
+        holding[words_per_group * group + row_words * subset + k] = held[k]
+      }
     }
   }
 }
@@ -339,10 +350,10 @@ inline fn list_subsets(index: [Row], probe_rows: [u16; probe_count], edit holdin
 inline fn held_by_all(rows: [Row; group_size], subset: Int) -> Row {
   claim has_all_common(result, rows, subset)
 
-  var held = [u64.max_value(); 8]
+  var held = [u64.max_value(); row_words]
   for at in 0..group_size {
     if (subset >> at) & 1 == 1 {
-      for k in 0..8 { held[k] &= rows[at][k] }
+      for k in 0..row_words { held[k] &= rows[at][k] }
     }
   }
 
@@ -350,22 +361,22 @@ inline fn held_by_all(rows: [Row; group_size], subset: Int) -> Row {
 }
 
 inline fn may_have_cover(choice: Choice, holding: Subsets) -> Bool {
-  claim every k in 0..8 {
+  claim every k in 0..row_words {
     every bit in 0..64 {
       if choice.is_held(holding, k, bit) { result }
     }
   }
 
-  var passed = [u64.max_value(); 8]
+  var passed = [u64.max_value(); row_words]
   for group in 0..group_count {
-    invariant every word in 0..8 {
+    invariant every word in 0..row_words {
       every bit in 0..64 {
         if choice.is_held(holding, word, bit) { has_bit(passed[word], bit) }
       }
     }
 
-    from = 256 * group + Int(choice.missed[group])
-    for k in 0..8 { passed[k] &= holding[from + k] }
+    from = words_per_group * group + Int(choice.missed[group])
+    for k in 0..row_words { passed[k] &= holding[from + k] }
   }
 
   nonzero_words(passed) != 0

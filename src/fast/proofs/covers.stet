@@ -25,31 +25,31 @@ pub proof fn piece_is_a_cover<n>(
 spec fn is_a_row_for<n>(gaps: Board<n>, row: Int) -> Bool {
   opaque
 
-  (any word in 0..2 * n + 1 { row == 65 * word })
+  (any word in 0..2 * n + 1 { row == rows_per_word * word })
     or any gap: Int { gaps.holds(gap) and row == row_for(gap) }
 }
 
 proof fn ends_have_rows<n>(gaps: Board<n>, word: Int, bits: u64) {
   require 0 <= word < 2 * n, bits & ~gaps.words[word] == 0
-  claim is_a_row_for(gaps, 65 * word + bits.trailing_zeros() + 1)
-  claim is_a_row_for(gaps, 65 * word + 64 - bits.leading_zeros())
+  claim is_a_row_for(gaps, rows_per_word * word + bits.trailing_zeros() + 1)
+  claim is_a_row_for(gaps, rows_per_word * word + 64 - bits.leading_zeros())
 
   prove bits == 0 or gaps.holds(64 * word + bits.trailing_zeros())
   prove bits == 0 or gaps.holds(64 * word + 63 - bits.leading_zeros())
 }
 
 pub spec fn are_nonzero_words(groups: u64, row: Row) -> Bool {
-  groups < 256 and every k in 0..8 { has_bit(groups, k) == (row[k] != 0) }
+  groups < 256 and every k in 0..row_words { has_bit(groups, k) == (row[k] != 0) }
 }
 
 spec fn row_has(row: Row, at: Int) -> Bool {
   opaque
 
-  0 <= at < 512 and has_bit(row[at / 64], at % 64)
+  0 <= at < block_size and has_bit(row[at / 64], at % 64)
 }
 
 spec fn is_ahead(passed: Row, block: Int, id: Int) -> Bool {
-  id >= 512 * (block + 1) or row_has(passed, id - 512 * block)
+  id >= block_size * (block + 1) or row_has(passed, id - block_size * block)
 }
 
 pub spec fn count_held<n>(patch: Board<n>, gaps: Board<n>) -> Int {

@@ -5,7 +5,7 @@ part of grid
 pub spec fn Grid.across<n>(self, move: RingMove, square: Int) -> Int {
   opaque
 
-  claim 0 <= result <= 512
+  claim 0 <= result < spot_count
 
   cell = @cells[move.way].get(square) else return 128 * n
   side = Int(square >= 64 * n)

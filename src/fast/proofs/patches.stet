@@ -29,7 +29,7 @@ pub spec fn Patches.is_usable<n>(self, grid: Grid<n>, id: Int) -> Bool {
   claim if result {
     @has(id)
       and @entry(id).is_sound(grid)
-      and (every word in 0..2 * n + 1 { @is_in_row(65 * word, id) })
+      and (every word in 0..2 * n + 1 { @is_in_row(rows_per_word * word, id) })
       and every square: Int {
         if @squares[id].holds(square) {
           @is_in_row(row_for(square), id) and (n > 2 or @has_partner(grid, id, square))
@@ -118,20 +118,22 @@ pub spec fn Patches.end_for<n>(self, size: Int) -> Int {
   @from_size.get(min(size, @from_size.size - 1)) else @sizes.size
 }
 
-pub spec fn row_for(square: Int) -> Int { 65 * (square / 64) + square % 64 + 1 }
+pub spec fn row_for(square: Int) -> Int { rows_per_word * (square / 64) + square % 64 + 1 }
 
 pub spec fn Patches.is_in_row<n>(self, row: Int, id: Int) -> Bool {
   is_listed<n>(@holders, row, id)
 }
 
-pub spec fn is_listed<n>(holders: [[Row; 130 * n + 1]], row: Int, id: Int) -> Bool {
+pub spec fn is_listed<n>(holders: [Block<n>], row: Int, id: Int) -> Bool {
   opaque
 
-  claim if result { 0 <= row <= 130 * n and 0 <= id < 512 * holders.size }
+  claim if result {
+    0 <= row <= 2 * n * rows_per_word and 0 <= id < block_size * holders.size
+  }
 
-  0 <= row <= 130 * n
-    and 0 <= id < 512 * holders.size
-    and has_bit(holders[id / 512][row][id / 64 % 8], id % 64)
+  0 <= row <= 2 * n * rows_per_word
+    and 0 <= id < block_size * holders.size
+    and has_bit(holders[id / block_size][row][id / 64 % row_words], id % 64)
 }
 
 pub spec fn Holders.has_left<n>(self, id: Int) -> Bool {
@@ -144,7 +146,7 @@ pub spec fn Holders.has_left<n>(self, id: Int) -> Bool {
 
 spec fn Patches.has_full_rows<n>(self, end: Int) -> Bool {
   every word in 0..2 * n + 1 {
-    every id in 0..end { @is_in_row(65 * word, id) }
+    every id in 0..end { @is_in_row(rows_per_word * word, id) }
   }
 }
 
@@ -213,7 +215,7 @@ spec fn are_placed<n>(grid: Grid<n>, way: Way, overlaps: [Overlap<n>], place_of:
 spec fn has_met<n>(grid: Grid<n>, overlaps: [Overlap<n>], a: Int, b: Int) -> Bool {
   opaque
 
-  claim if result { 0 <= a <= 512 and 0 <= b <= 512 }
+  claim if result { 0 <= a < spot_count and 0 <= b < spot_count }
 
   any overlap in overlaps {
     overlap.squares.holds(a) and grid.across(overlap.move, a) == b
@@ -314,10 +316,10 @@ spec fn Found.has_piece<n>(self, grid: Grid<n>, answer: Answer, piece: Int) -> B
 }
 
 // It has each piece that's in one of the first orientations.
-spec fn Found.has_ways<n>(self, grid: Grid<n>, way_count: Int) -> Bool {
+spec fn Found.has_ways<n>(self, grid: Grid<n>, ways_done: Int) -> Bool {
   every answer: Answer {
     every piece in 0..answer.tiles.size {
-      if grid.is_for(answer) and answer.way(piece).rank() < way_count {
+      if grid.is_for(answer) and answer.way(piece).rank() < ways_done {
         @has_piece(grid, answer, piece)
       }
     }
@@ -354,7 +356,7 @@ spec fn Found.has_gained<n>(
 }
 
 proof fn found_makes_patches<n>(grid: Grid<n>, found: Found<n>, patches: Patches<n>) {
-  require found.is_sound(grid), found.has_ways(grid, 8), patches.count == found.sizes.size
+  require found.is_sound(grid), found.has_ways(grid, way_count), patches.count == found.sizes.size
   require found.squares.is_prefix_of(patches.squares),
     patches.moves == found.moves,
     patches.sizes == found.sizes

@@ -11,7 +11,7 @@ spec fn is_ranked(holders: [PatchId], count: Int, id: Int) -> Bool {
   }
 }
 
-spec fn square_for(row: Int) -> Int { 64 * (row / 65) + row % 65 - 1 }
+spec fn square_for(row: Int) -> Int { 64 * (row / rows_per_word) + row % rows_per_word - 1 }
 
 // The first few probes' lanes and rows are for the same squares. No byte's low lanes are used.
 spec fn Probes.are_set(self, n: Int, count: Int) -> Bool {
@@ -74,7 +74,7 @@ spec fn Choice.passes<n>(self, patches: Patches<n>, rows: [u16; probe_count], co
   opaque
 
   claim if result {
-    cover < 512 * patches.holders.size and @is_small_enough(patches, cover)
+    cover < block_size * patches.holders.size and @is_small_enough(patches, cover)
   }
 
   patches.is_in_row(0, cover)
@@ -152,7 +152,7 @@ proof fn cover_has_missed_probes<n>(
 }
 
 spec fn has_all_common(held: Row, rows: [Row; group_size], subset: Int) -> Bool {
-  every k in 0..8 {
+  every k in 0..row_words {
     every bit in 0..64 {
       if is_common(rows, subset, k, bit) { has_bit(held[k], bit) }
     }
@@ -160,7 +160,7 @@ spec fn has_all_common(held: Row, rows: [Row; group_size], subset: Int) -> Bool 
 }
 
 spec fn is_common(rows: [Row; group_size], subset: Int, k: Int, bit: Int) -> Bool {
-  require 0 <= k < 8
+  require 0 <= k < row_words
 
   every at in 0..group_size {
     if (subset >> at) & 1 == 1 { has_bit(rows[at][k], bit) }
@@ -171,9 +171,10 @@ spec fn is_common(rows: [Row; group_size], subset: Int, k: Int, bit: Int) -> Boo
 spec fn is_in_subset(index: [Row], rows: [u16; probe_count], word: Int, bit: Int) -> Bool {
   opaque
 
-  0 <= word < 256 * group_count and every at in 0..group_size {
-    if ((word % 256 / 8) >> at) & 1 == 1 {
-      index.get(rows[group_size * (word / 256) + at]) is some(row) and has_bit(row[word % 8], bit)
+  0 <= word < words_per_group * group_count and every at in 0..group_size {
+    if ((word % words_per_group / row_words) >> at) & 1 == 1 {
+      index.get(rows[group_size * (word / words_per_group) + at]) is some(row)
+        and has_bit(row[word % row_words], bit)
     }
   }
 }
@@ -187,9 +188,11 @@ spec fn has_subsets(holding: Subsets, index: [Row], rows: [u16; probe_count], en
 }
 
 spec fn Choice.is_held(self, holding: Subsets, k: Int, bit: Int) -> Bool {
-  require 0 <= k < 8
+  require 0 <= k < row_words
 
-  every group in 0..group_count { has_bit(holding[256 * group + Int(@missed[group]) + k], bit) }
+  every group in 0..group_count {
+    has_bit(holding[words_per_group * group + Int(@missed[group]) + k], bit)
+  }
 }
 
 proof fn cover_is_in_subsets<n>(
@@ -200,21 +203,23 @@ proof fn cover_is_in_subsets<n>(
   cover: Int,
 ) {
   require choice.passes(patches, rows, cover),
-    has_subsets(holding, patches.holders[cover / 512], rows, 256 * group_count)
-  claim choice.is_held(holding, cover / 64 % 8, cover % 64)
+    has_subsets(holding, patches.holders[cover / block_size], rows, words_per_group * group_count)
+  claim choice.is_held(holding, cover / 64 % row_words, cover % 64)
 
   unfold choice.passes(patches, rows, cover)
   prove every group in 0..group_count {
     is_in_subset(
-      patches.holders[cover / 512],
+      patches.holders[cover / block_size],
       rows,
-      256 * group + Int(choice.missed[group]) + cover / 64 % 8,
+      words_per_group * group + Int(choice.missed[group]) + cover / 64 % row_words,
       cover % 64,
     )
   } by {
     missed = choice.missed[group]
-    word = 256 * group + Int(missed) + cover / 64 % 8
-    prove word / 256 == group and word % 8 == cover / 64 % 8 and word % 256 / 8 == Int(missed) / 8
+    word = words_per_group * group + Int(missed) + cover / 64 % row_words
+    prove word / words_per_group == group
+      and word % row_words == cover / 64 % row_words
+      and word % words_per_group / row_words == Int(missed) / 8
     prove every at in 0..group_size {
       (((Int(missed) / 8) >> at) & 1 == 1) == has_bit(missed, 3 + at)
     }
