@@ -12,6 +12,7 @@ import ./draft { Draft, pick }
 import ./overlays { Overlays }
 import ./plan
 import ./podium { Podium }
+import ./prices
 
 // The walkers share what they've found after each round. There's a fixed number of them, so the
 // outcome doesn't depend on the number of cores.
@@ -133,7 +134,7 @@ fn Walker.cut_back_to<B: Bitboard>(edit self, overlays: Overlays<B>, goal: Goal)
 
 // Makes one random change around a bare square.
 fn Walker.rework<B: Bitboard>(edit self, overlays: Overlays<B>, edit trial: Draft<B>, goal: Goal) {
-  @budget.spend(4)
+  @budget.spend(prices.rework)
   target = pick(trial.bare, edit @rng)
   trial.shuffle(edit @rng)
   if @rng.chance(chance_to_annex) and trial.annex(overlays, target, goal.min_size, edit @budget) {

@@ -4,6 +4,7 @@ import random { Rng }
 import ./bitboard { Bitboard }
 import ./budget { Budget }
 import ./overlays { Overlays, Patch }
+import ./prices
 
 // Now and then a better patch is passed over, so that the same gap isn't always filled the same
 // way.
@@ -43,7 +44,7 @@ pub fn Draft.carve<B: Bitboard>(
   for at in reverse 0..@parts.size {
     part = @parts[at]
     if not part.squares.meets(hole) { continue }
-    budget.spend(2)
+    budget.spend(prices.carve)
     patch = overlays.patches[part.patch]
     lost = overlays.with_partners(patch, part.squares.within(hole))
     kept = largest_region(overlays, part.squares.without(lost).within(overlays.first))
@@ -62,7 +63,7 @@ pub fn Draft.spread<B: Bitboard>(edit self, overlays: Overlays<B>, edit budget: 
   for edit part in @parts {
     patch = overlays.patches[part.patch]
     if not patch.squares.meets(@bare) { continue }
-    budget.spend(2)
+    budget.spend(prices.growth)
     part.squares = grow(overlays, patch, part.squares, @bare)
     @bare.remove_all(part.squares)
   }
@@ -107,7 +108,7 @@ pub fn Draft.wedge<B: Bitboard>(
     true
   })
 
-  budget.spend(1 + holders.size / 16)
+  budget.spend(prices.wedge(holders.size))
   at = rng.choice(holders) else return false
   patch = overlays.patches[at]
   squares = overlays.with_partners(patch, blob(overlays, square, patch.squares, min_size, edit rng))
@@ -140,7 +141,7 @@ pub simd fn Draft.fill<B: Bitboard>(
       and @bare.has(overlays.partner(patch, square))
     if not may_fit { return true }
 
-    budget.spend(2)
+    budget.spend(prices.growth)
     pair = overlays.with_partners(patch, overlays.only(square))
     part = Part { patch: at, squares: grow(overlays, patch, pair, @bare) }
     if part.size() >= wanted and (best is none or not rng.chance(chance_to_overlook)) {
@@ -151,7 +152,7 @@ pub simd fn Draft.fill<B: Bitboard>(
     true
   })
 
-  budget.spend(1 + tested / 4)
+  budget.spend(prices.fill(tested))
   part = best else return false
   @bare.remove_all(part.squares)
   @parts.push(part)

@@ -16,6 +16,7 @@ import ./budget { Budget }
 import ./overlays { Overlays }
 import ./plan { Plan }
 import ./podium { Podium }
+import ./prices
 import ./symmetry { needed_orientations }
 
 // What all of a puzzle's sweeps share. For each square, `choices` has the total size of the patches
@@ -338,7 +339,7 @@ inline fn Search.most_covered<B: Bitboard>(edit self, gaps: B) -> Int {
     patch_has_the_share(@overlays, answer, gaps, piece)
   }
 
-  @budget.spend(tried / 16)
+  @budget.spend(prices.scan(tried))
   most
 }
 

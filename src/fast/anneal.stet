@@ -4,6 +4,7 @@ import random { Rng }
 import ../anneal as plain { Goal, Role }
 import ../budget { Budget }
 import ../podium { Podium }
+import ../prices
 import ./assign
 import ./board { Board }
 import ./draft { Draft, blob, pick }
@@ -174,7 +175,7 @@ fn Walker.cut_back_to<n>(edit self, grid: Grid<n>, goal: Goal) {
 inline fn Walker.rework<n>(edit self, tables: Tables<n>, edit scratch: Scratch<n>, goal: Goal) {
   (grid, patches) = (tables.grid, tables.patches)
   edit trial = scratch.trial
-  @budget.spend(4)
+  @budget.spend(prices.rework)
   target = @bare.squares[@rng.below(@bare.size)]
   trial.shuffle_from(@draft, edit scratch.order, edit @rng)
   if @rng.chance(plain.chance_to_annex)

@@ -1,6 +1,7 @@
 // A cut in the making. Each edit does what it does in ../draft.stet, and spends the same budget.
 import random { Rng }
 import ../budget { Budget }
+import ../prices
 import ./board { Board, Half, Side }
 import ./fitter { Candidates, Fitter }
 import ./grid { Grid, RingMove }
@@ -55,7 +56,7 @@ pub simd fn Draft.carve<n>(
 ) {
   for at in reverse 0..@size {
     if not @storage[at].squares.meets(hole) { continue }
-    budget.spend(2)
+    budget.spend(prices.carve)
     (squares, patch) = (@storage[at].squares, @storage[at].patch)
     var kept = squares.without(hole).without(patches.mirror(grid, patch, squares.within(hole)))
     left = kept.half(0)
@@ -87,14 +88,14 @@ pub simd fn Draft.spread<n>(edit self, grid: Grid<n>, patches: Patches<n>, edit 
   }
 
   @bare = bare
-  budget.spend(2 * tried)
+  budget.spend(prices.growth * tried)
 }
 
 // Spends what `spread` would, when no piece can grow.
 pub inline fn Draft.charge_for_spread<n>(self, patches: Patches<n>, edit budget: Budget) {
   var tried = 0
   for part in @parts() { tried += Int(patches.squares[part.patch].meets(@bare)) }
-  budget.spend(2 * tried)
+  budget.spend(prices.growth * tried)
 }
 
 pub inline fn Draft.annex<n>(
@@ -128,7 +129,7 @@ pub simd fn Draft.wedge<n>(
   edit budget: Budget,
 ) -> Bool {
   holders = patches.count_holders(square, patches.at_least(min_size))
-  budget.spend(1 + holders / 16)
+  budget.spend(prices.wedge(holders))
   if holders == 0 { return false }
   patch = patches.nth_holder(square, rng.below(holders))
   side = grid.side(square)
@@ -153,7 +154,7 @@ pub simd fn Draft.fill<n>(
   side = grid.side(square)
   room = grid.flood(side, grid.only(square).half(side), @bare.half(side))
   if room.count() < min_size {
-    budget.spend(1)
+    budget.spend(prices.fill(tested: 0))
     return false
   }
 

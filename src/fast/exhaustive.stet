@@ -10,6 +10,7 @@ import ../counting { no_more_than }
 import ../budget { Budget }
 import ../moves
 import ../podium { Podium }
+import ../prices
 import ../symmetry { needed_orientations }
 import ./assign
 import ./board { Board, Side, squares_in }
@@ -398,7 +399,7 @@ fn Search.add_piece<n>(
 
   patches = @patches
   (most, tried) = covers.most_covered(patches, gaps)
-  @budget.spend(tried / 16)
+  @budget.spend(prices.scan(tried))
   needed = gaps.count() - (plan.spare() - 1) * most
   end = patches.at_least(max(plan.min_size, needed / 2))
   count = patches.count_holders(square, end)

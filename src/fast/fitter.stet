@@ -8,6 +8,7 @@ import random { Rng }
 import ../budget { Budget }
 import ../draft { chance_to_overlook }
 import ../moves
+import ../prices
 import ./board { Board, Half, each_bit }
 import ./grid { Grid, way_count }
 import ./patches { PatchId, Patches }
@@ -133,7 +134,7 @@ pub simd fn Fitter.best_fit<n>(
   // The plain search goes on past the best patch while a larger piece could still fit.
   large_enough = if to_beat < room.count() { patches.at_least(Int(to_beat) + 1) } else { 0 }
   tested = patches.count_holders(square, max(Int(uncounted), large_enough))
-  budget.spend(1 + 2 * grown + tested / 4)
+  budget.spend(prices.fill(tested) + prices.growth * grown)
   best
 }
 
