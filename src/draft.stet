@@ -102,12 +102,7 @@ pub fn Draft.wedge<B: Bitboard>(
   edit rng: Rng,
   edit budget: Budget,
 ) -> Bool {
-  var holders = List<Int>()
-  overlays.each_holder(square, min_size, at => {
-    holders.push(at)
-    true
-  })
-
+  holders = overlays.holders_of(square, min_size).list()
   budget.spend(prices.wedge(holders.size))
   at = rng.choice(holders) else return false
   patch = overlays.patches[at]
@@ -132,14 +127,14 @@ pub simd fn Draft.fill<B: Bitboard>(
   most = room.count()
   elsewhere = overlays.other_silhouette(square).within(@bare)
   var best: Part<B>? = none, wanted = min_size, tested = 0
-  overlays.each_holder(square, min_size, at => {
+  for at in overlays.holders_of(square, min_size) {
     patch = overlays.patches[at]
-    if wanted > min(patch.size, most) { return false }
+    if wanted > min(patch.size, most) { break }
     tested += 1
     may_fit = patch.squares.count_within(room) >= wanted
       and patch.squares.count_within(elsewhere) >= wanted
       and @bare.has(overlays.partner(patch, square))
-    if not may_fit { return true }
+    if not may_fit { continue }
 
     budget.spend(prices.growth)
     pair = overlays.with_partners(patch, overlays.only(square))
@@ -148,9 +143,7 @@ pub simd fn Draft.fill<B: Bitboard>(
       wanted = part.size() + 1
       best = part
     }
-
-    true
-  })
+  }
 
   budget.spend(prices.fill(tested))
   part = best else return false

@@ -230,18 +230,6 @@ pub inline fn Overlays.holders_of<B: Bitboard>(self, square: Int, min_size: Int)
   Holders { rows: [@row(square)], end }
 }
 
-// Visits those until `visit` returns false.
-pub inline fn Overlays.each_holder<B: Bitboard>(
-  self,
-  square: Int,
-  min_size: Int,
-  visit: fn(Int) -> Bool,
-) {
-  for patch in @holders_of(square, min_size) {
-    if not visit(patch) { return }
-  }
-}
-
 // Goes through the patches that hold all of some squares.
 pub type Covers<B> { probed: Holders<8>, patches: [Patch<B>], squares: read B }
 

@@ -54,12 +54,7 @@ test "the index finds the same patches as a scan" (
   for pick in picks {
     square = Int(pick) % (4 * area)
     wanted.add(square)
-    var holders = List<Int>()
-    overlays.each_holder(square, min_size, patch => {
-      holders.push(patch)
-      true
-    })
-
+    holders = overlays.holders_of(square, min_size).list()
     covers = overlays.covers_of(wanted, min_size).list()
     large = List
       .filled_by(overlays.patches.size, at => at)

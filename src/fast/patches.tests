@@ -24,12 +24,7 @@ fn check_against_plain<n>(puzzle: Puzzle) {
 
   for size in [puzzle.min_size, puzzle.min_size + 2, grid.area + 9] {
     for square in 0..2 * grid.area by 3 {
-      var expected = List<Int>()
-      overlays.each_holder(square, size, id => {
-        expected.push(id)
-        true
-      })
-
+      expected = overlays.holders_of(square, size).list()
       number = fast_number(grid, square)
       found = patches.holders_of(number, patches.at_least(size)).list()
       expect found == expected
