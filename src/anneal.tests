@@ -5,9 +5,9 @@ import ./model
 
 type Area = Int where 1 <= it <= 30
 
-fn annealed(puzzle: Puzzle, limit: Int, places: Int = 1) -> List<Cut> {
+fn annealed(puzzle: Puzzle, limit: Int, capacity: Int = 1) -> List<Cut> {
   laid = overlays.overlays_of<Fixed<1>>(puzzle)
-  var best = podium.empty_podium<Fixed<1>>(places), budget = Budget.new(limit)
+  var best = podium.empty_podium<Fixed<1>>(capacity), budget = Budget.new(limit)
   improve(laid, 1, 0, edit best, edit budget)
   best.cuts(laid.puzzle)
 }

@@ -10,9 +10,9 @@ type Area = Int where 1 <= it <= 9
 type SmallSize = Int where 1 <= it <= 3
 
 // Returns the size of the best cut's smallest piece, or none if there's no cut.
-fn best_size(puzzle: Puzzle, piece_count: Int, places: Int = 1) -> Int? {
+fn best_size(puzzle: Puzzle, piece_count: Int, capacity: Int = 1) -> Int? {
   laid = overlays.overlays_of<Fixed<2>>(puzzle)
-  var best = podium.empty_podium<Fixed<2>>(places), budget = Budget.new(1 << 50)
+  var best = podium.empty_podium<Fixed<2>>(capacity), budget = Budget.new(1 << 50)
   expect sweeper_for(laid).sweep(laid, piece_count, edit best, edit budget)
   cuts = best.cuts(laid.puzzle)
   expect cuts.all(cut => cut.pieces.size == piece_count)
@@ -49,7 +49,7 @@ test "it agrees with the model on symmetric silhouettes" {
 
 test "two pieces may make the same move" {
   expect best_size(puzzle_of("##.##", "##.##"), 2) == 2
-  expect best_size(puzzle_of("######", "######"), 3, places: 5) == 2
+  expect best_size(puzzle_of("######", "######"), 3, capacity: 5) == 2
 }
 
 test "it says when the budget ran out, and never otherwise misses a cut" {

@@ -9,19 +9,19 @@ import ./shape { Square }
 // Telling whether a cut is new takes about as long as this for each piece, and an overlay a square.
 const overlays_per_piece = 50
 
-// Each piece is a board with its squares in both silhouettes, numbered as in overlays.stet. `kinds`
-// is the same for any two cuts that make the same pieces.
+// Each piece is a board with its squares in both silhouettes, numbered as in overlays.stet.
 type Entry<B> { pieces: List<B>, smallest: Int, kinds: List<Kind> }
 type Kind = List<(Int, Int)>
 
-// The entries all have the same number of pieces, and the best comes first.
-pub type Podium<B> { places: Int, entries: List<Entry<B>> }
-  claim @places > 0
+// It keeps up to `capacity` cuts. They all have the same number of pieces, and the best comes
+// first.
+pub type Podium<B> { capacity: Int, entries: List<Entry<B>> }
+  claim @capacity > 0
 
-pub fn empty_podium<B>(places: Int) -> Podium<B> {
-  require places > 0
+pub fn empty_podium<B>(capacity: Int) -> Podium<B> {
+  require capacity > 0
 
-  Podium { places, entries: [] }
+  Podium { capacity, entries: [] }
 }
 
 pub fn Podium.piece_count(self) -> Int? { @entries.first()?.pieces.size }
@@ -32,8 +32,8 @@ pub spec fn Podium.has_cut(self) -> Bool { not @entries.is_empty() }
 pub fn Podium.size_to_reach(self, puzzle: Puzzle, piece_count: Int) -> Int {
   claim @has_cut() or result == puzzle.min_size
 
-  if @entries.size == @places and @piece_count() == piece_count {
-    @entries[@places - 1].smallest + 1
+  if @entries.size == @capacity and @piece_count() == piece_count {
+    @entries[@capacity - 1].smallest + 1
   } else {
     puzzle.min_size
   }
@@ -55,12 +55,12 @@ fn Podium.consider<B: Bitboard>(edit self, puzzle: Puzzle, pieces: List<B>) {
   smallest = smallest_size(pieces)
   if smallest < @size_to_reach(puzzle, pieces.size) { return }
 
-  kinds = pieces.map(piece => kind_of(places(puzzle, piece).0, puzzle.is_one_sided)).sorted()
+  kinds = kinds_of(pieces.map(piece => squares_of(puzzle, piece).0), puzzle.is_one_sided)
   if @entries.any(entry => entry.kinds == kinds) { return }
   if @piece_count() != pieces.size { @entries.clear() }
   place = @entries.partition_point(entry => entry.smallest >= smallest)
   @entries.insert(place, Entry { pieces, smallest, kinds })
-  @entries.truncate(@places)
+  @entries.truncate(@capacity)
 }
 
 pub fn Podium.merge<B: Bitboard>(edit self, puzzle: Puzzle, other: Podium<B>) {
@@ -76,7 +76,7 @@ pub fn Podium.merge<B: Bitboard>(edit self, puzzle: Puzzle, other: Podium<B>) {
 pub fn Podium.cuts<B: Bitboard>(self, puzzle: Puzzle) -> List<Cut> {
   @entries.map(entry => {
     pieces = entry.pieces.sorted_by(piece => -piece.count()).map(piece => {
-      (from, to) = places(puzzle, piece)
+      (from, to) = squares_of(puzzle, piece)
       Piece.new(from, moves.simplest_move(from, to) else panic("a piece changed its shape"))
     })
 
@@ -92,7 +92,7 @@ pub fn ranked(cuts: [Cut]) -> List<Cut> {
   fewest = cuts.map(cut => cut.pieces.size).min()
   var kept = List<Cut>(), seen = Set<List<Kind>>()
   for cut in cuts {
-    kinds = cut.pieces.map(piece => kind_of(piece.squares, cut.puzzle.is_one_sided)).sorted()
+    kinds = kinds_of(cut.pieces.map(piece => piece.squares), cut.puzzle.is_one_sided)
     if cut.pieces.size == fewest and not seen.has(kinds) {
       seen.add(kinds)
       kept.push(cut)
@@ -125,13 +125,18 @@ pub fn smallest_size<B: Bitboard>(pieces: [B]) -> Int {
 }
 
 // Returns where a piece's squares lie in the first silhouette, and in the second.
-fn places<B: Bitboard>(puzzle: Puzzle, piece: B) -> (List<Square>, List<Square>) {
+fn squares_of<B: Bitboard>(puzzle: Puzzle, piece: B) -> (List<Square>, List<Square>) {
   squares = piece.list()
   area = puzzle.first.area()
   (
     squares.filter(square => square < area).map(square => puzzle.first.squares[square]),
     squares.filter(square => square >= area).map(square => puzzle.second.squares[square - area]),
   )
+}
+
+// Two cuts count as one if this is the same for both. It ignores how the pieces are arranged.
+fn kinds_of(pieces: [List<Square>], is_one_sided: Bool) -> List<Kind> {
+  pieces.map(piece => kind_of(piece, is_one_sided)).sorted()
 }
 
 // Describes a piece in a way that doesn't depend on how it lies.

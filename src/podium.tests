@@ -5,9 +5,9 @@ import ./sample_cuts { cut_of }
 
 // Offers cuts of a bar of 8 into itself, and returns the sizes of the pieces in those that are
 // kept.
-fn kept(offers: [List<Int>], places: Int, min_size: Int = 1) -> List<List<Int>> {
+fn kept(offers: [List<Int>], capacity: Int, min_size: Int = 1) -> List<List<Int>> {
   bars = overlays.overlays_of<Fixed<1>>(puzzle_of("########", "########", min_size))
-  var podium = empty_podium<Fixed<1>>(places), budget = Budget.new(0)
+  var podium = empty_podium<Fixed<1>>(capacity), budget = Budget.new(0)
   for sizes in offers {
     var start = 0
     pieces = sizes.map(size => {
