@@ -4,11 +4,11 @@ checks them against the rules. An argument gives the number of random pairs."""
 import itertools
 import random
 import re
-import subprocess
 import sys
 from pathlib import Path
 
-from puzzles import PROGRAM, TOP, beside, box_size, connected_shape, drawing, in_corner, read_shape
+from puzzles import (TOP, beside, box_size, connected_shape, drawing, in_corner, read_shape, run,
+                     take_joined)
 
 SHAPES = TOP / "shapes"
 TURNS = ["not turned", "turned a quarter clockwise", "turned halfway round",
@@ -41,12 +41,7 @@ def read_picture(lines, shape, inside):
 
 
 def is_connected(squares):
-    left = set(squares)
-    wave = {left.pop()}
-    while wave:
-        wave = left & {s for x, y in wave for s in ((x + 1, y), (x - 1, y), (x, y + 1), (x, y - 1))}
-        left -= wave
-    return not left
+    return take_joined([min(squares)], set(squares)) == squares
 
 
 def kind_of(piece, is_one_sided):
@@ -92,13 +87,12 @@ def check_cut(text, first, second, min_size, is_one_sided, page, warning):
 
 
 def check(first, second, effort, most_pieces, min_size=1, is_one_sided=False, seed=0, page=None):
-    command = [PROGRAM, first, second, f"--effort={effort}", f"--min-size={min_size}",
-               f"--seed={seed}"] + ["--one-sided"] * is_one_sided + [f"--width={page}"] * bool(page)
-    run = subprocess.run(command, capture_output=True, encoding="utf-8", check=True)
-    output = run.stdout
+    exit_code, output, warning = run(first, second, effort=effort, min_size=min_size, seed=seed,
+                                     one_sided=is_one_sided, width=page)
+    assert exit_code == 0, warning
     *texts, verdict = output.split("\n\n")
     cuts = [check_cut(text, read_shape(first), read_shape(second), min_size, is_one_sided,
-                      page or 100, run.stderr)
+                      page or 100, warning)
             for text in texts]
 
     # The cuts differ, have the number of pieces that the last line gives, and come best first.

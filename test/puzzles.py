@@ -15,11 +15,24 @@ PROGRAM = os.environ.get("PROGRAM", TOP / "tmp/main")
 FAST_SPAN = 90
 
 Puzzle = namedtuple("Puzzle", "first second min_size is_one_sided")
+Result = namedtuple("Result", "exit_code output errors")
 
 
 def beside(square):
     x, y = square
     return [(x + 1, y), (x - 1, y), (x, y + 1), (x, y - 1)]
+
+
+def take_joined(starts, places, is_parted=lambda one, other: False):
+    """Floods a set of places from some starts. Takes those that it reaches out of the set, and
+    returns them."""
+    reached, wave = set(), set(starts)
+    while wave:
+        reached |= wave
+        places -= wave
+        wave = {other for place in wave for other in beside(place)
+                if other in places and not is_parted(place, other)}
+    return reached
 
 
 def shifted(squares, right, down):
@@ -54,17 +67,35 @@ def describe(puzzle):
             f"{drawing(puzzle.first)}\n{drawing(puzzle.second)}")
 
 
+def start(first, second, stdout=subprocess.PIPE, **options):
+    """Starts the program on two files. `min_size=4` gives it --min-size=4, and `nest=True` gives it
+    --nest. An option that's False or None is left out."""
+    command = [PROGRAM, first, second]
+    for name, value in options.items():
+        if value is not False and value is not None:
+            command.append("--" + name.replace("_", "-") + ("" if value is True else f"={value}"))
+    return subprocess.Popen(command, stdout=stdout, stderr=subprocess.PIPE, encoding="utf-8")
+
+
+def finish(process):
+    output, errors = process.communicate()
+    return Result(process.returncode, output, errors)
+
+
+def run(first, second, **options):
+    return finish(start(first, second, **options))
+
+
 def last_line(puzzle, effort):
     with tempfile.TemporaryDirectory() as folder:
         first, second = Path(folder, "first"), Path(folder, "second")
         first.write_text(drawing(puzzle.first))
         second.write_text(drawing(puzzle.second))
-        command = [PROGRAM, first, second, f"--effort={effort}", f"--min-size={puzzle.min_size}"]
-        run = subprocess.run(command + ["--one-sided"] * puzzle.is_one_sided, capture_output=True,
-                             encoding="utf-8")
-    exit_code = 0 if run.stdout.startswith("Cut 1") else 1
-    assert run.returncode == exit_code, run.stderr + describe(puzzle)
-    return run.stdout.splitlines()[-1]
+        result = run(first, second, effort=effort, min_size=puzzle.min_size,
+                     one_sided=puzzle.is_one_sided)
+    exit_code = 0 if result.output.startswith("Cut 1") else 1
+    assert result.exit_code == exit_code, result.errors + describe(puzzle)
+    return result.output.splitlines()[-1]
 
 
 def pieces_needed(puzzle, effort):

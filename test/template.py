@@ -4,14 +4,13 @@ against the pictures that it drew. Lengths are in hundredths of a millimetre. An
 number of random pairs."""
 import os
 import random
-import subprocess
 import sys
 from decimal import Decimal
 from pathlib import Path
 from xml.etree import ElementTree
 
-from puzzles import (PROGRAM, TOP, beside, box_size, drawing, in_corner, read_shape, rectangle,
-                     shifted)
+from puzzles import (TOP, box_size, drawing, finish, in_corner, read_shape, rectangle, run, shifted,
+                     start, take_joined)
 
 SVG = "{http://www.w3.org/2000/svg}"
 SPACING = 500
@@ -28,23 +27,13 @@ def in_words(length):
     return f"{Decimal(length) / 100:,f}"
 
 
-def group_of(start, places):
-    """Takes the places that are joined to this one out of the set, and returns them."""
-    group, wave = set(), {start}
-    while wave:
-        group |= wave
-        places -= wave
-        wave = {other for place in wave for other in beside(place) if other in places}
-    return group
-
-
 def holes_of(shape):
     width, height = box_size(shape)
     gaps = shifted(rectangle(width + 2, height + 2), -1, -1) - shape
-    group_of((-1, -1), gaps)
+    take_joined([(-1, -1)], gaps)
     holes = []
     while gaps:
-        holes.append(group_of(min(gaps), gaps))
+        holes.append(take_joined([min(gaps)], gaps))
     return holes
 
 
@@ -126,18 +115,15 @@ def check_nothing_is_loose(lines):
     parted = {pair for line in lines for pair in tiles_beside(*line)}
     loose = rectangle(len(stops) + 1, len(stops) + 1)
 
-    def join_to_sheet(wave):
-        while wave:
-            loose.difference_update(wave)
-            wave = {other for tile in wave for other in beside(tile)
-                    if other in loose and (min(tile, other), max(tile, other)) not in parted}
+    def is_parted(one, other):
+        return (min(one, other), max(one, other)) in parted
 
-    join_to_sheet({(0, 0)})
+    take_joined([(0, 0)], loose, is_parted)
     for line in reversed(lines):
         pairs = tiles_beside(*line)
         assert not any(loose.issuperset(pair) for pair in pairs), f"{line} is cut in loose wood"
         parted.difference_update(pairs)
-        join_to_sheet({tile for pair in pairs for tile in pair})
+        take_joined([tile for pair in pairs for tile in pair], loose, is_parted)
 
 
 def check_names(group, names, side, left, top):
@@ -153,22 +139,21 @@ def check_names(group, names, side, left, top):
         assert size * len(text.text) / 2 <= min(x, side - x) and side // 4 <= size <= y < side
 
 
-def check(first, second, *options, pick=1, side=1000, play=20, is_nested=False):
+def check(first, second, pick=1, side=1000, play=20, is_nested=False, **options):
     """Returns the line about the template, or None if the cut that was picked wasn't drawn."""
     Path("first").write_text(drawing(first))
     Path("second").write_text(drawing(second))
     Path("t.svg").write_text("old")
-    command = [PROGRAM, "first", "second", "--width=10000", "--template=t.svg", f"--pick={pick}",
-               f"--square={in_words(side)}", f"--play={in_words(play)}", *options]
-    command += ["--nest"] * is_nested
-    run = subprocess.run(command, capture_output=True, encoding="utf-8")
-    drawn, last_lines = run.stdout.rsplit("\n\n", 1)
+    exit_code, output, errors = run("first", "second", width=10000, template="t.svg", pick=pick,
+                                    square=in_words(side), play=in_words(play), nest=is_nested,
+                                    **options)
+    drawn, last_lines = output.rsplit("\n\n", 1)
     cuts = drawn.split("\n\nCut ")
     if len(cuts) < pick:
-        assert (run.returncode, run.stderr) == (3, f"dissect: there is no Cut {pick}\n")
+        assert (exit_code, errors) == (3, f"dissect: there is no Cut {pick}\n")
         assert last_lines.startswith("Tried") and Path("t.svg").read_text() == "old"
         return None
-    assert (run.returncode, run.stderr) == (0, "")
+    assert (exit_code, errors) == (0, "")
     picture = cuts[pick - 1].splitlines()[1:]
     names = {(x, y): picture[2 * y + 1][4 * x + 1:4 * x + 4].strip() for x, y in first}
 
@@ -214,15 +199,15 @@ def check_random_pair(seed):
     first, second = (in_corner(rng.sample(box, area)) for _ in range(2))
     side = rng.choice([200, 10000, rng.randint(200, 10000)])
     most_play = (side - 1) // 2
-    check_both_ways(first, second, "--effort=1", pick=rng.choice([1, 1, 2, 3]), side=side,
+    check_both_ways(first, second, effort=1, pick=rng.choice([1, 1, 2, 3]), side=side,
                     play=rng.choice([0, 1, most_play, rng.randint(0, most_play)]))
 
 
 teapot, cat = (read_shape(TOP / "shapes" / name) for name in ("teapot.txt", "cat.txt"))
-assert (check(teapot, cat, "--effort=5", "--min-size=4")
+assert (check(teapot, cat, effort=5, min_size=4)
         == "Wrote Cut 1 to t.svg: 420 by 130 mm, with 2,891.6 mm to cut and 1 loose bit.")
 assert Path("t.svg").read_text().count("<line") == 114
-assert (check(teapot, cat, "--effort=5", "--min-size=4", is_nested=True)
+assert (check(teapot, cat, effort=5, min_size=4, is_nested=True)
         == "Wrote Cut 1 to t.svg: 285 by 130 mm, with 2,891.6 mm to cut and 1 loose bit.")
 assert Path("t.svg").read_text().count("<line") == 114
 
@@ -230,12 +215,12 @@ for seed in range(int(sys.argv[1]) if sys.argv[1:] else 100):
     check_random_pair(seed)
 
 # The most squares, the largest box, and names of two letters.
-assert all(check_both_ways(rectangle(40, 25), rectangle(50, 20), "--effort=1", side=10000,
+assert all(check_both_ways(rectangle(40, 25), rectangle(50, 20), effort=1, side=10000,
                            play=4999))
-assert all(check_both_ways({(0, 0), (999, 999)}, {(0, 0), (1, 0)}, "--effort=1", side=10000,
+assert all(check_both_ways({(0, 0), (999, 999)}, {(0, 0), (1, 0)}, effort=1, side=10000,
                            play=4999))
 assert all(check_both_ways({(x, y) for x, y in rectangle(9, 9) if (x + y) % 2}, rectangle(8, 5),
-                           "--effort=1", side=200))
+                           effort=1, side=200))
 
 # An island in a hole, a piece that lies wholly inside another, and one that has a hole there.
 moat = rectangle(5, 5) - shifted(rectangle(3, 3), 1, 1) | {(2, 2)}
@@ -255,27 +240,24 @@ os.mkfifo("pipe")
 for file, code, error in (("free.svg", 0, ""),
                           ("late.svg", 3, "dissect: the template would replace the drawing first\n")):
     kept = Path("first").read_text()
-    with subprocess.Popen([PROGRAM, "first", "pipe", "--template", file], stdout=subprocess.PIPE,
-                          stderr=subprocess.PIPE, encoding="utf-8") as run:
-        with open("pipe", "w") as pipe:
-            if error:
-                Path(file).symlink_to("first")
-            pipe.write(kept)
-        output, errors = run.communicate()
+    process = start("first", "pipe", template=file)
+    with open("pipe", "w") as pipe:
+        if error:
+            Path(file).symlink_to("first")
+        pipe.write(kept)
+    exit_code, output, errors = finish(process)
     assert Path("first").read_text() == kept and output.startswith("Cut 1")
-    assert (run.returncode, errors, "Wrote" in output) == (code, error, not error)
+    assert (exit_code, errors, "Wrote" in output) == (code, error, not error)
 
 # A template isn't lost with the output, and nor is the reason that there's none.
 if Path("/dev/full").exists():
     for file, reason in ("kept.svg", ""), ("missing/t.svg", "missing/t.svg: no such file"):
         with open("/dev/full", "w") as full:
-            run = subprocess.run([PROGRAM, "first", "first", "--template", file], stdout=full,
-                                 stderr=subprocess.PIPE, encoding="utf-8")
-        assert run.returncode == 3 and "the output is incomplete" in run.stderr
-        assert reason in run.stderr and Path(file).exists() == (not reason)
+            exit_code, _, errors = run("first", "first", stdout=full, template=file)
+        assert exit_code == 3 and "the output is incomplete" in errors
+        assert reason in errors and Path(file).exists() == (not reason)
 
     with open("/dev/full", "w") as full:
-        run = subprocess.run([PROGRAM, "first", "first", "-m", "99", "--template", "t.svg"],
-                             stdout=full, stderr=subprocess.PIPE, encoding="utf-8")
-    assert run.returncode == 3 and "the output is incomplete" in run.stderr
-    assert run.stderr.startswith("dissect: no cut was found, so t.svg wasn't written\n")
+        exit_code, _, errors = run("first", "first", stdout=full, min_size=99, template="t.svg")
+    assert exit_code == 3 and "the output is incomplete" in errors
+    assert errors.startswith("dissect: no cut was found, so t.svg wasn't written\n")
