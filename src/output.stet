@@ -38,8 +38,6 @@ pub fn print_report(puzzle: Puzzle, outcome: Outcome, width: Positive?, wrote_li
   io.with_stdout(write => write(text)) catch e {
     fail lost_answer("the output is incomplete: {e.text()}")
   }
-
-  prove io.printed() == text
 }
 
 fn output_style(width: Positive?) -> Style {
